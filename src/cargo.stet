@@ -1,0 +1,28 @@
+// Cartons, and their weights and volumes.
+import json { Json }
+
+// Kilograms or cubic meters. Decimals are exact, so a load that just meets a limit fits.
+pub type Amount = Decimal(3)
+
+// An amount that comes from a file or a server. The upper bound is far above any container's, and
+// keeps totals from overflowing.
+pub type Measure = Amount where 0 < it <= 1_000_000
+
+pub type Name = Text where not it.is_blank(), "can't be blank"
+
+// One line of a booking or a packing list. A set's cartons are numbered from 1.
+pub data Carton { set: Name, number: Int, buyer: Text, contents: Text, kg: Measure, m3: Measure }
+pub Carton is Json
+
+// A weight and a volume: either what some cartons come to, or the most that a container takes.
+pub data Load { kg: Amount = 0, m3: Amount = 0 }
+
+pub fn Load.of(cartons: [Carton]) -> Load {
+  Load { kg: cartons.sum(carton => carton.kg), m3: cartons.sum(carton => carton.m3) }
+}
+
+pub fn Load.plus(self, other: Load) -> Load { Load { kg: @kg + other.kg, m3: @m3 + other.m3 } }
+
+pub fn Load.minus(self, other: Load) -> Load { Load { kg: @kg - other.kg, m3: @m3 - other.m3 } }
+
+pub fn Load.is_within(self, limit: Load) -> Bool { @kg <= limit.kg and @m3 <= limit.m3 }

@@ -1,0 +1,49 @@
+import ./cargo { Load }
+
+const bistro =
+  `[{"contents": "table", "kg": 20.5, "m3": 0.3}, {"contents": "2 chairs", "kg": 9, "m3": 0.25}]`
+
+const set_a = `{"id": "A", "buyer": "Hagen", "product": "Bistro", "due": "2027-03-01"}`
+
+fn file_with(sets: Str, product: Str = bistro) -> Text {
+  "\{\"booking\": \"SGN1\", \"products\": \{\"Bistro\": {product}\}, \"sets\": [{sets}]\}"
+}
+
+test "a set gets its product's cartons, numbered from 1" {
+  cartons = parse(file_with(set_a)).sets["A"].cartons
+  expect cartons == [
+    Carton { set: "A", number: 1, buyer: "Hagen", contents: "table", kg: 20.5, m3: 0.3 },
+    Carton { set: "A", number: 2, buyer: "Hagen", contents: "2 chairs", kg: 9, m3: 0.25 },
+  ]
+  expect Load.of(cartons) == Load { kg: 29.5, m3: 0.55 }
+}
+
+test "a set that's finished on the day of the cutoff is in time" {
+  cutoff = time.Date.of(2027, 1, 14) else panic("that's a date")
+  for (ready, is_made) in [("2027-01-13", true), ("2027-01-14", true), ("2027-01-15", false)] {
+    line = set_a.replace(`"due"`, "\"ready\": \"{ready}\", \"due\"")
+    expect parse(file_with(line)).sets["A"].is_made_by(cutoff) == is_made
+  }
+
+  expect parse(file_with(set_a)).sets["A"].is_made_by(cutoff)
+}
+
+test "a repeated set or an unknown product is refused" {
+  expect parse(file_with("{set_a}, {set_a}")) fails Mistake.repeated_set("A")
+  expect parse(file_with(set_a.replace("Bistro", "Sofa"))) fails Mistake.unknown_product(
+    "A",
+    "Sofa",
+  )
+}
+
+test "a misspelled name, a blank id or an impossible date is refused" {
+  (from, to) = each((`"due"`, `"raedy": "2027-02-01", "due"`), (`"A"`, `" "`), ("03-01", "02-30"))
+  expect parse(file_with(set_a.replace(from, to))) fails json.Error { .. }
+}
+
+test "a product needs cartons, with weights that are in range and aren't rounded" {
+  expect parse(file_with(set_a, "[]")) fails json.Error { .. }
+
+  kg = each("0", "-1", "1000000.001", "1e300", "20.0004")
+  expect parse(file_with(set_a, bistro.replace("20.5", kg))) fails json.Error { .. }
+}
