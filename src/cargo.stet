@@ -14,8 +14,11 @@ pub type Name = Text where not it.is_blank(), "can't be blank"
 pub data Carton { set: Name, number: Int, buyer: Text, contents: Text, kg: Measure, m3: Measure }
 pub Carton is Json
 
-// A weight and a volume: either what some cartons come to, or the most that a container takes.
+// What some cartons come to.
 pub data Load { kg: Amount = 0, m3: Amount = 0 }
+
+// The most that a container takes.
+pub data Limit { kg: Measure, m3: Measure }
 
 pub fn Load.of(cartons: [Carton]) -> Load {
   Load { kg: cartons.sum(carton => carton.kg), m3: cartons.sum(carton => carton.m3) }
@@ -25,4 +28,4 @@ pub fn Load.plus(self, other: Load) -> Load { Load { kg: @kg + other.kg, m3: @m3
 
 pub fn Load.minus(self, other: Load) -> Load { Load { kg: @kg - other.kg, m3: @m3 - other.m3 } }
 
-pub fn Load.is_within(self, limit: Load) -> Bool { @kg <= limit.kg and @m3 <= limit.m3 }
+pub fn Load.is_within(self, limit: Limit) -> Bool { @kg <= limit.kg and @m3 <= limit.m3 }

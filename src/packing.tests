@@ -1,0 +1,77 @@
+import ./cargo { Amount }
+
+fn lot(id: Str, day: Int, kg: Amount, m3: Amount, home: Int? = none) -> Lot {
+  due = time.Date.of(2027, 3, day) else panic("that's a day in March")
+  Lot { id, due, load: Load { kg, m3 }, home }
+}
+
+const ten = Limit { kg: 10, m3: 10 }
+
+// The ids in each hold, and then those that are left behind.
+fn Packing.summary(self) -> Text {
+  holds = @holds.map(hold => hold.lots.map(lot => lot.id).sorted().join(" "))
+  "{holds.join(" | ")} / {@left.map(lot => lot.id).join(" ")}"
+}
+
+test "a load may meet a limit exactly, but not pass it by a gram or a liter" {
+  expect pack([lot("a", 1, 10, 10)], [ten]).summary() == "a / "
+  expect pack([lot("a", 1, 10.001, 1)], [ten]).summary() == " / a"
+  expect pack([lot("a", 1, 1, 10.001)], [ten]).summary() == " / a"
+}
+
+test "with no container, everything is left behind in order of due date" {
+  expect pack([lot("b", 2, 1, 1), lot("a", 1, 1, 1)], []).summary() == " / a b"
+}
+
+test "a set from a lost container takes the place of the one that's due last, and nothing else moves" {
+  lots = [
+    lot("b", 2, 1, 5, home: 0),
+    lot("c", 3, 1, 5, home: 0),
+    lot("d", 4, 1, 5, home: 1),
+    lot("e", 5, 1, 5, home: 1),
+    lot("a", 1, 1, 5),
+  ]
+  expect pack(lots, [ten, ten]).summary() == "b c | a d / e"
+}
+
+test "on the same due date, a set that's aboard stays, and then the bulkiest goes first" {
+  expect pack([lot("a", 1, 1, 9), lot("b", 1, 1, 2, home: 0)], [ten]).summary() == "b / a"
+  expect pack([lot("a", 1, 1, 6), lot("b", 1, 1, 7)], [ten]).summary() == "b / a"
+  expect pack([lot("a", 1, 6, 1), lot("b", 1, 7, 1)], [ten]).summary() == "b / a"
+}
+
+test "a later set fills a gap that an earlier one is too large for" {
+  expect pack([lot("a", 1, 1, 7), lot("b", 2, 1, 7), lot("c", 3, 1, 3)], [ten]).summary()
+    == "a c / b"
+}
+
+test "a large gap is saved for a large set" {
+  lots = [lot("a", 1, 1, 5), lot("b", 2, 1, 5), lot("c", 3, 1, 10)]
+  expect pack(lots, [ten, ten]).summary() == "a b | c / "
+}
+
+test "heavy sets are mixed with bulky ones" {
+  lots = [lot("a", 1, 5, 1), lot("b", 2, 5, 1), lot("c", 3, 1, 9), lot("d", 4, 1, 9)]
+  expect pack(lots, [ten, ten]).summary() == "a c | b d / "
+}
+
+type Small = Int where 1 <= it <= 8
+type Place = Int where 0 <= it <= 2
+
+test "packing again moves nothing" (drawn: List<(Small, Small, Small, Place?)>) {
+  limits = [ten, Limit { kg: 20, m3: 7 }, Limit { kg: 7, m3: 20 }]
+  var lots = List<Lot>()
+  for at, (day, kg, m3, home) in drawn {
+    lots.push(lot("{at}", day, Amount.units(kg * 1000), Amount.units(m3 * 1000), home))
+  }
+
+  first = pack(lots, limits)
+  var settled = first.left.map(lot => Lot { ..lot, home: none })
+  for at, hold in first.holds {
+    settled.append(hold.lots.map(lot => Lot { ..lot, home: at }))
+  }
+
+  for at, hold in pack(settled, limits).holds {
+    expect hold.lots.size == first.holds[at].lots.size and hold.lots.all(lot => lot.home == at)
+  }
+}
