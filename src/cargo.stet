@@ -14,6 +14,9 @@ pub type Name = Text where not it.is_blank(), "can't be blank"
 pub data Carton { set: Name, number: Int, buyer: Text, contents: Text, kg: Measure, m3: Measure }
 pub Carton is Json
 
+// Returns each set's id once, in the order of the cartons.
+pub fn set_ids(cartons: [Carton]) -> List<Text> { Set.of(cartons.map(carton => carton.set)).keys() }
+
 // What some cartons come to.
 pub data Load { kg: Amount = 0, m3: Amount = 0 }
 
@@ -29,3 +32,7 @@ pub fn Load.plus(self, other: Load) -> Load { Load { kg: @kg + other.kg, m3: @m3
 pub fn Load.minus(self, other: Load) -> Load { Load { kg: @kg - other.kg, m3: @m3 - other.m3 } }
 
 pub fn Load.is_within(self, limit: Limit) -> Bool { @kg <= limit.kg and @m3 <= limit.m3 }
+
+pub fn Load.text(self) -> Text { "{amount_text(@kg)} kg and {amount_text(@m3)} m3" }
+
+pub fn amount_text(amount: Amount) -> Text { amount.text().without_trailing_zeros().with_commas() }

@@ -1,0 +1,60 @@
+import ./samples { agreed, cartons_of, container, orders_for, records_of }
+
+fn messages(shown: Records, slipped: Str = "") -> List<Text> {
+  faults(orders_for("a b c", slipped), shown).map(fault => fault.message())
+}
+
+test "records that agree are ready, whatever their order, and whoever lists an empty container" {
+  booked = [container("X", "a b"), container("Y", "c"), container("Z", "")]
+  expect messages(records_of(booked, [container("Y", "c"), container("X", "b a")])).is_empty()
+}
+
+test "equal totals aren't enough" {
+  booked = [container("X", "a b"), container("Y", "c")]
+  expect messages(records_of(booked, [container("X", "a"), container("Y", "b c")])) == [
+    "X has 4 cartons at the carrier, and 2 at the broker",
+    "Y has 2 cartons at the carrier, and 4 at the broker",
+  ]
+}
+
+test "equal counts aren't enough" {
+  expect messages(records_of([container("X", "a")], [container("X", "b")]))
+    == ["X has different cartons at the carrier and at the broker"]
+}
+
+test "a container that only one server has is a difference" {
+  one = [container("X", "a")]
+  two = [container("X", "a"), container("Y", "b")]
+  expect messages(records_of(one, two)) == ["Y has 0 cartons at the carrier, and 2 at the broker"]
+  expect messages(records_of(two, one)) == ["Y has 2 cartons at the carrier, and 0 at the broker"]
+}
+
+test "a container over either limit isn't ready" {
+  expect messages(agreed([container("X", "a b c")]))
+    == ["X holds 90 kg and 3 m3, but takes only 100 kg and 2 m3"]
+  expect messages(agreed([Booked { ..container("X", "a"), max_kg: 29.999 }]))
+    == ["X holds 30 kg and 1 m3, but takes only 29.999 kg and 2 m3"]
+}
+
+test "a set with a carton that's missing or repeated isn't ready" {
+  [table, chairs] = cartons_of("a") else panic("a set has two cartons")
+  cartons = each<List<Carton>>([table], [table, table], [table, chairs, chairs])
+  expect messages(agreed([Booked { ..container("X", ""), cartons }]))
+    == ["X doesn't have exactly one of each carton of set a"]
+}
+
+test "a set that's in two containers isn't ready" {
+  expect messages(agreed([container("X", "a"), container("Y", "a")]))
+    == ["set a is in Y, and in another container too"]
+}
+
+test "a set that isn't made isn't ready, unless it's already sealed in" {
+  expect messages(agreed([container("X", "a")]), slipped: "a")
+    == ["set a is in X, but won't be made by the cutoff"]
+  expect messages(agreed([container("X", "a", sealed: true)]), slipped: "a").is_empty()
+}
+
+test "a stranger's set, or nothing at all, isn't ready" {
+  expect messages(agreed([container("X", "z")])) == ["set z is in X, but not in the shipment file"]
+  expect messages(agreed([container("X", "")])) == ["no set is aboard"]
+}
