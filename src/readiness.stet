@@ -76,7 +76,29 @@ pub fn faults(wanted: Orders, shown: Records) -> List<Fault> {
   found
 }
 
-pub fn disagreements(shown: Records) -> List<Fault> {
+// Returns the faults that no amendment may mend: those of sealed containers, and sets that the file
+// doesn't know, which would otherwise vanish from the records without a word.
+pub fn obstacles(wanted: Orders, shown: Records) -> List<Fault> {
+  var found = disagreements(shown).filter(fault => {
+    fault is :records_differ(number, _, _) and shown.is_sealed(number)
+  })
+
+  sealed = shown.booking.containers.filter(container => shown.is_sealed(container.number))
+  found.append(loading_faults(wanted, Records {
+    ..shown,
+    booking: Booking { ..shown.booking, containers: sealed },
+  }))
+
+  for container in shown.booking.contents() + shown.list.contents() {
+    for id in set_ids(container.cartons) {
+      if not wanted.sets.has(id) { found.push_unique(:unknown_set(container.number, id)) }
+    }
+  }
+
+  found
+}
+
+fn disagreements(shown: Records) -> List<Fault> {
   claim if result.is_empty() { counts_are_identical(shown) }
 
   booked = shown.booking.contents()

@@ -43,6 +43,16 @@ pub fn Booking.contents(self) -> List<Contents> {
   @containers.map(container => Contents { number: container.number, cartons: container.cartons })
 }
 
+// Maps each set that's aboard to the number of its container.
+pub fn Booking.places(self) -> Map<Text, Text> {
+  var places = Map<Text, Text>()
+  for container in @containers {
+    for carton in container.cartons { places[carton.set] = container.number }
+  }
+
+  places
+}
+
 pub fn PackingList.contents(self) -> List<Contents> {
   @containers.map(container => Contents { number: container.number, cartons: container.cartons })
 }
