@@ -1,0 +1,117 @@
+// The sections of the printed report. Each ends with a blank line.
+import printf
+import unicode
+import ./cargo { Carton, Load, amount_text }
+import ./orders { FurnitureSet, Orders }
+import ./records { Booked, Booking, Records, cartons_in }
+
+// Lists the sets in each container of `shown`, and marks those that have moved since `earlier`.
+pub fn container_lists(wanted: Orders, shown: Records, earlier: Booking) -> Text {
+  earlier_places = earlier.places()
+  var text = line("Booking {wanted.booking}, cutoff {shown.booking.cutoff}") + "\n"
+  for container in shown.booking.containers {
+    text.add(container_heading(container, shown.is_sealed(container.number)))
+
+    var rows: List<List<Text>> = [["Set", "Buyer", "Product", "Due", "Cartons", "kg", "m3"]]
+    for id, cartons in container.cartons.group_by(carton => carton.set) {
+      change = match earlier_places.get(id) {
+        none => "added"
+        some(place) => if place == container.number { "" } else { "from {place}" }
+      }
+
+      rows.push(set_row(wanted.sets.get(id), cartons) + [change])
+    }
+
+    if rows.size > 1 {
+      text.add(indented(rows, [:left, :left, :left, :left, :right, :right, :right]))
+    }
+
+    text.add("\n")
+  }
+
+  text
+}
+
+fn container_heading(container: Booked, is_sealed: Bool) -> Text {
+  load = Load.of(container.cartons)
+  name = if is_sealed { "{container.number} (sealed)" } else { container.number }
+  cartons = container.cartons.size.with_noun("carton", "cartons")
+  kg = "{amount_text(load.kg)} of {amount_text(container.max_kg)} kg"
+  m3 = "{amount_text(load.m3)} of {amount_text(container.max_m3)} m3"
+  line("{name}: {cartons}, {kg}, {m3}")
+}
+
+// `set` is none if a server shows a set that the file doesn't have.
+fn set_row(set: FurnitureSet?, cartons: [Carton]) -> List<Text> {
+  (product, due) = if set is some(known) { (known.product, "{known.due}") } else { ("?", "?") }
+  load = Load.of(cartons)
+  [
+    cartons[0].set,
+    cartons[0].buyer,
+    product,
+    due,
+    "{cartons.size}",
+    amount_text(load.kg),
+    amount_text(load.m3),
+  ]
+}
+
+// Lists each buyer's sets that aren't aboard, in order of due date.
+pub fn later_deliveries(wanted: Orders, booking: Booking) -> Text {
+  places = booking.places()
+  later = wanted.sets.values().filter(set => not places.has(set.id))
+  if later.is_empty() { return "No buyer has anything to receive later.\n\n" }
+
+  var text = ""
+  for buyer, sets in later.sorted_by(set => (set.buyer[..], set.due)).group_by(set => set.buyer) {
+    text.add(line("{buyer} will receive {sets.size.with_noun("set", "sets")} later"))
+
+    var rows: List<List<Text>> = [["Set", "Product", "Due", "Cartons", "Reason"]]
+    for set in sets {
+      rows.push([set.id, set.product, "{set.due}", "{set.cartons.size}", reason_left(set, booking)])
+    }
+
+    text.add(indented(rows, [:left, :left, :left, :right]) + "\n")
+  }
+
+  text
+}
+
+fn reason_left(set: FurnitureSet, booking: Booking) -> Text {
+  if set.ready is some(ready) and not set.is_made_by(booking.cutoff) {
+    return "not made until {ready}"
+  }
+
+  load = Load.of(set.cartons)
+  is_too_large = booking.containers.all(container => not load.is_within(container.limit()))
+  if is_too_large and not booking.containers.is_empty() {
+    "too large for any container"
+  } else {
+    "no room"
+  }
+}
+
+// Sets each container's count at the carrier beside its count at the broker.
+pub fn carton_counts(shown: Records) -> Text {
+  booked = shown.booking.contents()
+  listed = shown.list.contents()
+
+  var rows: List<List<Text>> = [["Container", "Carrier", "Broker"]]
+  for number in Set.of((booked + listed).map(container => container.number)) {
+    rows.push([number, "{cartons_in(booked, number).size}", "{cartons_in(listed, number).size}"])
+  }
+
+  rows.push([
+    "Total",
+    "{booked.sum(each => each.cartons.size)}",
+    "{listed.sum(each => each.cartons.size)}",
+  ])
+  "Carton counts\n{indented(rows, [:left, :right, :right])}\n"
+}
+
+// Names come from servers, so they mustn't be able to add a line or steer the terminal.
+pub fn line(text: Str) -> Text { printf.replace_control_chars(text) + "\n" }
+
+fn indented(rows: [List<Text>], alignments: [unicode.Align]) -> Text {
+  unicode.format_table(rows, alignments).lines().map(row => "  {row.trim_end()}\n").join("")
+}

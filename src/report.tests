@@ -1,0 +1,65 @@
+import ./samples { agreed, container, orders_for, records_of }
+
+test "the lists show each container's sets, and which have moved" {
+  earlier = agreed([container("X", "a", sealed: true), container("Z", "b")]).booking
+  shown = agreed([container("X", "a", sealed: true), container("Y", "b z"), container("Z", "")])
+  expect container_lists(orders_for("a b"), shown, earlier) == """
+    Booking SGN1, cutoff 2027-03-01
+
+    X (sealed): 2 cartons, 30 of 100 kg, 1 of 2 m3
+      Set  Buyer  Product  Due         Cartons  kg  m3
+      a    Hagen  Bistro   2027-03-10        2  30   1
+
+    Y: 4 cartons, 60 of 100 kg, 2 of 2 m3
+      Set  Buyer  Product  Due         Cartons  kg  m3
+      b    Hagen  Bistro   2027-03-11        2  30   1  from Z
+      z    Hagen  ?        ?                 2  30   1  added
+
+    Z: 0 cartons, 0 of 100 kg, 0 of 2 m3
+
+
+    """
+}
+
+test "each buyer is told what comes later, and why" {
+  var wanted = orders_for("a b c d", slipped: "b")
+  wanted.sets["c"].buyer = "Bảo Châu"
+  wanted.sets["d"].cartons[0].kg = 95
+  expect later_deliveries(wanted, agreed([container("X", "a")]).booking) == """
+    Bảo Châu will receive 1 set later
+      Set  Product  Due         Cartons  Reason
+      c    Bistro   2027-03-12        2  no room
+
+    Hagen will receive 2 sets later
+      Set  Product  Due         Cartons  Reason
+      b    Bistro   2027-03-11        2  not made until 2027-03-02
+      d    Bistro   2027-03-13        2  too large for any container
+
+
+    """
+}
+
+test "when everything ships, the report says so" {
+  expect later_deliveries(orders_for("a"), agreed([container("X", "a")]).booking)
+    == "No buyer has anything to receive later.\n\n"
+}
+
+test "the counts include a container that only one server has" {
+  expect carton_counts(
+    records_of([container("Y", "a b")], [container("X", "a"), container("Y", "b")])
+  ) == """
+    Carton counts
+      Container  Carrier  Broker
+      Y                4       2
+      X                0       2
+      Total            4       4
+
+
+    """
+}
+
+test "a server can't add a line to the report" {
+  shown = agreed([container("X\nREADY", "a")])
+  text = container_lists(orders_for("a"), shown, shown.booking) + carton_counts(shown)
+  expect not text.contains("\nREADY")
+}
