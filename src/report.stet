@@ -1,8 +1,9 @@
-// The sections of the printed report. Each ends with a blank line.
+// The sections of the printed report. Each ends with a blank line, apart from the verdict.
 import printf
 import unicode
 import ./cargo { Carton, Load, amount_text }
 import ./orders { FurnitureSet, Orders }
+import ./readiness { Fault }
 import ./records { Booked, Booking, Records, cartons_in }
 
 // Lists the sets in each container of `shown`, and marks those that have moved since `earlier`.
@@ -109,8 +110,14 @@ pub fn carton_counts(shown: Records) -> Text {
   "Carton counts\n{indented(rows, [:left, :right, :right])}\n"
 }
 
+pub fn not_ready(reason: Str, faults: [Fault]) -> Text {
+  (
+    line("NOT READY: {reason}.") + faults.map(fault => line("  - {fault.message()}")).join("")
+  ).trim_end()
+}
+
 // Names come from servers, so they mustn't be able to add a line or steer the terminal.
-pub fn line(text: Str) -> Text { printf.replace_control_chars(text) + "\n" }
+fn line(text: Str) -> Text { printf.replace_control_chars(text) + "\n" }
 
 fn indented(rows: [List<Text>], alignments: [unicode.Align]) -> Text {
   unicode.format_table(rows, alignments).lines().map(row => "  {row.trim_end()}\n").join("")
