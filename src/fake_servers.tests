@@ -1,10 +1,20 @@
 // A carrier and a broker for the tests that run the real main, with the sets of samples.tests.
-import json
+import json { Json }
 import server/scenarios { FakeResponse, PeerRequest, Peers, peer_address }
-import ./records { Records }
+import ./cargo { set_ids }
+import ./records { Contents, Listed, Records }
 import ./samples { container, records_of }
 
-pub shared type FakeServers { pub shown: Records }
+// What a server does with an amendment. A script of these runs out into `accepts`.
+pub type Mood = accepts | refuses | ignores | accepts_without_reply | errs
+
+// `made` has the name of the server for each amendment that was made.
+pub shared type FakeServers {
+  pub shown: Records,
+  pub carrier_script: List<Mood> = [],
+  pub broker_script: List<Mood> = [],
+  pub made: List<Text> = [],
+}
 
 // The carrier has dropped X, which the broker still lists, and S is sealed.
 pub fn after_a_drop() -> FakeServers {
@@ -21,9 +31,85 @@ pub FakeServers is Peers {
       ("broker", ["GET", "packing-lists", "SGN1"]) => FakeResponse {
         body: json.encode(@shown.list),
       }
+      ("carrier", ["POST", "bookings", "SGN1", "amendments"])
+        | ("broker", ["POST", "packing-lists", "SGN1", "amendments"]) => @amend(request)
       else => FakeResponse { status: 404 }
     }
   }
+}
+
+data Amendment is Json { version: Int, containers: List<Contents> }
+
+fn FakeServers.amend(edit self, request: PeerRequest) -> FakeResponse {
+  amendment = json.decode_strict<Amendment>(request.body) catch e { panic("not an amendment: {e}") }
+  is_carrier = request.peer == "carrier"
+  version = if is_carrier { @shown.booking.version } else { @shown.list.version }
+  if amendment.version != version {
+    return FakeResponse { status: 409, body: `{"error": "it has changed"}` }
+  }
+
+  edit script = if is_carrier { @carrier_script } else { @broker_script }
+  mood = if script.is_empty() { Mood.accepts } else { script.remove(0) }
+  match mood {
+    :refuses => return FakeResponse { status: 422, body: `{"error": "it's closed"}` }
+    :ignores => return FakeResponse {}
+    :errs => return FakeResponse { status: 500 }
+    :accepts | :accepts_without_reply => {}
+  }
+
+  if is_carrier {
+    amend_booking(edit @shown, amendment)
+  } else {
+    amend_list(edit @shown, amendment)
+  }
+
+  @made.push(request.peer)
+  FakeResponse { status: if mood is :accepts { 200 } else { 0 } }
+}
+
+// The fakes don't protect a sealed container or a limit. They fail the test.
+fn amend_booking(edit shown: Records, amendment: Amendment) {
+  for change in amendment.containers {
+    edit booked = shown.booking.containers.first_where(each => each.number == change.number)
+      else panic("the carrier has no such container")
+    expect not booked.sealed
+    expect change.cartons.sum(carton => carton.kg) <= booked.max_kg
+    expect change.cartons.sum(carton => carton.m3) <= booked.max_m3
+    booked.cartons = change.cartons
+  }
+
+  aboard = shown.booking.containers.flat_map(each => set_ids(each.cartons))
+  expect Set.of(aboard).size == aboard.size
+  expect shown.booking.containers.all(each => each.cartons.size == 2 * set_ids(each.cartons).size)
+  shown.booking.version += 1
+}
+
+fn amend_list(edit shown: Records, amendment: Amendment) {
+  for change in amendment.containers {
+    expect not shown.list.containers.any(each => each.number == change.number and each.sealed)
+    shown.list.containers.retain(each => each.number != change.number)
+    if not change.cartons.is_empty() {
+      shown.list.containers.push(Listed {
+        number: change.number,
+        sealed: false,
+        cartons: change.cartons,
+      })
+    }
+  }
+
+  shown.list.version += 1
+}
+
+// The sets in each of the carrier's containers, as in "S: f, Y: a b".
+pub fn FakeServers.booked(self) -> Text { summary(@shown.booking.contents()) }
+
+pub fn FakeServers.listed(self) -> Text { summary(@shown.list.contents()) }
+
+fn summary(containers: [Contents]) -> Text {
+  containers
+    .map(each => "{each.number}: {set_ids(each.cartons).sorted().join(" ")}")
+    .sorted()
+    .join(", ")
 }
 
 pub fn environment() -> List<Text> {

@@ -1,18 +1,24 @@
-// amend FILE
+// amend [--dry-run] FILE
 //
 // CARRIER_URL and BROKER_URL say where the two servers are, and CARRIER_TOKEN and BROKER_TOKEN are
 // their tokens.
 import cli
 import io
 import system
+import ./amending
 import ./orders { Orders }
 import ./plan
-import ./records { Records }
+import ./readiness
+import ./records { Booking, Records, differences }
 import ./report
 import ./servers { Servers }
 
-// Reassigns the furniture sets of one booking.
-data Options { file: cli.File }
+// Reassigns the furniture sets of one booking, and amends the carrier's booking and the broker's
+// packing list to match. Needs CARRIER_URL, CARRIER_TOKEN, BROKER_URL and BROKER_TOKEN.
+data Options {
+  dry_run: Bool,   // print the plan, and amend nothing
+  file: cli.File,  // the shipment file, in JSON
+}
 
 Options is cli.Cli { file as "FILE" }
 
@@ -20,6 +26,7 @@ const exit_ok: u8 = 0
 const exit_not_ready: u8 = 1
 const exit_bad_input: u8 = 2
 const exit_not_started: u8 = 3
+const exit_unfinished: u8 = 4
 
 fn main() -> u8 {
   options = cli.read<Options>("amend") catch e { return cli.report(e) }
@@ -30,7 +37,7 @@ fn main() -> u8 {
 
   api = servers.connect(wanted.booking) catch e { return io.report(exit_bad_input, "amend: {e}") }
 
-  preview(wanted, api) catch e {
+  (if options.dry_run { preview(wanted, api) } else { amend(wanted, api) }) catch e {
     match e {
       servers.Unreadable(unreadable) =>
         complain(exit_not_started, "{unreadable.message()}; nothing was amended")
@@ -48,6 +55,8 @@ fn main() -> u8 {
 }
 
 fn preview(wanted: Orders, api: Servers) -> u8 {
+  claim Servers.amend never called
+
   found = api.read()
   planned = plan.make(wanted, found)
   Console.print(
@@ -56,6 +65,51 @@ fn preview(wanted: Orders, api: Servers) -> u8 {
       + "This is only a plan. Nothing was amended."
   )
   exit_ok
+}
+
+fn amend(wanted: Orders, api: Servers) -> u8 {
+  found = api.read()
+  planned = plan.make(wanted, found)
+  outcome = amending.carry_out(api, found, planned)
+  if outcome is :done { return confirm(wanted, api, found.booking, planned) }
+
+  Console.print(report.not_ready(outcome.message(), []))
+  if outcome is :carrier_refused(_) { exit_not_ready } else { exit_unfinished }
+}
+
+// Reads both records again, and reports what they show, since a server's yes isn't evidence.
+fn confirm(wanted: Orders, api: Servers, earlier: Booking, planned: Booking) -> u8 {
+  shown = api.read() catch e {
+    Console.print(report.not_ready("{e.message()}. Run this again to check the amendments", []))
+    return exit_unfinished
+  }
+
+  lists = report.container_lists(wanted, shown, earlier)
+    + report.later_deliveries(wanted, shown.booking)
+    + report.carton_counts(shown)
+  faults = readiness.faults(wanted, shown)
+  if not differences(shown.booking.contents(), planned.contents()).is_empty() {
+    Console.print(
+      lists + report.not_ready("the carrier doesn't show the plan. Run this again", faults)
+    )
+    exit_unfinished
+  } else if not faults.is_empty() {
+    Console.print(lists + report.not_ready("the records have faults", faults))
+    exit_not_ready
+  } else {
+    announce_ready(lists, wanted, shown)
+    exit_ok
+  }
+}
+
+fn announce_ready(lists: Str, wanted: Orders, shown: Records) {
+  proved require readiness.counts_are_identical(shown)
+  proved require readiness.is_fit_to_travel(shown.booking, wanted)
+
+  count = shown.booking.containers.sum(container => container.cartons.size)
+  Console.print(
+    "{lists}READY: the carrier and the broker both show {count.with_noun("carton", "cartons")}."
+  )
 }
 
 fn complain(exit_code: u8, message: Str) -> u8 {

@@ -2,7 +2,8 @@
 import server/scenarios {
   Behavior, CommandResult, Peers, checkpoint, run_command, set_peer, set_peer_behavior, write_file,
 }
-import ./fake_servers { environment, shipment_file }
+import ./fake_servers { Mood, environment, shipment_file }
+import ./samples
 
 with scenarios, Peers = fake_servers.after_a_drop()
 
@@ -19,13 +20,112 @@ fn with_servers(story: fn()) {
 
 fn run() -> CommandResult { run_command("shipment.json") }
 
-test "it prints the plan" {
+test "after a container is dropped, both servers are amended and the shipment is ready" {
   with_servers(() => {
-    result = run()
-    expect result.exit_code == 0
-    expect result.stdout.contains("  a    Hagen  Bistro   2027-03-10        2  30   1  added\n")
+    expect run() == CommandResult {
+      stdout: """
+        Booking SGN1, cutoff 2027-03-01
+
+        S (sealed): 2 cartons, 30 of 100 kg, 1 of 2 m3
+          Set  Buyer  Product  Due         Cartons  kg  m3
+          f    Hagen  Bistro   2027-03-14        2  30   1
+
+        Y: 4 cartons, 60 of 100 kg, 2 of 2 m3
+          Set  Buyer  Product  Due         Cartons  kg  m3
+          a    Hagen  Bistro   2027-03-10        2  30   1  added
+          b    Hagen  Bistro   2027-03-11        2  30   1
+
+        Hagen will receive 2 sets later
+          Set  Product  Due         Cartons  Reason
+          c    Bistro   2027-03-12        2  no room
+          e    Bistro   2027-03-13        2  no room
+
+        Carton counts
+          Container  Carrier  Broker
+          S                2       2
+          Y                4       4
+          Total            6       6
+
+        READY: the carrier and the broker both show 6 cartons.
+
+        """,
+    }
+
+    expect Peers.booked() == "S: f, Y: a b" and Peers.listed() == "S: f, Y: a b"
+    expect Peers.made == ["carrier", "broker"]
+  })
+}
+
+test "a second run amends nothing, until production slips" {
+  with_servers(() => {
+    expect run().exit_code == 0 and run().exit_code == 0 and Peers.made.size == 2
+
+    write_file("shipment.json", shipment_file(slipped: "b"))
+    expect run().exit_code == 0
+    expect Peers.booked() == "S: f, Y: a c" and Peers.listed() == "S: f, Y: a c"
+  })
+}
+
+test "a dry run prints the plan, and amends nothing" {
+  with_servers(() => {
+    result = run_command("--dry-run shipment.json")
+    expect result.exit_code == 0 and Peers.made.is_empty()
     expect result.stdout.contains("Hagen will receive 2 sets later")
     expect result.stdout.ends_with("This is only a plan. Nothing was amended.\n")
+    expect not result.stdout.contains("READY")
+  })
+}
+
+test "if every container is dropped, the list is emptied and nothing is ready" {
+  with_servers(() => {
+    Peers.shown = samples.records_of([], [samples.container("X", "a c")])
+    result = run()
+    expect result.exit_code == 1 and Peers.listed() == ""
+    expect result.stdout.contains("Hagen will receive 5 sets later")
+    expect result.stdout.ends_with("  - no set is aboard\n")
+  })
+}
+
+// ## Servers that don't simply accept
+
+test "if the carrier refuses, the broker isn't asked" {
+  with_servers(() => {
+    Peers.carrier_script = [:refuses]
+    result = run()
+    expect result.exit_code == 1 and Peers.made.is_empty()
+    expect result.stdout.ends_with(
+      "NOT READY: the carrier refused (status 422, it's closed), so nothing was amended.\n"
+    )
+  })
+}
+
+test "a server that says yes and does nothing leaves the shipment not ready" {
+  with_servers(() => {
+    Peers.broker_script = [:ignores]
+    result = run()
+    expect result.exit_code == 1 and not result.stdout.contains("\nREADY")
+    expect result.stdout.contains("X has 0 cartons at the carrier, and 4 at the broker")
+
+    write_file("shipment.json", shipment_file("c a b e f"))
+    Peers.carrier_script = [:ignores]
+    expect run().exit_code == 4
+  })
+}
+
+test "an amendment whose reply is lost, or that meets an error, is made just once" {
+  with_servers(() => {
+    Peers.carrier_script = [each(Mood.accepts_without_reply, Mood.errs)]
+    Peers.broker_script = [each(Mood.accepts_without_reply, Mood.errs)]
+    expect run().exit_code == 0 and Peers.made == ["carrier", "broker"]
+  })
+}
+
+test "if the carrier never confirms, the broker isn't asked" {
+  with_servers(() => {
+    Peers.carrier_script = List.filled(4, Mood.errs)
+    result = run()
+    expect result.exit_code == 4 and Peers.made.is_empty()
+    expect result.stdout.contains("NOT READY: the carrier didn't confirm its amendment")
   })
 }
 

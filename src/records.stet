@@ -57,10 +57,36 @@ pub fn PackingList.contents(self) -> List<Contents> {
   @containers.map(container => Contents { number: container.number, cartons: container.cartons })
 }
 
+pub fn Records.contents_at(self, party: Party) -> List<Contents> {
+  match party {
+    :carrier => @booking.contents()
+    :broker => @list.contents()
+  }
+}
+
 // Either server's word is enough, since one may hear of a seal before the other.
 pub fn Records.is_sealed(self, number: Str) -> Bool {
   @booking.containers.any(container => container.number == number and container.sealed)
     or @list.containers.any(container => container.number == number and container.sealed)
+}
+
+// Returns the containers that a server has to change for its record to show `target`, or none if
+// one of them is sealed.
+pub fn Records.changes_for(self, party: Party, target: [Contents]) -> List<Contents>? {
+  claim if result is some(changes) { @spares_seals(changes) }
+
+  numbers = differences(@contents_at(party), target)
+  if numbers.any(number => @is_sealed(number)) { return none }
+  numbers.map(number => Contents { number, cartons: cartons_in(target, number) })
+}
+
+pub spec fn Records.spares_seals(self, changes: [Contents]) -> Bool {
+  every change in changes {
+    (every booked in @booking.containers { not (booked.sealed and booked.number == change.number) })
+      and (every listed in @list.containers {
+        not (listed.sealed and listed.number == change.number)
+      })
+  }
 }
 
 pub fn cartons_in(containers: [Contents], number: Str) -> List<Carton> {

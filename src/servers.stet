@@ -2,7 +2,7 @@
 import json { Json }
 import tasks
 import web
-import ./records { Booking, PackingList, Party, Records }
+import ./records { Booking, Contents, PackingList, Party, Records, differences }
 
 pub type Servers { carrier: web.Client, broker: web.Client, reference: Text }
 
@@ -15,10 +15,13 @@ pub fn connect(reference: Str) -> Servers {
   }
 }
 
+// An amendment is safe to send again, since it names the version that it amends.
 fn with_retries(api: web.Client) -> web.Client {
   retry = web.Retry { statuses: [429, 500, 502, 503, 504], time_limit: 2m }
   web.Client { ..api, timeout: 20s, retry }
 }
+
+// ## Reading
 
 pub data Unreadable { party: Party, reason: Text }
 
@@ -42,4 +45,59 @@ fn Servers.fetch<T: Json + Owned>(self, party: Party) -> T {
   } catch e {
     fail Unreadable { party, reason: e.operator_message() }
   }
+}
+
+// ## Amending
+
+// `refused` means that the amendment wasn't made and won't be. An `unconfirmed` one may have been
+// made, or may still be on its way.
+pub type Answer = accepted | refused(reason: Text) | unconfirmed(reason: Text)
+
+data Amendment is Json { version: Int, containers: List<Contents> }
+
+// Replaces the contents of some containers, unless the record has changed since it was `shown`.
+pub fn Servers.amend(self, party: Party, shown: Records, changes: [Contents]) -> Answer {
+  // A sealed container's contents are never amended.
+  proved require shown.spares_seals(changes)
+
+  version = match party {
+    :carrier => shown.booking.version
+    :broker => shown.list.version
+  }
+
+  amendment = Amendment { version, containers: copy changes }
+  sent = @post(party, amendment)
+  if sent is :response(response) and response.ok() { return :accepted }
+
+  // If a reply is lost, the next attempt is refused because the first has moved the version on.
+  if @shows(party, shown.contents_at(party), amendment) { return :accepted }
+  if sent.shows_not_done() { :refused(explain(sent)) } else { :unconfirmed(explain(sent)) }
+}
+
+fn Servers.post(self, party: Party, amendment: Amendment) -> web.SendResult {
+  body = json.encode(amendment)
+  call = web.Request { method: "POST", body: :json(body), effect: :repeatable }
+  match party {
+    :carrier => @carrier.send("/bookings/{@reference}/amendments", call)
+    :broker => @broker.send("/packing-lists/{@reference}/amendments", call)
+  }
+}
+
+// What's common to both servers' records.
+data Snapshot is Json { version: Int, containers: List<Contents> }
+
+// Whether the record can be seen to have become what the amendment makes of `earlier`.
+fn Servers.shows(self, party: Party, earlier: [Contents], amendment: Amendment) -> Bool {
+  now = @fetch<Snapshot>(party) catch _ { return false }
+  kept = earlier.filter(held => not amendment.containers.any(each => each.number == held.number))
+  now.version != amendment.version
+    and differences(now.containers, kept + amendment.containers).is_empty()
+}
+
+data Complaint is Json { error: Text }
+
+fn explain(sent: web.SendResult) -> Text {
+  :response(response) = sent else return sent.describe()
+  complaint = json.decode<Complaint>(response.body) catch _ { return "status {response.status}" }
+  "status {response.status}, {complaint.error}"
 }
