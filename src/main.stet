@@ -9,7 +9,7 @@ import ./amending
 import ./orders { Orders }
 import ./plan
 import ./readiness
-import ./records { Booking, Records, differences }
+import ./records { Booking, PackingList, Records, differences }
 import ./report
 import ./servers { Servers }
 
@@ -60,7 +60,7 @@ fn preview(wanted: Orders, api: Servers) -> u8 {
   found = api.read()
   planned = plan.make(wanted, found)
   Console.print(
-    report.container_lists(wanted, Records { ..found, booking: planned }, found.booking)
+    report.container_lists(wanted, Records { ..found, booking: planned }, found.list)
       + report.later_deliveries(wanted, planned)
       + "This is only a plan. Nothing was amended."
   )
@@ -71,14 +71,14 @@ fn amend(wanted: Orders, api: Servers) -> u8 {
   found = api.read()
   planned = plan.make(wanted, found)
   outcome = amending.carry_out(api, found, planned)
-  if outcome is :done { return confirm(wanted, api, found.booking, planned) }
+  if outcome is :done { return confirm(wanted, api, found.list, planned) }
 
   Console.print(report.not_ready(outcome.message(), []))
   if outcome is :carrier_refused(_) { exit_not_ready } else { exit_unfinished }
 }
 
 // Reads both records again, and reports what they show, since a server's yes isn't evidence.
-fn confirm(wanted: Orders, api: Servers, earlier: Booking, planned: Booking) -> u8 {
+fn confirm(wanted: Orders, api: Servers, earlier: PackingList, planned: Booking) -> u8 {
   shown = api.read() catch e {
     Console.print(report.not_ready("{e.message()}. Run this again to check the amendments", []))
     return exit_unfinished

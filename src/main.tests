@@ -32,7 +32,7 @@ test "after a container is dropped, both servers are amended and the shipment is
 
         Y: 4 cartons, 60 of 100 kg, 2 of 2 m3
           Set  Buyer  Product  Due         Cartons  kg  m3
-          a    Hagen  Bistro   2027-03-10        2  30   1  added
+          a    Hagen  Bistro   2027-03-10        2  30   1  from X
           b    Hagen  Bistro   2027-03-11        2  30   1
 
         Hagen will receive 2 sets later

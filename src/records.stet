@@ -43,16 +43,6 @@ pub fn Booking.contents(self) -> List<Contents> {
   @containers.map(container => Contents { number: container.number, cartons: container.cartons })
 }
 
-// Maps each set that's aboard to the number of its container.
-pub fn Booking.places(self) -> Map<Text, Text> {
-  var places = Map<Text, Text>()
-  for container in @containers {
-    for carton in container.cartons { places[carton.set] = container.number }
-  }
-
-  places
-}
-
 pub fn PackingList.contents(self) -> List<Contents> {
   @containers.map(container => Contents { number: container.number, cartons: container.cartons })
 }
@@ -92,6 +82,16 @@ pub spec fn Records.spares_seals(self, changes: [Contents]) -> Bool {
 pub fn cartons_in(containers: [Contents], number: Str) -> List<Carton> {
   at = containers.find_where(container => container.number == number) else return []
   containers[at].cartons
+}
+
+// Maps each set to the number of its container.
+pub fn places(containers: [Contents]) -> Map<Text, Text> {
+  var by_set = Map<Text, Text>()
+  for container in containers {
+    for carton in container.cartons { by_set[carton.set] = container.number }
+  }
+
+  by_set
 }
 
 // A server may list a container's cartons in any order.

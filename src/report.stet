@@ -4,11 +4,12 @@ import unicode
 import ./cargo { Carton, Load, amount_text }
 import ./orders { FurnitureSet, Orders }
 import ./readiness { Fault }
-import ./records { Booked, Booking, Records, cartons_in }
+import ./records { Booked, Booking, PackingList, Records, cartons_in, places }
 
 // Lists the sets in each container of `shown`, and marks those that have moved since `earlier`.
-pub fn container_lists(wanted: Orders, shown: Records, earlier: Booking) -> Text {
-  earlier_places = earlier.places()
+// That's the broker's list, which still says where the sets of a dropped container were.
+pub fn container_lists(wanted: Orders, shown: Records, earlier: PackingList) -> Text {
+  earlier_places = places(earlier.contents())
   var text = line("Booking {wanted.booking}, cutoff {shown.booking.cutoff}") + "\n"
   for container in shown.booking.containers {
     text.add(container_heading(container, shown.is_sealed(container.number)))
@@ -59,8 +60,8 @@ fn set_row(set: FurnitureSet?, cartons: [Carton]) -> List<Text> {
 
 // Lists each buyer's sets that aren't aboard, in order of due date.
 pub fn later_deliveries(wanted: Orders, booking: Booking) -> Text {
-  places = booking.places()
-  later = wanted.sets.values().filter(set => not places.has(set.id))
+  aboard = places(booking.contents())
+  later = wanted.sets.values().filter(set => not aboard.has(set.id))
   if later.is_empty() { return "No buyer has anything to receive later.\n\n" }
 
   var text = ""

@@ -1,7 +1,7 @@
 import ./samples { agreed, container, orders_for, records_of }
 
 test "the lists show each container's sets, and which have moved" {
-  earlier = agreed([container("X", "a", sealed: true), container("Z", "b")]).booking
+  earlier = agreed([container("X", "a", sealed: true), container("Z", "b")]).list
   shown = agreed([container("X", "a", sealed: true), container("Y", "b z"), container("Z", "")])
   expect container_lists(orders_for("a b"), shown, earlier) == """
     Booking SGN1, cutoff 2027-03-01
@@ -60,6 +60,6 @@ test "the counts include a container that only one server has" {
 
 test "a server can't add a line to the report" {
   shown = agreed([container("X\nREADY", "a")])
-  text = container_lists(orders_for("a"), shown, shown.booking) + carton_counts(shown)
+  text = container_lists(orders_for("a"), shown, shown.list) + carton_counts(shown)
   expect not text.contains("\nREADY")
 }
