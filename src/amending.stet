@@ -1,24 +1,47 @@
-// Takes the two servers from what they show to a plan: the carrier first, and then the broker.
-import ./records { Booking, Contents, Party, Records }
-import ./servers { Answer, Servers }
+// Takes the two servers from what they show to a plan: the carrier first, and then the broker. If
+// the broker refuses, the carrier's amendment is reversed.
+import ./records { Booking, Contents, Party, Records, differences }
+import ./servers { Servers }
 
 pub type Outcome =
   | done
   | carrier_refused(reason: Text)
-  | broker_refused(reason: Text)
+  | broker_refused(reason: Text, Reversal)
   | unconfirmed(party: Party, reason: Text)
+
+pub type Reversal = reversed | not_needed | not_reversed(reason: Text)
 
 pub fn Outcome.message(self) -> Text {
   match self {
     :done => "both servers accepted the plan"
     :carrier_refused(reason) => "the carrier refused ({reason}), so nothing was amended"
-    :broker_refused(reason) => "the broker refused ({reason})"
+    :broker_refused(reason, :reversed) =>
+      "the broker refused ({reason}), so the carrier's amendment was reversed"
+    :broker_refused(reason, :not_needed) => "the broker refused ({reason}), so nothing was amended"
+    :broker_refused(reason, :not_reversed(cause)) =>
+      "the broker refused ({reason}), and THE CARRIER'S AMENDMENT MAY STILL STAND: {cause}"
     :unconfirmed(party, reason) =>
       "the {party.name} didn't confirm its amendment ({reason}). Run this again to finish"
   }
 }
 
+// Whether this run may have left one server amended and the other not.
+pub fn Outcome.is_unfinished(self) -> Bool {
+  self is :unconfirmed(_, _) | :broker_refused(_, :not_reversed(_))
+}
+
 pub fn carry_out(api: Servers, found: Records, planned: Booking) -> Outcome {
+  // The broker isn't asked unless the carrier has accepted all that it was sent.
+  claim before Servers.amend(_, party, _, _) {
+    if party is :broker {
+      every Servers.amend(_, _, _, _) returned answer { answer is :accepted }
+    }
+  }
+
+  // A refusal by the broker always leads to the reversal, and nothing else does.
+  claim not (Servers.amend(party: :broker) returned :refused(_)) or reverse_amendment called
+  claim before reverse_amendment(_, _, _, _) { Servers.amend(party: :broker) returned :refused(_) }
+
   // Both amendments are worked out before either is sent.
   target = planned.contents()
   for_carrier = found.changes_for(:carrier, target) else panic("a plan keeps sealed containers")
@@ -35,7 +58,38 @@ pub fn carry_out(api: Servers, found: Records, planned: Booking) -> Outcome {
   if for_broker.is_empty() { return :done }
   match api.amend(:broker, found, for_broker) {
     :accepted => :done
-    :refused(reason) => :broker_refused(reason)
+    :refused(reason) =>
+      :broker_refused(reason, reverse_amendment(api, found, target, found.booking.contents()))
+    // The broker may yet make this amendment, so a reversal could be what sets the two apart.
     :unconfirmed(reason) => :unconfirmed(:broker, reason)
+  }
+}
+
+// Takes the carrier from `target` back to `original`. It's all or nothing, since reversing just
+// some containers could put a set in two.
+fn reverse_amendment(
+  api: Servers,
+  found: Records,
+  target: [Contents],
+  original: [Contents],
+) -> Reversal {
+  // It's only called reversed if the carrier accepted that.
+  claim if result is :reversed { Servers.amend(party: :carrier) returned :accepted }
+
+  if differences(original, target).is_empty() { return :not_needed }
+
+  // A container may have been sealed or dropped while the broker was being asked.
+  booking = api.read_booking() catch e { return :not_reversed(e.message()) }
+  if not booking.holds(target) {
+    return :not_reversed("someone else has changed the booking since")
+  }
+
+  now = Records { ..found, booking }
+  changes = now.changes_for(:carrier, booking.filled_from(original))
+    else return :not_reversed("an amended container has been sealed since")
+  match api.amend(:carrier, now, changes) {
+    :accepted => :reversed
+    :refused(reason) => :not_reversed("the carrier refused to reverse it ({reason})")
+    :unconfirmed(reason) => :not_reversed("the carrier didn't confirm the reversal ({reason})")
   }
 }

@@ -2,11 +2,14 @@
 import json { Json }
 import server/scenarios { FakeResponse, PeerRequest, Peers, peer_address }
 import ./cargo { set_ids }
-import ./records { Contents, Listed, Records }
+import ./records { Booking, Contents, Listed, Records }
 import ./samples { container, records_of }
 
 // What a server does with an amendment. A script of these runs out into `accepts`.
-pub type Mood = accepts | refuses | ignores | accepts_without_reply | errs
+pub type Mood = accepts | refuses | ignores | accepts_without_reply | errs | refuses_after(Event)
+
+// Something that happens to a container at the carrier, in the middle of a run.
+pub type Event = sealed(Text) | dropped(Text) | emptied(Text)
 
 // `made` has the name of the server for each amendment that was made.
 pub shared type FakeServers {
@@ -52,6 +55,10 @@ fn FakeServers.amend(edit self, request: PeerRequest) -> FakeResponse {
   mood = if script.is_empty() { Mood.accepts } else { script.remove(0) }
   match mood {
     :refuses => return FakeResponse { status: 422, body: `{"error": "it's closed"}` }
+    :refuses_after(event) => {
+      happen(edit @shown.booking, event)
+      return FakeResponse { status: 422, body: `{"error": "it's closed"}` }
+    }
     :ignores => return FakeResponse {}
     :errs => return FakeResponse { status: 500 }
     :accepts | :accepts_without_reply => {}
@@ -65,6 +72,20 @@ fn FakeServers.amend(edit self, request: PeerRequest) -> FakeResponse {
 
   @made.push(request.peer)
   FakeResponse { status: if mood is :accepts { 200 } else { 0 } }
+}
+
+fn happen(edit booking: Booking, event: Event) {
+  match event {
+    :sealed(number) => for edit each in booking.containers {
+      if each.number == number { each.sealed = true }
+    }
+    :emptied(number) => for edit each in booking.containers {
+      if each.number == number { each.cartons = [] }
+    }
+    :dropped(number) => booking.containers.retain(each => each.number != number)
+  }
+
+  booking.version += 1
 }
 
 // The fakes don't protect a sealed container or a limit. They fail the test.

@@ -73,8 +73,16 @@ fn amend(wanted: Orders, api: Servers) -> u8 {
   outcome = amending.carry_out(api, found, planned)
   if outcome is :done { return confirm(wanted, api, found.list, planned) }
 
-  Console.print(report.not_ready(outcome.message(), []))
-  if outcome is :carrier_refused(_) { exit_not_ready } else { exit_unfinished }
+  // The records are read again, to show where they've been left.
+  (counts, faults) = {
+    shown = api.read()
+    (report.carton_counts(shown), readiness.faults(wanted, shown))
+  } catch e {
+    (report.no_counts(e.message()), List<readiness.Fault>())
+  }
+
+  Console.print(counts + report.not_ready(outcome.message(), faults))
+  if outcome.is_unfinished() { exit_unfinished } else { exit_not_ready }
 }
 
 // Reads both records again, and reports what they show, since a server's yes isn't evidence.

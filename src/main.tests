@@ -2,7 +2,7 @@
 import server/scenarios {
   Behavior, CommandResult, Peers, checkpoint, run_command, set_peer, set_peer_behavior, write_file,
 }
-import ./fake_servers { Mood, environment, shipment_file }
+import ./fake_servers { Event, Mood, environment, shipment_file }
 import ./samples
 
 with scenarios, Peers = fake_servers.after_a_drop()
@@ -93,7 +93,7 @@ test "if the carrier refuses, the broker isn't asked" {
     Peers.carrier_script = [:refuses]
     result = run()
     expect result.exit_code == 1 and Peers.made.is_empty()
-    expect result.stdout.ends_with(
+    expect result.stdout.contains(
       "NOT READY: the carrier refused (status 422, it's closed), so nothing was amended.\n"
     )
   })
@@ -126,6 +126,83 @@ test "if the carrier never confirms, the broker isn't asked" {
     result = run()
     expect result.exit_code == 4 and Peers.made.is_empty()
     expect result.stdout.contains("NOT READY: the carrier didn't confirm its amendment")
+  })
+}
+
+// ## Reversal
+
+test "if the broker refuses, the carrier's amendment is reversed" {
+  with_servers(() => {
+    original = copy Peers.shown
+    Peers.broker_script = [:refuses]
+    expect run() == CommandResult {
+      exit_code: 1,
+      stdout: """
+        Carton counts
+          Container  Carrier  Broker
+          S                2       2
+          Y                4       4
+          X                0       4
+          Total            6      10
+
+        NOT READY: the broker refused (status 422, it's closed), so the carrier's amendment was reversed.
+          - X has 0 cartons at the carrier, and 4 at the broker
+
+        """,
+    }
+
+    expect Peers.made == ["carrier", "carrier"]
+    expect Peers.shown.booking.containers == original.booking.containers
+      and Peers.shown.list == original.list
+  })
+}
+
+test "if the broker refuses and the carrier needed no amendment, nothing is reversed" {
+  with_servers(() => {
+    write_file("shipment.json", shipment_file("b e a c f"))
+    Peers.broker_script = [:refuses]
+    result = run()
+    expect result.exit_code == 1 and Peers.made.is_empty()
+    expect result.stdout.contains("so nothing was amended")
+  })
+}
+
+test "a reversal goes ahead after a container is dropped, or one that it doesn't need is sealed" {
+  with_servers(() => {
+    Peers.shown.booking.containers[0].sealed = false
+    Peers.shown.list.containers[0].sealed = false
+    Peers.shown.booking.containers[0].max_m3 = 1
+    write_file("shipment.json", shipment_file("f a b c e"))
+    Peers.broker_script = [:refuses_after(each(Event.sealed("S"), Event.dropped("S")))]
+    expect run().exit_code == 1 and Peers.booked().ends_with("Y: b e")
+  })
+}
+
+test "a reversal never opens a sealed container, or undoes someone else's change" {
+  with_servers(() => {
+    (event, left) = each((Event.sealed("Y"), "S: f, Y: a b"), (Event.emptied("Y"), "S: f, Y: "))
+    Peers.broker_script = [:refuses_after(event)]
+    result = run()
+    expect result.exit_code == 4 and Peers.booked() == left
+    expect result.stdout.contains("THE CARRIER'S AMENDMENT MAY STILL STAND")
+  })
+}
+
+test "a reversal that fails is reported" {
+  with_servers(() => {
+    Peers.carrier_script = [Mood.accepts] + List.filled(4, each(Mood.refuses, Mood.errs))
+    Peers.broker_script = [:refuses]
+    result = run()
+    expect result.exit_code == 4 and Peers.booked() == "S: f, Y: a b"
+    expect result.stdout.contains("THE CARRIER'S AMENDMENT MAY STILL STAND")
+  })
+}
+
+test "if the broker doesn't confirm, nothing is reversed, and the next run finishes" {
+  with_servers(() => {
+    Peers.broker_script = List.filled(4, Mood.errs)
+    expect run().exit_code == 4 and Peers.made == ["carrier"]
+    expect run().exit_code == 0 and Peers.listed() == "S: f, Y: a b"
   })
 }
 

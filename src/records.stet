@@ -43,6 +43,19 @@ pub fn Booking.contents(self) -> List<Contents> {
   @containers.map(container => Contents { number: container.number, cartons: container.cartons })
 }
 
+// Returns what `contents` has for each container that's still on this booking.
+pub fn Booking.filled_from(self, contents: [Contents]) -> List<Contents> {
+  @containers.map(each => Contents {
+    number: each.number,
+    cartons: cartons_in(contents, each.number),
+  })
+}
+
+// Whether this booking has these contents, apart from containers that it has since lost.
+pub fn Booking.holds(self, contents: [Contents]) -> Bool {
+  differences(@contents(), @filled_from(contents)).is_empty()
+}
+
 pub fn PackingList.contents(self) -> List<Contents> {
   @containers.map(container => Contents { number: container.number, cartons: container.cartons })
 }

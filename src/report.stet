@@ -111,6 +111,8 @@ pub fn carton_counts(shown: Records) -> Text {
   "Carton counts\n{indented(rows, [:left, :right, :right])}\n"
 }
 
+pub fn no_counts(reason: Str) -> Text { line("No carton counts: {reason}.") + "\n" }
+
 pub fn not_ready(reason: Str, faults: [Fault]) -> Text {
   (
     line("NOT READY: {reason}.") + faults.map(fault => line("  - {fault.message()}")).join("")

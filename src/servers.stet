@@ -32,6 +32,8 @@ pub fn Servers.read(self) -> Records {
   Records { booking, list }
 }
 
+pub fn Servers.read_booking(self) -> Booking { @fetch<Booking>(:carrier) }
+
 fn Servers.fetch<T: Json + Owned>(self, party: Party) -> T {
   // The client's usual limit on a reply would be a limit on the size of a shipment.
   call = web.Request { max_body: 1 << 30 }
