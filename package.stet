@@ -4,4 +4,5 @@ stet 55 sha384:26ddffcae810c9e652173bd82c143449b901fbec22662ef3d37be99e9c436ea6b
 limits src/main.stet
   may read $1
   may connect to $BROKER_URL with BROKER_TOKEN, $CARRIER_URL with CARRIER_TOKEN
+  may edit $HOME/.local/state/furniture-amendments, $XDG_STATE_HOME/furniture-amendments
   only src/servers may use network

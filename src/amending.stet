@@ -1,5 +1,6 @@
 // Takes the two servers from what they show to a plan: the carrier first, and then the broker. If
 // the broker refuses, the carrier's amendment is reversed.
+import ./journal { Journal }
 import ./records { Booking, Contents, Party, Records, differences }
 import ./servers { Servers }
 
@@ -30,7 +31,10 @@ pub fn Outcome.is_unfinished(self) -> Bool {
   self is :unconfirmed(_, _) | :broker_refused(_, :not_reversed(_))
 }
 
-pub fn carry_out(api: Servers, found: Records, planned: Booking) -> Outcome {
+pub fn carry_out(api: Servers, history: Journal, found: Records, planned: Booking) -> Outcome {
+  // Nothing is sent until it's in the journal.
+  claim before Servers.amend(_, _, _, _) { Journal.save returned _ }
+
   // The broker isn't asked unless the carrier has accepted all that it was sent.
   claim before Servers.amend(_, party, _, _) {
     if party is :broker {
@@ -47,7 +51,17 @@ pub fn carry_out(api: Servers, found: Records, planned: Booking) -> Outcome {
   for_carrier = found.changes_for(:carrier, target) else panic("a plan keeps sealed containers")
   for_broker = found.changes_for(:broker, target) else panic("a plan keeps sealed containers")
 
-  if not for_carrier.is_empty() {
+  // An unfinished run's amendment may still be on its way. So both servers are sent one now, even
+  // if it's empty, which moves their versions on and makes them refuse the old one.
+  earlier = history.read()
+  asks_carrier = earlier is not none or not for_carrier.is_empty()
+  asks_broker = earlier is not none or not for_broker.is_empty()
+  if not asks_carrier and not asks_broker { return :done }
+
+  entry = journal.next_entry(earlier, found, target)
+  history.save(entry)
+
+  if asks_carrier {
     match api.amend(:carrier, found, for_carrier) {
       :accepted => {}
       :refused(reason) => return :carrier_refused(reason)
@@ -55,14 +69,18 @@ pub fn carry_out(api: Servers, found: Records, planned: Booking) -> Outcome {
     }
   }
 
-  if for_broker.is_empty() { return :done }
-  match api.amend(:broker, found, for_broker) {
-    :accepted => :done
-    :refused(reason) =>
-      :broker_refused(reason, reverse_amendment(api, found, target, found.booking.contents()))
-    // The broker may yet make this amendment, so a reversal could be what sets the two apart.
-    :unconfirmed(reason) => :unconfirmed(:broker, reason)
+  if asks_broker {
+    match api.amend(:broker, found, for_broker) {
+      :accepted => {}
+      :refused(reason) =>
+        return :broker_refused(reason, reverse_amendment(api, found, target, entry.original))
+      // The broker may yet make this amendment, so a reversal could be what sets the two apart.
+      :unconfirmed(reason) => return :unconfirmed(:broker, reason)
+    }
   }
+
+  history.clear()
+  :done
 }
 
 // Takes the carrier from `target` back to `original`. It's all or nothing, since reversing just
@@ -76,7 +94,7 @@ fn reverse_amendment(
   // It's only called reversed if the carrier accepted that.
   claim if result is :reversed { Servers.amend(party: :carrier) returned :accepted }
 
-  if differences(original, target).is_empty() { return :not_needed }
+  if differences(found.booking.filled_from(original), target).is_empty() { return :not_needed }
 
   // A container may have been sealed or dropped while the broker was being asked.
   booking = api.read_booking() catch e { return :not_reversed(e.message()) }

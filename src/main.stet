@@ -6,6 +6,7 @@ import cli
 import io
 import system
 import ./amending
+import ./journal
 import ./orders { Orders }
 import ./plan
 import ./readiness
@@ -41,6 +42,8 @@ fn main() -> u8 {
     match e {
       servers.Unreadable(unreadable) =>
         complain(exit_not_started, "{unreadable.message()}; nothing was amended")
+      journal.Unusable(unusable) =>
+        complain(exit_not_started, "can't use the journal: {unusable.reason}; nothing was amended")
       plan.Blocked(blocked) => {
         Console.print(
           report.not_ready(
@@ -68,9 +71,10 @@ fn preview(wanted: Orders, api: Servers) -> u8 {
 }
 
 fn amend(wanted: Orders, api: Servers) -> u8 {
+  history = journal.open(wanted.booking)
   found = api.read()
   planned = plan.make(wanted, found)
-  outcome = amending.carry_out(api, found, planned)
+  outcome = amending.carry_out(api, history, found, planned)
   if outcome is :done { return confirm(wanted, api, found.list, planned) }
 
   // The records are read again, to show where they've been left.

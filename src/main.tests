@@ -1,6 +1,8 @@
 // These tests run the real main against a fake carrier and a fake broker, on a simulated machine.
+import tasks
 import server/scenarios {
-  Behavior, CommandResult, Peers, checkpoint, run_command, set_peer, set_peer_behavior, write_file,
+  Behavior, CommandResult, Peers, checkpoint, host, read_file, run_command, wait, set_peer,
+  set_peer_behavior, write_file,
 }
 import ./fake_servers { Event, Mood, environment, shipment_file }
 import ./samples
@@ -157,6 +159,18 @@ test "if the broker refuses, the carrier's amendment is reversed" {
   })
 }
 
+test "a broker that stays too busy to take the amendment has refused it" {
+  with_servers(() => {
+    set_peer_behavior("broker", Behavior {
+      path: "/packing-lists/SGN1/amendments",
+      response: :status(429),
+    })
+
+    expect run().exit_code == 1 and Peers.made == ["carrier", "carrier"]
+    expect Peers.booked() == "S: f, Y: b e"
+  })
+}
+
 test "if the broker refuses and the carrier needed no amendment, nothing is reversed" {
   with_servers(() => {
     write_file("shipment.json", shipment_file("b e a c f"))
@@ -203,6 +217,132 @@ test "if the broker doesn't confirm, nothing is reversed, and the next run finis
     Peers.broker_script = List.filled(4, Mood.errs)
     expect run().exit_code == 4 and Peers.made == ["carrier"]
     expect run().exit_code == 0 and Peers.listed() == "S: f, Y: a b"
+  })
+}
+
+// ## Runs that are cut short
+
+const journal_file = "home/.local/state/furniture-amendments/SGN1.json"
+
+test "a refusal also reverses what unfinished runs did, even if the plan has changed" {
+  with_servers(() => {
+    Peers.broker_script = List.filled(8, Mood.errs) + [Mood.refuses]
+    expect run().exit_code == 4
+
+    write_file("shipment.json", shipment_file(slipped: each("", "b")))
+    expect run().exit_code == 4
+    expect run().exit_code == 1 and Peers.booked() == "S: f, Y: b e"
+  })
+}
+
+test "a refusal doesn't reverse a plan that the broker took late" {
+  with_servers(() => {
+    Peers.broker_script = List.filled(4, Mood.errs) + [Mood.refuses]
+    expect run().exit_code == 4
+
+    Peers.shown = samples.agreed(Peers.shown.booking.containers)
+    write_file("shipment.json", shipment_file(slipped: "b"))
+    expect run().exit_code == 1 and Peers.booked() == "S: f, Y: a b"
+  })
+}
+
+test "a refusal doesn't reverse what someone else did after an unfinished run" {
+  with_servers(() => {
+    Peers.broker_script = List.filled(4, Mood.errs) + [Mood.refuses]
+    expect run().exit_code == 4
+
+    Peers.shown.booking.containers[1].cartons = samples.cartons_of("c")
+    expect run().exit_code == 1 and Peers.booked() == "S: f, Y: c"
+  })
+}
+
+test "an amendment that arrives late can't spoil a shipment that's been called ready" {
+  with_servers(() => {
+    expect run().exit_code == 0
+
+    write_file("shipment.json", shipment_file(slipped: "b"))
+    set_peer_behavior("carrier", Behavior {
+      path: "/bookings/SGN1/amendments",
+      response: :late(25s),
+    })
+
+    expect run().exit_code == 4
+
+    set_peer_behavior("carrier", Behavior { path: "/bookings/SGN1/amendments" })
+    write_file("shipment.json", shipment_file())
+    expect run().exit_code == 0
+    wait(1m)
+    expect Peers.booked() == "S: f, Y: a b" and Peers.listed() == "S: f, Y: a b"
+  })
+}
+
+test "a closed packing list is no obstacle once production has caught up" {
+  with_servers(() => {
+    expect run().exit_code == 0
+
+    Peers.broker_script = [:refuses, :refuses]
+    write_file("shipment.json", shipment_file(slipped: "b"))
+    expect run().exit_code == 1
+
+    write_file("shipment.json", shipment_file())
+    expect run().exit_code == 0 and read_file(journal_file) is none
+  })
+}
+
+test "nothing is amended if the journal is damaged" {
+  with_servers(() => {
+    write_file(journal_file, "\{")
+    result = run()
+    expect result.exit_code == 3 and result.stderr.contains("SGN1.json") and Peers.made.is_empty()
+  })
+}
+
+test "whatever fails, ready is true, and the next run finishes the job" {
+  with_servers(() => {
+    result = simulate(run)
+    if result.exit_code == 0 or result.stdout.contains("\nREADY") {
+      expect Peers.booked() == "S: f, Y: a b" and Peers.listed() == "S: f, Y: a b"
+    }
+
+    expect run().exit_code == 0
+    expect Peers.booked() == "S: f, Y: a b" and Peers.listed() == "S: f, Y: a b"
+  })
+}
+
+test "whatever fails, a broker that keeps refusing leaves the carrier as it was" {
+  with_servers(() => {
+    Peers.broker_script = List.filled(100, Mood.refuses)
+    result = simulate(run)
+    expect result.exit_code != 0
+    if result.stdout.contains("was reversed") { expect Peers.booked() == "S: f, Y: b e" }
+
+    expect run().exit_code == 1 and Peers.booked() == "S: f, Y: b e"
+  })
+}
+
+test "two runs at once, with different files, leave the servers in agreement" {
+  with_servers(() => {
+    write_file("other.json", shipment_file(slipped: "b"))
+    files = ["shipment.json", "other.json"]
+    results = simulate(only: [], () => tasks.map_index(2, at => run_command(files[at])))
+    expect results.all(result => result.exit_code == 0) and Peers.booked() == Peers.listed()
+  })
+}
+
+test "if runs on two machines race, two readies mean agreement, and another run settles it" {
+  with_servers(() => {
+    other = host("other")
+    other.write_file("shipment.json", shipment_file(slipped: "b"))
+    head_start = 1ms * each(0, 1, 2, 3, 4, 6, 8, 1000)
+    (here, there) = simulate(only: [], () => tasks.all(run, () => {
+      _ = tasks.sleep(head_start)
+      other.run_command("shipment.json")
+    }))
+
+    if here.exit_code == 0 and there.exit_code == 0 { expect Peers.booked() == Peers.listed() }
+
+    expect run().exit_code == 0
+    expect Peers.booked() == "S: f, Y: a b" and Peers.listed() == "S: f, Y: a b"
   })
 }
 

@@ -71,6 +71,9 @@ pub fn Servers.amend(self, party: Party, shown: Records, changes: [Contents]) ->
   sent = @post(party, amendment)
   if sent is :response(response) and response.ok() { return :accepted }
 
+  // An empty amendment is only sent to shut out an earlier one, and a closed record does that too.
+  if changes.is_empty() and sent.status() == 422 { return :accepted }
+
   // If a reply is lost, the next attempt is refused because the first has moved the version on.
   if @shows(party, shown.contents_at(party), amendment) { return :accepted }
   if sent.shows_not_done() { :refused(explain(sent)) } else { :unconfirmed(explain(sent)) }

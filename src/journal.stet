@@ -1,0 +1,66 @@
+// Remembers a booking's amendments until both servers have accepted one. If a run is cut short
+// between the two servers, only this says what the carrier held before.
+import io
+import json { Json }
+import settings
+import ./records { Contents, Records, differences }
+
+// `original` is what a reversal restores, and `sent` has each plan that a server may have received.
+pub data Entry { original: List<Contents>, sent: List<List<Contents>> }
+Entry is Json { is_saved = true }
+
+// Returns the entry to save before sending `target`.
+pub fn next_entry(earlier: Entry?, found: Records, target: [Contents]) -> Entry {
+  var entry = Entry { original: found.booking.contents(), sent: [] }
+  if earlier is some(unfinished) {
+    entry.sent = unfinished.sent
+
+    // If the carrier shows a plan of ours, a reversal has to undo the run that sent it too, but no
+    // plan that the broker has taken. Whatever else it shows is someone else's work, and stays.
+    if unfinished.sent.any(plan => found.booking.holds(plan)) {
+      listed = found.list.contents()
+      was_taken = unfinished.sent.any(plan => differences(plan, listed).is_empty())
+      entry.original = if was_taken { listed } else { unfinished.original }
+    }
+  }
+
+  entry.sent.push_unique(copy target)
+  entry
+}
+
+// While one of these is open, other runs for the same booking wait.
+pub type Journal { file: Path, _lock: io.Lock }
+
+pub data Unusable { reason: Text }
+
+pub fn open(reference: Str) -> Journal {
+  {
+    folder = settings.path("XDG_STATE_HOME/furniture-amendments")
+      else settings.path("HOME/.local/state/furniture-amendments")
+      else fail settings.invalid("HOME", "it isn't set")
+    io.make_private_folders(folder)
+
+    name = reference.percent_encode()
+    Journal { file: "{folder}/{name}.json", _lock: io.lock("{folder}/{name}.lock") }
+  } catch e {
+    fail Unusable { reason: "{e}" }
+  }
+}
+
+pub fn Journal.read(self) -> Entry? {
+  saved = io.read(@file) catch e {
+    if e.reason is :missing { return none }
+    fail Unusable { reason: "{e}" }
+  }
+
+  json.decode_saved<Entry>(saved) catch e { fail Unusable { reason: "{@file} is damaged: {e}" } }
+}
+
+pub fn Journal.save(self, entry: Entry) {
+  io.save(@file, json.encode(entry)) catch e { fail Unusable { reason: "{e}" } }
+}
+
+// An entry that stays behind only costs the next run two empty amendments.
+pub fn Journal.clear(self) {
+  io.remove(@file) catch e { Log.line("amend: can't clear the journal: {e}") }
+}
