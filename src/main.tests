@@ -1,7 +1,7 @@
 // These tests run the real main against a fake carrier and a fake broker, on a simulated machine.
 import tasks
 import server/scenarios {
-  Behavior, CommandResult, Peers, checkpoint, host, read_file, run_command, wait, set_peer,
+  Behavior, CommandResult, Peers, checkpoint, read_file, run_command, wait, set_peer,
   set_peer_behavior, write_file,
 }
 import ./fake_servers { Event, Mood, environment, shipment_file }
@@ -329,16 +329,16 @@ test "two runs at once, with different files, leave the servers in agreement" {
   })
 }
 
-test "if runs on two machines race, two readies mean agreement, and another run settles it" {
+test "if runs that don't share a journal race, two readies mean agreement, and another run settles it" {
   with_servers(() => {
-    other = host("other")
-    other.write_file("shipment.json", shipment_file(slipped: "b"))
-    head_start = 1ms * each(0, 1, 2, 3, 4, 6, 8, 1000)
+    write_file("other.json", shipment_file(slipped: "b"))
+    head_start = 1ms * each(0, 5, 10, 15, 20, 30, 1000)
     (here, there) = simulate(only: [], () => tasks.all(run, () => {
       _ = tasks.sleep(head_start)
-      other.run_command("shipment.json")
+      run_command("XDG_STATE_HOME=elsewhere other.json")
     }))
 
+    expect [here, there].all(result => result.stderr == "")
     if here.exit_code == 0 and there.exit_code == 0 { expect Peers.booked() == Peers.listed() }
 
     expect run().exit_code == 0
