@@ -1,0 +1,35 @@
+#!/usr/bin/env python3
+# Runs the built program, $PROGRAM, on the demo over real sockets: first with a broker that refuses, and then again.
+import copy
+import os
+import pathlib
+import sys
+
+project = pathlib.Path(__file__).resolve().parent.parent
+sys.path.insert(0, str(project / "demo"))
+import servers
+
+demo = servers.demo_booking()
+
+
+def amend(*arguments):
+    return demo.run([os.environ["PROGRAM"], *arguments], capture_output=True, encoding="utf-8")
+
+
+def sets_at(server):
+    return {each["number"]: {carton["set"] for carton in each["cartons"]} for each in server.record["containers"]}
+
+
+assert "usage" in amend("--help").stdout
+
+original = copy.deepcopy(demo.carrier.record["containers"])
+demo.broker.refuses = True
+run = amend(servers.SHIPMENT_FILE)
+assert run.returncode == 1 and "the carrier's amendment was reversed" in run.stdout, run
+assert demo.carrier.record["containers"] == original and demo.carrier.record["version"] == 3
+
+demo.broker.refuses = False
+run = amend(servers.SHIPMENT_FILE)
+assert run.returncode == 0 and run.stderr == "", run
+expected = {"SGNU1000011": {"H-1", "H-2"}, "SGNU2000022": {"T-1", "T-2", "H-3"}}
+assert sets_at(demo.carrier) == sets_at(demo.broker) == expected
