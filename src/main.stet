@@ -71,6 +71,12 @@ fn preview(wanted: Orders, api: Servers) -> u8 {
 }
 
 fn amend(wanted: Orders, api: Servers) -> u8 {
+  // Success means ready, and ready is judged on the latest reading of both servers.
+  claim if succeeds and result == exit_ok { announce_ready called }
+  claim before announce_ready(_, _, shown) {
+    last Servers.read returned latest and identical(latest, shown)
+  }
+
   history = journal.open(wanted.booking)
   found = api.read()
   planned = plan.make(wanted, found)
