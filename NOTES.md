@@ -20,3 +20,25 @@
 5. If the broker refuses, the carrier's amendment is reversed, or else I'm told that it wasn't.
 6. No set is forgotten: each one either ships once or is listed for its buyer to receive later.
 7. No set is left behind for the sake of one that's due later, unless that one is already sealed in.
+
+## Other rules
+- A container is sealed if either server says so. One that's sealed at the broker, and that the
+  carrier has dropped, stops the run, since its cartons can't be moved.
+- If the carrier seals a container between the two amendments, the broker still gets its amendment,
+  which lists what was sealed in. If the broker refuses it, nothing is reversed, and the run says so.
+- A set in a sealed container ships, even if the file says that it isn't made yet.
+- A set that a server shows and the file doesn't have stops the run. To take a set off, give it a
+  `ready` date after the cutoff.
+- A set that's ready on the day of the cutoff is in time. Today's date plays no part.
+- Among sets that are due on the same day, one that's in an open container comes first, then the
+  bulkiest, then the heaviest, and then the first in the file.
+- A set that's due later may fill a gap that an earlier one is too large for.
+- In open containers, the file's weights and volumes replace the servers'. They have at most three
+  decimal places, and are above 0 and at most 1,000,000.
+- A broker that certainly didn't take an amendment, because it's down or busy, has refused it. If
+  it may have taken it, as after a timeout or a 500, nothing is reversed until a later run is refused.
+- A reversal restores what the carrier had, even if that was overloaded or had a set that has
+  slipped. It also undoes earlier runs that never got the broker's yes, but not someone else's change.
+- After a run that was refused or cut short, the next sends each server an amendment even if it's
+  empty, so that an old one can't arrive late and take effect.
+- The report's "added" and "from" are against the broker's list as the run found it.
