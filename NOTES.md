@@ -35,8 +35,11 @@
 - A set that's due later may fill a gap that an earlier one is too large for.
 - In open containers, the file's weights and volumes replace the servers'. They have at most three
   decimal places, and are above 0 and at most 1,000,000.
-- A broker that certainly didn't take an amendment, because it's down or busy, has refused it. If
-  it may have taken it, as after a timeout or a 500, nothing is reversed until a later run is refused.
+- A broker that certainly didn't take an amendment has refused it: it answers 409 or 422, keeps
+  answering 429, or takes no connection. The carrier's amendment is then reversed.
+- A broker that may have taken it hasn't refused: it times out, or keeps answering 503 or another
+  5xx, or refuses only after one of those. The run exits with 4, and nothing is reversed until a
+  later run is refused.
 - A reversal restores what the carrier had, even if that was overloaded or had a set that has
   slipped. It also undoes earlier runs that never got the broker's yes, but not someone else's change.
 - After a run that was refused or cut short, the next sends each server an amendment even if it's

@@ -159,7 +159,7 @@ test "if the broker refuses, the carrier's amendment is reversed" {
   })
 }
 
-test "a broker that stays too busy to take the amendment has refused it" {
+test "a broker that keeps answering 429 has refused" {
   with_servers(() => {
     set_peer_behavior("broker", Behavior {
       path: "/packing-lists/SGN1/amendments",
@@ -168,6 +168,45 @@ test "a broker that stays too busy to take the amendment has refused it" {
 
     expect run().exit_code == 1 and Peers.made == ["carrier", "carrier"]
     expect Peers.booked() == "S: f, Y: b e"
+  })
+}
+
+test "a broker that stops taking connections before its amendment has refused" {
+  with_servers(() => {
+    set_peer_behavior("carrier", Behavior {
+      path: "/bookings/SGN1/amendments",
+      response: :slow(5s),
+    })
+
+    (result, _) = tasks.all(run, () => {
+      _ = tasks.sleep(2s)
+      set_peer("broker", :down)
+    })
+
+    expect result.exit_code == 1 and result.stdout.contains("the carrier's amendment was reversed")
+    expect Peers.made == ["carrier", "carrier"] and Peers.booked() == "S: f, Y: b e"
+  })
+}
+
+test "a broker that keeps answering 503, or another 5xx, hasn't refused, so nothing is reversed" {
+  with_servers(() => {
+    path = "/packing-lists/SGN1/amendments"
+    set_peer_behavior("broker", Behavior { path, response: :status(each(503, 500, 502, 504)) })
+
+    result = run()
+    expect result.exit_code == 4 and Peers.made == ["carrier"] and Peers.booked() == "S: f, Y: a b"
+    expect result.stdout.contains("NOT READY: the broker didn't confirm its amendment")
+
+    set_peer_behavior("broker", Behavior { path })
+    expect run().exit_code == 0 and Peers.listed() == "S: f, Y: a b"
+  })
+}
+
+test "a refusal that follows an error may be of the second attempt alone, so nothing is reversed" {
+  with_servers(() => {
+    Peers.broker_script = [:errs, :refuses, :refuses]
+    expect run().exit_code == 4 and Peers.made == ["carrier"]
+    expect run().exit_code == 1 and Peers.booked() == "S: f, Y: b e"
   })
 }
 
