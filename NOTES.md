@@ -15,7 +15,10 @@
 ## Rules that must always hold
 1. A table never travels without its chairs: all of a set's cartons are in one container.
 2. No container is loaded past its weight limit or its volume limit.
-3. A sealed container's contents are never amended, at either server.
+3. A sealed container's contents are never amended, at either server. One server's record may still
+   be brought into line with a seal that the other makes during the run. If the broker seals a
+   container after the carrier's amendment has changed it, the reversal changes it back at the
+   carrier, which then shows what was sealed in.
 4. A shipment is called ready only when both servers show identical carton counts.
 5. If the broker refuses, the carrier's amendment is reversed, or else I'm told that it wasn't.
 6. No set is forgotten: each one either ships once or is listed for its buyer to receive later.
@@ -26,6 +29,9 @@
   carrier has dropped, stops the run, since its cartons can't be moved.
 - If the carrier seals a container between the two amendments, the broker still gets its amendment,
   which lists what was sealed in. If the broker refuses it, nothing is reversed, and the run says so.
+- A reversal goes by the carrier's seals as they are then, and by the broker's as the run first read
+  them. So only the run that was under way when the broker sealed a container changes it back. A
+  later one finds that the servers differ about a sealed container, and stops.
 - A set in a sealed container ships, even if the file says that it isn't made yet.
 - A set that a server shows and the file doesn't have stops the run. To take a set off, give it a
   `ready` date after the cutoff.

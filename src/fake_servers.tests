@@ -6,10 +6,17 @@ import ./records { Booking, Contents, Listed, Records }
 import ./samples { container, records_of }
 
 // What a server does with an amendment. A script of these runs out into `accepts`.
-pub type Mood = accepts | refuses | ignores | accepts_without_reply | errs | refuses_after(Event)
+pub type Mood =
+  | accepts
+  | refuses
+  | ignores
+  | accepts_without_reply
+  | errs
+  | refuses_after(Event)
+  | accepts_then(Event)
 
-// Something that happens to a container at the carrier, in the middle of a run.
-pub type Event = sealed(Text) | dropped(Text) | emptied(Text)
+// Something that happens to a container in the middle of a run, at the carrier unless it says so.
+pub type Event = sealed(Text) | dropped(Text) | emptied(Text) | sealed_at_broker(Text)
 
 // `made` has the name of the server for each amendment that was made.
 pub shared type FakeServers {
@@ -56,12 +63,12 @@ fn FakeServers.amend(edit self, request: PeerRequest) -> FakeResponse {
   match mood {
     :refuses => return FakeResponse { status: 422, body: `{"error": "it's closed"}` }
     :refuses_after(event) => {
-      happen(edit @shown.booking, event)
+      happen(edit @shown, event)
       return FakeResponse { status: 422, body: `{"error": "it's closed"}` }
     }
     :ignores => return FakeResponse {}
     :errs => return FakeResponse { status: 500 }
-    :accepts | :accepts_without_reply => {}
+    :accepts | :accepts_without_reply | :accepts_then(_) => {}
   }
 
   if is_carrier {
@@ -71,21 +78,25 @@ fn FakeServers.amend(edit self, request: PeerRequest) -> FakeResponse {
   }
 
   @made.push(request.peer)
-  FakeResponse { status: if mood is :accepts { 200 } else { 0 } }
+  if mood is :accepts_then(event) { happen(edit @shown, event) }
+  FakeResponse { status: if mood is :accepts_without_reply { 0 } else { 200 } }
 }
 
-fn happen(edit booking: Booking, event: Event) {
+fn happen(edit shown: Records, event: Event) {
   match event {
-    :sealed(number) => for edit each in booking.containers {
+    :sealed(number) => for edit each in shown.booking.containers {
       if each.number == number { each.sealed = true }
     }
-    :emptied(number) => for edit each in booking.containers {
+    :emptied(number) => for edit each in shown.booking.containers {
       if each.number == number { each.cartons = [] }
     }
-    :dropped(number) => booking.containers.retain(each => each.number != number)
+    :dropped(number) => shown.booking.containers.retain(each => each.number != number)
+    :sealed_at_broker(number) => for edit each in shown.list.containers {
+      if each.number == number { each.sealed = true }
+    }
   }
 
-  booking.version += 1
+  if event is :sealed_at_broker(_) { shown.list.version += 1 } else { shown.booking.version += 1 }
 }
 
 // The fakes don't protect a sealed container or a limit. They fail the test.
@@ -94,6 +105,12 @@ fn amend_booking(edit shown: Records, amendment: Amendment) {
     edit booked = shown.booking.containers.first_where(each => each.number == change.number)
       else panic("the carrier has no such container")
     expect not booked.sealed
+
+    // Once the broker has sealed a container, the carrier may only be taken back to what's in it.
+    expect shown.list.containers.all(listed => {
+      not (listed.sealed and listed.number == change.number) or listed.cartons == change.cartons
+    })
+
     expect change.cartons.sum(carton => carton.kg) <= booked.max_kg
     expect change.cartons.sum(carton => carton.m3) <= booked.max_m3
     booked.cartons = change.cartons

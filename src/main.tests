@@ -241,6 +241,42 @@ test "a reversal never opens a sealed container, or undoes someone else's change
   })
 }
 
+test "if the broker seals a container that the carrier has changed, the reversal changes it back" {
+  with_servers(() => {
+    Peers.carrier_script = [:accepts_then(:sealed_at_broker("Y"))]
+    result = run()
+    expect result.exit_code == 1 and Peers.made == ["carrier", "carrier"]
+    expect result.stdout.contains(
+      "(status 409, it has changed), so the carrier's amendment was reversed"
+    )
+    expect Peers.booked() == "S: f, Y: b e" and Peers.listed() == "S: f, X: a c, Y: b e"
+
+    // The servers agree about what was sealed in, so the next run plans around it.
+    expect run().exit_code == 0
+    expect Peers.booked() == "S: f, Y: b e" and Peers.listed() == "S: f, Y: b e"
+  })
+}
+
+test "a later run that finds such a seal leaves the container for a person to settle" {
+  with_servers(() => {
+    Peers.broker_script = List.filled(4, Mood.errs)
+    expect run().exit_code == 4
+
+    Peers.shown.list.containers[1].sealed = true
+    result = run()
+    expect result.exit_code == 1 and Peers.made == ["carrier"]
+    expect result.stdout.ends_with("  - Y has different cartons at the carrier and at the broker\n")
+  })
+}
+
+test "if the carrier seals a container that it has changed, the broker still gets its amendment" {
+  with_servers(() => {
+    Peers.carrier_script = [:accepts_then(:sealed("Y"))]
+    expect run().exit_code == 0
+    expect Peers.booked() == "S: f, Y: a b" and Peers.listed() == "S: f, Y: a b"
+  })
+}
+
 test "a reversal that fails is reported" {
   with_servers(() => {
     Peers.carrier_script = [Mood.accepts] + List.filled(4, each(Mood.refuses, Mood.errs))
