@@ -1,3 +1,5 @@
+import ./drawn { Shipment }
+import ./model
 import ./samples { agreed, cartons_of, container, orders_for, records_of }
 
 fn summary(planned: Booking) -> Text {
@@ -105,4 +107,17 @@ test "whatever the records hold, a plan keeps the seals, and leaves out no set t
   open = planned.containers.filter(each => not each.sealed)
   expect open.flat_map(each => set_ids(each.cartons)).sorted() == waiting.first_items(2 * open.size)
   expect planned.containers.filter(each => each.sealed) == containers.filter(each => each.sealed)
+}
+
+test "a drawn shipment gets a plan that keeps the rules, unless a person is needed" (
+  shipment: Shipment,
+) {
+  (wanted, shown) = (shipment.orders(), shipment.records())
+  planned = make(wanted, shown) catch _ {
+    expect model.is_blocked(wanted, shown)
+    return
+  }
+
+  expect not model.is_blocked(wanted, shown)
+  model.expect_good_plan(wanted, shown, planned)
 }

@@ -1,3 +1,5 @@
+import ./drawn { Shipment }
+import ./model
 import ./samples { agreed, cartons_of, container, orders_for, records_of }
 
 fn messages(shown: Records, slipped: Str = "") -> List<Text> {
@@ -57,4 +59,11 @@ test "a set that isn't made isn't ready, unless it's already sealed in" {
 test "a stranger's set, or nothing at all, isn't ready" {
   expect messages(agreed([container("X", "z")])) == ["set z is in X, but not in the shipment file"]
   expect messages(agreed([container("X", "")])) == ["no set is aboard"]
+}
+
+test "a drawn shipment is ready just when a plain reading of the rules says so" (
+  shipment: Shipment,
+) {
+  (wanted, shown) = (shipment.orders(), shipment.records())
+  expect faults(wanted, shown).is_empty() == model.is_ready(wanted, shown)
 }

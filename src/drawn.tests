@@ -1,0 +1,137 @@
+// Generated shipments for the tests: sets of different sizes, buyers and dates, in containers of
+// different sizes, at servers that needn't agree.
+import ./cargo { Amount, Carton, Measure }
+import ./orders { FurnitureSet, Orders }
+import ./records { Booked, Listed, Records }
+import ./samples { march, records_of }
+
+// The ranges are small, so that dates often tie and loads often just meet a limit.
+type Small = Int where 1 <= it <= 4
+type Room = Int where 4 <= it <= 16
+type SetIndex = Int where 0 <= it < 7
+type Place = Int where 0 <= it < 3
+
+pub data Shipment {
+  sets: [DrawnSet; 7],
+  containers: [DrawnContainer; 3],
+  slips: List<Slip> where it.size <= 3,
+}
+
+// `cartons` has each one's weight and volume, and `place` is where both servers first had the set.
+data DrawnSet {
+  buyer: Buyer,
+  day: Small,
+  production: Production,
+  cartons: List<(Small, Small)> where 1 <= it.size <= 3,
+  place: Place?,
+}
+
+type Buyer = hagen | visser | moreau
+type Production = made | early | on_the_cutoff | late
+
+data DrawnContainer { kg: Room, m3: Room, status: Status }
+
+table Status         | is_booked: Bool | carrier_seal: Bool | broker_seal: Bool {
+  open               | true            | false              | false
+  sealed             | true            | true               | true
+  sealed_at_carrier  | true            | true               | false
+  sealed_at_broker   | true            | false              | true
+  dropped            | false           | false              | false
+  sealed_and_dropped | false           | false              | true
+}
+
+// Something that has gone wrong in one server's record, or in both.
+data Slip { side: Side, place: Place, set: SetIndex, kind: SlipKind }
+type Side = carrier | broker | both
+type SlipKind = moved | copied | lost_carton | repeated_carton | reweighed | stranger | reordered
+
+fn measure(number: Int) -> Measure { Amount.units(number * 1000) }
+
+pub fn Shipment.orders(self) -> Orders {
+  var sets = Map<Text, FurnitureSet>()
+  for at, set in @sets {
+    (id, buyer) = ("s{at}", "{set.buyer.name}")
+    cartons = List.filled_by(set.cartons.size, index => {
+      (kg, m3) = set.cartons[index]
+      Carton {
+        set: id,
+        number: index + 1,
+        buyer,
+        contents: "parts",
+        kg: measure(kg),
+        m3: measure(m3),
+      }
+    })
+
+    ready = match set.production {
+      :made => none
+      :early => some(march(1))
+      :on_the_cutoff => some(march(2))
+      :late => some(march(3))
+    }
+
+    sets[id] = FurnitureSet {
+      id,
+      buyer,
+      product: "p{at}",
+      due: march(10 + set.day),
+      ready,
+      cartons,
+    }
+  }
+
+  Orders { booking: "SGN1", sets }
+}
+
+pub fn Shipment.records(self) -> Records {
+  (booked, listed) = (@loads_at(:carrier), @loads_at(:broker))
+  var shown = records_of([], [])
+  shown.booking.cutoff = march(2)
+  for at, container in @containers {
+    if container.status.is_booked {
+      shown.booking.containers.push(Booked {
+        number: "C{at}",
+        sealed: container.status.carrier_seal,
+        max_kg: measure(container.kg),
+        max_m3: measure(container.m3),
+        cartons: booked[at],
+      })
+    }
+
+    // The broker has its containers in the other order, and leaves out most that are empty.
+    sealed = container.status.broker_seal
+    if sealed or not listed[at].is_empty() {
+      shown.list.containers.insert(0, Listed { number: "C{at}", sealed, cartons: listed[at] })
+    }
+  }
+
+  shown
+}
+
+// Returns the cartons that one server has in each container.
+fn Shipment.loads_at(self, side: Side) -> List<List<Carton>> {
+  sets = @orders().sets.values()
+  var loads = List.filled(@containers.size, List<Carton>())
+  for at, set in @sets {
+    if set.place is some(place) { loads[place].extend(sets[at].cartons) }
+  }
+
+  for slip in @slips.filter(slip => slip.side == side or slip.side is :both) {
+    set = sets[slip.set]
+    if slip.kind is :moved {
+      for edit load in loads { load.retain(carton => carton.set != set.id) }
+    }
+
+    edit load = loads[slip.place]
+    match slip.kind {
+      :moved | :copied => load.extend(set.cartons)
+      :lost_carton => _ = load.pop()
+      :repeated_carton => load.push(Carton { ..set.cartons[0], contents: "spares" })
+      :reweighed => if not load.is_empty() { load[0].kg += 1 }
+      :stranger => load.push(Carton { ..set.cartons[0], set: "stranger" })
+      :reordered => load.reverse()
+    }
+  }
+
+  loads
+}

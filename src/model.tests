@@ -1,0 +1,96 @@
+// The rules of NOTES.md, written plainly and with none of the program's helpers, for the tests that
+// draw their shipments.
+import ./cargo { Carton }
+import ./orders { FurnitureSet, Orders }
+import ./records { Booked, Booking, Records }
+
+fn is_sealed(shown: Records, number: Str) -> Bool {
+  shown.booking.containers.any(each => each.sealed and each.number == number)
+    or shown.list.containers.any(each => each.sealed and each.number == number)
+}
+
+fn numbers(shown: Records) -> List<Text> {
+  shown.booking.containers.map(each => each.number) + shown.list.containers.map(each => each.number)
+}
+
+fn booked_in(shown: Records, number: Str) -> List<Carton> {
+  shown.booking.containers.filter(each => each.number == number).flat_map(each => each.cartons)
+}
+
+fn listed_in(shown: Records, number: Str) -> List<Carton> {
+  shown.list.containers.filter(each => each.number == number).flat_map(each => each.cartons)
+}
+
+fn are_alike(these: [Carton], those: [Carton]) -> Bool {
+  (these + those).all(one => these.count(each => each == one) == those.count(each => each == one))
+}
+
+fn fits(cartons: [Carton], container: Booked) -> Bool {
+  cartons.sum(each => each.kg) <= container.max_kg
+    and cartons.sum(each => each.m3) <= container.max_m3
+}
+
+// Whether each set that these containers have any of is whole, and in just one of them.
+fn are_well_loaded(containers: [Booked], wanted: Orders) -> Bool {
+  aboard = containers.flat_map(each => each.cartons)
+  containers.all(
+    container => fits(container.cartons, container) and container.cartons.all(one => {
+      set = wanted.sets.get(one.set) else return false
+      here = container.cartons.filter(each => each.set == set.id).map(each => each.number)
+      here.sorted() == set.cartons.map(each => each.number)
+        and aboard.count(each => each.set == set.id) == here.size
+    })
+  )
+}
+
+fn is_late(set: FurnitureSet, booking: Booking) -> Bool {
+  set.ready is some(ready) and ready > booking.cutoff
+}
+
+pub fn is_aboard(set: FurnitureSet, booking: Booking) -> Bool {
+  booking.containers.any(container => container.cartons.any(each => each.set == set.id))
+}
+
+// Whether a person has to settle something before there can be a plan.
+pub fn is_blocked(wanted: Orders, shown: Records) -> Bool {
+  sealed = shown.booking.containers.filter(each => is_sealed(shown, each.number))
+  not are_well_loaded(sealed, wanted) or numbers(shown).any(number => {
+    (booked, listed) = (booked_in(shown, number), listed_in(shown, number))
+    (is_sealed(shown, number) and not are_alike(booked, listed))
+      or (booked + listed).any(each => not wanted.sets.has(each.set))
+  })
+}
+
+pub fn is_ready(wanted: Orders, shown: Records) -> Bool {
+  open = shown.booking.containers.filter(each => not is_sealed(shown, each.number))
+  numbers(shown).all(number => are_alike(booked_in(shown, number), listed_in(shown, number)))
+    and are_well_loaded(shown.booking.containers, wanted)
+    and open.all(each => each.cartons.all(one => not is_late(wanted.sets[one.set], shown.booking)))
+    and shown.booking.containers.any(each => not each.cartons.is_empty())
+}
+
+// Checks a booking that was planned from `shown` against rules 1, 2, 3 and 7.
+pub fn expect_good_plan(wanted: Orders, shown: Records, planned: Booking) {
+  expect are_well_loaded(planned.containers, wanted)
+  expect planned.containers.size == shown.booking.containers.size
+
+  waiting = wanted.sets.values().filter(set => not is_aboard(set, planned))
+  for at, container in planned.containers {
+    earlier = shown.booking.containers[at]
+    expect container == Booked { ..earlier, cartons: container.cartons }
+    if is_sealed(shown, container.number) {
+      expect container == earlier
+      continue
+    }
+
+    for carton in container.cartons {
+      set = wanted.sets[carton.set]
+      expect set.cartons.has(carton) and not is_late(set, planned)
+    }
+
+    for set in waiting.filter(set => not is_late(set, planned)) {
+      as_urgent = container.cartons.filter(carton => wanted.sets[carton.set].due <= set.due)
+      expect not fits(as_urgent + set.cartons, container)
+    }
+  }
+}
