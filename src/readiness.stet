@@ -3,7 +3,7 @@
 import time
 import ./cargo { Carton, Limit, Load, set_ids }
 import ./orders { FurnitureSet, Orders }
-import ./records { Booked, Booking, Records, cartons_in, differences }
+import ./records { Booked, Booking, Records, cartons_in, differences, held_in }
 
 pub type Fault =
   | records_differ(container: Text, booked: Int, listed: Int)
@@ -103,6 +103,8 @@ fn disagreements(shown: Records) -> List<Fault> {
 
   booked = shown.booking.contents()
   listed = shown.list.contents()
+  prove every each in shown.booking.containers { held_in(booked, each.number) == each.cartons }
+  prove every each in shown.list.containers { held_in(listed, each.number) == each.cartons }
   differences(booked, listed).map(number => {
     Fault.records_differ(number, cartons_in(booked, number).size, cartons_in(listed, number).size)
   })

@@ -40,11 +40,19 @@ pub Contents is Json
 pub fn Booked.limit(self) -> Limit { Limit { kg: @max_kg, m3: @max_m3 } }
 
 pub fn Booking.contents(self) -> List<Contents> {
+  claim are_distinct(result)
+  claim every number: Text { held_in(result, number) == @held(number) }
+
   @containers.map(container => Contents { number: container.number, cartons: container.cartons })
 }
 
 // Returns what `contents` has for each container that's still on this booking.
 pub fn Booking.filled_from(self, contents: [Contents]) -> List<Contents> {
+  claim are_distinct(result)
+  claim every number: Text {
+    held_in(result, number) == if @has(number) { held_in(contents, number) } else { [] }
+  }
+
   @containers.map(each => Contents {
     number: each.number,
     cartons: cartons_in(contents, each.number),
@@ -53,14 +61,22 @@ pub fn Booking.filled_from(self, contents: [Contents]) -> List<Contents> {
 
 // Whether this booking has these contents, apart from containers that it has since lost.
 pub fn Booking.holds(self, contents: [Contents]) -> Bool {
+  claim result == @matches(contents)
+
   differences(@contents(), @filled_from(contents)).is_empty()
 }
 
 pub fn PackingList.contents(self) -> List<Contents> {
+  claim are_distinct(result)
+  claim every number: Text { held_in(result, number) == @held(number) }
+
   @containers.map(container => Contents { number: container.number, cartons: container.cartons })
 }
 
 pub fn Records.contents_at(self, party: Party) -> List<Contents> {
+  claim are_distinct(result)
+  claim every number: Text { held_in(result, number) == @held(party, number) }
+
   match party {
     :carrier => @booking.contents()
     :broker => @list.contents()
@@ -69,6 +85,8 @@ pub fn Records.contents_at(self, party: Party) -> List<Contents> {
 
 // Either server's word is enough, since one may hear of a seal before the other.
 pub fn Records.is_sealed(self, number: Str) -> Bool {
+  claim result == @has_seal(number)
+
   @booking.containers.any(container => container.number == number and container.sealed)
     or @list.containers.any(container => container.number == number and container.sealed)
 }
@@ -76,23 +94,19 @@ pub fn Records.is_sealed(self, number: Str) -> Bool {
 // Returns the containers that a server has to change for its record to show `target`, or none if
 // one of them is sealed.
 pub fn Records.changes_for(self, party: Party, target: [Contents]) -> List<Contents>? {
-  claim if result is some(changes) { @spares_seals(changes) }
+  proved require are_distinct(target)
+
+  claim (result is not none) == @seals_allow(party, target)
+  claim if result is some(changes) { @spares_seals(changes) and @lead_to(party, changes, target) }
 
   numbers = differences(@contents_at(party), target)
   if numbers.any(number => @is_sealed(number)) { return none }
   numbers.map(number => Contents { number, cartons: cartons_in(target, number) })
 }
 
-pub spec fn Records.spares_seals(self, changes: [Contents]) -> Bool {
-  every change in changes {
-    (every booked in @booking.containers { not (booked.sealed and booked.number == change.number) })
-      and (every listed in @list.containers {
-        not (listed.sealed and listed.number == change.number)
-      })
-  }
-}
-
 pub fn cartons_in(containers: [Contents], number: Str) -> List<Carton> {
+  claim result == held_in(containers, number)
+
   at = containers.find_where(container => container.number == number) else return []
   containers[at].cartons
 }
@@ -108,33 +122,37 @@ pub fn places(containers: [Contents]) -> Map<Text, Text> {
 }
 
 // A server may list a container's cartons in any order.
-pub fn are_same_cartons(these: [Carton], those: [Carton]) -> Bool {
+fn are_same_cartons(these: [Carton], those: [Carton]) -> Bool {
+  claim result == is_permutation(these, those)
+
   these.size == those.size and in_order(these) == in_order(those)
 }
 
+// The key has every field, so that even two cartons with the same number have just one order.
 fn in_order(cartons: [Carton]) -> List<Carton> {
-  cartons.sorted_by(carton => (carton.set[..], carton.number))
+  cartons.sorted_by(it => (it.set[..], it.number, it.buyer[..], it.contents[..], it.kg, it.m3))
 }
 
 // Returns the numbers of the containers whose cartons aren't the same in both lists.
 pub fn differences(these: [Contents], those: [Contents]) -> List<Text> {
-  claim if result.is_empty() { has_counts_of(these, those) and has_counts_of(those, these) }
+  claim every number: Text { result.has(number) or agree_on(these, those, number) }
+  claim if are_distinct(these) and are_distinct(those) {
+    every number in result { not agree_on(these, those, number) }
+  }
 
   var numbers = unmatched(these, those)
   for number in unmatched(those, these) { numbers.push_unique(number) }
   numbers
 }
 
-spec fn has_counts_of(these: [Contents], those: [Contents]) -> Bool {
-  every this in these {
-    this.cartons.size == 0 or any that in those {
-      that.number == this.number and that.cartons.size == this.cartons.size
-    }
-  }
-}
-
 fn unmatched(these: [Contents], those: [Contents]) -> List<Text> {
-  claim if result.is_empty() { has_counts_of(these, those) }
+  claim every this in these {
+    result.has(this.number) or agree_on(these, those, this.number)
+  }
+
+  claim if are_distinct(these) {
+    every number in result { not agree_on(these, those, number) }
+  }
 
   var numbers = List<Text>()
   for this in these {
@@ -144,4 +162,76 @@ fn unmatched(these: [Contents], those: [Contents]) -> List<Text> {
   }
 
   numbers
+}
+
+// ## Terms for claims
+
+pub spec fn are_distinct(containers: [Contents]) -> Bool {
+  containers.all_distinct(container => container.number)
+}
+
+// The cartons in the container that has this number. There are none if it isn't listed.
+pub spec fn held_in(containers: [Contents], number: Text) -> [Carton] {
+  at = containers.find_where(container => container.number == number) else return []
+  containers[at].cartons
+}
+
+pub spec fn Booking.held(self, number: Text) -> [Carton] {
+  at = @containers.find_where(container => container.number == number) else return []
+  @containers[at].cartons
+}
+
+pub spec fn PackingList.held(self, number: Text) -> [Carton] {
+  at = @containers.find_where(container => container.number == number) else return []
+  @containers[at].cartons
+}
+
+pub spec fn Records.held(self, party: Party, number: Text) -> [Carton] {
+  match party {
+    :carrier => @booking.held(number)
+    :broker => @list.held(number)
+  }
+}
+
+pub spec fn agree_on(these: [Contents], those: [Contents], number: Text) -> Bool {
+  is_permutation(held_in(these, number), held_in(those, number))
+}
+
+pub spec fn Booking.has(self, number: Text) -> Bool {
+  any container in @containers { container.number == number }
+}
+
+// Each container on the booking has the cartons that `contents` has for it.
+pub spec fn Booking.matches(self, contents: [Contents]) -> Bool {
+  every container in @containers {
+    is_permutation(container.cartons, held_in(contents, container.number))
+  }
+}
+
+pub spec fn Records.has_seal(self, number: Text) -> Bool {
+  (any booked in @booking.containers { booked.sealed and booked.number == number })
+    or (any listed in @list.containers { listed.sealed and listed.number == number })
+}
+
+pub spec fn Records.spares_seals(self, changes: [Contents]) -> Bool {
+  every change in changes { not @has_seal(change.number) }
+}
+
+// The server already has what `target` has, in each container that's sealed.
+pub spec fn Records.seals_allow(self, party: Party, target: [Contents]) -> Bool {
+  every number: Text {
+    if @has_seal(number) {
+      is_permutation(@held(party, number), held_in(target, number))
+    }
+  }
+}
+
+// A server that made these changes would show `target`: each change has the target's cartons, and
+// each container that's left alone has them already.
+pub spec fn Records.lead_to(self, party: Party, changes: [Contents], target: [Contents]) -> Bool {
+  (every change in changes { change.cartons == held_in(target, change.number) })
+    and (every number: Text {
+      (any change in changes { change.number == number })
+        or is_permutation(@held(party, number), held_in(target, number))
+    })
 }
