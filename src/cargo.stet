@@ -15,7 +15,13 @@ pub data Carton { set: Name, number: Int, buyer: Text, contents: Text, kg: Measu
 pub Carton is Json
 
 // Returns each set's id once, in the order of the cartons.
-pub fn set_ids(cartons: [Carton]) -> List<Text> { Set.of(cartons.map(carton => carton.set)).keys() }
+pub fn set_ids(cartons: [Carton]) -> List<Text> {
+  claim every id: Text {
+    result.has(id) == any carton in cartons { carton.set == id }
+  }
+
+  Set.of(cartons.map(carton => carton.set)).keys()
+}
 
 // What some cartons come to.
 pub data Load { kg: Amount = 0, m3: Amount = 0 }

@@ -122,7 +122,7 @@ fn confirm(wanted: Orders, api: Servers, earlier: PackingList, planned: Booking)
 
 fn announce_ready(lists: Str, wanted: Orders, shown: Records) {
   proved require readiness.counts_are_identical(shown)
-  proved require readiness.is_fit_to_travel(shown.booking, wanted)
+  proved require readiness.is_ready(wanted, shown)
 
   count = shown.booking.containers.sum(container => container.cartons.size)
   Console.print(

@@ -16,7 +16,13 @@ pub data FurnitureSet {
 pub data Orders { booking: Name, sets: Map<Text, FurnitureSet> }
 
 pub fn FurnitureSet.is_made_by(self, cutoff: time.Date) -> Bool {
+  claim result == not @misses(cutoff)
+
   if @ready is some(ready) { ready <= cutoff } else { true }
+}
+
+pub spec fn FurnitureSet.misses(self, cutoff: time.Date) -> Bool {
+  @ready is some(ready) and ready > cutoff
 }
 
 // ## The file's format

@@ -3,7 +3,7 @@
 import time
 import ./cargo { Carton, Limit, Load, set_ids }
 import ./orders { FurnitureSet, Orders }
-import ./records { Booked, Booking, Records, cartons_in, differences, held_in }
+import ./records { Booked, Booking, Contents, Records, cartons_in, differences, held_in }
 
 pub type Fault =
   | records_differ(container: Text, booked: Int, listed: Int)
@@ -48,25 +48,104 @@ pub spec fn is_within_limits(container: Booked) -> Bool {
     and container.cartons.sum(carton => carton.m3) <= container.max_m3
 }
 
+// The cartons of this set that are here are one of each that it should have.
+pub spec fn has_all_of(cartons: [Carton], wanted: Orders, id: Text) -> Bool {
+  wanted.sets.get(id) is some(set)
+    and cartons.count(carton => carton.set == id) == set.cartons.size
+    and every part in set.cartons {
+      any carton in cartons { carton.set == id and carton.number == part.number }
+    }
+}
+
 // Wherever one of a set's cartons is, all of them are.
 pub spec fn has_whole_sets(container: Booked, wanted: Orders) -> Bool {
-  every carton in container.cartons {
-    wanted.sets.get(carton.set) is some(set) and every part in set.cartons {
-      any other in container.cartons { other.set == carton.set and other.number == part.number }
-    }
+  every carton in container.cartons { has_all_of(container.cartons, wanted, carton.set) }
+}
+
+pub spec fn share_no_set(one: Booked, other: Booked) -> Bool {
+  every carton in one.cartons { not other.carries(carton.set) }
+}
+
+pub spec fn has_no_set_twice(booking: Booking) -> Bool {
+  every i, one in booking.containers {
+    every j, other in booking.containers { i == j or share_no_set(one, other) }
   }
 }
 
 pub spec fn is_fit_to_travel(booking: Booking, wanted: Orders) -> Bool {
-  every container in booking.containers {
+  has_no_set_twice(booking) and every container in booking.containers {
     is_within_limits(container) and has_whole_sets(container, wanted)
+  }
+}
+
+pub spec fn has_no_late_set(container: Booked, wanted: Orders, cutoff: time.Date) -> Bool {
+  every carton in container.cartons {
+    not (wanted.sets.get(carton.set) is some(set) and set.misses(cutoff))
+  }
+}
+
+spec fn late_sets_are_sealed_in(wanted: Orders, shown: Records) -> Bool {
+  every container in shown.booking.containers {
+    shown.has_seal(container.number) or has_no_late_set(container, wanted, shown.booking.cutoff)
+  }
+}
+
+pub spec fn is_ready(wanted: Orders, shown: Records) -> Bool {
+  (every number: Text { shown.agree_on(number) })
+    and is_fit_to_travel(shown.booking, wanted)
+    and late_sets_are_sealed_in(wanted, shown)
+    and (any container in shown.booking.containers { container.cartons.size > 0 })
+}
+
+pub spec fn sealed_are_fit_to_travel(wanted: Orders, shown: Records) -> Bool {
+  every one in shown.booking.containers {
+    if shown.has_seal(one.number) {
+      is_within_limits(one)
+        and has_whole_sets(one, wanted)
+        and every other in shown.booking.containers {
+          if other.number != one.number and shown.has_seal(other.number) {
+            share_no_set(one, other)
+          }
+        }
+    }
+  }
+}
+
+spec fn are_known(cartons: [Carton], wanted: Orders) -> Bool {
+  every carton in cartons { wanted.sets.has(carton.set) }
+}
+
+// Nothing is wrong with a sealed container, and the file has every set that a server shows.
+pub spec fn can_be_planned(wanted: Orders, shown: Records) -> Bool {
+  (every number: Text {
+    if shown.has_seal(number) { shown.agree_on(number) }
+  })
+    and sealed_are_fit_to_travel(wanted, shown)
+    and (every booked in shown.booking.containers { are_known(booked.cartons, wanted) })
+    and (every listed in shown.list.containers { are_known(listed.cartons, wanted) })
+}
+
+// Records that are ready never stop a run.
+pub proof fn ready_can_be_planned(wanted: Orders, shown: Records) {
+  claim if is_ready(wanted, shown) { can_be_planned(wanted, shown) }
+
+  if is_ready(wanted, shown) {
+    prove every listed in shown.list.containers { are_known(listed.cartons, wanted) } by {
+      prove shown.list.held(listed.number) == listed.cartons
+      prove are_known(shown.booking.held(listed.number), wanted)
+      permutation_all(
+        listed.cartons,
+        shown.booking.held(listed.number),
+        carton => wanted.sets.has(carton.set),
+      )
+    }
   }
 }
 
 // The shipment is ready if this finds nothing.
 pub fn faults(wanted: Orders, shown: Records) -> List<Fault> {
+  claim result.is_empty() == is_ready(wanted, shown)
   claim if result.is_empty() { counts_are_identical(shown) }
-  claim if result.is_empty() { is_fit_to_travel(shown.booking, wanted) }
 
   var found = disagreements(shown) + loading_faults(wanted, shown)
   if shown.booking.containers.all(container => container.cartons.is_empty()) {
@@ -79,26 +158,56 @@ pub fn faults(wanted: Orders, shown: Records) -> List<Fault> {
 // Returns the faults that no amendment may mend: those of sealed containers, and sets that the file
 // doesn't know, which would otherwise vanish from the records without a word.
 pub fn obstacles(wanted: Orders, shown: Records) -> List<Fault> {
-  var found = disagreements(shown).filter(fault => {
-    fault is :records_differ(number, _, _) and shown.is_sealed(number)
-  })
+  claim result.is_empty() == can_be_planned(wanted, shown)
 
-  sealed = shown.booking.containers.filter(container => shown.is_sealed(container.number))
-  found.append(loading_faults(wanted, Records {
-    ..shown,
-    booking: Booking { ..shown.booking, containers: sealed },
-  }))
-
-  for container in shown.booking.contents() + shown.list.contents() {
-    for id in set_ids(container.cartons) {
-      if not wanted.sets.has(id) { found.push_unique(:unknown_set(container.number, id)) }
-    }
+  var found = sealed_disagreements(shown) + sealed_loading_faults(wanted, shown)
+  for fault in unknown_sets(wanted, shown.booking.contents() + shown.list.contents()) {
+    found.push_unique(fault)
   }
 
   found
 }
 
+fn sealed_disagreements(shown: Records) -> List<Fault> {
+  claim result.is_empty() == every number: Text {
+    if shown.has_seal(number) { shown.agree_on(number) }
+  }
+
+  disagreements(shown).filter(fault => {
+    fault is :records_differ(number, _, _) and shown.is_sealed(number)
+  })
+}
+
+fn sealed_loading_faults(wanted: Orders, shown: Records) -> List<Fault> {
+  claim result.is_empty() == sealed_are_fit_to_travel(wanted, shown)
+
+  sealed = shown.booking.containers.filter(container => shown.is_sealed(container.number))
+  loading_faults(wanted, Records {
+    ..shown,
+    booking: Booking { ..shown.booking, containers: sealed },
+  })
+}
+
+fn unknown_sets(wanted: Orders, containers: [Contents]) -> List<Fault> {
+  claim result.is_empty() == every container in containers { are_known(container.cartons, wanted) }
+
+  containers.flat_map(container => {
+    set_ids(container.cartons)
+      .filter(id => not wanted.sets.has(id))
+      .map(id => Fault.unknown_set(container.number, id))
+  })
+}
+
 fn disagreements(shown: Records) -> List<Fault> {
+  claim every fault in result {
+    fault is :records_differ(number, _, _) and not shown.agree_on(number)
+  }
+
+  claim every number: Text {
+    shown.agree_on(number)
+      or any fault in result { fault is :records_differ(named, _, _) and named == number }
+  }
+
   claim if result.is_empty() { counts_are_identical(shown) }
 
   booked = shown.booking.contents()
@@ -112,14 +221,15 @@ fn disagreements(shown: Records) -> List<Fault> {
 
 // Checks how the carrier's containers are loaded.
 pub fn loading_faults(wanted: Orders, shown: Records) -> List<Fault> {
-  claim if result.is_empty() { is_fit_to_travel(shown.booking, wanted) }
+  claim result.is_empty()
+    == (is_fit_to_travel(shown.booking, wanted) and late_sets_are_sealed_in(wanted, shown))
 
   var found = List<Fault>()
   for at, container in shown.booking.containers {
-    invariant if found.is_empty() {
-      every done in shown.booking.containers[..at] {
-        is_within_limits(done) and has_whole_sets(done, wanted)
-      }
+    invariant found.is_empty() == every done in shown.booking.containers[..at] {
+      is_within_limits(done)
+        and has_whole_sets(done, wanted)
+        and (shown.has_seal(done.number) or has_no_late_set(done, wanted, shown.booking.cutoff))
     }
 
     found.append(overload(container) + broken_sets(container, wanted))
@@ -142,23 +252,25 @@ fn overload(container: Booked) -> List<Fault> {
 }
 
 fn broken_sets(container: Booked, wanted: Orders) -> List<Fault> {
-  claim if result.is_empty() { has_whole_sets(container, wanted) }
+  claim result.is_empty() == has_whole_sets(container, wanted)
 
   by_set = container.cartons.group_by(carton => carton.set)
   var found = List<Fault>()
   for id, cartons in by_set {
-    invariant if found.is_empty() {
-      every done, group in by_set {
-        _rest.has(done) or (wanted.sets.get(done) is some(set) and is_whole(set, group))
-      }
+    invariant found.is_empty() == every done, _ in by_set {
+      _rest.has(done) or has_all_of(container.cartons, wanted, done)
     }
 
+    prove cartons == container.cartons.filter(carton => carton.set == id)
+    prove has_all_of(container.cartons, wanted, id)
+      == (wanted.sets.get(id) is some(set) and is_whole(set, cartons))
     match wanted.sets.get(id) {
       none => found.push(:unknown_set(container.number, id))
       some(set) => if not is_whole(set, cartons) { found.push(:split_set(container.number, id)) }
     }
   }
 
+  prove every id, group in by_set { group[0].set == id and container.cartons.has(group[0]) }
   found
 }
 
@@ -168,18 +280,29 @@ fn is_whole(set: FurnitureSet, cartons: [Carton]) -> Bool {
 }
 
 fn unmade_sets(container: Booked, wanted: Orders, cutoff: time.Date) -> List<Fault> {
+  claim result.is_empty() == has_no_late_set(container, wanted, cutoff)
+
   set_ids(container.cartons)
     .filter(id => wanted.sets.get(id) is some(set) and not set.is_made_by(cutoff))
     .map(id => Fault.unmade_set(container.number, id))
 }
 
 fn repeated_sets(booking: Booking) -> List<Fault> {
+  claim result.is_empty() == has_no_set_twice(booking)
+
   var found = List<Fault>(), seen = Set<Text>()
-  for container in booking.containers {
-    for id in set_ids(container.cartons) {
-      if seen.has(id) { found.push(:repeated_set(container.number, id)) }
-      seen.add(id)
+  for at, container in booking.containers {
+    invariant every id: Text {
+      seen.has(id) == any i in 0..at { booking.containers[i].carries(id) }
     }
+
+    invariant found.is_empty() == every i in 0..at {
+      every j in 0..i { share_no_set(booking.containers[i], booking.containers[j]) }
+    }
+
+    ids = set_ids(container.cartons)
+    found.append(ids.filter(id => seen.has(id)).map(id => Fault.repeated_set(container.number, id)))
+    seen.extend(ids)
   }
 
   found

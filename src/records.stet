@@ -197,6 +197,14 @@ pub spec fn agree_on(these: [Contents], those: [Contents], number: Text) -> Bool
   is_permutation(held_in(these, number), held_in(those, number))
 }
 
+pub spec fn Records.agree_on(self, number: Text) -> Bool {
+  is_permutation(@booking.held(number), @list.held(number))
+}
+
+pub spec fn Booked.carries(self, id: Text) -> Bool {
+  any carton in @cartons { carton.set == id }
+}
+
 pub spec fn Booking.has(self, number: Text) -> Bool {
   any container in @containers { container.number == number }
 }
