@@ -63,17 +63,14 @@ version, including a seal and an amendment that names no container.
   cartons at both servers. Each of the carrier's containers is then within both limits, and has all
   the cartons of every set that it has any of.
 - No amendment or reversal names a container that's sealed in the records it was worked out from.
-- The packing step keeps within both limits, and places or leaves behind each set that it's given
-  just once. It leaves none behind that would fit in a container if the sets due later were taken
-  out. Choosing the sets and containers to give it, and listing the cartons after, are only tested.
+- A plan keeps each set whole and in just one container, within both limits, and leaves sealed
+  containers as they are. It leaves no set behind that's made in time and would fit in an open
+  container if the sets due later were taken out.
 - The broker isn't asked after the carrier has refused or failed to confirm. A refusal by the broker
   always starts the reversal, which is only reported as done if the carrier accepted it.
 - No amendment is sent before the journal is saved, and a dry run sends none.
 
-**Checked on every run:** before a plan is sent, its sets are whole and its containers within limits.
-
-**Only tested:** that a good shipment does get called ready, that no set is in two containers, that
-the servers' cartons match one for one, what a reversal restores, reading the file and the servers'
+**Only tested:** what a reversal restores, reading the file and the servers'
 answers, and the report. The tests run the command against fake servers with lost and late replies,
 kills, power cuts and two runs at once. A script runs it over real sockets on 40,000 sets in 1,000
 containers, which takes about 4 seconds and 260 MB.

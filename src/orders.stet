@@ -10,10 +10,11 @@ pub data FurnitureSet {
   due: time.Date,
   ready: time.Date?,  // When production ends, or none if the set is already made.
   cartons: List<Carton>,
-}
+} where cartons.size > 0 and every carton in cartons { carton.set == id }
 
 // `sets` is by id, in the file's order.
 pub data Orders { booking: Name, sets: Map<Text, FurnitureSet> }
+  where every id, set in sets { set.id == id }
 
 pub fn FurnitureSet.is_made_by(self, cutoff: time.Date) -> Bool {
   claim result == not @misses(cutoff)

@@ -19,13 +19,20 @@ pub type Hold { pub readonly limit: Limit, pub readonly lots: List<Lot> = [], us
 pub data Packing { holds: List<Hold>, left: List<Lot> }
 
 // Whether the lot would fit if all that's due after it were taken out of the hold.
-spec fn could_make_room(hold: Hold, lot: Lot) -> Bool {
+pub spec fn could_make_room(hold: Hold, lot: Lot) -> Bool {
   as_urgent = hold.lots.filter(other => other.due <= lot.due)
   as_urgent.sum(other => other.load.kg) + lot.load.kg <= hold.limit.kg
     and as_urgent.sum(other => other.load.m3) + lot.load.m3 <= hold.limit.m3
 }
 
-spec fn times_in(holds: [Hold], left: [Lot], id: Text) -> Int {
+pub spec fn are_among(holds: [Hold], left: [Lot], lots: [Lot]) -> Bool {
+  (every lot in left { lots.has(lot) })
+    and (every hold in holds {
+      every lot in hold.lots { lots.has(lot) }
+    })
+}
+
+pub spec fn times_in(holds: [Hold], left: [Lot], id: Text) -> Int {
   holds.sum(hold => hold.lots.count(lot => lot.id == id)) + left.count(lot => lot.id == id)
 }
 
@@ -37,6 +44,9 @@ pub fn pack(lots: [Lot], limits: [Limit]) -> Packing {
   claim every id: Text {
     times_in(result.holds, result.left, id) == lots.count(lot => lot.id == id)
   }
+
+  // A set is packed with the date and the load that it was given.
+  claim are_among(result.holds, result.left, lots)
 
   // No set is left behind for the sake of one that's due later, or while there's room for it.
   claim every lot in result.left {
@@ -64,6 +74,7 @@ fn pack_in_order(queue: [Lot], limits: [Limit], strategy: Strategy) -> Packing {
     times_in(result.holds, result.left, id) == queue.count(lot => lot.id == id)
   }
 
+  claim are_among(result.holds, result.left, queue)
   claim every lot in result.left {
     every hold in result.holds { not could_make_room(hold, lot) }
   }
@@ -76,6 +87,7 @@ fn pack_in_order(queue: [Lot], limits: [Limit], strategy: Strategy) -> Packing {
       times_in(holds, left, id) == queue[..turn].count(each => each.id == id)
     }
 
+    invariant are_among(holds, left, queue)
     invariant turn == queue.size or every hold in holds {
       every placed in hold.lots { placed.due <= queue[turn].due }
     }

@@ -1,8 +1,11 @@
 // Works out what the booking should hold.
-import ./cargo { Load, set_ids }
-import ./orders { Orders }
-import ./packing { Lot }
-import ./readiness { Fault, is_fit_to_travel }
+part proofs/plan
+
+import time
+import ./cargo { Carton, Load, set_ids }
+import ./orders { FurnitureSet, Orders }
+import ./packing { Hold, Lot, Packing }
+import ./readiness { Fault, can_be_planned, has_whole_sets, is_fit_to_travel, is_within_limits }
 import ./records { Booked, Booking, Records }
 
 // The records have faults that a person has to settle first.
@@ -10,43 +13,185 @@ pub data Blocked { faults: List<Fault> }
 
 // Returns the booking as it should be.
 pub fn make(wanted: Orders, shown: Records) -> Booking {
-  claim if succeeds { is_fit_to_travel(result, wanted) }
+  // Good records always get a plan, which keeps the seals, the limits and each set in one place.
+  claim succeeds == can_be_planned(wanted, shown)
+  claim if succeeds {
+    changes_only_open_loads(result, shown) and is_fit_to_travel(result, wanted)
+  }
+
+  // The open containers get the file's sets that are made in time, with none passed over.
+  claim if succeeds { loads_made_sets(result, wanted, shown) }
+  claim if succeeds { leaves_no_set_for_a_later_one(result, wanted, shown) }
 
   faults = readiness.obstacles(wanted, shown)
   if not faults.is_empty() { fail Blocked { faults } }
 
   open = shown.booking.containers.filter(container => not shown.is_sealed(container.number))
-  packed = packing.pack(lots_to_pack(wanted, shown, open), open.map(container => container.limit()))
+  loaded = load_open(wanted, shown, open)
+  containers = shown.booking.containers.map(container => {
+    loaded.first_where(each => each.number == container.number) else container
+  })
 
-  var planned = copy shown.booking
-  for edit container in planned.containers {
-    at = open.find_where(each => each.number == container.number) else continue
-    container.cartons = packed.holds[at].lots.flat_map(lot => wanted.sets[lot.id].cartons)
+  prove every each in loaded { containers.has(each) } by {
+    prove any container in shown.booking.containers { container.number == each.number }
   }
 
-  if not readiness.loading_faults(wanted, Records { ..shown, booking: planned }).is_empty() {
-    panic("a packing keeps sets whole and within limits")
+  prove every container in containers { shown.has_seal(container.number) or loaded.has(container) }
+  prove every id: Text {
+    if is_sealed_in(shown, id) {
+      any container in containers { container.carries(id) }
+    }
   }
 
-  planned
+  Booking { ..shown.booking, containers }
+}
+
+// Returns the open containers, with the cartons that they should hold.
+fn load_open(wanted: Orders, shown: Records, open: [Booked]) -> List<Booked> {
+  claim result.size == open.size
+  claim every at, container in result { is_same_container(container, open[at]) }
+  claim are_well_loaded(result, wanted, shown)
+
+  lots = lots_to_pack(wanted, shown, open)
+  packed = packing.pack(lots, open.map(container => container.limit()))
+  loaded = List.filled_by(open.size, at => Booked {
+    ..open[at],
+    cartons: cartons_for(packed.holds[at].lots, wanted),
+  })
+
+  proof loading_a_packing(loaded, packed, lots, wanted, shown)
+  loaded
 }
 
 // Returns the sets that will be made in time, and aren't already sealed in.
 fn lots_to_pack(wanted: Orders, shown: Records, open: [Booked]) -> List<Lot> {
-  var sealed_in = Set<Text>(), homes = Map<Text, Int>()
-  for container in shown.booking.containers {
-    if shown.is_sealed(container.number) { sealed_in.extend(set_ids(container.cartons)) }
+  claim every id: Text {
+    result.count(lot => lot.id == id) == if needs_room(wanted, shown, id) { 1 } else { 0 }
   }
 
+  claim every lot in result { stands_for_its_set(lot, wanted) }
+
+  sealed_in = sealed_sets(shown)
+  var homes = Map<Text, Int>()
   for at, container in open {
     for id in set_ids(container.cartons) { homes[id] = at }
   }
 
   var lots = List<Lot>()
   for id, set in wanted.sets {
+    invariant every done: Text {
+      lots.count(lot => lot.id == done)
+        == if needs_room(wanted, shown, done) and not _rest.has(done) { 1 } else { 0 }
+    }
+
+    invariant every lot in lots { stands_for_its_set(lot, wanted) }
+
     if sealed_in.has(id) or not set.is_made_by(shown.booking.cutoff) { continue }
     lots.push(Lot { id, due: set.due, load: Load.of(set.cartons), home: homes.get(id) })
   }
 
   lots
+}
+
+fn sealed_sets(shown: Records) -> Set<Text> {
+  claim every id: Text { result.has(id) == is_sealed_in(shown, id) }
+
+  var ids = Set<Text>()
+  for at, container in shown.booking.containers {
+    invariant every id: Text {
+      ids.has(id) == any done in shown.booking.containers[..at] {
+        shown.has_seal(done.number) and done.carries(id)
+      }
+    }
+
+    if shown.is_sealed(container.number) { ids.extend(set_ids(container.cartons)) }
+  }
+
+  ids
+}
+
+fn cartons_for(lots: [Lot], wanted: Orders) -> List<Carton> {
+  claim result == cartons_of_lots(lots, wanted)
+
+  var cartons = List<Carton>()
+  for at, lot in lots {
+    invariant cartons == cartons_of_lots(lots[..at], wanted)
+
+    cartons.extend(wanted.sets[lot.id].cartons)
+  }
+
+  cartons
+}
+
+// ## Terms for claims
+
+spec fn is_same_container(one: Booked, other: Booked) -> Bool {
+  one.number == other.number
+    and one.sealed == other.sealed
+    and one.max_kg == other.max_kg
+    and one.max_m3 == other.max_m3
+}
+
+// The plan has the booking's containers, and those that are sealed hold what they held.
+pub spec fn changes_only_open_loads(planned: Booking, shown: Records) -> Bool {
+  planned.cutoff == shown.booking.cutoff
+    and planned.containers.size == shown.booking.containers.size
+    and every at, earlier in shown.booking.containers {
+      is_same_container(planned.containers[at], earlier)
+        and if shown.has_seal(earlier.number) { planned.containers[at].cartons == earlier.cartons }
+    }
+}
+
+spec fn is_sealed_in(shown: Records, id: Text) -> Bool {
+  any container in shown.booking.containers {
+    shown.has_seal(container.number) and container.carries(id)
+  }
+}
+
+spec fn needs_room(wanted: Orders, shown: Records, id: Text) -> Bool {
+  wanted.sets.get(id) is some(set)
+    and not set.misses(shown.booking.cutoff)
+    and not is_sealed_in(shown, id)
+}
+
+// Each set here has just the cartons that the file gives it, with the file's weights and volumes.
+spec fn has_file_cartons(container: Booked, wanted: Orders) -> Bool {
+  every carton in container.cartons {
+    wanted.sets.get(carton.set) is some(set)
+      and container.cartons.filter(other => other.set == carton.set) == set.cartons
+  }
+}
+
+pub spec fn loads_made_sets(planned: Booking, wanted: Orders, shown: Records) -> Bool {
+  every container in planned.containers {
+    shown.has_seal(container.number)
+      or (has_file_cartons(container, wanted)
+        and readiness.has_no_late_set(container, wanted, shown.booking.cutoff))
+  }
+}
+
+spec fn due_by(cartons: [Carton], wanted: Orders, day: time.Date) -> [Carton] {
+  cartons.filter(carton => wanted.sets.get(carton.set) is some(set) and set.due <= day)
+}
+
+// Whether the set would fit if all that's due after it were taken out of the container.
+spec fn could_take(container: Booked, set: FurnitureSet, wanted: Orders) -> Bool {
+  staying = due_by(container.cartons, wanted, set.due)
+  staying.sum(carton => carton.kg) + set.cartons.sum(carton => carton.kg) <= container.max_kg
+    and staying.sum(carton => carton.m3) + set.cartons.sum(carton => carton.m3) <= container.max_m3
+}
+
+// Each set in the file is aboard, or won't be made in time, or couldn't go in any open container.
+pub spec fn leaves_no_set_for_a_later_one(
+  planned: Booking,
+  wanted: Orders,
+  shown: Records,
+) -> Bool {
+  every id, set in wanted.sets {
+    planned.carries(id)
+      or set.misses(shown.booking.cutoff)
+      or every container in planned.containers {
+        shown.has_seal(container.number) or not could_take(container, set, wanted)
+      }
+  }
 }

@@ -205,6 +205,10 @@ pub spec fn Booked.carries(self, id: Text) -> Bool {
   any carton in @cartons { carton.set == id }
 }
 
+pub spec fn Booking.carries(self, id: Text) -> Bool {
+  any container in @containers { container.carries(id) }
+}
+
 pub spec fn Booking.has(self, number: Text) -> Bool {
   any container in @containers { container.number == number }
 }
