@@ -94,3 +94,19 @@ pub fn expect_good_plan(wanted: Orders, shown: Records, planned: Booking) {
     }
   }
 }
+
+// Checks a printed report against rule 6.
+pub fn expect_later_deliveries(wanted: Orders, booking: Booking, report: Str) {
+  var printed = List<(Text, Text)>()
+  for section in report.split_text("\n\n") {
+    (buyer, some(_)) = section.cut_text(" will receive ") else continue
+
+    // The rows follow the buyer's line and the headings.
+    rows = section.lines()[2..]
+    expect section.starts_with("{buyer} will receive {rows.size} set")
+    for row in rows { printed.push((buyer, row.trim().cut(' ').0)) }
+  }
+
+  left = wanted.sets.values().filter(set => not is_aboard(set, booking))
+  expect printed.sorted() == left.map(set => ("{set.buyer}", "{set.id}")).sorted()
+}

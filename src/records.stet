@@ -113,6 +113,12 @@ pub fn cartons_in(containers: [Contents], number: Str) -> List<Carton> {
 
 // Maps each set to the number of its container.
 pub fn places(containers: [Contents]) -> Map<Text, Text> {
+  claim every id: Text {
+    result.has(id) == any container in containers {
+      any carton in container.cartons { carton.set == id }
+    }
+  }
+
   var by_set = Map<Text, Text>()
   for container in containers {
     for carton in container.cartons { by_set[carton.set] = container.number }

@@ -60,12 +60,11 @@ fn set_row(set: FurnitureSet?, cartons: [Carton]) -> List<Text> {
 
 // Lists each buyer's sets that aren't aboard, in order of due date.
 pub fn later_deliveries(wanted: Orders, booking: Booking) -> Text {
-  aboard = places(booking.contents())
-  later = wanted.sets.values().filter(set => not aboard.has(set.id))
+  later = later_by_buyer(wanted, booking)
   if later.is_empty() { return "No buyer has anything to receive later.\n\n" }
 
   var text = ""
-  for buyer, sets in later.sorted_by(set => (set.buyer[..], set.due)).group_by(set => set.buyer) {
+  for buyer, sets in later {
     text.add(line("{buyer} will receive {sets.size.with_noun("set", "sets")} later"))
 
     var rows: List<List<Text>> = [["Set", "Product", "Due", "Cartons", "Reason"]]
@@ -77,6 +76,61 @@ pub fn later_deliveries(wanted: Orders, booking: Booking) -> Text {
   }
 
   text
+}
+
+fn later_by_buyer(wanted: Orders, booking: Booking) -> Map<Text, List<FurnitureSet>> {
+  // A set that isn't aboard is listed once, under its own buyer, and one that's aboard isn't
+  // listed.
+  claim every id, set in wanted.sets {
+    every buyer: Text {
+      (result.get(buyer) else []).count(each => each.id == id)
+        == if buyer == set.buyer and not booking.carries(id) { 1 } else { 0 }
+    }
+  }
+
+  // Nothing else is listed.
+  claim every _, sets in result {
+    sets.size > 0 and every set in sets { wanted.sets.get(set.id) == set }
+  }
+
+  later = sets_not_aboard(wanted, booking).sorted_by(set => (set.buyer[..], set.due))
+  by_buyer = later.group_by(set => set.buyer)
+  prove every set in later { wanted.sets.get(set.id) == set }
+  prove every buyer: Text {
+    (by_buyer.get(buyer) else []) == later.filter(set => set.buyer == buyer)
+  }
+
+  prove every id, set in wanted.sets {
+    every buyer: Text {
+      later.filter(each => each.buyer == buyer).count(each => each.id == id)
+        == if buyer == set.buyer { later.count(each => each.id == id) } else { 0 }
+    }
+  } by {
+    only_its_buyer_gets(later, set, buyer)
+  }
+
+  by_buyer
+}
+
+proof fn only_its_buyer_gets(sets: [FurnitureSet], set: FurnitureSet, buyer: Text) {
+  require every each in sets {
+    if each.id == set.id { each.buyer == set.buyer }
+  }
+
+  claim sets.filter(each => each.buyer == buyer).count(each => each.id == set.id)
+    == if buyer == set.buyer { sets.count(each => each.id == set.id) } else { 0 }
+}
+
+fn sets_not_aboard(wanted: Orders, booking: Booking) -> List<FurnitureSet> {
+  claim every id: Text {
+    result.count(set => set.id == id)
+      == if wanted.sets.has(id) and not booking.carries(id) { 1 } else { 0 }
+  }
+
+  claim every set in result { wanted.sets.get(set.id) == set }
+
+  aboard = places(booking.contents())
+  wanted.sets.values().filter(set => not aboard.has(set.id))
 }
 
 fn reason_left(set: FurnitureSet, booking: Booking) -> Text {

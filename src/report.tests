@@ -1,3 +1,5 @@
+import ./drawn { Shipment }
+import ./model
 import ./samples { agreed, container, orders_for, records_of }
 
 test "the lists show each container's sets, and which have moved" {
@@ -37,6 +39,11 @@ test "each buyer is told what comes later, and why" {
 
 
     """
+}
+
+test "each drawn set that isn't aboard is printed once, under its own buyer" (shipment: Shipment) {
+  (wanted, booking) = (shipment.orders(), shipment.records().booking)
+  model.expect_later_deliveries(wanted, booking, later_deliveries(wanted, booking))
 }
 
 test "when everything ships, the report says so" {
