@@ -48,6 +48,7 @@
   later run is refused.
 - A reversal restores what the carrier had, even if that was overloaded or had a set that has
   slipped. It also undoes earlier runs that never got the broker's yes, but not someone else's change.
+  If this run's plan has already undone them, the report says that the carrier is back as it was.
 - After a run that was refused or cut short, the next sends each server an amendment even if it's
   empty, so that an old one can't arrive late and take effect.
 - The report's "added" and "from" are against the broker's list as the run found it.

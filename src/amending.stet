@@ -10,7 +10,8 @@ pub type Outcome =
   | broker_refused(reason: Text, Reversal)
   | unconfirmed(party: Party, reason: Text)
 
-pub type Reversal = reversed | not_needed | not_reversed(reason: Text)
+// `undone_by_plan` means that this run's own amendment took back what an earlier run had sent.
+pub type Reversal = reversed | not_needed | undone_by_plan | not_reversed(reason: Text)
 
 pub fn Outcome.message(self) -> Text {
   match self {
@@ -19,6 +20,8 @@ pub fn Outcome.message(self) -> Text {
     :broker_refused(reason, :reversed) =>
       "the broker refused ({reason}), so the carrier's amendment was reversed"
     :broker_refused(reason, :not_needed) => "the broker refused ({reason}), so nothing was amended"
+    :broker_refused(reason, :undone_by_plan) =>
+      "the broker refused ({reason}), and the carrier is back to what it had before an earlier run"
     :broker_refused(reason, :not_reversed(cause)) =>
       "the broker refused ({reason}), and THE CARRIER'S AMENDMENT MAY STILL STAND: {cause}"
     :unconfirmed(party, reason) =>
@@ -94,7 +97,9 @@ fn reverse_amendment(
   // It's only called reversed if the carrier accepted that.
   claim if result is :reversed { Servers.amend(party: :carrier) returned :accepted }
 
-  if differences(found.booking.filled_from(original), target).is_empty() { return :not_needed }
+  if differences(found.booking.filled_from(original), target).is_empty() {
+    return if found.booking.holds(target) { :not_needed } else { :undone_by_plan }
+  }
 
   // A container may have been sealed or dropped while the broker was being asked.
   booking = api.read_booking() catch e { return :not_reversed(e.message()) }

@@ -310,6 +310,19 @@ test "a refusal also reverses what unfinished runs did, even if the plan has cha
   })
 }
 
+test "if the plan itself takes the carrier back, a refusal doesn't say that nothing was amended" {
+  with_servers(() => {
+    Peers.broker_script = List.filled(4, Mood.errs) + [Mood.refuses]
+    expect run().exit_code == 4 and Peers.booked() == "S: f, Y: a b"
+
+    write_file("shipment.json", shipment_file("b e a c f"))
+    result = run()
+    expect result.exit_code == 1 and Peers.booked() == "S: f, Y: b e"
+    expect not result.stdout.contains("nothing was amended")
+    expect result.stdout.contains("the carrier is back to what it had before an earlier run")
+  })
+}
+
 test "a refusal doesn't reverse a plan that the broker took late" {
   with_servers(() => {
     Peers.broker_script = List.filled(4, Mood.errs) + [Mood.refuses]
