@@ -1,7 +1,7 @@
 // Takes the two servers from what they show to a plan: the carrier first, and then the broker. If
 // the broker refuses, the carrier's amendment is reversed.
 import ./journal { Journal }
-import ./records { Booking, Contents, Party, Records, differences }
+import ./records { Booking, Contents, Party, Records, are_distinct, are_the_same, held_in }
 import ./servers { Servers }
 
 pub type Outcome =
@@ -49,10 +49,47 @@ pub fn carry_out(api: Servers, history: Journal, found: Records, planned: Bookin
   claim not (Servers.amend(party: :broker) returned :refused(_)) or reverse_amendment called
   claim before reverse_amendment(_, _, _, _) { Servers.amend(party: :broker) returned :refused(_) }
 
+  // The reversal is from this plan to what the journal was told, and its result is the one
+  // reported.
+  claim before reverse_amendment(_, shown, target, original) {
+    identical(shown, found)
+      and target == planned.contents()
+      and last Journal.save(_, entry) returned _
+      and original == entry.original
+  }
+
+  claim before Journal.save(_, entry) {
+    last Journal.read returned earlier
+      and entry == journal.next_entry(earlier, found, planned.contents())
+  }
+
+  claim if succeeds and result is :broker_refused(_, reversal) {
+    last reverse_amendment returned latest and latest == reversal
+  }
+
+  claim if succeeds {
+    (result is :broker_refused(_, _)) == (Servers.amend(party: :broker) returned :refused(_))
+  }
+
+  // The report only says that nothing was amended if no server may have changed a carton.
+  claim if succeeds and result is :carrier_refused(_) | :broker_refused(_, :not_needed) {
+    every Servers.amend(_, _, _, changes) returned answer {
+      answer is :refused(_) or changes.size == 0
+    }
+  }
+
   // Both amendments are worked out before either is sent.
   target = planned.contents()
   for_carrier = found.changes_for(:carrier, target) else panic("a plan keeps sealed containers")
   for_broker = found.changes_for(:broker, target) else panic("a plan keeps sealed containers")
+
+  prove if found.shows(:carrier, target) { for_carrier.size == 0 } by {
+    prove for_carrier.size == 0
+      or not is_permutation(
+        found.held(:carrier, for_carrier[0].number),
+        held_in(target, for_carrier[0].number),
+      )
+  }
 
   // An unfinished run's amendment may still be on its way. So both servers are sent one now, even
   // if it's empty, which moves their versions on and makes them refuse the old one.
@@ -94,10 +131,32 @@ fn reverse_amendment(
   target: [Contents],
   original: [Contents],
 ) -> Reversal {
-  // It's only called reversed if the carrier accepted that.
-  claim if result is :reversed { Servers.amend(party: :carrier) returned :accepted }
+  proved require are_distinct(target)
 
-  if differences(found.booking.filled_from(original), target).is_empty() {
+  // None is needed just if the plan is what the carrier had at first. Otherwise one is sent, unless
+  // the booking can't be read, or has since been changed or sealed.
+  claim (result is :not_needed | :undone_by_plan)
+    == is_the_original(target, found.booking, original)
+  claim if result is :not_needed { found.shows(:carrier, target) }
+  claim result is :not_needed | :undone_by_plan or Servers.read_booking called
+  claim after Servers.read_booking(_) returned booking {
+    not can_be_reversed(booking, found, target, original) or Servers.amend called
+  }
+
+  // What's sent takes the booking, as it has just been read, from the plan back to the original.
+  claim before Servers.amend(_, party, now, changes) {
+    party is :carrier
+      and last Servers.read_booking returned booking
+      and identical(now.booking, booking)
+      and can_be_reversed(booking, found, target, original)
+      and restores(changes, booking, original)
+  }
+
+  // It's called reversed just if the carrier accepted that.
+  claim if result is :reversed { Servers.amend(party: :carrier) returned :accepted }
+  claim result is :reversed or not (Servers.amend(party: :carrier) returned :accepted)
+
+  if are_the_same(found.booking.filled_from(original), target) {
     return if found.booking.holds(target) { :not_needed } else { :undone_by_plan }
   }
 
@@ -115,4 +174,43 @@ fn reverse_amendment(
     :refused(reason) => :not_reversed("the carrier refused to reverse it ({reason})")
     :unconfirmed(reason) => :not_reversed("the carrier didn't confirm the reversal ({reason})")
   }
+}
+
+// ## Terms for claims
+
+// The target is the original, apart from containers that the booking has lost.
+spec fn is_the_original(target: [Contents], booking: Booking, original: [Contents]) -> Bool {
+  every number: Text {
+    is_permutation(
+      if booking.has(number) { held_in(original, number) } else { [] },
+      held_in(target, number),
+    )
+  }
+}
+
+// The booking still shows the target, and no container that would change is known to be sealed. The
+// carrier's seals are those of `booking`, and the broker's are those that the run `found`.
+spec fn can_be_reversed(
+  booking: Booking,
+  found: Records,
+  target: [Contents],
+  original: [Contents],
+) -> Bool {
+  now = Records { ..found, booking }
+  booking.matches(target) and every container in booking.containers {
+    if now.has_seal(container.number) {
+      is_permutation(container.cartons, held_in(original, container.number))
+    }
+  }
+}
+
+// After these changes, each container on the booking has the cartons that it had at first.
+spec fn restores(changes: [Contents], booking: Booking, original: [Contents]) -> Bool {
+  (every change in changes {
+    booking.has(change.number) and change.cartons == held_in(original, change.number)
+  })
+    and (every container in booking.containers {
+      (any change in changes { change.number == container.number })
+        or is_permutation(container.cartons, held_in(original, container.number))
+    })
 }

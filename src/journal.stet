@@ -3,7 +3,7 @@
 import io
 import json { Json }
 import settings
-import ./records { Contents, Records, differences }
+import ./records { Contents, Party, Records, are_distinct, are_the_same, held_in }
 
 // `original` is what a reversal restores, and `sent` has each plan that a server may have received.
 pub data Entry { original: List<Contents>, sent: List<List<Contents>> }
@@ -11,6 +11,28 @@ Entry is Json { is_saved = true }
 
 // Returns the entry to save before sending `target`.
 pub fn next_entry(earlier: Entry?, found: Records, target: [Contents]) -> Entry {
+  // No plan is forgotten that a server may have received.
+  claim result.sent.has(copy target)
+  claim if earlier is some(unfinished) {
+    every plan in unfinished.sent { result.sent.has(plan) }
+  }
+
+  // A reversal restores what this run found at the carrier, unless an unfinished run put it there.
+  // Then it restores the broker's list if that's a plan of ours too, or else what that run would
+  // have. This leaves out a journal that's been edited to list a container twice in one plan.
+  claim match earlier {
+    none => is_record_of(:carrier, result.original, found)
+    some(unfinished) => if unfinished.sent.all(plan => are_distinct(plan)) {
+      if not any plan in unfinished.sent { found.booking.matches(plan) } {
+        is_record_of(:carrier, result.original, found)
+      } else if any plan in unfinished.sent { found.shows(:broker, plan) } {
+        is_record_of(:broker, result.original, found)
+      } else {
+        result.original == unfinished.original
+      }
+    }
+  }
+
   var entry = Entry { original: found.booking.contents(), sent: [] }
   if earlier is some(unfinished) {
     entry.sent = unfinished.sent
@@ -19,13 +41,17 @@ pub fn next_entry(earlier: Entry?, found: Records, target: [Contents]) -> Entry 
     // plan that the broker has taken. Whatever else it shows is someone else's work, and stays.
     if unfinished.sent.any(plan => found.booking.holds(plan)) {
       listed = found.list.contents()
-      was_taken = unfinished.sent.any(plan => differences(plan, listed).is_empty())
+      was_taken = unfinished.sent.any(plan => are_the_same(plan, listed))
       entry.original = if was_taken { listed } else { unfinished.original }
     }
   }
 
   entry.sent.push_unique(copy target)
   entry
+}
+
+spec fn is_record_of(party: Party, contents: [Contents], found: Records) -> Bool {
+  every number: Text { held_in(contents, number) == found.held(party, number) }
 }
 
 // While one of these is open, other runs for the same booking wait.

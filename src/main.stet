@@ -10,7 +10,7 @@ import ./journal
 import ./orders { Orders }
 import ./plan
 import ./readiness
-import ./records { Booking, PackingList, Records, differences }
+import ./records { Booking, PackingList, Records, are_the_same }
 import ./report
 import ./servers { Servers }
 
@@ -106,7 +106,7 @@ fn confirm(wanted: Orders, api: Servers, earlier: PackingList, planned: Booking)
     + report.later_deliveries(wanted, shown.booking)
     + report.carton_counts(shown)
   faults = readiness.faults(wanted, shown)
-  if not differences(shown.booking.contents(), planned.contents()).is_empty() {
+  if not are_the_same(shown.booking.contents(), planned.contents()) {
     Console.print(
       lists + report.not_ready("the carrier doesn't show the plan. Run this again", faults)
     )

@@ -63,7 +63,7 @@ pub fn Booking.filled_from(self, contents: [Contents]) -> List<Contents> {
 pub fn Booking.holds(self, contents: [Contents]) -> Bool {
   claim result == @matches(contents)
 
-  differences(@contents(), @filled_from(contents)).is_empty()
+  are_the_same(@contents(), @filled_from(contents))
 }
 
 pub fn PackingList.contents(self) -> List<Contents> {
@@ -137,6 +137,18 @@ fn are_same_cartons(these: [Carton], those: [Carton]) -> Bool {
 // The key has every field, so that even two cartons with the same number have just one order.
 fn in_order(cartons: [Carton]) -> List<Carton> {
   cartons.sorted_by(it => (it.set[..], it.number, it.buyer[..], it.contents[..], it.kg, it.m3))
+}
+
+pub fn are_the_same(these: [Contents], those: [Contents]) -> Bool {
+  claim if result {
+    every number: Text { agree_on(these, those, number) }
+  }
+
+  claim if are_distinct(these) and are_distinct(those) and not result {
+    any number: Text { not agree_on(these, those, number) }
+  }
+
+  differences(these, those).is_empty()
 }
 
 // Returns the numbers of the containers whose cartons aren't the same in both lists.
@@ -235,6 +247,12 @@ pub spec fn Records.spares_seals(self, changes: [Contents]) -> Bool {
   every change in changes { not @has_seal(change.number) }
 }
 
+pub spec fn Records.shows(self, party: Party, contents: [Contents]) -> Bool {
+  every number: Text {
+    is_permutation(@held(party, number), held_in(contents, number))
+  }
+}
+
 // The server already has what `target` has, in each container that's sealed.
 pub spec fn Records.seals_allow(self, party: Party, target: [Contents]) -> Bool {
   every number: Text {
@@ -244,10 +262,13 @@ pub spec fn Records.seals_allow(self, party: Party, target: [Contents]) -> Bool 
   }
 }
 
-// A server that made these changes would show `target`: each change has the target's cartons, and
-// each container that's left alone has them already.
+// A server that made these changes would show `target`: each change is needed and has the target's
+// cartons, and each container that's left alone has them already.
 pub spec fn Records.lead_to(self, party: Party, changes: [Contents], target: [Contents]) -> Bool {
-  (every change in changes { change.cartons == held_in(target, change.number) })
+  (every change in changes {
+    change.cartons == held_in(target, change.number)
+      and not is_permutation(@held(party, change.number), change.cartons)
+  })
     and (every number: Text {
       (any change in changes { change.number == number })
         or is_permutation(@held(party, number), held_in(target, number))

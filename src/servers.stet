@@ -2,7 +2,7 @@
 import json { Json }
 import tasks
 import web
-import ./records { Booking, Contents, PackingList, Party, Records, differences }
+import ./records { Booking, Contents, PackingList, Party, Records, are_the_same }
 
 pub type Servers { carrier: web.Client, broker: web.Client, reference: Text }
 
@@ -95,8 +95,7 @@ data Snapshot is Json { version: Int, containers: List<Contents> }
 fn Servers.shows(self, party: Party, earlier: [Contents], amendment: Amendment) -> Bool {
   now = @fetch<Snapshot>(party) catch _ { return false }
   kept = earlier.filter(held => not amendment.containers.any(each => each.number == held.number))
-  now.version != amendment.version
-    and differences(now.containers, kept + amendment.containers).is_empty()
+  now.version != amendment.version and are_the_same(now.containers, kept + amendment.containers)
 }
 
 data Complaint is Json { error: Text }
