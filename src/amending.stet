@@ -35,6 +35,31 @@ pub fn Outcome.is_unfinished(self) -> Bool {
 }
 
 pub fn carry_out(api: Servers, history: Journal, found: Records, planned: Booking) -> Outcome {
+  proved require found.seals_allow(:carrier, planned.contents())
+  proved require found.seals_allow(:broker, planned.contents())
+
+  // Each amendment, apart from a reversal, takes its server from what was found to the plan.
+  claim before Servers.amend(_, party, shown, changes) {
+    Servers.amend(party: :broker) returned :refused(_)
+      or (identical(shown, found) and found.lead_to(party, changes, planned.contents()))
+  }
+
+  // It's only done if each server has accepted that, or already showed the plan.
+  claim every party: Party {
+    if succeeds and result is :done {
+      found.shows(party, planned.contents()) or Servers.amend(party: party) returned :accepted
+    }
+  }
+
+  // A run whose amendments are all accepted is done, and one with an answer in doubt is unfinished.
+  claim if succeeds {
+    (result is :done) == every Servers.amend(_, _, _, _) returned answer { answer is :accepted }
+  }
+
+  claim if succeeds and not result.is_unfinished() {
+    (Servers.amend never returned :unconfirmed(_))
+  }
+
   // Nothing is sent until it's in the journal.
   claim before Servers.amend(_, _, _, _) { Journal.save returned _ }
 
@@ -151,6 +176,8 @@ fn reverse_amendment(
       and can_be_reversed(booking, found, target, original)
       and restores(changes, booking, original)
   }
+
+  claim Servers.amend.calls.size <= 1
 
   // It's called reversed just if the carrier accepted that.
   claim if result is :reversed { Servers.amend(party: :carrier) returned :accepted }

@@ -23,6 +23,10 @@ data Options {
 
 Options is cli.Cli { file as "FILE" }
 
+// Every amendment goes through the two functions whose claims say what may be sent.
+claim never uses Servers.post except [Servers.amend]
+claim never uses Servers.amend except [amending.carry_out]
+
 const exit_ok: u8 = 0
 const exit_not_ready: u8 = 1
 const exit_bad_input: u8 = 2
@@ -77,6 +81,27 @@ fn amend(wanted: Orders, api: Servers) -> u8 {
     last Servers.read returned latest and identical(latest, shown)
   }
 
+  // What's carried out is the plan for this file and the records that were just read.
+  claim before amending.carry_out(_, _, found, planned) {
+    (last Servers.read returned latest and identical(latest, found))
+      and last plan.make(file, shown) returned made
+      and identical(file, wanted)
+      and identical(shown, found)
+      and identical(made, planned)
+  }
+
+  // A shipment is only called ready if the carrier shows that plan.
+  claim before announce_ready(_, _, shown) {
+    last plan.make returned planned and shown.shows(:carrier, planned.contents())
+  }
+
+  // If the carrier's amendment may still stand without the broker's, the exit code says so.
+  claim every amending.carry_out(_, _, _, _) returned outcome {
+    if outcome is :broker_refused(_, :not_reversed(_)) | :unconfirmed(_, _) {
+      succeeds and result == exit_unfinished
+    }
+  }
+
   history = journal.open(wanted.booking)
   found = api.read()
   planned = plan.make(wanted, found)
@@ -97,6 +122,22 @@ fn amend(wanted: Orders, api: Servers) -> u8 {
 
 // Reads both records again, and reports what they show, since a server's yes isn't evidence.
 fn confirm(wanted: Orders, api: Servers, earlier: PackingList, planned: Booking) -> u8 {
+  // Records that are ready, and that show the plan, are always called ready.
+  claim every Servers.read(_) returned shown {
+    if readiness.is_ready(wanted, shown) and shown.shows(:carrier, planned.contents()) {
+      result == exit_ok
+    }
+  }
+
+  // The later deliveries are worked out from what the carrier really has.
+  claim before report.later_deliveries(file, booking) {
+    identical(file, wanted)
+      and last Servers.read returned shown
+      and identical(booking, shown.booking)
+  }
+
+  claim before announce_ready(_, _, _) { report.later_deliveries called }
+
   shown = api.read() catch e {
     Console.print(report.not_ready("{e.message()}. Run this again to check the amendments", []))
     return exit_unfinished

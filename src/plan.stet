@@ -23,6 +23,11 @@ pub fn make(wanted: Orders, shown: Records) -> Booking {
   claim if succeeds { loads_made_sets(result, wanted, shown) }
   claim if succeeds { leaves_no_set_for_a_later_one(result, wanted, shown) }
 
+  // Neither server has to change a sealed container to show the plan.
+  claim if succeeds {
+    shown.seals_allow(:carrier, result.contents()) and shown.seals_allow(:broker, result.contents())
+  }
+
   faults = readiness.obstacles(wanted, shown)
   if not faults.is_empty() { fail Blocked { faults } }
 

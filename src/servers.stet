@@ -2,7 +2,7 @@
 import json { Json }
 import tasks
 import web
-import ./records { Booking, Contents, PackingList, Party, Records, are_the_same }
+import ./records { Booking, Contents, PackingList, Party, Records, agree_on, are_the_same }
 
 pub type Servers { carrier: web.Client, broker: web.Client, reference: Text }
 
@@ -62,6 +62,27 @@ pub fn Servers.amend(self, party: Party, shown: Records, changes: [Contents]) ->
   // A sealed container's contents are never amended.
   proved require shown.spares_seals(changes)
 
+  // That server is sent just these changes, with the version that they were worked out from.
+  claim Servers.post called
+  claim before Servers.post(_, to, amendment) {
+    to == party
+      and amendment.containers == changes
+      and amendment.version
+        == if party is :carrier { shown.booking.version } else { shown.list.version }
+  }
+
+  // A change only counts as accepted if the server said so, or its record shows it.
+  claim if result is :accepted and changes.size > 0 {
+    (last Servers.post returned :response(response) and response.ok())
+      or (last Servers.shows(_, asked, earlier, amendment) returned true
+        and asked == party
+        and earlier == shown.contents_at(party)
+        and amendment.containers == changes)
+  }
+
+  // It only counts as refused if it certainly wasn't made.
+  claim if result is :refused(_) { last Servers.post returned sent and sent.shows_not_done() }
+
   version = match party {
     :carrier => shown.booking.version
     :broker => shown.list.version
@@ -93,6 +114,13 @@ data Snapshot is Json { version: Int, containers: List<Contents> }
 
 // Whether the record can be seen to have become what the amendment makes of `earlier`.
 fn Servers.shows(self, party: Party, earlier: [Contents], amendment: Amendment) -> Bool {
+  claim if result {
+    last Servers.fetch<Snapshot>(_, asked) returned now and asked == party and every number: Text {
+      is_named = any each in amendment.containers { each.number == number }
+      agree_on(now.containers, if is_named { amendment.containers } else { earlier }, number)
+    }
+  }
+
   now = @fetch<Snapshot>(party) catch _ { return false }
   kept = earlier.filter(held => not amendment.containers.any(each => each.number == held.number))
   now.version != amendment.version and are_the_same(now.containers, kept + amendment.containers)
