@@ -1,5 +1,6 @@
 // Generated shipments for the tests: sets of different sizes, buyers and dates, in containers of
 // different sizes, at servers that needn't agree.
+import json
 import ./cargo { Amount, Carton, Measure }
 import ./orders { FurnitureSet, Orders }
 import ./records { Booked, Listed, Records }
@@ -81,6 +82,32 @@ pub fn Shipment.orders(self) -> Orders {
   }
 
   Orders { booking: "SGN1", sets }
+}
+
+// The shipment file for `orders`.
+pub fn Shipment.file(self) -> Text {
+  var products = json.object(), lines = List<Text>()
+  for _, set in @orders().sets {
+    cartons = set.cartons.map(carton => {
+      json.object()
+        .put("contents", carton.contents)
+        .put("kg", carton.kg)
+        .put("m3", carton.m3)
+        .finish()
+    })
+
+    products = products.raw_list(set.product, cartons)
+
+    var line = json.object().put("id", set.id).put("buyer", set.buyer).put("product", set.product)
+    if set.ready is some(ready) { line = line.put("ready", ready) }
+    lines.push(line.put("due", set.due).finish())
+  }
+
+  json.object()
+    .put("booking", "SGN1")
+    .raw("products", products.finish())
+    .raw_list("sets", lines)
+    .finish()
 }
 
 pub fn Shipment.records(self) -> Records {

@@ -18,12 +18,14 @@ pub type Mood =
 // Something that happens to a container in the middle of a run, at the carrier unless it says so.
 pub type Event = sealed(Text) | dropped(Text) | emptied(Text) | sealed_at_broker(Text)
 
-// `made` has the name of the server for each amendment that was made.
+// `made` has the name of the server for each amendment that was made. A test whose sets aren't the
+// samples, or whose reversal may restore a bad load, clears `checks_loads` and checks them itself.
 pub shared type FakeServers {
   pub shown: Records,
   pub carrier_script: List<Mood> = [],
   pub broker_script: List<Mood> = [],
   pub made: List<Text> = [],
+  pub checks_loads: Bool = true,
 }
 
 // The carrier has dropped X, which the broker still lists, and S is sealed.
@@ -73,6 +75,7 @@ fn FakeServers.amend(edit self, request: PeerRequest) -> FakeResponse {
 
   if is_carrier {
     amend_booking(edit @shown, amendment)
+    if @checks_loads { expect_good_loads(@shown.booking, amendment) }
   } else {
     amend_list(edit @shown, amendment)
   }
@@ -111,15 +114,22 @@ fn amend_booking(edit shown: Records, amendment: Amendment) {
       not (listed.sealed and listed.number == change.number) or listed.cartons == change.cartons
     })
 
-    expect change.cartons.sum(carton => carton.kg) <= booked.max_kg
-    expect change.cartons.sum(carton => carton.m3) <= booked.max_m3
     booked.cartons = change.cartons
   }
 
-  aboard = shown.booking.containers.flat_map(each => set_ids(each.cartons))
-  expect Set.of(aboard).size == aboard.size
-  expect shown.booking.containers.all(each => each.cartons.size == 2 * set_ids(each.cartons).size)
   shown.booking.version += 1
+}
+
+fn expect_good_loads(booking: Booking, amendment: Amendment) {
+  for booked in booking.containers {
+    if not amendment.containers.any(change => change.number == booked.number) { continue }
+    expect booked.cartons.sum(carton => carton.kg) <= booked.max_kg
+    expect booked.cartons.sum(carton => carton.m3) <= booked.max_m3
+  }
+
+  aboard = booking.containers.flat_map(each => set_ids(each.cartons))
+  expect Set.of(aboard).size == aboard.size
+  expect booking.containers.all(each => each.cartons.size == 2 * set_ids(each.cartons).size)
 }
 
 fn amend_list(edit shown: Records, amendment: Amendment) {

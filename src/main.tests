@@ -4,7 +4,9 @@ import server/scenarios {
   Behavior, CommandResult, Peers, checkpoint, read_file, run_command, wait, set_peer,
   set_peer_behavior, write_file,
 }
+import ./drawn { Shipment }
 import ./fake_servers { Event, Mood, environment, shipment_file }
+import ./model
 import ./samples
 
 with scenarios, Peers = fake_servers.after_a_drop()
@@ -431,6 +433,62 @@ test "if runs that don't share a journal race, two readies mean agreement, and a
 
     expect run().exit_code == 0
     expect Peers.booked() == "S: f, Y: a b" and Peers.listed() == "S: f, Y: a b"
+  })
+}
+
+// ## Drawn shipments
+
+fn with_shipment(shipment: Shipment, story: fn()) {
+  with_servers(() => {
+    write_file("shipment.json", shipment.file())
+    Peers.shown = shipment.records()
+    Peers.checks_loads = false
+    story()
+  })
+}
+
+test "a drawn shipment ends up ready and within the rules, unless a person is needed" (
+  shipment: Shipment,
+) {
+  (wanted, found) = (shipment.orders(), shipment.records())
+  with_shipment(shipment, () => {
+    result = run()
+    if model.is_blocked(wanted, found) {
+      expect result.exit_code == 1 and Peers.shown == found
+      return
+    }
+
+    shown = copy Peers.shown
+    model.expect_good_plan(wanted, found, shown.booking)
+    model.expect_later_deliveries(wanted, shown.booking, result.stdout)
+
+    is_aboard = shown.booking.containers.any(container => not container.cartons.is_empty())
+    expect model.is_ready(wanted, shown) == is_aboard
+    expect result.stdout.contains("\nREADY") == is_aboard
+    expect result.exit_code == if is_aboard { 0 } else { 1 }
+  })
+}
+
+test "whatever the shipment, a broker that refuses leaves the carrier as it was" (
+  shipment: Shipment,
+  errs_at_first: Bool,
+) {
+  (wanted, found) = (shipment.orders(), shipment.records())
+  with_shipment(shipment, () => {
+    if errs_at_first {
+      Peers.broker_script = List.filled(4, Mood.errs)
+      _ = run()
+    }
+
+    Peers.broker_script = [:refuses]
+    result = run()
+    expect Peers.shown.list.containers == found.list.containers
+    if result.stdout.contains("the broker refused") {
+      expect result.exit_code == 1 and model.is_unchanged(Peers.shown.booking, found.booking)
+    } else if not model.is_blocked(wanted, found) {
+      // The broker had nothing to refuse, since it showed the plan already.
+      expect model.is_ready(wanted, Peers.shown) or result.stdout.contains("no set is aboard")
+    }
   })
 }
 

@@ -95,6 +95,15 @@ pub fn expect_good_plan(wanted: Orders, shown: Records, planned: Booking) {
   }
 }
 
+// Whether each container has the cartons that it had, in any order.
+pub fn is_unchanged(now: Booking, earlier: Booking) -> Bool {
+  now.containers.size == earlier.containers.size and now.containers.all(container => {
+    earlier.containers.any(
+      each => each.number == container.number and are_alike(each.cartons, container.cartons)
+    )
+  })
+}
+
 // Checks a printed report against rule 6.
 pub fn expect_later_deliveries(wanted: Orders, booking: Booking, report: Str) {
   var printed = List<(Text, Text)>()
