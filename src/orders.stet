@@ -47,10 +47,20 @@ pub Mistake is Shown {
 }
 
 // Unknown names are refused, since a misspelled "ready" would ship a set that isn't made.
-pub fn parse(source: [u8]) -> Orders {
-  file = json.decode_strict<ShipmentFile>(source)
+pub fn parse(source: [u8]) -> Orders { orders_in(json.decode_strict<ShipmentFile>(source)) }
+
+fn orders_in(file: ShipmentFile) -> Orders {
+  // Each line of the file becomes one set, with its own buyer and dates, and its product's cartons.
+  claim if succeeds {
+    result.sets.size == file.sets.size
+      and every line in file.sets { is_among(line, result.sets, file) }
+  }
+
   var sets = Map<Text, FurnitureSet>()
-  for line in file.sets {
+  for at, line in file.sets {
+    invariant sets.size == at and every done in file.sets[..at] { is_among(done, sets, file) }
+    invariant every id, set in sets { set.id == id }
+
     if sets.has(line.id) { fail Mistake.repeated_set(line.id) }
     product =
       file.products.get(line.product) else fail Mistake.unknown_product(line.id, line.product)
@@ -61,6 +71,8 @@ pub fn parse(source: [u8]) -> Orders {
 }
 
 fn SetLine.as_set(self, product: [CartonLine]) -> FurnitureSet {
+  claim @describes(result, product)
+
   var cartons = List<Carton>()
   for index, line in product {
     cartons.push(Carton {
@@ -74,4 +86,26 @@ fn SetLine.as_set(self, product: [CartonLine]) -> FurnitureSet {
   }
 
   FurnitureSet { id: @id, buyer: @buyer, product: @product, due: @due, ready: @ready, cartons }
+}
+
+// ## Terms for claims
+
+spec fn is_among(line: SetLine, sets: Map<Text, FurnitureSet>, file: ShipmentFile) -> Bool {
+  sets.get(line.id) is some(set)
+    and file.products.get(line.product) is some(product)
+    and line.describes(set, product)
+}
+
+spec fn SetLine.describes(self, set: FurnitureSet, product: [CartonLine]) -> Bool {
+  set.id == @id
+    and set.buyer == @buyer
+    and set.due == @due
+    and set.ready == @ready
+    and set.cartons.size == product.size
+    and every at, carton in set.cartons {
+      carton.number == at + 1
+        and carton.buyer == @buyer
+        and carton.kg == product[at].kg
+        and carton.m3 == product[at].m3
+    }
 }
