@@ -56,12 +56,12 @@ pub fn carry_out(api: Servers, history: Journal, found: Records, planned: Bookin
     (result is :done) == every Servers.amend(_, _, _, _) returned answer { answer is :accepted }
   }
 
-  claim if succeeds and not result.is_unfinished() {
-    (Servers.amend never returned :unconfirmed(_))
-  }
+  claim if succeeds and not result.is_unfinished() { Servers.amend never returned :unconfirmed(_) }
 
-  // Nothing is sent until it's in the journal.
+  // Nothing is sent until it's in the journal, and that's kept until the run is done.
   claim before Servers.amend(_, _, _, _) { Journal.save returned _ }
+  claim before Servers.amend(_, _, _, _) { Journal.clear never called }
+  claim Journal.clear never called or (succeeds and result is :done)
 
   // The broker isn't asked unless the carrier has accepted all that it was sent.
   claim before Servers.amend(_, party, _, _) {
@@ -74,8 +74,7 @@ pub fn carry_out(api: Servers, history: Journal, found: Records, planned: Bookin
   claim not (Servers.amend(party: :broker) returned :refused(_)) or reverse_amendment called
   claim before reverse_amendment(_, _, _, _) { Servers.amend(party: :broker) returned :refused(_) }
 
-  // The reversal is from this plan to what the journal was told, and its result is the one
-  // reported.
+  // The reversal is from this plan to the original that was saved in the journal.
   claim before reverse_amendment(_, shown, target, original) {
     identical(shown, found)
       and target == planned.contents()
@@ -88,6 +87,7 @@ pub fn carry_out(api: Servers, history: Journal, found: Records, planned: Bookin
       and entry == journal.next_entry(earlier, found, planned.contents())
   }
 
+  // A refusal by the broker is always reported, with what became of the reversal.
   claim if succeeds and result is :broker_refused(_, reversal) {
     last reverse_amendment returned latest and latest == reversal
   }
@@ -172,14 +172,13 @@ fn reverse_amendment(
   claim before Servers.amend(_, party, now, changes) {
     party is :carrier
       and last Servers.read_booking returned booking
-      and identical(now.booking, booking)
+      and identical(now, Records { ..found, booking })
       and can_be_reversed(booking, found, target, original)
       and restores(changes, booking, original)
   }
 
+  // It's sent just once, and is called reversed just if the carrier accepted it.
   claim Servers.amend.calls.size <= 1
-
-  // It's called reversed just if the carrier accepted that.
   claim if result is :reversed { Servers.amend(party: :carrier) returned :accepted }
   claim result is :reversed or not (Servers.amend(party: :carrier) returned :accepted)
 

@@ -24,6 +24,7 @@ data Options {
 Options is cli.Cli { file as "FILE" }
 
 // Every amendment goes through the two functions whose claims say what may be sent.
+claim never uses network except [Servers.fetch, Servers.post]
 claim never uses Servers.post except [Servers.amend]
 claim never uses Servers.amend except [amending.carry_out]
 
@@ -34,6 +35,11 @@ const exit_not_started: u8 = 3
 const exit_unfinished: u8 = 4
 
 fn main() -> u8 {
+  // Nothing is sent if the command line asks for a dry run.
+  claim before Servers.amend(_, _, _, _) {
+    any cli.read<Options>(_, _, _, _, _) returned options { not options.dry_run }
+  }
+
   options = cli.read<Options>("amend") catch e { return cli.report(e) }
   source = io.read(options.file.path()) catch e { return io.report(exit_bad_input, "amend: {e}") }
   wanted = orders.parse(source) catch e {
