@@ -108,13 +108,7 @@ pub fn carry_out(api: Servers, history: Journal, found: Records, planned: Bookin
   for_carrier = found.changes_for(:carrier, target) else panic("a plan keeps sealed containers")
   for_broker = found.changes_for(:broker, target) else panic("a plan keeps sealed containers")
 
-  prove if found.shows(:carrier, target) { for_carrier.size == 0 } by {
-    prove for_carrier.size == 0
-      or not is_permutation(
-        found.held(:carrier, for_carrier[0].number),
-        held_in(target, for_carrier[0].number),
-      )
-  }
+  prove if found.shows(:carrier, target) { for_carrier.size == 0 }
 
   // An unfinished run's amendment may still be on its way. So both servers are sent one now, even
   // if it's empty, which moves their versions on and makes them refuse the old one.

@@ -59,7 +59,6 @@ fn orders_in(file: ShipmentFile) -> Orders {
   var sets = Map<Text, FurnitureSet>()
   for at, line in file.sets {
     invariant sets.size == at and every done in file.sets[..at] { is_among(done, sets, file) }
-    invariant every id, set in sets { set.id == id }
 
     if sets.has(line.id) { fail Mistake.repeated_set(line.id) }
     product =

@@ -37,6 +37,7 @@ pub fn make(wanted: Orders, shown: Records) -> Booking {
     loaded.first_where(each => each.number == container.number) else container
   })
 
+  // The plan has each loaded container and each sealed one, and no other.
   prove every each in loaded { containers.has(each) } by {
     prove any container in shown.booking.containers { container.number == each.number }
   }
@@ -119,12 +120,7 @@ fn cartons_for(lots: [Lot], wanted: Orders) -> List<Carton> {
   claim result == cartons_of_lots(lots, wanted)
 
   var cartons = List<Carton>()
-  for at, lot in lots {
-    invariant cartons == cartons_of_lots(lots[..at], wanted)
-
-    cartons.extend(wanted.sets[lot.id].cartons)
-  }
-
+  for lot in lots { cartons.extend(wanted.sets[lot.id].cartons) }
   cartons
 }
 

@@ -131,13 +131,7 @@ pub proof fn ready_can_be_planned(wanted: Orders, shown: Records) {
 
   if is_ready(wanted, shown) {
     prove every listed in shown.list.containers { are_known(listed.cartons, wanted) } by {
-      prove shown.list.held(listed.number) == listed.cartons
       prove are_known(shown.booking.held(listed.number), wanted)
-      permutation_all(
-        listed.cartons,
-        shown.booking.held(listed.number),
-        carton => wanted.sets.has(carton.set),
-      )
     }
   }
 }

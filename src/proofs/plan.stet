@@ -1,6 +1,8 @@
 // The lemmas that carry what's proved of lots over to cartons and containers.
 part of plan
 
+// ## From lots to cartons
+
 spec fn stands_for_its_set(lot: Lot, wanted: Orders) -> Bool {
   wanted.sets.get(lot.id) is some(set)
     and lot.due == set.due
@@ -38,9 +40,6 @@ proof fn cartons_are_due_as_lots(lots: [Lot], wanted: Orders, day: time.Date) {
     cartons_are_due_as_lots(lots[..lots.size - 1], wanted, day)
     spec added = file_cartons(wanted, last.id)
     prove due_by(added, wanted, day) == if last.due <= day { added } else { [] }
-    prove lots.filter(lot => lot.due <= day)
-      == lots[..lots.size - 1].filter(lot => lot.due <= day)
-        + if last.due <= day { [last] } else { [] }
   }
 }
 
@@ -52,10 +51,10 @@ proof fn a_set_has_its_cartons_once(lots: [Lot], wanted: Orders, id: Text) {
 
   if lots.last() is some(last) {
     a_set_has_its_cartons_once(lots[..lots.size - 1], wanted, id)
-    spec added = file_cartons(wanted, last.id)
-    prove added.filter(carton => carton.set == id) == if last.id == id { added } else { [] }
   }
 }
+
+// ## From a hold to a container
 
 spec fn times_held(hold: Hold, id: Text) -> Int { hold.lots.count(lot => lot.id == id) }
 
@@ -78,8 +77,6 @@ proof fn loading_a_hold(container: Booked, hold: Hold, wanted: Orders) {
   cartons_weigh_as_lots(hold.lots, wanted)
   prove every id: Text { container.carries(id) == (times_held(hold, id) > 0) } by {
     a_set_has_its_cartons_once(hold.lots, wanted, id)
-    prove container.carries(id) == (container.cartons.filter(carton => carton.set == id).size > 0)
-    prove if times_held(hold, id) > 0 { file_cartons(wanted, id).size > 0 }
   }
 
   prove has_file_cartons(container, wanted) by {
@@ -87,7 +84,6 @@ proof fn loading_a_hold(container: Booked, hold: Hold, wanted: Orders) {
       wanted.sets.get(carton.set) is some(set)
         and container.cartons.filter(other => other.set == carton.set) == set.cartons
     } by {
-      prove container.carries(carton.set)
       a_set_has_its_cartons_once(hold.lots, wanted, carton.set)
     }
   }
@@ -106,6 +102,7 @@ proof fn file_cartons_are_whole(container: Booked, wanted: Orders) {
   }
 }
 
+// Rule 7 means the same of a container's cartons as it does of a hold's lots.
 proof fn no_room_for_a_lot(
   container: Booked,
   hold: Hold,
@@ -124,6 +121,9 @@ proof fn no_room_for_a_lot(
   cartons_weigh_as_lots(hold.lots.filter(other => other.due <= lot.due), wanted)
 }
 
+// ## From a packing to all the open containers
+
+// A set that was given to the packing once is in one hold, or else is left behind.
 proof fn one_place(packed: Packing, id: Text) {
   require packing.times_in(packed.holds, packed.left, id) <= 1
 
@@ -141,21 +141,6 @@ proof fn one_place(packed: Packing, id: Text) {
     (any lot in packed.left { lot.id == id })
       or (any hold in packed.holds { times_held(hold, id) > 0 })
   }
-
-  sum_of_counts(packed.holds, id)
-}
-
-proof fn sum_of_counts(holds: [Hold], id: Text) {
-  spec total = holds.sum(hold => hold.lots.count(lot => lot.id == id))
-  claim total >= 0
-  claim every hold in holds { times_held(hold, id) <= total }
-  claim every i in 0..holds.size {
-    every j in 0..i { times_held(holds[i], id) + times_held(holds[j], id) <= total }
-  }
-
-  claim total == 0 or any hold in holds { times_held(hold, id) > 0 }
-
-  if holds.size > 0 { sum_of_counts(holds[..holds.size - 1], id) }
 }
 
 // The open containers keep the rules, and have only sets that need room.
