@@ -9,6 +9,9 @@
   amends nothing and names the container, for a person to settle.
 - **What if a sealed container already breaks a rule,** by holding part of a set or too much weight?
   The command can't mend that, so it amends nothing and says what's wrong.
+- **What if the broker seals a container during a run, and the servers already differed about it?**
+  The reversal that rule 3 allows restores what the carrier had, which then isn't what was sealed
+  in. The report names the container, and later runs stop until a person has settled it.
 - **Are equal carton counts enough to be ready?** We take them as the least that's needed. Each
   container has to hold the same cartons at both servers, and there has to be something to ship.
 

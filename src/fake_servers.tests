@@ -26,6 +26,7 @@ pub shared type FakeServers {
   pub broker_script: List<Mood> = [],
   pub made: List<Text> = [],
   pub checks_loads: Bool = true,
+  pub checks_broker_seals: Bool = true,
 }
 
 // The carrier has dropped X, which the broker still lists, and S is sealed.
@@ -75,6 +76,7 @@ fn FakeServers.amend(edit self, request: PeerRequest) -> FakeResponse {
 
   if is_carrier {
     amend_booking(edit @shown, amendment)
+    if @checks_broker_seals { expect_what_was_sealed_in(@shown, amendment) }
     if @checks_loads { expect_good_loads(@shown.booking, amendment) }
   } else {
     amend_list(edit @shown, amendment)
@@ -108,16 +110,19 @@ fn amend_booking(edit shown: Records, amendment: Amendment) {
     edit booked = shown.booking.containers.first_where(each => each.number == change.number)
       else panic("the carrier has no such container")
     expect not booked.sealed
-
-    // Once the broker has sealed a container, the carrier may only be taken back to what's in it.
-    expect shown.list.containers.all(listed => {
-      not (listed.sealed and listed.number == change.number) or listed.cartons == change.cartons
-    })
-
     booked.cartons = change.cartons
   }
 
   shown.booking.version += 1
+}
+
+// Once the broker has sealed a container, the carrier may only be taken back to what's in it.
+fn expect_what_was_sealed_in(shown: Records, amendment: Amendment) {
+  for listed in shown.list.containers.filter(each => each.sealed) {
+    expect amendment.containers.all(
+      change => change.number != listed.number or change.cartons == listed.cartons
+    )
+  }
 }
 
 fn expect_good_loads(booking: Booking, amendment: Amendment) {

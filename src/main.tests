@@ -259,6 +259,17 @@ test "if the broker seals a container that the carrier has changed, the reversal
   })
 }
 
+test "if the servers already differed about that container, the report names it after the reversal" {
+  with_servers(() => {
+    Peers.shown.list.containers[1].cartons = samples.cartons_of("b")
+    Peers.carrier_script = [:accepts_then(:sealed_at_broker("Y"))]
+    Peers.checks_broker_seals = false
+    result = run()
+    expect result.exit_code == 1 and Peers.booked() == "S: f, Y: b e"
+    expect result.stdout.contains("  - Y has 4 cartons at the carrier, and 2 at the broker\n")
+  })
+}
+
 test "a later run that finds such a seal leaves the container for a person to settle" {
   with_servers(() => {
     Peers.broker_script = List.filled(4, Mood.errs)
