@@ -96,6 +96,19 @@ fn amend(wanted: Orders, api: Servers) -> u8 {
       and identical(made, planned)
   }
 
+  // A plan is always carried out, and one that's done is always checked.
+  claim if succeeds { amending.carry_out called }
+  claim after amending.carry_out(_, _, _, _) returned :done {
+    last confirm(file, _, _, _) returned exit_code
+      and identical(file, wanted)
+      and succeeds
+      and result == exit_code
+  }
+
+  claim before confirm(_, _, _, planned) {
+    last plan.make returned made and identical(made, planned)
+  }
+
   // A shipment is only called ready if the carrier shows that plan.
   claim before announce_ready(_, _, shown) {
     last plan.make returned planned and shown.shows(:carrier, planned.contents())
@@ -129,6 +142,7 @@ fn amend(wanted: Orders, api: Servers) -> u8 {
 // Reads both records again, and reports what they show, since a server's yes isn't evidence.
 fn confirm(wanted: Orders, api: Servers, earlier: PackingList, planned: Booking) -> u8 {
   // Records that are ready, and that show the plan, are always called ready.
+  claim Servers.read called
   claim every Servers.read(_) returned shown {
     if readiness.is_ready(wanted, shown) and shown.shows(:carrier, planned.contents()) {
       result == exit_ok
