@@ -58,19 +58,59 @@ A server answers 409 if `version` isn't its current one, or else 422 if it refus
 `{"error": "…"}`. Otherwise it makes the whole amendment and answers 200. Every change raises the
 version, including a seal and an amendment that names no container.
 
-## What's proved
-- A shipment is called ready only if, on the latest reading, each container has the same number of
-  cartons at both servers. Each of the carrier's containers is then within both limits, and has all
-  the cartons of every set that it has any of.
-- No amendment or reversal names a container that's sealed in the records it was worked out from.
-- A plan keeps each set whole and in just one container, within both limits, and leaves sealed
-  containers as they are. It leaves no set behind that's made in time and would fit in an open
-  container if the sets due later were taken out.
-- The broker isn't asked after the carrier has refused or failed to confirm. A refusal by the broker
-  always starts the reversal, which is only reported as done if the carrier accepted it.
-- No amendment is sent before the journal is saved, and a dry run sends none.
+An amendment that keeps getting 429, or no connection, counts as refused. One that keeps getting 503
+or another 5xx may have been made, so nothing is reversed, and the exit code is 4.
 
-**Only tested:** what a reversal restores, reading the file and the servers'
-answers, and the report. The tests run the command against fake servers with lost and late replies,
-kills, power cuts and two runs at once. A script runs it over real sockets on 40,000 sets in 1,000
-containers, which takes about 4 seconds and 260 MB.
+## What's proved
+`stet prove --list-claims` prints the claims themselves. They're about runs that don't crash, and
+about the records as the servers gave them. Nothing proves that a server does what it says.
+
+**The plan**
+- There's a plan unless the servers differ about a sealed container, a sealed container breaks a
+  limit or has a set that's incomplete or sealed in twice, or a server shows a set that the file
+  doesn't have. In those cases there's none.
+- A plan keeps each set whole and in just one container, within both limits. Sealed containers stay
+  as they are, and open ones get only sets that are made in time, with the file's cartons.
+- No set that's made in time is left behind if it would fit in an open container once the sets due
+  later were taken out of that container. That doesn't make the packing the best possible.
+- Each line of the decoded file becomes one set. Each set that isn't aboard is in the later
+  deliveries once, under its own buyer, and no other set is. Printing them is only tested.
+
+**Ready**
+- After both servers have accepted, the shipment is called ready if, and only if, the latest reading
+  shows all of this. The carrier has the plan. Each container has the same cartons at both servers,
+  and so the same count. Each set aboard is whole, in just one container, and made in time or sealed
+  in. Each container is within both limits, and something is aboard.
+- Records that are ready never block a plan.
+
+**The amendments**
+- Each server is sent just the changes that take it from what was read to the plan, with the version
+  that was read. The broker isn't asked after the carrier has refused or failed to confirm.
+- No amendment or reversal names a container that's sealed in the records it was worked out from.
+  For a reversal, those are a new reading of the carrier and the run's first reading of the broker.
+- No amendment is sent before the journal is saved, and it's only cleared once all of a run's
+  amendments are accepted. A dry run sends none.
+
+**The reversal**
+- If the broker refuses, and the plan isn't what the carrier had at first, a reversal is sent. The
+  exceptions are that the booking can't be read, someone else has changed its cartons, or a
+  container that would change is sealed.
+- It gives each container that's still booked the cartons that it had at first. That's what this run
+  found, or after an unfinished run, what NOTES.md says. Reading the journal back is only tested.
+- It only counts as made if the carrier accepted it, or its record shows it. A carrier's 200 is
+  taken at its word here. If it's needed and isn't made, the exit code is 4.
+- A refusal only counts as having amended nothing if all that this run sent was refused or empty.
+
+**Checked on every run:** a record lists no container twice, each weight and volume is in range, and
+each set has cartons, which all bear its id.
+
+**Only tested:** the HTTP calls and their JSON, which answers count as a refusal, seeing that an
+amendment was made although its reply was lost, the report's words and layout, the order among sets
+that are due on the same day, that sets stay where they are if they can, and all that takes more
+than one run.
+
+The tests run the command against fake servers with lost and late replies, seals in the middle of a
+run, kills, power cuts and two runs at once. They also run it on generated shipments, with mixed
+sets and containers and servers that disagree, and check the result against a plain model of the
+rules. A script runs it over real sockets on 40,000 sets in 1,000 containers, which takes about 4
+seconds and 260 MB.
