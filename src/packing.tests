@@ -55,6 +55,12 @@ test "heavy sets are mixed with bulky ones" {
   expect pack(lots, [ten, ten]).summary() == "a c | b d / "
 }
 
+test "a set isn't left behind so that one that's due later can stay where it is" {
+  lots = [lot("a", 1, 1, 5), lot("b", 2, 1, 3), lot("c", 3, 1, 9)]
+  expect pack(lots, [ten, ten]).summary() == "a b | c / "
+  expect pack(lots + [lot("d", 4, 1, 3, home: 1)], [ten, ten]).summary() == "a b | c / d"
+}
+
 type Small = Int where 1 <= it <= 8
 type Place = Int where 0 <= it <= 2
 
