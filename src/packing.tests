@@ -1,3 +1,4 @@
+import random
 import ./cargo { Amount }
 
 fn lot(id: Str, day: Int, kg: Amount, m3: Amount, home: Int? = none) -> Lot {
@@ -79,5 +80,35 @@ test "packing again moves nothing" (drawn: List<(Small, Small, Small, Place?)>) 
 
   for at, hold in pack(settled, limits).holds {
     expect hold.lots.size == first.holds[at].lots.size and hold.lots.all(lot => lot.home == at)
+  }
+}
+
+// How many of the lots that are left behind are due on each day, up to `last`.
+fn Packing.left_each_day(self, last: Int) -> List<Int> {
+  List.filled_by(last, at => @left.count(lot => lot.due.day == at + 1))
+}
+
+// Few packings are tight enough to show a difference, so each seed stands for many.
+test "the sets that are due by a day do no worse for there being later ones" (seed: u64) {
+  var rng = random.new(seed)
+  for _ in 0..100 {
+    limits = List.filled(2 + rng.below(3), ten)
+    var lots = List<Lot>()
+    for at in 0..4 + rng.below(8) {
+      kg = Amount.units(1000 + rng.below(5000))
+      m3 = Amount.units(1000 + rng.below(9000))
+      place = rng.below(2 * limits.size)
+      lots.push(
+        lot("{at}", 1 + rng.below(6), kg, m3, if place < limits.size { place } else { none })
+      )
+    }
+
+    together = pack(lots, limits)
+    for day in 1..6 {
+      alone = pack(lots.filter(lot => lot.due.day <= day), limits)
+
+      // The earliest day on which they differ decides.
+      expect together.left_each_day(day) <= alone.left_each_day(day)
+    }
   }
 }
