@@ -42,6 +42,8 @@
 - Among sets that are due on the same day, one that's in an open container comes first, then the
   bulkiest, then the heaviest, and then the first in the file.
 - A set that's due later may fill a gap that an earlier one is too large for.
+- A set that has to move avoids pushing a later one out of its container, but only where that costs
+  no earlier set its room. So adding later sets to the file never makes the earlier ones do worse.
 - In open containers, the file's weights and volumes replace the servers'. They have at most three
   decimal places, and are above 0 and at most 1,000,000.
 - A broker that certainly didn't take an amendment has refused it: it answers 409 or 422, keeps

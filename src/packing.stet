@@ -36,6 +36,25 @@ pub spec fn times_in(holds: [Hold], left: [Lot], id: Text) -> Int {
   holds.sum(hold => hold.lots.count(lot => lot.id == id)) + left.count(lot => lot.id == id)
 }
 
+// All that `pack` claims, for its helpers.
+spec fn keeps_the_rules(packed: Packing, lots: [Lot], limits: [Limit]) -> Bool {
+  packed.holds.size == limits.size
+    and (every at, hold in packed.holds { hold.limit == limits[at] })
+    and (every id: Text {
+      times_in(packed.holds, packed.left, id) == lots.count(lot => lot.id == id)
+    })
+    and are_among(packed.holds, packed.left, lots)
+    and (every lot in packed.left {
+      every hold in packed.holds { not could_make_room(hold, lot) }
+    })
+}
+
+spec fn is_by_due_date(queue: [Lot]) -> Bool {
+  every i in 0..queue.size {
+    every j in 0..i { queue[j].due <= queue[i].due }
+  }
+}
+
 pub fn pack(lots: [Lot], limits: [Limit]) -> Packing {
   claim result.holds.size == limits.size
   claim every at, hold in result.holds { hold.limit == limits[at] }
@@ -54,8 +73,30 @@ pub fn pack(lots: [Lot], limits: [Limit]) -> Packing {
   }
 
   queue = lots.sorted_by(lot => (lot.due, lot.home is none, -lot.load.m3, -lot.load.kg))
-  tight = pack_in_order(queue, limits, :tightest)
-  even = pack_in_order(queue, limits, :roomiest)
+
+  // Keeping a lot's place for it saves a move, but can scatter earlier lots until one has no room.
+  // So places are kept for one more day's lots at a time, unless that costs an earlier day.
+  var best = pack_both_ways(queue, limits, spared: 0)
+  for at, lot in queue {
+    invariant keeps_the_rules(best, queue, limits)
+
+    if queue.get(at + 1) is some(next) and next.due == lot.due { continue }
+    rival = pack_both_ways(queue, limits, spared: at + 1)
+    if not is_less_urgent(best.left_before(lot.due), rival.left_before(lot.due)) { best = rival }
+  }
+
+  best
+}
+
+fn Packing.left_before(self, day: time.Date) -> List<Lot> { @left.filter(lot => lot.due < day) }
+
+// Lots that have to move keep clear of the places of the first `spared` in the queue.
+fn pack_both_ways(queue: [Lot], limits: [Limit], spared: Int) -> Packing {
+  proved require is_by_due_date(queue)
+  claim keeps_the_rules(result, queue, limits)
+
+  tight = pack_in_order(queue, limits, spared, :tightest)
+  even = pack_in_order(queue, limits, spared, :roomiest)
   if is_less_urgent(even.left, tight.left) { even } else { tight }
 }
 
@@ -63,24 +104,12 @@ pub fn pack(lots: [Lot], limits: [Limit]) -> Packing {
 // roomiest mixes heavy sets with bulky ones. Neither is always better, so `pack` tries both.
 type Strategy = tightest | roomiest
 
-fn pack_in_order(queue: [Lot], limits: [Limit], strategy: Strategy) -> Packing {
-  proved require every i in 0..queue.size {
-    every j in 0..i { queue[j].due <= queue[i].due }
-  }
-
-  claim result.holds.size == limits.size
-  claim every at, hold in result.holds { hold.limit == limits[at] }
-  claim every id: Text {
-    times_in(result.holds, result.left, id) == queue.count(lot => lot.id == id)
-  }
-
-  claim are_among(result.holds, result.left, queue)
-  claim every lot in result.left {
-    every hold in result.holds { not could_make_room(hold, lot) }
-  }
+fn pack_in_order(queue: [Lot], limits: [Limit], spared: Int, strategy: Strategy) -> Packing {
+  proved require is_by_due_date(queue)
+  claim keeps_the_rules(result, queue, limits)
 
   var holds = limits.map(limit => Hold { limit }), left = List<Lot>()
-  var reservations = Reservations.new(queue, limits)
+  var reservations = Reservations.new(queue[..spared], limits)
   for turn, lot in queue {
     invariant holds.size == limits.size and every at, hold in holds { hold.limit == limits[at] }
     invariant every id: Text {
@@ -158,7 +187,7 @@ fn is_less_urgent(left: [Lot], other: [Lot]) -> Bool {
 
 // The room in each hold that's taken by lots which are already there, haven't had their turn, and
 // are likely to ship. A lot that has to move avoids that room, and takes the place of one that
-// would be left behind anyway. This only saves moves, and no rule depends on it.
+// would be left behind anyway.
 type Reservations { by_hold: List<Load>, is_likely: List<Bool> }
 
 fn Reservations.new(queue: [Lot], limits: [Limit]) -> Reservations {
@@ -176,7 +205,9 @@ fn Reservations.new(queue: [Lot], limits: [Limit]) -> Reservations {
   Reservations { by_hold, is_likely }
 }
 
-// `turn` is the lot's position in the queue.
+// `turn` is the lot's position in the queue, which may be past those that were given to `new`.
 fn Reservations.release(edit self, turn: Int, lot: Lot) {
-  if @is_likely[turn] and lot.home is some(home) { @by_hold[home] = @by_hold[home].minus(lot.load) }
+  if turn < @is_likely.size and @is_likely[turn] and lot.home is some(home) {
+    @by_hold[home] = @by_hold[home].minus(lot.load)
+  }
 }
