@@ -270,6 +270,20 @@ test "if the servers already differed about that container, the report names it 
   })
 }
 
+test "a reversal doesn't take the carrier away from what the broker has just sealed in" {
+  with_servers(() => {
+    Peers.shown.list.containers[1].cartons = samples.cartons_of("a b")
+    Peers.shown.list.containers[2].cartons = samples.cartons_of("c")
+    Peers.carrier_script = [:accepts_then(:sealed_at_broker("Y"))]
+    Peers.checks_broker_seals = false
+    result = run()
+    expect Peers.booked() == "S: f, Y: a b" and result.exit_code == 4
+    expect result.stdout.contains("MAY STILL STAND: an amended container has been sealed since")
+
+    expect run().exit_code == 0 and Peers.listed() == "S: f, Y: a b"
+  })
+}
+
 test "a later run that finds such a seal leaves the container for a person to settle" {
   with_servers(() => {
     Peers.broker_script = List.filled(4, Mood.errs)
