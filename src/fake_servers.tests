@@ -2,6 +2,7 @@
 import json { Json }
 import server/scenarios { FakeResponse, PeerRequest, Peers, peer_address }
 import ./cargo { set_ids }
+import ./model
 import ./records { Booking, Contents, Listed, Records }
 import ./samples { container, records_of }
 
@@ -26,7 +27,6 @@ pub shared type FakeServers {
   pub broker_script: List<Mood> = [],
   pub made: List<Text> = [],
   pub checks_loads: Bool = true,
-  pub checks_broker_seals: Bool = true,
 }
 
 // The carrier has dropped X, which the broker still lists, and S is sealed.
@@ -76,7 +76,7 @@ fn FakeServers.amend(edit self, request: PeerRequest) -> FakeResponse {
 
   if is_carrier {
     amend_booking(edit @shown, amendment)
-    if @checks_broker_seals { expect_what_was_sealed_in(@shown, amendment) }
+    expect_what_was_sealed_in(@shown, amendment)
     if @checks_loads { expect_good_loads(@shown.booking, amendment) }
   } else {
     amend_list(edit @shown, amendment)
@@ -120,7 +120,7 @@ fn amend_booking(edit shown: Records, amendment: Amendment) {
 fn expect_what_was_sealed_in(shown: Records, amendment: Amendment) {
   for listed in shown.list.containers.filter(each => each.sealed) {
     expect amendment.containers.all(
-      change => change.number != listed.number or change.cartons == listed.cartons
+      change => change.number != listed.number or model.are_alike(change.cartons, listed.cartons)
     )
   }
 }

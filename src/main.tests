@@ -259,13 +259,12 @@ test "if the broker seals a container that the carrier has changed, the reversal
   })
 }
 
-test "if the servers already differed about that container, the report names it after the reversal" {
+test "if the servers already differed about that container, nothing is reversed, and it's named" {
   with_servers(() => {
     Peers.shown.list.containers[1].cartons = samples.cartons_of("b")
     Peers.carrier_script = [:accepts_then(:sealed_at_broker("Y"))]
-    Peers.checks_broker_seals = false
     result = run()
-    expect result.exit_code == 1 and Peers.booked() == "S: f, Y: b e"
+    expect result.exit_code == 4 and Peers.booked() == "S: f, Y: a b"
     expect result.stdout.contains("  - Y has 4 cartons at the carrier, and 2 at the broker\n")
   })
 }
@@ -275,7 +274,6 @@ test "a reversal doesn't take the carrier away from what the broker has just sea
     Peers.shown.list.containers[1].cartons = samples.cartons_of("a b")
     Peers.shown.list.containers[2].cartons = samples.cartons_of("c")
     Peers.carrier_script = [:accepts_then(:sealed_at_broker("Y"))]
-    Peers.checks_broker_seals = false
     result = run()
     expect Peers.booked() == "S: f, Y: a b" and result.exit_code == 4
     expect result.stdout.contains("MAY STILL STAND: an amended container has been sealed since")
@@ -513,6 +511,21 @@ test "whatever the shipment, a broker that refuses leaves the carrier as it was"
     } else if not model.is_blocked(wanted, found) {
       // The broker had nothing to refuse, since it showed the plan already.
       expect model.is_ready(wanted, Peers.shown) or result.stdout.contains("no set is aboard")
+    }
+  })
+}
+
+// The fake carrier fails the test if a sealed container gets anything but what was sealed in.
+test "whatever the broker seals during a run, the carrier is reversed or the run says that it isn't" (
+  shipment: Shipment,
+) {
+  found = shipment.records()
+  with_shipment(shipment, () => {
+    Peers.carrier_script = [:accepts_then(:sealed_at_broker(each("C0", "C1", "C2")))]
+    result = run()
+    if result.stdout.contains("the broker refused") {
+      is_reversed = model.is_unchanged(Peers.shown.booking, found.booking)
+      expect result.exit_code == if is_reversed { 1 } else { 4 }
     }
   })
 }

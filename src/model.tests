@@ -21,7 +21,7 @@ fn listed_in(shown: Records, number: Str) -> List<Carton> {
   shown.list.containers.filter(each => each.number == number).flat_map(each => each.cartons)
 }
 
-fn are_alike(these: [Carton], those: [Carton]) -> Bool {
+pub fn are_alike(these: [Carton], those: [Carton]) -> Bool {
   (these + those).all(one => these.count(each => each == one) == those.count(each => each == one))
 }
 
