@@ -9,9 +9,9 @@
   amends nothing and names the container, for a person to settle.
 - **What if a sealed container already breaks a rule,** by holding part of a set or too much weight?
   The command can't mend that, so it amends nothing and says what's wrong.
-- **What if the broker seals a container during a run, and the servers already differed about it?**
-  The reversal that rule 3 allows restores what the carrier had, which then isn't what was sealed
-  in. The report names the container, and later runs stop until a person has settled it.
+- **Which comes first, a reversal or a seal?** We take the seal to. If the broker seals a container
+  during a run, with other cartons than the carrier had, nothing is reversed, and the run says so.
+  But if the broker can't be read just then, its new seal isn't known, and the reversal goes ahead.
 - **Are equal carton counts enough to be ready?** We take them as the least that's needed. Each
   container has to hold the same cartons at both servers, and there has to be something to ship.
 
@@ -21,7 +21,7 @@
 3. A sealed container's contents are never amended, at either server. One server's record may still
    be brought into line with a seal that the other makes during the run. If the broker seals a
    container after the carrier's amendment has changed it, the reversal changes it back at the
-   carrier, which then shows what was sealed in.
+   carrier, but only if that's what was sealed in.
 4. A shipment is called ready only when both servers show identical carton counts.
 5. If the broker refuses, the carrier's amendment is reversed, or else I'm told that it wasn't.
 6. No set is forgotten: each one either ships once or is listed for its buyer to receive later.
@@ -32,9 +32,8 @@
   carrier has dropped, stops the run, since its cartons can't be moved.
 - If the carrier seals a container between the two amendments, the broker still gets its amendment,
   which lists what was sealed in. If the broker refuses it, nothing is reversed, and the run says so.
-- A reversal goes by the carrier's seals as they are then, and by the broker's as the run first read
-  them. So only the run that was under way when the broker sealed a container changes it back. A
-  later one finds that the servers differ about a sealed container, and stops.
+- Only the run that was under way when the broker sealed a container changes it back. A later one
+  finds that the servers differ about a sealed container, and stops.
 - A set in a sealed container ships, even if the file says that it isn't made yet.
 - A set that a server shows and the file doesn't have stops the run. To take a set off, give it a
   `ready` date after the cutoff.

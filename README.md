@@ -88,6 +88,7 @@ about the records as the servers gave them. Nothing proves that a server does wh
   that was read. The broker isn't asked after the carrier has refused or failed to confirm.
 - No amendment or reversal names a container that's sealed in the records it was worked out from.
   For a reversal, those are a new reading of the carrier and the run's first reading of the broker.
+  If the broker shows a newer seal, a reversal gives that container only what was sealed in.
 - No amendment is sent before the journal is saved, and it's only cleared once all of a run's
   amendments are accepted. A dry run sends none.
 

@@ -1,7 +1,9 @@
 // Takes the two servers from what they show to a plan: the carrier first, and then the broker. If
 // the broker refuses, the carrier's amendment is reversed.
 import ./journal { Journal }
-import ./records { Booking, Contents, Party, Records, are_distinct, are_the_same, held_in }
+import ./records {
+  Booking, Contents, PackingList, Party, Records, are_distinct, are_the_same, held_in,
+}
 import ./servers { Servers }
 
 pub type Outcome =
@@ -142,6 +144,8 @@ pub fn carry_out(api: Servers, history: Journal, found: Records, planned: Bookin
   :done
 }
 
+const sealed_since = "an amended container has been sealed since"
+
 // Takes the carrier from `target` back to `original`. It's all or nothing, since reversing just
 // some containers could put a set in two.
 fn reverse_amendment(
@@ -159,7 +163,15 @@ fn reverse_amendment(
   claim if result is :not_needed { found.shows(:carrier, target) }
   claim result is :not_needed | :undone_by_plan or Servers.read_booking called
   claim after Servers.read_booking(_) returned booking {
-    not can_be_reversed(booking, found, target, original) or Servers.amend called
+    not can_be_reversed(booking, found, target, original)
+      or Servers.amend called
+      or any Servers.read_list(_) returned list { seals_other_cartons(list, booking, original) }
+  }
+
+  // The broker is asked for its seals again, and a container with a new one only gets what's in it.
+  claim before Servers.amend(_, _, _, changes) {
+    Servers.read_list called
+      and every Servers.read_list(_) returned list { list.has_sealed_in(changes) }
   }
 
   // What's sent takes the booking, as it has just been read, from the plan back to the original.
@@ -187,8 +199,13 @@ fn reverse_amendment(
   }
 
   now = Records { ..found, booking }
-  changes = now.changes_for(:carrier, booking.filled_from(original))
-    else return :not_reversed("an amended container has been sealed since")
+  changes =
+    now.changes_for(:carrier, booking.filled_from(original)) else return :not_reversed(sealed_since)
+
+  // A broker that has refused may well be down, and that mustn't stop the reversal.
+  list = api.read_list() catch _ { found.list }
+  if list.forbids(changes) { return :not_reversed(sealed_since) }
+
   match api.amend(:carrier, now, changes) {
     :accepted => :reversed
     :refused(reason) => :not_reversed("the carrier refused to reverse it ({reason})")
@@ -221,6 +238,15 @@ spec fn can_be_reversed(
     if now.has_seal(container.number) {
       is_permutation(container.cartons, held_in(original, container.number))
     }
+  }
+}
+
+// A container that would change is sealed at the broker, and not with its original cartons.
+spec fn seals_other_cartons(list: PackingList, booking: Booking, original: [Contents]) -> Bool {
+  any listed in list.containers {
+    listed.sealed
+      and not is_permutation(listed.cartons, held_in(original, listed.number))
+      and not is_permutation(booking.held(listed.number), held_in(original, listed.number))
   }
 }
 

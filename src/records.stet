@@ -73,6 +73,17 @@ pub fn PackingList.contents(self) -> List<Contents> {
   @containers.map(container => Contents { number: container.number, cartons: container.cartons })
 }
 
+// Whether a change would give a container that's sealed here anything but what was sealed in.
+pub fn PackingList.forbids(self, changes: [Contents]) -> Bool {
+  claim result == not @has_sealed_in(changes)
+
+  changes.any(change => @containers.any(listed => {
+    listed.sealed
+      and listed.number == change.number
+      and not are_same_cartons(listed.cartons, change.cartons)
+  }))
+}
+
 pub fn Records.contents_at(self, party: Party) -> List<Contents> {
   claim are_distinct(result)
   claim every number: Text { held_in(result, number) == @held(party, number) }
@@ -245,6 +256,16 @@ pub spec fn Records.has_seal(self, number: Text) -> Bool {
 
 pub spec fn Records.spares_seals(self, changes: [Contents]) -> Bool {
   every change in changes { not @has_seal(change.number) }
+}
+
+pub spec fn PackingList.has_sealed_in(self, changes: [Contents]) -> Bool {
+  every change in changes {
+    every listed in @containers {
+      if listed.sealed and listed.number == change.number {
+        is_permutation(listed.cartons, change.cartons)
+      }
+    }
+  }
 }
 
 pub spec fn Records.shows(self, party: Party, contents: [Contents]) -> Bool {

@@ -34,6 +34,8 @@ pub fn Servers.read(self) -> Records {
 
 pub fn Servers.read_booking(self) -> Booking { @fetch<Booking>(:carrier) }
 
+pub fn Servers.read_list(self) -> PackingList { @fetch<PackingList>(:broker) }
+
 fn Servers.fetch<T: Json + Owned>(self, party: Party) -> T {
   // The client's usual limit on a reply would be a limit on the size of a shipment.
   call = web.Request { max_body: 1 << 30 }
