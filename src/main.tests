@@ -312,6 +312,24 @@ test "a reversal that fails is reported" {
   })
 }
 
+test "a reversal that the carrier says yes to, and doesn't make, isn't called reversed" {
+  with_servers(() => {
+    Peers.carrier_script = [:accepts, :ignores]
+    Peers.broker_script = [:refuses]
+    result = run()
+    expect result.exit_code == 4 and Peers.booked() == "S: f, Y: a b"
+    expect result.stdout.contains("THE CARRIER'S AMENDMENT MAY STILL STAND")
+  })
+}
+
+test "if the broker says yes and does nothing, its later refusal still reverses the carrier" {
+  with_servers(() => {
+    Peers.broker_script = [:ignores, :refuses]
+    _ = run()
+    expect run().exit_code == 1 and Peers.booked() == "S: f, Y: b e"
+  })
+}
+
 test "if the broker doesn't confirm, nothing is reversed, and the next run finishes" {
   with_servers(() => {
     Peers.broker_script = List.filled(4, Mood.errs)
