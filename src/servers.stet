@@ -73,13 +73,12 @@ pub fn Servers.amend(self, party: Party, shown: Records, changes: [Contents]) ->
         == if party is :carrier { shown.booking.version } else { shown.list.version }
   }
 
-  // A change only counts as accepted if the server said so, or its record shows it.
+  // A change only counts as accepted if the server's record shows it, whatever it answered.
   claim if result is :accepted and changes.size > 0 {
-    (last Servers.post returned :response(response) and response.ok())
-      or (last Servers.shows(_, asked, earlier, amendment) returned true
-        and asked == party
-        and earlier == shown.contents_at(party)
-        and amendment.containers == changes)
+    last Servers.shows(_, asked, earlier, amendment) returned true
+      and asked == party
+      and earlier == shown.contents_at(party)
+      and amendment.containers == changes
   }
 
   // It only counts as refused if it certainly wasn't made.
