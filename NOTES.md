@@ -48,8 +48,8 @@
 - A broker that certainly didn't take an amendment has refused it: it answers 409 or 422, keeps
   answering 429, or takes no connection. The carrier's amendment is then reversed.
 - A broker that may have taken it hasn't refused: it times out, or keeps answering 503 or another
-  5xx, or refuses only after one of those. The run exits with 4, and nothing is reversed until a
-  later run is refused.
+  5xx, or refuses only after one of those, or says yes and doesn't show the change. The run exits
+  with 4, and nothing is reversed until a later run is refused.
 - A reversal restores what the carrier had, even if that was overloaded or had a set that has
   slipped. It also undoes earlier runs that never got the broker's yes, but not someone else's change.
   If this run's plan has already undone them, the report says that the carrier is back as it was.

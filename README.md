@@ -58,6 +58,7 @@ A server answers 409 if `version` isn't its current one, or else 422 if it refus
 `{"error": "…"}`. Otherwise it makes the whole amendment and answers 200. Every change raises the
 version, including a seal and an amendment that names no container.
 
+A change only counts as made once the server's record shows it, whatever the server answered.
 An amendment that keeps getting 429, or no connection, counts as refused. One that keeps getting 503
 or another 5xx may have been made, so nothing is reversed, and the exit code is 4.
 
@@ -85,7 +86,8 @@ about the records as the servers gave them. Nothing proves that a server does wh
 
 **The amendments**
 - Each server is sent just the changes that take it from what was read to the plan, with the version
-  that was read. The broker isn't asked after the carrier has refused or failed to confirm.
+  that was read. Changes only count as accepted if a new reading shows them. The broker isn't asked
+  after the carrier has refused or failed to confirm.
 - No amendment or reversal names a container that's sealed in the records it was worked out from.
   For a reversal, those are a new reading of the carrier and the run's first reading of the broker.
   If the broker shows a newer seal, a reversal gives that container only what was sealed in.
@@ -98,8 +100,8 @@ about the records as the servers gave them. Nothing proves that a server does wh
   container that would change is sealed.
 - It gives each container that's still booked the cartons that it had at first. That's what this run
   found, or after an unfinished run, what NOTES.md says. Reading the journal back is only tested.
-- It only counts as made if the carrier accepted it, or its record shows it. A carrier's 200 is
-  taken at its word here. If it's needed and isn't made, the exit code is 4.
+- It only counts as made if the carrier's record shows it. If it's needed and isn't made, the exit
+  code is 4.
 - A refusal only counts as having amended nothing if all that this run sent was refused or empty.
 
 **Checked on every run:** a record lists no container twice, each weight and volume is in range, and

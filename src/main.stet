@@ -139,7 +139,7 @@ fn amend(wanted: Orders, api: Servers) -> u8 {
   if outcome.is_unfinished() { exit_unfinished } else { exit_not_ready }
 }
 
-// Reads both records again, and reports what they show, since a server's yes isn't evidence.
+// Reads both records again, and reports what they show, since either may have changed meanwhile.
 fn confirm(wanted: Orders, api: Servers, earlier: PackingList, planned: Booking) -> u8 {
   // Records that are ready, and that show the plan, are always called ready.
   claim Servers.read called

@@ -107,12 +107,22 @@ test "a server that says yes and does nothing leaves the shipment not ready" {
   with_servers(() => {
     Peers.broker_script = [:ignores]
     result = run()
-    expect result.exit_code == 1 and not result.stdout.contains("\nREADY")
+    expect result.exit_code == 4 and not result.stdout.contains("\nREADY")
+    expect result.stdout.contains("the broker didn't confirm its amendment (it said yes, but")
     expect result.stdout.contains("X has 0 cartons at the carrier, and 4 at the broker")
 
     write_file("shipment.json", shipment_file("c a b e f"))
     Peers.carrier_script = [:ignores]
-    expect run().exit_code == 4
+    expect run().exit_code == 4 and Peers.made == ["carrier"]
+  })
+}
+
+test "if the carrier's booking changes while the broker is amended, the shipment isn't ready" {
+  with_servers(() => {
+    Peers.broker_script = [:accepts_then(:emptied("Y"))]
+    result = run()
+    expect result.exit_code == 4
+    expect result.stdout.contains("NOT READY: the carrier doesn't show the plan")
   })
 }
 

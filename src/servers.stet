@@ -91,13 +91,18 @@ pub fn Servers.amend(self, party: Party, shown: Records, changes: [Contents]) ->
 
   amendment = Amendment { version, containers: copy changes }
   sent = @post(party, amendment)
-  if sent is :response(response) and response.ok() { return :accepted }
+  said_yes = sent is :response(response) and response.ok()
 
   // An empty amendment is only sent to shut out an earlier one, and a closed record does that too.
-  if changes.is_empty() and sent.status() == 422 { return :accepted }
+  if changes.is_empty() and (said_yes or sent.status() == 422) { return :accepted }
 
-  // If a reply is lost, the next attempt is refused because the first has moved the version on.
+  // Only the record settles it. A yes isn't evidence, and nor is a no: if a reply is lost, the next
+  // attempt is refused because the first has moved the version on.
   if @shows(party, shown.contents_at(party), amendment) { return :accepted }
+  if said_yes {
+    return :unconfirmed("it said yes, but its record wasn't seen to change")
+  }
+
   if sent.shows_not_done() { :refused(explain(sent)) } else { :unconfirmed(explain(sent)) }
 }
 
