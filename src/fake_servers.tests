@@ -13,6 +13,7 @@ pub type Mood =
   | ignores
   | accepts_without_reply
   | errs
+  | asks_for_an_hour(status: Int)
   | refuses_after(Event)
   | accepts_then(Event)
 
@@ -71,6 +72,7 @@ fn FakeServers.amend(edit self, request: PeerRequest) -> FakeResponse {
     }
     :ignores => return FakeResponse {}
     :errs => return FakeResponse { status: 500 }
+    :asks_for_an_hour(status) => return FakeResponse { status, headers: [("retry-after", "3600")] }
     :accepts | :accepts_without_reply | :accepts_then(_) => {}
   }
 

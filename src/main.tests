@@ -214,6 +214,13 @@ test "a broker that keeps answering 503, or another 5xx, hasn't refused, so noth
   })
 }
 
+test "a 5xx isn't a refusal, even if it asks for a longer wait than a run allows" {
+  with_servers(() => {
+    Peers.broker_script = [:asks_for_an_hour(each(503, 507, 500))]
+    expect run().exit_code == 4 and Peers.made == ["carrier"]
+  })
+}
+
 test "a refusal that follows an error may be of the second attempt alone, so nothing is reversed" {
   with_servers(() => {
     Peers.broker_script = [:errs, :refuses, :refuses]
