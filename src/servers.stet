@@ -84,6 +84,11 @@ pub fn Servers.amend(self, party: Party, shown: Records, changes: [Contents]) ->
   // It only counts as refused if it certainly wasn't made.
   claim if result is :refused(_) { last Servers.post returned sent and sent.shows_not_done() }
 
+  // That's never so after a 5xx, whatever else the answer says.
+  claim if result is :refused(_) {
+    last Servers.post returned sent and not (sent.status() is some(status) and status >= 500)
+  }
+
   version = match party {
     :carrier => shown.booking.version
     :broker => shown.list.version
