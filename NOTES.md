@@ -45,8 +45,9 @@
   no earlier set its room. So adding later sets to the file never makes the earlier ones do worse.
 - In open containers, the file's weights and volumes replace the servers'. They have at most three
   decimal places, and are above 0 and at most 1,000,000.
-- A broker that certainly didn't take an amendment has refused it: it answers 409 or 422, keeps
-  answering 429, or takes no connection. The carrier's amendment is then reversed.
+- A broker that certainly didn't take an amendment has refused it: it answers 409, 422 or another
+  4xx apart from 408, keeps answering 429, or takes no connection. The carrier's amendment is then
+  reversed.
 - A broker that may have taken it hasn't refused: it times out, or keeps answering 503 or another
   5xx, or refuses only after one of those, or says yes and doesn't show the change. The run exits
   with 4, and nothing is reversed until a later run is refused.

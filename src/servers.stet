@@ -108,7 +108,13 @@ pub fn Servers.amend(self, party: Party, shown: Records, changes: [Contents]) ->
     return :unconfirmed("it said yes, but its record wasn't seen to change")
   }
 
-  if sent.shows_not_done() { :refused(explain(sent)) } else { :unconfirmed(explain(sent)) }
+  // The library supposes that nothing was done after a 503 or a 507 that says when to come back.
+  has_erred = sent.status() is some(status) and status >= 500
+  if sent.shows_not_done() and not has_erred {
+    :refused(explain(sent))
+  } else {
+    :unconfirmed(explain(sent))
+  }
 }
 
 fn Servers.post(self, party: Party, amendment: Amendment) -> web.SendResult {
