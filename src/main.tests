@@ -404,6 +404,27 @@ test "a refusal doesn't reverse what someone else did after an unfinished run" {
   })
 }
 
+test "a refusal says so if someone else's change leaves an unfinished run's amendment standing" {
+  with_servers(() => {
+    Peers.shown.booking.containers.push(samples.container("Z", ""))
+    Peers.shown.booking.containers[2].max_m3 = 1
+    Peers.broker_script = List.filled(4, Mood.errs) + [Mood.refuses, Mood.refuses]
+    write_file("shipment.json", shipment_file("a b c e f", slipped: "e"))
+    expect run().exit_code == 4 and Peers.booked() == "S: f, Y: a b, Z: c"
+
+    Peers.shown.booking.containers[2].cartons[0].kg = 21
+    for _ in 0..2 {
+      result = run()
+      expect Peers.booked() == "S: f, Y: a b, Z: c" and result.exit_code == 4
+      expect result.stdout.contains(
+        "MAY STILL STAND: someone else has changed the booking since an earlier run amended Y, Z"
+      )
+    }
+
+    expect run().exit_code == 0 and Peers.listed() == "S: f, Y: a b, Z: c"
+  })
+}
+
 test "an amendment that arrives late can't spoil a shipment that's been called ready" {
   with_servers(() => {
     expect run().exit_code == 0
