@@ -571,6 +571,35 @@ test "whatever the shipment, a broker that refuses leaves the carrier as it was"
   })
 }
 
+test "whatever happens between runs, a refusal that exits with 1 leaves no set where we moved it" (
+  shipment: Shipment,
+  errs_again: Bool,
+) {
+  found = shipment.records()
+  with_shipment(shipment, () => {
+    Peers.broker_script = List.filled(4, Mood.errs)
+    _ = run()
+
+    reweighed = each("C0", "C1", "C2")
+    for edit container in Peers.shown.booking.containers {
+      if container.number != reweighed or container.cartons.is_empty() { continue }
+      container.cartons[0].kg += 1
+      Peers.shown.booking.version += 1
+    }
+
+    if errs_again {
+      Peers.broker_script = List.filled(4, Mood.errs)
+      _ = run()
+    }
+
+    Peers.broker_script = [:refuses]
+    result = run()
+    if result.exit_code == 1 and result.stdout.contains("the broker refused") {
+      expect model.has_no_move_of_its_own(Peers.shown, found)
+    }
+  })
+}
+
 // The fake carrier fails the test if a sealed container gets anything but what was sealed in.
 test "whatever the broker seals during a run, the carrier is reversed or the run says that it isn't" (
   shipment: Shipment,

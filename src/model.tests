@@ -104,6 +104,15 @@ pub fn is_unchanged(now: Booking, earlier: Booking) -> Bool {
   })
 }
 
+// Whether the carrier has, in each container, the sets that it had or those that the broker has.
+pub fn has_no_move_of_its_own(now: Records, earlier: Records) -> Bool {
+  now.booking.containers.all(container => {
+    [booked_in(earlier, container.number), listed_in(now, container.number)].any(cartons => {
+      cartons.map(each => each.set).sorted() == container.cartons.map(each => each.set).sorted()
+    })
+  })
+}
+
 // Checks a printed report against rule 6.
 pub fn expect_later_deliveries(wanted: Orders, booking: Booking, report: Str) {
   var printed = List<(Text, Text)>()
