@@ -52,8 +52,11 @@
   5xx, or refuses only after one of those, or says yes and doesn't show the change. The run exits
   with 4, and nothing is reversed until a later run is refused.
 - A reversal restores what the carrier had, even if that was overloaded or had a set that has
-  slipped. It also undoes earlier runs that never got the broker's yes, but not someone else's change.
-  If this run's plan has already undone them, the report says that the carrier is back as it was.
+  slipped. It also undoes earlier runs that never got the broker's yes. If this run's plan has already
+  undone them, the report says that the carrier is back as it was.
+- If someone else has changed the carrier's cartons since those runs, only this run is reversed. The
+  report names each container where an earlier amendment may still stand, and the exit code is 4,
+  until the servers agree about it.
 - After a run that was refused or cut short, the next sends each server an amendment even if it's
   empty, so that an old one can't arrive late and take effect.
 - The report's "added" and "from" are against the broker's list as the run found it.

@@ -89,9 +89,12 @@ pub fn carry_out(api: Servers, history: Journal, found: Records, planned: Bookin
       and entry == journal.next_entry(earlier, found, planned.contents())
   }
 
-  // A refusal by the broker is always reported, with what became of the reversal.
+  // A refusal by the broker is always reported, with what became of the reversal. That doesn't
+  // count as made while the journal says that a part of an earlier run's amendment may stand.
   claim if succeeds and result is :broker_refused(_, reversal) {
-    last reverse_amendment returned latest and latest == reversal
+    last reverse_amendment returned latest
+      and last Journal.save(_, entry) returned _
+      and if entry.stranded.size == 0 { reversal == latest } else { reversal is :not_reversed(_) }
   }
 
   claim if succeeds {
@@ -133,8 +136,10 @@ pub fn carry_out(api: Servers, history: Journal, found: Records, planned: Bookin
   if asks_broker {
     match api.amend(:broker, found, for_broker) {
       :accepted => {}
-      :refused(reason) =>
-        return :broker_refused(reason, reverse_amendment(api, found, target, entry.original))
+      :refused(reason) => {
+        reversal = reverse_amendment(api, found, target, entry.original)
+        return :broker_refused(reason, reversal.allowing_for(entry.stranded))
+      }
       // The broker may yet make this amendment, so a reversal could be what sets the two apart.
       :unconfirmed(reason) => return :unconfirmed(:broker, reason)
     }
@@ -142,6 +147,16 @@ pub fn carry_out(api: Servers, history: Journal, found: Records, planned: Bookin
 
   history.clear()
   :done
+}
+
+// A reversal keeps someone else's change, and with it whatever an earlier run had left `stranded`.
+fn Reversal.allowing_for(take self, stranded: [Text]) -> Reversal {
+  claim if stranded.size == 0 { result == self } else { result is :not_reversed(_) }
+
+  if stranded.is_empty() or self is :not_reversed(_) { return self }
+  :not_reversed(
+    "someone else has changed the booking since an earlier run amended {stranded.join(", ")}"
+  )
 }
 
 const sealed_since = "an amended container has been sealed since"

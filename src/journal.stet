@@ -3,10 +3,11 @@
 import io
 import json { Json }
 import settings
-import ./records { Contents, Party, Records, are_distinct, are_the_same, held_in }
+import ./records { Contents, Party, Records, are_distinct, are_the_same, differences, held_in }
 
 // `original` is what a reversal restores, and `sent` has each plan that a server may have received.
-pub data Entry { original: List<Contents>, sent: List<List<Contents>> }
+// `stranded` has the containers where `original` may itself include a part of one of those plans.
+pub data Entry { original: List<Contents>, sent: List<List<Contents>>, stranded: List<Text> = [] }
 Entry is Json { is_saved = true }
 
 // Returns the entry to save before sending `target`.
@@ -47,7 +48,19 @@ pub fn next_entry(earlier: Entry?, found: Records, target: [Contents]) -> Entry 
   }
 
   entry.sent.push_unique(copy target)
-  entry
+  Entry { ..entry, stranded: stranded_in(entry.original, earlier, found) }
+}
+
+// Returns the containers that an unfinished run amended, and that going back to `original` leaves
+// neither as they were before that run nor as the broker has them.
+fn stranded_in(original: [Contents], earlier: Entry?, found: Records) -> List<Text> {
+  unfinished = earlier else return []
+  amended = Set.of(unfinished.sent.flat_map(plan => differences(plan, unfinished.original)))
+  unrestored = differences(original, unfinished.original).filter(number => amended.has(number))
+  differences(original, found.list.contents()).filter(number => {
+    found.booking.containers.any(container => container.number == number)
+      and (unrestored.has(number) or unfinished.stranded.has(number))
+  })
 }
 
 spec fn is_record_of(party: Party, contents: [Contents], found: Records) -> Bool {

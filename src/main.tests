@@ -400,7 +400,7 @@ test "a refusal doesn't reverse what someone else did after an unfinished run" {
     expect run().exit_code == 4
 
     Peers.shown.booking.containers[1].cartons = samples.cartons_of("c")
-    expect run().exit_code == 1 and Peers.booked() == "S: f, Y: c"
+    expect run().exit_code == 4 and Peers.booked() == "S: f, Y: c"
   })
 }
 
