@@ -96,6 +96,8 @@ pub fn Journal.read(self) -> Entry? {
 }
 
 pub fn Journal.save(self, entry: Entry) {
+  claim if succeeds { io.save returned _ }
+
   io.save(@file, json.encode(entry)) catch e { fail Unusable { reason: "{e}" } }
 }
 

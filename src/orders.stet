@@ -98,12 +98,14 @@ spec fn is_among(line: SetLine, sets: Map<Text, FurnitureSet>, file: ShipmentFil
 spec fn SetLine.describes(self, set: FurnitureSet, product: [CartonLine]) -> Bool {
   set.id == @id
     and set.buyer == @buyer
+    and set.product == @product
     and set.due == @due
     and set.ready == @ready
     and set.cartons.size == product.size
     and every at, carton in set.cartons {
       carton.number == at + 1
         and carton.buyer == @buyer
+        and carton.contents == product[at].contents
         and carton.kg == product[at].kg
         and carton.m3 == product[at].m3
     }
