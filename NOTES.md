@@ -12,6 +12,17 @@
 - **Which comes first, a reversal or a seal?** We take the seal to. If the broker seals a container
   during a run, with other cartons than the carrier had, nothing is reversed, and the run says so.
   But if the broker can't be read just then, its new seal isn't known, and the reversal goes ahead.
+- **Should sets be moved to make room for another?** A set stays in its container if it can. So two
+  half-full containers can sail while a set that needs a whole one is left behind with "no room".
+  Moving one set would ship it, at the cost of more work at the warehouse.
+- **What if the file disagrees with what's sealed in?** We go by the servers. If the file now gives a
+  sealed set another buyer, product or weight, even one that would overload the container, the
+  shipment is still ready, with no warning. Only a different number of cartons stops the run.
+- **Should a run that stops early undo an unfinished one?** It doesn't. If the carrier refuses, or a
+  person has to settle something, the earlier amendment stands, and "nothing was amended" is only
+  about this run. The exit code is 1, and the report names containers that the servers differ about.
+- **Should a run that's refused print the lists?** It prints the counts and the faults, but no
+  container lists or later deliveries, since they aren't final. `--dry-run` prints the plan's.
 - **Are equal carton counts enough to be ready?** We take them as the least that's needed. Each
   container has to hold the same cartons at both servers, and there has to be something to ship.
 

@@ -71,9 +71,11 @@ about the records as the servers gave them. Nothing proves that a server does wh
   limit or has a set that's incomplete or sealed in twice, or a server shows a set that the file
   doesn't have. In those cases there's none.
 - A plan keeps each set whole and in just one container, within both limits. Sealed containers stay
-  as they are, and open ones get only sets that are made in time, with the file's cartons.
+  as they are, and are judged by the servers' weights and volumes. Open ones get only sets that are
+  made in time, with the file's cartons.
 - No set that's made in time is left behind if it would fit in an open container once the sets due
-  later were taken out of that container. That doesn't make the packing the best possible.
+  later were taken out of that container. That later sets don't cost it its room in some other way
+  is only tested, and the packing needn't be the best possible.
 - Each line of the decoded file becomes one set. Each set that isn't aboard is in the later
   deliveries once, under its own buyer, and no other set is. Printing them is only tested.
 
@@ -99,21 +101,24 @@ about the records as the servers gave them. Nothing proves that a server does wh
   exceptions are that the booking can't be read, someone else has changed its cartons, or a
   container that would change is sealed.
 - It gives each container that's still booked the cartons that it had at first. That's what this run
-  found, or after an unfinished run, what NOTES.md says. Reading the journal back is only tested.
+  found, or after an unfinished run, what NOTES.md says. Reading the journal back is only tested,
+  and so is noticing that someone else's change has left an earlier run's amendment standing.
 - It only counts as made if the carrier's record shows it. If it's needed and isn't made, the exit
   code is 4.
+- A 5xx never counts as a refusal.
 - A refusal only counts as having amended nothing if all that this run sent was refused or empty.
 
 **Checked on every run:** a record lists no container twice, each weight and volume is in range, and
 each set has cartons, which all bear its id.
 
-**Only tested:** the HTTP calls and their JSON, which answers count as a refusal, seeing that an
-amendment was made although its reply was lost, the report's words and layout, the order among sets
-that are due on the same day, that sets stay where they are if they can, and all that takes more
-than one run.
+**Only tested:** the HTTP calls and their JSON, which other answers count as a refusal, seeing that
+an amendment was made although its reply was lost, the report's words and layout, the order among
+sets that are due on the same day, that sets stay where they are if they can, and all that takes
+more than one run.
 
 The tests run the command against fake servers with lost and late replies, seals in the middle of a
 run, kills, power cuts and two runs at once. They also run it on generated shipments, with mixed
 sets and containers and servers that disagree, and check the result against a plain model of the
-rules. A script runs it over real sockets on 40,000 sets in 1,000 containers, which takes about 4
-seconds and 260 MB.
+rules. A script runs it over real sockets on 40,000 sets in 1,000 containers, which takes about 8
+seconds and 300 MB. Planning takes longer the more due dates there are: 30 seconds for that many
+sets on 365 dates, and a tenth of a second for 2,000 sets on 180.
