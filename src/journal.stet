@@ -19,48 +19,54 @@ pub fn next_entry(earlier: Entry?, found: Records, target: [Contents]) -> Entry 
   }
 
   // A reversal restores what this run found at the carrier, unless an unfinished run put it there.
-  // Then it restores the broker's list if that's a plan of ours too, or else what that run would
-  // have. This leaves out a journal that's been edited to list a container twice in one plan.
   claim match earlier {
     none => is_record_of(:carrier, result.original, found)
-    some(unfinished) => if unfinished.sent.all(plan => are_distinct(plan)) {
-      if not any plan in unfinished.sent { found.booking.matches(plan) } {
-        is_record_of(:carrier, result.original, found)
-      } else if any plan in unfinished.sent { found.shows(:broker, plan) } {
-        is_record_of(:broker, result.original, found)
-      } else {
-        result.original == unfinished.original
-      }
-    }
+    some(unfinished) => is_original_after(result.original, unfinished, found)
   }
 
-  var entry = Entry { original: found.booking.contents(), sent: [] }
-  if earlier is some(unfinished) {
-    entry.sent = unfinished.sent
+  unfinished = earlier else return Entry { original: found.booking.contents(), sent: [copy target] }
+  original = original_after(unfinished, found)
 
-    // If the carrier shows a plan of ours, a reversal has to undo the run that sent it too, but no
-    // plan that the broker has taken. Whatever else it shows is someone else's work, and stays.
-    if unfinished.sent.any(plan => found.booking.holds(plan)) {
-      listed = found.list.contents()
-      was_taken = unfinished.sent.any(plan => are_the_same(plan, listed))
-      entry.original = if was_taken { listed } else { unfinished.original }
-    }
-  }
+  var sent = unfinished.sent
+  sent.push_unique(copy target)
+  Entry { original, sent, stranded: stranded_in(original, unfinished, found) }
+}
 
-  entry.sent.push_unique(copy target)
-  Entry { ..entry, stranded: stranded_in(entry.original, earlier, found) }
+// If the carrier shows a plan of ours, a reversal has to undo the run that sent it too, but no plan
+// that the broker has taken. Whatever else it shows is someone else's work, and stays.
+fn original_after(unfinished: Entry, found: Records) -> List<Contents> {
+  claim is_original_after(result, unfinished, found)
+
+  if not unfinished.sent.any(plan => found.booking.holds(plan)) { return found.booking.contents() }
+  listed = found.list.contents()
+  was_taken = unfinished.sent.any(plan => are_the_same(plan, listed))
+  if was_taken { listed } else { unfinished.original }
 }
 
 // Returns the containers that an unfinished run amended, and that going back to `original` leaves
 // neither as they were before that run nor as the broker has them.
-fn stranded_in(original: [Contents], earlier: Entry?, found: Records) -> List<Text> {
-  unfinished = earlier else return []
+fn stranded_in(original: [Contents], unfinished: Entry, found: Records) -> List<Text> {
   amended = Set.of(unfinished.sent.flat_map(plan => differences(plan, unfinished.original)))
   unrestored = differences(original, unfinished.original).filter(number => amended.has(number))
   differences(original, found.list.contents()).filter(number => {
     found.booking.containers.any(container => container.number == number)
       and (unrestored.has(number) or unfinished.stranded.has(number))
   })
+}
+
+// If an unfinished run put the carrier as it is, the original is the broker's list if that's a plan
+// of ours too, or else that run's. This leaves out a journal that's been edited to list a container
+// twice in one plan.
+spec fn is_original_after(original: [Contents], unfinished: Entry, found: Records) -> Bool {
+  if unfinished.sent.all(plan => are_distinct(plan)) {
+    if not any plan in unfinished.sent { found.booking.matches(plan) } {
+      is_record_of(:carrier, original, found)
+    } else if any plan in unfinished.sent { found.shows(:broker, plan) } {
+      is_record_of(:broker, original, found)
+    } else {
+      original == unfinished.original
+    }
+  }
 }
 
 spec fn is_record_of(party: Party, contents: [Contents], found: Records) -> Bool {
