@@ -9,7 +9,7 @@
   amends nothing and names the container, for a person to settle.
 - **What if a sealed container already breaks a rule,** by holding part of a set or too much weight?
   The command can't mend that, so it amends nothing and says what's wrong.
-- **Which comes first, a reversal or a seal?** We take the seal to. If the broker seals a container
+- **Which comes first, a reversal or a seal?** The seal does. If the broker seals a container
   during a run, with other cartons than the carrier had, nothing is reversed, and the run says so.
   But if the broker can't be read just then, its new seal isn't known, and the reversal goes ahead.
 - **Should sets be moved to make room for another?** A set stays in its container if it can. So two
@@ -63,8 +63,8 @@
   5xx, or refuses only after one of those, or says yes and doesn't show the change. The run exits
   with 4, and nothing is reversed until a later run is refused.
 - A reversal restores what the carrier had, even if that was overloaded or had a set that has
-  slipped. It also undoes earlier runs that never got the broker's yes. If this run's plan has already
-  undone them, the report says that the carrier is back as it was.
+  slipped. It also undoes earlier runs that never got the broker's yes. If this run's plan has
+  already undone them, the report says that the carrier is back as it was.
 - If someone else has changed the carrier's cartons since those runs, only this run is reversed. The
   report names each container where an earlier amendment may still stand, and the exit code is 4,
   until the servers agree about it.
