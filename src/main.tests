@@ -4,6 +4,7 @@ import server/scenarios {
   Behavior, CommandResult, Peers, checkpoint, read_file, run_command, wait, set_peer,
   set_peer_behavior, write_file,
 }
+import ./demo { edited }
 import ./drawn { Shipment }
 import ./fake_servers { Event, Mood, environment, shipment_file }
 import ./model
@@ -512,6 +513,106 @@ test "if runs that don't share a journal race, two readies mean agreement, and a
 
     expect run().exit_code == 0
     expect Peers.booked() == "S: f, Y: a b" and Peers.listed() == "S: f, Y: a b"
+  })
+}
+
+// ## A file that disagrees with what's sealed in
+
+fn with_demo(story: fn()) {
+  with_servers(() => {
+    write_file("shipment.json", demo.file())
+    Peers.shown = demo.shown()
+    Peers.checks_loads = false
+    story()
+  })
+}
+
+fn with_table_top(kg: Str, m3: Str = "0.55") -> Text {
+  edited(demo.file(), `"kg": 62, "m3": 0.55`, "\"kg\": {kg}, \"m3\": {m3}")
+}
+
+const needs_a_person = "NOT READY: nothing was amended, since a person has to settle this first.\n"
+const demo_is_ready = "\nREADY: the carrier and the broker both show 16 cartons.\n"
+
+test "a sealed container that's over a limit by the file stops a run, and a dry run" {
+  with_demo(() => {
+    (kg, m3, load) = each(
+      ("162", "0.55", "537 kg and 5 m3"),
+      ("143.501", "0.55", "500.002 kg and 5 m3"),
+      ("62", "1.051", "337 kg and 6.002 m3"),
+    )
+    write_file("shipment.json", with_table_top(kg, m3))
+    fault = "SGNU1000011 is sealed, and by the file holds {load}, but takes only 500 kg and 6 m3"
+
+    since = checkpoint()
+    expect run_command(each("shipment.json", "--dry-run shipment.json"))
+      == CommandResult { exit_code: 1, stdout: "{needs_a_person}  - {fault}\n" }
+    expect since.outgoing_calls("POST").is_empty()
+  })
+}
+
+test "a sealed container that's exactly at a limit by the file is ready" {
+  with_demo(() => {
+    write_file("shipment.json", with_table_top("143.5"))
+    result = run()
+    expect result.exit_code == 0 and result.stdout.ends_with(demo_is_ready)
+    expect result.stdout.contains("SGNU1000011 (sealed): 8 cartons, 337 of 500 kg, 5 of 6 m3\n")
+  })
+}
+
+test "if a sealed container is over by the servers' figures too, only theirs are given" {
+  with_demo(() => {
+    write_file("shipment.json", with_table_top("162"))
+    Peers.shown.booking.containers[0].max_m3 = 4
+    expect run().stdout
+      == "{needs_a_person}  - SGNU1000011 holds 337 kg and 5 m3, but takes only 500 kg and 4 m3\n"
+  })
+}
+
+// Gives H-1 and H-2 a product of their own.
+fn with_own_product(file: Str, cartons: Str) -> Text {
+  edited(file, `"products": {`, `"products": {"Hội An dining 2026": [` + cartons + "],")
+    .replace(`dining", "due": "2027-02-22"`, `dining 2026", "due": "2027-02-22"`)
+}
+
+test "sealed sets that were packed differently can be given a product of their own" {
+  with_demo(() => {
+    armchairs = `{"contents": "4 armchairs", "kg": 44, "m3": 0.9}`
+    as_packed = [
+      `{"contents": "table top", "kg": 62, "m3": 0.55}`,
+      `{"contents": "table legs", "kg": 18.5, "m3": 0.15}`,
+      armchairs,
+      armchairs,
+    ]
+    write_file("shipment.json", with_own_product(with_table_top("162"), as_packed.join(", ")))
+    result = run()
+    expect result.exit_code == 0 and result.stdout.ends_with(demo_is_ready)
+    expect not result.stdout.contains("Warning")
+  })
+}
+
+test "a slip in editing a sealed set is refused" {
+  with_demo(() => {
+    h1 = `"H-1", "buyer": "Hagen Gartenmöbel", "product": "Hội An dining`
+    h2 =
+      `{"id": "H-2", "buyer": "Tuinhuis Visser", "product": "Hội An dining", "due": "2027-02-22"}`
+    (file, arguments, mistake) = each(
+      (with_table_top("143.5001"), "shipment.json", "at most 3 digits"),
+      (
+        edited(demo.file(), `03-22"}`, `03-22"}, ` + h2),
+        "shipment.json",
+        "set H-2 is listed twice",
+      ),
+      (
+        edited(demo.file(), h1, h1 + " 2026"),
+        "--dry-run shipment.json",
+        "isn't among the products",
+      ),
+      (with_own_product(demo.file(), ""), "shipment.json", "needs at least one carton"),
+    )
+    write_file("shipment.json", file)
+    result = run_command(arguments)
+    expect result.exit_code == 2 and result.stdout == "" and result.stderr.contains(mistake)
   })
 }
 

@@ -1,0 +1,32 @@
+// The demo's shipment file and booking, under the reference that the fake servers know.
+import time
+import ./orders
+import ./records { Booked, Records }
+import ./samples { records_of }
+
+const source: Str = embed "../demo/shipment.json"
+
+pub fn file() -> Text { source.replace("SGN270114", "SGN1") }
+
+// Replaces some text that `text` has just once.
+pub fn edited(text: Str, from: Str, to: Str) -> Text {
+  expect text.count(from) == 1
+  text.replace(from, to)
+}
+
+// SGNU1000011 is sealed, and the carrier has just dropped SGNU3000033.
+pub fn shown() -> Records {
+  kept = [
+    container("SGNU1000011", "H-1 H-2", sealed: true),
+    container("SGNU2000022", "T-3 T-4 H-4"),
+  ]
+  var found = records_of(kept, kept + [container("SGNU3000033", "T-1 T-2 H-3")])
+  found.booking.cutoff = time.Date.of(2027, 1, 14) else panic("that's a date")
+  found
+}
+
+fn container(number: Str, ids: Str, sealed: Bool = false) -> Booked {
+  wanted = orders.parse(file()) catch e { panic("the demo's file is wrong: {e}") }
+  cartons = ids.words().list().flat_map(id => wanted.sets[id].cartons)
+  Booked { number, sealed, max_kg: 500, max_m3: 6, cartons }
+}
