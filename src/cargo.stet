@@ -20,6 +20,8 @@ pub fn set_ids(cartons: [Carton]) -> List<Text> {
     result.has(id) == any carton in cartons { carton.set == id }
   }
 
+  claim result.all_distinct(id => id)
+
   Set.of(cartons.map(carton => carton.set)).keys()
 }
 

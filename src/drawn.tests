@@ -16,6 +16,7 @@ pub data Shipment {
   sets: [DrawnSet; 7],
   containers: [DrawnContainer; 3],
   slips: List<Slip> where it.size <= 3,
+  revisions: List<Revision> where it.size <= 3,
 }
 
 // `cartons` has each one's weight and volume, and `place` is where both servers first had the set.
@@ -46,9 +47,34 @@ data Slip { side: Side, place: Place, set: SetIndex, kind: SlipKind }
 type Side = carrier | broker | both
 type SlipKind = moved | copied | lost_carton | repeated_carton | reweighed | stranger | reordered
 
+// Something that the file says of a set, and that neither server has heard.
+data Revision { set: SetIndex, kind: RevisionKind }
+type RevisionKind = heavier(Small) | bulkier(Small) | lighter | renamed | resold
+
 fn measure(number: Int) -> Measure { Amount.units(number * 1000) }
 
 pub fn Shipment.orders(self) -> Orders {
+  var wanted = @first_orders()
+  for revision in @revisions {
+    edit set = wanted.sets["s{revision.set}"]
+    last = set.cartons.size - 1
+    match revision.kind {
+      :heavier(kg) => set.cartons[last].kg += measure(kg)
+      :bulkier(m3) => set.cartons[last].m3 += measure(m3)
+      :lighter => set.cartons[last].kg = 0.5
+      :renamed => set.cartons[last].contents = "other parts"
+      :resold => {
+        set.buyer = "lindqvist"
+        for edit carton in set.cartons { carton.buyer = "lindqvist" }
+      }
+    }
+  }
+
+  wanted
+}
+
+// The sets as they were when the servers got their cartons.
+fn Shipment.first_orders(self) -> Orders {
   var sets = Map<Text, FurnitureSet>()
   for at, set in @sets {
     (id, buyer) = ("s{at}", "{set.buyer.name}")
@@ -137,7 +163,7 @@ pub fn Shipment.records(self) -> Records {
 
 // Returns the cartons that one server has in each container.
 fn Shipment.loads_at(self, side: Side) -> List<List<Carton>> {
-  sets = @orders().sets.values()
+  sets = @first_orders().sets.values()
   var loads = List.filled(@containers.size, List<Carton>())
   for at, set in @sets {
     if set.place is some(place) { loads[place].extend(sets[at].cartons) }

@@ -30,17 +30,23 @@ fn fits(cartons: [Carton], container: Booked) -> Bool {
     and cartons.sum(each => each.m3) <= container.max_m3
 }
 
+fn fits_by_the_file(container: Booked, wanted: Orders) -> Bool {
+  here = wanted.sets.values().filter(set => container.cartons.any(each => each.set == set.id))
+  fits(here.flat_map(set => set.cartons), container)
+}
+
 // Whether each set that these containers have any of is whole, and in just one of them.
 fn are_well_loaded(containers: [Booked], wanted: Orders) -> Bool {
   aboard = containers.flat_map(each => each.cartons)
-  containers.all(
-    container => fits(container.cartons, container) and container.cartons.all(one => {
-      set = wanted.sets.get(one.set) else return false
-      here = container.cartons.filter(each => each.set == set.id).map(each => each.number)
-      here.sorted() == set.cartons.map(each => each.number)
-        and aboard.count(each => each.set == set.id) == here.size
-    })
-  )
+  containers.all(container => fits_by_the_file(container, wanted))
+    and containers.all(
+      container => fits(container.cartons, container) and container.cartons.all(one => {
+        set = wanted.sets.get(one.set) else return false
+        here = container.cartons.filter(each => each.set == set.id).map(each => each.number)
+        here.sorted() == set.cartons.map(each => each.number)
+          and aboard.count(each => each.set == set.id) == here.size
+      })
+    )
 }
 
 fn is_late(set: FurnitureSet, booking: Booking) -> Bool {

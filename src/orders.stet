@@ -89,6 +89,12 @@ fn SetLine.as_set(self, product: [CartonLine]) -> FurnitureSet {
 
 // ## Terms for claims
 
+pub spec fn file_cartons(wanted: Orders, id: Text) -> [Carton] {
+  claim every carton in result { carton.set == id }
+
+  if wanted.sets.get(id) is some(set) { set.cartons } else { [] }
+}
+
 spec fn is_among(line: SetLine, sets: Map<Text, FurnitureSet>, file: ShipmentFile) -> Bool {
   sets.get(line.id) is some(set)
     and file.products.get(line.product) is some(product)

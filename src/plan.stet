@@ -3,7 +3,7 @@ part proofs/plan
 
 import time
 import ./cargo { Carton, Load, set_ids }
-import ./orders { FurnitureSet, Orders }
+import ./orders { FurnitureSet, Orders, file_cartons }
 import ./packing { Hold, Lot, Packing }
 import ./readiness { Fault, can_be_planned, has_whole_sets, is_fit_to_travel, is_within_limits }
 import ./records { Booked, Booking, Records }

@@ -2,7 +2,7 @@
 // sets were packed, so it also serves to check a plan.
 import time
 import ./cargo { Carton, Limit, Load, set_ids }
-import ./orders { FurnitureSet, Orders }
+import ./orders { FurnitureSet, Orders, file_cartons }
 import ./records { Booked, Booking, Contents, Records, cartons_in, differences, held_in }
 
 pub type Fault =
@@ -46,6 +46,13 @@ pub spec fn counts_are_identical(shown: Records) -> Bool {
 pub spec fn is_within_limits(container: Booked) -> Bool {
   container.cartons.sum(carton => carton.kg) <= container.max_kg
     and container.cartons.sum(carton => carton.m3) <= container.max_m3
+}
+
+// The same, if each set that's here has the cartons that the file gives it.
+pub spec fn is_within_limits_by_file(container: Booked, wanted: Orders) -> Bool {
+  cartons = set_ids(container.cartons).flat_map(id => file_cartons(wanted, id))
+  cartons.sum(carton => carton.kg) <= container.max_kg
+    and cartons.sum(carton => carton.m3) <= container.max_m3
 }
 
 // The cartons of this set that are here are one of each that it should have.
@@ -93,6 +100,9 @@ spec fn late_sets_are_sealed_in(wanted: Orders, shown: Records) -> Bool {
 pub spec fn is_ready(wanted: Orders, shown: Records) -> Bool {
   (every number: Text { shown.agree_on(number) })
     and is_fit_to_travel(shown.booking, wanted)
+    and (every container in shown.booking.containers {
+      is_within_limits_by_file(container, wanted)
+    })
     and late_sets_are_sealed_in(wanted, shown)
     and (any container in shown.booking.containers { container.cartons.size > 0 })
 }
@@ -101,6 +111,7 @@ pub spec fn sealed_are_fit_to_travel(wanted: Orders, shown: Records) -> Bool {
   every one in shown.booking.containers {
     if shown.has_seal(one.number) {
       is_within_limits(one)
+        and is_within_limits_by_file(one, wanted)
         and has_whole_sets(one, wanted)
         and every other in shown.booking.containers {
           if other.number != one.number and shown.has_seal(other.number) {

@@ -10,12 +10,6 @@ spec fn stands_for_its_set(lot: Lot, wanted: Orders) -> Bool {
     and lot.load.m3 == set.cartons.sum(carton => carton.m3)
 }
 
-spec fn file_cartons(wanted: Orders, id: Text) -> [Carton] {
-  claim every carton in result { carton.set == id }
-
-  if wanted.sets.get(id) is some(set) { set.cartons } else { [] }
-}
-
 spec fn cartons_of_lots(lots: [Lot], wanted: Orders) -> [Carton] {
   last = lots.last() else return []
   cartons_of_lots(lots[..lots.size - 1], wanted) + file_cartons(wanted, last.id)
