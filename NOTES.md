@@ -16,8 +16,8 @@
   half-full containers can sail while a set that needs a whole one is left behind with "no room".
   Moving one set would ship it, at the cost of more work at the warehouse.
 - **What if the file disagrees with what's sealed in?** We go by the servers. If the file now gives a
-  sealed set another buyer, product or weight, even one that would overload the container, the
-  shipment is still ready, with no warning. Only a different number of cartons stops the run.
+  sealed set another buyer, product or weight, the shipment is still ready, with no warning. Only a
+  different number of cartons, or an overload, stops the run.
 - **Should a run that stops early undo an unfinished one?** It doesn't. If the carrier refuses, or a
   person has to settle something, the earlier amendment stands, and "nothing was amended" is only
   about this run. The exit code is 1, and the report names containers that the servers differ about.
@@ -28,7 +28,8 @@
 
 ## Rules that must always hold
 1. A table never travels without its chairs: all of a set's cartons are in one container.
-2. No container is loaded past its weight limit or its volume limit.
+2. No container is loaded past its weight limit or its volume limit. A shipment is never called
+   ready while one is over a limit, by the servers' figures or by the file's.
 3. A sealed container's contents are never amended, at either server. One server's record may still
    be brought into line with a seal that the other makes during the run. If the broker seals a
    container after the carrier's amendment has changed it, the reversal changes it back at the
@@ -45,6 +46,8 @@
   which lists what was sealed in. If the broker refuses it, nothing is reversed, and the run says so.
 - Only the run that was under way when the broker sealed a container changes it back. A later one
   finds that the servers differ about a sealed container, and stops.
+- A sealed container's load by the file is all the cartons that the file gives its sets. Exactly at
+  a limit is fine. If the servers' figures are over too, only theirs are reported.
 - A set in a sealed container ships, even if the file says that it isn't made yet.
 - A set that a server shows and the file doesn't have stops the run. To take a set off, give it a
   `ready` date after the cutoff.

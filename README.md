@@ -36,6 +36,10 @@ same booking that share that folder take turns.
   `due` date. When production slips, add the date when the set will be `ready`. If that's after the
   carrier's cutoff, the set goes later.
 
+If the file's cartons for the sets in a sealed container add up to more than either of its limits,
+the run stops, and amends nothing. Sealed sets that were packed differently from the rest can be
+given a product of their own, with the cartons that they really have.
+
 A dropped container needs no change to the file, since the carrier's booking shows it.
 
 Sets get room in order of due date, and each stays in its container if it can. This is a quick
@@ -68,11 +72,10 @@ about the records as the servers gave them. Nothing proves that a server does wh
 
 **The plan**
 - There's a plan unless the servers differ about a sealed container, a sealed container breaks a
-  limit or has a set that's incomplete or sealed in twice, or a server shows a set that the file
-  doesn't have. In those cases there's none.
+  limit (by the servers' figures or by the file's) or has a set that's incomplete or sealed in
+  twice, or a server shows a set that the file doesn't have. In those cases there's none.
 - A plan keeps each set whole and in just one container, within both limits. Sealed containers stay
-  as they are, and are judged by the servers' weights and volumes. Open ones get only sets that are
-  made in time, with the file's cartons.
+  as they are. Open ones get only sets that are made in time, with the file's cartons.
 - No set that's made in time is left behind if it would fit in an open container once the sets due
   later were taken out of that container. That later sets don't cost it its room in some other way
   is only tested, and the packing needn't be the best possible.
@@ -83,7 +86,8 @@ about the records as the servers gave them. Nothing proves that a server does wh
 - After both servers have accepted, the shipment is called ready if, and only if, the latest reading
   shows all of this. The carrier has the plan. Each container has the same cartons at both servers,
   and so the same count. Each set aboard is whole, in just one container, and made in time or sealed
-  in. Each container is within both limits, and something is aboard.
+  in. Each container is within both limits, by the servers' figures and by the file's, and something
+  is aboard.
 - Records that are ready never block a plan.
 
 **The amendments**

@@ -43,4 +43,6 @@ pub fn Load.is_within(self, limit: Limit) -> Bool { @kg <= limit.kg and @m3 <= l
 
 pub fn Load.text(self) -> Text { "{amount_text(@kg)} kg and {amount_text(@m3)} m3" }
 
+pub fn Limit.text(self) -> Text { Load { kg: @kg, m3: @m3 }.text() }
+
 pub fn amount_text(amount: Amount) -> Text { amount.text().without_trailing_zeros().with_commas() }

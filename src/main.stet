@@ -130,7 +130,7 @@ fn amend(wanted: Orders, api: Servers) -> u8 {
   // The records are read again, to show where they've been left.
   (counts, faults) = {
     shown = api.read()
-    (report.carton_counts(shown), readiness.faults(wanted, shown))
+    (report.carton_counts(shown), readiness.record_faults(wanted, shown))
   } catch e {
     (report.no_counts(e.message()), List<readiness.Fault>())
   }

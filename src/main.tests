@@ -591,6 +591,15 @@ test "sealed sets that were packed differently can be given a product of their o
   })
 }
 
+test "an open container that's over a limit by the file isn't a fault of a refused run" {
+  with_demo(() => {
+    Peers.shown = samples.agreed([Peers.shown.booking.containers[1]])
+    write_file("shipment.json", with_table_top("162"))
+    Peers.carrier_script = [:refuses]
+    expect run().stdout.ends_with("so nothing was amended.\n")
+  })
+}
+
 test "a slip in editing a sealed set is refused" {
   with_demo(() => {
     h1 = `"H-1", "buyer": "Hagen Gartenmöbel", "product": "Hội An dining`

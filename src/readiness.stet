@@ -8,6 +8,7 @@ import ./records { Booked, Booking, Contents, Records, cartons_in, differences, 
 pub type Fault =
   | records_differ(container: Text, booked: Int, listed: Int)
   | overloaded(container: Text, load: Load, limit: Limit)
+  | overloaded_by_file(container: Text, is_sealed: Bool, load: Load, limit: Limit)
   | split_set(container: Text, set: Text)
   | repeated_set(container: Text, set: Text)
   | unknown_set(container: Text, set: Text)
@@ -20,7 +21,11 @@ pub fn Fault.message(self) -> Text {
       "{container} has different cartons at the carrier and at the broker"
     :records_differ(container, booked, listed) => "{container} has {booked.with_noun("carton", "cartons")} at the carrier, and {listed} at the broker"
     :overloaded(container, load, limit) =>
-      "{container} holds {load.text()}, but takes only {Load { kg: limit.kg, m3: limit.m3 }.text()}"
+      "{container} holds {load.text()}, but takes only {limit.text()}"
+    :overloaded_by_file(container, is_sealed, load, limit) => {
+      state = if is_sealed { "sealed" } else { "open" }
+      "{container} is {state}, and by the file holds {load.text()}, but takes only {limit.text()}"
+    }
     :split_set(container, set) => "{container} doesn't have exactly one of each carton of set {set}"
     :repeated_set(container, set) => "set {set} is in {container}, and in another container too"
     :unknown_set(container, set) => "set {set} is in {container}, but not in the shipment file"
@@ -152,6 +157,17 @@ pub fn faults(wanted: Orders, shown: Records) -> List<Fault> {
   claim result.is_empty() == is_ready(wanted, shown)
   claim if result.is_empty() { counts_are_identical(shown) }
 
+  found = record_faults(wanted, shown)
+  if not found.is_empty() { return found }
+
+  // A plan gives the open containers the file's cartons, but one may have been unsealed since.
+  shown.booking.containers.flat_map(container => {
+    overload_by_file(container, wanted, is_sealed: false)
+  })
+}
+
+// Leaves out an open container that's only over a limit by the file, which a plan would repack.
+pub fn record_faults(wanted: Orders, shown: Records) -> List<Fault> {
   var found = disagreements(shown) + loading_faults(wanted, shown)
   if shown.booking.containers.all(container => container.cartons.is_empty()) {
     found.push(:nothing_aboard)
@@ -227,20 +243,34 @@ fn disagreements(shown: Records) -> List<Fault> {
 // Checks how the carrier's containers are loaded.
 pub fn loading_faults(wanted: Orders, shown: Records) -> List<Fault> {
   claim result.is_empty()
-    == (is_fit_to_travel(shown.booking, wanted) and late_sets_are_sealed_in(wanted, shown))
+    == (is_fit_to_travel(shown.booking, wanted)
+      and late_sets_are_sealed_in(wanted, shown)
+      and every container in shown.booking.containers {
+        if shown.has_seal(container.number) { is_within_limits_by_file(container, wanted) }
+      })
 
   var found = List<Fault>()
   for at, container in shown.booking.containers {
     invariant found.is_empty() == every done in shown.booking.containers[..at] {
       is_within_limits(done)
         and has_whole_sets(done, wanted)
-        and (shown.has_seal(done.number) or has_no_late_set(done, wanted, shown.booking.cutoff))
+        and if shown.has_seal(done.number) {
+          is_within_limits_by_file(done, wanted)
+        } else {
+          has_no_late_set(done, wanted, shown.booking.cutoff)
+        }
     }
 
-    found.append(overload(container) + broken_sets(container, wanted))
+    is_sealed = shown.is_sealed(container.number)
+    var overloads = overload(container)
+    if is_sealed and overloads.is_empty() {
+      overloads = overload_by_file(container, wanted, is_sealed)
+    }
+
+    found.append(overloads + broken_sets(container, wanted))
 
     // A set that's sealed in has been made, whatever the file says.
-    if not shown.is_sealed(container.number) {
+    if not is_sealed {
       found.append(unmade_sets(container, wanted, shown.booking.cutoff))
     }
   }
@@ -254,6 +284,14 @@ fn overload(container: Booked) -> List<Fault> {
   load = Load.of(container.cartons)
   if load.is_within(container.limit()) { return [] }
   [:overloaded(container.number, load, container.limit())]
+}
+
+fn overload_by_file(container: Booked, wanted: Orders, is_sealed: Bool) -> List<Fault> {
+  claim result.is_empty() == is_within_limits_by_file(container, wanted)
+
+  load = Load.of(set_ids(container.cartons).flat_map(id => wanted.sets.get(id)?.cartons else []))
+  if load.is_within(container.limit()) { return [] }
+  [:overloaded_by_file(container.number, is_sealed, load, container.limit())]
 }
 
 fn broken_sets(container: Booked, wanted: Orders) -> List<Fault> {

@@ -38,6 +38,14 @@ test "a container over either limit isn't ready" {
     == ["X holds 30 kg and 1 m3, but takes only 29.999 kg and 2 m3"]
 }
 
+test "a container that's over a limit only by the file isn't ready, even if it's open" {
+  var wanted = orders_for("a")
+  wanted.sets["a"].cartons[0].kg = 91
+  (sealed, state) = each((true, "sealed"), (false, "open"))
+  expect faults(wanted, agreed([container("X", "a", sealed)])).map(fault => fault.message())
+    == ["X is {state}, and by the file holds 101 kg and 1 m3, but takes only 100 kg and 2 m3"]
+}
+
 test "a set with a carton that's missing or repeated isn't ready" {
   [table, chairs] = cartons_of("a") else panic("a set has two cartons")
   cartons = each<List<Carton>>([table], [table, table], [table, chairs, chairs])
