@@ -16,18 +16,21 @@ pub type Mood =
   | asks_for_an_hour(status: Int)
   | refuses_after(Event)
   | accepts_then(Event)
+  | makes_the_late_one
 
 // Something that happens to a container in the middle of a run, at the carrier unless it says so.
 pub type Event = sealed(Text) | dropped(Text) | emptied(Text) | sealed_at_broker(Text)
 
 // `made` has the name of the server for each amendment that was made. A test whose sets aren't the
 // samples, or whose reversal may restore a bad load, clears `checks_loads` and checks them itself.
+// `late` has the last amendment that each server answered with an error, which it may yet make.
 pub shared type FakeServers {
   pub shown: Records,
   pub carrier_script: List<Mood> = [],
   pub broker_script: List<Mood> = [],
   pub made: List<Text> = [],
   pub checks_loads: Bool = true,
+  late: Map<Text, Amendment> = Map(),
 }
 
 // The carrier has dropped X, which the broker still lists, and S is sealed.
@@ -71,7 +74,14 @@ fn FakeServers.amend(edit self, request: PeerRequest) -> FakeResponse {
       return FakeResponse { status: 422, body: `{"error": "it's closed"}` }
     }
     :ignores => return FakeResponse {}
-    :errs => return FakeResponse { status: 500 }
+    :errs => {
+      @late[request.peer] = amendment
+      return FakeResponse { status: 500 }
+    }
+    :makes_the_late_one => {
+      @make_late(request.peer)
+      return FakeResponse { status: 409, body: `{"error": "it has changed"}` }
+    }
     :asks_for_an_hour(status) => return FakeResponse { status, headers: [("retry-after", "3600")] }
     :accepts | :accepts_without_reply | :accepts_then(_) => {}
   }
@@ -87,6 +97,16 @@ fn FakeServers.amend(edit self, request: PeerRequest) -> FakeResponse {
   @made.push(request.peer)
   if mood is :accepts_then(event) { happen(edit @shown, event) }
   FakeResponse { status: if mood is :accepts_without_reply { 0 } else { 200 } }
+}
+
+// Makes that server's late amendment, unless its record has changed since.
+pub fn FakeServers.make_late(edit self, server: Str) {
+  amendment = @late.swap_remove(server) else return
+  if server == "carrier" {
+    if amendment.version == @shown.booking.version { amend_booking(edit @shown, amendment) }
+  } else if amendment.version == @shown.list.version {
+    amend_list(edit @shown, amendment)
+  }
 }
 
 fn happen(edit shown: Records, event: Event) {

@@ -307,8 +307,10 @@ test "a later run that finds such a seal leaves the container for a person to se
 
     Peers.shown.list.containers[1].sealed = true
     result = run()
-    expect result.exit_code == 1 and Peers.made == ["carrier"]
-    expect result.stdout.ends_with("  - Y has different cartons at the carrier and at the broker\n")
+    expect result.exit_code == 4 and Peers.made == ["carrier"]
+    expect result.stdout.ends_with(
+      "  - Y has different cartons at the carrier and at the broker\n" + may_stand("Y")
+    )
   })
 }
 
@@ -622,6 +624,173 @@ test "a slip in editing a sealed set is refused" {
     write_file("shipment.json", file)
     result = run_command(arguments)
     expect result.exit_code == 2 and result.stdout == "" and result.stderr.contains(mistake)
+  })
+}
+
+// ## A run that stops after an unfinished one
+
+fn may_stand(containers: Str, server: Str = "carrier") -> Text {
+  "AN EARLIER RUN'S AMENDMENT MAY STILL STAND at the {server}, in {containers}.\n"
+}
+
+fn run_with_503_from_the_broker() {
+  path = "/packing-lists/SGN1/amendments"
+  set_peer_behavior("broker", Behavior { path, response: :status(503) })
+  expect run().exit_code == 4
+  set_peer_behavior("broker", Behavior { path })
+}
+
+fn demo_without(id: Str) -> Text {
+  demo.file().lines().filter(line => not line.contains("\"{id}\"")).join("\n")
+}
+
+test "a run that stops for a person says that an earlier amendment may stand" {
+  with_demo(() => {
+    run_with_503_from_the_broker()
+    write_file("shipment.json", demo_without("H-4"))
+    since = checkpoint()
+    expect run() == CommandResult {
+      exit_code: 4,
+      stdout: needs_a_person
+        + "  - set H-4 is in SGNU2000022, but not in the shipment file\n"
+        + may_stand("SGNU2000022"),
+    }
+
+    expect since.outgoing_calls("POST").is_empty()
+  })
+}
+
+test "so does one that finds a changed container sealed at the broker, but a dry run doesn't" {
+  with_demo(() => {
+    run_with_503_from_the_broker()
+    Peers.shown.list.containers[1].sealed = true
+    stopped =
+      needs_a_person + "  - SGNU2000022 has 8 cartons at the carrier, and 10 at the broker\n"
+    since = checkpoint()
+    expect run() == CommandResult { exit_code: 4, stdout: stopped + may_stand("SGNU2000022") }
+    expect run_command("--dry-run shipment.json") == CommandResult { exit_code: 1, stdout: stopped }
+    expect since.outgoing_calls("POST").is_empty()
+  })
+}
+
+test "so does each one that the carrier refuses" {
+  with_demo(() => {
+    run_with_503_from_the_broker()
+    write_file("shipment.json", edited(demo.file(), `"T-2",`, `"T-2", "ready": "2027-02-01",`))
+    for _ in 0..2 {
+      Peers.carrier_script = [:refuses]
+      since = checkpoint()
+      result = run()
+      expect result.exit_code == 4 and result.stdout.ends_with(may_stand("SGNU2000022"))
+      expect result.stdout.contains("the carrier refused (status 422, it's closed), so nothing was")
+      expect since.outgoing_calls("POST").size == 1 and Peers.made == ["carrier"]
+    }
+  })
+}
+
+type FirstRun = reversed | refused | made_afterwards
+
+test "nothing is said of an amendment that was reversed or refused, or that both servers have" {
+  with_demo(() => {
+    match each(FirstRun.all) {
+      :reversed => {
+        Peers.broker_script = [:refuses]
+        expect run().exit_code == 1
+      }
+      :refused => {
+        Peers.carrier_script = [:refuses]
+        expect run().exit_code == 1
+      }
+      :made_afterwards => {
+        run_with_503_from_the_broker()
+        Peers.shown = samples.agreed(Peers.shown.booking.containers)
+      }
+    }
+
+    write_file("shipment.json", demo_without("T-1"))
+    result = run()
+    expect result.exit_code == 1 and result.stdout.starts_with(needs_a_person)
+    expect result.stdout.ends_with("but not in the shipment file\n")
+  })
+}
+
+test "someone else's change isn't put down to a run that was refused or reversed" {
+  with_servers(() => {
+    if each(true, false) {
+      Peers.carrier_script = [:refuses]
+    } else {
+      Peers.broker_script = [:refuses]
+    }
+
+    expect run().exit_code == 1
+
+    Peers.shown.booking.containers[1] = samples.container("Y", "c", sealed: true)
+    expect run() == CommandResult {
+      exit_code: 1,
+      stdout: needs_a_person + "  - Y has 2 cartons at the carrier, and 4 at the broker\n",
+    }
+  })
+}
+
+test "the containers are named in the booking's order, whatever has happened to the others" {
+  with_servers(() => {
+    Peers.shown.booking.containers.insert(0, samples.container("Z", ""))
+    Peers.shown.booking.containers[0].max_m3 = 1
+    run_with_503_from_the_broker()
+
+    Peers.shown.booking.containers.push(samples.container("W", "e"))
+    write_file("shipment.json", shipment_file(slipped: "b"))
+    Peers.carrier_script = [:refuses]
+    expect run().stdout.ends_with(may_stand("Z, Y"))
+
+    write_file("shipment.json", shipment_file("b"))
+    Peers.shown.booking.containers.remove(0)
+    expect run().stdout.ends_with(may_stand("Y"))
+  })
+}
+
+test "a refused run goes by its first reading if it can't get a second" {
+  with_servers(() => {
+    run_with_503_from_the_broker()
+    write_file("shipment.json", shipment_file(slipped: "b"))
+    Peers.carrier_script = [:refuses]
+    set_peer_behavior("carrier", Behavior {
+      path: "/bookings/SGN1/amendments",
+      response: :slow(5s),
+    })
+
+    (result, _) = tasks.all(run, () => {
+      _ = tasks.sleep(2s)
+      set_peer("broker", :down)
+    })
+
+    expect result.exit_code == 4 and result.stdout.starts_with("No carton counts")
+    expect result.stdout.ends_with(may_stand("Y"))
+  })
+}
+
+test "a run that's refused because an earlier amendment has just arrived says where that stands" {
+  with_servers(() => {
+    script = List.filled(4, Mood.errs) + [Mood.makes_the_late_one]
+    server = each("carrier", "broker")
+    if server == "carrier" { Peers.carrier_script = script } else { Peers.broker_script = script }
+    expect run().exit_code == 4
+
+    write_file("shipment.json", shipment_file(slipped: "b"))
+    result = run()
+    expect result.exit_code == 4 and result.stdout.ends_with(may_stand("Y", server))
+  })
+}
+
+test "a damaged journal only matters to a run that stops if the servers differ about a container" {
+  with_servers(() => {
+    write_file(journal_file, "\{")
+    write_file("shipment.json", shipment_file("a b c f"))
+    expect run().exit_code == 1
+
+    Peers.shown.booking.containers[1].cartons = samples.cartons_of("a b")
+    result = run()
+    expect result.exit_code == 3 and result.stderr.contains("SGN1.json")
   })
 }
 
