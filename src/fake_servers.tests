@@ -3,8 +3,8 @@ import json { Json }
 import server/scenarios { FakeResponse, PeerRequest, Peers, peer_address }
 import ./cargo { set_ids }
 import ./model
-import ./records { Booking, Contents, Listed, Records }
-import ./samples { container, records_of }
+import ./records { Booking, Contents, Listed, Party, Records }
+import ./samples { cartons_of, container, records_of }
 
 // What a server does with an amendment. A script of these runs out into `accepts`.
 pub type Mood =
@@ -19,7 +19,12 @@ pub type Mood =
   | makes_the_late_one
 
 // Something that happens to a container in the middle of a run, at the carrier unless it says so.
-pub type Event = sealed(Text) | dropped(Text) | emptied(Text) | sealed_at_broker(Text)
+pub type Event =
+  | sealed(Text)
+  | dropped(Text)
+  | emptied(Text)
+  | sealed_at_broker(Text)
+  | rewritten(Party, number: Text, ids: Text)
 
 // `made` has the name of the server for each amendment that was made. A test whose sets aren't the
 // samples, or whose reversal may restore a bad load, clears `checks_loads` and checks them itself.
@@ -109,6 +114,8 @@ pub fn FakeServers.make_late(edit self, server: Str) {
   }
 }
 
+pub fn FakeServers.meet(edit self, event: Event) { happen(edit @shown, event) }
+
 fn happen(edit shown: Records, event: Event) {
   match event {
     :sealed(number) => for edit each in shown.booking.containers {
@@ -121,9 +128,20 @@ fn happen(edit shown: Records, event: Event) {
     :sealed_at_broker(number) => for edit each in shown.list.containers {
       if each.number == number { each.sealed = true }
     }
+    :rewritten(:carrier, number, ids) => for edit each in shown.booking.containers {
+      if each.number == number { each.cartons = cartons_of(ids) }
+    }
+    :rewritten(:broker, number, ids) => {
+      shown.list.containers.retain(each => each.number != number)
+      shown.list.containers.push(Listed { number, sealed: false, cartons: cartons_of(ids) })
+    }
   }
 
-  if event is :sealed_at_broker(_) { shown.list.version += 1 } else { shown.booking.version += 1 }
+  if event is :sealed_at_broker(_) | :rewritten(:broker, _, _) {
+    shown.list.version += 1
+  } else {
+    shown.booking.version += 1
+  }
 }
 
 // The fakes don't protect a sealed container or a limit. They fail the test.

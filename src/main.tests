@@ -8,6 +8,7 @@ import ./demo { edited }
 import ./drawn { Shipment }
 import ./fake_servers { Event, Mood, environment, shipment_file }
 import ./model
+import ./records { Party }
 import ./samples
 
 with scenarios, Peers = fake_servers.after_a_drop()
@@ -791,6 +792,98 @@ test "a damaged journal only matters to a run that stops if the servers differ a
     Peers.shown.booking.containers[1].cartons = samples.cartons_of("a b")
     result = run()
     expect result.exit_code == 3 and result.stderr.contains("SGN1.json")
+  })
+}
+
+// A run, and what happens before it.
+data Turn {
+  happenings: List<Happening> where it.size <= 2,
+  file: FileKind,
+  carrier: Reply,
+  broker: Reply,
+}
+
+type Happening =
+  | arrives_late(Party)
+  | rewritten(Party, Open, Load)
+  | sealed(Party, Open)
+  | dropped(Open)
+
+table Open | number: Str {
+  y        | "Y"
+  z        | "Z"
+}
+
+table Load    | ids: Str {
+  empty       | ""
+  as_at_first | "b e"
+  other       | "c"
+}
+
+table FileKind | ids: Str      | slipped: Str {
+  plain        | "a b c d e f" | ""
+  a_slips      | "a b c d e f" | "a"
+  reordered    | "b e d a c f" | ""
+  without_e    | "a b c d f"   | ""
+}
+
+type Reply = accepts | refuses | errs | makes_the_late_one
+
+fn Reply.script(self) -> List<Mood> {
+  match self {
+    :accepts => []
+    :refuses => [:refuses]
+    :errs => List.filled(4, Mood.errs)
+    :makes_the_late_one => [:makes_the_late_one]
+  }
+}
+
+fn Happening.happen(self, edit blame: model.Blame) {
+  match self {
+    :arrives_late(party) => Peers.make_late(party.name)
+    :rewritten(party, open, load) => {
+      Peers.meet(:rewritten(party, open.number, load.ids))
+      blame.absolve(Peers.shown, party, open.number)
+    }
+    :sealed(:carrier, open) => Peers.meet(:sealed(open.number))
+    :sealed(:broker, open) => Peers.meet(:sealed_at_broker(open.number))
+    :dropped(open) => Peers.meet(:dropped(open.number))
+  }
+
+  blame.absolve_where_agreed(Peers.shown)
+}
+
+test "whatever came before, no run exits with 1 while an amendment of ours leaves the servers apart" (
+  turns: [Turn; 4],
+) {
+  with_servers(() => {
+    kept = [samples.container("Z", "d"), samples.container("Y", "b e")]
+    Peers.shown = samples.records_of(kept, kept + [samples.container("X", "a c")])
+    Peers.checks_loads = false
+
+    var blame = model.Blame.new(Peers.shown), is_any_unfinished = false
+    for turn in turns {
+      for happening in turn.happenings { happening.happen(edit blame) }
+      write_file("shipment.json", shipment_file(turn.file.ids, turn.file.slipped))
+      Peers.carrier_script = turn.carrier.script()
+      Peers.broker_script = turn.broker.script()
+      result = run()
+      blame.absolve_where_agreed(Peers.shown)
+
+      at_carrier = blame.set_apart(Peers.shown, :carrier)
+      if result.exit_code == 1 {
+        expect at_carrier.is_empty() and blame.set_apart(Peers.shown, :broker).is_empty()
+      }
+
+      // The line has all those at the carrier, and only follows a run that was unfinished.
+      named = result.stdout.cut_text("MAY STILL STAND at the ").1
+      if named is some(rest) {
+        expect result.exit_code == 4 and is_any_unfinished
+        expect at_carrier.all(number => rest.starts_with("carrier") and rest.contains(number))
+      }
+
+      is_any_unfinished = result.exit_code == 4 or (is_any_unfinished and result.exit_code == 1)
+    }
   })
 }
 

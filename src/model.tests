@@ -2,7 +2,7 @@
 // draw their shipments.
 import ./cargo { Carton }
 import ./orders { FurnitureSet, Orders }
-import ./records { Booked, Booking, Records }
+import ./records { Booked, Booking, Party, Records }
 
 fn is_sealed(shown: Records, number: Str) -> Bool {
   shown.booking.containers.any(each => each.sealed and each.number == number)
@@ -116,6 +116,43 @@ pub fn has_no_move_of_its_own(now: Records, earlier: Records) -> Bool {
     [booked_in(earlier, container.number), listed_in(now, container.number)].any(cartons => {
       cartons.map(each => each.set).sorted() == container.cartons.map(each => each.set).sorted()
     })
+  })
+}
+
+// Follows which containers hold what an amendment of ours put there, by watching the records.
+// `baseline` has what each held when the servers last agreed about it, or someone else last wrote
+// it.
+pub type Blame { baseline: Map<(Party, Text), List<Carton>> = Map() }
+
+fn held(shown: Records, party: Party, number: Str) -> List<Carton> {
+  if party is :carrier { booked_in(shown, number) } else { listed_in(shown, number) }
+}
+
+pub fn Blame.new(shown: Records) -> Blame {
+  var blame = Blame {}
+  for number in numbers(shown) {
+    for party in Party.all { blame.absolve(shown, party, number) }
+  }
+
+  blame
+}
+
+pub fn Blame.absolve(edit self, shown: Records, party: Party, number: Str) {
+  @baseline[(party, copy number)] = held(shown, party, number)
+}
+
+pub fn Blame.absolve_where_agreed(edit self, shown: Records) {
+  for number in numbers(shown) {
+    if not are_alike(booked_in(shown, number), listed_in(shown, number)) { continue }
+    for party in Party.all { @absolve(shown, party, number) }
+  }
+}
+
+// Returns the booked containers that the servers differ about, and that we've changed at this one.
+pub fn Blame.set_apart(self, shown: Records, party: Party) -> List<Text> {
+  shown.booking.containers.map(each => each.number).filter(number => {
+    not are_alike(booked_in(shown, number), listed_in(shown, number))
+      and not are_alike(held(shown, party, number), @baseline[(party, number)])
   })
 }
 
