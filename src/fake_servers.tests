@@ -73,7 +73,11 @@ fn FakeServers.amend(edit self, request: PeerRequest) -> FakeResponse {
   edit script = if is_carrier { @carrier_script } else { @broker_script }
   mood = if script.is_empty() { Mood.accepts } else { script.remove(0) }
   match mood {
-    :refuses => return FakeResponse { status: 422, body: `{"error": "it's closed"}` }
+    :refuses => {
+      // A record that won't even take an empty amendment is closed to the late one too.
+      if amendment.containers.is_empty() { @late.swap_remove(request.peer) }
+      return FakeResponse { status: 422, body: `{"error": "it's closed"}` }
+    }
     :refuses_after(event) => {
       happen(edit @shown, event)
       return FakeResponse { status: 422, body: `{"error": "it's closed"}` }

@@ -868,6 +868,7 @@ test "whatever came before, no run exits with 1 while an amendment of ours leave
       Peers.carrier_script = turn.carrier.script()
       Peers.broker_script = turn.broker.script()
       result = run()
+      if result.exit_code == 0 { blame = model.Blame.new(Peers.shown) }
       blame.absolve_where_agreed(Peers.shown)
 
       at_carrier = blame.set_apart(Peers.shown, :carrier)

@@ -120,9 +120,8 @@ pub fn has_no_move_of_its_own(now: Records, earlier: Records) -> Bool {
 }
 
 // Follows which containers hold what an amendment of ours put there, by watching the records.
-// `baseline` has what each held when the servers last agreed about it, or someone else last wrote
-// it.
-pub type Blame { baseline: Map<(Party, Text), List<Carton>> = Map() }
+// `innocent` has what each held at first, what someone else wrote, and what the servers agreed on.
+pub type Blame { innocent: Map<(Party, Text), List<List<Carton>>> = Map() }
 
 fn held(shown: Records, party: Party, number: Str) -> List<Carton> {
   if party is :carrier { booked_in(shown, number) } else { listed_in(shown, number) }
@@ -138,7 +137,7 @@ pub fn Blame.new(shown: Records) -> Blame {
 }
 
 pub fn Blame.absolve(edit self, shown: Records, party: Party, number: Str) {
-  @baseline[(party, copy number)] = held(shown, party, number)
+  @innocent.get_or_insert((party, copy number), []).push(held(shown, party, number))
 }
 
 pub fn Blame.absolve_where_agreed(edit self, shown: Records) {
@@ -152,7 +151,7 @@ pub fn Blame.absolve_where_agreed(edit self, shown: Records) {
 pub fn Blame.set_apart(self, shown: Records, party: Party) -> List<Text> {
   shown.booking.containers.map(each => each.number).filter(number => {
     not are_alike(booked_in(shown, number), listed_in(shown, number))
-      and not are_alike(held(shown, party, number), @baseline[(party, number)])
+      and not @innocent[(party, number)].any(each => are_alike(each, held(shown, party, number)))
   })
 }
 
