@@ -20,7 +20,7 @@
   different number of cartons, or an overload, stops the run.
 - **Should a run that stops early undo an unfinished one?** It doesn't. If the carrier refuses, or a
   person has to settle something, the earlier amendment stands, and "nothing was amended" is only
-  about this run. The exit code is 1, and the report names containers that the servers differ about.
+  about this run.
 - **Should a run that's refused print the lists?** It prints the counts and the faults, but no
   container lists or later deliveries, since they aren't final. `--dry-run` prints the plan's.
 - **Are equal carton counts enough to be ready?** We take them as the least that's needed. Each
@@ -38,6 +38,8 @@
 5. If the broker refuses, the carrier's amendment is reversed, or else I'm told that it wasn't.
 6. No set is forgotten: each one either ships once or is listed for its buyer to receive later.
 7. No set is left behind for the sake of one that's due later, unless that one is already sealed in.
+8. Dry runs aside, a run that stops for a person or is refused never exits with 1 while an earlier
+   run's amendment leaves the servers apart.
 
 ## Other rules
 - A container is sealed if either server says so. One that's sealed at the broker, and that the
@@ -72,5 +74,16 @@
   report names each container where an earlier amendment may still stand, and the exit code is 4,
   until the servers agree about it.
 - After a run that was refused or cut short, the next sends each server an amendment even if it's
-  empty, so that an old one can't arrive late and take effect.
+  empty, so that an old one can't arrive late and take effect. A server that answers 422 to an empty
+  one is taken to be closed to the old one too.
+- A run that stops for a person or is refused looks for containers that an unfinished run changed,
+  that are still booked, that aren't back as they were, and that the servers differ about. If there
+  are any, it exits with 4, and its last line names them in the booking's order. It goes by the last
+  reading of both servers that it could get, unless it has amended the carrier since.
+- If there are none, but the broker has made an unfinished run's amendment late and the carrier has
+  been taken back, that line says "at the broker".
+- A run that was refused and left nothing standing doesn't count as unfinished, so someone else's
+  later change is never put down to it.
+- If the journal is damaged, a run that would stop for a person exits with 3, unless the servers
+  agree about every booked container.
 - The report's "added" and "from" are against the broker's list as the run found it.

@@ -22,7 +22,7 @@ For real servers, set `CARRIER_URL`, `CARRIER_TOKEN`, `BROKER_URL` and `BROKER_T
 | 1 | Not ready: a server refused, or the records have faults. The report says which. |
 | 2 | The command line, a setting or the file is wrong. Nothing was amended. |
 | 3 | A server or the journal couldn't be used. Nothing was amended. |
-| 4 | Unfinished: one server may be amended and the other not. Run it again. |
+| 4 | Unfinished: this run or an earlier one may have amended one server and not the other. Settle any faults that the report names, and run it again. |
 
 It's always safe to run it again, even after a crash. It keeps a journal of unfinished amendments in
 `$XDG_STATE_HOME/furniture-amendments`, or else `~/.local/state/furniture-amendments`. Runs for the
@@ -112,6 +112,14 @@ about the records as the servers gave them. Nothing proves that a server does wh
 - A 5xx never counts as a refusal.
 - A refusal only counts as having amended nothing if all that this run sent was refused or empty.
 
+**After an unfinished run**
+- A run that stops for a person, or that the carrier refuses, doesn't exit with 1 if the journal has
+  an amendment of a container that's still booked, that the carrier doesn't have back as it was, and
+  that the servers differ about. Only booked containers that they differ about are named.
+- That the journal keeps the right containers from run to run is only tested. So are naming no more
+  than those, an amendment that stands at the broker, and going by the first reading only if a
+  second fails.
+
 **Checked on every run:** a record lists no container twice, each weight and volume is in range, and
 each set has cartons, which all bear its id.
 
@@ -123,6 +131,7 @@ more than one run.
 The tests run the command against fake servers with lost and late replies, seals in the middle of a
 run, kills, power cuts and two runs at once. They also run it on generated shipments, with mixed
 sets and containers and servers that disagree, and check the result against a plain model of the
-rules. A script runs it over real sockets on 40,000 sets in 1,000 containers, which takes about 8
+rules. Generated histories of four runs, with other people's changes in between, check that no exit
+code 1 hides an amendment of ours. A script runs it over real sockets on 40,000 sets in 1,000 containers, which takes about 8
 seconds and 300 MB. Planning takes longer the more due dates there are: 30 seconds for that many
 sets on 365 dates, and a tenth of a second for 2,000 sets on 180.

@@ -1,6 +1,6 @@
 // Takes the two servers from what they show to a plan: the carrier first, and then the broker. If
 // the broker refuses, the carrier's amendment is reversed.
-import ./journal { Journal }
+import ./journal { Entry, Journal }
 import ./records {
   Booking, Contents, PackingList, Party, Records, are_distinct, are_the_same, held_in,
 }
@@ -36,7 +36,14 @@ pub fn Outcome.is_unfinished(self) -> Bool {
   self is :unconfirmed(_, _) | :broker_refused(_, :not_reversed(_))
 }
 
-pub fn carry_out(api: Servers, history: Journal, found: Records, planned: Booking) -> Outcome {
+// `earlier` is what `history` has now.
+pub fn carry_out(
+  api: Servers,
+  history: Journal,
+  earlier: Entry?,
+  found: Records,
+  planned: Booking,
+) -> Outcome {
   proved require found.seals_allow(:carrier, planned.contents())
   proved require found.seals_allow(:broker, planned.contents())
 
@@ -85,8 +92,7 @@ pub fn carry_out(api: Servers, history: Journal, found: Records, planned: Bookin
   }
 
   claim before Journal.save(_, entry) {
-    last Journal.read returned earlier
-      and entry == journal.next_entry(earlier, found, planned.contents())
+    entry == journal.next_entry(earlier, found, planned.contents())
   }
 
   // A refusal by the broker is always reported, with what became of the reversal. That doesn't
@@ -117,7 +123,6 @@ pub fn carry_out(api: Servers, history: Journal, found: Records, planned: Bookin
 
   // An unfinished run's amendment may still be on its way. So both servers are sent one now, even
   // if it's empty, which moves their versions on and makes them refuse the old one.
-  earlier = history.read()
   asks_carrier = earlier is not none or not for_carrier.is_empty()
   asks_broker = earlier is not none or not for_broker.is_empty()
   if not asks_carrier and not asks_broker { return :done }

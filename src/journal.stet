@@ -3,11 +3,21 @@
 import io
 import json { Json }
 import settings
-import ./records { Contents, Party, Records, are_distinct, are_the_same, differences, held_in }
+import ./cargo { Carton }
+import ./records {
+  Contents, Party, Records, agree_on, are_distinct, are_the_same, differences, held_in,
+}
 
 // `original` is what a reversal restores, and `sent` has each plan that a server may have received.
 // `stranded` has the containers where `original` may itself include a part of one of those plans.
-pub data Entry { original: List<Contents>, sent: List<List<Contents>>, stranded: List<Text> = [] }
+// `relisted` has those where one of the plans was a change for the broker.
+pub data Entry {
+  original: List<Contents>,
+  sent: List<List<Contents>>,
+  stranded: List<Text> = [],
+  relisted: List<Text> = [],
+}
+
 Entry is Json { is_saved = true }
 
 // Returns the entry to save before sending `target`.
@@ -24,12 +34,15 @@ pub fn next_entry(earlier: Entry?, found: Records, target: [Contents]) -> Entry 
     some(unfinished) => is_original_after(result.original, unfinished, found)
   }
 
-  unfinished = earlier else return Entry { original: found.booking.contents(), sent: [copy target] }
+  var relisted = differences(target, found.list.contents())
+  unfinished = earlier
+    else return Entry { original: found.booking.contents(), sent: [copy target], relisted }
   original = original_after(unfinished, found)
 
   var sent = unfinished.sent
   sent.push_unique(copy target)
-  Entry { original, sent, stranded: stranded_in(original, unfinished, found) }
+  for number in unfinished.relisted { relisted.push_unique(number) }
+  Entry { original, sent, stranded: stranded_in(original, unfinished, found), relisted }
 }
 
 // If the carrier shows a plan of ours, a reversal has to undo the run that sent it too, but no plan
@@ -46,12 +59,65 @@ fn original_after(unfinished: Entry, found: Records) -> List<Contents> {
 // Returns the containers that an unfinished run amended, and that going back to `original` leaves
 // neither as they were before that run nor as the broker has them.
 fn stranded_in(original: [Contents], unfinished: Entry, found: Records) -> List<Text> {
-  amended = Set.of(unfinished.sent.flat_map(plan => differences(plan, unfinished.original)))
-  unrestored = differences(original, unfinished.original).filter(number => amended.has(number))
+  unrestored = unfinished.unrestored_in(original)
   differences(original, found.list.contents()).filter(number => {
-    found.booking.containers.any(container => container.number == number)
-      and (unrestored.has(number) or unfinished.stranded.has(number))
+    found.booking.containers.any(container => container.number == number) and unrestored.has(number)
   })
+}
+
+// Returns the containers that were amended, and that `booked` doesn't have back as they were.
+fn Entry.unrestored_in(self, booked: [Contents]) -> List<Text> {
+  claim every number: Text {
+    if @is_unrestored(held_in(booked, number), number) { result.has(number) }
+  }
+
+  amended = Set.of(@sent.flat_map(plan => differences(plan, @original)))
+  differences(booked, @original).filter(number => amended.has(number)) + @stranded
+}
+
+// The containers where an unfinished run's amendment may stand at one server and not the other.
+pub data Standing { party: Party, containers: List<Text> }
+
+// That's nearly always the carrier. It's the broker if that made an amendment late, and the carrier
+// has been taken back.
+pub fn Entry.standing(self, shown: Records) -> Standing? {
+  claim every number: Text {
+    if @may_stand_at_carrier(shown, number) {
+      result is some(standing) and standing.party is :carrier and standing.containers.has(number)
+    }
+  }
+
+  claim if result is some(standing) {
+    standing.containers.size > 0 and every number in standing.containers {
+      shown.booking.has(number) and not shown.agree_on(number)
+    }
+  }
+
+  disputed = shown.disputed()
+  unrestored = @unrestored_in(shown.booking.contents())
+  at_carrier = disputed.filter(number => unrestored.has(number))
+  if not at_carrier.is_empty() { return Standing { party: :carrier, containers: at_carrier } }
+
+  untaken = @sent.map(plan => differences(plan, shown.list.contents()))
+  at_broker = disputed.filter(number => {
+    @relisted.has(number) and untaken.any(numbers => not numbers.has(number))
+  })
+
+  if at_broker.is_empty() { none } else { Standing { party: :broker, containers: at_broker } }
+}
+
+// An unfinished run changed the container, it's still booked, it isn't back as it was, and the
+// servers differ about it.
+pub spec fn Entry.may_stand_at_carrier(self, shown: Records, number: Text) -> Bool {
+  shown.booking.has(number)
+    and not shown.agree_on(number)
+    and @is_unrestored(shown.booking.held(number), number)
+}
+
+spec fn Entry.is_unrestored(self, cartons: [Carton], number: Text) -> Bool {
+  @stranded.has(number)
+    or ((any plan in @sent { not agree_on(plan, @original, number) })
+      and not is_permutation(cartons, held_in(@original, number)))
 }
 
 // If an unfinished run put the carrier as it is, the original is the broker's list if that's a plan
@@ -105,6 +171,14 @@ pub fn Journal.save(self, entry: Entry) {
   claim if succeeds { io.save returned _ }
 
   io.save(@file, json.encode(entry)) catch e { fail Unusable { reason: "{e}" } }
+}
+
+// Forgets a run that was refused and left nothing standing, so that it isn't blamed for someone
+// else's later change. An entry stays, for the next run to send its empty amendments.
+pub fn Journal.put_back(self, earlier: Entry?) {
+  @save(earlier else Entry { original: [], sent: [] }) catch e {
+    Log.line("amend: can't update the journal: {e.reason}")
+  }
 }
 
 // An entry that stays behind only costs the next run two empty amendments.

@@ -6,7 +6,7 @@ import cli
 import io
 import system
 import ./amending
-import ./journal
+import ./journal { Entry, Journal }
 import ./orders { Orders }
 import ./plan
 import ./readiness
@@ -55,12 +55,7 @@ fn main() -> u8 {
       journal.Unusable(unusable) =>
         complain(exit_not_started, "can't use the journal: {unusable.reason}; nothing was amended")
       plan.Blocked(blocked) => {
-        Console.print(
-          report.not_ready(
-            "nothing was amended, since a person has to settle this first",
-            blocked.faults,
-          )
-        )
+        Console.print(report.blocked(blocked.faults))
         exit_not_ready
       }
     }
@@ -88,7 +83,7 @@ fn amend(wanted: Orders, api: Servers) -> u8 {
   }
 
   // What's carried out is the plan for this file and the records that were just read.
-  claim before amending.carry_out(_, _, found, planned) {
+  claim before amending.carry_out(_, _, _, found, planned) {
     (last Servers.read returned latest and identical(latest, found))
       and last plan.make(file, shown) returned made
       and identical(file, wanted)
@@ -96,9 +91,21 @@ fn amend(wanted: Orders, api: Servers) -> u8 {
       and identical(made, planned)
   }
 
+  // It's given what the journal has, and that's only put back after a refusal that's finished.
+  claim before amending.carry_out(_, _, earlier, _, _) {
+    last Journal.read returned saved and saved == earlier
+  }
+
+  claim before Journal.put_back(_, earlier) {
+    (last Journal.read returned saved and saved == earlier)
+      and last amending.carry_out returned outcome
+      and outcome is :carrier_refused(_)
+        | :broker_refused(_, :reversed | :not_needed | :undone_by_plan)
+  }
+
   // A plan is always carried out, and one that's done is always checked.
-  claim if succeeds { amending.carry_out called }
-  claim after amending.carry_out(_, _, _, _) returned :done {
+  claim plan.make failed or fails or amending.carry_out called
+  claim after amending.carry_out(_, _, _, _, _) returned :done {
     last confirm(file, _, _, _) returned exit_code
       and identical(file, wanted)
       and succeeds
@@ -115,28 +122,67 @@ fn amend(wanted: Orders, api: Servers) -> u8 {
   }
 
   // If the carrier's amendment may still stand without the broker's, the exit code says so.
-  claim every amending.carry_out(_, _, _, _) returned outcome {
+  claim every amending.carry_out(_, _, _, _, _) returned outcome {
     if outcome is :broker_refused(_, :not_reversed(_)) | :unconfirmed(_, _) {
       succeeds and result == exit_unfinished
     }
   }
 
-  history = journal.open(wanted.booking)
-  found = api.read()
-  planned = plan.make(wanted, found)
-  outcome = amending.carry_out(api, history, found, planned)
-  if outcome is :done { return confirm(wanted, api, found.list, planned) }
+  // A run that stops for a person, or that the carrier refuses, only exits with 1 after looking for
+  // an earlier amendment. It goes by the journal, and by the latest reading that it could get.
+  claim fails
+    or result != exit_not_ready
+    or amending.carry_out returned :done | :broker_refused(_, _)
+    or last own_up returned code and code == exit_not_ready
 
-  // The records are read again, to show where they've been left.
-  (counts, faults) = {
-    shown = api.read()
-    (report.carton_counts(shown), readiness.record_faults(wanted, shown))
-  } catch e {
-    (report.no_counts(e.message()), List<readiness.Fault>())
+  claim before own_up(unfinished, shown) {
+    shown.disputed().is_empty() or last Journal.read returned saved and saved == unfinished
   }
 
-  Console.print(counts + report.not_ready(outcome.message(), faults))
-  if outcome.is_unfinished() { exit_unfinished } else { exit_not_ready }
+  claim before own_up(_, shown) {
+    (last Servers.read returned latest and identical(latest, shown))
+      or (Servers.read failed and any Servers.read(_) returned first { identical(first, shown) })
+  }
+
+  history = journal.open(wanted.booking)
+  found = api.read()
+  planned = plan.make(wanted, found) catch blocked {
+    // If the servers agree, nothing can stand, and so a damaged journal needn't hide the faults.
+    unfinished = if found.disputed().is_empty() { none } else { history.read() }
+    Console.print(report.blocked(blocked.faults))
+    return own_up(unfinished, found)
+  }
+
+  earlier = history.read()
+  outcome = amending.carry_out(api, history, earlier, found, planned)
+  if outcome is :done { return confirm(wanted, api, found.list, planned) }
+  if not outcome.is_unfinished() { history.put_back(earlier) }
+
+  // The records are read again, to show where they've been left.
+  shown = api.read() catch e {
+    Console.print(report.no_counts(e.message()) + report.not_ready(outcome.message(), []))
+    if outcome.is_unfinished() { return exit_unfinished }
+
+    // The first reading is out of date once the carrier has been amended.
+    return if outcome is :carrier_refused(_) { own_up(earlier, found) } else { exit_not_ready }
+  }
+
+  faults = readiness.record_faults(wanted, shown)
+  Console.print(report.carton_counts(shown) + report.not_ready(outcome.message(), faults))
+  if outcome.is_unfinished() { exit_unfinished } else { own_up(earlier, shown) }
+}
+
+// Ends the report of a run that stopped or was refused, and returns its exit code.
+fn own_up(earlier: Entry?, shown: Records) -> u8 {
+  claim every number: Text {
+    if earlier is some(entry) and entry.may_stand_at_carrier(shown, number) {
+      result == exit_unfinished
+    }
+  }
+
+  standing = earlier?.standing(shown) else return exit_not_ready
+  Console.print(report.earlier_amendment(standing))
+  exit_unfinished
 }
 
 // Reads both records again, and reports what they show, since either may have changed meanwhile.

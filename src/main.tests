@@ -730,6 +730,10 @@ test "someone else's change isn't put down to a run that was refused or reversed
       exit_code: 1,
       stdout: needs_a_person + "  - Y has 2 cartons at the carrier, and 4 at the broker\n",
     }
+
+    Peers.shown.booking.containers[1].sealed = false
+    Peers.broker_script = [:refuses]
+    expect run().exit_code == 1 and Peers.booked() == "S: f, Y: c"
   })
 }
 

@@ -102,6 +102,16 @@ pub fn Records.is_sealed(self, number: Str) -> Bool {
     or @list.containers.any(container => container.number == number and container.sealed)
 }
 
+// Returns the booked containers that the servers differ about, in the booking's order.
+pub fn Records.disputed(self) -> List<Text> {
+  claim every number: Text {
+    result.has(number) == (@booking.has(number) and not @agree_on(number))
+  }
+
+  differing = Set.of(differences(@booking.contents(), @list.contents()))
+  @booking.containers.map(container => container.number).filter(number => differing.has(number))
+}
+
 // Returns the containers that a server has to change for its record to show `target`, or none if
 // one of them is sealed.
 pub fn Records.changes_for(self, party: Party, target: [Contents]) -> List<Contents>? {

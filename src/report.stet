@@ -2,6 +2,7 @@
 import printf
 import unicode
 import ./cargo { Carton, Load, amount_text }
+import ./journal { Standing }
 import ./orders { FurnitureSet, Orders }
 import ./readiness { Fault }
 import ./records { Booked, Booking, PackingList, Records, cartons_in, places }
@@ -171,6 +172,17 @@ pub fn not_ready(reason: Str, faults: [Fault]) -> Text {
   (
     line("NOT READY: {reason}.") + faults.map(fault => line("  - {fault.message()}")).join("")
   ).trim_end()
+}
+
+pub fn blocked(faults: [Fault]) -> Text {
+  not_ready("nothing was amended, since a person has to settle this first", faults)
+}
+
+// This follows the verdict.
+pub fn earlier_amendment(standing: Standing) -> Text {
+  numbers = standing.containers.join(", ")
+  line("AN EARLIER RUN'S AMENDMENT MAY STILL STAND at the {standing.party.name}, in {numbers}.")
+    .trim_end()
 }
 
 // Names come from servers, so they mustn't be able to add a line or steer the terminal.
