@@ -536,6 +536,10 @@ fn with_table_top(kg: Str, m3: Str = "0.55") -> Text {
 
 const needs_a_person = "NOT READY: nothing was amended, since a person has to settle this first.\n"
 const demo_is_ready = "\nREADY: the carrier and the broker both show 16 cartons.\n"
+const other_buyer = "Warning: SGNU1000011 is sealed, and the file gives another buyer for H-2.\n"
+
+const other_cartons =
+  "Warning: SGNU1000011 is sealed, and the file gives other cartons for H-1, H-2.\n"
 
 test "a sealed container that's over a limit by the file stops a run, and a dry run" {
   with_demo(() => {
@@ -560,6 +564,7 @@ test "a sealed container that's exactly at a limit by the file is ready" {
     result = run()
     expect result.exit_code == 0 and result.stdout.ends_with(demo_is_ready)
     expect result.stdout.contains("SGNU1000011 (sealed): 8 cartons, 337 of 500 kg, 5 of 6 m3\n")
+    expect result.stdout.contains("no room\n\n{other_cartons}\nCarton counts\n")
   })
 }
 
@@ -600,6 +605,40 @@ test "an open container that's over a limit by the file isn't a fault of a refus
     write_file("shipment.json", with_table_top("162"))
     Peers.carrier_script = [:refuses]
     expect run().stdout.ends_with("so nothing was amended.\n")
+  })
+}
+
+test "another buyer or other cartons for a sealed set get a warning, and change nothing" {
+  with_demo(() => {
+    resold = edited(
+      demo.file(),
+      `"H-2", "buyer": "Hagen Gartenmöbel"`,
+      `"H-2", "buyer": "Tuinhuis Visser"`,
+    )
+    write_file("shipment.json", edited(resold, "table legs", "table frame"))
+    warnings = "no room\n\n{other_buyer}{other_cartons}\n"
+
+    dry_run = run_command("--dry-run shipment.json")
+    expect dry_run.exit_code == 0 and dry_run.stdout.contains(warnings + "This is only a plan.")
+
+    result = run()
+    expect result.exit_code == 0 and result.stdout.ends_with(demo_is_ready)
+    expect result.stdout.contains(warnings + "Carton counts\n")
+    expect Peers.shown.booking.containers[0] == demo.shown().booking.containers[0]
+    expect Peers.shown.list.containers[0] == demo.shown().list.containers[0]
+  })
+}
+
+test "another buyer for a set that isn't sealed in, or another due date, gets no warning" {
+  with_demo(() => {
+    h1 = `"H-1", "buyer": "Hagen Gartenmöbel", "product": "Hội An dining", "due": "2027-02-2`
+    (from, to) = each(
+      (`"T-4", "buyer": "Tuinhuis Visser"`, `"T-4", "buyer": "Hagen Gartenmöbel"`),
+      (h1 + "2", h1 + "3"),
+    )
+    write_file("shipment.json", edited(demo.file(), from, to))
+    result = run()
+    expect result.exit_code == 0 and not result.stdout.contains("Warning")
   })
 }
 
