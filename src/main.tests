@@ -956,11 +956,22 @@ test "a drawn shipment ends up ready and within the rules, unless a person is ne
     shown = copy Peers.shown
     model.expect_good_plan(wanted, found, shown.booking)
     model.expect_later_deliveries(wanted, shown.booking, result.stdout)
+    model.expect_warnings(wanted, shown, result.stdout)
 
     is_aboard = shown.booking.containers.any(container => not container.cartons.is_empty())
     expect model.is_ready(wanted, shown) == is_aboard
     expect result.stdout.contains("\nREADY") == is_aboard
     expect result.exit_code == if is_aboard { 0 } else { 1 }
+  })
+}
+
+test "a dry run of a drawn shipment warns of each sealed set that isn't as the file has it" (
+  shipment: Shipment,
+) {
+  (wanted, found) = (shipment.orders(), shipment.records())
+  with_shipment(shipment, () => {
+    result = run_command("--dry-run shipment.json")
+    if not model.is_blocked(wanted, found) { model.expect_warnings(wanted, found, result.stdout) }
   })
 }
 

@@ -155,6 +155,28 @@ pub fn Blame.set_apart(self, shown: Records, party: Party) -> List<Text> {
   })
 }
 
+// Checks that a printed report warns of just those sealed sets that aren't as the file has them.
+pub fn expect_warnings(wanted: Orders, shown: Records, report: Str) {
+  var expected = List<Text>()
+  for container in shown.booking.containers.filter(each => is_sealed(shown, each.number)) {
+    var resold = List<Text>(), repacked = List<Text>()
+    for id, set in wanted.sets {
+      here = container.cartons.filter(each => each.set == id)
+      if here.is_empty() { continue }
+      if here.any(each => each.buyer != set.buyer) { resold.push(id) }
+      if not are_alike(here.map(each => Carton { ..each, buyer: set.buyer }), set.cartons) {
+        repacked.push(id)
+      }
+    }
+
+    start = "Warning: {container.number} is sealed, and the file gives"
+    if not resold.is_empty() { expected.push("{start} another buyer for {resold.join(", ")}.") }
+    if not repacked.is_empty() { expected.push("{start} other cartons for {repacked.join(", ")}.") }
+  }
+
+  expect report.lines().filter(line => line.starts_with("Warning")).join("\n") == expected.join("\n")
+}
+
 // Checks a printed report against rule 6.
 pub fn expect_later_deliveries(wanted: Orders, booking: Booking, report: Str) {
   var printed = List<(Text, Text)>()
