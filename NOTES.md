@@ -16,7 +16,7 @@
   half-full containers can sail while a set that needs a whole one is left behind with "no room".
   Moving one set would ship it, at the cost of more work at the warehouse.
 - **What if the file disagrees with what's sealed in?** We go by the servers. If the file now gives a
-  sealed set another buyer, product or weight, the shipment is still ready, with no warning. Only a
+  sealed set another buyer, product or weight, the shipment is still ready, with a warning. Only a
   different number of cartons, or an overload, stops the run.
 - **Should a run that stops early undo an unfinished one?** It doesn't. If the carrier refuses, or a
   person has to settle something, the earlier amendment stands, and "nothing was amended" is only
@@ -50,6 +50,10 @@
   finds that the servers differ about a sealed container, and stops.
 - A sealed container's load by the file is all the cartons that the file gives its sets. Exactly at
   a limit is fine. If the servers' figures are over too, only theirs are reported.
+- If the file gives a sealed set another buyer, or other contents, weights or volumes, a warning
+  follows the later deliveries. It changes no list, amendment, verdict or exit code. Containers come
+  in the booking's order, each with its buyer line first, and sets in the file's order. Cartons are
+  matched by number, so putting a product's cartons in another order counts as other cartons.
 - A set in a sealed container ships, even if the file says that it isn't made yet.
 - A set that a server shows and the file doesn't have stops the run. To take a set off, give it a
   `ready` date after the cutoff.

@@ -37,8 +37,10 @@ same booking that share that folder take turns.
   carrier's cutoff, the set goes later.
 
 If the file's cartons for the sets in a sealed container add up to more than either of its limits,
-the run stops, and amends nothing. Sealed sets that were packed differently from the rest can be
-given a product of their own, with the cartons that they really have.
+the run stops, and amends nothing. If the file otherwise gives a sealed set another buyer or other
+cartons, the set sails as it was sealed, and the report has a warning. Sealed sets that were packed
+differently from the rest can be given a product of their own, with the cartons that they really
+have.
 
 A dropped container needs no change to the file, since the carrier's booking shows it.
 
@@ -124,14 +126,14 @@ about the records as the servers gave them. Nothing proves that a server does wh
 each set has cartons, which all bear its id.
 
 **Only tested:** the HTTP calls and their JSON, which other answers count as a refusal, seeing that
-an amendment was made although its reply was lost, the report's words and layout, the order among
-sets that are due on the same day, that sets stay where they are if they can, and all that takes
-more than one run.
+an amendment was made although its reply was lost, the report's words and layout, the warnings about
+sealed sets, the order among sets that are due on the same day, that sets stay where they are if
+they can, and all that takes more than one run.
 
 The tests run the command against fake servers with lost and late replies, seals in the middle of a
 run, kills, power cuts and two runs at once. They also run it on generated shipments, with mixed
 sets and containers and servers that disagree, and check the result against a plain model of the
 rules. Generated histories of four runs, with other people's changes in between, check that no exit
-code 1 hides an amendment of ours. A script runs it over real sockets on 40,000 sets in 1,000 containers, which takes about 8
-seconds and 300 MB. Planning takes longer the more due dates there are: 30 seconds for that many
-sets on 365 dates, and a tenth of a second for 2,000 sets on 180.
+code 1 hides an amendment of ours. A script runs it over real sockets on 40,000 sets in 1,000
+containers, which takes about 8 seconds and 300 MB. Planning takes longer the more due dates there
+are: 30 seconds for that many sets on 365 dates, and a tenth of a second for 2,000 sets on 180.

@@ -70,6 +70,7 @@ fn preview(wanted: Orders, api: Servers) -> u8 {
   Console.print(
     report.container_lists(wanted, Records { ..found, booking: planned }, found.list)
       + report.later_deliveries(wanted, planned)
+      + report.sealed_warnings(wanted, found)
       + "This is only a plan. Nothing was amended."
   )
   exit_ok
@@ -211,6 +212,7 @@ fn confirm(wanted: Orders, api: Servers, earlier: PackingList, planned: Booking)
 
   lists = report.container_lists(wanted, shown, earlier)
     + report.later_deliveries(wanted, shown.booking)
+    + report.sealed_warnings(wanted, shown)
     + report.carton_counts(shown)
   faults = readiness.faults(wanted, shown)
   if not are_the_same(shown.booking.contents(), planned.contents()) {

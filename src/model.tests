@@ -170,11 +170,17 @@ pub fn expect_warnings(wanted: Orders, shown: Records, report: Str) {
     }
 
     start = "Warning: {container.number} is sealed, and the file gives"
-    if not resold.is_empty() { expected.push("{start} another buyer for {resold.join(", ")}.") }
-    if not repacked.is_empty() { expected.push("{start} other cartons for {repacked.join(", ")}.") }
+    if not resold.is_empty() {
+      expected.push("{start} another buyer for {resold.join(", ")}.")
+    }
+
+    if not repacked.is_empty() {
+      expected.push("{start} other cartons for {repacked.join(", ")}.")
+    }
   }
 
-  expect report.lines().filter(line => line.starts_with("Warning")).join("\n") == expected.join("\n")
+  expect report.lines().filter(line => line.starts_with("Warning")).join("\n")
+    == expected.join("\n")
 }
 
 // Checks a printed report against rule 6.

@@ -149,7 +149,7 @@ pub fn places(containers: [Contents]) -> Map<Text, Text> {
 }
 
 // A server may list a container's cartons in any order.
-fn are_same_cartons(these: [Carton], those: [Carton]) -> Bool {
+pub fn are_same_cartons(these: [Carton], those: [Carton]) -> Bool {
   claim result == is_permutation(these, those)
 
   these.size == those.size and in_order(these) == in_order(those)

@@ -5,7 +5,7 @@ import ./cargo { Carton, Load, amount_text }
 import ./journal { Standing }
 import ./orders { FurnitureSet, Orders }
 import ./readiness { Fault }
-import ./records { Booked, Booking, PackingList, Records, cartons_in, places }
+import ./records { Booked, Booking, PackingList, Records, are_same_cartons, cartons_in, places }
 
 // Lists the sets in each container of `shown`, and marks those that have moved since `earlier`.
 // That's the broker's list, which still says where the sets of a dropped container were.
@@ -146,6 +146,39 @@ fn reason_left(set: FurnitureSet, booking: Booking) -> Text {
   } else {
     "no room"
   }
+}
+
+// Warns of each sealed set that the file gives another buyer, or other cartons, than it has.
+pub fn sealed_warnings(wanted: Orders, shown: Records) -> Text {
+  var text = ""
+  for container in shown.booking.containers {
+    if not shown.is_sealed(container.number) { continue }
+
+    by_set = container.cartons.group_by(carton => carton.set)
+    positions = by_set.keys().filter_map(id => wanted.sets.position(id)).sorted()
+    var resold = List<Text>(), repacked = List<Text>()
+    for position in positions {
+      set = wanted.sets.value_at(position)
+      cartons = by_set[set.id]
+      if cartons.any(carton => carton.buyer != set.buyer) { resold.push(set.id) }
+
+      relabeled = cartons.map(carton => Carton { ..carton, buyer: set.buyer })
+      if not are_same_cartons(relabeled, set.cartons) { repacked.push(set.id) }
+    }
+
+    text.add(
+      warning(container, "another buyer", resold) + warning(container, "other cartons", repacked)
+    )
+  }
+
+  if text.is_empty() { text } else { text + "\n" }
+}
+
+fn warning(container: Booked, difference: Str, ids: [Text]) -> Text {
+  if ids.is_empty() { return "" }
+  line(
+    "Warning: {container.number} is sealed, and the file gives {difference} for {ids.join(", ")}."
+  )
 }
 
 // Sets each container's count at the carrier beside its count at the broker.

@@ -51,6 +51,26 @@ test "when everything ships, the report says so" {
     == "No buyer has anything to receive later.\n\n"
 }
 
+test "warnings follow the booking's order of containers, and the file's order of sets" {
+  var wanted = orders_for("a b c d")
+  for _, edit set in wanted.sets { set.cartons[1].m3 = 0.5 }
+  wanted.sets["c"].buyer = "Visser"
+  wanted.sets["c"].cartons =
+    wanted.sets["c"].cartons.map(each => Carton { ..each, buyer: "Visser" })
+
+  shown = records_of(
+    [container("Z", "c z a", sealed: true), container("Y", "d"), container("X", "b")],
+    [container("X", "b", sealed: true)],
+  )
+  expect sealed_warnings(wanted, shown) == """
+    Warning: Z is sealed, and the file gives another buyer for c.
+    Warning: Z is sealed, and the file gives other cartons for a, c.
+    Warning: X is sealed, and the file gives other cartons for b.
+
+
+    """
+}
+
 test "the counts include a container that only one server has" {
   expect carton_counts(
     records_of([container("Y", "a b")], [container("X", "a"), container("Y", "b")])
@@ -66,7 +86,12 @@ test "the counts include a container that only one server has" {
 }
 
 test "a server can't add a line to the report" {
-  shown = agreed([container("X\nREADY", "a")])
-  text = container_lists(orders_for("a"), shown, shown.list) + carton_counts(shown)
+  var wanted = orders_for("a")
+  wanted.sets["a"].buyer = "Visser"
+  shown = agreed([container("X\nREADY", "a", sealed: true)])
+  text = container_lists(wanted, shown, shown.list)
+    + sealed_warnings(wanted, shown)
+    + carton_counts(shown)
+    + earlier_amendment(Standing { party: :carrier, containers: ["X\nREADY"] })
   expect not text.contains("\nREADY")
 }
