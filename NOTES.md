@@ -1,31 +1,5 @@
 # Notes
 
-## Open questions about the spec
-- **What are the two servers' APIs?** SPEC.md gives neither, so README.md defines a small one for each.
-  The command depends on one thing in them: an amendment names the version that it amends, and a
-  server refuses it if the record has changed since.
-- **May the broker's list be corrected to match a container that's already sealed?** We take "never
-  amended" to cover the paperwork too. If the servers differ about a sealed container, the command
-  amends nothing and names the container, for a person to settle.
-- **What if a sealed container already breaks a rule,** by holding part of a set or too much weight?
-  The command can't mend that, so it amends nothing and says what's wrong.
-- **Which comes first, a reversal or a seal?** The seal does. If the broker seals a container
-  during a run, with other cartons than the carrier had, nothing is reversed, and the run says so.
-  But if the broker can't be read just then, its new seal isn't known, and the reversal goes ahead.
-- **Should sets be moved to make room for another?** A set stays in its container if it can. So two
-  half-full containers can sail while a set that needs a whole one is left behind with "no room".
-  Moving one set would ship it, at the cost of more work at the warehouse.
-- **What if the file disagrees with what's sealed in?** We go by the servers. If the file now gives a
-  sealed set another buyer, product or weight, the shipment is still ready, with a warning. Only a
-  different number of cartons, or an overload, stops the run.
-- **Should a run that stops early undo an unfinished one?** It doesn't. If the carrier refuses, or a
-  person has to settle something, the earlier amendment stands, and "nothing was amended" is only
-  about this run.
-- **Should a run that's refused print the lists?** It prints the counts and the faults, but no
-  container lists or later deliveries, since they aren't final. `--dry-run` prints the plan's.
-- **Are equal carton counts enough to be ready?** We take them as the least that's needed. Each
-  container has to hold the same cartons at both servers, and there has to be something to ship.
-
 ## Rules that must always hold
 1. A table never travels without its chairs: all of a set's cartons are in one container.
 2. No container is loaded past its weight limit or its volume limit. A shipment is never called
@@ -42,24 +16,38 @@
    run's amendment leaves the servers apart.
 
 ## Other rules
+- The servers' APIs are those in README.md. The command depends on one thing in them: an amendment
+  names the version that it amends, and a server refuses it if the record has changed since.
+- Equal carton counts aren't enough to be ready. Each container has to hold the same cartons at both
+  servers, and there has to be something to ship.
 - A container is sealed if either server says so. One that's sealed at the broker, and that the
   carrier has dropped, stops the run, since its cartons can't be moved.
+- "Never amended" covers the broker's paperwork too. If the servers differ about a sealed container,
+  the command amends nothing and names the container, for a person to settle.
+- If a sealed container already breaks a rule, by holding part of a set, another number of cartons
+  than the file gives it, or too much, the command amends nothing and says what's wrong.
+- A seal comes before a reversal. If the broker seals a container during a run, with other cartons
+  than the carrier had, nothing is reversed, and the run says so. But if the broker can't be read
+  just then, its new seal isn't known, and the reversal goes ahead.
 - If the carrier seals a container between the two amendments, the broker still gets its amendment,
   which lists what was sealed in. If the broker refuses it, nothing is reversed, and the run says so.
 - Only the run that was under way when the broker sealed a container changes it back. A later one
   finds that the servers differ about a sealed container, and stops.
 - A sealed container's load by the file is all the cartons that the file gives its sets. Exactly at
   a limit is fine. If the servers' figures are over too, only theirs are reported.
-- If the file gives a sealed set another buyer, or other contents, weights or volumes, a warning
-  follows the later deliveries. It changes no list, amendment, verdict or exit code. Containers come
-  in the booking's order, each with its buyer line first, and sets in the file's order. Cartons are
-  matched by number, so putting a product's cartons in another order counts as other cartons.
+- If the file gives a sealed set another buyer, or other contents, weights or volumes, the set
+  sails as the servers have it, and a warning follows the later deliveries. That changes no list,
+  amendment, verdict or exit code. Containers come in the booking's order, each with its buyer line
+  first, and sets in the file's order. Cartons are matched by number, so putting a product's cartons
+  in another order counts as other cartons.
 - A set in a sealed container ships, even if the file says that it isn't made yet.
 - A set that a server shows and the file doesn't have stops the run. To take a set off, give it a
   `ready` date after the cutoff.
 - A set that's ready on the day of the cutoff is in time. Today's date plays no part.
 - Among sets that are due on the same day, one that's in an open container comes first, then the
   bulkiest, then the heaviest, and then the first in the file.
+- Sets aren't moved to make room for another: each stays in its container if it can. So two
+  half-full containers can sail while a set that needs a whole one is left behind with "no room".
 - A set that's due later may fill a gap that an earlier one is too large for.
 - A set that has to move avoids pushing a later one out of its container, but only where that costs
   no earlier set its room. So adding later sets to the file never makes the earlier ones do worse.
@@ -80,6 +68,8 @@
 - After a run that was refused or cut short, the next sends each server an amendment even if it's
   empty, so that an old one can't arrive late and take effect. A server that answers 422 to an empty
   one is taken to be closed to the old one too.
+- A run that stops for a person, or that the carrier refuses, doesn't undo an unfinished one.
+  "Nothing was amended" is only about this run.
 - A run that stops for a person or is refused looks for containers that an unfinished run changed,
   that are still booked, that aren't back as they were, and that the servers differ about. If there
   are any, it exits with 4, and its last line names them in the booking's order. It goes by the last
@@ -90,4 +80,6 @@
   later change is never put down to it.
 - If the journal is damaged, a run that would stop for a person exits with 3, unless the servers
   agree about every booked container.
+- A run that's refused prints the counts and the faults, but no container lists or later deliveries,
+  since they aren't final. `--dry-run` prints the plan's.
 - The report's "added" and "from" are against the broker's list as the run found it.
