@@ -4,16 +4,22 @@
 1. A table never travels without its chairs: all of a set's cartons are in one container.
 2. No container is loaded past its weight limit or its volume limit. A shipment is never called
    ready while one is over a limit, by the servers' figures or by the file's.
-3. A sealed container's contents are never amended, at either server. One server's record may still
-   be brought into line with a seal that the other makes during the run. If the broker seals a
-   container after the carrier's amendment has changed it, the reversal changes it back at the
-   carrier, but only if that's what was sealed in.
-4. A shipment is called ready only when both servers show identical carton counts.
-5. If the broker refuses, the carrier's amendment is reversed, or else I'm told that it wasn't.
+3. A sealed container's contents, which are its cartons and its port, are never amended, at either
+   server. One server's record may still be brought into line with a seal that the other makes
+   during the run. If the broker seals a container after the carrier's amendment has changed it, the
+   reversal changes it back at the carrier, but only if that's what was sealed in.
+4. A shipment is called ready only when both servers show identical carton counts, and the same port
+   for each loaded container.
+5. If the broker refuses, the carrier's amendment is reversed, ports and all, or else I'm told that
+   it wasn't.
 6. No set is forgotten: each one either ships once or is listed for its buyer to receive later.
-7. No set is left behind for the sake of one that's due later, unless that one is already sealed in.
+7. No set is left behind for the sake of one that's due later at the same port, unless that one is
+   already sealed in.
 8. Dry runs aside, a run that stops for a person or is refused never exits with 1 while an earlier
    run's amendment leaves the servers apart.
+9. No set is planned into an open container for another port than its buyer's, and a shipment is
+   never called ready with one there.
+10. No container is rerouted unasked.
 
 ## Other rules
 - The servers' APIs are those in README.md. The command depends on one thing in them: an amendment
@@ -35,17 +41,17 @@
   finds that the servers differ about a sealed container, and stops.
 - A sealed container's load by the file is all the cartons that the file gives its sets. Exactly at
   a limit is fine. If the servers' figures are over too, only theirs are reported.
-- If the file gives a sealed set another buyer, or other contents, weights or volumes, the set
-  sails as the servers have it, and a warning follows the later deliveries. That changes no list,
-  amendment, verdict or exit code. Containers come in the booking's order, each with its buyer line
-  first, and sets in the file's order. Cartons are matched by number, so putting a product's cartons
-  in another order counts as other cartons.
+- If the file gives a sealed set another buyer or port, or other contents, weights or volumes, the
+  set sails as the servers have it, and a warning follows the later deliveries. That changes no
+  list, amendment, verdict or exit code. Containers come in the booking's order, each with its buyer
+  line first and its port line last, and sets in the file's order. Cartons are matched by number, so
+  putting a product's cartons in another order counts as other cartons.
 - A set in a sealed container ships, even if the file says that it isn't made yet.
 - A set that a server shows and the file doesn't have stops the run. To take a set off, give it a
   `ready` date after the cutoff.
 - A set that's ready on the day of the cutoff is in time. Today's date plays no part.
-- Among sets that are due on the same day, one that's in an open container comes first, then the
-  bulkiest, then the heaviest, and then the first in the file.
+- Among sets that are due on the same day, one that's in an open container for its own port comes
+  first, then the bulkiest, then the heaviest, and then the first in the file.
 - Sets aren't moved to make room for another: each stays in its container if it can. So two
   half-full containers can sail while a set that needs a whole one is left behind with "no room".
 - A set that's due later may fill a gap that an earlier one is too large for.
@@ -82,4 +88,21 @@
   agree about every booked container.
 - A run that's refused prints the counts and the faults, but no container lists or later deliveries,
   since they aren't final. `--dry-run` prints the plan's.
-- The report's "added" and "from" are against the broker's list as the run found it.
+- The report's "added", "from" and "was" are against the broker's list as the run found it.
+- Each port is planned as if its sets and containers were the whole booking. A container goes to the
+  port that `reroute` gives it, or else to the carrier's, so deleting a reroute doesn't undo it.
+- A container's port is part of its contents, in every rule on seals, reversals, unfinished runs and
+  readiness. So someone else's change of a port is someone else's change of the booking.
+- The servers needn't agree on the port of a container that's empty at both, even if it's sealed.
+  Rerouting one that stays empty amends only the carrier, and a reversal turns it back.
+- If neither the file nor the carrier has any port, the broker's ports are ignored, and no amendment
+  gives one. A server's blank port counts as none, and so does one of the broker's that isn't text.
+- A run stops for a person if the carrier shows a port and the file has no `ports`, if the file has
+  `ports` and the carrier shows a container without one, or if `reroute` names a container that
+  isn't booked or gives a sealed one another port than the carrier shows. If one of these comes
+  about during a run, the shipment isn't ready.
+- `ports` may have a buyer who has no set, and a container may be rerouted to that buyer's port.
+- A set that's made in time waits with "no container for" its port if that has none, open or sealed.
+  "Too large for any container" goes by its own port's containers.
+- A journal from before there were ports says nothing about them. Its reversal restores the cartons,
+  and each container gets the port that it had when a run first saw one.
