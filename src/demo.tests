@@ -8,6 +8,15 @@ const source: Str = embed "../demo/shipment.json"
 
 pub fn file() -> Text { source.replace("SGN270114", "SGN1") }
 
+// The same, with more parts at its top level.
+pub fn file_and(parts: Str) -> Text { edited(file(), `"sets": [`, "{parts}, \"sets\": [") }
+
+pub fn ports(visser: Str = "Rotterdam") -> Text {
+  "\"ports\": \{\"Hagen Gartenmöbel\": \"Hamburg\", \"Tuinhuis Visser\": \"{visser}\"\}"
+}
+
+pub fn reroute(number: Str, port: Str) -> Text { "\"reroute\": \{\"{number}\": \"{port}\"\}" }
+
 // Replaces some text that `text` has just once.
 pub fn edited(text: Str, from: Str, to: Str) -> Text {
   expect text.count(from) == 1

@@ -931,6 +931,31 @@ test "whatever came before, no run exits with 1 while an amendment of ours leave
   })
 }
 
+// ## Ports
+
+test "a mistake in the ports or the reroutes is refused" {
+  with_demo(() => {
+    (parts, arguments, mistake) = each(
+      (demo.ports().replace("Visser", "visser"), "shipment.json", "Tuinhuis Visser has no port"),
+      (
+        "{demo.ports()}, {demo.reroute("SGNU2000022", "Roterdam")}",
+        "shipment.json",
+        "SGNU2000022 is rerouted to Roterdam, which is no buyer's port",
+      ),
+      (
+        demo.reroute("SGNU2000022", "Rotterdam"),
+        "--dry-run shipment.json",
+        "SGNU2000022 is rerouted to Rotterdam, which is no buyer's port",
+      ),
+      (demo.reroute("SGNU2000022", "Le Havre"), "shipment.json", "rerouted to Le Havre, which"),
+      (demo.ports(visser: ""), "shipment.json", "blank"),
+    )
+    write_file("shipment.json", demo.file_and(parts))
+    result = run_command(arguments)
+    expect result.exit_code == 2 and result.stdout == "" and result.stderr.contains(mistake)
+  })
+}
+
 // ## Drawn shipments
 
 fn with_shipment(shipment: Shipment, story: fn()) {

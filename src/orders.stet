@@ -1,5 +1,6 @@
 // The exporter's shipment file, which lists the sets that are meant for one booking.
 import json { Json }
+import system { unquoted_line }
 import time
 import ./cargo { Carton, Measure, Name }
 
@@ -10,11 +11,16 @@ pub data FurnitureSet {
   due: time.Date,
   ready: time.Date?,  // When production ends, or none if the set is already made.
   cartons: List<Carton>,
+  port: Name? = none,  // The buyer's, or none if the file has no ports.
 } where cartons.size > 0 and every carton in cartons { carton.set == id }
 
-// `sets` is by id, in the file's order.
-pub data Orders { booking: Name, sets: Map<Text, FurnitureSet> }
-  where every id, set in sets { set.id == id }
+// `sets` is by id, in the file's order. `reroutes` maps a container's number to its new port.
+pub data Orders {
+  booking: Name,
+  sets: Map<Text, FurnitureSet>,
+  has_ports: Bool = false,
+  reroutes: Map<Text, Name> = Map(),
+} where every id, set in sets { set.id == id }
 
 pub fn FurnitureSet.is_made_by(self, cutoff: time.Date) -> Bool {
   claim result == not @misses(cutoff)
@@ -28,20 +34,33 @@ pub spec fn FurnitureSet.misses(self, cutoff: time.Date) -> Bool {
 
 // ## The file's format
 
-data ShipmentFile is Json { booking: Name, products: Map<Text, Product>, sets: List<SetLine> }
+data ShipmentFile is Json {
+  booking: Name,
+  products: Map<Text, Product>,
+  sets: List<SetLine>,
+  ports: Map<Text, Name>?,
+  reroute: Map<Text, Name> = Map(),
+}
 
 type Product = List<CartonLine> where it.size > 0, "needs at least one carton"
 
 data CartonLine { contents: Text, kg: Measure, m3: Measure }
 data SetLine { id: Name, buyer: Name, product: Text, due: time.Date, ready: time.Date? }
 
-pub type Mistake = repeated_set(id: Text) | unknown_product(id: Text, product: Text)
+pub type Mistake =
+  | repeated_set(id: Text)
+  | unknown_product(id: Text, product: Text)
+  | no_port(buyer: Text)
+  | unknown_port(container: Text, port: Text)
 
 pub Mistake is Shown {
   fn text(self) -> LogLine {
     match self {
       :repeated_set(id) => "set {id} is listed twice"
       :unknown_product(id, product) => "set {id} is a {product}, which isn't among the products"
+      :no_port(buyer) => "{unquoted_line(buyer)} has no port"
+      :unknown_port(container, port) =>
+        "{unquoted_line(container)} is rerouted to {unquoted_line(port)}, which is no buyer's port"
     }
   }
 }
@@ -50,10 +69,15 @@ pub Mistake is Shown {
 pub fn parse(source: [u8]) -> Orders { orders_in(json.decode_strict<ShipmentFile>(source)) }
 
 fn orders_in(file: ShipmentFile) -> Orders {
-  // Each line of the file becomes one set, with its own buyer and dates, and its product's cartons.
+  // Each line of the file becomes one set, with its own buyer and dates, its product's cartons and
+  // its buyer's port.
   claim if succeeds {
     result.sets.size == file.sets.size
       and every line in file.sets { is_among(line, result.sets, file) }
+  }
+
+  claim if succeeds {
+    result.has_ports == (file.ports is not none) and identical(result.reroutes, file.reroute)
   }
 
   var sets = Map<Text, FurnitureSet>()
@@ -63,14 +87,21 @@ fn orders_in(file: ShipmentFile) -> Orders {
     if sets.has(line.id) { fail Mistake.repeated_set(line.id) }
     product =
       file.products.get(line.product) else fail Mistake.unknown_product(line.id, line.product)
-    sets[line.id] = line.as_set(product)
+    port = file.ports?.get(line.buyer)
+    if file.ports is not none and port is none { fail Mistake.no_port(line.buyer) }
+    sets[line.id] = line.as_set(product, port)
   }
 
-  Orders { booking: file.booking, sets }
+  served = Set.of(file.ports?.values() else [])
+  for container, port in file.reroute {
+    if not served.has(port) { fail Mistake.unknown_port(container, port) }
+  }
+
+  Orders { booking: file.booking, sets, has_ports: file.ports is not none, reroutes: file.reroute }
 }
 
-fn SetLine.as_set(self, product: [CartonLine]) -> FurnitureSet {
-  claim @describes(result, product)
+fn SetLine.as_set(self, product: [CartonLine], port: Name?) -> FurnitureSet {
+  claim @describes(result, product) and result.port == port
 
   var cartons = List<Carton>()
   for index, line in product {
@@ -84,7 +115,15 @@ fn SetLine.as_set(self, product: [CartonLine]) -> FurnitureSet {
     })
   }
 
-  FurnitureSet { id: @id, buyer: @buyer, product: @product, due: @due, ready: @ready, cartons }
+  FurnitureSet {
+    id: @id,
+    buyer: @buyer,
+    product: @product,
+    due: @due,
+    ready: @ready,
+    cartons,
+    port,
+  }
 }
 
 // ## Terms for claims
@@ -99,6 +138,10 @@ spec fn is_among(line: SetLine, sets: Map<Text, FurnitureSet>, file: ShipmentFil
   sets.get(line.id) is some(set)
     and file.products.get(line.product) is some(product)
     and line.describes(set, product)
+    and match file.ports {
+      none => set.port is none
+      some(ports) => ports.has(line.buyer) and set.port == ports.get(line.buyer)
+    }
 }
 
 spec fn SetLine.describes(self, set: FurnitureSet, product: [CartonLine]) -> Bool {

@@ -47,3 +47,33 @@ test "a product needs cartons, with weights that are in range and aren't rounded
   kg = each("0", "-1", "1000000.001", "1e300", "20.0004")
   expect parse(file_with(set_a, bistro.replace("20.5", kg))) fails json.Error { .. }
 }
+
+fn file_and(parts: Str) -> Text { "{file_with(set_a).trim_suffix("}")}, {parts}\}" }
+
+test "a set gets its buyer's port, and a reroute may be to that of a buyer who has no set" {
+  wanted =
+    parse(file_and(`"ports": {"Hagen": "Hamburg", "Moreau": "Brest"}, "reroute": {"X": "Brest"}`))
+  expect wanted.has_ports and wanted.sets["A"].port == "Hamburg" and wanted.reroutes["X"] == "Brest"
+
+  plain = parse(file_with(set_a))
+  expect not plain.has_ports and plain.sets["A"].port is none and plain.reroutes.is_empty()
+}
+
+test "buyers and ports are compared exactly" {
+  expect parse(
+    file_and(each(`"ports": {}`, `"ports": {"hagen": "Hamburg"}`))
+  ) fails Mistake.no_port("Hagen")
+  expect parse(
+    file_and(`"ports": {"Hagen": "Hamburg"}, "reroute": {"X": "Hamburg "}`)
+  ) fails Mistake.unknown_port("X", "Hamburg ")
+}
+
+test "a blank port, or two for one buyer or container, is refused" {
+  parts = each(
+    `"ports": {"Hagen": "Hamburg", "Moreau": " "}`,
+    `"ports": {"Hagen": "Hamburg"}, "reroute": {"X": ""}`,
+    `"ports": {"Hagen": "Hamburg", "Hagen": "Brest"}`,
+    `"ports": {"Hagen": "Hamburg", "Moreau": "Brest"}, "reroute": {"X": "Hamburg", "X": "Brest"}`,
+  )
+  expect parse(file_and(parts)) fails json.Error { .. }
+}
