@@ -34,6 +34,15 @@ pub fn shown() -> Records {
   found
 }
 
+// The same, with the two booked containers for Hamburg, and the dropped one for Rotterdam.
+pub fn shown_with_ports() -> Records {
+  var found = shown()
+  for edit booked in found.booking.containers { booked.port = "Hamburg" }
+  for edit listed in found.list.containers { listed.port = "Hamburg" }
+  found.list.containers[2].port = "Rotterdam"
+  found
+}
+
 fn container(number: Str, ids: Str, sealed: Bool = false) -> Booked {
   wanted = orders.parse(file()) catch e { panic("the demo's file is wrong: {e}") }
   cartons = ids.words().list().flat_map(id => wanted.sets[id].cartons)

@@ -46,7 +46,7 @@ fn main() -> u8 {
     return io.report(exit_bad_input, "amend: {options.file}: {e}")
   }
 
-  api = servers.connect(wanted.booking) catch e { return io.report(exit_bad_input, "amend: {e}") }
+  api = servers.connect(wanted) catch e { return io.report(exit_bad_input, "amend: {e}") }
 
   (if options.dry_run { preview(wanted, api) } else { amend(wanted, api) }) catch e {
     match e {

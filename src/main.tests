@@ -956,6 +956,61 @@ test "a mistake in the ports or the reroutes is refused" {
   })
 }
 
+fn with_ports(story: fn()) {
+  with_demo(() => {
+    write_file("shipment.json", demo.file_and(demo.ports()))
+    Peers.shown = demo.shown_with_ports()
+    story()
+  })
+}
+
+fn rerouted(number: Str = "SGNU2000022", port: Str = "Rotterdam") -> Text {
+  demo.file_and("{demo.ports()}, {demo.reroute(number, port)}")
+}
+
+fn expect_a_stop(faults: [Str]) {
+  since = checkpoint()
+  stdout = needs_a_person + faults.map(fault => "  - {fault}\n").join("")
+  expect run_command(each("shipment.json", "--dry-run shipment.json"))
+    == CommandResult { exit_code: 1, stdout }
+  expect since.outgoing_calls("POST").is_empty()
+}
+
+test "a reroute of a container that's sealed, at either server, stops a run" {
+  with_ports(() => {
+    (at_carrier, at_broker) = each((true, true), (true, false), (false, true))
+    Peers.shown.booking.containers[0].sealed = at_carrier
+    Peers.shown.list.containers[0].sealed = at_broker
+    write_file("shipment.json", rerouted("SGNU1000011", "Rotterdam"))
+    expect_a_stop(["SGNU1000011 is rerouted to Rotterdam, but is sealed, and goes to Hamburg"])
+  })
+}
+
+test "so does a reroute of one that isn't booked" {
+  with_ports(() => {
+    write_file("shipment.json", rerouted("SGNU3000033", "Hamburg"))
+    expect_a_stop(["SGNU3000033 is rerouted to Hamburg, but isn't booked"])
+  })
+}
+
+test "so does a container with no port at the carrier, even if it's rerouted" {
+  with_ports(() => {
+    if each(true, false) { write_file("shipment.json", rerouted()) }
+    Peers.shown.booking.containers[1].port = each<Text?>(none, "")
+    expect_a_stop(["SGNU2000022 has no port at the carrier, but the shipment file has ports"])
+  })
+}
+
+test "so does a port at the carrier, if the file has none" {
+  with_ports(() => {
+    write_file("shipment.json", demo.file())
+    expect_a_stop([
+      "SGNU1000011 goes to Hamburg at the carrier, but the shipment file has no ports",
+      "SGNU2000022 goes to Hamburg at the carrier, but the shipment file has no ports",
+    ])
+  })
+}
+
 // ## Drawn shipments
 
 fn with_shipment(shipment: Shipment, story: fn()) {

@@ -13,6 +13,10 @@ pub type Fault =
   | repeated_set(container: Text, set: Text)
   | unknown_set(container: Text, set: Text)
   | unmade_set(container: Text, set: Text)
+  | unexpected_port(container: Text, port: Text)
+  | missing_port(container: Text)
+  | unbooked_reroute(container: Text, port: Text)
+  | sealed_reroute(container: Text, port: Text, booked: Text?)
   | nothing_aboard
 
 pub fn Fault.message(self) -> Text {
@@ -30,9 +34,18 @@ pub fn Fault.message(self) -> Text {
     :repeated_set(container, set) => "set {set} is in {container}, and in another container too"
     :unknown_set(container, set) => "set {set} is in {container}, but not in the shipment file"
     :unmade_set(container, set) => "set {set} is in {container}, but won't be made by the cutoff"
+    :unexpected_port(container, port) =>
+      "{container} goes to {port} at the carrier, but the shipment file has no ports"
+    :missing_port(container) =>
+      "{container} has no port at the carrier, but the shipment file has ports"
+    :unbooked_reroute(container, port) => "{container} is rerouted to {port}, but isn't booked"
+    :sealed_reroute(container, port, booked) =>
+      "{container} is rerouted to {port}, but is sealed, and goes to {port_text(booked)}"
     :nothing_aboard => "no set is aboard"
   }
 }
+
+fn port_text(port: Text?) -> Text { port else "no port" }
 
 // Each container that has cartons at either server has the same number of them at the other.
 pub spec fn counts_are_identical(shown: Records) -> Bool {
@@ -102,6 +115,17 @@ spec fn late_sets_are_sealed_in(wanted: Orders, shown: Records) -> Bool {
   }
 }
 
+// Each booked container has a port just if the file has ports. Each one that's rerouted is booked,
+// and is open or already goes to that port.
+pub spec fn can_be_routed(wanted: Orders, shown: Records) -> Bool {
+  (every container in shown.booking.containers { (container.port is not none) == wanted.has_ports })
+    and (every number, port in wanted.reroutes {
+      any container in shown.booking.containers {
+        container.number == number and (container.port == port or not shown.has_seal(number))
+      }
+    })
+}
+
 pub spec fn is_ready(wanted: Orders, shown: Records) -> Bool {
   (every number: Text { shown.agree_on(number) })
     and is_fit_to_travel(shown.booking, wanted)
@@ -109,6 +133,7 @@ pub spec fn is_ready(wanted: Orders, shown: Records) -> Bool {
       is_within_limits_by_file(container, wanted)
     })
     and late_sets_are_sealed_in(wanted, shown)
+    and can_be_routed(wanted, shown)
     and (any container in shown.booking.containers { container.cartons.size > 0 })
 }
 
@@ -131,12 +156,14 @@ spec fn are_known(cartons: [Carton], wanted: Orders) -> Bool {
   every carton in cartons { wanted.sets.has(carton.set) }
 }
 
-// Nothing is wrong with a sealed container, and the file has every set that a server shows.
+// Nothing is wrong with a sealed container or a route, and the file has every set that a server
+// shows.
 pub spec fn can_be_planned(wanted: Orders, shown: Records) -> Bool {
   (every number: Text {
     if shown.has_seal(number) { shown.agree_on(number) }
   })
     and sealed_are_fit_to_travel(wanted, shown)
+    and can_be_routed(wanted, shown)
     and (every booked in shown.booking.containers { are_known(booked.cartons, wanted) })
     and (every listed in shown.list.containers { are_known(listed.cartons, wanted) })
 }
@@ -168,7 +195,7 @@ pub fn faults(wanted: Orders, shown: Records) -> List<Fault> {
 
 // Leaves out an open container that's only over a limit by the file, which a plan would repack.
 pub fn record_faults(wanted: Orders, shown: Records) -> List<Fault> {
-  var found = disagreements(shown) + loading_faults(wanted, shown)
+  var found = disagreements(shown) + loading_faults(wanted, shown) + routing_faults(wanted, shown)
   if shown.booking.containers.all(container => container.cartons.is_empty()) {
     found.push(:nothing_aboard)
   }
@@ -176,14 +203,37 @@ pub fn record_faults(wanted: Orders, shown: Records) -> List<Fault> {
   found
 }
 
-// Returns the faults that no amendment may mend: those of sealed containers, and sets that the file
-// doesn't know, which would otherwise vanish from the records without a word.
+// Returns the faults that no amendment may mend: those of sealed containers and of routes, and sets
+// that the file doesn't know, which would otherwise vanish from the records without a word.
 pub fn obstacles(wanted: Orders, shown: Records) -> List<Fault> {
   claim result.is_empty() == can_be_planned(wanted, shown)
 
   var found = sealed_disagreements(shown) + sealed_loading_faults(wanted, shown)
   for fault in unknown_sets(wanted, shown.booking.contents() + shown.list.contents()) {
     found.push_unique(fault)
+  }
+
+  found + routing_faults(wanted, shown)
+}
+
+fn routing_faults(wanted: Orders, shown: Records) -> List<Fault> {
+  claim result.is_empty() == can_be_routed(wanted, shown)
+
+  var found = List<Fault>()
+  for container in shown.booking.containers {
+    match container.port {
+      none => if wanted.has_ports { found.push(:missing_port(container.number)) }
+      some(port) => if not wanted.has_ports { found.push(:unexpected_port(container.number, port)) }
+    }
+  }
+
+  for number, port in wanted.reroutes {
+    match shown.booking.containers.first_where(container => container.number == number) {
+      none => found.push(:unbooked_reroute(number, port))
+      some(container) => if container.port != port and shown.is_sealed(number) {
+        found.push(:sealed_reroute(number, port, container.port))
+      }
+    }
   }
 
   found

@@ -1,5 +1,5 @@
 // What the carrier and the broker each hold about a booking.
-import json { Json }
+import json { Json, RawJson }
 import time
 import ./cargo { Carton, Limit, Measure, Name }
 
@@ -17,6 +17,7 @@ pub data Booked {
   max_kg: Measure,
   max_m3: Measure,
   cartons: List<Carton>,
+  port: Text? = none,
 }
 
 pub Booking is Json
@@ -27,8 +28,27 @@ pub data PackingList { version: Int, containers: List<Listed> }
     every j in 0..i { containers[j].number != containers[i].number }
   }, "a container is listed twice"
 
-pub data Listed { number: Name, sealed: Bool, cartons: List<Carton> }
+pub data Listed { number: Name, sealed: Bool, cartons: List<Carton>, port: Text? = none }
 pub PackingList is Json
+
+// Whatever the broker gives as a port, its list can be read. A booking that has no ports ignores
+// it, and in one that has them, it's put right.
+pub data ListedLine is Json { number: Name, sealed: Bool, cartons: List<Carton>, port: RawJson? }
+
+pub Listed is StandIn {
+  As = ListedLine
+
+  fn stand_in(self) -> ListedLine {
+    port = @port.map(name => json.encode_raw(name))
+    ListedLine { number: @number, sealed: @sealed, cartons: @cartons, port }
+  }
+
+  fn from_stand_in(take line: ListedLine) -> Listed? {
+    ListedLine { number, sealed, cartons, port } = take line
+    name = if port is some(raw) { json.try_decode<Name>(raw.text()) } else { none }
+    Listed { number, sealed, cartons, port: name }
+  }
+}
 
 pub data Records { booking: Booking, list: PackingList }
 

@@ -50,6 +50,7 @@ pub fn records_of(booked: [Booked], listed: [Booked]) -> Records {
         number: it.number,
         sealed: it.sealed,
         cartons: it.cartons,
+        port: it.port,
       }),
     },
   }

@@ -2,16 +2,18 @@
 import json { Json }
 import tasks
 import web
+import ./orders { Orders }
 import ./records { Booking, Contents, PackingList, Party, Records, agree_on, are_the_same }
 
-pub type Servers { carrier: web.Client, broker: web.Client, reference: Text }
+pub type Servers { carrier: web.Client, broker: web.Client, reference: Text, file_has_ports: Bool }
 
-// Each token goes only to its own server. `reference` is the booking's.
-pub fn connect(reference: Str) -> Servers {
+// Each token goes only to its own server.
+pub fn connect(wanted: Orders) -> Servers {
   Servers {
     carrier: with_retries(web.from_env(url: "CARRIER_URL", bearer: "CARRIER_TOKEN")),
     broker: with_retries(web.from_env(url: "BROKER_URL", bearer: "BROKER_TOKEN")),
-    reference,
+    reference: wanted.booking,
+    file_has_ports: wanted.has_ports,
   }
 }
 
@@ -27,12 +29,25 @@ pub data Unreadable { party: Party, reason: Text }
 
 pub fn Unreadable.message(self) -> Text { "can't read the {@party.name}'s record: {@reason}" }
 
+// The broker's ports are left out if neither the file nor the carrier has any.
 pub fn Servers.read(self) -> Records {
-  (booking, list) = tasks.all(() => @fetch<Booking>(:carrier), () => @fetch<PackingList>(:broker))
-  Records { booking, list }
+  (booking, list) = tasks.all(() => @read_booking(), () => @read_list())
+  var shown = Records { booking, list }
+  if not @file_has_ports and shown.booking.containers.all(container => container.port is none) {
+    for edit listed in shown.list.containers { listed.port = none }
+  }
+
+  shown
 }
 
-pub fn Servers.read_booking(self) -> Booking { @fetch<Booking>(:carrier) }
+pub fn Servers.read_booking(self) -> Booking {
+  var booking = @fetch<Booking>(:carrier)
+  for edit container in booking.containers {
+    if container.port is some(name) and name.is_blank() { container.port = none }
+  }
+
+  booking
+}
 
 pub fn Servers.read_list(self) -> PackingList { @fetch<PackingList>(:broker) }
 
