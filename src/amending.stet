@@ -2,7 +2,7 @@
 // the broker refuses, the carrier's amendment is reversed.
 import ./journal { Entry, Journal }
 import ./records {
-  Booking, Contents, PackingList, Party, Records, are_distinct, are_the_same, held_in,
+  Booking, Contents, PackingList, Party, Records, are_distinct, fulfills, held_in, is_as_in, meets,
 }
 import ./servers { Servers }
 
@@ -107,7 +107,7 @@ pub fn carry_out(
     (result is :broker_refused(_, _)) == (Servers.amend(party: :broker) returned :refused(_))
   }
 
-  // The report only says that nothing was amended if no server may have changed a carton.
+  // The report only says that nothing was amended if no server may have changed a container.
   claim if succeeds and result is :carrier_refused(_) | :broker_refused(_, :not_needed) {
     every Servers.amend(_, _, _, changes) returned answer {
       answer is :refused(_) or changes.size == 0
@@ -185,7 +185,7 @@ fn reverse_amendment(
   claim after Servers.read_booking(_) returned booking {
     not can_be_reversed(booking, found, target, original)
       or Servers.amend called
-      or any Servers.read_list(_) returned list { seals_other_cartons(list, booking, original) }
+      or any Servers.read_list(_) returned list { seals_other_contents(list, booking, original) }
   }
 
   // The broker is asked for its seals again, and a container with a new one only gets what's in it.
@@ -208,7 +208,7 @@ fn reverse_amendment(
   claim if result is :reversed { Servers.amend(party: :carrier) returned :accepted }
   claim result is :reversed or not (Servers.amend(party: :carrier) returned :accepted)
 
-  if are_the_same(found.booking.filled_from(original), target) {
+  if fulfills(:carrier, target, found.booking.filled_from(original)) {
     return if found.booking.holds(target) { :not_needed } else { :undone_by_plan }
   }
 
@@ -238,10 +238,11 @@ fn reverse_amendment(
 // The target is the original, apart from containers that the booking has lost.
 spec fn is_the_original(target: [Contents], booking: Booking, original: [Contents]) -> Bool {
   every number: Text {
-    is_permutation(
-      if booking.has(number) { held_in(original, number) } else { [] },
-      held_in(target, number),
-    )
+    if booking.has(number) {
+      meets(:carrier, target, original, number)
+    } else {
+      held_in(target, number).size == 0
+    }
   }
 }
 
@@ -255,28 +256,23 @@ spec fn can_be_reversed(
 ) -> Bool {
   now = Records { ..found, booking }
   booking.matches(target) and every container in booking.containers {
-    if now.has_seal(container.number) {
-      is_permutation(container.cartons, held_in(original, container.number))
-    }
+    if now.has_seal(container.number) { container.meets(original) }
   }
 }
 
-// A container that would change is sealed at the broker, and not with its original cartons.
-spec fn seals_other_cartons(list: PackingList, booking: Booking, original: [Contents]) -> Bool {
+// A container that would change is sealed at the broker, and not with its original contents.
+spec fn seals_other_contents(list: PackingList, booking: Booking, original: [Contents]) -> Bool {
   any listed in list.containers {
     listed.sealed
-      and not is_permutation(listed.cartons, held_in(original, listed.number))
-      and not is_permutation(booking.held(listed.number), held_in(original, listed.number))
+      and not is_as_in(:broker, listed.cartons, listed.port, original, listed.number)
+      and not booking.meets(original, listed.number)
   }
 }
 
-// After these changes, each container on the booking has the cartons that it had at first.
+// After these changes, each container on the booking has the contents that it had at first.
 spec fn restores(changes: [Contents], booking: Booking, original: [Contents]) -> Bool {
-  (every change in changes {
-    booking.has(change.number) and change.cartons == held_in(original, change.number)
-  })
+  (every change in changes { booking.has(change.number) and change.is_from(original) })
     and (every container in booking.containers {
-      (any change in changes { change.number == container.number })
-        or is_permutation(container.cartons, held_in(original, container.number))
+      (any change in changes { change.number == container.number }) or container.meets(original)
     })
 }

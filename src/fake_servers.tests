@@ -3,7 +3,7 @@ import json { Json }
 import server/scenarios { FakeResponse, PeerRequest, Peers, peer_address }
 import ./cargo { set_ids }
 import ./model
-import ./records { Booking, Contents, Listed, Party, Records }
+import ./records { Booking, Contents, Listed, Party, Records, port_in }
 import ./samples { cartons_of, container, records_of }
 
 // What a server does with an amendment. A script of these runs out into `accepts`.
@@ -155,6 +155,7 @@ fn amend_booking(edit shown: Records, amendment: Amendment) {
       else panic("the carrier has no such container")
     expect not booked.sealed
     booked.cartons = change.cartons
+    if change.port is not none { booked.port = change.port }
   }
 
   shown.booking.version += 1
@@ -163,9 +164,10 @@ fn amend_booking(edit shown: Records, amendment: Amendment) {
 // Once the broker has sealed a container, the carrier may only be taken back to what's in it.
 fn expect_what_was_sealed_in(shown: Records, amendment: Amendment) {
   for listed in shown.list.containers.filter(each => each.sealed) {
-    expect amendment.containers.all(
-      change => change.number != listed.number or model.are_alike(change.cartons, listed.cartons)
-    )
+    for change in amendment.containers.filter(each => each.number == listed.number) {
+      expect model.are_alike(change.cartons, listed.cartons)
+      expect change.port is none or change.port == listed.port or listed.cartons.is_empty()
+    }
   }
 }
 
@@ -184,12 +186,14 @@ fn expect_good_loads(booking: Booking, amendment: Amendment) {
 fn amend_list(edit shown: Records, amendment: Amendment) {
   for change in amendment.containers {
     expect not shown.list.containers.any(each => each.number == change.number and each.sealed)
+    port = change.port else port_in(shown.list.contents(), change.number)
     shown.list.containers.retain(each => each.number != change.number)
     if not change.cartons.is_empty() {
       shown.list.containers.push(Listed {
         number: change.number,
         sealed: false,
         cartons: change.cartons,
+        port,
       })
     }
   }
@@ -197,16 +201,20 @@ fn amend_list(edit shown: Records, amendment: Amendment) {
   shown.list.version += 1
 }
 
-// The sets in each of the carrier's containers, as in "S: f, Y: a b".
+// The sets in each of the carrier's containers, and any port, as in "S: f, Y to Brest: a b".
 pub fn FakeServers.booked(self) -> Text { summary(@shown.booking.contents()) }
 
 pub fn FakeServers.listed(self) -> Text { summary(@shown.list.contents()) }
 
 fn summary(containers: [Contents]) -> Text {
   containers
-    .map(each => "{each.number}: {set_ids(each.cartons).sorted().join(" ")}")
+    .map(each => "{label(each)}: {set_ids(each.cartons).sorted().join(" ")}")
     .sorted()
     .join(", ")
+}
+
+fn label(container: Contents) -> Text {
+  if container.port is some(port) { "{container.number} to {port}" } else { container.number }
 }
 
 pub fn environment() -> List<Text> {

@@ -5,7 +5,7 @@ import json { Json }
 import settings
 import ./cargo { Carton }
 import ./records {
-  Contents, Party, Records, agree_on, are_distinct, are_the_same, differences, held_in,
+  Contents, Party, Records, are_distinct, fulfills, held_in, is_as_in, meets, port_given, to_change,
 }
 
 // `original` is what a reversal restores, and `sent` has each plan that a server may have received.
@@ -30,11 +30,11 @@ pub fn next_entry(earlier: Entry?, found: Records, target: [Contents]) -> Entry 
 
   // A reversal restores what this run found at the carrier, unless an unfinished run put it there.
   claim match earlier {
-    none => is_record_of(:carrier, result.original, found)
+    none => is_carriers_record(result.original, found)
     some(unfinished) => is_original_after(result.original, unfinished, found)
   }
 
-  var relisted = differences(target, found.list.contents())
+  var relisted = to_change(:broker, found.list.contents(), target)
   unfinished = earlier
     else return Entry { original: found.booking.contents(), sent: [copy target], relisted }
   original = original_after(unfinished, found)
@@ -51,16 +51,17 @@ fn original_after(unfinished: Entry, found: Records) -> List<Contents> {
   claim is_original_after(result, unfinished, found)
 
   if not unfinished.sent.any(plan => found.booking.holds(plan)) { return found.booking.contents() }
+
+  // The plan is restored, and not the broker's list, which may lack an empty container's port.
   listed = found.list.contents()
-  was_taken = unfinished.sent.any(plan => are_the_same(plan, listed))
-  if was_taken { listed } else { unfinished.original }
+  unfinished.sent.last_where(plan => fulfills(:broker, listed, plan)) else unfinished.original
 }
 
 // Returns the containers that an unfinished run amended, and that going back to `original` leaves
 // neither as they were before that run nor as the broker has them.
 fn stranded_in(original: [Contents], unfinished: Entry, found: Records) -> List<Text> {
   unrestored = unfinished.unrestored_in(original)
-  differences(original, found.list.contents()).filter(number => {
+  to_change(:broker, found.list.contents(), original).filter(number => {
     found.booking.containers.any(container => container.number == number) and unrestored.has(number)
   })
 }
@@ -68,11 +69,13 @@ fn stranded_in(original: [Contents], unfinished: Entry, found: Records) -> List<
 // Returns the containers that were amended, and that `booked` doesn't have back as they were.
 fn Entry.unrestored_in(self, booked: [Contents]) -> List<Text> {
   claim every number: Text {
-    if @is_unrestored(held_in(booked, number), number) { result.has(number) }
+    if @is_unrestored(held_in(booked, number), port_given(booked, number), number) {
+      result.has(number)
+    }
   }
 
-  amended = Set.of(@sent.flat_map(plan => differences(plan, @original)))
-  differences(booked, @original).filter(number => amended.has(number)) + @stranded
+  amended = Set.of(@sent.flat_map(plan => to_change(:carrier, @original, plan)))
+  to_change(:carrier, booked, @original).filter(number => amended.has(number)) + @stranded
 }
 
 // The containers where an unfinished run's amendment may stand at one server and not the other.
@@ -98,7 +101,7 @@ pub fn Entry.standing(self, shown: Records) -> Standing? {
   at_carrier = disputed.filter(number => unrestored.has(number))
   if not at_carrier.is_empty() { return Standing { party: :carrier, containers: at_carrier } }
 
-  untaken = @sent.map(plan => differences(plan, shown.list.contents()))
+  untaken = @sent.map(plan => to_change(:broker, shown.list.contents(), plan))
   at_broker = disputed.filter(number => {
     @relisted.has(number) and untaken.any(numbers => not numbers.has(number))
   })
@@ -111,32 +114,35 @@ pub fn Entry.standing(self, shown: Records) -> Standing? {
 pub spec fn Entry.may_stand_at_carrier(self, shown: Records, number: Text) -> Bool {
   shown.booking.has(number)
     and not shown.agree_on(number)
-    and @is_unrestored(shown.booking.held(number), number)
+    and @is_unrestored(shown.booking.held(number), shown.booking.port_of(number), number)
 }
 
-spec fn Entry.is_unrestored(self, cartons: [Carton], number: Text) -> Bool {
+spec fn Entry.is_unrestored(self, cartons: [Carton], port: Text?, number: Text) -> Bool {
   @stranded.has(number)
-    or ((any plan in @sent { not agree_on(plan, @original, number) })
-      and not is_permutation(cartons, held_in(@original, number)))
+    or ((any plan in @sent { not meets(:carrier, @original, plan, number) })
+      and not is_as_in(:carrier, cartons, port, @original, number))
 }
 
-// If an unfinished run put the carrier as it is, the original is the broker's list if that's a plan
-// of ours too, or else that run's. This leaves out a journal that's been edited to list a container
+// If an unfinished run put the carrier as it is, the original is a plan of ours that the broker
+// shows, or else that run's. This leaves out a journal that's been edited to list a container
 // twice in one plan.
 spec fn is_original_after(original: [Contents], unfinished: Entry, found: Records) -> Bool {
   if unfinished.sent.all(plan => are_distinct(plan)) {
     if not any plan in unfinished.sent { found.booking.matches(plan) } {
-      is_record_of(:carrier, original, found)
+      is_carriers_record(original, found)
     } else if any plan in unfinished.sent { found.shows(:broker, plan) } {
-      is_record_of(:broker, original, found)
+      unfinished.sent.has(copy original) and found.shows(:broker, original)
     } else {
       original == unfinished.original
     }
   }
 }
 
-spec fn is_record_of(party: Party, contents: [Contents], found: Records) -> Bool {
-  every number: Text { held_in(contents, number) == found.held(party, number) }
+spec fn is_carriers_record(contents: [Contents], found: Records) -> Bool {
+  every number: Text {
+    held_in(contents, number) == found.booking.held(number)
+      and port_given(contents, number) == found.booking.port_of(number)
+  }
 }
 
 // While one of these is open, other runs for the same booking wait.

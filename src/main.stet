@@ -10,7 +10,7 @@ import ./journal { Entry, Journal }
 import ./orders { Orders }
 import ./plan
 import ./readiness
-import ./records { Booking, PackingList, Records, are_the_same }
+import ./records { Booking, PackingList, Records, fulfills }
 import ./report
 import ./servers { Servers }
 
@@ -215,7 +215,7 @@ fn confirm(wanted: Orders, api: Servers, earlier: PackingList, planned: Booking)
     + report.sealed_warnings(wanted, shown)
     + report.carton_counts(shown)
   faults = readiness.faults(wanted, shown)
-  if not are_the_same(shown.booking.contents(), planned.contents()) {
+  if not fulfills(:carrier, shown.booking.contents(), planned.contents()) {
     Console.print(
       lists + report.not_ready("the carrier doesn't show the plan. Run this again", faults)
     )

@@ -1011,6 +1011,48 @@ test "so does a port at the carrier, if the file has none" {
   })
 }
 
+test "so does a sealed container that has another port, or none, at one server" {
+  with_ports(() => {
+    Peers.shown.list.containers[0].port = "Bremerhaven"
+    if each(true, false) {
+      expect_a_stop([
+        "SGNU1000011 goes to Hamburg at the carrier, and to Bremerhaven at the broker",
+      ])
+    } else {
+      Peers.shown.booking.containers[0].port = none
+      expect_a_stop([
+        "SGNU1000011 goes to no port at the carrier, and to Bremerhaven at the broker",
+        "SGNU1000011 has no port at the carrier, but the shipment file has ports",
+      ])
+    }
+  })
+}
+
+test "the broker's wrong or missing port for an open container is put right" {
+  with_ports(() => {
+    expect run().exit_code == 0
+
+    Peers.shown.list.containers[1].port = each<Text?>(none, "", "Bremerhaven")
+    since = checkpoint()
+    expect run().exit_code == 0 and since.outgoing_calls("POST /bookings").is_empty()
+    expect Peers.listed() == Peers.booked() and Peers.listed().contains("SGNU2000022 to Hamburg")
+  })
+}
+
+test "a broker that says yes, and keeps its wrong port, hasn't confirmed" {
+  with_ports(() => {
+    expect run().exit_code == 0
+
+    Peers.shown.list.containers[1].port = none
+    Peers.broker_script = [:ignores]
+    result = run()
+    expect result.exit_code == 4
+      and result.stdout.ends_with(
+        "  - SGNU2000022 goes to Hamburg at the carrier, and to no port at the broker\n"
+      )
+  })
+}
+
 // ## Drawn shipments
 
 fn with_shipment(shipment: Shipment, story: fn()) {

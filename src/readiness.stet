@@ -3,10 +3,13 @@
 import time
 import ./cargo { Carton, Limit, Load, set_ids }
 import ./orders { FurnitureSet, Orders, file_cartons }
-import ./records { Booked, Booking, Contents, Records, cartons_in, differences, held_in }
+import ./records {
+  Booked, Booking, Contents, Records, are_same_cartons, cartons_in, held_in, port_in,
+}
 
 pub type Fault =
   | records_differ(container: Text, booked: Int, listed: Int)
+  | ports_differ(container: Text, booked: Text?, listed: Text?)
   | overloaded(container: Text, load: Load, limit: Limit)
   | overloaded_by_file(container: Text, is_sealed: Bool, load: Load, limit: Limit)
   | split_set(container: Text, set: Text)
@@ -24,6 +27,7 @@ pub fn Fault.message(self) -> Text {
     :records_differ(container, booked, listed) if booked == listed =>
       "{container} has different cartons at the carrier and at the broker"
     :records_differ(container, booked, listed) => "{container} has {booked.with_noun("carton", "cartons")} at the carrier, and {listed} at the broker"
+    :ports_differ(container, booked, listed) => "{container} goes to {port_text(booked)} at the carrier, and to {port_text(listed)} at the broker"
     :overloaded(container, load, limit) =>
       "{container} holds {load.text()}, but takes only {limit.text()}"
     :overloaded_by_file(container, is_sealed, load, limit) => {
@@ -245,7 +249,7 @@ fn sealed_disagreements(shown: Records) -> List<Fault> {
   }
 
   disagreements(shown).filter(fault => {
-    fault is :records_differ(number, _, _) and shown.is_sealed(number)
+    fault is :records_differ(number, _, _) | :ports_differ(number, _, _) and shown.is_sealed(number)
   })
 }
 
@@ -271,12 +275,14 @@ fn unknown_sets(wanted: Orders, containers: [Contents]) -> List<Fault> {
 
 fn disagreements(shown: Records) -> List<Fault> {
   claim every fault in result {
-    fault is :records_differ(number, _, _) and not shown.agree_on(number)
+    fault is :records_differ(number, _, _) | :ports_differ(number, _, _)
+      and not shown.agree_on(number)
   }
 
   claim every number: Text {
-    shown.agree_on(number)
-      or any fault in result { fault is :records_differ(named, _, _) and named == number }
+    shown.agree_on(number) or any fault in result {
+      fault is :records_differ(named, _, _) | :ports_differ(named, _, _) and named == number
+    }
   }
 
   claim if result.is_empty() { counts_are_identical(shown) }
@@ -285,8 +291,13 @@ fn disagreements(shown: Records) -> List<Fault> {
   listed = shown.list.contents()
   prove every each in shown.booking.containers { held_in(booked, each.number) == each.cartons }
   prove every each in shown.list.containers { held_in(listed, each.number) == each.cartons }
-  differences(booked, listed).map(number => {
-    Fault.records_differ(number, cartons_in(booked, number).size, cartons_in(listed, number).size)
+  shown.differences().map(number => {
+    (at_carrier, at_broker) = (cartons_in(booked, number), cartons_in(listed, number))
+    if are_same_cartons(at_carrier, at_broker) {
+      Fault.ports_differ(number, port_in(booked, number), port_in(listed, number))
+    } else {
+      Fault.records_differ(number, at_carrier.size, at_broker.size)
+    }
   })
 }
 

@@ -1,6 +1,6 @@
 import ./drawn { Shipment }
 import ./model
-import ./samples { agreed, cartons_of, container, orders_for, records_of }
+import ./samples { agreed, cartons_of, container, orders_for, orders_with_ports, records_of }
 
 fn messages(shown: Records, slipped: Str = "") -> List<Text> {
   faults(orders_for("a b c", slipped), shown).map(fault => fault.message())
@@ -67,6 +67,28 @@ test "a set that isn't made isn't ready, unless it's already sealed in" {
 test "a stranger's set, or nothing at all, isn't ready" {
   expect messages(agreed([container("X", "z")])) == ["set z is in X, but not in the shipment file"]
   expect messages(agreed([container("X", "")])) == ["no set is aboard"]
+}
+
+fn messages_with_ports(shown: Records) -> List<Text> {
+  faults(orders_with_ports("a b c", for_brest: "c"), shown).map(fault => fault.message())
+}
+
+test "the servers have to agree on the port of a loaded container" {
+  booked = [container("X", "a", port: "Hamburg")]
+  expect messages_with_ports(records_of(booked, [container("X", "a", port: "Brest")]))
+    == ["X goes to Hamburg at the carrier, and to Brest at the broker"]
+  expect messages_with_ports(records_of(booked, [container("X", "a")]))
+    == ["X goes to Hamburg at the carrier, and to no port at the broker"]
+  expect messages_with_ports(records_of(booked, [container("X", "b", port: "Brest")]))
+    == ["X has different cartons at the carrier and at the broker"]
+}
+
+test "they needn't agree on the port of one that's empty at both" {
+  loaded = container("X", "a", port: "Hamburg")
+  sealed = each(true, false)
+  booked = [loaded, container("Y", "", sealed, port: "Hamburg")]
+  listed = [loaded, container("Y", "", sealed, port: each<Text?>("Brest", none))]
+  expect messages_with_ports(records_of(booked, listed)).is_empty()
 }
 
 test "a drawn shipment is ready just when a plain reading of the rules says so" (

@@ -52,9 +52,10 @@ pub Listed is StandIn {
 
 pub data Records { booking: Booking, list: PackingList }
 
-// What one container holds, or should hold. In a list of these, a container that's left out is the
-// same as an empty one.
-pub data Contents { number: Name, cartons: List<Carton> }
+// What one container holds and where it goes, or what it should. In a list of these, a container
+// that's left out is the same as an empty one. An amendment, or a plan, that gives a container no
+// port leaves it with the one that it has.
+pub data Contents { number: Name, cartons: List<Carton>, port: Text? = none }
 pub Contents is Json
 
 pub fn Booked.limit(self) -> Limit { Limit { kg: @max_kg, m3: @max_m3 } }
@@ -62,8 +63,9 @@ pub fn Booked.limit(self) -> Limit { Limit { kg: @max_kg, m3: @max_m3 } }
 pub fn Booking.contents(self) -> List<Contents> {
   claim are_distinct(result)
   claim every number: Text { held_in(result, number) == @held(number) }
+  claim every number: Text { port_given(result, number) == @port_of(number) }
 
-  @containers.map(container => Contents { number: container.number, cartons: container.cartons })
+  @containers.map(each => Contents { number: each.number, cartons: each.cartons, port: each.port })
 }
 
 // Returns what `contents` has for each container that's still on this booking.
@@ -73,9 +75,14 @@ pub fn Booking.filled_from(self, contents: [Contents]) -> List<Contents> {
     held_in(result, number) == if @has(number) { held_in(contents, number) } else { [] }
   }
 
+  claim every number: Text {
+    port_given(result, number) == if @has(number) { port_given(contents, number) } else { none }
+  }
+
   @containers.map(each => Contents {
     number: each.number,
     cartons: cartons_in(contents, each.number),
+    port: port_in(contents, each.number),
   })
 }
 
@@ -83,14 +90,15 @@ pub fn Booking.filled_from(self, contents: [Contents]) -> List<Contents> {
 pub fn Booking.holds(self, contents: [Contents]) -> Bool {
   claim result == @matches(contents)
 
-  are_the_same(@contents(), @filled_from(contents))
+  fulfills(:carrier, @contents(), @filled_from(contents))
 }
 
 pub fn PackingList.contents(self) -> List<Contents> {
   claim are_distinct(result)
   claim every number: Text { held_in(result, number) == @held(number) }
+  claim every number: Text { port_given(result, number) == @port_of(number) }
 
-  @containers.map(container => Contents { number: container.number, cartons: container.cartons })
+  @containers.map(each => Contents { number: each.number, cartons: each.cartons, port: each.port })
 }
 
 // Whether a change would give a container that's sealed here anything but what was sealed in.
@@ -100,13 +108,15 @@ pub fn PackingList.forbids(self, changes: [Contents]) -> Bool {
   changes.any(change => @containers.any(listed => {
     listed.sealed
       and listed.number == change.number
-      and not are_same_cartons(listed.cartons, change.cartons)
+      and (not are_same_cartons(listed.cartons, change.cartons)
+        or needs_turning(:broker, listed.cartons, listed.port, to: change.port))
   }))
 }
 
 pub fn Records.contents_at(self, party: Party) -> List<Contents> {
   claim are_distinct(result)
   claim every number: Text { held_in(result, number) == @held(party, number) }
+  claim every number: Text { port_given(result, number) == @port_of(party, number) }
 
   match party {
     :carrier => @booking.contents()
@@ -122,13 +132,28 @@ pub fn Records.is_sealed(self, number: Str) -> Bool {
     or @list.containers.any(container => container.number == number and container.sealed)
 }
 
+// Returns the containers that the servers differ about.
+pub fn Records.differences(self) -> List<Text> {
+  claim every number: Text { result.has(number) == not @agree_on(number) }
+
+  listed = @list.contents()
+  var numbers = carton_differences(@booking.contents(), listed)
+  for booked in @booking.containers {
+    if not booked.cartons.is_empty() and booked.port != port_in(listed, booked.number) {
+      numbers.push_unique(booked.number)
+    }
+  }
+
+  numbers
+}
+
 // Returns the booked containers that the servers differ about, in the booking's order.
 pub fn Records.disputed(self) -> List<Text> {
   claim every number: Text {
     result.has(number) == (@booking.has(number) and not @agree_on(number))
   }
 
-  differing = Set.of(differences(@booking.contents(), @list.contents()))
+  differing = Set.of(@differences())
   @booking.containers.map(container => container.number).filter(number => differing.has(number))
 }
 
@@ -140,9 +165,13 @@ pub fn Records.changes_for(self, party: Party, target: [Contents]) -> List<Conte
   claim (result is not none) == @seals_allow(party, target)
   claim if result is some(changes) { @spares_seals(changes) and @lead_to(party, changes, target) }
 
-  numbers = differences(@contents_at(party), target)
+  numbers = to_change(party, @contents_at(party), target)
   if numbers.any(number => @is_sealed(number)) { return none }
-  numbers.map(number => Contents { number, cartons: cartons_in(target, number) })
+  numbers.map(number => Contents {
+    number,
+    cartons: cartons_in(target, number),
+    port: port_in(target, number),
+  })
 }
 
 pub fn cartons_in(containers: [Contents], number: Str) -> List<Carton> {
@@ -150,6 +179,13 @@ pub fn cartons_in(containers: [Contents], number: Str) -> List<Carton> {
 
   at = containers.find_where(container => container.number == number) else return []
   containers[at].cartons
+}
+
+pub fn port_in(containers: [Contents], number: Str) -> Text? {
+  claim result == port_given(containers, number)
+
+  at = try containers.find_where(container => container.number == number)
+  containers[at].port
 }
 
 // Maps each set to the number of its container.
@@ -180,23 +216,50 @@ fn in_order(cartons: [Carton]) -> List<Carton> {
   cartons.sorted_by(it => (it.set[..], it.number, it.buyer[..], it.contents[..], it.kg, it.m3))
 }
 
-pub fn are_the_same(these: [Contents], those: [Contents]) -> Bool {
+// Whether a server whose record has `held` shows `target`.
+pub fn fulfills(party: Party, held: [Contents], target: [Contents]) -> Bool {
   claim if result {
-    every number: Text { agree_on(these, those, number) }
+    every number: Text { meets(party, held, target, number) }
   }
 
-  claim if are_distinct(these) and are_distinct(those) and not result {
-    any number: Text { not agree_on(these, those, number) }
+  claim if are_distinct(held) and are_distinct(target) and not result {
+    any number: Text { not meets(party, held, target, number) }
   }
 
-  differences(these, those).is_empty()
+  to_change(party, held, target).is_empty()
+}
+
+// Returns the containers that a server whose record has `held` has to change, to show `target`.
+pub fn to_change(party: Party, held: [Contents], target: [Contents]) -> List<Text> {
+  claim every number: Text { result.has(number) or meets(party, held, target, number) }
+  claim if are_distinct(held) and are_distinct(target) {
+    every number in result { not meets(party, held, target, number) }
+  }
+
+  var numbers = carton_differences(held, target)
+  for each in held {
+    if needs_turning(party, each.cartons, each.port, to: port_in(target, each.number)) {
+      numbers.push_unique(each.number)
+    }
+  }
+
+  numbers
+}
+
+// The port of an empty container only counts at the carrier, since the broker may delete one. Nor
+// does it count once the carrier has dropped the container, which leaves it with no port.
+fn needs_turning(party: Party, cartons: [Carton], port: Text?, to: Text?) -> Bool {
+  claim result == not has_port(party, cartons, port, to)
+
+  if to is none or port == to { return false }
+  not cartons.is_empty() or (party is :carrier and port is not none)
 }
 
 // Returns the numbers of the containers whose cartons aren't the same in both lists.
-pub fn differences(these: [Contents], those: [Contents]) -> List<Text> {
-  claim every number: Text { result.has(number) or agree_on(these, those, number) }
+fn carton_differences(these: [Contents], those: [Contents]) -> List<Text> {
+  claim every number: Text { result.has(number) or agree_on_cartons(these, those, number) }
   claim if are_distinct(these) and are_distinct(those) {
-    every number in result { not agree_on(these, those, number) }
+    every number in result { not agree_on_cartons(these, those, number) }
   }
 
   var numbers = unmatched(these, those)
@@ -206,11 +269,11 @@ pub fn differences(these: [Contents], those: [Contents]) -> List<Text> {
 
 fn unmatched(these: [Contents], those: [Contents]) -> List<Text> {
   claim every this in these {
-    result.has(this.number) or agree_on(these, those, this.number)
+    result.has(this.number) or agree_on_cartons(these, those, this.number)
   }
 
   claim if are_distinct(these) {
-    every number in result { not agree_on(these, those, number) }
+    every number in result { not agree_on_cartons(these, those, number) }
   }
 
   var numbers = List<Text>()
@@ -252,12 +315,74 @@ pub spec fn Records.held(self, party: Party, number: Text) -> [Carton] {
   }
 }
 
-pub spec fn agree_on(these: [Contents], those: [Contents], number: Text) -> Bool {
+pub spec fn port_given(containers: [Contents], number: Text) -> Text? {
+  at = containers.find_where(container => container.number == number) else return none
+  containers[at].port
+}
+
+pub spec fn Booking.port_of(self, number: Text) -> Text? {
+  at = @containers.find_where(container => container.number == number) else return none
+  @containers[at].port
+}
+
+pub spec fn PackingList.port_of(self, number: Text) -> Text? {
+  at = @containers.find_where(container => container.number == number) else return none
+  @containers[at].port
+}
+
+pub spec fn Records.port_of(self, party: Party, number: Text) -> Text? {
+  match party {
+    :carrier => @booking.port_of(number)
+    :broker => @list.port_of(number)
+  }
+}
+
+spec fn agree_on_cartons(these: [Contents], those: [Contents], number: Text) -> Bool {
   is_permutation(held_in(these, number), held_in(those, number))
 }
 
+// The container has the same cartons at both servers, and the same port unless it's empty.
 pub spec fn Records.agree_on(self, number: Text) -> Bool {
   is_permutation(@booking.held(number), @list.held(number))
+    and (@booking.held(number).size == 0 or @booking.port_of(number) == @list.port_of(number))
+}
+
+// A container that a server shows with these cartons and this port needn't be given `asked`.
+pub spec fn has_port(party: Party, cartons: [Carton], port: Text?, asked: Text?) -> Bool {
+  asked is none or port == asked or (cartons.size == 0 and (party is :broker or port is none))
+}
+
+// A container that a server shows with these cartons and this port is as `target` has it.
+pub spec fn is_as_in(
+  party: Party,
+  cartons: [Carton],
+  port: Text?,
+  target: [Contents],
+  number: Text,
+) -> Bool {
+  is_permutation(cartons, held_in(target, number))
+    and has_port(party, cartons, port, port_given(target, number))
+}
+
+pub spec fn meets(party: Party, held: [Contents], target: [Contents], number: Text) -> Bool {
+  is_as_in(party, held_in(held, number), port_given(held, number), target, number)
+}
+
+pub spec fn Records.meets(self, party: Party, target: [Contents], number: Text) -> Bool {
+  is_as_in(party, @held(party, number), @port_of(party, number), target, number)
+}
+
+pub spec fn Booking.meets(self, target: [Contents], number: Text) -> Bool {
+  is_as_in(:carrier, @held(number), @port_of(number), target, number)
+}
+
+pub spec fn Booked.meets(self, target: [Contents]) -> Bool {
+  is_as_in(:carrier, @cartons, @port, target, @number)
+}
+
+// The change gives its container the cartons and the port that `target` does.
+pub spec fn Contents.is_from(self, target: [Contents]) -> Bool {
+  @cartons == held_in(target, @number) and @port == port_given(target, @number)
 }
 
 pub spec fn Booked.carries(self, id: Text) -> Bool {
@@ -272,11 +397,9 @@ pub spec fn Booking.has(self, number: Text) -> Bool {
   any container in @containers { container.number == number }
 }
 
-// Each container on the booking has the cartons that `contents` has for it.
+// Each container on the booking is as `contents` has it.
 pub spec fn Booking.matches(self, contents: [Contents]) -> Bool {
-  every container in @containers {
-    is_permutation(container.cartons, held_in(contents, container.number))
-  }
+  every container in @containers { container.meets(contents) }
 }
 
 pub spec fn Records.has_seal(self, number: Text) -> Bool {
@@ -293,35 +416,30 @@ pub spec fn PackingList.has_sealed_in(self, changes: [Contents]) -> Bool {
     every listed in @containers {
       if listed.sealed and listed.number == change.number {
         is_permutation(listed.cartons, change.cartons)
+          and has_port(:broker, listed.cartons, listed.port, change.port)
       }
     }
   }
 }
 
 pub spec fn Records.shows(self, party: Party, contents: [Contents]) -> Bool {
-  every number: Text {
-    is_permutation(@held(party, number), held_in(contents, number))
-  }
+  every number: Text { @meets(party, contents, number) }
 }
 
 // The server already has what `target` has, in each container that's sealed.
 pub spec fn Records.seals_allow(self, party: Party, target: [Contents]) -> Bool {
   every number: Text {
-    if @has_seal(number) {
-      is_permutation(@held(party, number), held_in(target, number))
-    }
+    if @has_seal(number) { @meets(party, target, number) }
   }
 }
 
 // A server that made these changes would show `target`: each change is needed and has the target's
-// cartons, and each container that's left alone has them already.
+// cartons and port, and each container that's left alone has them already.
 pub spec fn Records.lead_to(self, party: Party, changes: [Contents], target: [Contents]) -> Bool {
   (every change in changes {
-    change.cartons == held_in(target, change.number)
-      and not is_permutation(@held(party, change.number), change.cartons)
+    change.is_from(target) and not @meets(party, target, change.number)
   })
     and (every number: Text {
-      (any change in changes { change.number == number })
-        or is_permutation(@held(party, number), held_in(target, number))
+      (any change in changes { change.number == number }) or @meets(party, target, number)
     })
 }

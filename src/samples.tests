@@ -37,8 +37,19 @@ pub fn orders_for(ids: Str, slipped: Str = "") -> Orders {
   Orders { booking: "SGN1", sets }
 }
 
-pub fn container(number: Str, ids: Str, sealed: Bool = false) -> Booked {
-  Booked { number, sealed, max_kg: 100, max_m3: 2, cartons: cartons_of(ids) }
+// The same, with each set for Hamburg, apart from those in `for_brest`.
+pub fn orders_with_ports(ids: Str, for_brest: Str = "") -> Orders {
+  var wanted = orders_for(ids)
+  wanted.has_ports = true
+  for id, edit set in wanted.sets {
+    set.port = if for_brest.words().has(id) { "Brest" } else { "Hamburg" }
+  }
+
+  wanted
+}
+
+pub fn container(number: Str, ids: Str, sealed: Bool = false, port: Text? = none) -> Booked {
+  Booked { number, sealed, max_kg: 100, max_m3: 2, cartons: cartons_of(ids), port }
 }
 
 pub fn records_of(booked: [Booked], listed: [Booked]) -> Records {

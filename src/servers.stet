@@ -3,7 +3,7 @@ import json { Json }
 import tasks
 import web
 import ./orders { Orders }
-import ./records { Booking, Contents, PackingList, Party, Records, agree_on, are_the_same }
+import ./records { Booking, Contents, PackingList, Party, Records, fulfills }
 
 pub type Servers { carrier: web.Client, broker: web.Client, reference: Text, file_has_ports: Bool }
 
@@ -141,21 +141,22 @@ fn Servers.post(self, party: Party, amendment: Amendment) -> web.SendResult {
   }
 }
 
-// What's common to both servers' records.
-data Snapshot is Json { version: Int, containers: List<Contents> }
-
 // Whether the record can be seen to have become what the amendment makes of `earlier`.
 fn Servers.shows(self, party: Party, earlier: [Contents], amendment: Amendment) -> Bool {
   claim if result {
-    last Servers.fetch<Snapshot>(_, asked) returned now and asked == party and every number: Text {
-      is_named = any each in amendment.containers { each.number == number }
-      agree_on(now.containers, if is_named { amendment.containers } else { earlier }, number)
-    }
+    last Servers.fetch<PackingList>(_, asked) returned now
+      and asked == party
+      and every number: Text {
+        is_named = any each in amendment.containers { each.number == number }
+        target = if is_named { amendment.containers } else { earlier }
+        records.is_as_in(party, now.held(number), now.port_of(number), target, number)
+      }
   }
 
-  now = @fetch<Snapshot>(party) catch _ { return false }
+  // The carrier's record has all that a packing list has, so either can be read as one.
+  now = @fetch<PackingList>(party) catch _ { return false }
   kept = earlier.filter(held => not amendment.containers.any(each => each.number == held.number))
-  now.version != amendment.version and are_the_same(now.containers, kept + amendment.containers)
+  now.version != amendment.version and fulfills(party, now.contents(), kept + amendment.containers)
 }
 
 data Complaint is Json { error: Text }
