@@ -1028,6 +1028,25 @@ test "so does a sealed container that has another port, or none, at one server" 
   })
 }
 
+const sealed_for_hamburg = "SGNU1000011 to Hamburg: H-1 H-2"
+
+fn expect_ready(result: CommandResult, cartons: Int, open: Str) {
+  expect result.exit_code == 0 and result.stdout.ends_with("both show {cartons} cartons.\n")
+  expect Peers.booked() == "{sealed_for_hamburg}, SGNU2000022 {open}"
+  expect Peers.listed() == Peers.booked()
+}
+
+test "a container gets only the sets for its port" {
+  with_ports(() => expect_ready(run(), 14, "to Hamburg: H-3 H-4"))
+}
+
+test "if every buyer is at one port, the loads are as they are without ports" {
+  with_ports(() => {
+    write_file("shipment.json", demo.file_and(demo.ports(visser: "Hamburg")))
+    expect_ready(run(), 16, "to Hamburg: H-3 T-1 T-2")
+  })
+}
+
 test "the broker's wrong or missing port for an open container is put right" {
   with_ports(() => {
     expect run().exit_code == 0

@@ -19,8 +19,12 @@ pub fn make(wanted: Orders, shown: Records) -> Booking {
     changes_only_open_loads(result, shown) and is_fit_to_travel(result, wanted)
   }
 
-  // The open containers get the file's sets that are made in time, with none passed over.
+  // The open containers get their own port's sets that are made in time, with none passed over.
   claim if succeeds { loads_made_sets(result, wanted, shown) }
+  claim if succeeds {
+    readiness.open_loads_go_to_their_ports(result, wanted, shown)
+  }
+
   claim if succeeds { leaves_no_set_for_a_later_one(result, wanted, shown) }
 
   // Neither server has to change a sealed container to show the plan.
@@ -52,32 +56,71 @@ pub fn make(wanted: Orders, shown: Records) -> Booking {
   Booking { ..shown.booking, containers }
 }
 
-// Returns the open containers, with the cartons that they should hold.
+// Returns the open containers, port by port, with the cartons that they should hold.
 fn load_open(wanted: Orders, shown: Records, open: [Booked]) -> List<Booked> {
-  claim result.size == open.size
-  claim every at, container in result { is_same_container(container, open[at]) }
+  claim every container in result {
+    any each in open { is_reloaded(container, each) }
+  }
+
+  claim every each in open {
+    any container in result { is_reloaded(container, each) }
+  }
+
   claim are_well_loaded(result, wanted, shown)
 
-  lots = lots_to_pack(wanted, shown, open)
+  sealed_in = sealed_sets(shown)
+  var loaded = List<Booked>()
+  for port in Set.of(open.map(container => container.port)).keys() {
+    bound = open.filter(container => container.port == port)
+    loaded.append(load_port(wanted, shown, sealed_in, port, bound))
+  }
+
+  loaded
+}
+
+// Packs one port's sets into its open containers, as if they were the whole booking.
+fn load_port(
+  wanted: Orders,
+  shown: Records,
+  sealed_in: Set<Text>,
+  port: Text?,
+  open: [Booked],
+) -> List<Booked> {
+  proved require every id: Text { sealed_in.has(id) == is_sealed_in(shown, id) }
+  proved require every container in open { container.port == port }
+
+  claim result.size == open.size
+  claim every at, container in result { is_reloaded(container, open[at]) }
+  claim are_well_loaded(result, wanted, shown)
+
+  lots = lots_to_pack(wanted, shown, sealed_in, port, open)
   packed = packing.pack(lots, open.map(container => container.limit()))
   loaded = List.filled_by(open.size, at => Booked {
     ..open[at],
     cartons: cartons_for(packed.holds[at].lots, wanted),
   })
 
-  proof loading_a_packing(loaded, packed, lots, wanted, shown)
+  proof loading_a_packing(loaded, packed, lots, wanted, shown, port)
   loaded
 }
 
-// Returns the sets that will be made in time, and aren't already sealed in.
-fn lots_to_pack(wanted: Orders, shown: Records, open: [Booked]) -> List<Lot> {
+// Returns the port's sets that will be made in time, and aren't already sealed in. One that's in
+// another port's container has no home among `open`, and so no preference.
+fn lots_to_pack(
+  wanted: Orders,
+  shown: Records,
+  sealed_in: Set<Text>,
+  port: Text?,
+  open: [Booked],
+) -> List<Lot> {
+  proved require every id: Text { sealed_in.has(id) == is_sealed_in(shown, id) }
+
   claim every id: Text {
-    result.count(lot => lot.id == id) == if needs_room(wanted, shown, id) { 1 } else { 0 }
+    result.count(lot => lot.id == id) == if needs_room(wanted, shown, port, id) { 1 } else { 0 }
   }
 
   claim every lot in result { stands_for_its_set(lot, wanted) }
 
-  sealed_in = sealed_sets(shown)
   var homes = Map<Text, Int>()
   for at, container in open {
     for id in set_ids(container.cartons) { homes[id] = at }
@@ -87,12 +130,15 @@ fn lots_to_pack(wanted: Orders, shown: Records, open: [Booked]) -> List<Lot> {
   for id, set in wanted.sets {
     invariant every done: Text {
       lots.count(lot => lot.id == done)
-        == if needs_room(wanted, shown, done) and not _rest.has(done) { 1 } else { 0 }
+        == if needs_room(wanted, shown, port, done) and not _rest.has(done) { 1 } else { 0 }
     }
 
     invariant every lot in lots { stands_for_its_set(lot, wanted) }
 
-    if sealed_in.has(id) or not set.is_made_by(shown.booking.cutoff) { continue }
+    if set.port != port or sealed_in.has(id) or not set.is_made_by(shown.booking.cutoff) {
+      continue
+    }
+
     lots.push(Lot { id, due: set.due, load: Load.of(set.cartons), home: homes.get(id) })
   }
 
@@ -133,12 +179,16 @@ spec fn is_same_container(one: Booked, other: Booked) -> Bool {
     and one.max_m3 == other.max_m3
 }
 
+spec fn is_reloaded(one: Booked, other: Booked) -> Bool {
+  is_same_container(one, other) and one.port == other.port
+}
+
 // The plan has the booking's containers, and those that are sealed hold what they held.
 pub spec fn changes_only_open_loads(planned: Booking, shown: Records) -> Bool {
   planned.cutoff == shown.booking.cutoff
     and planned.containers.size == shown.booking.containers.size
     and every at, earlier in shown.booking.containers {
-      is_same_container(planned.containers[at], earlier)
+      is_reloaded(planned.containers[at], earlier)
         and if shown.has_seal(earlier.number) { planned.containers[at].cartons == earlier.cartons }
     }
 }
@@ -149,8 +199,9 @@ spec fn is_sealed_in(shown: Records, id: Text) -> Bool {
   }
 }
 
-spec fn needs_room(wanted: Orders, shown: Records, id: Text) -> Bool {
+spec fn needs_room(wanted: Orders, shown: Records, port: Text?, id: Text) -> Bool {
   wanted.sets.get(id) is some(set)
+    and set.port == port
     and not set.misses(shown.booking.cutoff)
     and not is_sealed_in(shown, id)
 }
@@ -175,10 +226,12 @@ spec fn due_by(cartons: [Carton], wanted: Orders, day: time.Date) -> [Carton] {
   cartons.filter(carton => wanted.sets.get(carton.set) is some(set) and set.due <= day)
 }
 
-// Whether the set would fit if all that's due after it were taken out of the container.
+// Whether the container goes to the set's port, and would have room for it if all that's due after
+// it were taken out.
 spec fn could_take(container: Booked, set: FurnitureSet, wanted: Orders) -> Bool {
   staying = due_by(container.cartons, wanted, set.due)
-  staying.sum(carton => carton.kg) + set.cartons.sum(carton => carton.kg) <= container.max_kg
+  container.port == set.port
+    and staying.sum(carton => carton.kg) + set.cartons.sum(carton => carton.kg) <= container.max_kg
     and staying.sum(carton => carton.m3) + set.cartons.sum(carton => carton.m3) <= container.max_m3
 }
 

@@ -1,6 +1,6 @@
 import ./drawn { Shipment }
 import ./model
-import ./samples { agreed, cartons_of, container, orders_for, records_of }
+import ./samples { agreed, cartons_of, container, orders_for, orders_with_ports, records_of }
 
 fn summary(planned: Booking) -> Text {
   planned.containers
@@ -72,6 +72,27 @@ test "a set that the file doesn't know blocks the plan, at either server" {
   (booked, listed) = each(("z", ""), ("", "z"), ("z", "z"))
   expect obstacles(orders_for("a"), records_of([container("X", booked)], [container("X", listed)]))
     == ["set z is in X, but not in the shipment file"]
+}
+
+test "each set goes to a container for its port, even while an earlier one waits at another" {
+  shown = agreed([container("X", "d a", port: "Hamburg"), container("Y", "b", port: "Brest")])
+  expect summary(make(orders_with_ports("a b c d", for_brest: "d"), shown)) == "X: a b, Y: d"
+}
+
+test "a set that comes out of another port's container has no preference for having been aboard" {
+  var wanted = orders_with_ports("a b c")
+  for _, edit set in wanted.sets { set.due = samples.march(10) }
+
+  hamburg = container("X", "", port: "Hamburg")
+  expect summary(make(wanted, agreed([hamburg, container("Y", "c", port: "Brest")])))
+    == "X: a b, Y: "
+  expect summary(make(wanted, agreed([container("X", "c", port: "Hamburg")]))) == "X: a c"
+}
+
+test "a set that's sealed in for another port stays there, and takes no room at its own" {
+  shown =
+    agreed([container("X", "a", sealed: true, port: "Brest"), container("Y", "", port: "Hamburg")])
+  expect summary(make(orders_with_ports("a b c"), shown)) == "X: a, Y: b c"
 }
 
 table Id {

@@ -16,6 +16,7 @@ pub type Fault =
   | repeated_set(container: Text, set: Text)
   | unknown_set(container: Text, set: Text)
   | unmade_set(container: Text, set: Text)
+  | misrouted_set(container: Text, set: Text, port: Text?, buyers_port: Text?)
   | unexpected_port(container: Text, port: Text)
   | missing_port(container: Text)
   | unbooked_reroute(container: Text, port: Text)
@@ -38,6 +39,7 @@ pub fn Fault.message(self) -> Text {
     :repeated_set(container, set) => "set {set} is in {container}, and in another container too"
     :unknown_set(container, set) => "set {set} is in {container}, but not in the shipment file"
     :unmade_set(container, set) => "set {set} is in {container}, but won't be made by the cutoff"
+    :misrouted_set(container, set, port, buyers_port) => "set {set} is for {port_text(buyers_port)}, but is in {container}, which goes to {port_text(port)}"
     :unexpected_port(container, port) =>
       "{container} goes to {port} at the carrier, but the shipment file has no ports"
     :missing_port(container) =>
@@ -119,6 +121,19 @@ spec fn late_sets_are_sealed_in(wanted: Orders, shown: Records) -> Bool {
   }
 }
 
+spec fn has_no_misrouted_set(container: Booked, wanted: Orders) -> Bool {
+  every carton in container.cartons {
+    if wanted.sets.get(carton.set) is some(set) { set.port == container.port }
+  }
+}
+
+// Each set that's in an open container is in one for its buyer's port.
+pub spec fn open_loads_go_to_their_ports(booking: Booking, wanted: Orders, shown: Records) -> Bool {
+  every container in booking.containers {
+    shown.has_seal(container.number) or has_no_misrouted_set(container, wanted)
+  }
+}
+
 // Each booked container has a port just if the file has ports. Each one that's rerouted is booked,
 // and is open or already goes to that port.
 pub spec fn can_be_routed(wanted: Orders, shown: Records) -> Bool {
@@ -138,6 +153,7 @@ pub spec fn is_ready(wanted: Orders, shown: Records) -> Bool {
     })
     and late_sets_are_sealed_in(wanted, shown)
     and can_be_routed(wanted, shown)
+    and open_loads_go_to_their_ports(shown.booking, wanted, shown)
     and (any container in shown.booking.containers { container.cartons.size > 0 })
 }
 
@@ -199,7 +215,10 @@ pub fn faults(wanted: Orders, shown: Records) -> List<Fault> {
 
 // Leaves out an open container that's only over a limit by the file, which a plan would repack.
 pub fn record_faults(wanted: Orders, shown: Records) -> List<Fault> {
-  var found = disagreements(shown) + loading_faults(wanted, shown) + routing_faults(wanted, shown)
+  var found = disagreements(shown)
+    + loading_faults(wanted, shown)
+    + routing_faults(wanted, shown)
+    + misrouted_sets(wanted, shown)
   if shown.booking.containers.all(container => container.cartons.is_empty()) {
     found.push(:nothing_aboard)
   }
@@ -389,6 +408,23 @@ fn unmade_sets(container: Booked, wanted: Orders, cutoff: time.Date) -> List<Fau
   set_ids(container.cartons)
     .filter(id => wanted.sets.get(id) is some(set) and not set.is_made_by(cutoff))
     .map(id => Fault.unmade_set(container.number, id))
+}
+
+// A set that's sealed in sails where its container does.
+fn misrouted_sets(wanted: Orders, shown: Records) -> List<Fault> {
+  claim result.is_empty() == open_loads_go_to_their_ports(shown.booking, wanted, shown)
+
+  shown.booking.containers.flat_map(container => {
+    if shown.is_sealed(container.number) { [] } else { sets_for_other_ports(container, wanted) }
+  })
+}
+
+fn sets_for_other_ports(container: Booked, wanted: Orders) -> List<Fault> {
+  claim result.is_empty() == has_no_misrouted_set(container, wanted)
+
+  set_ids(container.cartons)
+    .filter(id => wanted.sets.get(id) is some(set) and set.port != container.port)
+    .map(id => Fault.misrouted_set(container.number, id, container.port, wanted.sets[id].port))
 }
 
 fn repeated_sets(booking: Booking) -> List<Fault> {

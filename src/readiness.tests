@@ -91,6 +91,13 @@ test "they needn't agree on the port of one that's empty at both" {
   expect messages_with_ports(records_of(booked, listed)).is_empty()
 }
 
+test "a set in a container for another port isn't ready, unless it's already sealed in" {
+  expect messages_with_ports(agreed([container("X", "a c", port: "Hamburg")]))
+    == ["set c is for Brest, but is in X, which goes to Hamburg"]
+  expect messages_with_ports(agreed([container("X", "a c", sealed: true, port: "Hamburg")]))
+    .is_empty()
+}
+
 test "a drawn shipment is ready just when a plain reading of the rules says so" (
   shipment: Shipment,
 ) {

@@ -108,6 +108,7 @@ proof fn no_room_for_a_lot(
   require container.max_kg == hold.limit.kg and container.max_m3 == hold.limit.m3
   require every each in hold.lots { stands_for_its_set(each, wanted) }
   require stands_for_its_set(lot, wanted) and wanted.sets.get(lot.id) == set
+  require container.port == set.port
 
   claim could_take(container, set, wanted) == packing.could_make_room(hold, lot)
 
@@ -137,7 +138,7 @@ proof fn one_place(packed: Packing, id: Text) {
   }
 }
 
-// The open containers keep the rules, and have only sets that need room.
+// The open containers keep the rules, and have only sets that need room for their port.
 spec fn are_well_loaded(open: [Booked], wanted: Orders, shown: Records) -> Bool {
   (every container in open {
     is_within_limits(container)
@@ -145,13 +146,13 @@ spec fn are_well_loaded(open: [Booked], wanted: Orders, shown: Records) -> Bool 
       and has_file_cartons(container, wanted)
   })
     and (every container in open {
-      every carton in container.cartons { needs_room(wanted, shown, carton.set) }
+      every carton in container.cartons { needs_room(wanted, shown, container.port, carton.set) }
     })
     and (every i, one in open {
       every j, other in open { i == j or readiness.share_no_set(one, other) }
     })
     and (every id, set in wanted.sets {
-      if needs_room(wanted, shown, id) {
+      if needs_room(wanted, shown, set.port, id) {
         (any container in open { container.carries(id) })
           or (every container in open { not could_take(container, set, wanted) })
       }
@@ -164,10 +165,11 @@ proof fn loading_a_packing(
   lots: [Lot],
   wanted: Orders,
   shown: Records,
+  port: Text?,
 ) {
   require every id: Text {
     packing.times_in(packed.holds, packed.left, id)
-      == if needs_room(wanted, shown, id) { 1 } else { 0 }
+      == if needs_room(wanted, shown, port, id) { 1 } else { 0 }
   }
 
   require every lot in lots { stands_for_its_set(lot, wanted) }
@@ -181,6 +183,7 @@ proof fn loading_a_packing(
     loaded[at].cartons == cartons_of_lots(hold.lots, wanted)
       and loaded[at].max_kg == hold.limit.kg
       and loaded[at].max_m3 == hold.limit.m3
+      and loaded[at].port == port
   }
 
   claim are_well_loaded(loaded, wanted, shown)
@@ -191,7 +194,7 @@ proof fn loading_a_packing(
   }
 
   prove every at, container in loaded {
-    every carton in container.cartons { needs_room(wanted, shown, carton.set) }
+    every carton in container.cartons { needs_room(wanted, shown, port, carton.set) }
   } by {
     prove container.carries(carton.set) and times_held(packed.holds[at], carton.set) > 0
     one_place(packed, carton.set)
@@ -208,7 +211,7 @@ proof fn loading_a_packing(
   }
 
   prove every id, set in wanted.sets {
-    if needs_room(wanted, shown, id) {
+    if needs_room(wanted, shown, port, id) {
       (any container in loaded { container.carries(id) })
         or (every container in loaded { not could_take(container, set, wanted) })
     }
