@@ -25,6 +25,7 @@ pub type Event =
   | emptied(Text)
   | sealed_at_broker(Text)
   | rewritten(Party, number: Text, ids: Text)
+  | turned(Party, number: Text, port: Text)
 
 // `made` has the name of the server for each amendment that was made. A test whose sets aren't the
 // samples, or whose reversal may restore a bad load, clears `checks_loads` and checks them itself.
@@ -136,12 +137,19 @@ fn happen(edit shown: Records, event: Event) {
       if each.number == number { each.cartons = cartons_of(ids) }
     }
     :rewritten(:broker, number, ids) => {
+      port = port_in(shown.list.contents(), number)
       shown.list.containers.retain(each => each.number != number)
-      shown.list.containers.push(Listed { number, sealed: false, cartons: cartons_of(ids) })
+      shown.list.containers.push(Listed { number, sealed: false, cartons: cartons_of(ids), port })
+    }
+    :turned(:carrier, number, port) => for edit each in shown.booking.containers {
+      if each.number == number { each.port = port }
+    }
+    :turned(:broker, number, port) => for edit each in shown.list.containers {
+      if each.number == number { each.port = port }
     }
   }
 
-  if event is :sealed_at_broker(_) | :rewritten(:broker, _, _) {
+  if event is :sealed_at_broker(_) | :rewritten(:broker, _, _) | :turned(:broker, _, _) {
     shown.list.version += 1
   } else {
     shown.booking.version += 1

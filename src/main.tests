@@ -673,11 +673,13 @@ fn may_stand(containers: Str, server: Str = "carrier") -> Text {
   "AN EARLIER RUN'S AMENDMENT MAY STILL STAND at the {server}, in {containers}.\n"
 }
 
-fn run_with_503_from_the_broker() {
+fn run_with_503_from_the_broker() -> CommandResult {
   path = "/packing-lists/SGN1/amendments"
   set_peer_behavior("broker", Behavior { path, response: :status(503) })
-  expect run().exit_code == 4
+  result = run()
+  expect result.exit_code == 4
   set_peer_behavior("broker", Behavior { path })
+  result
 }
 
 fn demo_without(id: Str) -> Text {
@@ -686,7 +688,7 @@ fn demo_without(id: Str) -> Text {
 
 test "a run that stops for a person says that an earlier amendment may stand" {
   with_demo(() => {
-    run_with_503_from_the_broker()
+    _ = run_with_503_from_the_broker()
     write_file("shipment.json", demo_without("H-4"))
     since = checkpoint()
     expect run() == CommandResult {
@@ -702,7 +704,7 @@ test "a run that stops for a person says that an earlier amendment may stand" {
 
 test "so does one that finds a changed container sealed at the broker, but a dry run doesn't" {
   with_demo(() => {
-    run_with_503_from_the_broker()
+    _ = run_with_503_from_the_broker()
     Peers.shown.list.containers[1].sealed = true
     stopped =
       needs_a_person + "  - SGNU2000022 has 8 cartons at the carrier, and 10 at the broker\n"
@@ -715,7 +717,7 @@ test "so does one that finds a changed container sealed at the broker, but a dry
 
 test "so does each one that the carrier refuses" {
   with_demo(() => {
-    run_with_503_from_the_broker()
+    _ = run_with_503_from_the_broker()
     write_file("shipment.json", edited(demo.file(), `"T-2",`, `"T-2", "ready": "2027-02-01",`))
     for _ in 0..2 {
       Peers.carrier_script = [:refuses]
@@ -742,7 +744,7 @@ test "nothing is said of an amendment that was reversed or refused, or that both
         expect run().exit_code == 1
       }
       :made_afterwards => {
-        run_with_503_from_the_broker()
+        _ = run_with_503_from_the_broker()
         Peers.shown = samples.agreed(Peers.shown.booking.containers)
       }
     }
@@ -780,7 +782,7 @@ test "the containers are named in the booking's order, whatever has happened to 
   with_servers(() => {
     Peers.shown.booking.containers.insert(0, samples.container("Z", ""))
     Peers.shown.booking.containers[0].max_m3 = 1
-    run_with_503_from_the_broker()
+    _ = run_with_503_from_the_broker()
 
     Peers.shown.booking.containers.push(samples.container("W", "e"))
     write_file("shipment.json", shipment_file(slipped: "b"))
@@ -795,7 +797,7 @@ test "the containers are named in the booking's order, whatever has happened to 
 
 test "a refused run goes by its first reading if it can't get a second" {
   with_servers(() => {
-    run_with_503_from_the_broker()
+    _ = run_with_503_from_the_broker()
     write_file("shipment.json", shipment_file(slipped: "b"))
     Peers.carrier_script = [:refuses]
     set_peer_behavior("carrier", Behavior {
@@ -1069,6 +1071,161 @@ test "a broker that says yes, and keeps its wrong port, hasn't confirmed" {
       and result.stdout.ends_with(
         "  - SGNU2000022 goes to Hamburg at the carrier, and to no port at the broker\n"
       )
+  })
+}
+
+// ## Reroutes
+
+fn with_reroute(story: fn()) {
+  with_ports(() => {
+    write_file("shipment.json", rerouted())
+    story()
+  })
+}
+
+const for_rotterdam = "to Rotterdam: T-1 T-2 T-4"
+const as_at_first = "{sealed_for_hamburg}, SGNU2000022 to Hamburg: H-4 T-3 T-4"
+
+test "a reroute turns a container at both servers, and stays done if it's deleted or sealed" {
+  with_reroute(() => {
+    expect_ready(run(), 18, for_rotterdam)
+
+    match each("kept", "deleted", "sealed") {
+      "deleted" => write_file("shipment.json", demo.file_and(demo.ports()))
+      "sealed" => Peers.meet(:sealed("SGNU2000022"))
+      else => {}
+    }
+
+    since = checkpoint()
+    expect_ready(run(), 18, for_rotterdam)
+    expect since.outgoing_calls("POST").is_empty()
+  })
+}
+
+test "if the broker refuses a reroute, the carrier gets back its port and its cartons" {
+  with_reroute(() => {
+    Peers.broker_script = [:refuses]
+    expect run().exit_code == 1 and Peers.booked() == as_at_first
+  })
+}
+
+test "whatever fails, the next run finishes a reroute, or reverses it if the broker refuses" {
+  with_reroute(() => {
+    refuses = each(false, true)
+    if refuses { Peers.broker_script = List.filled(100, Mood.refuses) }
+    if simulate(run).exit_code == 0 { expect Peers.listed().ends_with(for_rotterdam) }
+
+    if refuses {
+      expect run().exit_code == 1 and Peers.booked() == as_at_first
+    } else {
+      expect_ready(run(), 18, for_rotterdam)
+    }
+  })
+}
+
+// After a run that was ready, Visser's port and the reroute both change, so that no carton moves.
+fn with_a_turn_to_antwerp(story: fn()) {
+  with_reroute(() => {
+    expect run().exit_code == 0
+    write_file("shipment.json", rerouted().replace("Rotterdam", "Antwerp"))
+    story()
+  })
+}
+
+const only_ports_differ =
+  "  - SGNU2000022 goes to Antwerp at the carrier, and to Rotterdam at the broker\n"
+
+test "a change of port alone that the broker doesn't confirm is finished by the next run" {
+  with_a_turn_to_antwerp(() => {
+    expect run_with_503_from_the_broker().stdout.ends_with(only_ports_differ)
+    expect_ready(run(), 18, "to Antwerp: T-1 T-2 T-4")
+  })
+}
+
+test "a refusal reverses a change of port alone, even an earlier run's" {
+  with_a_turn_to_antwerp(() => {
+    if each(true, false) { _ = run_with_503_from_the_broker() }
+    Peers.broker_script = [:refuses]
+    expect run().exit_code == 1 and Peers.booked().ends_with(for_rotterdam)
+  })
+}
+
+test "if the broker has since sealed the container for its old port, the run says what stands" {
+  with_a_turn_to_antwerp(() => {
+    _ = run_with_503_from_the_broker()
+    Peers.meet(:sealed_at_broker("SGNU2000022"))
+    since = checkpoint()
+    expect run() == CommandResult {
+      exit_code: 4,
+      stdout: needs_a_person + only_ports_differ + may_stand("SGNU2000022"),
+    }
+
+    expect since.outgoing_calls("POST").is_empty()
+  })
+}
+
+test "a reversal never turns a sealed container, or undoes someone else's change of port" {
+  with_a_turn_to_antwerp(() => {
+    (event, port) = each(
+      (Event.sealed("SGNU2000022"), "Antwerp"),
+      (Event.turned(:carrier, "SGNU2000022", "Brest"), "Brest"),
+    )
+    Peers.broker_script = [:refuses_after(event)]
+    expect run().exit_code == 4 and Peers.booked().contains("SGNU2000022 to {port}")
+  })
+}
+
+test "after a new seal at the broker, a reversal only turns a container to the port that's sealed in" {
+  with_a_turn_to_antwerp(() => {
+    (sealed_for, exit_code, port) = each(("Rotterdam", 1, "Rotterdam"), ("Brest", 4, "Antwerp"))
+    Peers.meet(:turned(:broker, "SGNU2000022", sealed_for))
+    Peers.carrier_script = [:accepts_then(:sealed_at_broker("SGNU2000022"))]
+    expect run().exit_code == exit_code and Peers.booked().contains("SGNU2000022 to {port}")
+  })
+}
+
+// E is too small for any set, so it stays empty when it's turned to Hamburg.
+fn with_an_empty_container(story: fn()) {
+  with_ports(() => {
+    Peers.shown.booking.containers.push(samples.container("E", "", port: "Brest"))
+    Peers.shown.booking.containers[2].max_kg = 1
+    write_file("shipment.json", rerouted("E", "Hamburg"))
+    story()
+  })
+}
+
+test "a container that stays empty is rerouted at the carrier alone, and just once" {
+  with_an_empty_container(() => {
+    expect run().exit_code == 0 and Peers.booked().starts_with("E to Hamburg: ,")
+    expect not Peers.listed().contains("E to")
+    expect run().exit_code == 0 and Peers.made == ["carrier", "broker"]
+  })
+}
+
+test "a refusal turns an empty container back" {
+  with_an_empty_container(() => {
+    if each(true, false) { _ = run_with_503_from_the_broker() }
+    Peers.broker_script = [:refuses]
+    expect run().exit_code == 1 and Peers.booked() == "E to Brest: , {as_at_first}"
+  })
+}
+
+test "a carrier that says yes, and doesn't turn an empty container, hasn't confirmed" {
+  with_an_empty_container(() => {
+    expect run().exit_code == 0
+
+    Peers.meet(:turned(:carrier, "E", "Brest"))
+    Peers.carrier_script = [:ignores]
+    expect run().exit_code == 4
+  })
+}
+
+test "an empty container that's dropped during a run only matters if it's rerouted" {
+  with_an_empty_container(() => {
+    is_rerouted = each(true, false)
+    if not is_rerouted { write_file("shipment.json", demo.file_and(demo.ports())) }
+    Peers.broker_script = [:accepts_then(:dropped("E"))]
+    expect run().exit_code == if is_rerouted { 1 } else { 0 }
   })
 }
 

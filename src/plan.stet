@@ -19,6 +19,9 @@ pub fn make(wanted: Orders, shown: Records) -> Booking {
     changes_only_open_loads(result, shown) and is_fit_to_travel(result, wanted)
   }
 
+  // A container goes where the file reroutes it, or else where the carrier has it going.
+  claim if succeeds { follows_the_reroutes(result, wanted, shown) }
+
   // The open containers get their own port's sets that are made in time, with none passed over.
   claim if succeeds { loads_made_sets(result, wanted, shown) }
   claim if succeeds {
@@ -36,7 +39,7 @@ pub fn make(wanted: Orders, shown: Records) -> Booking {
   if not faults.is_empty() { fail Blocked { faults } }
 
   open = shown.booking.containers.filter(container => not shown.is_sealed(container.number))
-  loaded = load_open(wanted, shown, open)
+  loaded = load_open(wanted, shown, open.map(container => rerouted(container, wanted)))
   containers = shown.booking.containers.map(container => {
     loaded.first_where(each => each.number == container.number) else container
   })
@@ -54,6 +57,10 @@ pub fn make(wanted: Orders, shown: Records) -> Booking {
   }
 
   Booking { ..shown.booking, containers }
+}
+
+fn rerouted(container: Booked, wanted: Orders) -> Booked {
+  Booked { ..container, port: wanted.reroutes.get(container.number) else container.port }
 }
 
 // Returns the open containers, port by port, with the cartons that they should hold.
@@ -183,14 +190,27 @@ spec fn is_reloaded(one: Booked, other: Booked) -> Bool {
   is_same_container(one, other) and one.port == other.port
 }
 
-// The plan has the booking's containers, and those that are sealed hold what they held.
+// The plan has the booking's containers, and those that are sealed keep their cartons and their
+// port.
 pub spec fn changes_only_open_loads(planned: Booking, shown: Records) -> Bool {
   planned.cutoff == shown.booking.cutoff
     and planned.containers.size == shown.booking.containers.size
     and every at, earlier in shown.booking.containers {
-      is_reloaded(planned.containers[at], earlier)
-        and if shown.has_seal(earlier.number) { planned.containers[at].cartons == earlier.cartons }
+      is_same_container(planned.containers[at], earlier)
+        and if shown.has_seal(earlier.number) {
+          planned.containers[at].cartons == earlier.cartons
+            and planned.containers[at].port == earlier.port
+        }
     }
+}
+
+pub spec fn follows_the_reroutes(planned: Booking, wanted: Orders, shown: Records) -> Bool {
+  every container in planned.containers {
+    match wanted.reroutes.get(container.number) {
+      some(port) => container.port == port
+      none => container.port == shown.booking.port_of(container.number)
+    }
+  }
 }
 
 spec fn is_sealed_in(shown: Records, id: Text) -> Bool {
