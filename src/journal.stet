@@ -5,7 +5,8 @@ import json { Json }
 import settings
 import ./cargo { Carton }
 import ./records {
-  Contents, Party, Records, are_distinct, fulfills, held_in, is_as_in, meets, port_given, to_change,
+  Booking, Contents, has_port, Party, Records, are_distinct, fulfills, held_in, is_as_in, meets,
+  port_given, with_ports, to_change,
 }
 
 // `original` is what a reversal restores, and `sent` has each plan that a server may have received.
@@ -34,6 +35,11 @@ pub fn next_entry(earlier: Entry?, found: Records, target: [Contents]) -> Entry 
     some(unfinished) => is_original_after(result.original, unfinished, found)
   }
 
+  // It has a port for each container that has one now, since an amendment can't take one away.
+  claim every container in found.booking.containers {
+    container.port is none or port_given(result.original, container.number) is not none
+  }
+
   var relisted = to_change(:broker, found.list.contents(), target)
   unfinished = earlier
     else return Entry { original: found.booking.contents(), sent: [copy target], relisted }
@@ -50,11 +56,16 @@ pub fn next_entry(earlier: Entry?, found: Records, target: [Contents]) -> Entry 
 fn original_after(unfinished: Entry, found: Records) -> List<Contents> {
   claim is_original_after(result, unfinished, found)
 
-  if not unfinished.sent.any(plan => found.booking.holds(plan)) { return found.booking.contents() }
+  // The journal has no port for a container that was booked since, or if it's from before there
+  // were ports. No run has turned that container, so the carrier still has its first port.
+  booked = found.booking.contents()
+  first = with_ports(unfinished.original, booked)
+  if not unfinished.sent.any(plan => found.booking.holds(with_ports(plan, first))) { return booked }
 
-  // The plan is restored, and not the broker's list, which may lack an empty container's port.
+  // The plan is restored, and not the broker's list, whose ports may not be the carrier's.
   listed = found.list.contents()
-  unfinished.sent.last_where(plan => fulfills(:broker, listed, plan)) else unfinished.original
+  taken = unfinished.sent.last_where(plan => fulfills(:broker, listed, plan)) else return first
+  with_ports(taken, first)
 }
 
 // Returns the containers that an unfinished run amended, and that going back to `original` leaves
@@ -123,17 +134,39 @@ spec fn Entry.is_unrestored(self, cartons: [Carton], port: Text?, number: Text) 
       and not is_as_in(:carrier, cartons, port, @original, number))
 }
 
+// The port that a container has with this plan. If the plan gives it none, it has the one that it
+// had at first, and if the journal doesn't have that either, the one that it has now.
+spec fn Entry.port_with(self, plan: [Contents], booking: Booking, number: Text) -> Text? {
+  port_given(plan, number) else port_given(@original, number) else booking.port_of(number)
+}
+
+spec fn Entry.is_shown(self, plan: [Contents], booking: Booking) -> Bool {
+  every each in booking.containers {
+    is_permutation(each.cartons, held_in(plan, each.number))
+      and has_port(:carrier, each.cartons, each.port, @port_with(plan, booking, each.number))
+  }
+}
+
+spec fn Entry.is_copy_of(self, plan: [Contents], booking: Booking, contents: [Contents]) -> Bool {
+  every number: Text {
+    held_in(contents, number) == held_in(plan, number)
+      and port_given(contents, number) == @port_with(plan, booking, number)
+  }
+}
+
 // If an unfinished run put the carrier as it is, the original is a plan of ours that the broker
-// shows, or else that run's. This leaves out a journal that's been edited to list a container
-// twice in one plan.
+// shows, or else that run's. This leaves out a journal that's been edited to list a container twice
+// in one plan.
 spec fn is_original_after(original: [Contents], unfinished: Entry, found: Records) -> Bool {
   if unfinished.sent.all(plan => are_distinct(plan)) {
-    if not any plan in unfinished.sent { found.booking.matches(plan) } {
+    if not any plan in unfinished.sent { unfinished.is_shown(plan, found.booking) } {
       is_carriers_record(original, found)
     } else if any plan in unfinished.sent { found.shows(:broker, plan) } {
-      unfinished.sent.has(copy original) and found.shows(:broker, original)
+      any plan in unfinished.sent {
+        found.shows(:broker, plan) and unfinished.is_copy_of(plan, found.booking, original)
+      }
     } else {
-      original == unfinished.original
+      unfinished.is_copy_of(unfinished.original, found.booking, original)
     }
   }
 }

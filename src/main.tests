@@ -1229,6 +1229,75 @@ test "an empty container that's dropped during a run only matters if it's rerout
   })
 }
 
+// ## A journal that doesn't have every port
+
+// Leaves what the program did before it knew of ports, if the broker didn't confirm: the carrier
+// has T-1, T-2 and H-3, and no container in the journal has a port.
+fn with_an_old_journal(story: fn()) {
+  with_demo(() => {
+    _ = run_with_503_from_the_broker()
+    expect read_file(journal_file) is some(saved) and not saved.contains("port")
+
+    for edit booked in Peers.shown.booking.containers { booked.port = "Hamburg" }
+    for edit listed in Peers.shown.list.containers { listed.port = "Hamburg" }
+    write_file("shipment.json", rerouted())
+    story()
+  })
+}
+
+test "an old journal's run is finished, or is owned up to" {
+  with_an_old_journal(() => {
+    write_file("other.json", rerouted("SGNU3000033"))
+    result = run_command("other.json")
+    expect result.exit_code == 4 and result.stdout.ends_with(may_stand("SGNU2000022"))
+
+    expect_ready(run(), 18, for_rotterdam)
+    expect read_file(journal_file) is none
+  })
+}
+
+test "a refusal reverses an old journal's run, and any reroute since" {
+  with_an_old_journal(() => {
+    for _ in 0..each(0, 1, 2) { _ = run_with_503_from_the_broker() }
+    Peers.broker_script = [:refuses]
+    expect run().exit_code == 1 and Peers.booked() == as_at_first
+  })
+}
+
+test "it doesn't reverse an old plan that the broker took late, or copy the broker's port" {
+  with_an_old_journal(() => {
+    Peers.shown = samples.agreed(Peers.shown.booking.containers)
+    Peers.shown.list.containers[1].port = each<Text?>("Hamburg", "Brest", none)
+    for _ in 0..each(0, 1) { _ = run_with_503_from_the_broker() }
+    Peers.broker_script = [:refuses]
+    _ = run()
+    expect Peers.booked() == "{sealed_for_hamburg}, SGNU2000022 to Hamburg: H-3 T-1 T-2"
+  })
+}
+
+test "an old journal doesn't hide someone else's change of port" {
+  with_an_old_journal(() => {
+    write_file("shipment.json", rerouted().replace("Hamburg", "Rotterdam"))
+    _ = run_with_503_from_the_broker()
+
+    Peers.meet(:turned(:carrier, "SGNU2000022", "Brest"))
+    Peers.broker_script = [:refuses]
+    expect run().exit_code == 4 and Peers.booked().ends_with("to Brest: H-3 T-1 T-2")
+  })
+}
+
+test "a refusal turns back a container that was booked after an unfinished run" {
+  with_reroute(() => {
+    _ = run_with_503_from_the_broker()
+
+    Peers.shown.booking.containers.push(samples.container("W", "", port: "Brest"))
+    write_file("shipment.json", rerouted("W", "Hamburg"))
+    for _ in 0..each(0, 1) { _ = run_with_503_from_the_broker() }
+    Peers.broker_script = [:refuses]
+    expect run().exit_code == 1 and Peers.booked() == "{as_at_first}, W to Brest: "
+  })
+}
+
 // ## Drawn shipments
 
 fn with_shipment(shipment: Shipment, story: fn()) {

@@ -188,6 +188,22 @@ pub fn port_in(containers: [Contents], number: Str) -> Text? {
   containers[at].port
 }
 
+// Returns `contents`, with the port that `others` has for each container that it gives none.
+pub fn with_ports(contents: [Contents], others: [Contents]) -> List<Contents> {
+  claim are_distinct(result)
+  claim every number: Text { held_in(result, number) == held_in(contents, number) }
+  claim every number: Text {
+    port_given(result, number) == (port_given(contents, number) else port_given(others, number))
+  }
+
+  numbers = Set.of(contents.map(each => each.number) + others.map(each => each.number)).keys()
+  numbers.map(number => Contents {
+    number,
+    cartons: cartons_in(contents, number),
+    port: port_in(contents, number) else port_in(others, number),
+  })
+}
+
 // Maps each set to the number of its container.
 pub fn places(containers: [Contents]) -> Map<Text, Text> {
   claim every id: Text {
