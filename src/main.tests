@@ -1039,7 +1039,21 @@ fn expect_ready(result: CommandResult, cartons: Int, open: Str) {
 }
 
 test "a container gets only the sets for its port" {
-  with_ports(() => expect_ready(run(), 14, "to Hamburg: H-3 H-4"))
+  with_ports(() => {
+    result = run()
+    expect_ready(result, 14, "to Hamburg: H-3 H-4")
+    expect result.stdout.contains(
+      "\nSGNU2000022 to Hamburg: 6 cartons, 203.5 of 500 kg, 3.5 of 6 m3\n"
+    )
+    expect result.stdout.contains("""
+      Tuinhuis Visser will receive 4 sets later
+        Set  Product        Due         Cartons  Reason
+        T-1  Hội An dining  2027-03-01        4  no container for Rotterdam
+        T-2  Đà Lạt bistro  2027-03-01        2  no container for Rotterdam
+        T-3  Đà Lạt bistro  2027-03-01        2  not made until 2027-01-25
+        T-4  Hội An dining  2027-03-22        4  no container for Rotterdam
+      """)
+  })
 }
 
 test "if every buyer is at one port, the loads are as they are without ports" {
@@ -1053,9 +1067,12 @@ test "the broker's wrong or missing port for an open container is put right" {
   with_ports(() => {
     expect run().exit_code == 0
 
-    Peers.shown.list.containers[1].port = each<Text?>(none, "", "Bremerhaven")
+    (port, was) = each<(Text?, Str)>((none, ""), ("", ""), ("Bremerhaven", " (was Bremerhaven)"))
+    Peers.shown.list.containers[1].port = port
     since = checkpoint()
-    expect run().exit_code == 0 and since.outgoing_calls("POST /bookings").is_empty()
+    result = run()
+    expect result.exit_code == 0 and since.outgoing_calls("POST /bookings").is_empty()
+    expect result.stdout.contains("\nSGNU2000022 to Hamburg{was}: 6 cartons")
     expect Peers.listed() == Peers.booked() and Peers.listed().contains("SGNU2000022 to Hamburg")
   })
 }
@@ -1097,8 +1114,43 @@ test "a reroute turns a container at both servers, and stays done if it's delete
     }
 
     since = checkpoint()
-    expect_ready(run(), 18, for_rotterdam)
-    expect since.outgoing_calls("POST").is_empty()
+    result = run()
+    expect_ready(result, 18, for_rotterdam)
+    expect since.outgoing_calls("POST").is_empty() and not result.stdout.contains("(was")
+  })
+}
+
+test "the report of a reroute has both ports, in a dry run too" {
+  with_reroute(() => {
+    result = run_command(each("shipment.json", "--dry-run shipment.json"))
+    expect result.exit_code == 0
+      and result.stdout.lines().filter(line => line.starts_with("SGNU")) == [
+        "SGNU1000011 (sealed) to Hamburg: 8 cartons, 337 of 500 kg, 5 of 6 m3",
+        "SGNU2000022 to Rotterdam (was Hamburg): 10 cartons, 372 of 500 kg, 6 of 6 m3",
+      ]
+    expect result.stdout.contains("""
+      Hagen Gartenmöbel will receive 2 sets later
+        Set  Product        Due         Cartons  Reason
+        H-3  Đà Lạt bistro  2027-03-15        2  no room
+        H-4  Hội An dining  2027-04-05        4  no room
+      """)
+  })
+}
+
+test "a sealed set whose new buyer has another port sails as it was sealed, with two warnings" {
+  with_reroute(() => {
+    write_file(
+      "shipment.json",
+      edited(
+        rerouted(),
+        `"H-2", "buyer": "Hagen Gartenmöbel"`,
+        `"H-2", "buyer": "Tuinhuis Visser"`,
+      ),
+    )
+    result = run()
+    expect_ready(result, 18, for_rotterdam)
+    other_port = "Warning: SGNU1000011 is sealed, and the file gives another port for H-2.\n"
+    expect result.stdout.contains("\n\n{other_buyer}{other_port}\nCarton counts\n")
   })
 }
 
@@ -1138,7 +1190,9 @@ const only_ports_differ =
 test "a change of port alone that the broker doesn't confirm is finished by the next run" {
   with_a_turn_to_antwerp(() => {
     expect run_with_503_from_the_broker().stdout.ends_with(only_ports_differ)
-    expect_ready(run(), 18, "to Antwerp: T-1 T-2 T-4")
+    result = run()
+    expect_ready(result, 18, "to Antwerp: T-1 T-2 T-4")
+    expect result.stdout.contains("\nSGNU2000022 to Antwerp (was Rotterdam): 10 cartons")
   })
 }
 

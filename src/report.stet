@@ -5,15 +5,19 @@ import ./cargo { Carton, Load, amount_text }
 import ./journal { Standing }
 import ./orders { FurnitureSet, Orders }
 import ./readiness { Fault }
-import ./records { Booked, Booking, PackingList, Records, are_same_cartons, cartons_in, places }
+import ./records {
+  Booked, Booking, PackingList, Records, are_same_cartons, cartons_in, places, port_in,
+}
 
-// Lists the sets in each container of `shown`, and marks those that have moved since `earlier`.
+// Lists the sets in each container of `shown`, and marks what has moved or turned since `earlier`.
 // That's the broker's list, which still says where the sets of a dropped container were.
 pub fn container_lists(wanted: Orders, shown: Records, earlier: PackingList) -> Text {
-  earlier_places = places(earlier.contents())
+  listed = earlier.contents()
+  earlier_places = places(listed)
   var text = line("Booking {wanted.booking}, cutoff {shown.booking.cutoff}") + "\n"
   for container in shown.booking.containers {
-    text.add(container_heading(container, shown.is_sealed(container.number)))
+    earlier_port = port_in(listed, container.number)
+    text.add(container_heading(container, shown.is_sealed(container.number), earlier_port))
 
     var rows: List<List<Text>> = [["Set", "Buyer", "Product", "Due", "Cartons", "kg", "m3"]]
     for id, cartons in container.cartons.group_by(carton => carton.set) {
@@ -35,9 +39,14 @@ pub fn container_lists(wanted: Orders, shown: Records, earlier: PackingList) -> 
   text
 }
 
-fn container_heading(container: Booked, is_sealed: Bool) -> Text {
+fn container_heading(container: Booked, is_sealed: Bool, earlier_port: Text?) -> Text {
   load = Load.of(container.cartons)
-  name = if is_sealed { "{container.number} (sealed)" } else { container.number }
+  var name: Text = if is_sealed { "{container.number} (sealed)" } else { container.number }
+  if container.port is some(port) {
+    name.add(" to {port}")
+    if earlier_port is some(was) and was != port { name.add(" (was {was})") }
+  }
+
   cartons = container.cartons.size.with_noun("carton", "cartons")
   kg = "{amount_text(load.kg)} of {amount_text(container.max_kg)} kg"
   m3 = "{amount_text(load.m3)} of {amount_text(container.max_m3)} m3"
@@ -139,16 +148,19 @@ fn reason_left(set: FurnitureSet, booking: Booking) -> Text {
     return "not made until {ready}"
   }
 
-  load = Load.of(set.cartons)
-  is_too_large = booking.containers.all(container => not load.is_within(container.limit()))
-  if is_too_large and not booking.containers.is_empty() {
-    "too large for any container"
-  } else {
-    "no room"
+  if not booking.containers.any(container => container.port == set.port) {
+    return if set.port is some(port) { "no container for {port}" } else { "no room" }
   }
+
+  load = Load.of(set.cartons)
+  could_fit = booking.containers.any(container => {
+    container.port == set.port and load.is_within(container.limit())
+  })
+
+  if could_fit { "no room" } else { "too large for any container" }
 }
 
-// Warns of each sealed set that the file gives another buyer, or other cartons, than it has.
+// Warns of each sealed set that the file gives another buyer, other cartons or another port.
 pub fn sealed_warnings(wanted: Orders, shown: Records) -> Text {
   var text = ""
   for container in shown.booking.containers {
@@ -156,7 +168,7 @@ pub fn sealed_warnings(wanted: Orders, shown: Records) -> Text {
 
     by_set = container.cartons.group_by(carton => carton.set)
     positions = by_set.keys().filter_map(id => wanted.sets.position(id)).sorted()
-    var resold = List<Text>(), repacked = List<Text>()
+    var resold = List<Text>(), repacked = List<Text>(), redirected = List<Text>()
     for position in positions {
       set = wanted.sets.value_at(position)
       cartons = by_set[set.id]
@@ -164,10 +176,13 @@ pub fn sealed_warnings(wanted: Orders, shown: Records) -> Text {
 
       relabeled = cartons.map(carton => Carton { ..carton, buyer: set.buyer })
       if not are_same_cartons(relabeled, set.cartons) { repacked.push(set.id) }
+      if set.port is not none and set.port != container.port { redirected.push(set.id) }
     }
 
     text.add(
-      warning(container, "another buyer", resold) + warning(container, "other cartons", repacked)
+      warning(container, "another buyer", resold)
+        + warning(container, "other cartons", repacked)
+        + warning(container, "another port", redirected)
     )
   }
 

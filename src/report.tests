@@ -1,6 +1,6 @@
 import ./drawn { Shipment }
 import ./model
-import ./samples { agreed, container, orders_for, records_of }
+import ./samples { agreed, container, orders_for, orders_with_ports, records_of }
 
 test "the lists show each container's sets, and which have moved" {
   earlier = agreed([container("X", "a", sealed: true), container("Z", "b")]).list
@@ -41,6 +41,37 @@ test "each buyer is told what comes later, and why" {
     """
 }
 
+test "a heading has the port, and the broker's earlier one if that was another" {
+  earlier = agreed([
+    container("X", "", port: "Brest"),
+    container("Y", "", port: "Brest"),
+    container("Z", ""),
+  ])
+  shown = agreed([
+    container("W", "", port: "Brest"),
+    container("X", "", sealed: true, port: "Brest"),
+    container("Y", "", port: "Le Havre"),
+    container("Z", "", port: "Brest"),
+  ])
+  lines = container_lists(orders_with_ports("a"), shown, earlier.list).lines()
+  expect lines.filter(each => each.contains(":")).map(each => each.cut(':').0).join("; ")
+    == "W to Brest; X (sealed) to Brest; Y to Le Havre (was Brest); Z to Brest"
+}
+
+test "the reason that a set waits goes by its own port's containers, open or sealed" {
+  var wanted = orders_with_ports("a b", for_brest: "a b")
+  wanted.sets["b"].cartons[0].kg = 95
+  large = Booked { ..container("X", "", port: "Hamburg"), max_kg: 1000 }
+  small = container("Y", "", sealed: each(true, false), port: "Brest")
+  expect reason_left(wanted.sets["a"], agreed([large, small]).booking) == "no room"
+  expect reason_left(wanted.sets["b"], agreed([large, small]).booking)
+    == "too large for any container"
+
+  elsewhere = agreed(each<List<Booked>>([large], [])).booking
+  expect reason_left(wanted.sets[each("a", "b")], elsewhere) == "no container for Brest"
+  expect reason_left(orders_for("a").sets["a"], agreed([]).booking) == "no room"
+}
+
 test "each drawn set that isn't aboard is printed once, under its own buyer" (shipment: Shipment) {
   (wanted, booking) = (shipment.orders(), shipment.records().booking)
   model.expect_later_deliveries(wanted, booking, later_deliveries(wanted, booking))
@@ -71,6 +102,21 @@ test "warnings follow the booking's order of containers, and the file's order of
     """
 }
 
+test "a container's warning of another port comes after its others" {
+  var wanted = orders_with_ports("a b c", for_brest: "a b c")
+  wanted.sets["b"].cartons[1].m3 = 0.5
+  shown = agreed([
+    container("X", "b a", sealed: true, port: "Hamburg"),
+    container("Y", "c", sealed: true, port: "Brest"),
+  ])
+  expect sealed_warnings(wanted, shown) == """
+    Warning: X is sealed, and the file gives other cartons for b.
+    Warning: X is sealed, and the file gives another port for a, b.
+
+
+    """
+}
+
 test "the counts include a container that only one server has" {
   expect carton_counts(
     records_of([container("Y", "a b")], [container("X", "a"), container("Y", "b")])
@@ -88,7 +134,7 @@ test "the counts include a container that only one server has" {
 test "a server can't add a line to the report" {
   var wanted = orders_for("a")
   wanted.sets["a"].buyer = "Visser"
-  shown = agreed([container("X\nREADY", "a", sealed: true)])
+  shown = agreed([container("X\nREADY", "a", sealed: true, port: "Brest\nREADY")])
   text = container_lists(wanted, shown, shown.list)
     + sealed_warnings(wanted, shown)
     + carton_counts(shown)
