@@ -1,7 +1,7 @@
 // Generated shipments for the tests: sets of different sizes, buyers and dates, in containers of
-// different sizes, at servers that needn't agree.
+// different sizes, with or without ports, at servers that needn't agree.
 import json
-import ./cargo { Amount, Carton, Measure }
+import ./cargo { Amount, Carton, Measure, Name }
 import ./orders { FurnitureSet, Orders }
 import ./records { Booked, Listed, Records }
 import ./samples { march, records_of }
@@ -17,7 +17,18 @@ pub data Shipment {
   containers: [DrawnContainer; 3],
   slips: List<Slip> where it.size <= 3,
   revisions: List<Revision> where it.size <= 3,
+  routes: Routes?,
 }
+
+// Each reroute is to some buyer's port. A slip gives a container another port, or none.
+data Routes {
+  buyers: [Harbor; 3],
+  containers: [Harbor; 3],
+  reroutes: List<(Place, Buyer)> where it.size <= 2,
+  slips: List<(Side, Place, Harbor?)> where it.size <= 2,
+}
+
+type Harbor = hamburg | brest
 
 // `cartons` has each one's weight and volume, and `place` is where both servers first had the set.
 data DrawnSet {
@@ -70,7 +81,29 @@ pub fn Shipment.orders(self) -> Orders {
     }
   }
 
+  routes = @routes else return wanted
+  ports = routes.ports()
+  wanted.has_ports = true
+  for _, edit set in wanted.sets { set.port = ports[set.buyer] }
+  for (place, buyer) in routes.reroutes { wanted.reroutes["C{place}"] = ports[buyer.name] }
   wanted
+}
+
+fn Routes.ports(self) -> Map<Text, Name> {
+  var ports = Map<Text, Name>()
+  for buyer in Buyer.all { ports[buyer.name] = @buyers[Int(buyer)].name }
+  ports["lindqvist"] = "gothenburg"
+  ports
+}
+
+fn Shipment.port_at(self, side: Side, place: Int) -> Text? {
+  routes = try @routes
+  var harbor: Harbor? = routes.containers[place]
+  for (slipped, at, other) in routes.slips {
+    if at == place and (slipped == side or slipped is :both) { harbor = other }
+  }
+
+  harbor.map(each => "{each.name}")
 }
 
 // The sets as they were when the servers got their cartons.
@@ -129,11 +162,13 @@ pub fn Shipment.file(self) -> Text {
     lines.push(line.put("due", set.due).finish())
   }
 
-  json.object()
-    .put("booking", "SGN1")
-    .raw("products", products.finish())
-    .raw_list("sets", lines)
-    .finish()
+  var file =
+    json.object().put("booking", "SGN1").raw("products", products.finish()).raw_list("sets", lines)
+  if @routes is some(routes) {
+    file = file.put("ports", routes.ports()).put("reroute", @orders().reroutes)
+  }
+
+  file.finish()
 }
 
 pub fn Shipment.records(self) -> Records {
@@ -148,13 +183,19 @@ pub fn Shipment.records(self) -> Records {
         max_kg: measure(container.kg),
         max_m3: measure(container.m3),
         cartons: booked[at],
+        port: @port_at(:carrier, at),
       })
     }
 
     // The broker has its containers in the other order, and leaves out most that are empty.
     sealed = container.status.broker_seal
     if sealed or not listed[at].is_empty() {
-      shown.list.containers.insert(0, Listed { number: "C{at}", sealed, cartons: listed[at] })
+      shown.list.containers.insert(0, Listed {
+        number: "C{at}",
+        sealed,
+        cartons: listed[at],
+        port: @port_at(:broker, at),
+      })
     }
   }
 

@@ -1,4 +1,5 @@
 // These tests run the real main against a fake carrier and a fake broker, on a simulated machine.
+import json
 import tasks
 import server/scenarios {
   Behavior, CommandResult, Peers, checkpoint, read_file, run_command, wait, set_peer,
@@ -898,18 +899,43 @@ fn Happening.happen(self, edit blame: model.Blame) {
   blame.absolve_where_agreed(Peers.shown)
 }
 
-test "whatever came before, no run exits with 1 while an amendment of ours leaves the servers apart" (
-  turns: [Turn; 4],
-) {
+// What a turn adds if there are ports: someone else's change of one, and the file's.
+data Routing {
+  turned: (Party, Open, Harbor)?,
+  port: Harbor,
+  reroutes: List<Open> where it.size <= 2,
+}
+
+type Harbor = hamburg | brest
+
+// Returns `file` with this turn's ports, after making its change.
+fn Routing.apply(self, file: Str, edit blame: model.Blame) -> Text {
+  if @turned is some((party, open, harbor)) {
+    Peers.meet(:turned(party, open.number, harbor.name))
+    blame.absolve(Peers.shown, party, open.number)
+    blame.absolve_where_agreed(Peers.shown)
+  }
+
+  ports = json.object().put("Hagen", "{@port.name}").finish()
+  var reroutes = json.object()
+  for open in @reroutes { reroutes = reroutes.put(open.number, "{@port.name}") }
+  edited(file, `"sets":`, "\"ports\": {ports}, \"reroute\": {reroutes.finish()}, \"sets\":")
+}
+
+// `routings` has one for each turn, or is empty for a booking with no ports.
+fn expect_no_hidden_amendment(turns: [Turn], routings: [Routing]) {
   with_servers(() => {
-    kept = [samples.container("Z", "d"), samples.container("Y", "b e")]
-    Peers.shown = samples.records_of(kept, kept + [samples.container("X", "a c")])
+    port: Text? = if routings.is_empty() { none } else { "hamburg" }
+    kept = [samples.container("Z", "d", port: port), samples.container("Y", "b e", port: port)]
+    Peers.shown = samples.records_of(kept, kept + [samples.container("X", "a c", port: port)])
     Peers.checks_loads = false
 
     var blame = model.Blame.new(Peers.shown), is_any_unfinished = false
-    for turn in turns {
+    for at, turn in turns {
       for happening in turn.happenings { happening.happen(edit blame) }
-      write_file("shipment.json", shipment_file(turn.file.ids, turn.file.slipped))
+      var file = shipment_file(turn.file.ids, turn.file.slipped)
+      if routings.get(at) is some(routing) { file = routing.apply(file, edit blame) }
+      write_file("shipment.json", file)
       Peers.carrier_script = turn.carrier.script()
       Peers.broker_script = turn.broker.script()
       result = run()
@@ -931,6 +957,19 @@ test "whatever came before, no run exits with 1 while an amendment of ours leave
       is_any_unfinished = result.exit_code == 4 or (is_any_unfinished and result.exit_code == 1)
     }
   })
+}
+
+test "whatever came before, no run exits with 1 while an amendment of ours leaves the servers apart" (
+  turns: [Turn; 4],
+) {
+  expect_no_hidden_amendment(turns, [])
+}
+
+test "nor does one if there are ports, which the runs and other people change" (
+  turns: [Turn; 4],
+  routings: [Routing; 4],
+) {
+  expect_no_hidden_amendment(turns, routings)
 }
 
 // ## Ports
@@ -1161,17 +1200,18 @@ test "if the broker refuses a reroute, the carrier gets back its port and its ca
   })
 }
 
-test "whatever fails, the next run finishes a reroute, or reverses it if the broker refuses" {
+test "whatever fails, the next run finishes a reroute" {
   with_reroute(() => {
-    refuses = each(false, true)
-    if refuses { Peers.broker_script = List.filled(100, Mood.refuses) }
     if simulate(run).exit_code == 0 { expect Peers.listed().ends_with(for_rotterdam) }
+    expect_ready(run(), 18, for_rotterdam)
+  })
+}
 
-    if refuses {
-      expect run().exit_code == 1 and Peers.booked() == as_at_first
-    } else {
-      expect_ready(run(), 18, for_rotterdam)
-    }
+test "whatever fails, a broker that keeps refusing a reroute leaves the carrier as it was" {
+  with_reroute(() => {
+    Peers.broker_script = List.filled(100, Mood.refuses)
+    expect simulate(run).exit_code != 0
+    expect run().exit_code == 1 and Peers.booked() == as_at_first
   })
 }
 
@@ -1383,6 +1423,26 @@ test "a drawn shipment ends up ready and within the rules, unless a person is ne
     expect model.is_ready(wanted, shown) == is_aboard
     expect result.stdout.contains("\nREADY") == is_aboard
     expect result.exit_code == if is_aboard { 0 } else { 1 }
+  })
+}
+
+test "with no ports in the file or at the carrier, the broker's change nothing" (
+  shipment: Shipment,
+  refuses: Bool,
+) {
+  plain = Shipment { ..shipment, routes: none }
+  with_shipment(plain, () => {
+    var outcomes = List<(CommandResult, List<Text>)>()
+    for port in [none, some("Brest")] {
+      Peers.shown = plain.records()
+      for edit listed in Peers.shown.list.containers { listed.port = port }
+      Peers.broker_script = if refuses { [:refuses] } else { [] }
+      since = checkpoint()
+      result = run_command("XDG_STATE_HOME=state{outcomes.size} shipment.json")
+      outcomes.push((result, since.outgoing_calls("POST").map(call => call.body)))
+    }
+
+    expect outcomes[0] == outcomes[1] and not outcomes[1].1.any(body => body.contains("port"))
   })
 }
 

@@ -21,6 +21,20 @@ fn listed_in(shown: Records, number: Str) -> List<Carton> {
   shown.list.containers.filter(each => each.number == number).flat_map(each => each.cartons)
 }
 
+fn port_at(shown: Records, party: Party, number: Str) -> Text? {
+  match party {
+    :carrier => shown.booking.containers.first_where(each => each.number == number)?.port
+    :broker => shown.list.containers.first_where(each => each.number == number)?.port
+  }
+}
+
+fn agree(shown: Records, number: Str) -> Bool {
+  (booked, listed) = (booked_in(shown, number), listed_in(shown, number))
+  (booked + listed).is_empty()
+    or (are_alike(booked, listed)
+      and port_at(shown, :carrier, number) == port_at(shown, :broker, number))
+}
+
 pub fn are_alike(these: [Carton], those: [Carton]) -> Bool {
   (these + those).all(one => these.count(each => each == one) == those.count(each => each == one))
 }
@@ -57,25 +71,38 @@ pub fn is_aboard(set: FurnitureSet, booking: Booking) -> Bool {
   booking.containers.any(container => container.cartons.any(each => each.set == set.id))
 }
 
+fn has_bad_route(wanted: Orders, shown: Records) -> Bool {
+  booked = shown.booking.containers
+  booked.any(each => if wanted.has_ports { each.port is none } else { each.port is not none })
+    or wanted.reroutes.any((number, port) => {
+      not booked.any(each => each.number == number)
+        or (is_sealed(shown, number) and port_at(shown, :carrier, number) != port)
+    })
+}
+
 // Whether a person has to settle something before there can be a plan.
 pub fn is_blocked(wanted: Orders, shown: Records) -> Bool {
   sealed = shown.booking.containers.filter(each => is_sealed(shown, each.number))
-  not are_well_loaded(sealed, wanted) or numbers(shown).any(number => {
-    (booked, listed) = (booked_in(shown, number), listed_in(shown, number))
-    (is_sealed(shown, number) and not are_alike(booked, listed))
-      or (booked + listed).any(each => not wanted.sets.has(each.set))
-  })
+  not are_well_loaded(sealed, wanted)
+    or has_bad_route(wanted, shown)
+    or numbers(shown).any(number => {
+      (booked, listed) = (booked_in(shown, number), listed_in(shown, number))
+      (is_sealed(shown, number) and not agree(shown, number))
+        or (booked + listed).any(each => not wanted.sets.has(each.set))
+    })
 }
 
 pub fn is_ready(wanted: Orders, shown: Records) -> Bool {
   open = shown.booking.containers.filter(each => not is_sealed(shown, each.number))
-  numbers(shown).all(number => are_alike(booked_in(shown, number), listed_in(shown, number)))
+  numbers(shown).all(number => agree(shown, number))
+    and not has_bad_route(wanted, shown)
     and are_well_loaded(shown.booking.containers, wanted)
     and open.all(each => each.cartons.all(one => not is_late(wanted.sets[one.set], shown.booking)))
+    and open.all(each => each.cartons.all(one => wanted.sets[one.set].port == each.port))
     and shown.booking.containers.any(each => not each.cartons.is_empty())
 }
 
-// Checks a booking that was planned from `shown` against rules 1, 2, 3 and 7.
+// Checks a booking that was planned from `shown` against rules 1, 2, 3, 7, 9 and 10.
 pub fn expect_good_plan(wanted: Orders, shown: Records, planned: Booking) {
   expect are_well_loaded(planned.containers, wanted)
   expect planned.containers.size == shown.booking.containers.size
@@ -83,7 +110,8 @@ pub fn expect_good_plan(wanted: Orders, shown: Records, planned: Booking) {
   waiting = wanted.sets.values().filter(set => not is_aboard(set, planned))
   for at, container in planned.containers {
     earlier = shown.booking.containers[at]
-    expect container == Booked { ..earlier, cartons: container.cartons }
+    port: Text? = wanted.reroutes.get(earlier.number) else earlier.port
+    expect container == Booked { ..earlier, cartons: container.cartons, port }
     if is_sealed(shown, container.number) {
       expect container == earlier
       continue
@@ -91,21 +119,23 @@ pub fn expect_good_plan(wanted: Orders, shown: Records, planned: Booking) {
 
     for carton in container.cartons {
       set = wanted.sets[carton.set]
-      expect set.cartons.has(carton) and not is_late(set, planned)
+      expect set.cartons.has(carton) and not is_late(set, planned) and set.port == port
     }
 
-    for set in waiting.filter(set => not is_late(set, planned)) {
+    for set in waiting.filter(set => not is_late(set, planned) and set.port == port) {
       as_urgent = container.cartons.filter(carton => wanted.sets[carton.set].due <= set.due)
       expect not fits(as_urgent + set.cartons, container)
     }
   }
 }
 
-// Whether each container has the cartons that it had, in any order.
+// Whether each container has the port that it had, and the cartons, in any order.
 pub fn is_unchanged(now: Booking, earlier: Booking) -> Bool {
   now.containers.size == earlier.containers.size and now.containers.all(container => {
     earlier.containers.any(
-      each => each.number == container.number and are_alike(each.cartons, container.cartons)
+      each => each.number == container.number
+        and each.port == container.port
+        and are_alike(each.cartons, container.cartons)
     )
   })
 }
@@ -121,10 +151,16 @@ pub fn has_no_move_of_its_own(now: Records, earlier: Records) -> Bool {
 
 // Follows which containers hold what an amendment of ours put there, by watching the records.
 // `innocent` has what each held at first, what someone else wrote, and what the servers agreed on.
-pub type Blame { innocent: Map<(Party, Text), List<List<Carton>>> = Map() }
+pub type Blame { innocent: Map<(Party, Text), List<Held>> = Map() }
 
-fn held(shown: Records, party: Party, number: Str) -> List<Carton> {
-  if party is :carrier { booked_in(shown, number) } else { listed_in(shown, number) }
+data Held { cartons: List<Carton>, port: Text? }
+
+fn held(shown: Records, party: Party, number: Str) -> Held {
+  cartons = if party is :carrier { booked_in(shown, number) } else { listed_in(shown, number) }
+
+  // The broker may delete an empty container, and its port with it.
+  is_deleted = party is :broker and cartons.is_empty()
+  Held { cartons, port: if is_deleted { none } else { port_at(shown, party, number) } }
 }
 
 pub fn Blame.new(shown: Records) -> Blame {
@@ -142,7 +178,7 @@ pub fn Blame.absolve(edit self, shown: Records, party: Party, number: Str) {
 
 pub fn Blame.absolve_where_agreed(edit self, shown: Records) {
   for number in numbers(shown) {
-    if not are_alike(booked_in(shown, number), listed_in(shown, number)) { continue }
+    if not agree(shown, number) { continue }
     for party in Party.all { @absolve(shown, party, number) }
   }
 }
@@ -150,8 +186,10 @@ pub fn Blame.absolve_where_agreed(edit self, shown: Records) {
 // Returns the booked containers that the servers differ about, and that we've changed at this one.
 pub fn Blame.set_apart(self, shown: Records, party: Party) -> List<Text> {
   shown.booking.containers.map(each => each.number).filter(number => {
-    not are_alike(booked_in(shown, number), listed_in(shown, number))
-      and not @innocent[(party, number)].any(each => are_alike(each, held(shown, party, number)))
+    now = held(shown, party, number)
+    not agree(shown, number) and not @innocent[(party, number)].any(each => {
+      are_alike(each.cartons, now.cartons) and each.port == now.port
+    })
   })
 }
 
@@ -159,11 +197,12 @@ pub fn Blame.set_apart(self, shown: Records, party: Party) -> List<Text> {
 pub fn expect_warnings(wanted: Orders, shown: Records, report: Str) {
   var expected = List<Text>()
   for container in shown.booking.containers.filter(each => is_sealed(shown, each.number)) {
-    var resold = List<Text>(), repacked = List<Text>()
+    var resold = List<Text>(), repacked = List<Text>(), redirected = List<Text>()
     for id, set in wanted.sets {
       here = container.cartons.filter(each => each.set == id)
       if here.is_empty() { continue }
       if here.any(each => each.buyer != set.buyer) { resold.push(id) }
+      if set.port != container.port { redirected.push(id) }
       if not are_alike(here.map(each => Carton { ..each, buyer: set.buyer }), set.cartons) {
         repacked.push(id)
       }
@@ -176,6 +215,10 @@ pub fn expect_warnings(wanted: Orders, shown: Records, report: Str) {
 
     if not repacked.is_empty() {
       expected.push("{start} other cartons for {repacked.join(", ")}.")
+    }
+
+    if not redirected.is_empty() {
+      expected.push("{start} another port for {redirected.join(", ")}.")
     }
   }
 

@@ -142,3 +142,38 @@ test "a drawn shipment gets a plan that keeps the rules, unless a person is need
   expect not model.is_blocked(wanted, shown)
   model.expect_good_plan(wanted, shown, planned)
 }
+
+// Returns one port's sets and open containers as a booking of their own, which has no ports.
+fn booking_for(port: Text?, wanted: Orders, shown: Records) -> (Orders, Records) {
+  var sets = Map<Text, FurnitureSet>(), open = List<Booked>()
+  for id, set in wanted.sets {
+    is_sealed = shown.booking.containers.any(
+      each => shown.is_sealed(each.number) and each.cartons.any(one => one.set == id)
+    )
+    if set.port == port and not is_sealed { sets[id] = FurnitureSet { ..set, port: none } }
+  }
+
+  for each in shown.booking.containers {
+    goes_to: Text? = wanted.reroutes.get(each.number) else each.port
+    if goes_to != port or shown.is_sealed(each.number) { continue }
+    open.push(Booked { ..each, cartons: each.cartons.filter(one => sets.has(one.set)), port: none })
+  }
+
+  var alone = agreed(open)
+  alone.booking.cutoff = shown.booking.cutoff
+  (Orders { booking: wanted.booking, sets }, alone)
+}
+
+test "each port of a drawn shipment is planned as if it were the whole booking" (
+  shipment: Shipment,
+) {
+  (wanted, shown) = (shipment.orders(), shipment.records())
+  if model.is_blocked(wanted, shown) { return }
+
+  open = make(wanted, shown).containers.filter(each => not shown.is_sealed(each.number))
+  for port, containers in open.group_by(each => each.port) {
+    (its_sets, its_records) = booking_for(port, wanted, shown)
+    expect containers.map(each => Booked { ..each, port: none })
+      == make(its_sets, its_records).containers
+  }
+}
