@@ -37,7 +37,7 @@ class Server(http.server.HTTPServer):
         for change in amendment["containers"]:
             container = containers.setdefault(change["number"], {"number": change["number"], "sealed": False})
             assert not container["sealed"], "a sealed container was amended"
-            container["cartons"] = change["cartons"]
+            container.update(change)
 
         self.record["containers"] = [each for each in containers.values() if each["cartons"] or not self.drops_empty]
         self.record["version"] += 1
@@ -72,9 +72,12 @@ class Handler(http.server.BaseHTTPRequestHandler):
 
 
 class Booking:
-    """Both servers. `loads` has the ids of the sets in each container, and the broker hasn't heard of `dropped`."""
+    """Both servers. `loads` has the ids of the sets in each container, and the broker hasn't heard of `dropped`.
 
-    def __init__(self, shipment, loads, max_kg, max_m3, sealed, dropped):
+    `ports` has the port of each container that has one.
+    """
+
+    def __init__(self, shipment, loads, max_kg, max_m3, sealed, dropped, ports):
         cartons = {
             each["id"]: [
                 {"set": each["id"], "number": number, "buyer": each["buyer"], **carton}
@@ -86,6 +89,7 @@ class Booking:
             {"number": number, "sealed": number in sealed, "cartons": [carton for id in ids for carton in cartons[id]]}
             for number, ids in loads.items()
         ]
+        listed = [{**each, "port": ports[each["number"]]} if each["number"] in ports else each for each in listed]
         booked = [{**each, "max_kg": max_kg, "max_m3": max_m3} for each in listed if each["number"] not in dropped]
 
         reference = shipment["booking"]
@@ -109,7 +113,7 @@ class Booking:
 def demo_booking():
     loads = {"SGNU1000011": ["H-1", "H-2"], "SGNU2000022": ["T-3", "T-4", "H-4"], "SGNU3000033": ["T-1", "T-2", "H-3"]}
     shipment = json.loads(SHIPMENT_FILE.read_bytes())
-    return Booking(shipment, loads, max_kg=500, max_m3=6, sealed={"SGNU1000011"}, dropped={"SGNU3000033"})
+    return Booking(shipment, loads, max_kg=500, max_m3=6, sealed={"SGNU1000011"}, dropped={"SGNU3000033"}, ports={})
 
 
 if __name__ == "__main__":

@@ -1,5 +1,6 @@
 #!/usr/bin/env python3
 # Runs the built program, $PROGRAM, on a booking far larger than a real one, and checks what the servers end up with.
+# It does so without ports, and then with them.
 import collections
 import json
 import os
@@ -32,7 +33,6 @@ sets = [
     for n in range(CONTAINERS * SETS_IN_EACH)
 ]
 shipment = {"booking": "LARGE", "products": products, "sets": sets}
-pathlib.Path("shipment.json").write_text(json.dumps(shipment))
 by_id = {each["id"]: each for each in sets}
 
 
@@ -49,25 +49,40 @@ def fits(ids):
 # Some of these start out overloaded.
 loads = {f"C{n}": [each["id"] for each in sets[n::CONTAINERS]] for n in range(CONTAINERS)}
 sealed = {number for number in list(loads)[:100] if fits(loads[number])}
-booking = servers.Booking(shipment, loads, MAX_KG, MAX_M3, sealed, dropped=set(list(loads)[-150:]))
-run = booking.run([os.environ["PROGRAM"], "shipment.json"], capture_output=True, encoding="utf-8")
-assert run.returncode == 0, (run.stdout[-1000:], run.stderr)
+dropped = set(list(loads)[-150:])
 
-booked, listed = (
-    {each["number"]: each["cartons"] for each in server.record["containers"]}
-    for server in (booking.carrier, booking.broker)
-)
-assert booked == listed
 
-aboard = collections.Counter()
-for number, cartons in booked.items():
-    counts = collections.Counter(carton["set"] for carton in cartons)
-    assert fits(counts)
-    assert all(count == len(products[by_id[id]["product"]]) for id, count in counts.items())
-    assert list(counts) == loads[number] if number in sealed else all("ready" not in by_id[id] for id in counts)
-    aboard.update(counts.keys())
-assert set(aboard.values()) == {1}
+def check(shipment, ports):
+    pathlib.Path("shipment.json").write_text(json.dumps(shipment))
+    booking = servers.Booking(shipment, loads, MAX_KG, MAX_M3, sealed, dropped, ports)
+    run = booking.run([os.environ["PROGRAM"], "shipment.json"], capture_output=True, encoding="utf-8")
+    assert run.returncode == 0, (run.stdout[-1000:], run.stderr)
 
-# Every set is printed once, either in a container or for its buyer to receive later.
-printed = [line.split()[0] for line in run.stdout.splitlines() if line.startswith("  S") and line[3].isdigit()]
-assert sorted(printed) == sorted(by_id) and set(printed[: len(aboard)]) == set(aboard)
+    booked, listed = (
+        {each["number"]: (each["cartons"], each.get("port")) for each in server.record["containers"] if each["cartons"]}
+        for server in (booking.carrier, booking.broker)
+    )
+    assert booked == listed
+
+    aboard = collections.Counter()
+    for number, (cartons, port) in booked.items():
+        counts = collections.Counter(carton["set"] for carton in cartons)
+        assert fits(counts)
+        assert all(count == len(products[by_id[id]["product"]]) for id, count in counts.items())
+        assert list(counts) == loads[number] if number in sealed else all("ready" not in by_id[id] for id in counts)
+        assert port == shipment.get("reroute", {}).get(number, ports.get(number))
+        assert number in sealed or all(shipment.get("ports", {}).get(by_id[id]["buyer"]) == port for id in counts)
+        aboard.update(counts.keys())
+    assert set(aboard.values()) == {1}
+
+    # Every set is printed once, either in a container or for its buyer to receive later.
+    printed = [line.split()[0] for line in run.stdout.splitlines() if line.startswith("  S") and line[3].isdigit()]
+    assert sorted(printed) == sorted(by_id) and set(printed[: len(aboard)]) == set(aboard)
+
+
+check(shipment, ports={})
+
+# Only the reroutes give the last of the 20 ports any containers.
+buyers_ports = {f"buyer {n}": f"port {n % 20}" for n in range(50)}
+reroute = {f"C{n}": "port 19" for n in range(200, 240)}
+check({**shipment, "ports": buyers_ports, "reroute": reroute}, {f"C{n}": f"port {n % 19}" for n in range(CONTAINERS)})
