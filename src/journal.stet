@@ -63,9 +63,19 @@ fn original_after(unfinished: Entry, found: Records) -> List<Contents> {
   if not unfinished.sent.any(plan => found.booking.holds(with_ports(plan, first))) { return booked }
 
   // The plan is restored, and not the broker's list, whose ports may not be the carrier's.
-  listed = found.list.contents()
-  taken = unfinished.sent.last_where(plan => fulfills(:broker, listed, plan)) else return first
+  taken = unfinished.last_taken(found) else return first
   with_ports(taken, first)
+}
+
+// Returns the latest of our plans that the broker shows.
+fn Entry.last_taken(self, found: Records) -> List<Contents>? {
+  claim if result is some(plan) { @sent.has(plan) and found.shows(:broker, plan) }
+  claim if result is none {
+    every plan in @sent { not (are_distinct(plan) and found.shows(:broker, plan)) }
+  }
+
+  listed = found.list.contents()
+  @sent.last_where(plan => fulfills(:broker, listed, plan))
 }
 
 // Returns the containers that an unfinished run amended, and that going back to `original` leaves

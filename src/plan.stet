@@ -38,8 +38,10 @@ pub fn make(wanted: Orders, shown: Records) -> Booking {
   faults = readiness.obstacles(wanted, shown)
   if not faults.is_empty() { fail Blocked { faults } }
 
-  open = shown.booking.containers.filter(container => not shown.is_sealed(container.number))
-  loaded = load_open(wanted, shown, open.map(container => rerouted(container, wanted)))
+  open = shown.booking.containers
+    .filter(container => not shown.is_sealed(container.number))
+    .map(container => rerouted(container, wanted))
+  loaded = load_open(wanted, shown, open)
   containers = shown.booking.containers.map(container => {
     loaded.first_where(each => each.number == container.number) else container
   })
@@ -65,21 +67,29 @@ fn rerouted(container: Booked, wanted: Orders) -> Booked {
 
 // Returns the open containers, port by port, with the cartons that they should hold.
 fn load_open(wanted: Orders, shown: Records, open: [Booked]) -> List<Booked> {
-  claim every container in result {
-    any each in open { is_reloaded(container, each) }
-  }
+  proved require open.all_distinct(container => container.number)
 
+  claim are_reloaded(result, open) and are_well_loaded(result, wanted, shown)
   claim every each in open {
     any container in result { is_reloaded(container, each) }
   }
 
-  claim are_well_loaded(result, wanted, shown)
-
   sealed_in = sealed_sets(shown)
+  ports = Set.of(open.map(container => container.port)).keys()
   var loaded = List<Booked>()
-  for port in Set.of(open.map(container => container.port)).keys() {
+  for at, port in ports {
+    invariant are_reloaded(loaded, open) and are_well_loaded(loaded, wanted, shown)
+    invariant every container in loaded { ports[..at].has(container.port) }
+    invariant every each in open {
+      if ports[..at].has(each.port) {
+        any container in loaded { is_reloaded(container, each) }
+      }
+    }
+
     bound = open.filter(container => container.port == port)
-    loaded.append(load_port(wanted, shown, sealed_in, port, bound))
+    added = load_port(wanted, shown, sealed_in, port, bound)
+    proof adding_a_port(loaded, added, open, port, wanted, shown)
+    loaded.append(added)
   }
 
   loaded

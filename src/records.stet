@@ -253,7 +253,16 @@ pub fn to_change(party: Party, held: [Contents], target: [Contents]) -> List<Tex
   }
 
   var numbers = carton_differences(held, target)
-  for each in held {
+  for at, each in held {
+    invariant every number: Text {
+      numbers.has(number) or agree_on_cartons(held, target, number)
+    }
+
+    invariant every done in held[..at] {
+      numbers.has(done.number)
+        or has_port(party, done.cartons, done.port, port_given(target, done.number))
+    }
+
     if needs_turning(party, each.cartons, each.port, to: port_in(target, each.number)) {
       numbers.push_unique(each.number)
     }

@@ -226,3 +226,39 @@ proof fn loading_a_packing(
     }
   }
 }
+
+// ## From one port to all of them
+
+// Each of these is one of the open containers, and none is here twice.
+spec fn are_reloaded(loaded: [Booked], open: [Booked]) -> Bool {
+  loaded.all_distinct(container => container.number) and every container in loaded {
+    any each in open { is_reloaded(container, each) }
+  }
+}
+
+// A set only needs room at one port, so another port's containers can't have it too.
+proof fn adding_a_port(
+  loaded: [Booked],
+  added: [Booked],
+  open: [Booked],
+  port: Text?,
+  wanted: Orders,
+  shown: Records,
+) {
+  require open.all_distinct(container => container.number)
+  require are_reloaded(loaded, open) and are_well_loaded(loaded, wanted, shown)
+  require are_reloaded(added, open) and are_well_loaded(added, wanted, shown)
+  require every container in loaded { container.port != port }
+  require every container in added { container.port == port }
+
+  claim are_reloaded(loaded + added, open)
+  claim are_well_loaded(loaded + added, wanted, shown)
+
+  prove every one in loaded {
+    every other in added {
+      one.number != other.number
+        and readiness.share_no_set(one, other)
+        and readiness.share_no_set(other, one)
+    }
+  }
+}
