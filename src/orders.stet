@@ -81,9 +81,7 @@ fn orders_in(file: ShipmentFile) -> Orders {
   }
 
   var sets = Map<Text, FurnitureSet>()
-  for at, line in file.sets {
-    invariant sets.size == at and every done in file.sets[..at] { is_among(done, sets, file) }
-
+  for line in file.sets {
     if sets.has(line.id) { fail Mistake.repeated_set(line.id) }
     product =
       file.products.get(line.product) else fail Mistake.unknown_product(line.id, line.product)

@@ -232,15 +232,9 @@ pub fn obstacles(wanted: Orders, shown: Records) -> List<Fault> {
   claim result.is_empty() == can_be_planned(wanted, shown)
 
   unknown = unknown_sets(wanted, shown.booking.contents() + shown.list.contents())
-  prove unknown.is_empty()
-    == ((every booked in shown.booking.containers { are_known(booked.cartons, wanted) })
-      and (every listed in shown.list.containers { are_known(listed.cartons, wanted) }))
-
   var found = sealed_disagreements(shown) + sealed_loading_faults(wanted, shown)
   for fault in unknown { found.push_unique(fault) }
-  prove if found.is_empty() { unknown.is_empty() } by {
-    if unknown.first() is some(fault) { prove found.has(fault) }
-  }
+  prove if found.is_empty() { unknown.is_empty() }
 
   found + routing_faults(wanted, shown)
 }

@@ -254,10 +254,6 @@ pub fn to_change(party: Party, held: [Contents], target: [Contents]) -> List<Tex
 
   var numbers = carton_differences(held, target)
   for at, each in held {
-    invariant every number: Text {
-      numbers.has(number) or agree_on_cartons(held, target, number)
-    }
-
     invariant every done in held[..at] {
       numbers.has(done.number)
         or has_port(party, done.cartons, done.port, port_given(target, done.number))

@@ -253,12 +253,4 @@ proof fn adding_a_port(
 
   claim are_reloaded(loaded + added, open)
   claim are_well_loaded(loaded + added, wanted, shown)
-
-  prove every one in loaded {
-    every other in added {
-      one.number != other.number
-        and readiness.share_no_set(one, other)
-        and readiness.share_no_set(other, one)
-    }
-  }
 }
