@@ -35,28 +35,43 @@ same booking that share that folder take turns.
 - `sets`: every set that's on the booking or waiting for room, with its `id`, `buyer`, `product` and
   `due` date. When production slips, add the date when the set will be `ready`. If that's after the
   carrier's cutoff, the set goes later.
+- `ports`, if the carrier's containers have them: the port of each buyer who has a set.
+- `reroute`, if you want it: a new port for some open containers, which has to be a buyer's.
+
+Those two look like this. Port names are compared exactly, and can't be blank.
+
+    "ports": {"Hagen Gartenmöbel": "Hamburg", "Tuinhuis Visser": "Rotterdam"},
+    "reroute": {"SGNU2000022": "Rotterdam"}
+
+A container goes to the port that `reroute` gives it, or else to the carrier's, so deleting a reroute
+doesn't undo it. Each port is planned by itself, and a set in an open container for another port
+comes out. The run stops, and amends nothing, if only one of the file and the carrier has ports, if
+the carrier has one for only some containers, or if a reroute names a container that isn't booked or
+would turn a sealed one.
 
 If the file's cartons for the sets in a sealed container add up to more than either of its limits,
-the run stops, and amends nothing. If the file otherwise gives a sealed set another buyer or other
-cartons, the set sails as it was sealed, and the report has a warning. Sealed sets that were packed
-differently from the rest can be given a product of their own, with the cartons that they really
-have.
+the run stops, and amends nothing. If the file otherwise gives a sealed set another buyer, other
+cartons or another port, the set sails as it was sealed, and the report has a warning. Sealed sets
+that were packed differently from the rest can be given a product of their own, with the cartons
+that they really have.
 
 A dropped container needs no change to the file, since the carrier's booking shows it.
 
-Sets get room in order of due date, and each stays in its container if it can. This is a quick
-method, so rearranging by hand may sometimes fit one more.
+At each port, sets get room in order of due date, and each stays in its container if it can. This is
+a quick method, so rearranging by hand may sometimes fit one more.
 
 ## The servers
 Both take a bearer token. The carrier's path is `/bookings/REFERENCE`, and the broker's is
 `/packing-lists/REFERENCE`. A `GET` returns the record. The broker's has no `cutoff` or limits.
+Either may give a container a `port`.
 
     {"version": 7, "cutoff": "2027-01-14", "containers": [
       {"number": "SGNU2000022", "sealed": false, "max_kg": 26000, "max_m3": 67, "cartons": [
         {"set": "T-2", "number": 1, "buyer": "Tuinhuis Visser", "contents": "table", "kg": 21, "m3": 0.4}]}]}
 
 A `POST` to the path plus `/amendments` replaces the cartons of just the containers that it names.
-The broker adds a container that it doesn't have, and may delete one that's emptied.
+The broker adds a container that it doesn't have, and may delete one that's emptied. An amendment
+may give `port` beside `cartons`, and otherwise leaves it unchanged.
 
     {"version": 7, "containers": [{"number": "SGNU2000022", "cartons": []}]}
 
@@ -70,26 +85,33 @@ or another 5xx may have been made, so nothing is reversed, and the exit code is 
 
 ## What's proved
 `stet prove --list-claims` prints the claims themselves. They're about runs that don't crash, and
-about the records as the servers gave them. Nothing proves that a server does what it says.
+about the records as the servers gave them. Nothing proves that a server does what it says. A
+container's contents are its cartons and its port, but the servers needn't agree on the port of one
+that's empty at both.
 
 **The plan**
 - There's a plan unless the servers differ about a sealed container, a sealed container breaks a
   limit (by the servers' figures or by the file's) or has a set that's incomplete or sealed in
-  twice, or a server shows a set that the file doesn't have. In those cases there's none.
+  twice, a server shows a set that the file doesn't have, or the ports or reroutes stop the run as
+  described above. In those cases there's none.
 - A plan keeps each set whole and in just one container, within both limits. Sealed containers stay
-  as they are. Open ones get only sets that are made in time, with the file's cartons.
-- No set that's made in time is left behind if it would fit in an open container once the sets due
-  later were taken out of that container. That later sets don't cost it its room in some other way
-  is only tested, and the packing needn't be the best possible.
-- Each line of the decoded file becomes one set. Each set that isn't aboard is in the later
-  deliveries once, under its own buyer, and no other set is. Printing them is only tested.
+  as they are. Open ones get only sets that are made in time and are for their port, with the file's
+  cartons.
+- A plan sends each container to the port that the file reroutes it to, or else to the carrier's.
+- No set that's made in time is left behind if it would fit in an open container for its port once
+  the sets due later were taken out of that container. That later sets don't cost it its room in
+  some other way is only tested, and the packing needn't be the best possible.
+- Each line of the decoded file becomes one set, with its buyer's port. Each set that isn't aboard is
+  in the later deliveries once, under its own buyer, and no other set is. Printing them is only
+  tested.
 
 **Ready**
 - After both servers have accepted, the shipment is called ready if, and only if, the latest reading
   shows all of this. The carrier has the plan. Each container has the same cartons at both servers,
-  and so the same count. Each set aboard is whole, in just one container, and made in time or sealed
-  in. Each container is within both limits, by the servers' figures and by the file's, and something
-  is aboard.
+  and so the same count, and each loaded one has the same port. Each set aboard is whole and in just
+  one container. Unless it's sealed in, it's made in time, and that container goes to its port. Each
+  container is within both limits, by the servers' figures and by the file's. No port or reroute
+  would stop a run, and something is aboard.
 - Records that are ready never block a plan.
 
 **The amendments**
@@ -104,11 +126,12 @@ about the records as the servers gave them. Nothing proves that a server does wh
 
 **The reversal**
 - If the broker refuses, and the plan isn't what the carrier had at first, a reversal is sent. The
-  exceptions are that the booking can't be read, someone else has changed its cartons, or a
+  exceptions are that the booking can't be read, someone else has changed its contents, or a
   container that would change is sealed.
-- It gives each container that's still booked the cartons that it had at first. That's what this run
-  found, or after an unfinished run, what NOTES.md says. Reading the journal back is only tested,
-  and so is noticing that someone else's change has left an earlier run's amendment standing.
+- It gives each container that's still booked the cartons and the port that it had at first. That's
+  what this run found, or after an unfinished run, what NOTES.md says. An empty container that has
+  since lost its port isn't given one back. Reading the journal back is only tested, and so is
+  noticing that someone else's change has left an earlier run's amendment standing.
 - It only counts as made if the carrier's record shows it. If it's needed and isn't made, the exit
   code is 4.
 - A 5xx never counts as a refusal.
@@ -128,12 +151,15 @@ each set has cartons, which all bear its id.
 **Only tested:** the HTTP calls and their JSON, which other answers count as a refusal, seeing that
 an amendment was made although its reply was lost, the report's words and layout, the warnings about
 sealed sets, the order among sets that are due on the same day, that sets stay where they are if
-they can, and all that takes more than one run.
+they can, that each port gets the plan that it would get alone, that a reroute is to some buyer's
+port, that the broker's ports are ignored just if neither the file nor the carrier has any, and all
+that takes more than one run.
 
 The tests run the command against fake servers with lost and late replies, seals in the middle of a
 run, kills, power cuts and two runs at once. They also run it on generated shipments, with mixed
-sets and containers and servers that disagree, and check the result against a plain model of the
-rules. Generated histories of four runs, with other people's changes in between, check that no exit
-code 1 hides an amendment of ours. A script runs it over real sockets on 40,000 sets in 1,000
-containers, which takes about 8 seconds and 300 MB. Planning takes longer the more due dates there
-are: 30 seconds for that many sets on 365 dates, and a tenth of a second for 2,000 sets on 180.
+sets, containers and ports and servers that disagree, and check the result against a plain model of
+the rules. Generated histories of four runs, with other people's changes in between, check that no
+exit code 1 hides an amendment of ours. A script runs it over real sockets on 40,000 sets in 1,000
+containers, with and without ports, each of which takes 8 to 10 seconds and about 300 MB. Planning
+takes longer the more due dates there are: 30 seconds for that many sets on 365 dates, and a tenth
+of a second for 2,000 sets on 180.
