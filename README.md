@@ -43,11 +43,11 @@ Those two look like this. Port names are compared exactly, and can't be blank.
     "ports": {"Hagen Gartenmöbel": "Hamburg", "Tuinhuis Visser": "Rotterdam"},
     "reroute": {"SGNU2000022": "Rotterdam"}
 
-A container goes to the port that `reroute` gives it, or else to the carrier's, so deleting a reroute
-doesn't undo it. Each port is planned by itself, and a set in an open container for another port
-comes out. The run stops, and amends nothing, if only one of the file and the carrier has ports, if
-the carrier has one for only some containers, or if a reroute names a container that isn't booked or
-would turn a sealed one.
+A container goes to the port that `reroute` gives it, or else to the carrier's, so deleting a
+reroute doesn't undo it. Each port is planned by itself, and a set in an open container for another
+port comes out. The run stops, and amends nothing, if only one of the file and the carrier has
+ports, if the carrier has one for only some containers, or if a reroute names a container that isn't
+booked or would turn a sealed one.
 
 If the file's cartons for the sets in a sealed container add up to more than either of its limits,
 the run stops, and amends nothing. If the file otherwise gives a sealed set another buyer, other
@@ -101,8 +101,8 @@ that's empty at both.
 - No set that's made in time is left behind if it would fit in an open container for its port once
   the sets due later were taken out of that container. That later sets don't cost it its room in
   some other way is only tested, and the packing needn't be the best possible.
-- Each line of the decoded file becomes one set, with its buyer's port. Each set that isn't aboard is
-  in the later deliveries once, under its own buyer, and no other set is. Printing them is only
+- Each line of the decoded file becomes one set, with its buyer's port. Each set that isn't aboard
+  is in the later deliveries once, under its own buyer, and no other set is. Printing them is only
   tested.
 
 **Ready**
@@ -160,6 +160,6 @@ run, kills, power cuts and two runs at once. They also run it on generated shipm
 sets, containers and ports and servers that disagree, and check the result against a plain model of
 the rules. Generated histories of four runs, with other people's changes in between, check that no
 exit code 1 hides an amendment of ours. A script runs it over real sockets on 40,000 sets in 1,000
-containers, with and without ports, each of which takes 8 to 10 seconds and about 300 MB. Planning
+containers, with and without ports, each of which takes 8 to 10 seconds and under 400 MB. Planning
 takes longer the more due dates there are: 30 seconds for that many sets on 365 dates, and a tenth
 of a second for 2,000 sets on 180.
