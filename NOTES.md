@@ -1,5 +1,12 @@
 # Notes
 
+## Open questions about the spec
+- **What if a cancelled set is already sealed in?** The ticket takes a cancelled set off both lists,
+  but rule 3 never amends a sealed container, and the seal wins. As with a sealed set that has
+  another buyer, the set sails, the rest is planned as usual, and the shipment can be ready. It
+  stays in its container's list, and gets a warning in place of its "Cancelled" line. The other
+  choice is to stop for a person, which would hold up every other amendment too.
+
 ## Rules that must always hold
 1. A table never travels without its chairs: all of a set's cartons are in one container.
 2. No container is loaded past its weight limit or its volume limit. A shipment is never called
@@ -12,7 +19,8 @@
    for each loaded container.
 5. If the broker refuses, the carrier's amendment is reversed, ports and all, or else I'm told that
    it wasn't.
-6. No set is forgotten: each one either ships once or is listed for its buyer to receive later.
+6. No set is forgotten: a ready shipment's report has each set of the file in just one of a
+   container's list, the later deliveries and the cancellations.
 7. No set is left behind for the sake of one that's due later at the same port, unless that one is
    already sealed in.
 8. Dry runs aside, a run that stops for a person or is refused never exits with 1 while an earlier
@@ -20,6 +28,8 @@
 9. No set is planned into an open container for another port than its buyer's, and a shipment is
    never called ready with one there.
 10. No container is rerouted unasked.
+11. A cancelled set is never given room, and is never promised for later. A shipment is never called
+    ready with one in an open container.
 
 ## Other rules
 - The servers' APIs are those in README.md. The command depends on one thing in them: an amendment
@@ -42,13 +52,14 @@
 - A sealed container's load by the file is all the cartons that the file gives its sets. Exactly at
   a limit is fine. If the servers' figures are over too, only theirs are reported.
 - If the file gives a sealed set another buyer or port, or other contents, weights or volumes, the
-  set sails as the servers have it, and a warning follows the later deliveries. That changes no
-  list, amendment, verdict or exit code. Containers come in the booking's order, each with its buyer
-  line first and its port line last, and sets in the file's order. Cartons are matched by number, so
-  putting a product's cartons in another order counts as other cartons.
-- A set in a sealed container ships, even if the file says that it isn't made yet.
-- A set that a server shows and the file doesn't have stops the run. To take a set off, give it a
-  `ready` date after the cutoff.
+  set sails as the servers have it, and a warning follows the later deliveries and any
+  cancellations. That changes no list, amendment, verdict or exit code. Containers come in the
+  booking's order, each with its lines in the order buyer, cartons, cancelled and port, and sets in
+  the file's order. Cartons are matched by number, so putting a product's cartons in another order
+  counts as other cartons.
+- A set in a sealed container ships, even if the file says that it isn't made yet, or cancels it.
+- A set that a server shows and the file doesn't have stops the run. To take a set off, cancel it.
+  Its line can be deleted once neither server shows it.
 - A set that's ready on the day of the cutoff is in time. Today's date plays no part.
 - Among sets that are due on the same day, one that's in an open container for its own port comes
   first, then the bulkiest, then the heaviest, and then the first in the file.
@@ -66,8 +77,8 @@
   5xx, or refuses only after one of those, or says yes and doesn't show the change. The run exits
   with 4, and nothing is reversed until a later run is refused.
 - A reversal restores what the carrier had, even if that was overloaded or had a set that has
-  slipped. It also undoes earlier runs that never got the broker's yes. If this run's plan has
-  already undone them, the report says that the carrier is back as it was.
+  slipped or is cancelled. It also undoes earlier runs that never got the broker's yes. If this
+  run's plan has already undone them, the report says that the carrier is back as it was.
 - If someone else has changed the carrier's cartons since those runs, only this run is reversed. The
   report names each container where an earlier amendment may still stand, and the exit code is 4,
   until the servers agree about it.
@@ -86,9 +97,15 @@
   later change is never put down to it.
 - If the journal is damaged, a run that would stop for a person exits with 3, unless the servers
   agree about every booked container.
-- A run that's refused prints the counts and the faults, but no container lists or later deliveries,
-  since they aren't final. `--dry-run` prints the plan's.
-- The report's "added", "from" and "was" are against the broker's list as the run found it.
+- A run that's refused prints the counts and the faults, but no container lists, later deliveries or
+  cancellations, since they aren't final. `--dry-run` prints the plan's.
+- The report's "added", "from", "was" and "taken off" are against the broker's list as the run found
+  it. If that had a cancelled set in several containers, "taken off" names them all, in its order.
+- The cancellations come straight after the later deliveries, in the order of `sets`, with the
+  file's buyers. A cancelled set that the carrier still shows isn't among them. Unless it's sealed
+  in, it's a fault.
+- A cancellation lasts only while the file has it. A cancelled set's line is checked like any other,
+  so its buyer still needs a port.
 - Each port is planned as if its sets and containers were the whole booking. A container goes to the
   port that `reroute` gives it, or else to the carrier's, so deleting a reroute doesn't undo it.
 - A container's port is part of its contents, in every rule on seals, reversals, unfinished runs and
