@@ -1,4 +1,5 @@
 // The demo's shipment file and booking, under the reference that the fake servers know.
+import json
 import time
 import ./orders
 import ./records { Booked, Records }
@@ -16,6 +17,11 @@ pub fn ports(visser: Str = "Rotterdam") -> Text {
 }
 
 pub fn reroute(number: Str, port: Str) -> Text { "\"reroute\": \{\"{number}\": \"{port}\"\}" }
+
+// The ids are given as in "H-4 T-3".
+pub fn cancelled(ids: Str) -> Text {
+  "\"cancelled\": {json.encode(ids.words().map(id => "{id}"))}"
+}
 
 // Replaces some text that `text` has just once.
 pub fn edited(text: Str, from: Str, to: Str) -> Text {

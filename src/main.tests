@@ -1392,6 +1392,36 @@ test "a refusal turns back a container that was booked after an unfinished run" 
   })
 }
 
+// ## Cancellations
+
+fn cancel(ids: Str) {
+  write_file("shipment.json", demo.file_and(demo.cancelled(ids)))
+}
+
+test "a mistake in the cancellations is refused" {
+  with_demo(() => {
+    hagen_only = `"ports": {"Hagen Gartenmöbel": "Hamburg"}`
+    (parts, mistake) = each(
+      (demo.cancelled("H-4 H-9"), "H-9 is cancelled, but isn't among the sets"),
+      (demo.cancelled("t-3"), "t-3 is cancelled, but isn't among the sets"),
+      (demo.cancelled("H-4 T-3 H-4"), "H-4 is cancelled twice"),
+      ("{hagen_only}, {demo.cancelled("T-1 T-2 T-3 T-4")}", "Tuinhuis Visser has no port"),
+    )
+    write_file("shipment.json", demo.file_and(parts))
+    expect run_command(each("shipment.json", "--dry-run shipment.json"))
+      == CommandResult { exit_code: 2, stderr: "amend: shipment.json: {mistake}\n" }
+  })
+}
+
+test "an empty list of cancellations is the same as none" {
+  with_demo(() => {
+    without = run()
+    Peers.shown = demo.shown()
+    cancel("")
+    expect run() == without
+  })
+}
+
 // ## Drawn shipments
 
 fn with_shipment(shipment: Shipment, story: fn()) {

@@ -12,6 +12,7 @@ pub data FurnitureSet {
   ready: time.Date?,  // When production ends, or none if the set is already made.
   cartons: List<Carton>,
   port: Name? = none,  // The buyer's, or none if the file has no ports.
+  is_cancelled: Bool = false,
 } where cartons.size > 0 and every carton in cartons { carton.set == id }
 
 // `sets` is by id, in the file's order. `reroutes` maps a container's number to its new port.
@@ -40,6 +41,7 @@ data ShipmentFile is Json {
   sets: List<SetLine>,
   ports: Map<Text, Name>?,
   reroute: Map<Text, Name> = Map(),
+  cancelled: List<Text> = [],
 }
 
 type Product = List<CartonLine> where it.size > 0, "needs at least one carton"
@@ -52,6 +54,8 @@ pub type Mistake =
   | unknown_product(id: Text, product: Text)
   | no_port(buyer: Text)
   | unknown_port(container: Text, port: Text)
+  | unknown_cancellation(id: Text)
+  | repeated_cancellation(id: Text)
 
 pub Mistake is Shown {
   fn text(self) -> LogLine {
@@ -61,6 +65,8 @@ pub Mistake is Shown {
       :no_port(buyer) => "{unquoted_line(buyer)} has no port"
       :unknown_port(container, port) =>
         "{unquoted_line(container)} is rerouted to {unquoted_line(port)}, which is no buyer's port"
+      :unknown_cancellation(id) => "{unquoted_line(id)} is cancelled, but isn't among the sets"
+      :repeated_cancellation(id) => "{unquoted_line(id)} is cancelled twice"
     }
   }
 }
@@ -70,7 +76,7 @@ pub fn parse(source: [u8]) -> Orders { orders_in(json.decode_strict<ShipmentFile
 
 fn orders_in(file: ShipmentFile) -> Orders {
   // Each line of the file becomes one set, with its own buyer and dates, its product's cartons and
-  // its buyer's port.
+  // its buyer's port. It's cancelled just if the file's list has its id.
   claim if succeeds {
     result.sets.size == file.sets.size
       and every line in file.sets { is_among(line, result.sets, file) }
@@ -80,6 +86,17 @@ fn orders_in(file: ShipmentFile) -> Orders {
     result.has_ports == (file.ports is not none) and identical(result.reroutes, file.reroute)
   }
 
+  // No cancellation is passed over.
+  claim if succeeds {
+    every id in file.cancelled { result.sets.has(id) }
+  }
+
+  var cancelled = Set<Text>()
+  for id in file.cancelled {
+    if cancelled.has(id) { fail Mistake.repeated_cancellation(id) }
+    cancelled.add(id)
+  }
+
   var sets = Map<Text, FurnitureSet>()
   for line in file.sets {
     if sets.has(line.id) { fail Mistake.repeated_set(line.id) }
@@ -87,7 +104,11 @@ fn orders_in(file: ShipmentFile) -> Orders {
       file.products.get(line.product) else fail Mistake.unknown_product(line.id, line.product)
     port = file.ports?.get(line.buyer)
     if file.ports is not none and port is none { fail Mistake.no_port(line.buyer) }
-    sets[line.id] = line.as_set(product, port)
+    sets[line.id] = line.as_set(product, port, is_cancelled: cancelled.has(line.id))
+  }
+
+  for id in file.cancelled {
+    if not sets.has(id) { fail Mistake.unknown_cancellation(id) }
   }
 
   served = Set.of(file.ports?.values() else [])
@@ -98,8 +119,8 @@ fn orders_in(file: ShipmentFile) -> Orders {
   Orders { booking: file.booking, sets, has_ports: file.ports is not none, reroutes: file.reroute }
 }
 
-fn SetLine.as_set(self, product: [CartonLine], port: Name?) -> FurnitureSet {
-  claim @describes(result, product) and result.port == port
+fn SetLine.as_set(self, product: [CartonLine], port: Name?, is_cancelled: Bool) -> FurnitureSet {
+  claim @describes(result, product) and result.port == port and result.is_cancelled == is_cancelled
 
   var cartons = List<Carton>()
   for index, line in product {
@@ -121,6 +142,7 @@ fn SetLine.as_set(self, product: [CartonLine], port: Name?) -> FurnitureSet {
     ready: @ready,
     cartons,
     port,
+    is_cancelled,
   }
 }
 
@@ -136,6 +158,7 @@ spec fn is_among(line: SetLine, sets: Map<Text, FurnitureSet>, file: ShipmentFil
   sets.get(line.id) is some(set)
     and file.products.get(line.product) is some(product)
     and line.describes(set, product)
+    and set.is_cancelled == file.cancelled.has(line.id)
     and match file.ports {
       none => set.port is none
       some(ports) => ports.has(line.buyer) and set.port == ports.get(line.buyer)

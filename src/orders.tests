@@ -77,3 +77,21 @@ test "a blank port, or two for one buyer or container, is refused" {
   )
   expect parse(file_and(parts)) fails json.Error { .. }
 }
+
+test "a set is cancelled just if the list has its id" {
+  expect parse(file_and(`"cancelled": ["A"]`)).sets["A"].is_cancelled
+  expect not parse(each(file_with(set_a), file_and(`"cancelled": []`))).sets["A"].is_cancelled
+}
+
+test "cancelled ids are compared exactly" {
+  id = each("a", "A ", "")
+  expect parse(file_and("\"cancelled\": [\"{id}\"]")) fails Mistake.unknown_cancellation(id)
+}
+
+test "a cancelled set's line is checked like any other" {
+  file = file_and(`"cancelled": ["A"]`)
+  expect parse(
+    file.replace(`"product": "Bistro"`, `"product": "Sofa"`)
+  ) fails Mistake.unknown_product("A", "Sofa")
+  expect parse(file.replace(set_a, "{set_a}, {set_a}")) fails Mistake.repeated_set("A")
+}
