@@ -70,6 +70,7 @@ fn preview(wanted: Orders, api: Servers) -> u8 {
   Console.print(
     report.container_lists(wanted, Records { ..found, booking: planned }, found.list)
       + report.later_deliveries(wanted, planned)
+      + report.cancellations(wanted, planned, found.list)
       + report.sealed_warnings(wanted, found)
       + "This is only a plan. Nothing was amended."
   )
@@ -203,7 +204,16 @@ fn confirm(wanted: Orders, api: Servers, earlier: PackingList, planned: Booking)
       and identical(booking, shown.booking)
   }
 
-  claim before announce_ready(_, _, _) { report.later_deliveries called }
+  // So are the cancellations.
+  claim before report.cancellations(file, booking, _) {
+    identical(file, wanted)
+      and last Servers.read returned shown
+      and identical(booking, shown.booking)
+  }
+
+  claim before announce_ready(_, _, _) {
+    report.later_deliveries called and report.cancellations called
+  }
 
   shown = api.read() catch e {
     Console.print(report.not_ready("{e.message()}. Run this again to check the amendments", []))
@@ -212,6 +222,7 @@ fn confirm(wanted: Orders, api: Servers, earlier: PackingList, planned: Booking)
 
   lists = report.container_lists(wanted, shown, earlier)
     + report.later_deliveries(wanted, shown.booking)
+    + report.cancellations(wanted, shown.booking, earlier)
     + report.sealed_warnings(wanted, shown)
     + report.carton_counts(shown)
   faults = readiness.faults(wanted, shown)

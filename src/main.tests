@@ -1422,6 +1422,17 @@ test "an empty list of cancellations is the same as none" {
   })
 }
 
+test "the cancellations come between the later deliveries and the warnings, in a dry run too" {
+  with_demo(() => {
+    file = demo.file_and(demo.cancelled("T-3"))
+    write_file("shipment.json", edited(file, "table legs", "table frame"))
+    result = run_command(each("shipment.json", "--dry-run shipment.json"))
+    cancelled = "Cancelled: T-3 for Tuinhuis Visser, taken off SGNU2000022.\n"
+    expect result.exit_code == 0 and result.stdout.count("T-3") == 1
+    expect result.stdout.contains("no room\n\n{cancelled}\n{other_cartons}\n")
+  })
+}
+
 // ## Drawn shipments
 
 fn with_shipment(shipment: Shipment, story: fn()) {

@@ -1,7 +1,7 @@
 // The sections of the printed report. Each ends with a blank line, apart from the verdict.
 import printf
 import unicode
-import ./cargo { Carton, Load, amount_text }
+import ./cargo { Carton, Load, amount_text, set_ids }
 import ./journal { Standing }
 import ./orders { FurnitureSet, Orders }
 import ./readiness { Fault }
@@ -68,7 +68,7 @@ fn set_row(set: FurnitureSet?, cartons: [Carton]) -> List<Text> {
   ]
 }
 
-// Lists each buyer's sets that aren't aboard, in order of due date.
+// Lists each buyer's sets that aren't aboard or cancelled, in order of due date.
 pub fn later_deliveries(wanted: Orders, booking: Booking) -> Text {
   later = later_by_buyer(wanted, booking)
   if later.is_empty() { return "No buyer has anything to receive later.\n\n" }
@@ -89,12 +89,16 @@ pub fn later_deliveries(wanted: Orders, booking: Booking) -> Text {
 }
 
 fn later_by_buyer(wanted: Orders, booking: Booking) -> Map<Text, List<FurnitureSet>> {
-  // A set that isn't aboard is listed once, under its own buyer, and one that's aboard isn't
-  // listed.
+  // A set that isn't aboard is listed once, under its own buyer. One that's aboard or cancelled
+  // isn't listed.
   claim every id, set in wanted.sets {
     every buyer: Text {
       (result.get(buyer) else []).count(each => each.id == id)
-        == if buyer == set.buyer and not booking.carries(id) { 1 } else { 0 }
+        == if buyer == set.buyer and not booking.carries(id) and not set.is_cancelled {
+          1
+        } else {
+          0
+        }
     }
   }
 
@@ -103,7 +107,9 @@ fn later_by_buyer(wanted: Orders, booking: Booking) -> Map<Text, List<FurnitureS
     sets.size > 0 and every set in sets { wanted.sets.get(set.id) == set }
   }
 
-  later = sets_not_aboard(wanted, booking).sorted_by(set => (set.buyer[..], set.due))
+  later = sets_not_aboard(wanted, booking)
+    .filter(set => not set.is_cancelled)
+    .sorted_by(set => (set.buyer[..], set.due))
   by_buyer = later.group_by(set => set.buyer)
   prove every set in later { wanted.sets.get(set.id) == set }
   prove every buyer: Text {
@@ -158,6 +164,39 @@ fn reason_left(set: FurnitureSet, booking: Booking) -> Text {
   })
 
   if could_fit { "no room" } else { "too large for any container" }
+}
+
+// Lists the cancelled sets that aren't aboard, and where `earlier`, the broker's list, had them.
+pub fn cancellations(wanted: Orders, booking: Booking, earlier: PackingList) -> Text {
+  sets = cancelled_sets(wanted, booking)
+  if sets.is_empty() { return "" }
+
+  // A faulty list may have a set in several containers, and the warehouse has to look in each.
+  var earlier_places = Map<Text, List<Text>>()
+  for listed in earlier.containers {
+    for id in set_ids(listed.cartons) { earlier_places.get_or_insert(id, []).push(listed.number) }
+  }
+
+  var text = ""
+  for set in sets {
+    taken_off =
+      earlier_places.get(set.id).map(numbers => ", taken off {numbers.join(", ")}") else ""
+    text.add(line("Cancelled: {set.id} for {set.buyer}{taken_off}."))
+  }
+
+  text + "\n"
+}
+
+fn cancelled_sets(wanted: Orders, booking: Booking) -> List<FurnitureSet> {
+  // A cancelled set that isn't aboard is listed once, and nothing else is.
+  claim every id, set in wanted.sets {
+    result.count(each => each.id == id)
+      == if set.is_cancelled and not booking.carries(id) { 1 } else { 0 }
+  }
+
+  claim every set in result { wanted.sets.get(set.id) == set }
+
+  sets_not_aboard(wanted, booking).filter(set => set.is_cancelled)
 }
 
 // Warns of each sealed set that the file gives another buyer, other cartons or another port.

@@ -82,6 +82,33 @@ test "when everything ships, the report says so" {
     == "No buyer has anything to receive later.\n\n"
 }
 
+test "a cancelled set isn't among the later deliveries, or in their counts" {
+  booking = agreed([container("X", "a")]).booking
+  slipped = each("", "b")
+  expect later_deliveries(orders_for("a c b", slipped, cancelled: "b"), booking)
+    == later_deliveries(orders_for("a c"), booking)
+  expect later_deliveries(orders_for("a b", slipped, cancelled: "b"), booking)
+    == "No buyer has anything to receive later.\n\n"
+}
+
+test "a cancellation has the file's buyer, and each container that the broker had the set in" {
+  var wanted = orders_for("d c b a", cancelled: "a b d")
+  wanted.sets["b"].buyer = "Visser"
+  earlier = agreed([container("Z", "a"), container("X", "a b c")]).list
+  expect cancellations(wanted, agreed([]).booking, earlier) == """
+    Cancelled: d for Hagen.
+    Cancelled: b for Visser, taken off X.
+    Cancelled: a for Hagen, taken off Z, X.
+
+
+    """
+}
+
+test "a cancelled set that's still aboard isn't said to be taken off" {
+  shown = agreed([container("X", "a", sealed: each(true, false))])
+  expect cancellations(orders_for("a b", cancelled: "a"), shown.booking, shown.list) == ""
+}
+
 test "warnings follow the booking's order of containers, and the file's order of sets" {
   var wanted = orders_for("a b c d")
   for _, edit set in wanted.sets { set.cartons[1].m3 = 0.5 }
@@ -132,10 +159,11 @@ test "the counts include a container that only one server has" {
 }
 
 test "a server can't add a line to the report" {
-  var wanted = orders_for("a")
+  var wanted = orders_for("a", cancelled: "a")
   wanted.sets["a"].buyer = "Visser"
   shown = agreed([container("X\nREADY", "a", sealed: true, port: "Brest\nREADY")])
   text = container_lists(wanted, shown, shown.list)
+    + cancellations(wanted, agreed([]).booking, shown.list)
     + sealed_warnings(wanted, shown)
     + carton_counts(shown)
     + earlier_amendment(Standing { party: :carrier, containers: ["X\nREADY"] })

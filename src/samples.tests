@@ -21,7 +21,7 @@ pub fn cartons_of(ids: Str) -> List<Carton> {
 }
 
 // The sets are due on successive days, in the order given. Those in `slipped` miss the cutoff.
-pub fn orders_for(ids: Str, slipped: Str = "") -> Orders {
+pub fn orders_for(ids: Str, slipped: Str = "", cancelled: Str = "") -> Orders {
   var sets = Map<Text, FurnitureSet>()
   for id in ids.words() {
     sets[id] = FurnitureSet {
@@ -31,6 +31,7 @@ pub fn orders_for(ids: Str, slipped: Str = "") -> Orders {
       due: march(10 + sets.size),
       ready: if slipped.words().has(id) { march(2) } else { none },
       cartons: cartons_of(id),
+      is_cancelled: cancelled.words().has(id),
     }
   }
 
