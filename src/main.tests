@@ -1433,6 +1433,124 @@ test "the cancellations come between the later deliveries and the warnings, in a
   })
 }
 
+fn expect_ready_with(result: CommandResult, cartons: Int, open: Str) {
+  expect result.exit_code == 0 and result.stdout.ends_with("both show {cartons} cartons.\n")
+  expect Peers.booked() == "SGNU1000011: H-1 H-2, SGNU2000022: {open}"
+  expect Peers.listed() == Peers.booked()
+}
+
+test "a cancelled set's room goes to another, and its line can then be deleted" {
+  with_demo(() => {
+    cancel("T-1")
+    dry_run = run_command("--dry-run shipment.json")
+    expect dry_run.exit_code == 0 and Peers.made.is_empty()
+
+    first = run()
+    expect_ready_with(first, 16, "H-3 T-2 T-4")
+    for result in [dry_run, first] {
+      expect result.stdout.contains("\nSGNU2000022: 8 cartons, 238.5 of 500 kg, 4.5 of 6 m3\n")
+      expect result.stdout.contains("""
+        Hagen Gartenmöbel will receive 1 set later
+          Set  Product        Due         Cartons  Reason
+          H-4  Hội An dining  2027-04-05        4  no room
+
+        Tuinhuis Visser will receive 1 set later
+          Set  Product        Due         Cartons  Reason
+          T-3  Đà Lạt bistro  2027-03-01        2  not made until 2027-01-25
+
+        Cancelled: T-1 for Tuinhuis Visser, taken off SGNU3000033.
+
+        """)
+    }
+
+    since = checkpoint()
+    expect run().stdout.contains("\n\nCancelled: T-1 for Tuinhuis Visser.\n\n")
+
+    write_file("shipment.json", demo_without("T-1"))
+    last = run()
+    expect_ready_with(last, 16, "H-3 T-2 T-4")
+    expect not last.stdout.contains("Cancelled") and since.outgoing_calls("POST").is_empty()
+  })
+}
+
+test "a set that's no longer cancelled gets room like any other" {
+  with_demo(() => {
+    cancel("T-1")
+    expect run().exit_code == 0
+
+    cancel("")
+    result = run()
+    expect_ready_with(result, 16, "H-3 T-1 T-2")
+    expect result.stdout.lines().any(line => line.starts_with("  T-1") and line.ends_with("added"))
+    expect not result.stdout.contains("Cancelled")
+  })
+}
+
+test "several cancellations are listed in the order of the sets" {
+  with_demo(() => {
+    cancel("T-3 H-4 H-3")
+    result = run()
+    expect_ready_with(result, 18, "T-1 T-2 T-4")
+    expect result.stdout.contains("""
+      No buyer has anything to receive later.
+
+      Cancelled: H-3 for Hagen Gartenmöbel, taken off SGNU3000033.
+      Cancelled: H-4 for Hagen Gartenmöbel, taken off SGNU2000022.
+      Cancelled: T-3 for Tuinhuis Visser, taken off SGNU2000022.
+
+      Carton counts
+      """)
+  })
+}
+
+test "a cancelled set's room doesn't go to another port's set" {
+  with_ports(() => {
+    write_file("shipment.json", demo.file_and("{demo.ports()}, {demo.cancelled("H-4 T-2")}"))
+    result = run()
+    expect_ready(result, 10, "to Hamburg: H-3")
+    expect result.stdout.contains("""
+      Tuinhuis Visser will receive 3 sets later
+        Set  Product        Due         Cartons  Reason
+        T-1  Hội An dining  2027-03-01        4  no container for Rotterdam
+        T-3  Đà Lạt bistro  2027-03-01        2  not made until 2027-01-25
+        T-4  Hội An dining  2027-03-22        4  no container for Rotterdam
+
+      Cancelled: H-4 for Hagen Gartenmöbel, taken off SGNU2000022.
+      Cancelled: T-2 for Tuinhuis Visser, taken off SGNU3000033.
+      """)
+  })
+}
+
+test "a reversal puts a cancelled set back, and the report doesn't say that it was taken off" {
+  with_demo(() => {
+    cancel("H-4")
+    if each(true, false) { _ = run_with_503_from_the_broker() }
+    Peers.broker_script = [:refuses]
+    result = run()
+    expect result.exit_code == 1 and Peers.booked().ends_with("SGNU2000022: H-4 T-3 T-4")
+    expect result.stdout.contains("  - set H-4 is in SGNU2000022, but is cancelled\n")
+    expect not result.stdout.contains("Cancelled")
+  })
+}
+
+test "the run that finishes a cancellation says where the set was" {
+  with_demo(() => {
+    cancel("T-4")
+    expect not run_with_503_from_the_broker().stdout.contains("Cancelled")
+    result = run()
+    expect_ready_with(result, 16, "H-3 T-1 T-2")
+    expect result.stdout.contains("\nCancelled: T-4 for Tuinhuis Visser, taken off SGNU2000022.\n")
+  })
+}
+
+test "whatever fails, the next run finishes a cancellation" {
+  with_demo(() => {
+    cancel("T-1")
+    if simulate(run).stdout.contains("Cancelled") { expect not Peers.booked().contains("T-1") }
+    expect_ready_with(run(), 16, "H-3 T-2 T-4")
+  })
+}
+
 // ## Drawn shipments
 
 fn with_shipment(shipment: Shipment, story: fn()) {

@@ -30,6 +30,11 @@ pub fn make(wanted: Orders, shown: Records) -> Booking {
 
   claim if succeeds { leaves_no_set_for_a_later_one(result, wanted, shown) }
 
+  // A cancelled set is never given room.
+  claim if succeeds {
+    readiness.cancelled_sets_are_sealed_in(result, wanted, shown)
+  }
+
   // Neither server has to change a sealed container to show the plan.
   claim if succeeds {
     shown.seals_allow(:carrier, result.contents()) and shown.seals_allow(:broker, result.contents())
@@ -121,8 +126,8 @@ fn load_port(
   loaded
 }
 
-// Returns the port's sets that will be made in time, and aren't already sealed in. One that's in
-// another port's container has no home among `open`, and so no preference.
+// Returns the port's sets that will be made in time, and aren't cancelled or already sealed in. One
+// that's in another port's container has no home among `open`, and so no preference.
 fn lots_to_pack(
   wanted: Orders,
   shown: Records,
@@ -152,9 +157,8 @@ fn lots_to_pack(
 
     invariant every lot in lots { stands_for_its_set(lot, wanted) }
 
-    if set.port != port or sealed_in.has(id) or not set.is_made_by(shown.booking.cutoff) {
-      continue
-    }
+    if set.port != port or sealed_in.has(id) { continue }
+    if set.is_cancelled or not set.is_made_by(shown.booking.cutoff) { continue }
 
     lots.push(Lot { id, due: set.due, load: Load.of(set.cartons), home: homes.get(id) })
   }
@@ -232,6 +236,7 @@ spec fn is_sealed_in(shown: Records, id: Text) -> Bool {
 spec fn needs_room(wanted: Orders, shown: Records, port: Text?, id: Text) -> Bool {
   wanted.sets.get(id) is some(set)
     and set.port == port
+    and not set.is_cancelled
     and not set.misses(shown.booking.cutoff)
     and not is_sealed_in(shown, id)
 }
@@ -265,7 +270,8 @@ spec fn could_take(container: Booked, set: FurnitureSet, wanted: Orders) -> Bool
     and staying.sum(carton => carton.m3) + set.cartons.sum(carton => carton.m3) <= container.max_m3
 }
 
-// Each set in the file is aboard, or won't be made in time, or couldn't go in any open container.
+// Each set in the file is aboard or cancelled, or won't be made in time, or couldn't go in any open
+// container.
 pub spec fn leaves_no_set_for_a_later_one(
   planned: Booking,
   wanted: Orders,
@@ -273,6 +279,7 @@ pub spec fn leaves_no_set_for_a_later_one(
 ) -> Bool {
   every id, set in wanted.sets {
     planned.carries(id)
+      or set.is_cancelled
       or set.misses(shown.booking.cutoff)
       or every container in planned.containers {
         shown.has_seal(container.number) or not could_take(container, set, wanted)

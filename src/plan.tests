@@ -24,6 +24,13 @@ test "a set that has slipped gives its place to the next that's waiting" {
   expect summary(make(orders_for("a b c d", slipped: "a"), shown)) == "X: b c"
 }
 
+test "a cancelled set gives up its place, and gets none even if there's room" {
+  shown = agreed([container("X", "a b")])
+  slipped = each("", "a")
+  expect summary(make(orders_for("a b c d", slipped, cancelled: "a"), shown)) == "X: b c"
+  expect summary(make(orders_for("a b c d", slipped, cancelled: "a c d"), shown)) == "X: b"
+}
+
 test "a container that either server calls sealed keeps its sets, and gets no more" {
   (at_carrier, at_broker) = each((true, false), (false, true), (true, true))
   shown = records_of(

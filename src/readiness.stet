@@ -16,6 +16,7 @@ pub type Fault =
   | repeated_set(container: Text, set: Text)
   | unknown_set(container: Text, set: Text)
   | unmade_set(container: Text, set: Text)
+  | cancelled_set(container: Text, set: Text)
   | misrouted_set(container: Text, set: Text, port: Text?, buyers_port: Text?)
   | unexpected_port(container: Text, port: Text)
   | missing_port(container: Text)
@@ -39,6 +40,7 @@ pub fn Fault.message(self) -> Text {
     :repeated_set(container, set) => "set {set} is in {container}, and in another container too"
     :unknown_set(container, set) => "set {set} is in {container}, but not in the shipment file"
     :unmade_set(container, set) => "set {set} is in {container}, but won't be made by the cutoff"
+    :cancelled_set(container, set) => "set {set} is in {container}, but is cancelled"
     :misrouted_set(container, set, port, buyers_port) => "set {set} is for {port_text(buyers_port)}, but is in {container}, which goes to {port_text(port)}"
     :unexpected_port(container, port) =>
       "{container} goes to {port} at the carrier, but the shipment file has no ports"
@@ -121,6 +123,18 @@ spec fn late_sets_are_sealed_in(wanted: Orders, shown: Records) -> Bool {
   }
 }
 
+spec fn has_no_cancelled_set(container: Booked, wanted: Orders) -> Bool {
+  every carton in container.cartons {
+    not (wanted.sets.get(carton.set) is some(set) and set.is_cancelled)
+  }
+}
+
+pub spec fn cancelled_sets_are_sealed_in(booking: Booking, wanted: Orders, shown: Records) -> Bool {
+  every container in booking.containers {
+    shown.has_seal(container.number) or has_no_cancelled_set(container, wanted)
+  }
+}
+
 spec fn has_no_misrouted_set(container: Booked, wanted: Orders) -> Bool {
   every carton in container.cartons {
     if wanted.sets.get(carton.set) is some(set) { set.port == container.port }
@@ -152,6 +166,7 @@ pub spec fn is_ready(wanted: Orders, shown: Records) -> Bool {
       is_within_limits_by_file(container, wanted)
     })
     and late_sets_are_sealed_in(wanted, shown)
+    and cancelled_sets_are_sealed_in(shown.booking, wanted, shown)
     and can_be_routed(wanted, shown)
     and open_loads_go_to_their_ports(shown.booking, wanted, shown)
     and (any container in shown.booking.containers { container.cartons.size > 0 })
@@ -217,6 +232,7 @@ pub fn faults(wanted: Orders, shown: Records) -> List<Fault> {
 pub fn record_faults(wanted: Orders, shown: Records) -> List<Fault> {
   var found = disagreements(shown)
     + loading_faults(wanted, shown)
+    + cancelled_sets(wanted, shown)
     + routing_faults(wanted, shown)
     + misrouted_sets(wanted, shown)
   if shown.booking.containers.all(container => container.cartons.is_empty()) {
@@ -408,6 +424,23 @@ fn unmade_sets(container: Booked, wanted: Orders, cutoff: time.Date) -> List<Fau
   set_ids(container.cartons)
     .filter(id => wanted.sets.get(id) is some(set) and not set.is_made_by(cutoff))
     .map(id => Fault.unmade_set(container.number, id))
+}
+
+// A set that's sealed in sails, even if it's cancelled.
+fn cancelled_sets(wanted: Orders, shown: Records) -> List<Fault> {
+  claim result.is_empty() == cancelled_sets_are_sealed_in(shown.booking, wanted, shown)
+
+  shown.booking.containers.flat_map(container => {
+    if shown.is_sealed(container.number) { [] } else { cancelled_sets_in(container, wanted) }
+  })
+}
+
+fn cancelled_sets_in(container: Booked, wanted: Orders) -> List<Fault> {
+  claim result.is_empty() == has_no_cancelled_set(container, wanted)
+
+  set_ids(container.cartons)
+    .filter(id => wanted.sets.get(id) is some(set) and set.is_cancelled)
+    .map(id => Fault.cancelled_set(container.number, id))
 }
 
 // A set that's sealed in sails where its container does.

@@ -64,6 +64,13 @@ test "a set that isn't made isn't ready, unless it's already sealed in" {
   expect messages(agreed([container("X", "a", sealed: true)]), slipped: "a").is_empty()
 }
 
+test "a cancelled set isn't ready, unless it's already sealed in" {
+  wanted = orders_for("a b", cancelled: "a")
+  expect faults(wanted, agreed([container("X", "a b")])).map(fault => fault.message())
+    == ["set a is in X, but is cancelled"]
+  expect faults(wanted, agreed([container("X", "a b", sealed: true)])).is_empty()
+}
+
 test "a stranger's set, or nothing at all, isn't ready" {
   expect messages(agreed([container("X", "z")])) == ["set z is in X, but not in the shipment file"]
   expect messages(agreed([container("X", "")])) == ["no set is aboard"]
