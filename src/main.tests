@@ -1521,6 +1521,43 @@ test "a cancelled set's room doesn't go to another port's set" {
   })
 }
 
+test "a cancelled set that's sealed in ships with a warning, and the others are still taken off" {
+  with_demo(() => {
+    (at_carrier, at_broker) = each((true, true), (true, false), (false, true))
+    Peers.shown.booking.containers[0].sealed = at_carrier
+    Peers.shown.list.containers[0].sealed = at_broker
+    cancel("H-2 T-1")
+    dry_run = run_command("--dry-run shipment.json")
+    result = run()
+    expect_ready_with(result, 16, "H-3 T-2 T-4")
+    for stdout in [dry_run.stdout, result.stdout] {
+      expect stdout.count("\n  H-2 ") == 1 and stdout.contains("""
+        not made until 2027-01-25
+
+        Cancelled: T-1 for Tuinhuis Visser, taken off SGNU3000033.
+
+        Warning: SGNU1000011 is sealed, and the file cancels H-2, which will ship anyway.
+
+        """)
+    }
+  })
+}
+
+test "a cancelled set that the broker seals in during the run goes back, and then gets the warning" {
+  with_demo(() => {
+    cancel("H-4")
+    Peers.carrier_script = [:accepts_then(:sealed_at_broker("SGNU2000022"))]
+    expect run().exit_code == 1
+
+    result = run()
+    expect_ready_with(result, 18, "H-4 T-3 T-4")
+    expect result.stdout.contains(
+      "SGNU2000022 is sealed, and the file cancels H-4, which will ship"
+    )
+    expect not result.stdout.contains("Cancelled")
+  })
+}
+
 test "a reversal puts a cancelled set back, and the report doesn't say that it was taken off" {
   with_demo(() => {
     cancel("H-4")

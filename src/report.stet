@@ -199,7 +199,8 @@ fn cancelled_sets(wanted: Orders, booking: Booking) -> List<FurnitureSet> {
   sets_not_aboard(wanted, booking).filter(set => set.is_cancelled)
 }
 
-// Warns of each sealed set that the file gives another buyer, other cartons or another port.
+// Warns of each sealed set that the file cancels, or gives another buyer, other cartons or another
+// port.
 pub fn sealed_warnings(wanted: Orders, shown: Records) -> Text {
   var text = ""
   for container in shown.booking.containers {
@@ -208,6 +209,7 @@ pub fn sealed_warnings(wanted: Orders, shown: Records) -> Text {
     by_set = container.cartons.group_by(carton => carton.set)
     positions = by_set.keys().filter_map(id => wanted.sets.position(id)).sorted()
     var resold = List<Text>(), repacked = List<Text>(), redirected = List<Text>()
+    var cancelled = List<Text>()
     for position in positions {
       set = wanted.sets.value_at(position)
       cartons = by_set[set.id]
@@ -215,12 +217,14 @@ pub fn sealed_warnings(wanted: Orders, shown: Records) -> Text {
 
       relabeled = cartons.map(carton => Carton { ..carton, buyer: set.buyer })
       if not are_same_cartons(relabeled, set.cartons) { repacked.push(set.id) }
+      if set.is_cancelled { cancelled.push(set.id) }
       if set.port is not none and set.port != container.port { redirected.push(set.id) }
     }
 
     text.add(
       warning(container, "another buyer", resold)
         + warning(container, "other cartons", repacked)
+        + cancellation_warning(container, cancelled)
         + warning(container, "another port", redirected)
     )
   }
@@ -232,6 +236,13 @@ fn warning(container: Booked, difference: Str, ids: [Text]) -> Text {
   if ids.is_empty() { return "" }
   line(
     "Warning: {container.number} is sealed, and the file gives {difference} for {ids.join(", ")}."
+  )
+}
+
+fn cancellation_warning(container: Booked, ids: [Text]) -> Text {
+  if ids.is_empty() { return "" }
+  line(
+    "Warning: {container.number} is sealed, and the file cancels {ids.join(", ")}, which will ship anyway."
   )
 }
 

@@ -132,12 +132,14 @@ test "warnings follow the booking's order of containers, and the file's order of
 test "a container's warning of another port comes after its others" {
   var wanted = orders_with_ports("a b c", for_brest: "a b c")
   wanted.sets["b"].cartons[1].m3 = 0.5
+  for id in ["b", "a"] { wanted.sets[id].is_cancelled = true }
   shown = agreed([
     container("X", "b a", sealed: true, port: "Hamburg"),
     container("Y", "c", sealed: true, port: "Brest"),
   ])
   expect sealed_warnings(wanted, shown) == """
     Warning: X is sealed, and the file gives other cartons for b.
+    Warning: X is sealed, and the file cancels a, b, which will ship anyway.
     Warning: X is sealed, and the file gives another port for a, b.
 
 
