@@ -18,6 +18,7 @@ pub data Shipment {
   slips: List<Slip> where it.size <= 3,
   revisions: List<Revision> where it.size <= 3,
   routes: Routes?,
+  cancelled: List<SetIndex> where it.size <= 3,
 }
 
 // Each reroute is to some buyer's port. A slip gives a container another port, or none.
@@ -80,6 +81,8 @@ pub fn Shipment.orders(self) -> Orders {
       }
     }
   }
+
+  for at in @cancelled { wanted.sets["s{at}"].is_cancelled = true }
 
   routes = @routes else return wanted
   ports = routes.ports()
@@ -166,6 +169,10 @@ pub fn Shipment.file(self) -> Text {
     json.object().put("booking", "SGN1").raw("products", products.finish()).raw_list("sets", lines)
   if @routes is some(routes) {
     file = file.put("ports", routes.ports()).put("reroute", @orders().reroutes)
+  }
+
+  if not @cancelled.is_empty() {
+    file = file.put("cancelled", Set.of(@cancelled).map(at => "s{at}"))
   }
 
   file.finish()

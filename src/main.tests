@@ -1613,6 +1613,8 @@ test "a drawn shipment ends up ready and within the rules, unless a person is ne
     shown = copy Peers.shown
     model.expect_good_plan(wanted, found, shown.booking)
     model.expect_later_deliveries(wanted, shown.booking, result.stdout)
+    model.expect_cancellations(wanted, found, shown.booking, result.stdout)
+    model.expect_each_set_once(wanted, result.stdout)
     model.expect_warnings(wanted, shown, result.stdout)
 
     is_aboard = shown.booking.containers.any(container => not container.cartons.is_empty())
@@ -1649,6 +1651,15 @@ test "a dry run of a drawn shipment warns of each sealed set that isn't as the f
   with_shipment(shipment, () => {
     result = run_command("--dry-run shipment.json")
     if not model.is_blocked(wanted, found) { model.expect_warnings(wanted, found, result.stdout) }
+  })
+}
+
+test "a dry run of a drawn shipment prints the sets and the cancellations that a real one does" (
+  shipment: Shipment,
+) {
+  with_shipment(shipment, () => {
+    planned = run_command("--dry-run shipment.json").stdout.cut_text("This is only a plan.").0
+    expect planned == run().stdout.cut_text("Carton counts").0
   })
 }
 

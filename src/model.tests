@@ -98,16 +98,17 @@ pub fn is_ready(wanted: Orders, shown: Records) -> Bool {
     and not has_bad_route(wanted, shown)
     and are_well_loaded(shown.booking.containers, wanted)
     and open.all(each => each.cartons.all(one => not is_late(wanted.sets[one.set], shown.booking)))
+    and open.all(each => each.cartons.all(one => not wanted.sets[one.set].is_cancelled))
     and open.all(each => each.cartons.all(one => wanted.sets[one.set].port == each.port))
     and shown.booking.containers.any(each => not each.cartons.is_empty())
 }
 
-// Checks a booking that was planned from `shown` against rules 1, 2, 3, 7, 9 and 10.
+// Checks a booking that was planned from `shown` against rules 1, 2, 3, 7, 9, 10 and 11.
 pub fn expect_good_plan(wanted: Orders, shown: Records, planned: Booking) {
   expect are_well_loaded(planned.containers, wanted)
   expect planned.containers.size == shown.booking.containers.size
 
-  waiting = wanted.sets.values().filter(set => not is_aboard(set, planned))
+  waiting = wanted.sets.values().filter(set => not is_aboard(set, planned) and not set.is_cancelled)
   for at, container in planned.containers {
     earlier = shown.booking.containers[at]
     port: Text? = wanted.reroutes.get(earlier.number) else earlier.port
@@ -120,6 +121,7 @@ pub fn expect_good_plan(wanted: Orders, shown: Records, planned: Booking) {
     for carton in container.cartons {
       set = wanted.sets[carton.set]
       expect set.cartons.has(carton) and not is_late(set, planned) and set.port == port
+      expect not set.is_cancelled
     }
 
     for set in waiting.filter(set => not is_late(set, planned) and set.port == port) {
@@ -198,10 +200,12 @@ pub fn expect_warnings(wanted: Orders, shown: Records, report: Str) {
   var expected = List<Text>()
   for container in shown.booking.containers.filter(each => is_sealed(shown, each.number)) {
     var resold = List<Text>(), repacked = List<Text>(), redirected = List<Text>()
+    var cancelled = List<Text>()
     for id, set in wanted.sets {
       here = container.cartons.filter(each => each.set == id)
       if here.is_empty() { continue }
       if here.any(each => each.buyer != set.buyer) { resold.push(id) }
+      if set.is_cancelled { cancelled.push(id) }
       if set.port != container.port { redirected.push(id) }
       if not are_alike(here.map(each => Carton { ..each, buyer: set.buyer }), set.cartons) {
         repacked.push(id)
@@ -217,6 +221,13 @@ pub fn expect_warnings(wanted: Orders, shown: Records, report: Str) {
       expected.push("{start} other cartons for {repacked.join(", ")}.")
     }
 
+    if not cancelled.is_empty() {
+      ids = cancelled.join(", ")
+      expected.push(
+        "Warning: {container.number} is sealed, and the file cancels {ids}, which will ship anyway."
+      )
+    }
+
     if not redirected.is_empty() {
       expected.push("{start} another port for {redirected.join(", ")}.")
     }
@@ -226,7 +237,7 @@ pub fn expect_warnings(wanted: Orders, shown: Records, report: Str) {
     == expected.join("\n")
 }
 
-// Checks a printed report against rule 6.
+// Checks that a printed report promises for later just the sets that aren't aboard or cancelled.
 pub fn expect_later_deliveries(wanted: Orders, booking: Booking, report: Str) {
   var printed = List<(Text, Text)>()
   for section in report.split_text("\n\n") {
@@ -238,6 +249,32 @@ pub fn expect_later_deliveries(wanted: Orders, booking: Booking, report: Str) {
     for row in rows { printed.push((buyer, row.trim().cut(' ').0)) }
   }
 
-  left = wanted.sets.values().filter(set => not is_aboard(set, booking))
+  left = wanted.sets.values().filter(set => not is_aboard(set, booking) and not set.is_cancelled)
   expect printed.sorted() == left.map(set => ("{set.buyer}", "{set.id}")).sorted()
+}
+
+// Checks a printed report's cancellations, for a run that began with `found` and left `booking`.
+pub fn expect_cancellations(wanted: Orders, found: Records, booking: Booking, report: Str) {
+  var expected = List<Text>()
+  for id, set in wanted.sets {
+    if not set.is_cancelled or is_aboard(set, booking) { continue }
+    had_it = found.list.containers.filter(each => each.cartons.any(one => one.set == id))
+    place = if had_it.is_empty() {
+      ""
+    } else {
+      ", taken off " + had_it.map(each => each.number).join(", ")
+    }
+
+    expected.push("Cancelled: {id} for {set.buyer}{place}.")
+  }
+
+  expect report.lines().filter(line => line.starts_with("Cancelled")).join("\n")
+    == expected.join("\n")
+}
+
+// Checks a printed report against rule 6, by its text alone.
+pub fn expect_each_set_once(wanted: Orders, report: Str) {
+  for id, _ in wanted.sets {
+    expect report.count("\n  {id} ") + report.count("\nCancelled: {id} ") == 1
+  }
 }

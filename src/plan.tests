@@ -150,6 +150,21 @@ test "a drawn shipment gets a plan that keeps the rules, unless a person is need
   model.expect_good_plan(wanted, shown, planned)
 }
 
+test "the others get the room that they would if a cancelled set had missed the cutoff" (
+  shipment: Shipment,
+) {
+  (wanted, shown) = (shipment.orders(), shipment.records())
+  if model.is_blocked(wanted, shown) { return }
+
+  var slipped = copy wanted
+  for _, edit set in slipped.sets {
+    if set.is_cancelled { set.ready = samples.march(31) }
+    set.is_cancelled = false
+  }
+
+  expect make(wanted, shown) == make(slipped, shown)
+}
+
 // Returns one port's sets and open containers as a booking of their own, which has no ports.
 fn booking_for(port: Text?, wanted: Orders, shown: Records) -> (Orders, Records) {
   var sets = Map<Text, FurnitureSet>(), open = List<Booked>()
