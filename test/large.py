@@ -1,6 +1,6 @@
 #!/usr/bin/env python3
 # Runs the built program, $PROGRAM, on a booking far larger than a real one, and checks what the servers end up with.
-# It does so without ports, and then with them.
+# It does so without ports, then with them, and then with a third of the sets cancelled.
 import collections
 import json
 import os
@@ -75,9 +75,18 @@ def check(shipment, ports):
         aboard.update(counts.keys())
     assert set(aboard.values()) == {1}
 
-    # Every set is printed once, either in a container or for its buyer to receive later.
+    # A cancelled set is taken off the container that it started in, unless that's sealed.
+    cancelled = set(shipment.get("cancelled", []))
+    first_place = {id: number for number, ids in loads.items() for id in ids}
+    taken_off = [id for id in by_id if id in cancelled and first_place[id] not in sealed]
+    assert not any(id in aboard for id in taken_off)
+    assert [line for line in run.stdout.splitlines() if line.startswith("Cancelled")] == [
+        f"Cancelled: {id} for {by_id[id]['buyer']}, taken off {first_place[id]}." for id in taken_off
+    ]
+
+    # Every other set is printed once, either in a container or for its buyer to receive later.
     printed = [line.split()[0] for line in run.stdout.splitlines() if line.startswith("  S") and line[3].isdigit()]
-    assert sorted(printed) == sorted(by_id) and set(printed[: len(aboard)]) == set(aboard)
+    assert sorted(printed + taken_off) == sorted(by_id) and set(printed[: len(aboard)]) == set(aboard)
 
 
 check(shipment, ports={})
@@ -86,3 +95,5 @@ check(shipment, ports={})
 buyers_ports = {f"buyer {n}": f"port {n % 20}" for n in range(50)}
 reroute = {f"C{n}": "port 19" for n in range(200, 240)}
 check({**shipment, "ports": buyers_ports, "reroute": reroute}, {f"C{n}": f"port {n % 19}" for n in range(CONTAINERS)})
+
+check({**shipment, "cancelled": rng.sample(list(by_id), len(sets) // 3)}, ports={})
