@@ -97,8 +97,12 @@ fn orders_in(file: ShipmentFile) -> Orders {
     cancelled.add(id)
   }
 
+  prove every id: Text { cancelled.has(id) == file.cancelled.has(id) }
+
   var sets = Map<Text, FurnitureSet>()
-  for line in file.sets {
+  for at, line in file.sets {
+    invariant sets.size == at and every done in file.sets[..at] { is_among(done, sets, file) }
+
     if sets.has(line.id) { fail Mistake.repeated_set(line.id) }
     product =
       file.products.get(line.product) else fail Mistake.unknown_product(line.id, line.product)

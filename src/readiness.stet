@@ -214,6 +214,13 @@ pub proof fn ready_can_be_planned(wanted: Orders, shown: Records) {
   }
 }
 
+pub proof fn a_set_is_aboard_once(booking: Booking, id: Text) {
+  require has_no_set_twice(booking)
+
+  claim booking.containers.count(container => container.carries(id))
+    == if booking.carries(id) { 1 } else { 0 }
+}
+
 // The shipment is ready if this finds nothing.
 pub fn faults(wanted: Orders, shown: Records) -> List<Fault> {
   claim result.is_empty() == is_ready(wanted, shown)

@@ -107,9 +107,8 @@ fn later_by_buyer(wanted: Orders, booking: Booking) -> Map<Text, List<FurnitureS
     sets.size > 0 and every set in sets { wanted.sets.get(set.id) == set }
   }
 
-  later = sets_not_aboard(wanted, booking)
-    .filter(set => not set.is_cancelled)
-    .sorted_by(set => (set.buyer[..], set.due))
+  later =
+    sets_not_aboard(wanted, booking, is_cancelled: false).sorted_by(set => (set.buyer[..], set.due))
   by_buyer = later.group_by(set => set.buyer)
   prove every set in later { wanted.sets.get(set.id) == set }
   prove every buyer: Text {
@@ -137,16 +136,23 @@ proof fn only_its_buyer_gets(sets: [FurnitureSet], set: FurnitureSet, buyer: Tex
     == if buyer == set.buyer { sets.count(each => each.id == set.id) } else { 0 }
 }
 
-fn sets_not_aboard(wanted: Orders, booking: Booking) -> List<FurnitureSet> {
+// Returns those that are cancelled, or else those that aren't, in the file's order.
+fn sets_not_aboard(wanted: Orders, booking: Booking, is_cancelled: Bool) -> List<FurnitureSet> {
   claim every id: Text {
-    result.count(set => set.id == id)
-      == if wanted.sets.has(id) and not booking.carries(id) { 1 } else { 0 }
+    result.count(each => each.id == id)
+      == if wanted.sets.get(id) is some(set)
+          and set.is_cancelled == is_cancelled
+          and not booking.carries(id) {
+            1
+          } else {
+            0
+          }
   }
 
   claim every set in result { wanted.sets.get(set.id) == set }
 
   aboard = places(booking.contents())
-  wanted.sets.values().filter(set => not aboard.has(set.id))
+  wanted.sets.values().filter(set => set.is_cancelled == is_cancelled and not aboard.has(set.id))
 }
 
 fn reason_left(set: FurnitureSet, booking: Booking) -> Text {
@@ -168,7 +174,7 @@ fn reason_left(set: FurnitureSet, booking: Booking) -> Text {
 
 // Lists the cancelled sets that aren't aboard, and where `earlier`, the broker's list, had them.
 pub fn cancellations(wanted: Orders, booking: Booking, earlier: PackingList) -> Text {
-  sets = cancelled_sets(wanted, booking)
+  sets = sets_not_aboard(wanted, booking, is_cancelled: true)
   if sets.is_empty() { return "" }
 
   // A faulty list may have a set in several containers, and the warehouse has to look in each.
@@ -187,16 +193,19 @@ pub fn cancellations(wanted: Orders, booking: Booking, earlier: PackingList) -> 
   text + "\n"
 }
 
-fn cancelled_sets(wanted: Orders, booking: Booking) -> List<FurnitureSet> {
-  // A cancelled set that isn't aboard is listed once, and nothing else is.
-  claim every id, set in wanted.sets {
-    result.count(each => each.id == id)
-      == if set.is_cancelled and not booking.carries(id) { 1 } else { 0 }
-  }
+// Each set of a ready shipment is in just one of a container, the later deliveries and the
+// cancellations.
+pub proof fn each_set_has_one_place(wanted: Orders, shown: Records, set: FurnitureSet) {
+  require readiness.is_ready(wanted, shown) and wanted.sets.get(set.id) == set
 
-  claim every set in result { wanted.sets.get(set.id) == set }
+  claim shown.booking.containers.count(container => container.carries(set.id))
+      + (later_by_buyer(wanted, shown.booking).get(set.buyer) else []).count(
+        each => each.id == set.id
+      )
+      + sets_not_aboard(wanted, shown.booking, is_cancelled: true).count(each => each.id == set.id)
+    == 1
 
-  sets_not_aboard(wanted, booking).filter(set => set.is_cancelled)
+  readiness.a_set_is_aboard_once(shown.booking, set.id)
 }
 
 // Warns of each sealed set that the file cancels, or gives another buyer, other cartons or another
