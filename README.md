@@ -2,8 +2,8 @@
 
 `amend` reassigns furniture sets when production slips or the carrier drops a container. It amends
 the carrier's booking and then the customs broker's packing list, and reverses the first if the
-second refuses. It prints each container's list, what each buyer will receive later, and whether
-the shipment is ready.
+second refuses. It prints each container's list, what each buyer will receive later, which sets are
+cancelled, and whether the shipment is ready.
 
 ## Running it
 Build it, and try it against the demo's stand-in servers, which need Python 3:
@@ -37,17 +37,28 @@ same booking that share that folder take turns.
   carrier's cutoff, the set goes later.
 - `ports`, if the carrier's containers have them: the port of each buyer who has a set.
 - `reroute`, if you want it: a new port for some open containers, which has to be a buyer's.
+- `cancelled`, if you want it: the ids of the sets that their buyers have cancelled, in any order.
 
-Those two look like this. Port names are compared exactly, and can't be blank.
+Those three look like this. Port names and ids are compared exactly, and can't be blank.
 
     "ports": {"Hagen Gartenmöbel": "Hamburg", "Tuinhuis Visser": "Rotterdam"},
-    "reroute": {"SGNU2000022": "Rotterdam"}
+    "reroute": {"SGNU2000022": "Rotterdam"},
+    "cancelled": ["H-4", "T-3"]
 
 A container goes to the port that `reroute` gives it, or else to the carrier's, so deleting a
 reroute doesn't undo it. Each port is planned by itself, and a set in an open container for another
 port comes out. The run stops, and amends nothing, if only one of the file and the carrier has
 ports, if the carrier has one for only some containers, or if a reroute names a container that isn't
 booked or would turn a sealed one.
+
+A cancelled set keeps its line in `sets`. It comes off both servers' lists, its room goes to the
+other sets, and it isn't promised for later. The report says which container the broker's list had
+it in, if any. Take its id out of `cancelled`, and it waits for room like any other. Once neither
+server shows it, it can be deleted from the file. One that's already in a sealed container can't
+come off, so it ships, and the report has a warning in place of its line.
+
+    Cancelled: H-4 for Hagen Gartenmöbel, taken off SGNU2000022.
+    Warning: SGNU1000011 is sealed, and the file cancels H-2, which will ship anyway.
 
 If the file's cartons for the sets in a sealed container add up to more than either of its limits,
 the run stops, and amends nothing. If the file otherwise gives a sealed set another buyer, other
@@ -95,23 +106,27 @@ that's empty at both.
   twice, a server shows a set that the file doesn't have, or the ports or reroutes stop the run as
   described above. In those cases there's none.
 - A plan keeps each set whole and in just one container, within both limits. Sealed containers stay
-  as they are. Open ones get only sets that are made in time and are for their port, with the file's
-  cartons.
+  as they are. Open ones get only sets that are made in time, aren't cancelled and are for their
+  port, with the file's cartons.
 - A plan sends each container to the port that the file reroutes it to, or else to the carrier's.
-- No set that's made in time is left behind if it would fit in an open container for its port once
-  the sets due later were taken out of that container. That later sets don't cost it its room in
-  some other way is only tested, and the packing needn't be the best possible.
-- Each line of the decoded file becomes one set, with its buyer's port. Each set that isn't aboard
-  is in the later deliveries once, under its own buyer, and no other set is. Printing them is only
-  tested.
+- No set that's made in time, and isn't cancelled, is left behind if it would fit in an open
+  container for its port once the sets due later were taken out of that container. That later sets
+  don't cost it its room in some other way is only tested, and the packing needn't be the best
+  possible.
+- Each line of the decoded file becomes one set, with its buyer's port. It's cancelled just if
+  `cancelled` has its id, and a file that cancels any other id is refused.
+- Each set that isn't aboard or cancelled is in the later deliveries once, under its own buyer, and
+  no other set is. Each set of a ready shipment is in just one of a container, the later deliveries
+  and the sets that are picked for the cancellations. Printing all of those, and where a set was
+  taken off, is only tested.
 
 **Ready**
 - After both servers have accepted, the shipment is called ready if, and only if, the latest reading
   shows all of this. The carrier has the plan. Each container has the same cartons at both servers,
   and so the same count, and each loaded one has the same port. Each set aboard is whole and in just
-  one container. Unless it's sealed in, it's made in time, and that container goes to its port. Each
-  container is within both limits, by the servers' figures and by the file's. No port or reroute
-  would stop a run, and something is aboard.
+  one container. Unless it's sealed in, it's made in time and isn't cancelled, and that container
+  goes to its port. Each container is within both limits, by the servers' figures and by the file's.
+  No port or reroute would stop a run, and something is aboard.
 - Records that are ready never block a plan.
 
 **The amendments**
@@ -152,14 +167,14 @@ each set has cartons, which all bear its id.
 an amendment was made although its reply was lost, the report's words and layout, the warnings about
 sealed sets, the order among sets that are due on the same day, that sets stay where they are if
 they can, that each port gets the plan that it would get alone, that a reroute is to some buyer's
-port, that the broker's ports are ignored just if neither the file nor the carrier has any, and all
-that takes more than one run.
+port, that no set is cancelled twice, that the broker's ports are ignored just if neither the file
+nor the carrier has any, and all that takes more than one run.
 
 The tests run the command against fake servers with lost and late replies, seals in the middle of a
 run, kills, power cuts and two runs at once. They also run it on generated shipments, with mixed
-sets, containers and ports and servers that disagree, and check the result against a plain model of
-the rules. Generated histories of four runs, with other people's changes in between, check that no
-exit code 1 hides an amendment of ours. A script runs it over real sockets on 40,000 sets in 1,000
-containers, with and without ports, each of which takes 8 to 10 seconds and under 400 MB. Planning
-takes longer the more due dates there are: 30 seconds for that many sets on 365 dates, and a tenth
-of a second for 2,000 sets on 180.
+sets, containers, ports and cancellations and servers that disagree, and check the result against a
+plain model of the rules. Generated histories of four runs, with other people's changes in between,
+check that no exit code 1 hides an amendment of ours. A script runs it over real sockets on 40,000
+sets in 1,000 containers: plain, with ports and with cancellations. Each of those takes 7 to 10
+seconds and under 400 MB. Planning takes longer the more due dates there are: 30 seconds for that
+many sets on 365 dates, and a tenth of a second for 2,000 sets on 180.
