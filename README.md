@@ -100,6 +100,11 @@ about the records as the servers gave them. Nothing proves that a server does wh
 container's contents are its cartons and its port, but the servers needn't agree on the port of one
 that's empty at both.
 
+**The file**
+- If the file is accepted, each line of `sets` becomes one set, with its buyer's port. A set is
+  cancelled just if `cancelled` has its id, and a file that cancels an unknown id is refused. That a
+  good file is accepted is only tested.
+
 **The plan**
 - There's a plan unless the servers differ about a sealed container, a sealed container breaks a
   limit (by the servers' figures or by the file's) or has a set that's incomplete or sealed in
@@ -110,15 +115,17 @@ that's empty at both.
   port, with the file's cartons.
 - A plan sends each container to the port that the file reroutes it to, or else to the carrier's.
 - No set that's made in time, and isn't cancelled, is left behind if it would fit in an open
-  container for its port once the sets due later were taken out of that container. That later sets
-  don't cost it its room in some other way is only tested, and the packing needn't be the best
-  possible.
-- Each line of the decoded file becomes one set, with its buyer's port. It's cancelled just if
-  `cancelled` has its id, and a file that cancels any other id is refused.
-- Each set that isn't aboard or cancelled is in the later deliveries once, under its own buyer, and
-  no other set is. Each set of a ready shipment is in just one of a container, the later deliveries
-  and the sets that are picked for the cancellations. Printing all of those, and where a set was
-  taken off, is only tested.
+  container for its port once the sets due later were taken out of that container. The packing
+  needn't be the best possible. Nor is it proved that a later set never costs an earlier one its
+  room in some other way, and it can (bug 2 in [REVIEWS.md](REVIEWS.md)).
+
+**The report**
+- The later deliveries have just the sets that are neither aboard nor cancelled. Each is there once,
+  under its own buyer.
+- In a ready shipment, each set has just one place: a container, the later deliveries or the
+  cancellations.
+- Those two rules are about which sets are picked. Printing them is only tested, and so are where a
+  set was taken off and that a dry run's report shows the plan.
 
 **Ready**
 - After both servers have accepted, the shipment is called ready if, and only if, the latest reading
@@ -135,30 +142,36 @@ that's empty at both.
   after the carrier has refused or failed to confirm.
 - No amendment or reversal names a container that's sealed in the records it was worked out from.
   For a reversal, those are a new reading of the carrier and the run's first reading of the broker.
-  If the broker shows a newer seal, a reversal gives that container only what was sealed in.
-- No amendment is sent before the journal is saved, and it's only cleared once all of a run's
-  amendments are accepted. A dry run sends none.
+  If the broker shows a newer seal, a reversal gives that container only what was sealed in. If the
+  broker can't be read just then, the reversal goes ahead.
+- A dry run sends no amendment. Any other run saves the journal before it sends one.
 
 **The reversal**
 - If the broker refuses, and the plan isn't what the carrier had at first, a reversal is sent. The
   exceptions are that the booking can't be read, someone else has changed its contents, or a
   container that would change is sealed.
-- It gives each container that's still booked the cartons and the port that it had at first. That's
-  what this run found, or after an unfinished run, what NOTES.md says. An empty container that has
-  since lost its port isn't given one back. Reading the journal back is only tested, and so is
-  noticing that someone else's change has left an earlier run's amendment standing.
+- It gives each container that's still booked the cartons and the port that this run found there. An
+  empty container that has since lost its port isn't given one back.
+- If the run found an unfinished run's plan at the carrier, the reversal goes back further: to an
+  unfinished plan that the broker shows exactly, or else to before those runs. So it can undo a plan
+  that the broker took and has since corrected (bug 1 in REVIEWS.md).
 - It only counts as made if the carrier's record shows it. If it's needed and isn't made, the exit
   code is 4.
-- A 5xx never counts as a refusal.
+- If a server's last answer to an amendment is a 5xx, it hasn't refused.
 - A refusal only counts as having amended nothing if all that this run sent was refused or empty.
 
 **After an unfinished run**
-- A run that stops for a person, or that the carrier refuses, doesn't exit with 1 if the journal has
-  an amendment of a container that's still booked, that the carrier doesn't have back as it was, and
-  that the servers differ about. Only booked containers that they differ about are named.
-- That the journal keeps the right containers from run to run is only tested. So are naming no more
-  than those, an amendment that stands at the broker, and going by the first reading only if a
-  second fails.
+- A run that the carrier refuses doesn't exit with 1 while an earlier amendment may stand at the
+  carrier. That means that the journal has an amendment of a booked container, the carrier doesn't
+  have it back as it was, and the servers differ about it.
+- The same rule is only tested for a run that stops for a person or that the broker refuses. So is
+  noticing an amendment that stands at the broker, and that can be missed (bug 1 in REVIEWS.md).
+- The warning of an earlier amendment names only booked containers that the servers differ about.
+  That our amendment is the cause is only tested.
+- The rules on unfinished runs rely on the journal. That it's written and read back correctly, keeps
+  the right containers, and lasts until a run finishes is only tested. So are noticing that someone
+  else's change has left an earlier amendment standing, and going by a run's first reading of the
+  servers only if a second fails.
 
 **Checked on every run:** a record lists no container twice, each weight and volume is in range, and
 each set has cartons, which all bear its id.
