@@ -17,6 +17,7 @@ pub type Mood =
   | refuses_after(Event)
   | accepts_then(Event)
   | makes_the_late_one
+  | makes_the_late_one_then(Event)
 
 // Something that happens to a container in the middle of a run, at the carrier unless it says so.
 pub type Event =
@@ -26,6 +27,8 @@ pub type Event =
   | sealed_at_broker(Text)
   | rewritten(Party, number: Text, ids: Text)
   | turned(Party, number: Text, port: Text)
+  | corrected_at_broker(set: Text)
+  | broker_unreadable
 
 // `made` has the name of the server for each amendment that was made. A test whose sets aren't the
 // samples, or whose reversal may restore a bad load, clears `checks_loads` and checks them itself.
@@ -36,6 +39,7 @@ pub shared type FakeServers {
   pub broker_script: List<Mood> = [],
   pub made: List<Text> = [],
   pub checks_loads: Bool = true,
+  pub is_broker_readable: Bool = true,
   late: Map<Text, Amendment> = Map(),
 }
 
@@ -51,6 +55,7 @@ pub FakeServers is Peers {
 
     match (request.peer[..], request.route) {
       ("carrier", ["GET", "bookings", "SGN1"]) => FakeResponse { body: json.encode(@shown.booking) }
+      ("broker", ["GET", _, _]) if not @is_broker_readable => FakeResponse { status: 503 }
       ("broker", ["GET", "packing-lists", "SGN1"]) => FakeResponse {
         body: json.encode(@shown.list),
       }
@@ -80,7 +85,7 @@ fn FakeServers.amend(edit self, request: PeerRequest) -> FakeResponse {
       return FakeResponse { status: 422, body: `{"error": "it's closed"}` }
     }
     :refuses_after(event) => {
-      happen(edit @shown, event)
+      @meet(event)
       return FakeResponse { status: 422, body: `{"error": "it's closed"}` }
     }
     :ignores => return FakeResponse {}
@@ -88,8 +93,9 @@ fn FakeServers.amend(edit self, request: PeerRequest) -> FakeResponse {
       @late[request.peer] = amendment
       return FakeResponse { status: 500 }
     }
-    :makes_the_late_one => {
+    :makes_the_late_one | :makes_the_late_one_then(_) => {
       @make_late(request.peer)
+      if mood is :makes_the_late_one_then(event) { @meet(event) }
       return FakeResponse { status: 409, body: `{"error": "it has changed"}` }
     }
     :asks_for_an_hour(status) => return FakeResponse { status, headers: [("retry-after", "3600")] }
@@ -105,7 +111,7 @@ fn FakeServers.amend(edit self, request: PeerRequest) -> FakeResponse {
   }
 
   @made.push(request.peer)
-  if mood is :accepts_then(event) { happen(edit @shown, event) }
+  if mood is :accepts_then(event) { @meet(event) }
   FakeResponse { status: if mood is :accepts_without_reply { 0 } else { 200 } }
 }
 
@@ -119,9 +125,8 @@ pub fn FakeServers.make_late(edit self, server: Str) {
   }
 }
 
-pub fn FakeServers.meet(edit self, event: Event) { happen(edit @shown, event) }
-
-fn happen(edit shown: Records, event: Event) {
+pub fn FakeServers.meet(edit self, event: Event) {
+  edit shown = @shown
   match event {
     :sealed(number) => for edit each in shown.booking.containers {
       if each.number == number { each.sealed = true }
@@ -147,9 +152,19 @@ fn happen(edit shown: Records, event: Event) {
     :turned(:broker, number, port) => for edit each in shown.list.containers {
       if each.number == number { each.port = port }
     }
+    :corrected_at_broker(set) => for edit each in shown.list.containers {
+      if edit each.cartons.first_where(one => one.set == set) is some(carton) { carton.kg += 0.5 }
+    }
+    :broker_unreadable => {
+      @is_broker_readable = false
+      return
+    }
   }
 
-  if event is :sealed_at_broker(_) | :rewritten(:broker, _, _) | :turned(:broker, _, _) {
+  if event is :sealed_at_broker(_)
+      | :rewritten(:broker, _, _)
+      | :turned(:broker, _, _)
+      | :corrected_at_broker(_) {
     shown.list.version += 1
   } else {
     shown.booking.version += 1

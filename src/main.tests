@@ -1588,6 +1588,133 @@ test "whatever fails, the next run finishes a cancellation" {
   })
 }
 
+// ## A broker that may have made an unfinished run's amendment
+
+const demo_as_planned = "SGNU1000011: H-1 H-2, SGNU2000022: H-3 T-1 T-2"
+const demo_as_at_first = "SGNU1000011: H-1 H-2, SGNU2000022: H-4 T-3 T-4"
+
+fn refused_run() -> CommandResult {
+  Peers.broker_script = [:refuses]
+  run()
+}
+
+// Both servers make the amendment, but the run can't see that the broker has.
+fn run_without_confirmation() {
+  Peers.broker_script = [:accepts_then(:broker_unreadable)]
+  expect run().exit_code == 4 and Peers.listed() == Peers.booked()
+  Peers.is_broker_readable = true
+}
+
+fn expect_the_plan_to_stand(result: CommandResult) {
+  expect Peers.booked() == demo_as_planned and result.exit_code == 4
+  expect result.stdout.contains(
+    "MAY STILL STAND: someone else has changed the records since an earlier run amended SGNU2000022."
+  )
+}
+
+test "a refusal doesn't undo an amendment that the broker has made and then corrected" {
+  with_demo(() => {
+    cancel("H-4")
+    run_without_confirmation()
+    Peers.meet(:corrected_at_broker("T-1"))
+    for _ in 0..2 { expect_the_plan_to_stand(refused_run()) }
+
+    expect_ready_with(run(), 16, "H-3 T-1 T-2")
+  })
+}
+
+test "nor one that it never made, if it has changed a container that the amendment names" {
+  with_demo(() => {
+    _ = run_with_503_from_the_broker()
+    Peers.meet(:corrected_at_broker(each("T-4", "T-1")))
+    expect_the_plan_to_stand(refused_run())
+  })
+}
+
+test "a correction from before the unfinished run doesn't stop the reversal" {
+  with_demo(() => {
+    if each(true, false) { Peers.meet(:corrected_at_broker("T-4")) }
+    _ = run_with_503_from_the_broker()
+    expect refused_run().exit_code == 1 and Peers.booked() == demo_as_at_first
+  })
+}
+
+test "after a correction to another container, a refusal undoes just what the broker hasn't made" {
+  with_servers(() => {
+    kept = [samples.container("Y", "c e"), samples.container("Z", "b f")]
+    Peers.shown = samples.records_of(kept, kept + [samples.container("X", "a")])
+    write_file("shipment.json", shipment_file("a b c f e"))
+    is_made = each(true, false)
+    if is_made { run_without_confirmation() } else { _ = run_with_503_from_the_broker() }
+
+    Peers.meet(:corrected_at_broker("b"))
+    expect refused_run().exit_code == 1
+    expect Peers.booked() == if is_made { "Y: a c, Z: b f" } else { "Y: c e, Z: b f" }
+  })
+}
+
+// The broker has answered with errors, and may yet make that run's amendment.
+fn with_a_late_amendment(story: fn()) {
+  with_demo(() => {
+    Peers.broker_script = List.filled(4, Mood.errs)
+    expect run().exit_code == 4
+    story()
+  })
+}
+
+test "if the broker refuses after an unfinished run, and then can't be read, the exit code is 4" {
+  with_a_late_amendment(() => {
+    Peers.broker_script = [
+      each(
+        Mood.makes_the_late_one_then(:broker_unreadable),
+        Mood.refuses_after(:broker_unreadable),
+      ),
+    ]
+    result = run()
+    expect Peers.booked() == demo_as_at_first
+    expect result.exit_code == 4 and result.stdout.contains("Run this again")
+
+    Peers.is_broker_readable = true
+    expect_ready_with(run(), 16, "H-3 T-1 T-2")
+  })
+}
+
+test "with no unfinished run, it's 1" {
+  with_demo(() => {
+    if each(true, false) { expect refused_run().exit_code == 1 }
+    Peers.broker_script = [:refuses_after(:broker_unreadable)]
+    expect run().exit_code == 1 and Peers.booked() == demo_as_at_first
+  })
+}
+
+test "a refusal doesn't undo an amendment that the broker makes during the run" {
+  with_a_late_amendment(() => {
+    cancel("T-2")
+    Peers.broker_script = [:makes_the_late_one]
+    expect run().exit_code == 1
+    expect Peers.booked() == demo_as_planned and Peers.listed() == demo_as_planned
+  })
+}
+
+test "nor one that it makes and corrects during the run" {
+  with_a_late_amendment(() => {
+    Peers.broker_script = [:makes_the_late_one_then(:corrected_at_broker("T-1"))]
+    expect_the_plan_to_stand(run())
+  })
+}
+
+test "an amendment that the broker makes after a reversal is owned up to, even if it's corrected" {
+  with_a_late_amendment(() => {
+    expect refused_run().exit_code == 1
+    Peers.make_late("broker")
+    if each(false, true) { Peers.meet(:corrected_at_broker("T-1")) }
+
+    write_file("shipment.json", each(demo.file_and(demo.cancelled("T-2")), demo_without("T-1")))
+    result = refused_run()
+    expect result.exit_code == 4 and result.stdout.ends_with(may_stand("SGNU2000022", "broker"))
+  })
+}
+
 // ## Drawn shipments
 
 fn with_shipment(shipment: Shipment, story: fn()) {
