@@ -33,6 +33,7 @@ pub type Event =
 // `made` has the name of the server for each amendment that was made. A test whose sets aren't the
 // samples, or whose reversal may restore a bad load, clears `checks_loads` and checks them itself.
 // `late` has the last amendment that each server answered with an error, which it may yet make.
+// `declared` has the sets that the broker last took for each container, from any amendment.
 pub shared type FakeServers {
   pub shown: Records,
   pub carrier_script: List<Mood> = [],
@@ -40,6 +41,7 @@ pub shared type FakeServers {
   pub made: List<Text> = [],
   pub checks_loads: Bool = true,
   pub is_broker_readable: Bool = true,
+  pub declared: Map<Text, List<Text>> = Map(),
   late: Map<Text, Amendment> = Map(),
 }
 
@@ -107,7 +109,7 @@ fn FakeServers.amend(edit self, request: PeerRequest) -> FakeResponse {
     expect_what_was_sealed_in(@shown, amendment)
     if @checks_loads { expect_good_loads(@shown.booking, amendment) }
   } else {
-    amend_list(edit @shown, amendment)
+    @amend_list(amendment)
   }
 
   @made.push(request.peer)
@@ -121,7 +123,7 @@ pub fn FakeServers.make_late(edit self, server: Str) {
   if server == "carrier" {
     if amendment.version == @shown.booking.version { amend_booking(edit @shown, amendment) }
   } else if amendment.version == @shown.list.version {
-    amend_list(edit @shown, amendment)
+    @amend_list(amendment)
   }
 }
 
@@ -206,8 +208,10 @@ fn expect_good_loads(booking: Booking, amendment: Amendment) {
   expect booking.containers.all(each => each.cartons.size == 2 * set_ids(each.cartons).size)
 }
 
-fn amend_list(edit shown: Records, amendment: Amendment) {
+fn FakeServers.amend_list(edit self, amendment: Amendment) {
+  edit shown = @shown
   for change in amendment.containers {
+    @declared[change.number] = set_ids(change.cartons).sorted()
     expect not shown.list.containers.any(each => each.number == change.number and each.sealed)
     port = change.port else port_in(shown.list.contents(), change.number)
     shown.list.containers.retain(each => each.number != change.number)

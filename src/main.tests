@@ -5,6 +5,7 @@ import server/scenarios {
   Behavior, CommandResult, Peers, checkpoint, read_file, run_command, wait, set_peer,
   set_peer_behavior, write_file,
 }
+import ./cargo { set_ids }
 import ./demo { edited }
 import ./drawn { Shipment }
 import ./fake_servers { Event, Mood, environment, shipment_file }
@@ -1712,6 +1713,76 @@ test "an amendment that the broker makes after a reversal is owned up to, even i
     write_file("shipment.json", each(demo.file_and(demo.cancelled("T-2")), demo_without("T-1")))
     result = refused_run()
     expect result.exit_code == 4 and result.stdout.ends_with(may_stand("SGNU2000022", "broker"))
+  })
+}
+
+// A run, and what the broker does before it and during it.
+data BrokersTurn { is_late_one_made: Bool, corrected: SetId?, slipped: SetId?, reply: BrokersReply }
+
+type SetId = a | b | c | d | e
+
+type BrokersReply = accepts_unseen | errs | refuses(Aftermath) | makes_the_late_one(Aftermath)
+
+type Aftermath = nothing | unreadable | corrected(SetId)
+
+fn BrokersReply.script(self) -> List<Mood> {
+  match self {
+    :accepts_unseen => [:accepts_then(:broker_unreadable)]
+    :errs => List.filled(4, Mood.errs)
+    :refuses(then) => [then.event().map(event => Mood.refuses_after(event)) else :refuses]
+    :makes_the_late_one(then) => [
+      then.event().map(event => Mood.makes_the_late_one_then(event)) else :makes_the_late_one,
+    ]
+  }
+}
+
+fn Aftermath.event(self) -> Event? {
+  match self {
+    :nothing => none
+    :unreadable => :broker_unreadable
+    :corrected(set) => :corrected_at_broker(set.name)
+  }
+}
+
+// The containers where the booking doesn't have the sets that the broker last took from a run.
+fn apart_from_declared(booking: Booking) -> List<Text> {
+  booking.containers
+    .filter(
+      each => Peers.declared.get(each.number) is some(ids) and ids != set_ids(each.cartons).sorted()
+    )
+    .map(each => each.number)
+}
+
+test "whatever the broker does, no reversal knowingly undoes what it took, or hides a doubt" (
+  turns: [BrokersTurn; 4],
+) {
+  with_servers(() => {
+    kept = [samples.container("Z", "d b"), samples.container("Y", "c e")]
+    Peers.shown = samples.records_of(kept, kept + [samples.container("X", "a")])
+    Peers.checks_loads = false
+
+    var is_any_unfinished = false
+    for turn in turns {
+      Peers.is_broker_readable = true
+      if turn.is_late_one_made { Peers.make_late("broker") }
+      if turn.corrected is some(set) { Peers.meet(:corrected_at_broker(set.name)) }
+      write_file("shipment.json", shipment_file("a b d c e", turn.slipped?.name else ""))
+      Peers.broker_script = turn.reply.script()
+
+      found = copy Peers.shown.booking
+      result = run()
+      apart = apart_from_declared(Peers.shown.booking)
+      if result.exit_code == 1 { expect apart.is_empty() }
+      if result.stdout.contains("the broker refused") {
+        if Peers.is_broker_readable {
+          expect apart.all(number => apart_from_declared(found).has(number))
+        } else if is_any_unfinished {
+          expect result.exit_code == 4 and result.stdout.contains("Run this again")
+        }
+      }
+
+      is_any_unfinished = result.exit_code == 4 or (is_any_unfinished and result.exit_code == 1)
+    }
   })
 }
 
