@@ -30,6 +30,8 @@
 10. No container is rerouted unasked.
 11. A cancelled set is never given room, and is never promised for later. A shipment is never called
     ready with one in an open container.
+12. A reversal never knowingly undoes what the broker has taken, and never exits with 1 while that's
+    in doubt.
 
 ## Other rules
 - The servers' APIs are those in README.md. The command depends on one thing in them: an amendment
@@ -46,7 +48,8 @@
   than the carrier had, nothing is reversed, and the run says so. But if the broker can't be read
   just then, its new seal isn't known, and the reversal goes ahead.
 - If the carrier seals a container between the two amendments, the broker still gets its amendment,
-  which lists what was sealed in. If the broker refuses it, nothing is reversed, and the run says so.
+  which lists what was sealed in. If the broker refuses it, nothing is reversed, and the run says
+  so.
 - Only the run that was under way when the broker sealed a container changes it back. A later one
   finds that the servers differ about a sealed container, and stops.
 - A sealed container's load by the file is all the cartons that the file gives its sets. Exactly at
@@ -77,11 +80,21 @@
   5xx, or refuses only after one of those, or says yes and doesn't show the change. The run exits
   with 4, and nothing is reversed until a later run is refused.
 - A reversal restores what the carrier had, even if that was overloaded or had a set that has
-  slipped or is cancelled. It also undoes earlier runs that never got the broker's yes. If this
-  run's plan has already undone them, the report says that the carrier is back as it was.
+  slipped or is cancelled. It also undoes unfinished runs that the broker hasn't taken, going by a
+  reading of the broker after its refusal. If this run's plan has already undone them, the report
+  says that the carrier is back as it was.
 - If someone else has changed the carrier's cartons since those runs, only this run is reversed. The
   report names each container where an earlier amendment may still stand, and the exit code is 4,
   until the servers agree about it.
+- It's the same if someone else has changed, at the broker, a container that those runs' amendments
+  name at either server. That lasts until a run finishes, or the broker shows one of their plans or
+  its old list again. A change to any other container plays no part.
+- An older journal doesn't have the broker's list, so the broker is supposed to have had what the
+  carrier did. If the servers already differed, that counts as someone else's change.
+- A run that a later one has reversed is still unfinished, since its amendment may yet reach the
+  broker.
+- If an earlier run is unfinished, and the broker refuses, the run says "Run this again" and exits
+  with 4 unless it can read the broker before the reversal, and both servers for the report.
 - After a run that was refused or cut short, the next sends each server an amendment even if it's
   empty, so that an old one can't arrive late and take effect. A server that answers 422 to an empty
   one is taken to be closed to the old one too.
@@ -91,8 +104,10 @@
   that are still booked, that aren't back as they were, and that the servers differ about. If there
   are any, it exits with 4, and its last line names them in the booking's order. It goes by the last
   reading of both servers that it could get, unless it has amended the carrier since.
-- If there are none, but the broker has made an unfinished run's amendment late and the carrier has
-  been taken back, that line says "at the broker".
+- If there are none, but the broker may have made an unfinished run's amendment that the carrier
+  doesn't match, that line says "at the broker". That's so if the broker shows the amendment in a
+  container, or someone else has changed that container there and either server has the plan's sets
+  in it.
 - A run that was refused and left nothing standing doesn't count as unfinished, so someone else's
   later change is never put down to it.
 - If the journal is damaged, a run that would stop for a person exits with 3, unless the servers

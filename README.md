@@ -28,6 +28,14 @@ It's always safe to run it again, even after a crash. It keeps a journal of unfi
 `$XDG_STATE_HOME/furniture-amendments`, or else `~/.local/state/furniture-amendments`. Runs for the
 same booking that share that folder take turns.
 
+If the broker refuses, the reversal also undoes any unfinished runs that the broker hasn't taken.
+There's a limit to that. Once someone else has changed, at the broker, a container that an
+unfinished run's amendment names, the command can't tell whether the broker took that amendment. So
+it undoes only this run, even if the broker never did, names the containers where the amendment may
+still stand, and exits with 4. It's the same after someone else's change at the carrier. If the
+broker refuses after an unfinished run, and then can't be read, the reversal goes ahead, but the
+exit code is 4. Run it again.
+
 ## The shipment file
 [demo/shipment.json](demo/shipment.json) is an example. It has:
 - `booking`: the booking's reference, which both servers know it by.
@@ -142,8 +150,8 @@ that's empty at both.
   after the carrier has refused or failed to confirm.
 - No amendment or reversal names a container that's sealed in the records it was worked out from.
   For a reversal, those are a new reading of the carrier and the run's first reading of the broker.
-  If the broker shows a newer seal, a reversal gives that container only what was sealed in. If the
-  broker can't be read just then, the reversal goes ahead.
+  If the broker shows a newer seal after its refusal, a reversal gives that container only what was
+  sealed in. If the broker can't be read just then, the reversal goes ahead.
 - A dry run sends no amendment. Any other run saves the journal before it sends one.
 
 **The reversal**
@@ -152,9 +160,13 @@ that's empty at both.
   container that would change is sealed.
 - It gives each container that's still booked the cartons and the port that this run found there. An
   empty container that has since lost its port isn't given one back.
-- If the run found an unfinished run's plan at the carrier, the reversal goes back further: to an
-  unfinished plan that the broker shows exactly, or else to before those runs. So it can undo a plan
-  that the broker took and has since corrected (bug 1 in REVIEWS.md).
+- If the run found an unfinished run's plan at the carrier, the reversal may go back further. That
+  depends on the containers that those runs named, as the broker has them after its refusal, or at
+  the start of the run if it can't be read. If they're as in an unfinished plan, it goes back to
+  that plan. If they're as the journal says that they were, it goes back to before those runs.
+  Otherwise it undoes only this run.
+- If an earlier run is unfinished, and the broker refuses and then can't be read, the exit code is
+  4.
 - It only counts as made if the carrier's record shows it. If it's needed and isn't made, the exit
   code is 4.
 - If a server's last answer to an amendment is a 5xx, it hasn't refused.
@@ -165,13 +177,13 @@ that's empty at both.
   carrier. That means that the journal has an amendment of a booked container, the carrier doesn't
   have it back as it was, and the servers differ about it.
 - The same rule is only tested for a run that stops for a person or that the broker refuses. So is
-  noticing an amendment that stands at the broker, and that can be missed (bug 1 in REVIEWS.md).
+  noticing an amendment that stands at the broker.
 - The warning of an earlier amendment names only booked containers that the servers differ about.
   That our amendment is the cause is only tested.
 - The rules on unfinished runs rely on the journal. That it's written and read back correctly, keeps
-  the right containers, and lasts until a run finishes is only tested. So are noticing that someone
-  else's change has left an earlier amendment standing, and going by a run's first reading of the
-  servers only if a second fails.
+  the right containers and list, and lasts until a run finishes is only tested. So are noticing that
+  someone else's change has left an earlier amendment standing, and going by a run's first reading
+  of the servers only if a second fails.
 
 **Checked on every run:** a record lists no container twice, each weight and volume is in range, and
 each set has cartons, which all bear its id.
@@ -187,7 +199,8 @@ The tests run the command against fake servers with lost and late replies, seals
 run, kills, power cuts and two runs at once. They also run it on generated shipments, with mixed
 sets, containers, ports and cancellations and servers that disagree, and check the result against a
 plain model of the rules. Generated histories of four runs, with other people's changes in between,
-check that no exit code 1 hides an amendment of ours. A script runs it over real sockets on 40,000
-sets in 1,000 containers: plain, with ports and with cancellations. Each of those takes 7 to 10
-seconds and under 400 MB. Planning takes longer the more due dates there are: 30 seconds for that
-many sets on 365 dates, and a tenth of a second for 2,000 sets on 180.
+check that no exit code 1 hides an amendment of ours, and that no reversal undoes what the broker
+took. A script runs it over real sockets on 40,000 sets in 1,000 containers: plain, with ports and
+with cancellations. Each of those takes 7 to 10 seconds and under 400 MB. Planning takes longer the
+more due dates there are: 30 seconds for that many sets on 365 dates, and a tenth of a second for
+2,000 sets on 180.

@@ -6,10 +6,11 @@ import ./records {
 }
 import ./servers { Servers }
 
+// `is_blind` means that the broker couldn't be read before the reversal.
 pub type Outcome =
   | done
   | carrier_refused(reason: Text)
-  | broker_refused(reason: Text, Reversal)
+  | broker_refused(reason: Text, Reversal, is_blind: Bool)
   | unconfirmed(party: Party, reason: Text)
 
 // `undone_by_plan` means that this run's own amendment took back what an earlier run had sent.
@@ -19,12 +20,13 @@ pub fn Outcome.message(self) -> Text {
   match self {
     :done => "both servers accepted the plan"
     :carrier_refused(reason) => "the carrier refused ({reason}), so nothing was amended"
-    :broker_refused(reason, :reversed) =>
+    :broker_refused(reason, :reversed, _) =>
       "the broker refused ({reason}), so the carrier's amendment was reversed"
-    :broker_refused(reason, :not_needed) => "the broker refused ({reason}), so nothing was amended"
-    :broker_refused(reason, :undone_by_plan) =>
+    :broker_refused(reason, :not_needed, _) =>
+      "the broker refused ({reason}), so nothing was amended"
+    :broker_refused(reason, :undone_by_plan, _) =>
       "the broker refused ({reason}), and the carrier is back to what it had before an earlier run"
-    :broker_refused(reason, :not_reversed(cause)) =>
+    :broker_refused(reason, :not_reversed(cause), _) =>
       "the broker refused ({reason}), and THE CARRIER'S AMENDMENT MAY STILL STAND: {cause}"
     :unconfirmed(party, reason) =>
       "the {party.name} didn't confirm its amendment ({reason}). Run this again to finish"
@@ -33,7 +35,15 @@ pub fn Outcome.message(self) -> Text {
 
 // Whether this run may have left one server amended and the other not.
 pub fn Outcome.is_unfinished(self) -> Bool {
-  self is :unconfirmed(_, _) | :broker_refused(_, :not_reversed(_))
+  self is :unconfirmed(_, _) | :broker_refused(_, :not_reversed(_), _)
+}
+
+// After a refusal, only a reading of the broker can show that it hasn't made an unfinished run's
+// amendment. That takes one before the reversal, and the one for the report.
+pub fn Outcome.is_in_doubt(self, earlier: Entry?, is_read_again: Bool) -> Bool {
+  self is :broker_refused(_, _, is_blind)
+    and journal.is_unfinished(earlier)
+    and (is_blind or not is_read_again)
 }
 
 // `earlier` is what `history` has now.
@@ -79,36 +89,30 @@ pub fn carry_out(
     }
   }
 
-  // A refusal by the broker always leads to the reversal, and nothing else does.
-  claim not (Servers.amend(party: :broker) returned :refused(_)) or reverse_amendment called
-  claim before reverse_amendment(_, _, _, _) { Servers.amend(party: :broker) returned :refused(_) }
-
-  // The reversal is from this plan to the original that was saved in the journal.
-  claim before reverse_amendment(_, shown, target, original) {
-    identical(shown, found)
-      and target == planned.contents()
-      and last Journal.save(_, entry) returned _
-      and original == entry.original
-  }
-
   claim before Journal.save(_, entry) {
     entry == journal.next_entry(earlier, found, planned.contents())
   }
 
-  // A refusal by the broker is always reported, with what became of the reversal. That doesn't
-  // count as made while the journal says that a part of an earlier run's amendment may stand.
-  claim if succeeds and result is :broker_refused(_, reversal) {
-    last reverse_amendment returned latest
-      and last Journal.save(_, entry) returned _
-      and if entry.stranded.size == 0 { reversal == latest } else { reversal is :not_reversed(_) }
+  // A refusal by the broker always leads to the reversal of this plan, and nothing else does.
+  claim not (Servers.amend(party: :broker) returned :refused(_)) or after_refusal called
+  claim before after_refusal(_, unfinished, shown, target, _) {
+    Servers.amend(party: :broker) returned :refused(_)
+      and unfinished == earlier
+      and identical(shown, found)
+      and target == planned.contents()
+  }
+
+  // It's always reported, with what became of the reversal.
+  claim if succeeds and result is :broker_refused(_, _, _) {
+    last after_refusal returned outcome and outcome == result
   }
 
   claim if succeeds {
-    (result is :broker_refused(_, _)) == (Servers.amend(party: :broker) returned :refused(_))
+    (result is :broker_refused(_, _, _)) == (Servers.amend(party: :broker) returned :refused(_))
   }
 
   // The report only says that nothing was amended if no server may have changed a container.
-  claim if succeeds and result is :carrier_refused(_) | :broker_refused(_, :not_needed) {
+  claim if succeeds and result is :carrier_refused(_) | :broker_refused(_, :not_needed, _) {
     every Servers.amend(_, _, _, changes) returned answer {
       answer is :refused(_) or changes.size == 0
     }
@@ -127,8 +131,7 @@ pub fn carry_out(
   asks_broker = earlier is not none or not for_broker.is_empty()
   if not asks_carrier and not asks_broker { return :done }
 
-  entry = journal.next_entry(earlier, found, target)
-  history.save(entry)
+  history.save(journal.next_entry(earlier, found, target))
 
   if asks_carrier {
     match api.amend(:carrier, found, for_carrier) {
@@ -141,10 +144,7 @@ pub fn carry_out(
   if asks_broker {
     match api.amend(:broker, found, for_broker) {
       :accepted => {}
-      :refused(reason) => {
-        reversal = reverse_amendment(api, found, target, entry.original)
-        return :broker_refused(reason, reversal.allowing_for(entry.stranded))
-      }
+      :refused(reason) => return after_refusal(api, earlier, found, target, reason)
       // The broker may yet make this amendment, so a reversal could be what sets the two apart.
       :unconfirmed(reason) => return :unconfirmed(:broker, reason)
     }
@@ -154,23 +154,71 @@ pub fn carry_out(
   :done
 }
 
-// A reversal keeps someone else's change, and with it whatever an earlier run had left `stranded`.
-fn Reversal.allowing_for(take self, stranded: [Text]) -> Reversal {
+// The broker is read again first, since it may have refused because it had just sealed a container,
+// or made an unfinished run's amendment.
+fn after_refusal(
+  api: Servers,
+  earlier: Entry?,
+  found: Records,
+  target: [Contents],
+  reason: Str,
+) -> Outcome {
+  proved require are_distinct(target)
+
+  // How far back the reversal goes is worked out from the latest reading of the broker.
+  claim before journal.next_entry(unfinished, shown, plan) {
+    unfinished == earlier
+      and plan == target
+      and shown.booking == found.booking
+      and ((last Servers.read_list returned list and shown.list == list)
+        or (Servers.read_list failed and shown.list == found.list))
+  }
+
+  claim before reverse_amendment(_, shown, list, plan, original) {
+    identical(shown, found)
+      and plan == target
+      and last journal.next_entry(_, latest, _) returned entry
+      and list == latest.list
+      and original == entry.original
+  }
+
+  // It doesn't count as made while a part of an earlier run's amendment may stand.
+  claim result is :broker_refused(_, reversal, is_blind)
+    and is_blind == (Servers.read_list failed)
+    and last reverse_amendment returned latest
+    and last journal.next_entry returned entry
+    and if entry.stranded.size == 0 { reversal == latest } else { reversal is :not_reversed(_) }
+
+  // A broker that has refused may well be down, and that mustn't stop the reversal.
+  (list, is_blind) = (api.read_list(), false) catch _ { (copy found.list, true) }
+  now = Records { ..found, list }
+  entry = journal.next_entry(earlier, now, target)
+  reversal = reverse_amendment(api, found, now.list, target, entry.original)
+
+  is_overwritten = earlier?.is_overwritten(now) else false
+  changed = if is_overwritten { "packing list" } else { "booking" }
+  :broker_refused(reason, reversal.allowing_for(entry.stranded, changed), is_blind)
+}
+
+// A reversal keeps someone else's change to a `record`, and with it whatever an earlier run had
+// left `stranded`.
+fn Reversal.allowing_for(take self, stranded: [Text], record: Str) -> Reversal {
   claim if stranded.size == 0 { result == self } else { result is :not_reversed(_) }
 
   if stranded.is_empty() or self is :not_reversed(_) { return self }
   :not_reversed(
-    "someone else has changed the booking since an earlier run amended {stranded.join(", ")}"
+    "someone else has changed the {record} since an earlier run amended {stranded.join(", ")}"
   )
 }
 
 const sealed_since = "an amended container has been sealed since"
 
 // Takes the carrier from `target` back to `original`. It's all or nothing, since reversing just
-// some containers could put a set in two.
+// some containers could put a set in two. `list` is the latest reading of the broker.
 fn reverse_amendment(
   api: Servers,
   found: Records,
+  list: PackingList,
   target: [Contents],
   original: [Contents],
 ) -> Reversal {
@@ -185,14 +233,11 @@ fn reverse_amendment(
   claim after Servers.read_booking(_) returned booking {
     not can_be_reversed(booking, found, target, original)
       or Servers.amend called
-      or any Servers.read_list(_) returned list { seals_other_contents(list, booking, original) }
+      or seals_other_contents(list, booking, original)
   }
 
-  // The broker is asked for its seals again, and a container with a new one only gets what's in it.
-  claim before Servers.amend(_, _, _, changes) {
-    Servers.read_list called
-      and every Servers.read_list(_) returned list { list.has_sealed_in(changes) }
-  }
+  // A container with a new seal at the broker only gets what's in it.
+  claim before Servers.amend(_, _, _, changes) { list.has_sealed_in(changes) }
 
   // What's sent takes the booking, as it has just been read, from the plan back to the original.
   claim before Servers.amend(_, party, now, changes) {
@@ -221,9 +266,6 @@ fn reverse_amendment(
   now = Records { ..found, booking }
   changes =
     now.changes_for(:carrier, booking.filled_from(original)) else return :not_reversed(sealed_since)
-
-  // A broker that has refused may well be down, and that mustn't stop the reversal.
-  list = api.read_list() catch _ { found.list }
   if list.forbids(changes) { return :not_reversed(sealed_since) }
 
   match api.amend(:carrier, now, changes) {

@@ -29,6 +29,7 @@ pub type Event =
   | turned(Party, number: Text, port: Text)
   | corrected_at_broker(set: Text)
   | broker_unreadable
+  | broker_readable
 
 // `made` has the name of the server for each amendment that was made. A test whose sets aren't the
 // samples, or whose reversal may restore a bad load, clears `checks_loads` and checks them itself.
@@ -157,8 +158,8 @@ pub fn FakeServers.meet(edit self, event: Event) {
     :corrected_at_broker(set) => for edit each in shown.list.containers {
       if edit each.cartons.first_where(one => one.set == set) is some(carton) { carton.kg += 0.5 }
     }
-    :broker_unreadable => {
-      @is_broker_readable = false
+    :broker_unreadable | :broker_readable => {
+      @is_broker_readable = event is :broker_readable
       return
     }
   }

@@ -3,23 +3,28 @@
 import io
 import json { Json }
 import settings
-import ./cargo { Carton }
+import ./cargo { Carton, set_ids }
 import ./records {
-  Booking, Contents, has_port, Party, Records, are_distinct, fulfills, held_in, is_as_in, meets,
+  Booking, Contents, has_port, Party, Records, are_distinct, cartons_in, held_in, is_as_in, meets,
   port_given, with_ports, to_change,
 }
 
 // `original` is what a reversal restores, and `sent` has each plan that a server may have received.
 // `stranded` has the containers where `original` may itself include a part of one of those plans.
-// `relisted` has those where one of the plans was a change for the broker.
+// `relisted` has those where one of the plans was a change for the broker. `listed` is the broker's
+// list that they were to change, which an older journal doesn't have.
 pub data Entry {
   original: List<Contents>,
   sent: List<List<Contents>>,
   stranded: List<Text> = [],
   relisted: List<Text> = [],
+  listed: List<Contents>? = none,
 }
 
 Entry is Json { is_saved = true }
+
+// A run that was refused, and left nothing standing, leaves an entry with no plan.
+pub fn is_unfinished(earlier: Entry?) -> Bool { earlier is some(entry) and entry.sent.size > 0 }
 
 // Returns the entry to save before sending `target`.
 pub fn next_entry(earlier: Entry?, found: Records, target: [Contents]) -> Entry {
@@ -40,19 +45,27 @@ pub fn next_entry(earlier: Entry?, found: Records, target: [Contents]) -> Entry 
     container.port is none or port_given(result.original, container.number) is not none
   }
 
-  var relisted = to_change(:broker, found.list.contents(), target)
+  listed = found.list.contents()
+  var relisted = to_change(:broker, listed, target)
   unfinished = earlier
-    else return Entry { original: found.booking.contents(), sent: [copy target], relisted }
+    else return Entry { original: found.booking.contents(), sent: [copy target], relisted, listed }
   original = original_after(unfinished, found)
 
   var sent = unfinished.sent
   sent.push_unique(copy target)
   for number in unfinished.relisted { relisted.push_unique(number) }
-  Entry { original, sent, stranded: stranded_in(original, unfinished, found), relisted }
+  Entry {
+    original,
+    sent,
+    stranded: stranded_in(original, unfinished, found),
+    relisted,
+    // The older list is kept, so that later runs see someone else's change too.
+    listed: if unfinished.is_overwritten(found) { unfinished.listed } else { listed },
+  }
 }
 
 // If the carrier shows a plan of ours, a reversal has to undo the run that sent it too, but no plan
-// that the broker has taken. Whatever else it shows is someone else's work, and stays.
+// that the broker has taken, or may have. Whatever else it shows is someone else's work, and stays.
 fn original_after(unfinished: Entry, found: Records) -> List<Contents> {
   claim is_original_after(result, unfinished, found)
 
@@ -61,21 +74,70 @@ fn original_after(unfinished: Entry, found: Records) -> List<Contents> {
   booked = found.booking.contents()
   first = with_ports(unfinished.original, booked)
   if not unfinished.sent.any(plan => found.booking.holds(with_ports(plan, first))) { return booked }
+  if unfinished.is_overwritten(found) { return booked }
 
   // The plan is restored, and not the broker's list, whose ports may not be the carrier's.
   taken = unfinished.last_taken(found) else return first
   with_ports(taken, first)
 }
 
-// Returns the latest of our plans that the broker shows.
+// Returns the latest of our plans that the broker shows. Only the containers that were named count,
+// since a change to any other says nothing about our amendments.
 fn Entry.last_taken(self, found: Records) -> List<Contents>? {
-  claim if result is some(plan) { @sent.has(plan) and found.shows(:broker, plan) }
-  claim if result is none {
-    every plan in @sent { not (are_distinct(plan) and found.shows(:broker, plan)) }
+  claim if result is some(plan) { @sent.has(plan) and @is_taken(plan, found) }
+  claim if @is_sound() and result is none {
+    every plan in @sent { not @is_taken(plan, found) }
   }
 
-  listed = found.list.contents()
-  @sent.last_where(plan => fulfills(:broker, listed, plan))
+  (listed, named) = (found.list.contents(), @named())
+  @sent.last_where(plan => not to_change(:broker, listed, plan).any(number => named.has(number)))
+}
+
+// Whether someone else's change at the broker hides whether it made one of our amendments.
+pub fn Entry.is_overwritten(self, found: Records) -> Bool {
+  claim if @is_sound() {
+    result
+      == (not @is_listed_as_before(found) and every plan in @sent { not @is_taken(plan, found) })
+  }
+
+  named = @named()
+  @changed_at_broker(found).any(number => named.has(number)) and @last_taken(found) is none
+}
+
+// Returns the containers that the broker no longer has as it did.
+fn Entry.changed_at_broker(self, found: Records) -> List<Text> {
+  claim if @is_sound() {
+    every number: Text { result.has(number) == not @was_listed(found, number) }
+  }
+
+  now = found.list.contents()
+
+  // With an older journal, the broker is supposed to have had what the carrier did.
+  listed = @listed else return to_change(:broker, now, @original)
+    .filter(number => @original.any(each => each.number == number))
+
+  // A container that has gained a port has changed too, unless there were no ports at the time.
+  changed = to_change(:broker, now, listed)
+  if @original.all(each => each.port is none) { return changed }
+  changed + to_change(:broker, listed, now)
+}
+
+// Returns the containers that an amendment named, at either server.
+fn Entry.named(self) -> Set<Text> {
+  claim every number: Text {
+    if @names(number) { result.has(number) }
+  }
+
+  claim if @is_sound() {
+    every number in result { @names(number) }
+  }
+
+  Set.of(@relisted + @amended())
+}
+
+// Returns those that were named at the carrier.
+fn Entry.amended(self) -> List<Text> {
+  @sent.flat_map(plan => to_change(:carrier, @original, plan))
 }
 
 // Returns the containers that an unfinished run amended, and that going back to `original` leaves
@@ -95,15 +157,15 @@ fn Entry.unrestored_in(self, booked: [Contents]) -> List<Text> {
     }
   }
 
-  amended = Set.of(@sent.flat_map(plan => to_change(:carrier, @original, plan)))
+  amended = Set.of(@amended())
   to_change(:carrier, booked, @original).filter(number => amended.has(number)) + @stranded
 }
 
 // The containers where an unfinished run's amendment may stand at one server and not the other.
 pub data Standing { party: Party, containers: List<Text> }
 
-// That's nearly always the carrier. It's the broker if that made an amendment late, and the carrier
-// has been taken back.
+// That's nearly always the carrier. It's the broker if that may have made an amendment, and the
+// carrier has been taken back or needed none.
 pub fn Entry.standing(self, shown: Records) -> Standing? {
   claim every number: Text {
     if @may_stand_at_carrier(shown, number) {
@@ -123,11 +185,22 @@ pub fn Entry.standing(self, shown: Records) -> Standing? {
   if not at_carrier.is_empty() { return Standing { party: :carrier, containers: at_carrier } }
 
   untaken = @sent.map(plan => to_change(:broker, shown.list.contents(), plan))
+  changed = @changed_at_broker(shown)
   at_broker = disputed.filter(number => {
-    @relisted.has(number) and untaken.any(numbers => not numbers.has(number))
+    @relisted.has(number)
+      and (untaken.any(numbers => not numbers.has(number))
+        or (changed.has(number) and @has_planned_sets(shown, number)))
   })
 
   if at_broker.is_empty() { none } else { Standing { party: :broker, containers: at_broker } }
+}
+
+// Whether either server has a plan's sets in this container, whatever their cartons are now.
+fn Entry.has_planned_sets(self, shown: Records, number: Str) -> Bool {
+  planned = @sent.map(plan => set_ids(cartons_in(plan, number)).sorted())
+  booked = shown.booking.containers.first_where(each => each.number == number)?.cartons else []
+  listed = shown.list.containers.first_where(each => each.number == number)?.cartons else []
+  planned.has(set_ids(booked).sorted()) or planned.has(set_ids(listed).sorted())
 }
 
 // An unfinished run changed the container, it's still booked, it isn't back as it was, and the
@@ -164,19 +237,57 @@ spec fn Entry.is_copy_of(self, plan: [Contents], booking: Booking, contents: [Co
   }
 }
 
+// This only fails for a journal that's been edited to have a container twice in one list.
+spec fn Entry.is_sound(self) -> Bool {
+  are_distinct(@original)
+    and @sent.all(plan => are_distinct(plan))
+    and if @listed is some(listed) { are_distinct(listed) }
+}
+
+spec fn Entry.names(self, number: Text) -> Bool {
+  @relisted.has(number) or any plan in @sent { not meets(:carrier, @original, plan, number) }
+}
+
+spec fn Entry.is_taken(self, plan: [Contents], found: Records) -> Bool {
+  every number: Text {
+    if @names(number) { found.meets(:broker, plan, number) }
+  }
+}
+
+spec fn Entry.was_listed(self, found: Records, number: Text) -> Bool {
+  match @listed {
+    some(listed) => found.meets(:broker, listed, number)
+      and (@original.all(each => each.port is none)
+        or has_port(
+          :broker,
+          held_in(listed, number),
+          port_given(listed, number),
+          found.list.port_of(number),
+        ))
+    none => found.meets(:broker, @original, number) or @original.all(each => each.number != number)
+  }
+}
+
+spec fn Entry.is_listed_as_before(self, found: Records) -> Bool {
+  every number: Text {
+    if @names(number) { @was_listed(found, number) }
+  }
+}
+
 // If an unfinished run put the carrier as it is, the original is a plan of ours that the broker
-// shows, or else that run's. This leaves out a journal that's been edited to list a container twice
-// in one plan.
+// shows. It's only that run's original if the broker still has each named container as it did.
 spec fn is_original_after(original: [Contents], unfinished: Entry, found: Records) -> Bool {
-  if unfinished.sent.all(plan => are_distinct(plan)) {
+  if unfinished.is_sound() {
     if not any plan in unfinished.sent { unfinished.is_shown(plan, found.booking) } {
       is_carriers_record(original, found)
-    } else if any plan in unfinished.sent { found.shows(:broker, plan) } {
+    } else if any plan in unfinished.sent { unfinished.is_taken(plan, found) } {
       any plan in unfinished.sent {
-        found.shows(:broker, plan) and unfinished.is_copy_of(plan, found.booking, original)
+        unfinished.is_taken(plan, found) and unfinished.is_copy_of(plan, found.booking, original)
       }
-    } else {
+    } else if unfinished.is_listed_as_before(found) {
       unfinished.is_copy_of(unfinished.original, found.booking, original)
+    } else {
+      is_carriers_record(original, found)
     }
   }
 }

@@ -102,7 +102,7 @@ fn amend(wanted: Orders, api: Servers) -> u8 {
     (last Journal.read returned saved and saved == earlier)
       and last amending.carry_out returned outcome
       and outcome is :carrier_refused(_)
-        | :broker_refused(_, :reversed | :not_needed | :undone_by_plan)
+        | :broker_refused(_, :reversed | :not_needed | :undone_by_plan, _)
   }
 
   // A plan is always carried out, and one that's done is always checked.
@@ -125,7 +125,17 @@ fn amend(wanted: Orders, api: Servers) -> u8 {
 
   // If the carrier's amendment may still stand without the broker's, the exit code says so.
   claim every amending.carry_out(_, _, _, _, _) returned outcome {
-    if outcome is :broker_refused(_, :not_reversed(_)) | :unconfirmed(_, _) {
+    if outcome is :broker_refused(_, :not_reversed(_), _) | :unconfirmed(_, _) {
+      succeeds and result == exit_unfinished
+    }
+  }
+
+  // So it does if the broker refuses after an unfinished run, and then can't be read.
+  claim every amending.carry_out(_, _, earlier, _, _) returned outcome {
+    if outcome is :broker_refused(_, _, is_blind)
+        and earlier is some(entry)
+        and entry.sent.size > 0
+        and (is_blind or Servers.read failed) {
       succeeds and result == exit_unfinished
     }
   }
@@ -134,7 +144,7 @@ fn amend(wanted: Orders, api: Servers) -> u8 {
   // an earlier amendment. It goes by the journal, and by the latest reading that it could get.
   claim fails
     or result != exit_not_ready
-    or amending.carry_out returned :done | :broker_refused(_, _)
+    or amending.carry_out returned :done | :broker_refused(_, _, _)
     or last own_up returned code and code == exit_not_ready
 
   claim before own_up(unfinished, shown) {
@@ -162,16 +172,21 @@ fn amend(wanted: Orders, api: Servers) -> u8 {
 
   // The records are read again, to show where they've been left.
   shown = api.read() catch e {
-    Console.print(report.no_counts(e.message()) + report.not_ready(outcome.message(), []))
-    if outcome.is_unfinished() { return exit_unfinished }
+    is_in_doubt = outcome.is_in_doubt(earlier, is_read_again: false)
+    Console.print(report.no_counts(e.message()) + report.stopped(outcome, is_in_doubt, []))
+    if outcome.is_unfinished() or is_in_doubt { return exit_unfinished }
 
     // The first reading is out of date once the carrier has been amended.
     return if outcome is :carrier_refused(_) { own_up(earlier, found) } else { exit_not_ready }
   }
 
   faults = readiness.record_faults(wanted, shown)
-  Console.print(report.carton_counts(shown) + report.not_ready(outcome.message(), faults))
-  if outcome.is_unfinished() { exit_unfinished } else { own_up(earlier, shown) }
+  is_in_doubt = outcome.is_in_doubt(earlier, is_read_again: true)
+  Console.print(report.carton_counts(shown) + report.stopped(outcome, is_in_doubt, faults))
+  if outcome.is_unfinished() { return exit_unfinished }
+
+  exit_code = own_up(earlier, shown)
+  if is_in_doubt { exit_unfinished } else { exit_code }
 }
 
 // Ends the report of a run that stopped or was refused, and returns its exit code.

@@ -817,16 +817,14 @@ test "a refused run goes by its first reading if it can't get a second" {
   })
 }
 
-test "a run that's refused because an earlier amendment has just arrived says where that stands" {
+test "a run that the carrier refuses because an earlier amendment has just arrived says so" {
   with_servers(() => {
-    script = List.filled(4, Mood.errs) + [Mood.makes_the_late_one]
-    server = each("carrier", "broker")
-    if server == "carrier" { Peers.carrier_script = script } else { Peers.broker_script = script }
+    Peers.carrier_script = List.filled(4, Mood.errs) + [Mood.makes_the_late_one]
     expect run().exit_code == 4
 
     write_file("shipment.json", shipment_file(slipped: "b"))
     result = run()
-    expect result.exit_code == 4 and result.stdout.ends_with(may_stand("Y", server))
+    expect result.exit_code == 4 and result.stdout.ends_with(may_stand("Y"))
   })
 }
 
@@ -1609,7 +1607,7 @@ fn run_without_confirmation() {
 fn expect_the_plan_to_stand(result: CommandResult) {
   expect Peers.booked() == demo_as_planned and result.exit_code == 4
   expect result.stdout.contains(
-    "MAY STILL STAND: someone else has changed the records since an earlier run amended SGNU2000022."
+    "MAY STILL STAND: someone else has changed the packing list since an earlier run amended SGNU2000022."
   )
 }
 
@@ -1716,6 +1714,43 @@ test "an amendment that the broker makes after a reversal is owned up to, even i
   })
 }
 
+test "a reversal that's made while the broker can't be read is in doubt, even if it can be later" {
+  with_a_late_amendment(() => {
+    Peers.broker_script = [:refuses_after(:broker_unreadable)]
+    Peers.carrier_script = [:accepts, :accepts_then(:broker_readable)]
+    result = run()
+    expect result.stdout.starts_with("Carton counts") and Peers.booked() == demo_as_at_first
+    expect result.exit_code == 4 and result.stdout.contains("Run this again")
+    expect refused_run().exit_code == 1
+  })
+}
+
+test "a port that the broker has since given a container counts as a change" {
+  with_reroute(() => {
+    Peers.shown.list.containers[1].port = each<Text?>("Hamburg", none)
+    _ = run_with_503_from_the_broker()
+    Peers.meet(:turned(:broker, "SGNU2000022", "Brest"))
+    expect refused_run().exit_code == 4 and Peers.booked().ends_with(for_rotterdam)
+  })
+}
+
+test "with a journal that doesn't have the broker's list, a correction is still noticed" {
+  with_demo(() => {
+    is_corrected = each(true, false)
+    if is_corrected { run_without_confirmation() } else { _ = run_with_503_from_the_broker() }
+    saved = read_file(journal_file) else panic("the run is unfinished")
+    expect saved.contains(`,"listed":`)
+    write_file(journal_file, saved.cut_text(`,"listed":`).0 + "}")
+
+    if is_corrected {
+      Peers.meet(:corrected_at_broker("T-1"))
+      for _ in 0..2 { expect_the_plan_to_stand(refused_run()) }
+    } else {
+      expect refused_run().exit_code == 1 and Peers.booked() == demo_as_at_first
+    }
+  })
+}
+
 // A run, and what the broker does before it and during it.
 data BrokersTurn { is_late_one_made: Bool, corrected: SetId?, slipped: SetId?, reply: BrokersReply }
 
@@ -1779,9 +1814,10 @@ test "whatever the broker does, no reversal knowingly undoes what it took, or hi
         } else if is_any_unfinished {
           expect result.exit_code == 4 and result.stdout.contains("Run this again")
         }
+      } else {
+        // A run that both servers have confirmed is finished, even if its last reading fails.
+        is_any_unfinished = result.stdout.contains("didn't confirm")
       }
-
-      is_any_unfinished = result.exit_code == 4 or (is_any_unfinished and result.exit_code == 1)
     }
   })
 }

@@ -1,6 +1,7 @@
 // The sections of the printed report. Each ends with a blank line, apart from the verdict.
 import printf
 import unicode
+import ./amending { Outcome }
 import ./cargo { Carton, Load, amount_text, set_ids }
 import ./journal { Standing }
 import ./orders { FurnitureSet, Orders }
@@ -279,6 +280,12 @@ pub fn not_ready(reason: Str, faults: [Fault]) -> Text {
   (
     line("NOT READY: {reason}.") + faults.map(fault => line("  - {fault.message()}")).join("")
   ).trim_end()
+}
+
+// The verdict of a run that a server refused or didn't confirm.
+pub fn stopped(outcome: Outcome, is_in_doubt: Bool, faults: [Fault]) -> Text {
+  doubt = ". The broker may have made an earlier run's amendment. Run this again to check"
+  not_ready(outcome.message() + if is_in_doubt { doubt } else { "" }, faults)
 }
 
 pub fn blocked(faults: [Fault]) -> Text {
