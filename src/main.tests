@@ -1822,6 +1822,72 @@ test "whatever the broker does, no reversal knowingly undoes what it took, or hi
   })
 }
 
+// ## Runs that wait their turn
+
+// The first run takes 3 seconds, and a second starts to wait for it. Returns the second's result.
+fn while_a_run_waits(meanwhile: fn()) -> CommandResult {
+  path = "/packing-lists/SGN1/amendments"
+  set_peer_behavior("broker", Behavior { path, response: :slow(3s) })
+  (first, second, _) = tasks.all(
+    run,
+    () => {
+      _ = tasks.sleep(500ms)
+      run()
+    },
+    () => {
+      _ = tasks.sleep(1500ms)
+      set_peer_behavior("broker", Behavior { path })
+      meanwhile()
+    },
+  )
+
+  expect first.exit_code == 0
+  second
+}
+
+test "a run that has waited goes by the file as it is when its turn comes" {
+  with_demo(() => {
+    has_third = each(true, false)
+    second = simulate(only: [], () => while_a_run_waits(() => {
+      cancel("T-1")
+      if has_third { expect run().exit_code == 0 }
+    }))
+
+    expect_ready_with(second, 16, "H-3 T-2 T-4")
+  })
+}
+
+test "if that's wrong, missing or for another booking, it amends nothing" {
+  with_demo(() => {
+    (file, mistake) = each<(Text?, Str)>(
+      (demo.file_and(demo.cancelled("T-9")), "T-9 is cancelled, but isn't among the sets"),
+      (demo.file().first_bytes(100), "shipment.json"),
+      (none, "no such file"),
+      (demo.file_and(demo.cancelled("T-1")).replace("SGN1", "SGN2"), "is now for booking SGN2"),
+    )
+
+    since = checkpoint()
+    second = while_a_run_waits(() => match file {
+      some(text) => write_file("shipment.json", text)
+      none => scenarios.remove_file("shipment.json")
+    })
+
+    expect second.exit_code == 2 and second.stdout == "" and second.stderr.contains(mistake)
+    expect since.outgoing_calls("POST").size == 2 and Peers.booked() == demo_as_planned
+  })
+}
+
+test "it also goes by whether the file has ports then" {
+  with_demo(() => {
+    for edit listed in Peers.shown.list.containers { listed.port = "Hamburg" }
+    second = while_a_run_waits(() => write_file("shipment.json", demo.file_and(demo.ports())))
+    expect second.exit_code == 1
+      and second.stdout.contains(
+        "SGNU1000011 goes to no port at the carrier, and to Hamburg at the"
+      )
+  })
+}
+
 // ## Drawn shipments
 
 fn with_shipment(shipment: Shipment, story: fn()) {
