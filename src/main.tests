@@ -1888,6 +1888,38 @@ test "it also goes by whether the file has ports then" {
   })
 }
 
+// What happens while one run is working: the file is edited, and another run may start.
+data Edit { cancelled: SetId?, slipped: SetId?, starts_a_run: Bool }
+
+fn Edit.file(self) -> Text {
+  file = shipment_file("a b c d e f", @slipped?.name else "")
+  edited(file, `"sets":`, "{demo.cancelled(@cancelled?.name else "")}, \"sets\":")
+}
+
+test "whatever is edited while runs wait, each does what a run that began at its turn would" (
+  edits: [Edit; 3],
+) {
+  with_servers(() => {
+    last = edits[edits.size - 1]
+    wanted = orders.parse(last.file())
+    path = "/packing-lists/SGN1/amendments"
+    set_peer_behavior("broker", Behavior { path, response: :slow(3s) })
+
+    var runs: List<scenarios.HostProcess> = [scenarios.start_command("shipment.json")]
+    for change in edits {
+      wait(500ms)
+      write_file("shipment.json", change.file())
+      if change.starts_a_run { runs.push(scenarios.start_command("shipment.json")) }
+    }
+
+    for started in runs { expect started.wait_for_exit(1m) == 0 }
+    for waited in runs[1..] {
+      model.expect_good_plan(wanted, fake_servers.after_a_drop().shown, Peers.shown.booking)
+      model.expect_later_deliveries(wanted, Peers.shown.booking, waited.stdout())
+    }
+  })
+}
+
 // ## Drawn shipments
 
 fn with_shipment(shipment: Shipment, story: fn()) {
