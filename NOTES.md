@@ -32,6 +32,7 @@
     ready with one in an open container.
 12. A reversal never knowingly undoes what the broker has taken, and never exits with 1 while that's
     in doubt.
+13. No run loads a set that its file had cancelled when its turn came.
 
 ## Other rules
 - The servers' APIs are those in README.md. The command depends on one thing in them: an amendment
@@ -98,6 +99,8 @@
 - After a run that was refused or cut short, the next sends each server an amendment even if it's
   empty, so that an old one can't arrive late and take effect. A server that answers 422 to an empty
   one is taken to be closed to the old one too.
+- A file that's wrong when a run starts is refused at once, without a wait. An edit made after a
+  run's turn has come is left for the next run. A dry run doesn't wait.
 - A run that stops for a person, or that the carrier refuses, doesn't undo an unfinished one.
   "Nothing was amended" is only about this run.
 - A run that stops for a person or is refused looks for containers that an unfinished run changed,

@@ -26,7 +26,9 @@ For real servers, set `CARRIER_URL`, `CARRIER_TOKEN`, `BROKER_URL` and `BROKER_T
 
 It's always safe to run it again, even after a crash. It keeps a journal of unfinished amendments in
 `$XDG_STATE_HOME/furniture-amendments`, or else `~/.local/state/furniture-amendments`. Runs for the
-same booking that share that folder take turns.
+same booking that share that folder take turns, and each goes by the file as it is when its turn
+comes. If that's now wrong, or is for another booking, the run exits with 2. A piped file is only
+read once, at the start.
 
 If the broker refuses, the reversal also undoes any unfinished runs that the broker hasn't taken.
 There's a limit to that. Once someone else has changed, at the broker, a container that an
@@ -112,6 +114,8 @@ that's empty at both.
 - If the file is accepted, each line of `sets` becomes one set, with its buyer's port. A set is
   cancelled just if `cancelled` has its id, and a file that cancels an unknown id is refused. That a
   good file is accepted is only tested.
+- Unless the file is piped, a run reads it again once it has its turn, and goes by that reading. It
+  only goes on if that's for the booking whose turn it has.
 
 **The plan**
 - There's a plan unless the servers differ about a sealed container, a sealed container breaks a
@@ -196,11 +200,11 @@ port, that no set is cancelled twice, that the broker's ports are ignored just i
 nor the carrier has any, and all that takes more than one run.
 
 The tests run the command against fake servers with lost and late replies, seals in the middle of a
-run, kills, power cuts and two runs at once. They also run it on generated shipments, with mixed
-sets, containers, ports and cancellations and servers that disagree, and check the result against a
-plain model of the rules. Generated histories of four runs, with other people's changes in between,
-check that no exit code 1 hides an amendment of ours, and that no reversal undoes what the broker
-took. A script runs it over real sockets on 40,000 sets in 1,000 containers: plain, with ports and
-with cancellations. Each of those takes 7 to 10 seconds and under 400 MB. Planning takes longer the
-more due dates there are: 30 seconds for that many sets on 365 dates, and a tenth of a second for
-2,000 sets on 180.
+run, kills, power cuts and several runs at once, with edits to the file while they wait. They also
+run it on generated shipments, with mixed sets, containers, ports and cancellations and servers that
+disagree, and check the result against a plain model of the rules. Generated histories of four runs,
+with other people's changes in between, check that no exit code 1 hides an amendment of ours, and
+that no reversal undoes what the broker took. A script runs it over real sockets on 40,000 sets in
+1,000 containers: plain, with ports and with cancellations. Each of those takes 7 to 10 seconds and
+under 400 MB. Planning takes longer the more due dates there are: 30 seconds for that many sets on
+365 dates, and a tenth of a second for 2,000 sets on 180.

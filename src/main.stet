@@ -3,7 +3,10 @@
 // CARRIER_URL and BROKER_URL say where the two servers are, and CARRIER_TOKEN and BROKER_TOKEN are
 // their tokens.
 import cli
+import error
 import io
+import json
+import settings
 import system
 import ./amending
 import ./journal { Entry, Journal }
@@ -41,15 +44,13 @@ fn main() -> u8 {
   }
 
   options = cli.read<Options>("amend") catch e { return cli.report(e) }
-  source = io.read(options.file.path()) catch e { return io.report(exit_bad_input, "amend: {e}") }
-  wanted = orders.parse(source) catch e {
-    return io.report(exit_bad_input, "amend: {options.file}: {e}")
-  }
-
-  api = servers.connect(wanted) catch e { return io.report(exit_bad_input, "amend: {e}") }
-
-  (if options.dry_run { preview(wanted, api) } else { amend(wanted, api) }) catch e {
+  start(options) catch e {
     match e {
+      io.Error(unread) => io.report(exit_bad_input, "amend: {unread}")
+      json.Error(mistake) => io.report(exit_bad_input, "amend: {options.file}: {mistake}")
+      orders.Mistake(mistake) => io.report(exit_bad_input, "amend: {options.file}: {mistake}")
+      settings.Invalid(setting) => io.report(exit_bad_input, "amend: {setting}")
+      error.Error(setting) => io.report(exit_bad_input, "amend: {setting}")
       servers.Unreadable(unreadable) =>
         complain(exit_not_started, "{unreadable.message()}; nothing was amended")
       journal.Unusable(unusable) =>
@@ -60,6 +61,45 @@ fn main() -> u8 {
       }
     }
   }
+}
+
+fn start(options: Options) -> u8 {
+  // Unless the file is piped, a run goes by what's in it once the run has its turn.
+  claim before amend(_, _, _) {
+    io.read.calls.size == 2
+      or any io.stat(_) returned stat { stat is some(it) and it.kind is not :file }
+  }
+
+  claim before io.read(_, _) { io.read never called or journal.open returned _ }
+  claim before amend(wanted, _, _) {
+    last io.read returned latest
+      and last orders.parse(source) returned parsed
+      and source == latest
+      and identical(parsed, wanted)
+      and last journal.open(reference) returned _
+      and reference == wanted.booking
+  }
+
+  // The first reading finds any mistake without a wait, and says whose turn to wait for.
+  path = options.file.path()
+  is_piped = io.stat(path) is some(stat) and stat.kind is not :file
+  source = io.read(path)
+  first = orders.parse(source)
+  api = servers.connect(first)
+  if options.dry_run { return preview(first, api) }
+
+  history = journal.open(first.booking)
+  if is_piped { return amend(first, api, history) }
+
+  latest = io.read(path)
+  if latest == source { return amend(first, api, history) }
+
+  wanted = orders.parse(latest)
+  if wanted.booking != first.booking {
+    fail orders.Mistake.other_booking(wanted.booking, first.booking)
+  }
+
+  amend(wanted, servers.connect(wanted), history)
 }
 
 fn preview(wanted: Orders, api: Servers) -> u8 {
@@ -77,7 +117,7 @@ fn preview(wanted: Orders, api: Servers) -> u8 {
   exit_ok
 }
 
-fn amend(wanted: Orders, api: Servers) -> u8 {
+fn amend(wanted: Orders, api: Servers, history: Journal) -> u8 {
   // Success means ready, and ready is judged on the latest reading of both servers.
   claim if succeeds and result == exit_ok { announce_ready called }
   claim before announce_ready(_, _, shown) {
@@ -156,7 +196,6 @@ fn amend(wanted: Orders, api: Servers) -> u8 {
       or (Servers.read failed and any Servers.read(_) returned first { identical(first, shown) })
   }
 
-  history = journal.open(wanted.booking)
   found = api.read()
   planned = plan.make(wanted, found) catch blocked {
     // If the servers agree, nothing can stand, and so a damaged journal needn't hide the faults.

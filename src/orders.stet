@@ -56,6 +56,7 @@ pub type Mistake =
   | unknown_port(container: Text, port: Text)
   | unknown_cancellation(id: Text)
   | repeated_cancellation(id: Text)
+  | other_booking(now: Text, was: Text)
 
 pub Mistake is Shown {
   fn text(self) -> LogLine {
@@ -67,6 +68,8 @@ pub Mistake is Shown {
         "{unquoted_line(container)} is rerouted to {unquoted_line(port)}, which is no buyer's port"
       :unknown_cancellation(id) => "{unquoted_line(id)} is cancelled, but isn't among the sets"
       :repeated_cancellation(id) => "{unquoted_line(id)} is cancelled twice"
+      :other_booking(now, was) =>
+        "the file is now for booking {unquoted_line(now)}, but this run is for {unquoted_line(was)}"
     }
   }
 }
