@@ -1129,6 +1129,71 @@ test "a broker that says yes, and keeps its wrong port, hasn't confirmed" {
   })
 }
 
+// ## Spellings of a port
+
+test "two ports in the file that differ only in letter case or outer spaces are refused" {
+  with_demo(() => {
+    (hagen, visser, nowak, named) = each(
+      ("Hamburg", "HAMBURG", "Brest", `"Hamburg" and "HAMBURG"`),
+      ("Rotterdam ", "Rotterdam", "Brest", `"Rotterdam " and "Rotterdam"`),
+      ("Gdańsk", "Rotterdam", "GDAŃSK", `"Gdańsk" and "GDAŃSK"`),
+    )
+    ports = json.object()
+      .put("Hagen Gartenmöbel", hagen)
+      .put("Tuinhuis Visser", visser)
+      .put("Ogrody Nowak", nowak)
+    write_file("shipment.json", demo.file_and("\"ports\": {ports.finish()}"))
+    expect run_command(each("shipment.json", "--dry-run shipment.json")) == CommandResult {
+      exit_code: 2,
+      stderr: "amend: shipment.json: {named} look like the same port\n",
+    }
+  })
+}
+
+test "a reroute to such a spelling is to no buyer's port" {
+  with_ports(() => {
+    write_file("shipment.json", rerouted(port: "ROTTERDAM"))
+    result = run()
+    expect result.exit_code == 2
+      and result.stderr.contains("SGNU2000022 is rerouted to ROTTERDAM, which is no buyer's port")
+  })
+}
+
+fn with_one_port(story: fn()) {
+  with_ports(() => {
+    write_file("shipment.json", demo.file_and(demo.ports(visser: "Hamburg")))
+    Peers.meet(:turned(:broker, "SGNU3000033", "Hamburg"))
+    story()
+  })
+}
+
+test "an open container that goes to another spelling of one of the file's ports stops a run" {
+  with_one_port(() => {
+    spelling = each("HAMBURG", " Hamburg", "hamburg ")
+    Peers.meet(:turned(:carrier, "SGNU2000022", spelling))
+    expect_a_stop(["SGNU2000022 goes to \"{spelling}\", but the file has \"Hamburg\""])
+  })
+}
+
+test "a reroute puts the spelling right" {
+  with_one_port(() => {
+    Peers.meet(:turned(:carrier, "SGNU2000022", "HAMBURG"))
+    write_file("shipment.json", rerouted().replace("Rotterdam", "Hamburg"))
+    expect_ready(run(), 16, "to Hamburg: H-3 T-1 T-2")
+  })
+}
+
+test "a sealed container's spelling only gets the warning of another port" {
+  with_one_port(() => {
+    for party in Party.all { Peers.meet(:turned(party, "SGNU1000011", "HAMBURG")) }
+    result = run()
+    expect result.exit_code == 0 and result.stdout.ends_with(demo_is_ready)
+    expect result.stdout.contains(
+      "Warning: SGNU1000011 is sealed, and the file gives another port for H-1, H-2.\n"
+    )
+  })
+}
+
 // ## Reroutes
 
 fn with_reroute(story: fn()) {
