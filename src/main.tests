@@ -1194,6 +1194,58 @@ test "a sealed container's spelling only gets the warning of another port" {
   })
 }
 
+table Place    | usual: Str    | upper: Str     | lower: Str {
+  malmo        | "Malmo"       | "MALMO"        | "malmo"
+  malmoe       | "Malmö"       | "MALMÖ"        | "malmö"
+  hai_phong    | "Hải Phòng"   | "HẢI PHÒNG"    | "hải phòng"
+  grossenbrode | "Großenbrode" | "GROSSENBRODE" | "großenbrode"
+  volos        | "Βόλος"       | "ΒΌΛΟΣ"        | "βόλος"
+  odesa        | "Одеса"       | "ОДЕСА"        | "одеса"
+  izmir        | "İzmir"       | "İZMİR"        | "izmir"
+  bandirma     | "Bandırma"    | "BANDIRMA"     | "bandırma"
+}
+
+type Style = usual | upper | lower | spaced | spaced_otherwise
+
+fn Place.spelled(self, style: Style) -> Text {
+  match style {
+    :usual => @usual
+    :upper => @upper
+    :lower => @lower
+    :spaced => " {@usual}  "
+    :spaced_otherwise => "\u{a0}{@upper}\t"
+  }
+}
+
+// The container goes to the port of a buyer who has no set, or else to Hagen's.
+test "however a port is spelled, sets only come off a container that goes somewhere else" (
+  place: Place,
+  other: Place,
+  styles: [Style; 3],
+  goes_to_hagens: Bool,
+) {
+  (hagens, nowaks) = (place.spelled(styles[0]), other.spelled(styles[1]))
+  goes_to = if goes_to_hagens { place } else { other }
+  port = goes_to.spelled(styles[2])
+  with_servers(() => {
+    ports = json.object().put("Hagen", hagens).put("Nowak", nowaks).finish()
+    write_file("shipment.json", edited(shipment_file(), `"sets":`, "\"ports\": {ports}, \"sets\":"))
+    Peers.shown = samples.agreed([samples.container("Y", "a b", port: port)])
+
+    result = run()
+    if place == other and hagens != nowaks {
+      expect result.exit_code == 2 and result.stderr.contains("look like the same port")
+    } else if port != hagens and port != nowaks {
+      expect result.exit_code == 1 and result.stdout.contains("but the file has")
+    } else {
+      expect result.exit_code == if goes_to == place { 0 } else { 1 }
+    }
+
+    is_elsewhere = goes_to != place and port == nowaks
+    expect Peers.shown.booking.containers[0].cartons.is_empty() == is_elsewhere
+  })
+}
+
 // ## Reroutes
 
 fn with_reroute(story: fn()) {
