@@ -33,6 +33,7 @@
 12. A reversal never knowingly undoes what the broker has taken, and never exits with 1 while that's
     in doubt.
 13. No run loads a set that its file had cancelled when its turn came.
+14. No set comes off just for a port's letter case or outer spaces.
 
 ## Other rules
 - The servers' APIs are those in README.md. The command depends on one thing in them: an amendment
@@ -134,8 +135,11 @@
   gives one. A server's blank port counts as none, and so does one of the broker's that isn't text.
 - A run stops for a person if the carrier shows a port and the file has no `ports`, if the file has
   `ports` and the carrier shows a container without one, or if `reroute` names a container that
-  isn't booked or gives a sealed one another port than the carrier shows. If one of these comes
-  about during a run, the shipment isn't ready.
+  isn't booked or gives a sealed one another port than the carrier shows. It also stops if an open
+  container, even an empty one, would go to another spelling of a port in `ports`. If one of these
+  comes about during a run, the shipment isn't ready.
+- In telling spellings apart, ß is ss, Turkish İ and ı are i, and it doesn't matter how an accent is
+  encoded. But the accent counts, so Malmo and Malmö are two ports.
 - `ports` may have a buyer who has no set, and a container may be rerouted to that buyer's port.
 - A set that's made in time waits with "no container for" its port if that has none, open or sealed.
   "Too large for any container" goes by its own port's containers.

@@ -61,6 +61,11 @@ port comes out. The run stops, and amends nothing, if only one of the file and t
 ports, if the carrier has one for only some containers, or if a reroute names a container that isn't
 booked or would turn a sealed one.
 
+The command doesn't guess about two ports that differ only in letter case, or in spaces at either
+end. A file with two such in `ports` is refused. If an open container would go to such a spelling of
+one in `ports`, the run stops, and amends nothing. Reroute it to the file's spelling, or give the
+file the carrier's.
+
 A cancelled set keeps its line in `sets`. It comes off both servers' lists, its room goes to the
 other sets, and it isn't promised for later. The report says which container the broker's list had
 it in, if any. Take its id out of `cancelled`, and it waits for room like any other. Once neither
@@ -114,14 +119,16 @@ that's empty at both.
 - If the file is accepted, each line of `sets` becomes one set, with its buyer's port. A set is
   cancelled just if `cancelled` has its id, and a file that cancels an unknown id is refused. That a
   good file is accepted is only tested.
+- An accepted file has just one spelling of each port. Which names count as spellings of the same
+  port is only tested.
 - Unless the file is piped, a run reads it again once it has its turn, and goes by that reading. It
   only goes on if that's for the booking whose turn it has.
 
 **The plan**
 - There's a plan unless the servers differ about a sealed container, a sealed container breaks a
   limit (by the servers' figures or by the file's) or has a set that's incomplete or sealed in
-  twice, a server shows a set that the file doesn't have, or the ports or reroutes stop the run as
-  described above. In those cases there's none.
+  twice, a server shows a set that the file doesn't have, or the ports, their spellings or the
+  reroutes stop the run as described above. In those cases there's none.
 - A plan keeps each set whole and in just one container, within both limits. Sealed containers stay
   as they are. Open ones get only sets that are made in time, aren't cancelled and are for their
   port, with the file's cartons.

@@ -21,15 +21,16 @@ pub data Shipment {
   cancelled: List<SetIndex> where it.size <= 3,
 }
 
-// Each reroute is to some buyer's port. A slip gives a container another port, or none.
+// Each reroute is to some buyer's port. A slip gives a container another port or spelling, or none.
 data Routes {
   buyers: [Harbor; 3],
   containers: [Harbor; 3],
   reroutes: List<(Place, Buyer)> where it.size <= 2,
-  slips: List<(Side, Place, Harbor?)> where it.size <= 2,
+  slips: List<(Side, Place, (Harbor, Spelling)?)> where it.size <= 2,
 }
 
 type Harbor = hamburg | brest
+type Spelling = usual | capitals
 
 // `cartons` has each one's weight and volume, and `place` is where both servers first had the set.
 data DrawnSet {
@@ -87,6 +88,7 @@ pub fn Shipment.orders(self) -> Orders {
   routes = @routes else return wanted
   ports = routes.ports()
   wanted.has_ports = true
+  for _, port in ports { wanted.spellings[port] = port }
   for _, edit set in wanted.sets { set.port = ports[set.buyer] }
   for (place, buyer) in routes.reroutes { wanted.reroutes["C{place}"] = ports[buyer.name] }
   wanted
@@ -101,12 +103,13 @@ fn Routes.ports(self) -> Map<Text, Name> {
 
 fn Shipment.port_at(self, side: Side, place: Int) -> Text? {
   routes = try @routes
-  var harbor: Harbor? = routes.containers[place]
+  var port: (Harbor, Spelling)? = (routes.containers[place], :usual)
   for (slipped, at, other) in routes.slips {
-    if at == place and (slipped == side or slipped is :both) { harbor = other }
+    if at == place and (slipped == side or slipped is :both) { port = other }
   }
 
-  harbor.map(each => "{each.name}")
+  (harbor, spelling) = try port
+  if spelling is :capitals { harbor.name.upper_ascii() } else { harbor.name }
 }
 
 // The sets as they were when the servers got their cartons.

@@ -78,6 +78,12 @@ fn has_bad_route(wanted: Orders, shown: Records) -> Bool {
       not booked.any(each => each.number == number)
         or (is_sealed(shown, number) and port_at(shown, :carrier, number) != port)
     })
+    or booked.any(each => {
+      port: Text? = wanted.reroutes.get(each.number) else each.port
+      not is_sealed(shown, each.number) and wanted.spellings.values().any(files => {
+        port is some(name) and name != files and name.equals_no_case_ascii(files)
+      })
+    })
 }
 
 // Whether a person has to settle something before there can be a plan.

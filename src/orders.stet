@@ -2,6 +2,7 @@
 import json { Json }
 import system { unquoted_line }
 import time
+import unicode
 import ./cargo { Carton, Measure, Name }
 
 pub data FurnitureSet {
@@ -16,12 +17,20 @@ pub data FurnitureSet {
 } where cartons.size > 0 and every carton in cartons { carton.set == id }
 
 // `sets` is by id, in the file's order. `reroutes` maps a container's number to its new port.
+// `spellings` has each of the file's ports, by its `port_key`.
 pub data Orders {
   booking: Name,
   sets: Map<Text, FurnitureSet>,
   has_ports: Bool = false,
   reroutes: Map<Text, Name> = Map(),
+  spellings: Map<Text, Name> = Map(),
 } where every id, set in sets { set.id == id }
+
+// This is the same for ports that differ only in letter case, or in spaces at either end. Turkish
+// pairs İ with i and I with ı, which `name_key` doesn't, so all four count as one letter.
+pub fn port_key(port: Str) -> Text {
+  unicode.name_key(port).replace("ı", "i").replace("i\u{307}", "i")
+}
 
 pub fn FurnitureSet.is_made_by(self, cutoff: time.Date) -> Bool {
   claim result == not @misses(cutoff)
@@ -53,6 +62,7 @@ pub type Mistake =
   | repeated_set(id: Text)
   | unknown_product(id: Text, product: Text)
   | no_port(buyer: Text)
+  | similar_ports(first: Text, second: Text)
   | unknown_port(container: Text, port: Text)
   | unknown_cancellation(id: Text)
   | repeated_cancellation(id: Text)
@@ -64,6 +74,8 @@ pub Mistake is Shown {
       :repeated_set(id) => "set {id} is listed twice"
       :unknown_product(id, product) => "set {id} is a {product}, which isn't among the products"
       :no_port(buyer) => "{unquoted_line(buyer)} has no port"
+      :similar_ports(first, second) =>
+        "\"{unquoted_line(first)}\" and \"{unquoted_line(second)}\" look like the same port"
       :unknown_port(container, port) =>
         "{unquoted_line(container)} is rerouted to {unquoted_line(port)}, which is no buyer's port"
       :unknown_cancellation(id) => "{unquoted_line(id)} is cancelled, but isn't among the sets"
@@ -87,6 +99,11 @@ fn orders_in(file: ShipmentFile) -> Orders {
 
   claim if succeeds {
     result.has_ports == (file.ports is not none) and identical(result.reroutes, file.reroute)
+  }
+
+  // Each port has just one spelling, and that's kept, even if its buyer has no set.
+  claim if succeeds and file.ports is some(ports) {
+    every _, port in ports { result.spellings.get(port_key(port)) == port }
   }
 
   // No cancellation is passed over.
@@ -118,12 +135,34 @@ fn orders_in(file: ShipmentFile) -> Orders {
     if not sets.has(id) { fail Mistake.unknown_cancellation(id) }
   }
 
-  served = Set.of(file.ports?.values() else [])
+  ports = file.ports?.values() else []
+  spellings = spellings_of(ports)
+  served = Set.of(ports)
   for container, port in file.reroute {
     if not served.has(port) { fail Mistake.unknown_port(container, port) }
   }
 
-  Orders { booking: file.booking, sets, has_ports: file.ports is not none, reroutes: file.reroute }
+  Orders {
+    booking: file.booking,
+    sets,
+    has_ports: file.ports is not none,
+    reroutes: file.reroute,
+    spellings,
+  }
+}
+
+fn spellings_of(ports: [Name]) -> Map<Text, Name> {
+  claim if succeeds {
+    every port in ports { result.get(port_key(port)) == port }
+  }
+
+  var spellings = Map<Text, Name>()
+  for port in ports {
+    first = spellings.get_or_insert(port_key(port), port)
+    if first != port { fail Mistake.similar_ports(first, port) }
+  }
+
+  spellings
 }
 
 fn SetLine.as_set(self, product: [CartonLine], port: Name?, is_cancelled: Bool) -> FurnitureSet {

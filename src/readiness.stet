@@ -2,7 +2,7 @@
 // sets were packed, so it also serves to check a plan.
 import time
 import ./cargo { Carton, Limit, Load, set_ids }
-import ./orders { FurnitureSet, Orders, file_cartons }
+import ./orders { FurnitureSet, Orders, file_cartons, port_key }
 import ./records {
   Booked, Booking, Contents, Records, are_same_cartons, cartons_in, held_in, port_in,
 }
@@ -20,6 +20,7 @@ pub type Fault =
   | misrouted_set(container: Text, set: Text, port: Text?, buyers_port: Text?)
   | unexpected_port(container: Text, port: Text)
   | missing_port(container: Text)
+  | misspelled_port(container: Text, port: Text, files_port: Text)
   | unbooked_reroute(container: Text, port: Text)
   | sealed_reroute(container: Text, port: Text, booked: Text?)
   | nothing_aboard
@@ -46,6 +47,8 @@ pub fn Fault.message(self) -> Text {
       "{container} goes to {port} at the carrier, but the shipment file has no ports"
     :missing_port(container) =>
       "{container} has no port at the carrier, but the shipment file has ports"
+    :misspelled_port(container, port, files_port) =>
+      "{container} goes to \"{port}\", but the file has \"{files_port}\""
     :unbooked_reroute(container, port) => "{container} is rerouted to {port}, but isn't booked"
     :sealed_reroute(container, port, booked) =>
       "{container} is rerouted to {port}, but is sealed, and goes to {port_text(booked)}"
@@ -159,6 +162,21 @@ pub spec fn can_be_routed(wanted: Orders, shown: Records) -> Bool {
     })
 }
 
+// No open container keeps a port that's another spelling of one of the file's.
+spec fn open_ports_are_well_spelled(wanted: Orders, shown: Records) -> Bool {
+  every container in shown.booking.containers {
+    shown.has_seal(container.number)
+      or wanted.reroutes.has(container.number)
+      or is_well_spelled(container, wanted)
+  }
+}
+
+spec fn is_well_spelled(container: Booked, wanted: Orders) -> Bool {
+  if container.port is some(port) and wanted.spellings.get(port_key(port)) is some(spelling) {
+    spelling == port
+  }
+}
+
 pub spec fn is_ready(wanted: Orders, shown: Records) -> Bool {
   (every number: Text { shown.agree_on(number) })
     and is_fit_to_travel(shown.booking, wanted)
@@ -168,6 +186,7 @@ pub spec fn is_ready(wanted: Orders, shown: Records) -> Bool {
     and late_sets_are_sealed_in(wanted, shown)
     and cancelled_sets_are_sealed_in(shown.booking, wanted, shown)
     and can_be_routed(wanted, shown)
+    and open_ports_are_well_spelled(wanted, shown)
     and open_loads_go_to_their_ports(shown.booking, wanted, shown)
     and (any container in shown.booking.containers { container.cartons.size > 0 })
 }
@@ -199,6 +218,7 @@ pub spec fn can_be_planned(wanted: Orders, shown: Records) -> Bool {
   })
     and sealed_are_fit_to_travel(wanted, shown)
     and can_be_routed(wanted, shown)
+    and open_ports_are_well_spelled(wanted, shown)
     and (every booked in shown.booking.containers { are_known(booked.cartons, wanted) })
     and (every listed in shown.list.containers { are_known(listed.cartons, wanted) })
 }
@@ -241,6 +261,7 @@ pub fn record_faults(wanted: Orders, shown: Records) -> List<Fault> {
     + loading_faults(wanted, shown)
     + cancelled_sets(wanted, shown)
     + routing_faults(wanted, shown)
+    + misspelled_ports(wanted, shown)
     + misrouted_sets(wanted, shown)
   if shown.booking.containers.all(container => container.cartons.is_empty()) {
     found.push(:nothing_aboard)
@@ -259,7 +280,7 @@ pub fn obstacles(wanted: Orders, shown: Records) -> List<Fault> {
   for fault in unknown { found.push_unique(fault) }
   prove if found.is_empty() { unknown.is_empty() }
 
-  found + routing_faults(wanted, shown)
+  found + routing_faults(wanted, shown) + misspelled_ports(wanted, shown)
 }
 
 fn routing_faults(wanted: Orders, shown: Records) -> List<Fault> {
@@ -283,6 +304,24 @@ fn routing_faults(wanted: Orders, shown: Records) -> List<Fault> {
   }
 
   found
+}
+
+// A reroute is always spelled as the file has it, and a sealed container loses no set.
+fn misspelled_ports(wanted: Orders, shown: Records) -> List<Fault> {
+  claim result.is_empty() == open_ports_are_well_spelled(wanted, shown)
+
+  shown.booking.containers.flat_map(container => {
+    is_settled = shown.is_sealed(container.number) or wanted.reroutes.has(container.number)
+    if is_settled { [] } else { misspelling(container, wanted) }
+  })
+}
+
+fn misspelling(container: Booked, wanted: Orders) -> List<Fault> {
+  claim result.is_empty() == is_well_spelled(container, wanted)
+
+  port = container.port else return []
+  spelling = wanted.spellings.get(port_key(port)) else return []
+  if spelling == port { [] } else { [:misspelled_port(container.number, port, spelling)] }
 }
 
 fn sealed_disagreements(shown: Records) -> List<Fault> {
