@@ -62,6 +62,20 @@ test "a set isn't left behind so that one that's due later can stay where it is"
   expect pack(lots + [lot("d", 4, 1, 3, home: 1)], [ten, ten]).summary() == "a b | c / d"
 }
 
+test "a set that's aboard stays if a newcomer to its container has room in another" {
+  lots = [
+    lot("a", 1, 7, 1, home: 1),
+    lot("b", 2, 4, 6, home: 0),
+    lot("c", 3, 9, 5),
+    lot("d", 4, 1, 2),
+    lot("e", 5, 6, 3, home: 0),
+  ]
+  expect pack(lots, [ten, ten]).summary() == "b e | a d / c"
+
+  // A later set doesn't get the room that this needs.
+  expect pack(lots + [lot("f", 6, 3, 2)], [ten, ten]).summary() == "b e | a d / c f"
+}
+
 type Small = Int where 1 <= it <= 8
 type Place = Int where 0 <= it <= 2
 
