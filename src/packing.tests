@@ -102,21 +102,25 @@ fn Packing.left_each_day(self, last: Int) -> List<Int> {
   List.filled_by(last, at => @left.count(lot => lot.due.day == at + 1))
 }
 
+// Returns lots that are due on six days, about half of them aboard.
+fn drawn_lots(edit rng: random.Rng, holds: Int, most_kg: Int) -> List<Lot> {
+  var lots = List<Lot>()
+  for at in 0..4 + rng.below(8) {
+    kg = Amount.units(1000 + rng.below(1000 * (most_kg - 1)))
+    m3 = Amount.units(1000 + rng.below(9000))
+    place = rng.below(2 * holds)
+    lots.push(lot("{at}", 1 + rng.below(6), kg, m3, if place < holds { place } else { none }))
+  }
+
+  lots
+}
+
 // Few packings are tight enough to show a difference, so each seed stands for many.
 test "the sets that are due by a day do no worse for there being later ones" (seed: u64) {
   var rng = random.new(seed)
   for _ in 0..100 {
     limits = List.filled(2 + rng.below(3), ten)
-    var lots = List<Lot>()
-    for at in 0..4 + rng.below(8) {
-      kg = Amount.units(1000 + rng.below(5000))
-      m3 = Amount.units(1000 + rng.below(9000))
-      place = rng.below(2 * limits.size)
-      lots.push(
-        lot("{at}", 1 + rng.below(6), kg, m3, if place < limits.size { place } else { none })
-      )
-    }
-
+    lots = drawn_lots(edit rng, limits.size, most_kg: 6)
     together = pack(lots, limits)
     for day in 1..6 {
       alone = pack(lots.filter(lot => lot.due.day <= day), limits)
@@ -124,5 +128,35 @@ test "the sets that are due by a day do no worse for there being later ones" (se
       // The earliest day on which they differ decides.
       expect together.left_each_day(day) <= alone.left_each_day(day)
     }
+  }
+}
+
+fn fits(lots: [Lot]) -> Bool {
+  lots.sum(lot => lot.load.kg) <= ten.kg and lots.sum(lot => lot.load.m3) <= ten.m3
+}
+
+// Whether `waiting` could be back in its hold, with one newcomer sent to another, and no set that's
+// due earlier having a better right to the room.
+fn could_stay(packed: Packing, waiting: Lot) -> Bool {
+  home = waiting.home else return false
+  here = packed.holds[home].lots
+  here.any(newcomer => {
+    if newcomer.home == home { return false }
+    staying = here.filter(lot => lot != newcomer) + [waiting]
+    fits(staying)
+      and packed.holds.any(other => not other.lots.has(newcomer) and fits(other.lots + [newcomer]))
+      and not packed.left.any(earlier => {
+        earlier.due < waiting.due
+          and fits(staying.filter(lot => lot.due <= earlier.due) + [earlier])
+      })
+  })
+}
+
+test "no set that was aboard waits if it could stay by sending one newcomer elsewhere" (seed: u64) {
+  var rng = random.new(seed)
+  for _ in 0..200 {
+    limits = List.filled(2 + rng.below(3), ten)
+    packed = pack(drawn_lots(edit rng, limits.size, most_kg: 10), limits)
+    expect not packed.left.any(lot => could_stay(packed, lot))
   }
 }
