@@ -68,11 +68,18 @@
 - A set that's ready on the day of the cutoff is in time. Today's date plays no part.
 - Among sets that are due on the same day, one that's in an open container for its own port comes
   first, then the bulkiest, then the heaviest, and then the first in the file.
-- Sets aren't moved to make room for another: each stays in its container if it can. So two
-  half-full containers can sail while a set that needs a whole one is left behind with "no room".
+- A set that's aboard isn't moved to make room for another: each stays in its container if it can.
+  So two half-full containers can sail while a set that needs a whole one is left behind with "no
+  room".
+- A set that was aboard doesn't wait if it could stay by sending one newcomer to its container to
+  another that has room. That comes after the sets that are due on its day have had their turn, and
+  before any that are due later. It isn't done if a waiting set that's due earlier would then have a
+  right to the room, unless both fit.
 - A set that's due later may fill a gap that an earlier one is too large for.
 - A set that has to move avoids pushing a later one out of its container, but only where that costs
-  no earlier set its room. So adding later sets to the file never makes the earlier ones do worse.
+  no earlier set its room. So adding later sets to the file never makes the earlier ones do worse,
+  going by how many wait on each day, earliest first. It may swap one earlier set for another that's
+  due on the same day.
 - In open containers, the file's weights and volumes replace the servers'. They have at most three
   decimal places, and are above 0 and at most 1,000,000.
 - A broker that certainly didn't take an amendment has refused it: it answers 409, 422 or another

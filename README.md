@@ -83,8 +83,10 @@ that they really have.
 
 A dropped container needs no change to the file, since the carrier's booking shows it.
 
-At each port, sets get room in order of due date, and each stays in its container if it can. This is
-a quick method, so rearranging by hand may sometimes fit one more.
+At each port, sets get room in order of due date, and each stays in its container if it can. A set
+that was aboard doesn't wait if it could stay by sending one newcomer to its container to another
+that has room, unless a set that's due earlier would have a right to that room. This is a quick
+method, so rearranging by hand may sometimes fit one more.
 
 ## The servers
 Both take a bearer token. The carrier's path is `/bookings/REFERENCE`, and the broker's is
@@ -135,8 +137,8 @@ that's empty at both.
 - A plan sends each container to the port that the file reroutes it to, or else to the carrier's.
 - No set that's made in time, and isn't cancelled, is left behind if it would fit in an open
   container for its port once the sets due later were taken out of that container. The packing
-  needn't be the best possible. Nor is it proved that a later set never costs an earlier one its
-  room in some other way, and it can (bug 2 in [REVIEWS.md](REVIEWS.md)).
+  needn't be the best possible. That adding later sets never makes the earlier days do worse is only
+  tested, and it can swap one earlier set for another that's due on the same day.
 
 **The report**
 - The later deliveries have just the sets that are neither aboard nor cancelled. Each is there once,
@@ -202,9 +204,10 @@ each set has cartons, which all bear its id.
 **Only tested:** the HTTP calls and their JSON, which other answers count as a refusal, seeing that
 an amendment was made although its reply was lost, the report's words and layout, the warnings about
 sealed sets, the order among sets that are due on the same day, that sets stay where they are if
-they can, that each port gets the plan that it would get alone, that a reroute is to some buyer's
-port, that no set is cancelled twice, that the broker's ports are ignored just if neither the file
-nor the carrier has any, and all that takes more than one run.
+they can, that none is taken off for a newcomer that has room elsewhere, that each port gets the
+plan that it would get alone, that a reroute is to some buyer's port, that no set is cancelled
+twice, that the broker's ports are ignored just if neither the file nor the carrier has any, and all
+that takes more than one run.
 
 The tests run the command against fake servers with lost and late replies, seals in the middle of a
 run, kills, power cuts and several runs at once, with edits to the file while they wait. They also

@@ -2,7 +2,8 @@
 // to split one.
 //
 // Lots are placed in order of their due dates, and each stays where it is if it can, since every
-// move is work at the warehouse. That isn't always the densest possible packing.
+// move is work at the warehouse. One that was aboard isn't left behind if a newcomer to its
+// container can make way for it. That isn't always the densest possible packing.
 import time
 import ./cargo { Limit, Load }
 
@@ -10,13 +11,14 @@ import ./cargo { Limit, Load }
 pub data Lot { id: Text, due: time.Date, load: Load, home: Int? }
   where load.kg >= 0 and load.m3 >= 0
 
-// The inside of one container.
+// The inside of one container, with its lots in order of due date.
 pub type Hold { pub readonly limit: Limit, pub readonly lots: List<Lot> = [], used: Load = Load {} }
   claim @used.kg == @lots.sum(lot => lot.load.kg) and @used.m3 == @lots.sum(lot => lot.load.m3)
   // No container is loaded past either limit.
   claim @lots.sum(lot => lot.load.kg) <= @limit.kg and @lots.sum(lot => lot.load.m3) <= @limit.m3
 
-pub data Packing { holds: List<Hold>, left: List<Lot> }
+// `refused` has the due date of each lot that found no room at its turn, even if way was then made.
+pub data Packing { holds: List<Hold>, left: List<Lot>, refused: List<time.Date> = [] }
 
 // Whether the lot would fit if all that's due after it were taken out of the hold.
 pub spec fn could_make_room(hold: Hold, lot: Lot) -> Bool {
@@ -36,6 +38,8 @@ pub spec fn times_in(holds: [Hold], left: [Lot], id: Text) -> Int {
   holds.sum(hold => hold.lots.count(lot => lot.id == id)) + left.count(lot => lot.id == id)
 }
 
+spec fn times_named(lots: [Lot], id: Text) -> Int { lots.count(lot => lot.id == id) }
+
 // All that `pack` claims, for its helpers.
 spec fn keeps_the_rules(packed: Packing, lots: [Lot], limits: [Limit]) -> Bool {
   packed.holds.size == limits.size
@@ -44,8 +48,32 @@ spec fn keeps_the_rules(packed: Packing, lots: [Lot], limits: [Limit]) -> Bool {
       times_in(packed.holds, packed.left, id) == lots.count(lot => lot.id == id)
     })
     and are_among(packed.holds, packed.left, lots)
-    and (every lot in packed.left {
-      every hold in packed.holds { not could_make_room(hold, lot) }
+    and is_fair(packed)
+}
+
+spec fn is_fair(packed: Packing) -> Bool {
+  every lot in packed.left {
+    every hold in packed.holds { not could_make_room(hold, lot) }
+  }
+}
+
+spec fn Packing.has(self, lot: Lot) -> Bool {
+  @left.has(lot) or any hold in @holds { hold.lots.has(lot) }
+}
+
+spec fn has_holds_of(packed: Packing, earlier: Packing) -> Bool {
+  packed.holds.size == earlier.holds.size
+    and every at, hold in packed.holds { hold.limit == earlier.holds[at].limit }
+}
+
+// The same lots and holds, with the lots perhaps in other places.
+spec fn is_rearranged(packed: Packing, earlier: Packing) -> Bool {
+  has_holds_of(packed, earlier)
+    and (every id: Text {
+      times_in(packed.holds, packed.left, id) == times_in(earlier.holds, earlier.left, id)
+    })
+    and (every lot: Lot {
+      if packed.has(lot) { earlier.has(lot) }
     })
 }
 
@@ -82,13 +110,24 @@ pub fn pack(lots: [Lot], limits: [Limit]) -> Packing {
 
     if queue.get(at + 1) is some(next) and next.due == lot.due { continue }
     rival = pack_both_ways(queue, limits, spared: at + 1)
-    if not is_less_urgent(best.left_before(lot.due), rival.left_before(lot.due)) { best = rival }
+
+    // Making way only counts in the rival's favor if it's no worse on any day. Otherwise a move,
+    // even one for a later lot, could let in a rival that costs this day.
+    missed = best.missed()
+    costs_an_earlier_day =
+      is_less_urgent(before_day(missed, lot.due), before_day(rival.refused, lot.due))
+    if not costs_an_earlier_day or not is_less_urgent(missed, rival.missed()) { best = rival }
   }
 
   best
 }
 
-fn Packing.left_before(self, day: time.Date) -> List<Lot> { @left.filter(lot => lot.due < day) }
+// Returns the due date of each lot that's left behind.
+fn Packing.missed(self) -> List<time.Date> { @left.map(lot => lot.due) }
+
+fn before_day(dates: [time.Date], day: time.Date) -> List<time.Date> {
+  dates.filter(due => due < day)
+}
 
 // Lots that have to move keep clear of the places of the first `spared` in the queue.
 fn pack_both_ways(queue: [Lot], limits: [Limit], spared: Int) -> Packing {
@@ -97,7 +136,14 @@ fn pack_both_ways(queue: [Lot], limits: [Limit], spared: Int) -> Packing {
 
   tight = pack_in_order(queue, limits, spared, :tightest)
   even = pack_in_order(queue, limits, spared, :roomiest)
-  if is_less_urgent(even.left, tight.left) { even } else { tight }
+  refused = copy if is_less_urgent(even.refused, tight.refused) {
+    even.refused
+  } else {
+    tight.refused
+  }
+
+  better = if is_less_urgent(even.missed(), tight.missed()) { take even } else { take tight }
+  Packing { ..better, refused }
 }
 
 // Where a lot goes when it has to move. The tightest fit saves large gaps for large sets, and the
@@ -108,32 +154,182 @@ fn pack_in_order(queue: [Lot], limits: [Limit], spared: Int, strategy: Strategy)
   proved require is_by_due_date(queue)
   claim keeps_the_rules(result, queue, limits)
 
-  var holds = limits.map(limit => Hold { limit }), left = List<Lot>()
-  var reservations = Reservations.new(queue[..spared], limits)
+  var packed = Packing { holds: limits.map(limit => Hold { limit }), left: [] }
+  var reservations = Reservations.new(queue[..spared], limits), misfits = Misfits {}
+  var tried = 0
   for turn, lot in queue {
-    invariant holds.size == limits.size and every at, hold in holds { hold.limit == limits[at] }
+    invariant packed.holds.size == limits.size
+      and every at, hold in packed.holds { hold.limit == limits[at] }
     invariant every id: Text {
-      times_in(holds, left, id) == queue[..turn].count(each => each.id == id)
+      times_in(packed.holds, packed.left, id) == queue[..turn].count(each => each.id == id)
     }
 
-    invariant are_among(holds, left, queue)
-    invariant turn == queue.size or every hold in holds {
-      every placed in hold.lots { placed.due <= queue[turn].due }
+    invariant every each: Lot {
+      if packed.has(each) {
+        queue.has(each) and (turn == queue.size or each.due <= queue[turn].due)
+      }
     }
 
-    invariant every refused in left {
-      every hold in holds { not could_make_room(hold, refused) }
-    }
+    invariant is_fair(packed)
 
     reservations.release(turn, lot)
-    if choose_hold(holds, lot, reservations.by_hold, strategy) is some(chosen) {
-      holds[chosen].add(lot)
-    } else {
-      left.push(lot)
-    }
+    packed.place(lot, reservations.by_hold, strategy)
+    if queue.get(turn + 1) is some(next) and next.due == lot.due { continue }
+
+    // Any sooner, a move could cost this day's lots their room. Any later, later lots could take
+    // it.
+    packed.keep_aboard(tried, reservations.by_hold, strategy, edit misfits)
+    tried = packed.left.size
   }
 
-  Packing { holds, left }
+  packed
+}
+
+// Puts the lot in a hold, or else leaves it behind.
+fn Packing.place(edit self, lot: Lot, reserved: [Load], strategy: Strategy) {
+  // Nothing that's in a hold is due later, so there's nothing to take out for it.
+  proved require is_fair(self) and every hold in @holds {
+    every placed in hold.lots { placed.due <= lot.due }
+  }
+
+  claim has_holds_of(self, old self)
+  claim every id: Text {
+    times_in(@holds, @left, id)
+      == times_in(old @holds, old @left, id) + if lot.id == id { 1 } else { 0 }
+  }
+
+  claim every each: Lot {
+    if @has(each) { (old self).has(each) or each == lot }
+  }
+
+  claim is_fair(self)
+
+  if choose_hold(@holds, lot, reserved, strategy) is some(chosen) {
+    @holds[chosen].add(lot)
+  } else {
+    @left.push(lot)
+    @refused.push(lot.due)
+  }
+}
+
+// Makes way for each lot that's left, apart from the first `tried`. One move can make another
+// possible, so after any, they all get another try.
+fn Packing.keep_aboard(
+  edit self,
+  tried: Int,
+  reserved: [Load],
+  strategy: Strategy,
+  edit misfits: Misfits,
+) {
+  proved require is_fair(self)
+  claim is_rearranged(self, old self) and is_fair(self)
+
+  var at = tried, has_moved = false
+  while at < @left.size {
+    invariant is_rearranged(self, old self) and is_fair(self)
+
+    if @make_way_for(at, reserved, strategy, edit misfits) { has_moved = true } else { at += 1 }
+    if has_moved and at >= @left.size {
+      at = 0
+      has_moved = false
+    }
+  }
+}
+
+// Puts a lot that's been left behind back in its hold, by sending one newcomer to another. Returns
+// false if there's no such move.
+fn Packing.make_way_for(
+  edit self,
+  waiting: Int,
+  reserved: [Load],
+  strategy: Strategy,
+  edit misfits: Misfits,
+) -> Bool {
+  proved require is_fair(self)
+  claim is_rearranged(self, old self) and is_fair(self)
+
+  lot = @left[waiting]
+  home = lot.home else return false
+  hold = @holds[home]
+  for at, newcomer in reverse hold.lots {
+    if newcomer.home == home { continue }
+    if not hold.used.minus(newcomer.load).plus(lot.load).is_within(hold.limit) { continue }
+    if misfits.rule_out(newcomer.load) { continue }
+
+    other = choose_hold(@holds, newcomer, reserved, strategy, except: home) else {
+      if not hold.has_room_for(newcomer) { misfits.add(newcomer.load) }
+      continue
+    }
+
+    (refilled, left) = hold.without(at).refilled(@left, first: waiting)
+
+    // A lot that's due earlier may have a better right to the room.
+    if left.any(each => refilled.would_make_room_for(each)) { continue }
+
+    misfits.forget_those_that_fit(refilled)
+    @holds[other].add(newcomer)
+    @holds[home] = refilled
+    @left = left
+    return true
+  }
+
+  false
+}
+
+// Adds `lots[first]`, and then any others that fit. Returns the hold, and the lots that don't.
+fn Hold.refilled(self, lots: [Lot], first: Int) -> (Hold, List<Lot>) {
+  proved require 0 <= first < lots.size and @has_room_for(lots[first])
+
+  claim result.0.limit == @limit
+  claim every id: Text {
+    times_named(result.0.lots, id) + times_named(result.1, id)
+      == times_named(@lots, id) + times_named(lots, id)
+  }
+
+  claim every lot in result.0.lots { @lots.has(lot) or lots.has(lot) }
+  claim every lot in result.1 { lots.has(lot) }
+
+  var hold = copy self, left = List<Lot>()
+  hold.add(lots[first])
+  for at, lot in lots {
+    invariant hold.limit == @limit
+    invariant every id: Text {
+      times_named(hold.lots, id) + times_named(left, id)
+        == times_named(@lots, id)
+          + times_named(lots[..at], id)
+          + if at <= first and lots[first].id == id { 1 } else { 0 }
+    }
+
+    invariant every each in hold.lots { @lots.has(each) or lots.has(each) }
+    invariant every each in left { lots.has(each) }
+
+    if at == first { continue }
+    if hold.has_room_for(lot) { hold.add(lot) } else { left.push(lot) }
+  }
+
+  (hold, left)
+}
+
+fn Hold.without(self, at: Int) -> Hold {
+  require 0 <= at < @lots.size
+
+  claim result.limit == @limit and result.used == @used.minus(@lots[at].load)
+  claim result.lots == @lots.without(at)
+
+  var lots = copy @lots
+  lot = lots.remove(at)
+  Hold { limit: @limit, lots, used: @used.minus(lot.load) }
+}
+
+fn Hold.would_make_room_for(self, lot: Lot) -> Bool {
+  claim result == could_make_room(self, lot)
+
+  var load = lot.load
+  for other in @lots {
+    if other.due <= lot.due { load = load.plus(other.load) }
+  }
+
+  load.is_within(@limit)
 }
 
 fn Hold.has_room_for(self, lot: Lot) -> Bool { @used.plus(lot.load).is_within(@limit) }
@@ -141,21 +337,41 @@ fn Hold.has_room_for(self, lot: Lot) -> Bool { @used.plus(lot.load).is_within(@l
 fn Hold.add(edit self, take lot: Lot) {
   proved require @has_room_for(lot)
 
-  @used = @used.plus(lot.load)
-  @lots.push(lot)
-}
-
-fn choose_hold(holds: [Hold], lot: Lot, reserved: [Load], strategy: Strategy) -> Int? {
-  claim if result is some(at) { 0 <= at < holds.size and holds[at].has_room_for(lot) }
-  claim if result is none {
-    every hold in holds { not hold.has_room_for(lot) }
+  claim @limit == old @limit
+  claim every id: Text {
+    times_named(@lots, id) == times_named(old @lots, id) + if lot.id == id { 1 } else { 0 }
   }
 
-  if lot.home is some(home) and holds[home].has_room_for(lot) { return home }
+  claim every each in @lots { (old @lots).has(each) or each == lot }
+  claim every other: Lot {
+    if could_make_room(self, other) { could_make_room(old self, other) }
+  }
+
+  @used = @used.plus(lot.load)
+  at = @lots.find_last_where(other => other.due <= lot.due) else -1
+  @lots.insert(at + 1, lot)
+}
+
+fn choose_hold(
+  holds: [Hold],
+  lot: Lot,
+  reserved: [Load],
+  strategy: Strategy,
+  except: Int? = none,
+) -> Int? {
+  claim if result is some(at) {
+    0 <= at < holds.size and holds[at].has_room_for(lot) and at != except
+  }
+
+  claim if result is none {
+    every at, hold in holds { at == except or not hold.has_room_for(lot) }
+  }
+
+  if lot.home is some(home) and home != except and holds[home].has_room_for(lot) { return home }
 
   var best: Int? = none, lowest_cost = 0.0
   for at, hold in holds {
-    if not hold.has_room_for(lot) { continue }
+    if not hold.has_room_for(lot) or at == except { continue }
     cost = strategy.cost(hold.used.plus(reserved[at]).plus(lot.load), hold.limit)
     if best is none or cost < lowest_cost {
       best = at
@@ -175,11 +391,11 @@ fn Strategy.cost(self, load: Load, limit: Limit) -> F64 {
   }
 }
 
-// Compares two lists of lots that were left behind, each in order of due date.
-fn is_less_urgent(left: [Lot], other: [Lot]) -> Bool {
-  for at, lot in left {
+// Compares the due dates of two lists of lots that were left behind, each in order.
+fn is_less_urgent(left: [time.Date], other: [time.Date]) -> Bool {
+  for at, due in left {
     rival = other.get(at) else return false
-    if lot.due != rival.due { return lot.due > rival.due }
+    if due != rival { return due > rival }
   }
 
   left.size < other.size
@@ -211,3 +427,21 @@ fn Reservations.release(edit self, turn: Int, lot: Lot) {
     @by_hold[home] = @by_hold[home].minus(lot.load)
   }
 }
+
+// The smallest loads that are known to fit in no hold. Once the holds are nearly full, this saves
+// searching them all for each newcomer.
+type Misfits { loads: List<Load> = [] }
+
+fn Misfits.rule_out(self, load: Load) -> Bool { @loads.any(each => is_as_large(load, each)) }
+
+fn Misfits.add(edit self, load: Load) {
+  @loads.retain(each => not is_as_large(each, load))
+  @loads.push(load)
+}
+
+// A hold can only gain room by losing a newcomer.
+fn Misfits.forget_those_that_fit(edit self, hold: Hold) {
+  @loads.retain(each => not hold.used.plus(each).is_within(hold.limit))
+}
+
+fn is_as_large(load: Load, other: Load) -> Bool { load.kg >= other.kg and load.m3 >= other.m3 }

@@ -76,6 +76,19 @@ test "a set that's aboard stays if a newcomer to its container has room in anoth
   expect pack(lots + [lot("f", 6, 3, 2)], [ten, ten]).summary() == "b e | a d / c f"
 }
 
+test "keeping it aboard doesn't cost sets that are due on the same day their room" {
+  lots = [
+    lot("a", 1, 7, 1, home: 1),
+    lot("b", 2, 4, 6, home: 0),
+    lot("c", 3, 9, 5),
+    lot("d", 4, 1, 2),
+    lot("e", 5, 6, 3, home: 0),
+    lot("f", 5, 1.5, 4),
+    lot("g", 5, 1.5, 4),
+  ]
+  expect pack(lots, [ten, ten]).summary() == "b d | a f g / c e"
+}
+
 type Small = Int where 1 <= it <= 8
 type Place = Int where 0 <= it <= 2
 
@@ -100,6 +113,35 @@ test "packing again moves nothing" (drawn: List<(Small, Small, Small, Place?)>) 
 // How many of the lots that are left behind are due on each day, up to `last`.
 fn Packing.left_each_day(self, last: Int) -> List<Int> {
   List.filled_by(last, at => @left.count(lot => lot.due.day == at + 1))
+}
+
+test "making way for a later set doesn't cost an earlier day its room" {
+  lots = [
+    lot("a", 1, 4.546, 5.873),
+    lot("b", 1, 2.193, 6.590),
+    lot("c", 1, 4.724, 2.236),
+    lot("d", 2, 5.698, 7.480),
+    lot("e", 2, 5.602, 3.340),
+    lot("f", 2, 1.055, 1.327),
+    lot("g", 2, 5.721, 1.681),
+    lot("h", 3, 3.290, 6.538),
+    lot("i", 3, 3.679, 7.295, home: 3),
+    lot("j", 4, 1.475, 2.660, home: 2),
+    lot("k", 4, 4.736, 9.145),
+    lot("l", 4, 1.229, 6.876, home: 2),
+    lot("m", 4, 1.061, 7.121),
+    lot("n", 5, 3.549, 1.628),
+    lot("o", 5, 2.613, 2.275),
+    lot("p", 5, 1.678, 2.580, home: 2),
+    lot("q", 5, 3.087, 4.038),
+    lot("r", 5, 6.427, 9.231),
+    lot("s", 6, 4.022, 4.968, home: 0),
+    lot("t", 6, 6.794, 1.837, home: 1),
+    lot("u", 6, 7.292, 7.236),
+    lot("v", 6, 6.384, 7.270),
+  ]
+  limits = [ten, ten, ten, ten]
+  expect pack(lots, limits).left_each_day(3) == [0, 0, 1]
 }
 
 // Returns lots that are due on six days, about half of them aboard.
@@ -158,5 +200,13 @@ test "no set that was aboard waits if it could stay by sending one newcomer else
     limits = List.filled(2 + rng.below(3), ten)
     packed = pack(drawn_lots(edit rng, limits.size, most_kg: 10), limits)
     expect not packed.left.any(lot => could_stay(packed, lot))
+  }
+}
+
+test "each hold's lots stay in order of due date, for the report" (seed: u64) {
+  var rng = random.new(seed)
+  for _ in 0..100 {
+    packed = pack(drawn_lots(edit rng, 3, most_kg: 10), [ten, ten, ten])
+    expect packed.holds.all(hold => hold.lots.map(lot => lot.due).is_sorted())
   }
 }
