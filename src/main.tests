@@ -10,7 +10,7 @@ import ./demo { edited }
 import ./drawn { Shipment }
 import ./fake_servers { Event, Mood, environment, shipment_file }
 import ./model
-import ./records { Party }
+import ./records { Booked, Party }
 import ./samples
 
 with scenarios, Peers = fake_servers.after_a_drop()
@@ -1436,6 +1436,53 @@ test "an empty container that's dropped during a run only matters if it's rerout
     if not is_rerouted { write_file("shipment.json", demo.file_and(demo.ports())) }
     Peers.broker_script = [:accepts_then(:dropped("E"))]
     expect run().exit_code == if is_rerouted { 1 } else { 0 }
+  })
+}
+
+// SGNU4000044 is empty, and none of Visser's sets is made in time.
+fn with_a_spare_container(story: fn()) {
+  with_ports(() => {
+    var kept = copy Peers.shown.booking.containers
+    wanted = orders.parse(demo.file())
+    kept[1].cartons = wanted.sets["H-3"].cartons + wanted.sets["H-4"].cartons
+    kept.push(Booked { ..kept[1], number: "SGNU4000044", cartons: [] })
+    Peers.shown.booking.containers = kept
+    Peers.shown.list = samples.agreed(kept).list
+    story()
+  })
+}
+
+fn write_file_without_vissers_sets(parts: Str) {
+  file = demo.file_and("{demo.ports()}, {parts}")
+    .replace(`, "ready": "2027-01-25"`, "")
+    .replace(`"buyer": "Tuinhuis Visser",`, `"buyer": "Tuinhuis Visser", "ready": "2027-01-25",`)
+  write_file("shipment.json", file)
+}
+
+test "a reversal doesn't make a reroute that the carrier never took" {
+  with_a_spare_container(() => {
+    write_file_without_vissers_sets(demo.reroute("SGNU4000044", "Rotterdam"))
+    Peers.carrier_script = List.filled(4, Mood.errs)
+    expect run().exit_code == 4
+
+    write_file_without_vissers_sets(demo.cancelled("H-4"))
+    _ = run_with_503_from_the_broker()
+
+    expect refused_run().exit_code == 1
+    expect Peers.booked()
+      == "{sealed_for_hamburg}, SGNU2000022 to Hamburg: H-3 H-4, SGNU4000044 to Hamburg: "
+  })
+}
+
+test "it does go back to a reroute that both servers took, even if the broker was late" {
+  with_reroute(() => {
+    Peers.broker_script = List.filled(4, Mood.errs)
+    expect run().exit_code == 4
+
+    write_file("shipment.json", rerouted().replace("Rotterdam", "Antwerp"))
+    _ = run_with_503_from_the_broker()
+    Peers.make_late("broker")
+    expect refused_run().exit_code == 1 and Peers.booked().ends_with(for_rotterdam)
   })
 }
 
