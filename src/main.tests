@@ -1486,6 +1486,54 @@ test "it does go back to a reroute that both servers took, even if the broker wa
   })
 }
 
+// A run, with any port that the broker is given before it.
+data RoutedTurn {
+  relisted: Harbor?,
+  reroute: Open?,
+  slipped: SetId?,
+  does_carrier_err: Bool,
+  does_broker_err: Bool,
+}
+
+// Each turn has a port of its own to reroute to. The broker never accepts, and refuses the last.
+test "whatever came before, a reversal only gives a container a port that the carrier has shown" (
+  turns: [RoutedTurn; 3],
+) {
+  with_servers(() => {
+    empty = Booked { ..samples.container("Z", "", port: "hamburg"), max_kg: 1 }
+    Peers.shown = samples.agreed([empty, samples.container("Y", "a b", port: "hamburg")])
+    var seen = Set<(Text, Text?)>()
+    for at, turn in turns {
+      for each in Peers.shown.booking.containers { seen.add((each.number, each.port)) }
+      if turn.relisted is some(harbor) { Peers.meet(:turned(:broker, "Y", harbor.name)) }
+
+      port = ["brest", "antwerp", "genoa"][at]
+      ports = json.object().put("Hagen", if turn.reroute is some(:y) { port } else { "hamburg" })
+      reroute = turn.reroute.map(open => ", {demo.reroute(open.number, port)}") else ""
+      parts = "\"ports\": {ports.put("Nowak", port).finish()}{reroute}"
+      file = shipment_file("a b c d e", turn.slipped?.name else "")
+      write_file("shipment.json", edited(file, `"sets":`, "{parts}, \"sets\":"))
+
+      is_last = at == turns.size - 1
+      Peers.carrier_script = if turn.does_carrier_err and not is_last {
+        Reply.errs.script()
+      } else {
+        []
+      }
+
+      Peers.broker_script = if turn.does_broker_err and not is_last {
+        Reply.errs.script()
+      } else {
+        [:refuses]
+      }
+
+      if run().stdout.contains("the broker refused") {
+        expect Peers.shown.booking.containers.all(each => seen.has((each.number, each.port)))
+      }
+    }
+  })
+}
+
 // ## A journal that doesn't have every port
 
 // Leaves what the program did before it knew of ports, if the broker didn't confirm: the carrier
