@@ -27,7 +27,8 @@
    run's amendment leaves the servers apart.
 9. No set is planned into an open container for another port than its buyer's, and a shipment is
    never called ready with one there.
-10. No container is rerouted unasked.
+10. No container is rerouted unasked. A reversal only gives a container a port that the carrier has
+    shown for it.
 11. A cancelled set is never given room, and is never promised for later. A shipment is never called
     ready with one in an open container.
 12. A reversal never knowingly undoes what the broker has taken, and never exits with 1 while that's

@@ -178,6 +178,8 @@ that's empty at both.
   the start of the run if it can't be read. If they're as in an unfinished plan, it goes back to
   that plan. If they're as the journal says that they were, it goes back to before those runs.
   Otherwise it undoes only this run.
+- A reversal only gives a booked container a port that this run found at the carrier, or that the
+  journal has from an earlier run's reading of it. So it never goes back to a plan with any other.
 - If an earlier run is unfinished, and the broker refuses and then can't be read, the exit code is
   4.
 - It only counts as made if the carrier's record shows it. If it's needed and isn't made, the exit

@@ -6,20 +6,24 @@ import settings
 import ./cargo { Carton, set_ids }
 import ./records {
   Booking, Contents, has_port, Party, Records, are_distinct, cartons_in, held_in, is_as_in, meets,
-  port_given, with_ports, to_change,
+  port_given, port_in, with_ports, to_change,
 }
 
 // `original` is what a reversal restores, and `sent` has each plan that a server may have received.
 // `stranded` has the containers where `original` may itself include a part of one of those plans.
 // `relisted` has those where one of the plans was a change for the broker. `listed` is the broker's
-// list that they were to change, which an older journal doesn't have.
+// list that they were to change, which an older journal doesn't have. `routes` has the ports that
+// runs have found at the carrier, since it last showed someone else's work.
 pub data Entry {
   original: List<Contents>,
   sent: List<List<Contents>>,
   stranded: List<Text> = [],
   relisted: List<Text> = [],
   listed: List<Contents>? = none,
+  routes: List<Route> = [],
 }
+
+pub data Route { number: Text, port: Text? }
 
 Entry is Json { is_saved = true }
 
@@ -45,6 +49,19 @@ pub fn next_entry(earlier: Entry?, found: Records, target: [Contents]) -> Entry 
     container.port is none or port_given(result.original, container.number) is not none
   }
 
+  // Each of those is one that the carrier has shown, and no other is ever recorded as one.
+  claim every container in found.booking.containers {
+    port = port_given(result.original, container.number)
+    port is none
+      or port == container.port
+      or (earlier is some(unfinished) and unfinished.has_seen(container.number, port))
+  }
+
+  claim every route in result.routes {
+    found.booking.port_of(route.number) == route.port
+      or (earlier is some(unfinished) and unfinished.routes.has(route))
+  }
+
   listed = found.list.contents()
   var relisted = to_change(:broker, listed, target)
   unfinished = earlier
@@ -54,6 +71,12 @@ pub fn next_entry(earlier: Entry?, found: Records, target: [Contents]) -> Entry 
   var sent = unfinished.sent
   sent.push_unique(copy target)
   for number in unfinished.relisted { relisted.push_unique(number) }
+
+  var routes = found.booking.containers.map(each => Route { number: each.number, port: each.port })
+  if unfinished.is_at_carrier(found.booking) {
+    for route in unfinished.routes { routes.push_unique(route) }
+  }
+
   Entry {
     original,
     sent,
@@ -61,6 +84,7 @@ pub fn next_entry(earlier: Entry?, found: Records, target: [Contents]) -> Entry 
     relisted,
     // The older list is kept, so that later runs see someone else's change too.
     listed: if unfinished.is_overwritten(found) { unfinished.listed } else { listed },
+    routes,
   }
 }
 
@@ -68,17 +92,45 @@ pub fn next_entry(earlier: Entry?, found: Records, target: [Contents]) -> Entry 
 // that the broker has taken, or may have. Whatever else it shows is someone else's work, and stays.
 fn original_after(unfinished: Entry, found: Records) -> List<Contents> {
   claim is_original_after(result, unfinished, found)
+  claim unfinished.has_seen_ports(result, found.booking)
 
-  // The journal has no port for a container that was booked since, or if it's from before there
-  // were ports. No run has turned that container, so the carrier still has its first port.
   booked = found.booking.contents()
-  first = with_ports(unfinished.original, booked)
-  if not unfinished.sent.any(plan => found.booking.holds(with_ports(plan, first))) { return booked }
-  if unfinished.is_overwritten(found) { return booked }
+  if not unfinished.is_at_carrier(found.booking) or unfinished.is_overwritten(found) {
+    return booked
+  }
 
   // The plan is restored, and not the broker's list, whose ports may not be the carrier's.
+  first = unfinished.first_contents(found.booking)
   taken = unfinished.last_taken(found) else return first
   with_ports(taken, first)
+}
+
+// The journal has no port for a container that was booked since, or if it's from before there were
+// ports. No run has turned that container, so the carrier still has its first port.
+fn Entry.first_contents(self, booking: Booking) -> List<Contents> {
+  with_ports(@original, booking.contents())
+}
+
+// Whether the carrier shows one of our plans.
+fn Entry.is_at_carrier(self, booking: Booking) -> Bool {
+  claim result == any plan in @sent { @is_shown(plan, booking) }
+
+  first = @first_contents(booking)
+  @sent.any(plan => booking.holds(with_ports(plan, first)))
+}
+
+// Whether the carrier has shown each port that the plan gives a booked container. If not, it never
+// took the plan, so the broker was never asked, whatever it shows.
+fn Entry.has_known_ports(self, plan: [Contents], booking: Booking) -> Bool {
+  claim result == @has_seen_ports(plan, booking)
+
+  booking.containers.all(each => {
+    port = port_in(plan, each.number)
+    port is none
+      or port == each.port
+      or port == port_in(@original, each.number)
+      or @routes.has(Route { number: each.number, port })
+  })
 }
 
 // Returns the latest of our plans that the broker shows. Only the containers that were named count,
@@ -90,7 +142,10 @@ fn Entry.last_taken(self, found: Records) -> List<Contents>? {
   }
 
   (listed, named) = (found.list.contents(), @named())
-  @sent.last_where(plan => not to_change(:broker, listed, plan).any(number => named.has(number)))
+  @sent.last_where(plan => {
+    @has_known_ports(plan, found.booking)
+      and not to_change(:broker, listed, plan).any(number => named.has(number))
+  })
 }
 
 // Whether someone else's change at the broker hides whether it made one of our amendments.
@@ -248,8 +303,20 @@ spec fn Entry.names(self, number: Text) -> Bool {
   @relisted.has(number) or any plan in @sent { not meets(:carrier, @original, plan, number) }
 }
 
+spec fn Entry.has_seen(self, number: Text, port: Text?) -> Bool {
+  port == port_given(@original, number)
+    or any route in @routes { route.number == number and route.port == port }
+}
+
+spec fn Entry.has_seen_ports(self, plan: [Contents], booking: Booking) -> Bool {
+  every container in booking.containers {
+    port = port_given(plan, container.number)
+    port is none or port == container.port or @has_seen(container.number, port)
+  }
+}
+
 spec fn Entry.is_taken(self, plan: [Contents], found: Records) -> Bool {
-  every number: Text {
+  @has_seen_ports(plan, found.booking) and every number: Text {
     if @names(number) { found.meets(:broker, plan, number) }
   }
 }
