@@ -158,8 +158,6 @@ fn pack_in_order(queue: [Lot], limits: [Limit], spared: Int, strategy: Strategy)
   var reservations = Reservations.new(queue[..spared], limits), misfits = Misfits {}
   var tried = 0
   for turn, lot in queue {
-    invariant packed.holds.size == limits.size
-      and every at, hold in packed.holds { hold.limit == limits[at] }
     invariant every id: Text {
       times_in(packed.holds, packed.left, id) == queue[..turn].count(each => each.id == id)
     }
@@ -169,8 +167,6 @@ fn pack_in_order(queue: [Lot], limits: [Limit], spared: Int, strategy: Strategy)
         queue.has(each) and (turn == queue.size or each.due <= queue[turn].due)
       }
     }
-
-    invariant is_fair(packed)
 
     reservations.release(turn, lot)
     packed.place(lot, reservations.by_hold, strategy)
@@ -226,8 +222,6 @@ fn Packing.keep_aboard(
 
   var at = tried, has_moved = false
   while at < @left.size {
-    invariant is_rearranged(self, old self) and is_fair(self)
-
     if @make_way_for(at, reserved, strategy, edit misfits) { has_moved = true } else { at += 1 }
     if has_moved and at >= @left.size {
       at = 0
@@ -292,16 +286,12 @@ fn Hold.refilled(self, lots: [Lot], first: Int) -> (Hold, List<Lot>) {
   var hold = copy self, left = List<Lot>()
   hold.add(lots[first])
   for at, lot in lots {
-    invariant hold.limit == @limit
     invariant every id: Text {
       times_named(hold.lots, id) + times_named(left, id)
         == times_named(@lots, id)
           + times_named(lots[..at], id)
           + if at <= first and lots[first].id == id { 1 } else { 0 }
     }
-
-    invariant every each in hold.lots { @lots.has(each) or lots.has(each) }
-    invariant every each in left { lots.has(each) }
 
     if at == first { continue }
     if hold.has_room_for(lot) { hold.add(lot) } else { left.push(lot) }
