@@ -177,9 +177,11 @@ that's empty at both.
   depends on the containers that those runs named, as the broker has them after its refusal, or at
   the start of the run if it can't be read. If they're as in an unfinished plan, it goes back to
   that plan. If they're as the journal says that they were, it goes back to before those runs.
-  Otherwise it undoes only this run.
-- A reversal only gives a booked container a port that this run found at the carrier, or that the
-  journal has from an earlier run's reading of it. So it never goes back to a plan with any other.
+  Otherwise it undoes only this run. This leaves out a journal that's been edited to have a
+  container twice in one list.
+- A container that this run found on the booking is only reversed to the port that it had then, or
+  to one that the journal has from an earlier run's reading of the carrier. So a reversal never goes
+  back to a plan with any other.
 - If an earlier run is unfinished, and the broker refuses and then can't be read, the exit code is
   4.
 - It only counts as made if the carrier's record shows it. If it's needed and isn't made, the exit
@@ -217,6 +219,7 @@ run it on generated shipments, with mixed sets, containers, ports and cancellati
 disagree, and check the result against a plain model of the rules. Generated histories of four runs,
 with other people's changes in between, check that no exit code 1 hides an amendment of ours, and
 that no reversal undoes what the broker took. A script runs it over real sockets on 40,000 sets in
-1,000 containers: plain, with ports and with cancellations. Each of those takes 7 to 10 seconds and
-under 400 MB. Planning takes longer the more due dates there are: 30 seconds for that many sets on
-365 dates, and a tenth of a second for 2,000 sets on 180.
+1,000 containers: plain, with ports and with cancellations. Each of those takes under 10 seconds and
+400 MB. A refusal after an unfinished run of that size takes 550 MB. Planning takes longer the more
+due dates there are: 30 seconds for that many sets on 365 dates, and a tenth of a second for 2,000
+sets on 180.

@@ -1,5 +1,8 @@
 # Reviews
 
+Bugs 1 and 3 to 6 have since been fixed, and the owner has accepted bug 2. Each review describes the
+program as it was at that commit.
+
 ## 2027-01-07, at a2a3dae
 I ran the built program against stand-in servers. I tried:
 - Odd files: cut short, doubled, in other encodings, with repeated or misspelled keys, odd numbers,
