@@ -175,6 +175,29 @@ test "if the broker refuses, the carrier's amendment is reversed" {
   })
 }
 
+test "a broker that answers 403 has refused" {
+  with_demo(() => {
+    path = "/packing-lists/SGN1/amendments"
+    set_peer_behavior("broker", Behavior { path, response: :status(403) })
+    result = run()
+    expect result.exit_code == 1 and result.stdout.contains("the carrier's amendment was reversed")
+    expect Peers.made == ["carrier", "carrier"] and Peers.booked() == demo_as_at_first
+  })
+}
+
+test "a broker that keeps answering 408 hasn't refused, and the next run finishes" {
+  with_demo(() => {
+    path = "/packing-lists/SGN1/amendments"
+    set_peer_behavior("broker", Behavior { path, response: :status(408) })
+    result = run()
+    expect result.exit_code == 4 and result.stdout.contains("the broker didn't confirm")
+    expect Peers.made == ["carrier"] and Peers.booked() == demo_as_planned
+
+    set_peer_behavior("broker", Behavior { path })
+    expect_ready_with(run(), 16, "H-3 T-1 T-2")
+  })
+}
+
 test "a broker that keeps answering 429 has refused" {
   with_servers(() => {
     set_peer_behavior("broker", Behavior {
@@ -464,6 +487,31 @@ test "a closed packing list is no obstacle once production has caught up" {
   })
 }
 
+test "the journal keeps its saved form, after a refused run and after an unfinished one" {
+  with_servers(() => {
+    Peers.shown = samples.agreed([samples.container("Y", "")])
+    write_file("shipment.json", shipment_file("a"))
+    is_after_a_refusal = each(false, true)
+    if is_after_a_refusal {
+      expect refused_run().exit_code == 1
+      expect read_file(journal_file)
+        == `{"original":[],"sent":[],"stranded":[],"relisted":[],"routes":[]}`
+    }
+
+    _ = run_with_503_from_the_broker()
+    empty = `[{"number":"Y","cartons":[]}]`
+    expect read_file(journal_file)
+      == json.object()
+        .raw("original", empty)
+        .raw("sent", `[[{"number":"Y","cartons":` + json.encode(samples.cartons_of("a")) + "}]]")
+        .raw("stranded", "[]")
+        .raw("relisted", `["Y"]`)
+        .raw("listed", empty)
+        .raw("routes", if is_after_a_refusal { `[{"number":"Y"}]` } else { "[]" })
+        .finish()
+  })
+}
+
 test "nothing is amended if the journal is damaged" {
   with_servers(() => {
     write_file(journal_file, "\{")
@@ -641,6 +689,15 @@ test "another buyer for a set that isn't sealed in, or another due date, gets no
     write_file("shipment.json", edited(demo.file(), from, to))
     result = run()
     expect result.exit_code == 0 and not result.stdout.contains("Warning")
+  })
+}
+
+test "a sealed set that the file says isn't made ships with no warning" {
+  with_demo(() => {
+    write_file("shipment.json", edited(demo.file(), `"H-1",`, `"H-1", "ready": "2027-03-01",`))
+    result = run()
+    expect_ready_with(result, 16, "H-3 T-1 T-2")
+    expect not result.stdout.contains("Warning")
   })
 }
 
@@ -1172,6 +1229,15 @@ test "an open container that goes to another spelling of one of the file's ports
     spelling = each("HAMBURG", " Hamburg", "hamburg ")
     Peers.meet(:turned(:carrier, "SGNU2000022", spelling))
     expect_a_stop(["SGNU2000022 goes to \"{spelling}\", but the file has \"Hamburg\""])
+  })
+}
+
+test "a port whose accent is encoded in another way is another spelling" {
+  with_one_port(() => {
+    (composed, decomposed) = ("Malm\u{f6}", "Malmo\u{308}")
+    write_file("shipment.json", demo.file_and(demo.ports(visser: composed)))
+    Peers.meet(:turned(:carrier, "SGNU2000022", decomposed))
+    expect_a_stop(["SGNU2000022 goes to \"{decomposed}\", but the file has \"{composed}\""])
   })
 }
 
@@ -2284,6 +2350,20 @@ test "a file that's missing or wrong is reported" {
     write_file("shipment.json", shipment_file("a a"))
     expect run()
       == CommandResult { exit_code: 2, stderr: "amend: shipment.json: set a is listed twice\n" }
+  })
+}
+
+test "a misspelled name, an impossible date, a weight of 0 or a blank booking is reported" {
+  with_demo(() => {
+    (from, to, mistake) = each(
+      (`"ready"`, `"raedy"`, "raedy"),
+      ("2027-04-05", "2027-02-29", "sets[3].due"),
+      (`"kg": 21`, `"kg": 0`, "must be more than 0 and at most 1000000"),
+      (`"SGN1"`, `" "`, "can't be blank"),
+    )
+    write_file("shipment.json", edited(demo.file(), from, to))
+    result = run_command(each("shipment.json", "--dry-run shipment.json"))
+    expect result.exit_code == 2 and result.stdout == "" and result.stderr.contains(mistake)
   })
 }
 
