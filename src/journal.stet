@@ -9,23 +9,28 @@ import ./records {
   port_given, port_in, with_ports, to_change,
 }
 
-// `original` is what a reversal restores, and `sent` has each plan that a server may have received.
-// `stranded` has the containers where `original` may itself include a part of one of those plans.
-// `relisted` has those where one of the plans was a change for the broker. `listed` is the broker's
-// list that they were to change, which an older journal doesn't have. `routes` has the ports that
-// runs have found at the carrier, since it last showed someone else's work.
 pub data Entry {
+  // What a reversal restores at the carrier.
   original: List<Contents>,
+  // Each plan that a server may have received.
   sent: List<List<Contents>>,
+  // The containers where `original` may itself include a part of one of those plans.
   stranded: List<Text> = [],
-  relisted: List<Text> = [],
-  listed: List<Contents>? = none,
+  // The containers that the plans' amendments named at the broker.
+  named_at_broker: List<Text> = [],
+  // The broker's list that the plans were to change. An older journal doesn't have it.
+  original_list: List<Contents>? = none,
+  // The ports that runs have found at the carrier, since it last showed someone else's work.
   routes: List<Route> = [],
 }
 
 pub data Route { number: Text, port: Text? }
 
-Entry is Json { is_saved = true }
+Entry is Json {
+  is_saved = true
+  named_at_broker as "relisted"
+  original_list as "listed"
+}
 
 // A run that was refused, and left nothing standing, leaves an entry with no plan.
 pub fn is_unfinished(earlier: Entry?) -> Bool { earlier is some(entry) and entry.sent.size > 0 }
@@ -63,14 +68,19 @@ pub fn next_entry(earlier: Entry?, found: Records, target: [Contents]) -> Entry 
   }
 
   listed = found.list.contents()
-  var relisted = to_change(:broker, listed, target)
-  unfinished = earlier
-    else return Entry { original: found.booking.contents(), sent: [copy target], relisted, listed }
+  var named_at_broker = to_change(:broker, listed, target)
+  unfinished = earlier else return Entry {
+    original: found.booking.contents(),
+    sent: [copy target],
+    named_at_broker,
+    original_list: listed,
+  }
+
   original = original_after(unfinished, found)
 
   var sent = unfinished.sent
   sent.push_unique(copy target)
-  for number in unfinished.relisted { relisted.push_unique(number) }
+  for number in unfinished.named_at_broker { named_at_broker.push_unique(number) }
 
   var routes = found.booking.containers.map(each => Route { number: each.number, port: each.port })
   if unfinished.is_at_carrier(found.booking) {
@@ -81,9 +91,9 @@ pub fn next_entry(earlier: Entry?, found: Records, target: [Contents]) -> Entry 
     original,
     sent,
     stranded: stranded_in(original, unfinished, found),
-    relisted,
+    named_at_broker,
     // The older list is kept, so that later runs see someone else's change too.
-    listed: if unfinished.is_overwritten(found) { unfinished.listed } else { listed },
+    original_list: if unfinished.is_overwritten(found) { unfinished.original_list } else { listed },
     routes,
   }
 }
@@ -141,7 +151,7 @@ fn Entry.last_taken(self, found: Records) -> List<Contents>? {
     every plan in @sent { not @is_taken(plan, found) }
   }
 
-  (listed, named) = (found.list.contents(), @named())
+  (listed, named) = (found.list.contents(), @named_at_either())
   @sent.last_where(plan => {
     @has_known_ports(plan, found.booking)
       and not to_change(:broker, listed, plan).any(number => named.has(number))
@@ -155,7 +165,7 @@ pub fn Entry.is_overwritten(self, found: Records) -> Bool {
       == (not @is_listed_as_before(found) and every plan in @sent { not @is_taken(plan, found) })
   }
 
-  named = @named()
+  named = @named_at_either()
   @changed_at_broker(found).any(number => named.has(number)) and @last_taken(found) is none
 }
 
@@ -168,7 +178,7 @@ fn Entry.changed_at_broker(self, found: Records) -> List<Text> {
   now = found.list.contents()
 
   // With an older journal, the broker is supposed to have had what the carrier did.
-  listed = @listed else return to_change(:broker, now, @original)
+  listed = @original_list else return to_change(:broker, now, @original)
     .filter(number => @original.any(each => each.number == number))
 
   // A container that has gained a port has changed too, unless there were no ports at the time.
@@ -177,8 +187,8 @@ fn Entry.changed_at_broker(self, found: Records) -> List<Text> {
   changed + to_change(:broker, listed, now)
 }
 
-// Returns the containers that an amendment named, at either server.
-fn Entry.named(self) -> Set<Text> {
+// Returns the containers that the plans' amendments named, at either server.
+fn Entry.named_at_either(self) -> Set<Text> {
   claim every number: Text {
     if @names(number) { result.has(number) }
   }
@@ -187,11 +197,10 @@ fn Entry.named(self) -> Set<Text> {
     every number in result { @names(number) }
   }
 
-  Set.of(@relisted + @amended())
+  Set.of(@named_at_broker + @named_at_carrier())
 }
 
-// Returns those that were named at the carrier.
-fn Entry.amended(self) -> List<Text> {
+fn Entry.named_at_carrier(self) -> List<Text> {
   @sent.flat_map(plan => to_change(:carrier, @original, plan))
 }
 
@@ -212,8 +221,8 @@ fn Entry.unrestored_in(self, booked: [Contents]) -> List<Text> {
     }
   }
 
-  amended = Set.of(@amended())
-  to_change(:carrier, booked, @original).filter(number => amended.has(number)) + @stranded
+  named = Set.of(@named_at_carrier())
+  to_change(:carrier, booked, @original).filter(number => named.has(number)) + @stranded
 }
 
 // The containers where an unfinished run's amendment may stand at one server and not the other.
@@ -242,7 +251,7 @@ pub fn Entry.standing(self, shown: Records) -> Standing? {
   untaken = @sent.map(plan => to_change(:broker, shown.list.contents(), plan))
   changed = @changed_at_broker(shown)
   at_broker = disputed.filter(number => {
-    @relisted.has(number)
+    @named_at_broker.has(number)
       and (untaken.any(numbers => not numbers.has(number))
         or (changed.has(number) and @has_planned_sets(shown, number)))
   })
@@ -296,11 +305,11 @@ spec fn Entry.is_copy_of(self, plan: [Contents], booking: Booking, contents: [Co
 spec fn Entry.is_sound(self) -> Bool {
   are_distinct(@original)
     and @sent.all(plan => are_distinct(plan))
-    and if @listed is some(listed) { are_distinct(listed) }
+    and if @original_list is some(listed) { are_distinct(listed) }
 }
 
 spec fn Entry.names(self, number: Text) -> Bool {
-  @relisted.has(number) or any plan in @sent { not meets(:carrier, @original, plan, number) }
+  @named_at_broker.has(number) or any plan in @sent { not meets(:carrier, @original, plan, number) }
 }
 
 spec fn Entry.has_seen(self, number: Text, port: Text?) -> Bool {
@@ -322,7 +331,7 @@ spec fn Entry.is_taken(self, plan: [Contents], found: Records) -> Bool {
 }
 
 spec fn Entry.was_listed(self, found: Records, number: Text) -> Bool {
-  match @listed {
+  match @original_list {
     some(listed) => found.meets(:broker, listed, number)
       and (@original.all(each => each.port is none)
         or has_port(
