@@ -3,11 +3,11 @@
 import io
 import json { Json }
 import settings
-import ./cargo { Carton, set_ids }
 import ./records {
   Booking, Contents, has_port, Party, Records, are_distinct, cartons_in, held_in, is_as_in, meets,
   port_given, port_in, with_ports, to_change,
 }
+import ./standing
 
 pub data Entry {
   // What a reversal restores at the carrier.
@@ -170,7 +170,7 @@ pub fn Entry.is_overwritten(self, found: Records) -> Bool {
 }
 
 // Returns the containers that the broker no longer has as it did.
-fn Entry.changed_at_broker(self, found: Records) -> List<Text> {
+pub fn Entry.changed_at_broker(self, found: Records) -> List<Text> {
   claim if @is_sound() {
     every number: Text { result.has(number) == not @was_listed(found, number) }
   }
@@ -200,85 +200,17 @@ fn Entry.named_at_either(self) -> Set<Text> {
   Set.of(@named_at_broker + @named_at_carrier())
 }
 
-fn Entry.named_at_carrier(self) -> List<Text> {
+pub fn Entry.named_at_carrier(self) -> List<Text> {
   @sent.flat_map(plan => to_change(:carrier, @original, plan))
 }
 
 // Returns the containers that an unfinished run amended, and that going back to `original` leaves
 // neither as they were before that run nor as the broker has them.
 fn stranded_in(original: [Contents], unfinished: Entry, found: Records) -> List<Text> {
-  unrestored = unfinished.unrestored_in(original)
+  unrestored = standing.unrestored_in(unfinished, original)
   to_change(:broker, found.list.contents(), original).filter(number => {
     found.booking.containers.any(container => container.number == number) and unrestored.has(number)
   })
-}
-
-// Returns the containers that were amended, and that `booked` doesn't have back as they were.
-fn Entry.unrestored_in(self, booked: [Contents]) -> List<Text> {
-  claim every number: Text {
-    if @is_unrestored(held_in(booked, number), port_given(booked, number), number) {
-      result.has(number)
-    }
-  }
-
-  named = Set.of(@named_at_carrier())
-  to_change(:carrier, booked, @original).filter(number => named.has(number)) + @stranded
-}
-
-// The containers where an unfinished run's amendment may stand at one server and not the other.
-pub data Standing { party: Party, containers: List<Text> }
-
-// That's nearly always the carrier. It's the broker if that may have made an amendment, and the
-// carrier has been taken back or needed none.
-pub fn Entry.standing(self, shown: Records) -> Standing? {
-  claim every number: Text {
-    if @may_stand_at_carrier(shown, number) {
-      result is some(standing) and standing.party is :carrier and standing.containers.has(number)
-    }
-  }
-
-  claim if result is some(standing) {
-    standing.containers.size > 0 and every number in standing.containers {
-      shown.booking.has(number) and not shown.agree_on(number)
-    }
-  }
-
-  disputed = shown.disputed()
-  unrestored = @unrestored_in(shown.booking.contents())
-  at_carrier = disputed.filter(number => unrestored.has(number))
-  if not at_carrier.is_empty() { return Standing { party: :carrier, containers: at_carrier } }
-
-  untaken = @sent.map(plan => to_change(:broker, shown.list.contents(), plan))
-  changed = @changed_at_broker(shown)
-  at_broker = disputed.filter(number => {
-    @named_at_broker.has(number)
-      and (untaken.any(numbers => not numbers.has(number))
-        or (changed.has(number) and @has_planned_sets(shown, number)))
-  })
-
-  if at_broker.is_empty() { none } else { Standing { party: :broker, containers: at_broker } }
-}
-
-// Whether either server has a plan's sets in this container, whatever their cartons are now.
-fn Entry.has_planned_sets(self, shown: Records, number: Str) -> Bool {
-  planned = @sent.map(plan => set_ids(cartons_in(plan, number)).sorted())
-  booked = shown.booking.containers.first_where(each => each.number == number)?.cartons else []
-  listed = shown.list.containers.first_where(each => each.number == number)?.cartons else []
-  planned.has(set_ids(booked).sorted()) or planned.has(set_ids(listed).sorted())
-}
-
-// An unfinished run changed the container, it's still booked, it isn't back as it was, and the
-// servers differ about it.
-pub spec fn Entry.may_stand_at_carrier(self, shown: Records, number: Text) -> Bool {
-  shown.booking.has(number)
-    and not shown.agree_on(number)
-    and @is_unrestored(shown.booking.held(number), shown.booking.port_of(number), number)
-}
-
-spec fn Entry.is_unrestored(self, cartons: [Carton], port: Text?, number: Text) -> Bool {
-  @stranded.has(number)
-    or ((any plan in @sent { not meets(:carrier, @original, plan, number) })
-      and not is_as_in(:carrier, cartons, port, @original, number))
 }
 
 // The port that a container has with this plan. If the plan gives it none, it has the one that it

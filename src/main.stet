@@ -16,6 +16,7 @@ import ./readiness
 import ./records { Booking, PackingList, Records, fulfills }
 import ./report
 import ./servers { Servers }
+import ./standing
 
 // Reassigns the furniture sets of one booking, and amends the carrier's booking and the broker's
 // packing list to match. Needs CARRIER_URL, CARRIER_TOKEN, BROKER_URL and BROKER_TOKEN.
@@ -231,13 +232,14 @@ fn amend(wanted: Orders, api: Servers, history: Journal) -> u8 {
 // Ends the report of a run that stopped or was refused, and returns its exit code.
 fn own_up(earlier: Entry?, shown: Records) -> u8 {
   claim every number: Text {
-    if earlier is some(entry) and entry.may_stand_at_carrier(shown, number) {
+    if earlier is some(entry) and standing.may_stand_at_carrier(entry, shown, number) {
       result == exit_unfinished
     }
   }
 
-  standing = earlier?.standing(shown) else return exit_not_ready
-  Console.print(report.earlier_amendment(standing))
+  entry = earlier else return exit_not_ready
+  amendment = standing.find(entry, shown) else return exit_not_ready
+  Console.print(report.earlier_amendment(amendment))
   exit_unfinished
 }
 

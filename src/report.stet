@@ -3,12 +3,12 @@ import printf
 import unicode
 import ./amending { Outcome }
 import ./cargo { Carton, Load, amount_text, set_ids }
-import ./journal { Standing }
 import ./orders { FurnitureSet, Orders }
 import ./readiness { Fault }
 import ./records {
   Booked, Booking, PackingList, Records, are_same_cartons, cartons_in, places, port_in,
 }
+import ./standing { Standing }
 
 // Lists the sets in each container of `shown`, and marks what has moved or turned since `earlier`.
 // That's the broker's list, which still says where the sets of a dropped container were.
