@@ -4,6 +4,7 @@ import ./journal { Entry, Journal }
 import ./records {
   Booking, Contents, PackingList, Party, Records, are_distinct, fulfills, held_in, is_as_in, meets,
 }
+import ./reversal
 import ./servers { Servers }
 
 // `is_blind` means that the broker couldn't be read before the reversal.
@@ -90,7 +91,7 @@ pub fn carry_out(
   }
 
   claim before Journal.save(_, entry) {
-    entry == journal.next_entry(earlier, found, planned.contents())
+    entry == reversal.next_entry(earlier, found, planned.contents())
   }
 
   // A refusal by the broker always leads to the reversal of this plan, and nothing else does.
@@ -131,7 +132,7 @@ pub fn carry_out(
   asks_broker = earlier is not none or not for_broker.is_empty()
   if not asks_carrier and not asks_broker { return :done }
 
-  history.save(journal.next_entry(earlier, found, target))
+  history.save(reversal.next_entry(earlier, found, target))
 
   if asks_carrier {
     match api.amend(:carrier, found, for_carrier) {
@@ -166,7 +167,7 @@ fn after_refusal(
   proved require are_distinct(target)
 
   // How far back the reversal goes is worked out from the latest reading of the broker.
-  claim before journal.next_entry(unfinished, shown, plan) {
+  claim before reversal.next_entry(unfinished, shown, plan) {
     unfinished == earlier
       and plan == target
       and shown.booking == found.booking
@@ -177,27 +178,27 @@ fn after_refusal(
   claim before reverse_amendment(_, shown, list, plan, original) {
     identical(shown, found)
       and plan == target
-      and last journal.next_entry(_, latest, _) returned entry
+      and last reversal.next_entry(_, latest, _) returned entry
       and list == latest.list
       and original == entry.original
   }
 
   // It doesn't count as made while a part of an earlier run's amendment may stand.
-  claim result is :broker_refused(_, reversal, is_blind)
+  claim result is :broker_refused(_, made, is_blind)
     and is_blind == (Servers.read_list failed)
     and last reverse_amendment returned latest
-    and last journal.next_entry returned entry
-    and if entry.stranded.size == 0 { reversal == latest } else { reversal is :not_reversed(_) }
+    and last reversal.next_entry returned entry
+    and if entry.stranded.size == 0 { made == latest } else { made is :not_reversed(_) }
 
   // A broker that has refused may well be down, and that mustn't stop the reversal.
   (list, is_blind) = (api.read_list(), false) catch _ { (copy found.list, true) }
   now = Records { ..found, list }
-  entry = journal.next_entry(earlier, now, target)
-  reversal = reverse_amendment(api, found, now.list, target, entry.original)
+  entry = reversal.next_entry(earlier, now, target)
+  made = reverse_amendment(api, found, now.list, target, entry.original)
 
-  is_overwritten = earlier?.is_overwritten(now) else false
+  is_overwritten = earlier is some(unfinished) and reversal.is_overwritten(unfinished, now)
   changed = if is_overwritten { "packing list" } else { "booking" }
-  :broker_refused(reason, reversal.allowing_for(entry.stranded, changed), is_blind)
+  :broker_refused(reason, made.allowing_for(entry.stranded, changed), is_blind)
 }
 
 // A reversal keeps someone else's change to a `record`, and with it whatever an earlier run had
