@@ -167,9 +167,8 @@ fn after_refusal(
   proved require are_distinct(target)
 
   // How far back the reversal goes is worked out from the latest reading of the broker.
-  claim before reversal.next_entry(unfinished, shown, plan) {
+  claim before reversal.restore_point(unfinished, shown) {
     unfinished == earlier
-      and plan == target
       and shown.booking == found.booking
       and ((last Servers.read_list returned list and shown.list == list)
         or (Servers.read_list failed and shown.list == found.list))
@@ -178,27 +177,26 @@ fn after_refusal(
   claim before reverse_amendment(_, shown, list, plan, original) {
     identical(shown, found)
       and plan == target
-      and last reversal.next_entry(_, latest, _) returned entry
+      and last reversal.restore_point(_, latest) returned point
       and list == latest.list
-      and original == entry.original
+      and original == point.contents
   }
 
   // It doesn't count as made while a part of an earlier run's amendment may stand.
   claim result is :broker_refused(_, made, is_blind)
     and is_blind == (Servers.read_list failed)
     and last reverse_amendment returned latest
-    and last reversal.next_entry returned entry
-    and if entry.stranded.size == 0 { made == latest } else { made is :not_reversed(_) }
+    and last reversal.restore_point returned point
+    and if point.stranded.size == 0 { made == latest } else { made is :not_reversed(_) }
 
   // A broker that has refused may well be down, and that mustn't stop the reversal.
   (list, is_blind) = (api.read_list(), false) catch _ { (copy found.list, true) }
   now = Records { ..found, list }
-  entry = reversal.next_entry(earlier, now, target)
-  made = reverse_amendment(api, found, now.list, target, entry.original)
+  point = reversal.restore_point(earlier, now)
+  made = reverse_amendment(api, found, now.list, target, point.contents)
 
-  is_overwritten = earlier is some(unfinished) and reversal.is_overwritten(unfinished, now)
-  changed = if is_overwritten { "packing list" } else { "booking" }
-  :broker_refused(reason, made.allowing_for(entry.stranded, changed), is_blind)
+  changed = if point.overwritten_at() is :broker { "packing list" } else { "booking" }
+  :broker_refused(reason, made.allowing_for(point.stranded, changed), is_blind)
 }
 
 // A reversal keeps someone else's change to a `record`, and with it whatever an earlier run had

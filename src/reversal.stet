@@ -1,9 +1,47 @@
 // Decides how far back a reversal takes the carrier, and what the journal has to keep for that.
 import ./journal { Entry, Route }
 import ./records {
-  Booking, Contents, Records, has_port, held_in, port_given, port_in, to_change, with_ports,
+  Booking, Contents, Party, Records, has_port, held_in, port_given, port_in, to_change, with_ports,
 }
 import ./standing
+
+pub data RestorePoint {
+  // What the carrier is taken back to.
+  contents: List<Contents>,
+  // The containers where that may still include a part of an unfinished run's plan.
+  stranded: List<Text> = [],
+  // Whether someone else has changed either record since an unfinished run, so that it's no longer
+  // known what became of that run's amendment there.
+  is_booking_overwritten: Bool = false,
+  is_list_overwritten: Bool = false,
+}
+
+// Returns the server whose record is given as the reason that containers are stranded.
+pub fn RestorePoint.overwritten_at(self) -> Party {
+  if @is_list_overwritten { :broker } else { :carrier }
+}
+
+// If the carrier shows a plan of ours, a reversal has to undo the run that sent it too, but no plan
+// that the broker has taken, or may have. Whatever else it shows is someone else's work, and stays.
+pub fn restore_point(earlier: Entry?, found: Records) -> RestorePoint {
+  claim is_restore_point(result.contents, earlier, found)
+  claim has_the_carriers_ports(result.contents, earlier, found.booking)
+
+  entry = earlier else return RestorePoint { contents: found.booking.contents() }
+  is_booking_overwritten = not is_at_carrier(entry, found.booking)
+  is_list_overwritten = is_overwritten_at_broker(entry, found)
+  contents = if is_booking_overwritten or is_list_overwritten {
+    found.booking.contents()
+  } else if last_taken(entry, found) is some(plan) {
+    // The plan is restored, and not the broker's list, whose ports may not be the carrier's.
+    with_ports(plan, entry.first_contents(found.booking))
+  } else {
+    entry.first_contents(found.booking)
+  }
+
+  stranded = stranded_in(contents, entry, found)
+  RestorePoint { contents, stranded, is_booking_overwritten, is_list_overwritten }
+}
 
 // Returns the entry to save before sending `target`.
 pub fn next_entry(earlier: Entry?, found: Records, target: [Contents]) -> Entry {
@@ -13,74 +51,40 @@ pub fn next_entry(earlier: Entry?, found: Records, target: [Contents]) -> Entry 
     every plan in entry.sent { result.sent.has(plan) }
   }
 
-  // A reversal restores what this run found at the carrier, unless an unfinished run put it there.
-  claim match earlier {
-    none => is_carriers_record(result.original, found)
-    some(entry) => is_original_after(result.original, entry, found)
-  }
+  // It keeps what a reversal would restore now.
+  claim is_restore_point(result.original, earlier, found)
+  claim has_the_carriers_ports(result.original, earlier, found.booking)
 
-  // It has a port for each container that has one now, since an amendment can't take one away.
-  claim every container in found.booking.containers {
-    container.port is none or port_given(result.original, container.number) is not none
-  }
-
-  // Each of those is one that the carrier has shown, and no other is ever recorded as one.
-  claim every container in found.booking.containers {
-    port = port_given(result.original, container.number)
-    port is none
-      or port == container.port
-      or (earlier is some(entry) and has_seen(entry, container.number, port))
-  }
-
+  // No port is recorded as the carrier's unless the carrier has shown it.
   claim every route in result.routes {
     found.booking.port_of(route.number) == route.port
       or (earlier is some(entry) and entry.routes.has(route))
   }
 
+  RestorePoint { contents, stranded, is_booking_overwritten, is_list_overwritten } =
+    restore_point(earlier, found)
   listed = found.list.contents()
-  var named_at_broker = to_change(:broker, listed, target)
-  entry = earlier else return Entry {
-    original: found.booking.contents(),
+  var next = Entry {
+    original: contents,
     sent: [copy target],
-    named_at_broker,
+    stranded,
+    named_at_broker: to_change(:broker, listed, target),
     original_list: listed,
   }
 
-  original = original_after(entry, found)
-
-  var sent = entry.sent
-  sent.push_unique(copy target)
-  for number in entry.named_at_broker { named_at_broker.push_unique(number) }
-
-  var routes = found.booking.containers.map(each => Route { number: each.number, port: each.port })
-  if is_at_carrier(entry, found.booking) {
-    for route in entry.routes { routes.push_unique(route) }
+  entry = earlier else return next
+  next.routes = found.booking.containers.map(each => Route { number: each.number, port: each.port })
+  next.sent = entry.sent
+  next.sent.push_unique(copy target)
+  for number in entry.named_at_broker { next.named_at_broker.push_unique(number) }
+  if not is_booking_overwritten {
+    for route in entry.routes { next.routes.push_unique(route) }
   }
 
-  Entry {
-    original,
-    sent,
-    stranded: stranded_in(original, entry, found),
-    named_at_broker,
-    // The older list is kept, so that later runs see someone else's change too.
-    original_list: if is_overwritten(entry, found) { entry.original_list } else { listed },
-    routes,
-  }
-}
+  // The older list is kept, so that later runs see someone else's change too.
+  if is_list_overwritten { next.original_list = entry.original_list }
 
-// If the carrier shows a plan of ours, a reversal has to undo the run that sent it too, but no plan
-// that the broker has taken, or may have. Whatever else it shows is someone else's work, and stays.
-fn original_after(entry: Entry, found: Records) -> List<Contents> {
-  claim is_original_after(result, entry, found)
-  claim has_seen_ports(entry, result, found.booking)
-
-  booked = found.booking.contents()
-  if not is_at_carrier(entry, found.booking) or is_overwritten(entry, found) { return booked }
-
-  // The plan is restored, and not the broker's list, whose ports may not be the carrier's.
-  first = entry.first_contents(found.booking)
-  taken = last_taken(entry, found) else return first
-  with_ports(taken, first)
+  next
 }
 
 // Whether the carrier shows one of our plans.
@@ -121,7 +125,7 @@ fn last_taken(entry: Entry, found: Records) -> List<Contents>? {
 }
 
 // Whether someone else's change at the broker hides whether it made one of our amendments.
-pub fn is_overwritten(entry: Entry, found: Records) -> Bool {
+fn is_overwritten_at_broker(entry: Entry, found: Records) -> Bool {
   claim if entry.is_sound() {
     result
       == (not is_listed_as_before(entry, found)
@@ -143,6 +147,24 @@ fn stranded_in(original: [Contents], entry: Entry, found: Records) -> List<Text>
 }
 
 // ## Terms for claims
+
+// A reversal restores what this run found at the carrier, unless an unfinished run put it there.
+spec fn is_restore_point(contents: [Contents], earlier: Entry?, found: Records) -> Bool {
+  match earlier {
+    none => is_carriers_record(contents, found)
+    some(entry) => is_original_after(contents, entry, found)
+  }
+}
+
+// There's a port for each container that has one now, since an amendment can't take one away. Each
+// of those is one that the carrier has shown.
+spec fn has_the_carriers_ports(contents: [Contents], earlier: Entry?, booking: Booking) -> Bool {
+  every container in booking.containers {
+    port = port_given(contents, container.number)
+    port == container.port
+      or (port is not none and earlier is some(entry) and has_seen(entry, container.number, port))
+  }
+}
 
 // If an unfinished run put the carrier as it is, the original is a plan of ours that the broker
 // shows. It's only that run's original if the broker still has each named container as it did.
