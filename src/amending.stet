@@ -1,6 +1,6 @@
 // Takes the two servers from what they show to a plan: the carrier first, and then the broker. If
 // the broker refuses, the carrier's amendment is reversed.
-import ./journal { Entry, Journal }
+import ./journal { Journal, PastRuns }
 import ./records {
   Booking, Contents, PackingList, Party, Records, are_distinct, fulfills, held_in, is_as_in, meets,
 }
@@ -41,17 +41,17 @@ pub fn Outcome.is_unfinished(self) -> Bool {
 
 // After a refusal, only a reading of the broker can show that it hasn't made an unfinished run's
 // amendment. That takes one before the reversal, and the one for the report.
-pub fn Outcome.is_in_doubt(self, earlier: Entry?, is_read_again: Bool) -> Bool {
+pub fn Outcome.is_in_doubt(self, past: PastRuns, is_read_again: Bool) -> Bool {
   self is :broker_refused(_, _, is_blind)
-    and journal.is_unfinished(earlier)
+    and past.may_have_amended()
     and (is_blind or not is_read_again)
 }
 
-// `earlier` is what `history` has now.
+// `past` is what `history` has now.
 pub fn carry_out(
   api: Servers,
   history: Journal,
-  earlier: Entry?,
+  past: PastRuns,
   found: Records,
   planned: Booking,
 ) -> Outcome {
@@ -91,14 +91,14 @@ pub fn carry_out(
   }
 
   claim before Journal.save(_, entry) {
-    entry == reversal.next_entry(earlier, found, planned.contents())
+    entry == reversal.next_entry(past, found, planned.contents())
   }
 
   // A refusal by the broker always leads to the reversal of this plan, and nothing else does.
   claim not (Servers.amend(party: :broker) returned :refused(_)) or after_refusal called
-  claim before after_refusal(_, unfinished, shown, target, _) {
+  claim before after_refusal(_, runs, shown, target, _) {
     Servers.amend(party: :broker) returned :refused(_)
-      and unfinished == earlier
+      and runs == past
       and identical(shown, found)
       and target == planned.contents()
   }
@@ -128,11 +128,11 @@ pub fn carry_out(
 
   // An unfinished run's amendment may still be on its way. So both servers are sent one now, even
   // if it's empty, which moves their versions on and makes them refuse the old one.
-  asks_carrier = earlier is not none or not for_carrier.is_empty()
-  asks_broker = earlier is not none or not for_broker.is_empty()
+  asks_carrier = past is not :finished or not for_carrier.is_empty()
+  asks_broker = past is not :finished or not for_broker.is_empty()
   if not asks_carrier and not asks_broker { return :done }
 
-  history.save(reversal.next_entry(earlier, found, target))
+  history.save(reversal.next_entry(past, found, target))
 
   if asks_carrier {
     match api.amend(:carrier, found, for_carrier) {
@@ -145,7 +145,7 @@ pub fn carry_out(
   if asks_broker {
     match api.amend(:broker, found, for_broker) {
       :accepted => {}
-      :refused(reason) => return after_refusal(api, earlier, found, target, reason)
+      :refused(reason) => return after_refusal(api, past, found, target, reason)
       // The broker may yet make this amendment, so a reversal could be what sets the two apart.
       :unconfirmed(reason) => return :unconfirmed(:broker, reason)
     }
@@ -159,7 +159,7 @@ pub fn carry_out(
 // or made an unfinished run's amendment.
 fn after_refusal(
   api: Servers,
-  earlier: Entry?,
+  past: PastRuns,
   found: Records,
   target: [Contents],
   reason: Str,
@@ -167,8 +167,8 @@ fn after_refusal(
   proved require are_distinct(target)
 
   // How far back the reversal goes is worked out from the latest reading of the broker.
-  claim before reversal.restore_point(unfinished, shown) {
-    unfinished == earlier
+  claim before reversal.restore_point(runs, shown) {
+    runs == past
       and shown.booking == found.booking
       and ((last Servers.read_list returned list and shown.list == list)
         or (Servers.read_list failed and shown.list == found.list))
@@ -192,7 +192,7 @@ fn after_refusal(
   // A broker that has refused may well be down, and that mustn't stop the reversal.
   (list, is_blind) = (api.read_list(), false) catch _ { (copy found.list, true) }
   now = Records { ..found, list }
-  point = reversal.restore_point(earlier, now)
+  point = reversal.restore_point(past, now)
   made = reverse_amendment(api, found, now.list, target, point.contents)
 
   changed = if point.overwritten_at() is :broker { "packing list" } else { "booking" }

@@ -8,6 +8,20 @@ import ./records {
   port_given, port_in, with_ports, to_change,
 }
 
+// What the runs before this one have left.
+pub type PastRuns =
+  // There were none, or both servers accepted the last one's plan.
+  | finished
+  // They were refused, and left nothing standing.
+  | refused
+  // One of them may have amended one server and not the other.
+  | unfinished(Entry)
+
+// An unfinished run's entry only lacks a plan if someone has edited the file.
+pub fn PastRuns.may_have_amended(self) -> Bool {
+  self is :unfinished(entry) and entry.sent.size > 0
+}
+
 pub data Entry {
   // What a reversal restores at the carrier.
   original: List<Contents>,
@@ -30,9 +44,6 @@ Entry is Json {
   named_at_broker as "relisted"
   original_list as "listed"
 }
-
-// A run that was refused, and left nothing standing, leaves an entry with no plan.
-pub fn is_unfinished(earlier: Entry?) -> Bool { earlier is some(entry) and entry.sent.size > 0 }
 
 // The journal has no port for a container that was booked since, or if it's from before there were
 // ports. No run has turned that container, so the carrier still has its first port.
@@ -82,6 +93,9 @@ pub type Journal { file: Path, _lock: io.Lock }
 
 pub data Unusable { reason: Text }
 
+// This is how `PastRuns.refused` is saved. For `finished`, there's no file.
+const saved_refusal = Entry { original: [], sent: [] }
+
 pub fn open(reference: Str) -> Journal {
   {
     folder = settings.path("XDG_STATE_HOME/furniture-amendments")
@@ -96,13 +110,17 @@ pub fn open(reference: Str) -> Journal {
   }
 }
 
-pub fn Journal.read(self) -> Entry? {
+pub fn Journal.read(self) -> PastRuns {
   saved = io.read(@file) catch e {
-    if e.reason is :missing { return none }
+    if e.reason is :missing { return :finished }
     fail Unusable { reason: "{e}" }
   }
 
-  json.decode_saved<Entry>(saved) catch e { fail Unusable { reason: "{@file} is damaged: {e}" } }
+  entry = json.decode_saved<Entry>(saved) catch e {
+    fail Unusable { reason: "{@file} is damaged: {e}" }
+  }
+
+  if entry == saved_refusal { :refused } else { :unfinished(entry) }
 }
 
 pub fn Journal.save(self, entry: Entry) {
@@ -112,9 +130,9 @@ pub fn Journal.save(self, entry: Entry) {
 }
 
 // Forgets a run that was refused and left nothing standing, so that it isn't blamed for someone
-// else's later change. An entry stays, for the next run to send its empty amendments.
-pub fn Journal.put_back(self, earlier: Entry?) {
-  @save(earlier else Entry { original: [], sent: [] }) catch e {
+// else's later change. The file stays, for the next run to send its empty amendments.
+pub fn Journal.put_back(self, past: PastRuns) {
+  @save(if past is :unfinished(entry) { entry } else { saved_refusal }) catch e {
     Log.line("amend: can't update the journal: {e.reason}")
   }
 }

@@ -9,7 +9,7 @@ import json
 import settings
 import system
 import ./amending
-import ./journal { Entry, Journal }
+import ./journal { Journal, PastRuns }
 import ./orders { Orders }
 import ./plan
 import ./readiness
@@ -135,12 +135,12 @@ fn amend(wanted: Orders, api: Servers, history: Journal) -> u8 {
   }
 
   // It's given what the journal has, and that's only put back after a refusal that's finished.
-  claim before amending.carry_out(_, _, earlier, _, _) {
-    last Journal.read returned saved and saved == earlier
+  claim before amending.carry_out(_, _, past, _, _) {
+    last Journal.read returned saved and saved == past
   }
 
-  claim before Journal.put_back(_, earlier) {
-    (last Journal.read returned saved and saved == earlier)
+  claim before Journal.put_back(_, past) {
+    (last Journal.read returned saved and saved == past)
       and last amending.carry_out returned outcome
       and outcome is :carrier_refused(_)
         | :broker_refused(_, :reversed | :not_needed | :undone_by_plan, _)
@@ -172,9 +172,9 @@ fn amend(wanted: Orders, api: Servers, history: Journal) -> u8 {
   }
 
   // So it does if the broker refuses after an unfinished run, and then can't be read.
-  claim every amending.carry_out(_, _, earlier, _, _) returned outcome {
+  claim every amending.carry_out(_, _, past, _, _) returned outcome {
     if outcome is :broker_refused(_, _, is_blind)
-        and earlier is some(entry)
+        and past is :unfinished(entry)
         and entry.sent.size > 0
         and (is_blind or Servers.read failed) {
       succeeds and result == exit_unfinished
@@ -188,8 +188,8 @@ fn amend(wanted: Orders, api: Servers, history: Journal) -> u8 {
     or amending.carry_out returned :done | :broker_refused(_, _, _)
     or last own_up returned code and code == exit_not_ready
 
-  claim before own_up(unfinished, shown) {
-    shown.disputed().is_empty() or last Journal.read returned saved and saved == unfinished
+  claim before own_up(past, shown) {
+    shown.disputed().is_empty() or last Journal.read returned saved and saved == past
   }
 
   claim before own_up(_, shown) {
@@ -200,51 +200,51 @@ fn amend(wanted: Orders, api: Servers, history: Journal) -> u8 {
   found = api.read()
   planned = plan.make(wanted, found) catch blocked {
     // If the servers agree, nothing can stand, and so a damaged journal needn't hide the faults.
-    unfinished = if found.disputed().is_empty() { none } else { history.read() }
+    past = if found.disputed().is_empty() { PastRuns.finished } else { history.read() }
     Console.print(report.blocked(blocked.faults))
-    return own_up(unfinished, found)
+    return own_up(past, found)
   }
 
-  earlier = history.read()
-  outcome = amending.carry_out(api, history, earlier, found, planned)
+  past = history.read()
+  outcome = amending.carry_out(api, history, past, found, planned)
   if outcome is :done { return confirm(wanted, api, found.list, planned) }
-  if not outcome.is_unfinished() { history.put_back(earlier) }
+  if not outcome.is_unfinished() { history.put_back(past) }
 
   // The records are read again, to show where they've been left.
   shown = api.read() catch e {
-    is_in_doubt = outcome.is_in_doubt(earlier, is_read_again: false)
+    is_in_doubt = outcome.is_in_doubt(past, is_read_again: false)
     Console.print(report.no_counts(e.message()) + report.stopped(outcome, is_in_doubt, []))
     if outcome.is_unfinished() or is_in_doubt { return exit_unfinished }
 
     // The first reading is out of date once the carrier has been amended.
-    return if outcome is :carrier_refused(_) { own_up(earlier, found) } else { exit_not_ready }
+    return if outcome is :carrier_refused(_) { own_up(past, found) } else { exit_not_ready }
   }
 
   faults = readiness.record_faults(wanted, shown)
-  is_in_doubt = outcome.is_in_doubt(earlier, is_read_again: true)
+  is_in_doubt = outcome.is_in_doubt(past, is_read_again: true)
   Console.print(report.carton_counts(shown) + report.stopped(outcome, is_in_doubt, faults))
   if outcome.is_unfinished() { return exit_unfinished }
 
-  exit_code = own_up(earlier, shown)
+  exit_code = own_up(past, shown)
   if is_in_doubt { exit_unfinished } else { exit_code }
 }
 
 // Ends the report of a run that stopped or was refused, and returns its exit code.
-fn own_up(earlier: Entry?, shown: Records) -> u8 {
+fn own_up(past: PastRuns, shown: Records) -> u8 {
   claim every number: Text {
-    if earlier is some(entry) and standing.may_stand_at_carrier(entry, shown, number) {
+    if past is :unfinished(entry) and standing.may_stand_at_carrier(entry, shown, number) {
       result == exit_unfinished
     }
   }
 
-  entry = earlier else return exit_not_ready
+  :unfinished(entry) = past else return exit_not_ready
   amendment = standing.find(entry, shown) else return exit_not_ready
   Console.print(report.earlier_amendment(amendment))
   exit_unfinished
 }
 
 // Reads both records again, and reports what they show, since either may have changed meanwhile.
-fn confirm(wanted: Orders, api: Servers, earlier: PackingList, planned: Booking) -> u8 {
+fn confirm(wanted: Orders, api: Servers, old_list: PackingList, planned: Booking) -> u8 {
   // Records that are ready, and that show the plan, are always called ready.
   claim Servers.read called
   claim every Servers.read(_) returned shown {
@@ -276,9 +276,9 @@ fn confirm(wanted: Orders, api: Servers, earlier: PackingList, planned: Booking)
     return exit_unfinished
   }
 
-  lists = report.container_lists(wanted, shown, earlier)
+  lists = report.container_lists(wanted, shown, old_list)
     + report.later_deliveries(wanted, shown.booking)
-    + report.cancellations(wanted, shown.booking, earlier)
+    + report.cancellations(wanted, shown.booking, old_list)
     + report.sealed_warnings(wanted, shown)
     + report.carton_counts(shown)
   faults = readiness.faults(wanted, shown)

@@ -1,5 +1,5 @@
 // Decides how far back a reversal takes the carrier, and what the journal has to keep for that.
-import ./journal { Entry, Route }
+import ./journal { Entry, PastRuns, Route }
 import ./records {
   Booking, Contents, Party, Records, has_port, held_in, port_given, port_in, to_change, with_ports,
 }
@@ -23,11 +23,11 @@ pub fn RestorePoint.overwritten_at(self) -> Party {
 
 // If the carrier shows a plan of ours, a reversal has to undo the run that sent it too, but no plan
 // that the broker has taken, or may have. Whatever else it shows is someone else's work, and stays.
-pub fn restore_point(earlier: Entry?, found: Records) -> RestorePoint {
-  claim is_restore_point(result.contents, earlier, found)
-  claim has_the_carriers_ports(result.contents, earlier, found.booking)
+pub fn restore_point(past: PastRuns, found: Records) -> RestorePoint {
+  claim is_restore_point(result.contents, past, found)
+  claim has_the_carriers_ports(result.contents, past, found.booking)
 
-  entry = earlier else return RestorePoint { contents: found.booking.contents() }
+  :unfinished(entry) = past else return RestorePoint { contents: found.booking.contents() }
   is_booking_overwritten = not is_at_carrier(entry, found.booking)
   is_list_overwritten = is_overwritten_at_broker(entry, found)
   contents = if is_booking_overwritten or is_list_overwritten {
@@ -44,25 +44,25 @@ pub fn restore_point(earlier: Entry?, found: Records) -> RestorePoint {
 }
 
 // Returns the entry to save before sending `target`.
-pub fn next_entry(earlier: Entry?, found: Records, target: [Contents]) -> Entry {
+pub fn next_entry(past: PastRuns, found: Records, target: [Contents]) -> Entry {
   // No plan is forgotten that a server may have received.
   claim result.sent.has(copy target)
-  claim if earlier is some(entry) {
+  claim if past is :unfinished(entry) {
     every plan in entry.sent { result.sent.has(plan) }
   }
 
   // It keeps what a reversal would restore now.
-  claim is_restore_point(result.original, earlier, found)
-  claim has_the_carriers_ports(result.original, earlier, found.booking)
+  claim is_restore_point(result.original, past, found)
+  claim has_the_carriers_ports(result.original, past, found.booking)
 
   // No port is recorded as the carrier's unless the carrier has shown it.
   claim every route in result.routes {
     found.booking.port_of(route.number) == route.port
-      or (earlier is some(entry) and entry.routes.has(route))
+      or (past is :unfinished(entry) and entry.routes.has(route))
   }
 
   RestorePoint { contents, stranded, is_booking_overwritten, is_list_overwritten } =
-    restore_point(earlier, found)
+    restore_point(past, found)
   listed = found.list.contents()
   var next = Entry {
     original: contents,
@@ -72,8 +72,10 @@ pub fn next_entry(earlier: Entry?, found: Records, target: [Contents]) -> Entry 
     original_list: listed,
   }
 
-  entry = earlier else return next
+  if past is :finished { return next }
   next.routes = found.booking.containers.map(each => Route { number: each.number, port: each.port })
+
+  :unfinished(entry) = past else return next
   next.sent = entry.sent
   next.sent.push_unique(copy target)
   for number in entry.named_at_broker { next.named_at_broker.push_unique(number) }
@@ -149,20 +151,22 @@ fn stranded_in(original: [Contents], entry: Entry, found: Records) -> List<Text>
 // ## Terms for claims
 
 // A reversal restores what this run found at the carrier, unless an unfinished run put it there.
-spec fn is_restore_point(contents: [Contents], earlier: Entry?, found: Records) -> Bool {
-  match earlier {
-    none => is_carriers_record(contents, found)
-    some(entry) => is_original_after(contents, entry, found)
+spec fn is_restore_point(contents: [Contents], past: PastRuns, found: Records) -> Bool {
+  match past {
+    :finished | :refused => is_carriers_record(contents, found)
+    :unfinished(entry) => is_original_after(contents, entry, found)
   }
 }
 
 // There's a port for each container that has one now, since an amendment can't take one away. Each
 // of those is one that the carrier has shown.
-spec fn has_the_carriers_ports(contents: [Contents], earlier: Entry?, booking: Booking) -> Bool {
+spec fn has_the_carriers_ports(contents: [Contents], past: PastRuns, booking: Booking) -> Bool {
   every container in booking.containers {
     port = port_given(contents, container.number)
     port == container.port
-      or (port is not none and earlier is some(entry) and has_seen(entry, container.number, port))
+      or (port is not none
+        and past is :unfinished(entry)
+        and has_seen(entry, container.number, port))
   }
 }
 
