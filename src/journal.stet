@@ -5,7 +5,7 @@ import json { Json }
 import settings
 import ./records {
   Booking, Contents, has_port, Party, Records, are_distinct, cartons_in, held_in, is_as_in, meets,
-  port_given, port_in, with_ports, to_change,
+  port_given, port_in, with_ports, to_change, to_turn,
 }
 
 // What the runs before this one have left.
@@ -45,28 +45,16 @@ Entry is Json {
   original_list as "listed"
 }
 
-// The journal has no port for a container that was booked since, or if it's from before there were
-// ports. No run has turned that container, so the carrier still has its first port.
-pub fn Entry.first_contents(self, booking: Booking) -> List<Contents> {
-  with_ports(@original, booking.contents())
-}
-
 // Returns the containers that the broker no longer has as it did.
 pub fn Entry.changed_at_broker(self, found: Records) -> List<Text> {
   claim if @is_sound() {
     every number: Text { result.has(number) == not @was_listed(found, number) }
   }
 
+  // A container that has gained a port has changed too.
   now = found.list.contents()
-
-  // With an older journal, the broker is supposed to have had what the carrier did.
-  listed = @original_list else return to_change(:broker, now, @original)
-    .filter(number => @original.any(each => each.number == number))
-
-  // A container that has gained a port has changed too, unless there were no ports at the time.
-  changed = to_change(:broker, now, listed)
-  if @original.all(each => each.port is none) { return changed }
-  changed + to_change(:broker, listed, now)
+  first = @first_list(now)
+  to_change(:broker, now, first) + to_turn(:broker, first, now)
 }
 
 // Returns the containers that the plans' amendments named, at either server.
@@ -84,6 +72,35 @@ pub fn Entry.named_at_either(self) -> Set<Text> {
 
 pub fn Entry.named_at_carrier(self) -> List<Text> {
   @sent.flat_map(plan => to_change(:carrier, @original, plan))
+}
+
+// ## Filling an entry's gaps
+// An older journal has no broker's list, or no ports, and no journal has a container that was
+// booked since. What an entry doesn't record is taken to have been as it is now.
+
+// Returns what the carrier had before the unfinished runs.
+pub fn Entry.first_booking(self, now: Booking) -> List<Contents> {
+  with_ports(@original, now.contents())
+}
+
+// Returns what the broker had. Without its list, it's supposed to have had what the carrier did.
+fn Entry.first_list(self, now: [Contents]) -> List<Contents> {
+  listed =
+    @original_list else return with_missing_ports(@original + others_than(@original, now), now)
+  has_ports = @original.any(each => each.port is not none)
+  if has_ports { listed } else { with_missing_ports(listed, now) }
+}
+
+fn others_than(saved: [Contents], now: [Contents]) -> List<Contents> {
+  now.filter(each => not saved.any(other => other.number == each.number))
+}
+
+// Unlike `with_ports`, this keeps both copies of a container that an edited journal has twice.
+fn with_missing_ports(saved: [Contents], now: [Contents]) -> List<Contents> {
+  saved.map(each => Contents {
+    ..each,
+    port: port_in(saved, each.number) else port_in(now, each.number),
+  })
 }
 
 // ## The file

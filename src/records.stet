@@ -253,14 +253,23 @@ pub fn to_change(party: Party, held: [Contents], target: [Contents]) -> List<Tex
   }
 
   var numbers = carton_differences(held, target)
-  for at, each in held {
-    invariant every done in held[..at] {
-      numbers.has(done.number)
-        or has_port(party, done.cartons, done.port, port_given(target, done.number))
-    }
+  for number in to_turn(party, held, target) { numbers.push_unique(number) }
+  numbers
+}
 
+// Returns those that it has to give another port.
+pub fn to_turn(party: Party, held: [Contents], target: [Contents]) -> List<Text> {
+  claim every number: Text {
+    result.has(number) == any each in held {
+      each.number == number
+        and not has_port(party, each.cartons, each.port, port_given(target, number))
+    }
+  }
+
+  var numbers = List<Text>()
+  for each in held {
     if needs_turning(party, each.cartons, each.port, to: port_in(target, each.number)) {
-      numbers.push_unique(each.number)
+      numbers.push(each.number)
     }
   }
 

@@ -34,9 +34,9 @@ pub fn restore_point(past: PastRuns, found: Records) -> RestorePoint {
     found.booking.contents()
   } else if last_taken(entry, found) is some(plan) {
     // The plan is restored, and not the broker's list, whose ports may not be the carrier's.
-    with_ports(plan, entry.first_contents(found.booking))
+    with_ports(plan, entry.first_booking(found.booking))
   } else {
-    entry.first_contents(found.booking)
+    entry.first_booking(found.booking)
   }
 
   stranded = stranded_in(contents, entry, found)
@@ -93,7 +93,7 @@ pub fn next_entry(past: PastRuns, found: Records, target: [Contents]) -> Entry {
 fn is_at_carrier(entry: Entry, booking: Booking) -> Bool {
   claim result == any plan in entry.sent { is_shown(entry, plan, booking) }
 
-  first = entry.first_contents(booking)
+  first = entry.first_booking(booking)
   entry.sent.any(plan => booking.holds(with_ports(plan, first)))
 }
 
