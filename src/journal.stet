@@ -4,8 +4,8 @@ import io
 import json { Json }
 import settings
 import ./records {
-  Booking, Contents, has_port, Party, Records, are_distinct, cartons_in, held_in, is_as_in, meets,
-  port_given, port_in, with_ports, to_change, to_turn,
+  Booking, Contents, Records, are_distinct, each_copy_holds, each_copy_meets, has_port, held_in,
+  meets, port_given, port_in, to_change, to_turn, with_ports,
 }
 
 // What the runs before this one have left.
@@ -83,20 +83,50 @@ pub fn Entry.first_booking(self, now: Booking) -> List<Contents> {
   with_ports(@original, now.contents())
 }
 
-// Returns what the broker had. Without its list, it's supposed to have had what the carrier did.
+// Returns what the broker had.
 fn Entry.first_list(self, now: [Contents]) -> List<Contents> {
-  listed =
-    @original_list else return with_missing_ports(@original + others_than(@original, now), now)
+  proved require are_distinct(now)
+
+  listed = @original_list else return supposed_list(@original, now)
   has_ports = @original.any(each => each.port is not none)
   if has_ports { listed } else { with_missing_ports(listed, now) }
 }
 
-fn others_than(saved: [Contents], now: [Contents]) -> List<Contents> {
-  now.filter(each => not saved.any(other => other.number == each.number))
+// Without its list, the broker is supposed to have had what the carrier did.
+fn supposed_list(booked: [Contents], now: [Contents]) -> List<Contents> {
+  proved require are_distinct(now)
+
+  claim every number: Text {
+    if booked.all(each => each.number != number) {
+      held_in(result, number) == held_in(now, number)
+        and port_given(result, number) == port_given(now, number)
+        and each_copy_holds(result, number, held_in(now, number))
+    } else {
+      held_in(result, number) == held_in(booked, number)
+        and port_given(result, number) == (port_given(booked, number) else port_given(now, number))
+        and each_copy_holds(result, number, held_in(now, number))
+          == each_copy_holds(booked, number, held_in(now, number))
+    }
+  }
+
+  claim every each in result { each.port == port_given(result, each.number) }
+
+  others = now.filter(listed => booked.all(each => each.number != listed.number))
+  with_missing_ports(booked, now) + others
 }
 
 // Unlike `with_ports`, this keeps both copies of a container that an edited journal has twice.
 fn with_missing_ports(saved: [Contents], now: [Contents]) -> List<Contents> {
+  claim result.size == saved.size
+  claim every at, each in result {
+    each.number == saved[at].number
+      and each.cartons == saved[at].cartons
+      and each.port == (port_given(saved, each.number) else port_given(now, each.number))
+  }
+
+  claim every each in result { each.port == port_given(result, each.number) }
+  claim every number: Text { held_in(result, number) == held_in(saved, number) }
+
   saved.map(each => Contents {
     ..each,
     port: port_in(saved, each.number) else port_in(now, each.number),
@@ -161,15 +191,19 @@ pub fn Journal.clear(self) {
 
 // ## Terms for claims
 
-// This only fails for a journal that's been edited to have a container twice in one list.
+// This only fails for a journal that's been edited to have a container twice in a plan, or in the
+// broker's list.
 pub spec fn Entry.is_sound(self) -> Bool {
-  are_distinct(@original)
-    and @sent.all(plan => are_distinct(plan))
+  @sent.all(plan => are_distinct(plan))
     and if @original_list is some(listed) { are_distinct(listed) }
 }
 
+// If `original` has the container twice, a plan names it unless both copies are as planned.
 pub spec fn Entry.names(self, number: Text) -> Bool {
-  @named_at_broker.has(number) or any plan in @sent { not meets(:carrier, @original, plan, number) }
+  @named_at_broker.has(number) or any plan in @sent {
+    not (meets(:carrier, @original, plan, number)
+      and each_copy_meets(:carrier, @original, plan, number))
+  }
 }
 
 pub spec fn Entry.was_listed(self, found: Records, number: Text) -> Bool {
@@ -182,6 +216,8 @@ pub spec fn Entry.was_listed(self, found: Records, number: Text) -> Bool {
           port_given(listed, number),
           found.list.port_of(number),
         ))
-    none => found.meets(:broker, @original, number) or @original.all(each => each.number != number)
+    none => @original.all(each => each.number != number)
+      or (found.meets(:broker, @original, number)
+        and each_copy_holds(@original, number, found.list.held(number)))
   }
 }

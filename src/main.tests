@@ -2029,6 +2029,21 @@ test "with a journal that doesn't have the broker's list, a correction is still 
   })
 }
 
+test "if the journal's original has a container twice, a reversal goes back to the first copy" {
+  with_servers(() => {
+    is_made = each(true, false)
+    if is_made { run_without_confirmation() } else { _ = run_with_503_from_the_broker() }
+
+    saved = read_file(journal_file) else panic("the run is unfinished")
+    second =
+      json.object().put("number", "Y").put("cartons", samples.cartons_of(each("b e", "c", "")))
+    write_file(journal_file, edited(saved, `],"sent":`, ",{second.finish()}],\"sent\":"))
+    write_file("shipment.json", shipment_file(slipped: "b"))
+    expect refused_run().exit_code == 1
+    expect Peers.booked() == if is_made { "S: f, Y: a b" } else { "S: f, Y: b e" }
+  })
+}
+
 // A run, and what the broker does before it and during it.
 data BrokersTurn { is_late_one_made: Bool, corrected: SetId?, slipped: SetId?, reply: BrokersReply }
 

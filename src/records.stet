@@ -252,6 +252,13 @@ pub fn to_change(party: Party, held: [Contents], target: [Contents]) -> List<Tex
     every number in result { not meets(party, held, target, number) }
   }
 
+  // A container that's in either list twice has to change if any of its copies does.
+  claim every number: Text {
+    result.has(number)
+      == not (each_copy_meets(party, held, target, number)
+        and each_copy_holds(target, number, held_in(held, number)))
+  }
+
   var numbers = carton_differences(held, target)
   for number in to_turn(party, held, target) { numbers.push_unique(number) }
   numbers
@@ -292,6 +299,12 @@ fn carton_differences(these: [Contents], those: [Contents]) -> List<Text> {
     every number in result { not agree_on_cartons(these, those, number) }
   }
 
+  claim every number: Text {
+    result.has(number)
+      == not (each_copy_holds(these, number, held_in(those, number))
+        and each_copy_holds(those, number, held_in(these, number)))
+  }
+
   var numbers = unmatched(these, those)
   for number in unmatched(those, these) { numbers.push_unique(number) }
   numbers
@@ -304,6 +317,10 @@ fn unmatched(these: [Contents], those: [Contents]) -> List<Text> {
 
   claim if are_distinct(these) {
     every number in result { not agree_on_cartons(these, those, number) }
+  }
+
+  claim every number: Text {
+    result.has(number) == not each_copy_holds(these, number, held_in(those, number))
   }
 
   var numbers = List<Text>()
@@ -396,6 +413,24 @@ pub spec fn is_as_in(
 
 pub spec fn meets(party: Party, held: [Contents], target: [Contents], number: Text) -> Bool {
   is_as_in(party, held_in(held, number), port_given(held, number), target, number)
+}
+
+// These two are for a list that may have a container twice, as an edited journal's can.
+pub spec fn each_copy_meets(
+  party: Party,
+  held: [Contents],
+  target: [Contents],
+  number: Text,
+) -> Bool {
+  every each in held {
+    if each.number == number { is_as_in(party, each.cartons, each.port, target, number) }
+  }
+}
+
+pub spec fn each_copy_holds(containers: [Contents], number: Text, cartons: [Carton]) -> Bool {
+  every each in containers {
+    if each.number == number { is_permutation(each.cartons, cartons) }
+  }
 }
 
 pub spec fn Records.meets(self, party: Party, target: [Contents], number: Text) -> Bool {
