@@ -109,10 +109,7 @@ fn preview(wanted: Orders, api: Servers) -> u8 {
   found = api.read()
   planned = plan.make(wanted, found)
   Console.print(
-    report.container_lists(wanted, Records { ..found, booking: planned }, found.list)
-      + report.later_deliveries(wanted, planned)
-      + report.cancellations(wanted, planned, found.list)
-      + report.sealed_warnings(wanted, found)
+    report.shipment(wanted, Records { ..found, booking: planned }, found.list)
       + "This is only a plan. Nothing was amended."
   )
   exit_ok
@@ -276,11 +273,7 @@ fn confirm(wanted: Orders, api: Servers, old_list: PackingList, planned: Booking
     return exit_unfinished
   }
 
-  lists = report.container_lists(wanted, shown, old_list)
-    + report.later_deliveries(wanted, shown.booking)
-    + report.cancellations(wanted, shown.booking, old_list)
-    + report.sealed_warnings(wanted, shown)
-    + report.carton_counts(shown)
+  lists = report.shipment(wanted, shown, old_list) + report.carton_counts(shown)
   faults = readiness.faults(wanted, shown)
   if not fulfills(:carrier, shown.booking.contents(), planned.contents()) {
     Console.print(

@@ -10,19 +10,27 @@ import ./records {
 }
 import ./standing { Standing }
 
-// Lists the sets in each container of `shown`, and marks what has moved or turned since `earlier`.
-// That's the broker's list, which still says where the sets of a dropped container were.
-pub fn container_lists(wanted: Orders, shown: Records, earlier: PackingList) -> Text {
-  listed = earlier.contents()
-  earlier_places = places(listed)
+// Says what becomes of each set, if the booking is as `shown` has it. `old_list` is the broker's
+// list as the run found it, which still says where the sets of a dropped container were.
+pub fn shipment(wanted: Orders, shown: Records, old_list: PackingList) -> Text {
+  container_lists(wanted, shown, old_list)
+    + later_deliveries(wanted, shown.booking)
+    + cancellations(wanted, shown.booking, old_list)
+    + sealed_warnings(wanted, shown)
+}
+
+// Lists the sets in each container, and marks what has moved or turned.
+fn container_lists(wanted: Orders, shown: Records, old_list: PackingList) -> Text {
+  listed = old_list.contents()
+  old_places = places(listed)
   var text = line("Booking {wanted.booking}, cutoff {shown.booking.cutoff}") + "\n"
   for container in shown.booking.containers {
-    earlier_port = port_in(listed, container.number)
-    text.add(container_heading(container, shown.is_sealed(container.number), earlier_port))
+    old_port = port_in(listed, container.number)
+    text.add(container_heading(container, shown.is_sealed(container.number), old_port))
 
     var rows: List<List<Text>> = [["Set", "Buyer", "Product", "Due", "Cartons", "kg", "m3"]]
     for id, cartons in container.cartons.group_by(carton => carton.set) {
-      change = match earlier_places.get(id) {
+      change = match old_places.get(id) {
         none => "added"
         some(place) => if place == container.number { "" } else { "from {place}" }
       }
@@ -40,12 +48,12 @@ pub fn container_lists(wanted: Orders, shown: Records, earlier: PackingList) -> 
   text
 }
 
-fn container_heading(container: Booked, is_sealed: Bool, earlier_port: Text?) -> Text {
+fn container_heading(container: Booked, is_sealed: Bool, old_port: Text?) -> Text {
   load = Load.of(container.cartons)
   var name: Text = if is_sealed { "{container.number} (sealed)" } else { container.number }
   if container.port is some(port) {
     name.add(" to {port}")
-    if earlier_port is some(was) and was != port { name.add(" (was {was})") }
+    if old_port is some(was) and was != port { name.add(" (was {was})") }
   }
 
   cartons = container.cartons.size.with_noun("carton", "cartons")
@@ -173,21 +181,20 @@ fn reason_left(set: FurnitureSet, booking: Booking) -> Text {
   if could_fit { "no room" } else { "too large for any container" }
 }
 
-// Lists the cancelled sets that aren't aboard, and where `earlier`, the broker's list, had them.
-pub fn cancellations(wanted: Orders, booking: Booking, earlier: PackingList) -> Text {
+// Lists the cancelled sets that aren't aboard, and where the broker had them.
+pub fn cancellations(wanted: Orders, booking: Booking, old_list: PackingList) -> Text {
   sets = sets_not_aboard(wanted, booking, is_cancelled: true)
   if sets.is_empty() { return "" }
 
   // A faulty list may have a set in several containers, and the warehouse has to look in each.
-  var earlier_places = Map<Text, List<Text>>()
-  for listed in earlier.containers {
-    for id in set_ids(listed.cartons) { earlier_places.get_or_insert(id, []).push(listed.number) }
+  var old_places = Map<Text, List<Text>>()
+  for listed in old_list.containers {
+    for id in set_ids(listed.cartons) { old_places.get_or_insert(id, []).push(listed.number) }
   }
 
   var text = ""
   for set in sets {
-    taken_off =
-      earlier_places.get(set.id).map(numbers => ", taken off {numbers.join(", ")}") else ""
+    taken_off = old_places.get(set.id).map(numbers => ", taken off {numbers.join(", ")}") else ""
     text.add(line("Cancelled: {set.id} for {set.buyer}{taken_off}."))
   }
 
@@ -211,7 +218,7 @@ pub proof fn each_set_has_one_place(wanted: Orders, shown: Records, set: Furnitu
 
 // Warns of each sealed set that the file cancels, or gives another buyer, other cartons or another
 // port.
-pub fn sealed_warnings(wanted: Orders, shown: Records) -> Text {
+fn sealed_warnings(wanted: Orders, shown: Records) -> Text {
   var text = ""
   for container in shown.booking.containers {
     if not shown.is_sealed(container.number) { continue }

@@ -3,9 +3,9 @@ import ./model
 import ./samples { agreed, container, orders_for, orders_with_ports, records_of }
 
 test "the lists show each container's sets, and which have moved" {
-  earlier = agreed([container("X", "a", sealed: true), container("Z", "b")]).list
+  old_list = agreed([container("X", "a", sealed: true), container("Z", "b")]).list
   shown = agreed([container("X", "a", sealed: true), container("Y", "b z"), container("Z", "")])
-  expect container_lists(orders_for("a b"), shown, earlier) == """
+  expect container_lists(orders_for("a b"), shown, old_list) == """
     Booking SGN1, cutoff 2027-03-01
 
     X (sealed): 2 cartons, 30 of 100 kg, 1 of 2 m3
@@ -94,8 +94,8 @@ test "a cancelled set isn't among the later deliveries, or in their counts" {
 test "a cancellation has the file's buyer, and each container that the broker had the set in" {
   var wanted = orders_for("d c b a", cancelled: "a b d")
   wanted.sets["b"].buyer = "Visser"
-  earlier = agreed([container("Z", "a"), container("X", "a b c")]).list
-  expect cancellations(wanted, agreed([]).booking, earlier) == """
+  old_list = agreed([container("Z", "a"), container("X", "a b c")]).list
+  expect cancellations(wanted, agreed([]).booking, old_list) == """
     Cancelled: d for Hagen.
     Cancelled: b for Visser, taken off X.
     Cancelled: a for Hagen, taken off Z, X.
