@@ -4,8 +4,8 @@ import ./journal { Journal, PastRuns }
 import ./records {
   Booking, Contents, PackingList, Party, Records, are_distinct, fulfills, held_in, is_as_in, meets,
 }
-import ./reversal
-import ./servers { Servers }
+import ./reversal { RestorePoint }
+import ./servers { Servers, Unreadable }
 
 // `is_blind` means that the broker couldn't be read before the reversal.
 pub type Outcome =
@@ -15,24 +15,16 @@ pub type Outcome =
   | unconfirmed(party: Party, reason: Text)
 
 // `undone_by_plan` means that this run's own amendment took back what an earlier run had sent.
-pub type Reversal = reversed | not_needed | undone_by_plan | not_reversed(reason: Text)
+pub type Reversal = reversed | not_needed | undone_by_plan | not_reversed(Obstacle)
 
-pub fn Outcome.message(self) -> Text {
-  match self {
-    :done => "both servers accepted the plan"
-    :carrier_refused(reason) => "the carrier refused ({reason}), so nothing was amended"
-    :broker_refused(reason, :reversed, _) =>
-      "the broker refused ({reason}), so the carrier's amendment was reversed"
-    :broker_refused(reason, :not_needed, _) =>
-      "the broker refused ({reason}), so nothing was amended"
-    :broker_refused(reason, :undone_by_plan, _) =>
-      "the broker refused ({reason}), and the carrier is back to what it had before an earlier run"
-    :broker_refused(reason, :not_reversed(cause), _) =>
-      "the broker refused ({reason}), and THE CARRIER'S AMENDMENT MAY STILL STAND: {cause}"
-    :unconfirmed(party, reason) =>
-      "the {party.name} didn't confirm its amendment ({reason}). Run this again to finish"
-  }
-}
+// What kept the carrier from being taken all the way back.
+pub type Obstacle =
+  | unreadable(Unreadable)
+  | changed_since
+  | sealed_since
+  | refused(reason: Text)
+  | unconfirmed(reason: Text)
+  | stranded(containers: List<Text>, overwritten_at: Party)
 
 // Whether this run may have left one server amended and the other not.
 pub fn Outcome.is_unfinished(self) -> Bool {
@@ -194,23 +186,17 @@ fn after_refusal(
   now = Records { ..found, list }
   point = reversal.restore_point(past, now)
   made = reverse_amendment(api, found, now.list, target, point.contents)
-
-  changed = if point.overwritten_at() is :broker { "packing list" } else { "booking" }
-  :broker_refused(reason, made.allowing_for(point.stranded, changed), is_blind)
+  :broker_refused(reason, made.allowing_for(point), is_blind)
 }
 
-// A reversal keeps someone else's change to a `record`, and with it whatever an earlier run had
-// left `stranded`.
-fn Reversal.allowing_for(take self, stranded: [Text], record: Str) -> Reversal {
-  claim if stranded.size == 0 { result == self } else { result is :not_reversed(_) }
+// A reversal keeps someone else's change to a record, and with it whatever an earlier run had left
+// stranded.
+fn Reversal.allowing_for(take self, point: RestorePoint) -> Reversal {
+  claim if point.stranded.size == 0 { result == self } else { result is :not_reversed(_) }
 
-  if stranded.is_empty() or self is :not_reversed(_) { return self }
-  :not_reversed(
-    "someone else has changed the {record} since an earlier run amended {stranded.join(", ")}"
-  )
+  if point.stranded.is_empty() or self is :not_reversed(_) { return self }
+  :not_reversed(:stranded(point.stranded, point.overwritten_at()))
 }
-
-const sealed_since = "an amended container has been sealed since"
 
 // Takes the carrier from `target` back to `original`. It's all or nothing, since reversing just
 // some containers could put a set in two. `list` is the latest reading of the broker.
@@ -257,20 +243,18 @@ fn reverse_amendment(
   }
 
   // A container may have been sealed or dropped while the broker was being asked.
-  booking = api.read_booking() catch e { return :not_reversed(e.message()) }
-  if not booking.holds(target) {
-    return :not_reversed("someone else has changed the booking since")
-  }
+  booking = api.read_booking() catch e { return :not_reversed(:unreadable(e)) }
+  if not booking.holds(target) { return :not_reversed(:changed_since) }
 
   now = Records { ..found, booking }
-  changes =
-    now.changes_for(:carrier, booking.filled_from(original)) else return :not_reversed(sealed_since)
-  if list.forbids(changes) { return :not_reversed(sealed_since) }
+  changes = now.changes_for(:carrier, booking.filled_from(original))
+    else return :not_reversed(:sealed_since)
+  if list.forbids(changes) { return :not_reversed(:sealed_since) }
 
   match api.amend(:carrier, now, changes) {
     :accepted => :reversed
-    :refused(reason) => :not_reversed("the carrier refused to reverse it ({reason})")
-    :unconfirmed(reason) => :not_reversed("the carrier didn't confirm the reversal ({reason})")
+    :refused(reason) => :not_reversed(:refused(reason))
+    :unconfirmed(reason) => :not_reversed(:unconfirmed(reason))
   }
 }
 

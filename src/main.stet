@@ -17,6 +17,9 @@ import ./records { Booking, PackingList, Records, fulfills }
 import ./report
 import ./servers { Servers }
 import ./standing
+import ./verdict {
+  Verdict, exit_bad_input, exit_not_ready, exit_not_started, exit_ok, exit_unfinished,
+}
 
 // Reassigns the furniture sets of one booking, and amends the carrier's booking and the broker's
 // packing list to match. Needs CARRIER_URL, CARRIER_TOKEN, BROKER_URL and BROKER_TOKEN.
@@ -31,12 +34,6 @@ Options is cli.Cli { file as "FILE" }
 claim never uses network except [Servers.fetch, Servers.post]
 claim never uses Servers.post except [Servers.amend]
 claim never uses Servers.amend except [amending.carry_out]
-
-const exit_ok: u8 = 0
-const exit_not_ready: u8 = 1
-const exit_bad_input: u8 = 2
-const exit_not_started: u8 = 3
-const exit_unfinished: u8 = 4
 
 fn main() -> u8 {
   // Nothing is sent if the command line asks for a dry run.
@@ -56,10 +53,6 @@ fn main() -> u8 {
         complain(exit_not_started, "{unreadable.message()}; nothing was amended")
       journal.Unusable(unusable) =>
         complain(exit_not_started, "can't use the journal: {unusable.reason}; nothing was amended")
-      plan.Blocked(blocked) => {
-        Console.print(report.blocked(blocked.faults))
-        exit_not_ready
-      }
     }
   }
 }
@@ -107,12 +100,11 @@ fn preview(wanted: Orders, api: Servers) -> u8 {
   claim Servers.amend never called
 
   found = api.read()
-  planned = plan.make(wanted, found)
-  Console.print(
-    report.shipment(wanted, Records { ..found, booking: planned }, found.list)
-      + "This is only a plan. Nothing was amended."
-  )
-  exit_ok
+  planned = plan.make(wanted, found) catch blocked {
+    return announce("", :blocked(blocked.faults, none))
+  }
+
+  announce(report.shipment(wanted, Records { ..found, booking: planned }, found.list), :only_a_plan)
 }
 
 fn amend(wanted: Orders, api: Servers, history: Journal) -> u8 {
@@ -183,13 +175,13 @@ fn amend(wanted: Orders, api: Servers, history: Journal) -> u8 {
   claim fails
     or result != exit_not_ready
     or amending.carry_out returned :done | :broker_refused(_, _, _)
-    or last own_up returned code and code == exit_not_ready
+    or last standing.find returned amendment and amendment is none
 
-  claim before own_up(past, shown) {
+  claim before standing.find(past, shown) {
     shown.disputed().is_empty() or last Journal.read returned saved and saved == past
   }
 
-  claim before own_up(_, shown) {
+  claim before standing.find(_, shown) {
     (last Servers.read returned latest and identical(latest, shown))
       or (Servers.read failed and any Servers.read(_) returned first { identical(first, shown) })
   }
@@ -198,8 +190,7 @@ fn amend(wanted: Orders, api: Servers, history: Journal) -> u8 {
   planned = plan.make(wanted, found) catch blocked {
     // If the servers agree, nothing can stand, and so a damaged journal needn't hide the faults.
     past = if found.disputed().is_empty() { PastRuns.finished } else { history.read() }
-    Console.print(report.blocked(blocked.faults))
-    return own_up(past, found)
+    return announce("", :blocked(blocked.faults, standing.find(past, found)))
   }
 
   past = history.read()
@@ -210,34 +201,16 @@ fn amend(wanted: Orders, api: Servers, history: Journal) -> u8 {
   // The records are read again, to show where they've been left.
   shown = api.read() catch e {
     is_in_doubt = outcome.is_in_doubt(past, is_read_again: false)
-    Console.print(report.no_counts(e.message()) + report.stopped(outcome, is_in_doubt, []))
-    if outcome.is_unfinished() or is_in_doubt { return exit_unfinished }
 
     // The first reading is out of date once the carrier has been amended.
-    return if outcome is :carrier_refused(_) { own_up(past, found) } else { exit_not_ready }
+    amendment = if outcome is :carrier_refused(_) { standing.find(past, found) } else { none }
+    return announce(report.no_counts(e.message()), :stopped(outcome, is_in_doubt, [], amendment))
   }
 
   faults = readiness.record_faults(wanted, shown)
   is_in_doubt = outcome.is_in_doubt(past, is_read_again: true)
-  Console.print(report.carton_counts(shown) + report.stopped(outcome, is_in_doubt, faults))
-  if outcome.is_unfinished() { return exit_unfinished }
-
-  exit_code = own_up(past, shown)
-  if is_in_doubt { exit_unfinished } else { exit_code }
-}
-
-// Ends the report of a run that stopped or was refused, and returns its exit code.
-fn own_up(past: PastRuns, shown: Records) -> u8 {
-  claim every number: Text {
-    if past is :unfinished(entry) and standing.may_stand_at_carrier(entry, shown, number) {
-      result == exit_unfinished
-    }
-  }
-
-  :unfinished(entry) = past else return exit_not_ready
-  amendment = standing.find(entry, shown) else return exit_not_ready
-  Console.print(report.earlier_amendment(amendment))
-  exit_unfinished
+  amendment = if outcome.is_unfinished() { none } else { standing.find(past, shown) }
+  announce(report.carton_counts(shown), :stopped(outcome, is_in_doubt, faults, amendment))
 }
 
 // Reads both records again, and reports what they show, since either may have changed meanwhile.
@@ -268,35 +241,30 @@ fn confirm(wanted: Orders, api: Servers, old_list: PackingList, planned: Booking
     report.later_deliveries called and report.cancellations called
   }
 
-  shown = api.read() catch e {
-    Console.print(report.not_ready("{e.message()}. Run this again to check the amendments", []))
-    return exit_unfinished
-  }
+  shown = api.read() catch e { return announce("", :unchecked(e)) }
 
-  lists = report.shipment(wanted, shown, old_list) + report.carton_counts(shown)
+  sections = report.shipment(wanted, shown, old_list) + report.carton_counts(shown)
   faults = readiness.faults(wanted, shown)
   if not fulfills(:carrier, shown.booking.contents(), planned.contents()) {
-    Console.print(
-      lists + report.not_ready("the carrier doesn't show the plan. Run this again", faults)
-    )
-    exit_unfinished
+    announce(sections, :plan_not_shown(faults))
   } else if not faults.is_empty() {
-    Console.print(lists + report.not_ready("the records have faults", faults))
-    exit_not_ready
+    announce(sections, :faulty(faults))
   } else {
-    announce_ready(lists, wanted, shown)
-    exit_ok
+    announce_ready(sections, wanted, shown)
   }
 }
 
-fn announce_ready(lists: Str, wanted: Orders, shown: Records) {
+fn announce_ready(sections: Str, wanted: Orders, shown: Records) -> u8 {
   proved require readiness.counts_are_identical(shown)
   proved require readiness.is_ready(wanted, shown)
 
-  count = shown.booking.containers.sum(container => container.cartons.size)
-  Console.print(
-    "{lists}READY: the carrier and the broker both show {count.with_noun("carton", "cartons")}."
-  )
+  announce(sections, :ready(shown.booking.containers.sum(container => container.cartons.size)))
+}
+
+// Prints the report, and returns the exit code.
+fn announce(sections: Str, ending: Verdict) -> u8 {
+  Console.print(sections + ending.text())
+  ending.exit_code()
 }
 
 fn complain(exit_code: u8, message: Str) -> u8 {

@@ -1,14 +1,12 @@
-// The sections of the printed report. Each ends with a blank line, apart from the verdict.
+// The sections of the printed report that come before the verdict. Each ends with a blank line.
 import printf
 import unicode
-import ./amending { Outcome }
 import ./cargo { Carton, Load, amount_text, set_ids }
 import ./orders { FurnitureSet, Orders }
-import ./readiness { Fault }
 import ./records {
   Booked, Booking, PackingList, Records, are_same_cartons, cartons_in, places, port_in,
 }
-import ./standing { Standing }
+import ./readiness
 
 // Says what becomes of each set, if the booking is as `shown` has it. `old_list` is the broker's
 // list as the run found it, which still says where the sets of a dropped container were.
@@ -283,31 +281,8 @@ pub fn carton_counts(shown: Records) -> Text {
 
 pub fn no_counts(reason: Str) -> Text { line("No carton counts: {reason}.") + "\n" }
 
-pub fn not_ready(reason: Str, faults: [Fault]) -> Text {
-  (
-    line("NOT READY: {reason}.") + faults.map(fault => line("  - {fault.message()}")).join("")
-  ).trim_end()
-}
-
-// The verdict of a run that a server refused or didn't confirm.
-pub fn stopped(outcome: Outcome, is_in_doubt: Bool, faults: [Fault]) -> Text {
-  doubt = ". The broker may have made an earlier run's amendment. Run this again to check"
-  not_ready(outcome.message() + if is_in_doubt { doubt } else { "" }, faults)
-}
-
-pub fn blocked(faults: [Fault]) -> Text {
-  not_ready("nothing was amended, since a person has to settle this first", faults)
-}
-
-// This follows the verdict.
-pub fn earlier_amendment(standing: Standing) -> Text {
-  numbers = standing.containers.join(", ")
-  line("AN EARLIER RUN'S AMENDMENT MAY STILL STAND at the {standing.party.name}, in {numbers}.")
-    .trim_end()
-}
-
 // Names come from servers, so they mustn't be able to add a line or steer the terminal.
-fn line(text: Str) -> Text { printf.replace_control_chars(text) + "\n" }
+pub fn line(text: Str) -> Text { printf.replace_control_chars(text) + "\n" }
 
 fn indented(rows: [List<Text>], alignments: [unicode.Align]) -> Text {
   unicode.format_table(rows, alignments).lines().map(row => "  {row.trim_end()}\n").join("")

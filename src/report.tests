@@ -1,6 +1,8 @@
 import ./drawn { Shipment }
 import ./model
 import ./samples { agreed, container, orders_for, orders_with_ports, records_of }
+import ./standing { Standing }
+import ./verdict { Verdict }
 
 test "the lists show each container's sets, and which have moved" {
   old_list = agreed([container("X", "a", sealed: true), container("Z", "b")]).list
@@ -168,6 +170,6 @@ test "a server can't add a line to the report" {
     + cancellations(wanted, agreed([]).booking, shown.list)
     + sealed_warnings(wanted, shown)
     + carton_counts(shown)
-    + earlier_amendment(Standing { party: :carrier, containers: ["X\nREADY"] })
+    + Verdict.blocked([], Standing { party: :carrier, containers: ["X\nREADY"] }).text()
   expect not text.contains("\nREADY")
 }

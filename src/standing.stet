@@ -1,6 +1,6 @@
 // Finds where an unfinished run's amendment may stand at one server and not the other.
 import ./cargo { Carton, set_ids }
-import ./journal { Entry }
+import ./journal { Entry, PastRuns }
 import ./records {
   Contents, Party, Records, cartons_in, held_in, is_as_in, meets, port_given, to_change,
 }
@@ -9,9 +9,9 @@ import ./records {
 // carrier has been taken back or needed none.
 pub data Standing { party: Party, containers: List<Text> }
 
-pub fn find(entry: Entry, shown: Records) -> Standing? {
+pub fn find(past: PastRuns, shown: Records) -> Standing? {
   claim every number: Text {
-    if may_stand_at_carrier(entry, shown, number) {
+    if past is :unfinished(entry) and may_stand_at_carrier(entry, shown, number) {
       result is some(standing) and standing.party is :carrier and standing.containers.has(number)
     }
   }
@@ -22,6 +22,7 @@ pub fn find(entry: Entry, shown: Records) -> Standing? {
     }
   }
 
+  :unfinished(entry) = past else return none
   disputed = shown.disputed()
   unrestored = unrestored_in(entry, shown.booking.contents())
   at_carrier = disputed.filter(number => unrestored.has(number))
