@@ -7,11 +7,12 @@ import ./records {
 import ./reversal { RestorePoint }
 import ./servers { Servers, Unreadable }
 
-// `is_blind` means that the broker couldn't be read before the reversal.
+// `is_in_doubt` means that the broker may have made an unfinished run's amendment, since a reading
+// that would have shown it has failed.
 pub type Outcome =
   | done
   | carrier_refused(reason: Text)
-  | broker_refused(reason: Text, Reversal, is_blind: Bool)
+  | broker_refused(reason: Text, Reversal, is_in_doubt: Bool)
   | unconfirmed(party: Party, reason: Text)
 
 // `undone_by_plan` means that this run's own amendment took back what an earlier run had sent.
@@ -31,12 +32,14 @@ pub fn Outcome.is_unfinished(self) -> Bool {
   self is :unconfirmed(_, _) | :broker_refused(_, :not_reversed(_), _)
 }
 
+pub fn Outcome.is_in_doubt(self) -> Bool { self is :broker_refused(_, _, true) }
+
 // After a refusal, only a reading of the broker can show that it hasn't made an unfinished run's
 // amendment. That takes one before the reversal, and the one for the report.
-pub fn Outcome.is_in_doubt(self, past: PastRuns, is_read_again: Bool) -> Bool {
-  self is :broker_refused(_, _, is_blind)
-    and past.may_have_amended()
-    and (is_blind or not is_read_again)
+pub fn Outcome.note_failed_reading(edit self, past: PastRuns) {
+  if edit self is :broker_refused(_, _, is_in_doubt) and past.may_have_amended() {
+    is_in_doubt = true
+  }
 }
 
 // `past` is what `history` has now.
@@ -175,18 +178,24 @@ fn after_refusal(
   }
 
   // It doesn't count as made while a part of an earlier run's amendment may stand.
-  claim result is :broker_refused(_, made, is_blind)
-    and is_blind == (Servers.read_list failed)
+  claim result is :broker_refused(_, made, _)
     and last reverse_amendment returned latest
     and last reversal.restore_point returned point
     and if point.stranded.size == 0 { made == latest } else { made is :not_reversed(_) }
 
+  // It's in doubt just if the broker can't be read after an unfinished run.
+  claim (result is :broker_refused(_, _, true))
+    == (Servers.read_list failed and past is :unfinished(entry) and entry.sent.size > 0)
+
   // A broker that has refused may well be down, and that mustn't stop the reversal.
-  (list, is_blind) = (api.read_list(), false) catch _ { (copy found.list, true) }
+  (list, is_in_doubt) = (api.read_list(), false) catch _ {
+    (copy found.list, past.may_have_amended())
+  }
+
   now = Records { ..found, list }
   point = reversal.restore_point(past, now)
   made = reverse_amendment(api, found, now.list, target, point.contents)
-  :broker_refused(reason, made.allowing_for(point), is_blind)
+  :broker_refused(reason, made.allowing_for(point), is_in_doubt)
 }
 
 // A reversal keeps someone else's change to a record, and with it whatever an earlier run had left

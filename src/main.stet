@@ -8,7 +8,7 @@ import io
 import json
 import settings
 import system
-import ./amending
+import ./amending { Outcome }
 import ./journal { Journal, PastRuns }
 import ./orders { Orders }
 import ./plan
@@ -162,10 +162,9 @@ fn amend(wanted: Orders, api: Servers, history: Journal) -> u8 {
 
   // So it does if the broker refuses after an unfinished run, and then can't be read.
   claim every amending.carry_out(_, _, past, _, _) returned outcome {
-    if outcome is :broker_refused(_, _, is_blind)
-        and past is :unfinished(entry)
-        and entry.sent.size > 0
-        and (is_blind or Servers.read failed) {
+    if outcome is :broker_refused(_, _, is_in_doubt)
+        and (is_in_doubt
+          or (Servers.read failed and past is :unfinished(entry) and entry.sent.size > 0)) {
       succeeds and result == exit_unfinished
     }
   }
@@ -197,20 +196,37 @@ fn amend(wanted: Orders, api: Servers, history: Journal) -> u8 {
   outcome = amending.carry_out(api, history, past, found, planned)
   if outcome is :done { return confirm(wanted, api, found.list, planned) }
   if not outcome.is_unfinished() { history.put_back(past) }
+  own_up(wanted, api, past, found, outcome)
+}
 
-  // The records are read again, to show where they've been left.
-  shown = api.read() catch e {
-    is_in_doubt = outcome.is_in_doubt(past, is_read_again: false)
+// Reports a run that a server refused or didn't confirm. The records are read again, to show where
+// they've been left.
+fn own_up(
+  wanted: Orders,
+  api: Servers,
+  past: PastRuns,
+  take found: Records,
+  take outcome: Outcome,
+) -> u8 {
+  (counts, faults, latest) = {
+    shown = api.read()
+    (report.carton_counts(shown), readiness.record_faults(wanted, shown), some(shown))
+  } catch e {
+    outcome.note_failed_reading(past)
 
     // The first reading is out of date once the carrier has been amended.
-    amendment = if outcome is :carrier_refused(_) { standing.find(past, found) } else { none }
-    return announce(report.no_counts(e.message()), :stopped(outcome, is_in_doubt, [], amendment))
+    first = if outcome is :carrier_refused(_) { some(found) } else { none }
+    (report.no_counts(e.message()), [], first)
   }
 
-  faults = readiness.record_faults(wanted, shown)
-  is_in_doubt = outcome.is_in_doubt(past, is_read_again: true)
-  amendment = if outcome.is_unfinished() { none } else { standing.find(past, shown) }
-  announce(report.carton_counts(shown), :stopped(outcome, is_in_doubt, faults, amendment))
+  // If this run is unfinished itself, its verdict says so, and needn't blame an earlier one.
+  amendment = if latest is some(shown) and not outcome.is_unfinished() {
+    standing.find(past, shown)
+  } else {
+    none
+  }
+
+  announce(counts, :stopped(outcome, faults, amendment))
 }
 
 // Reads both records again, and reports what they show, since either may have changed meanwhile.

@@ -17,7 +17,7 @@ pub type Verdict =
   // There's no plan until a person settles the faults.
   | blocked(List<Fault>, Standing?)
   // A server refused, or didn't confirm.
-  | stopped(Outcome, is_in_doubt: Bool, List<Fault>, Standing?)
+  | stopped(Outcome, List<Fault>, Standing?)
   // The rest are about the reading that follows once both servers have accepted.
   | unchecked(Unreadable)
   | plan_not_shown(List<Fault>)
@@ -28,10 +28,10 @@ pub fn Verdict.exit_code(self) -> u8 {
   match self {
     :only_a_plan | :ready(_) => exit_ok
     :unchecked(_) | :plan_not_shown(_) => exit_unfinished
-    :blocked(_, some(_)) | :stopped(_, _, _, some(_)) => exit_unfinished
-    :stopped(outcome, is_in_doubt, _, none) if outcome.is_unfinished() or is_in_doubt =>
+    :blocked(_, some(_)) | :stopped(_, _, some(_)) => exit_unfinished
+    :stopped(outcome, _, none) if outcome.is_unfinished() or outcome.is_in_doubt() =>
       exit_unfinished
-    :blocked(_, none) | :stopped(_, _, _, none) | :faulty(_) => exit_not_ready
+    :blocked(_, none) | :stopped(_, _, none) | :faulty(_) => exit_not_ready
   }
 }
 
@@ -40,9 +40,13 @@ pub fn Verdict.text(self) -> Text {
     :only_a_plan => "This is only a plan. Nothing was amended."
     :blocked(faults, amendment) =>
       not_ready("nothing was amended, since a person has to settle this first", faults, amendment)
-    :stopped(outcome, is_in_doubt, faults, amendment) => {
+    :stopped(outcome, faults, amendment) => {
       doubt = ". The broker may have made an earlier run's amendment. Run this again to check"
-      not_ready(outcome_text(outcome) + if is_in_doubt { doubt } else { "" }, faults, amendment)
+      not_ready(
+        outcome_text(outcome) + if outcome.is_in_doubt() { doubt } else { "" },
+        faults,
+        amendment,
+      )
     }
     :unchecked(unreadable) =>
       not_ready("{unreadable.message()}. Run this again to check the amendments", [])
