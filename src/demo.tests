@@ -10,13 +10,27 @@ const source: Str = embed "../demo/shipment.json"
 pub fn file() -> Text { source.replace("SGN270114", "SGN1") }
 
 // The same, with more parts at its top level.
-pub fn file_and(parts: Str) -> Text { edited(file(), `"sets": [`, "{parts}, \"sets\": [") }
+pub fn file_and(parts: Str) -> Text { with_parts(file(), parts) }
 
-pub fn ports(visser: Str = "Rotterdam") -> Text {
-  "\"ports\": \{\"Hagen Gartenmöbel\": \"Hamburg\", \"Tuinhuis Visser\": \"{visser}\"\}"
+// Adds parts at the top level of any shipment file.
+pub fn with_parts(text: Str, parts: Str) -> Text { edited(text, `"sets":`, "{parts}, \"sets\":") }
+
+pub fn ports_of(buyers: [(Str, Str)]) -> Text {
+  var object = json.object()
+  for (buyer, port) in buyers { object = object.put(buyer, "{port}") }
+  "\"ports\": {object.finish()}"
 }
 
-pub fn reroute(number: Str, port: Str) -> Text { "\"reroute\": \{\"{number}\": \"{port}\"\}" }
+pub fn ports(visser: Str = "Rotterdam") -> Text {
+  ports_of([("Hagen Gartenmöbel", "Hamburg"), ("Tuinhuis Visser", visser)])
+}
+
+// The containers are given as in "Y Z".
+pub fn reroute(numbers: Str, port: Str) -> Text {
+  var object = json.object()
+  for number in numbers.words() { object = object.put(number, "{port}") }
+  "\"reroute\": {object.finish()}"
+}
 
 // The ids are given as in "H-4 T-3".
 pub fn cancelled(ids: Str) -> Text {

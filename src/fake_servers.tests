@@ -19,6 +19,12 @@ pub type Mood =
   | makes_the_late_one
   | makes_the_late_one_then(Event)
 
+// How often the command tries an amendment that meets an error, which is `web.Retry`'s default.
+pub const attempts = 4
+
+// A script that leaves one amendment unconfirmed.
+pub fn keeps_erring() -> List<Mood> { List.filled(attempts, Mood.errs) }
+
 // Something that happens to a container in the middle of a run, at the carrier unless it says so.
 pub type Event =
   | sealed(Text)

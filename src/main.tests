@@ -6,9 +6,9 @@ import server/scenarios {
   set_peer_behavior, write_file,
 }
 import ./cargo { set_ids }
-import ./demo { edited }
+import ./demo { edited, with_parts }
 import ./drawn { Shipment }
-import ./fake_servers { Event, Mood, environment, shipment_file }
+import ./fake_servers { Event, Mood, environment, keeps_erring, shipment_file }
 import ./model
 import ./records { Booked, Party }
 import ./samples
@@ -140,7 +140,7 @@ test "an amendment whose reply is lost, or that meets an error, is made just onc
 
 test "if the carrier never confirms, the broker isn't asked" {
   with_servers(() => {
-    Peers.carrier_script = List.filled(4, Mood.errs)
+    Peers.carrier_script = keeps_erring()
     result = run()
     expect result.exit_code == 4 and Peers.made.is_empty()
     expect result.stdout.contains("NOT READY: the carrier didn't confirm its amendment")
@@ -152,8 +152,7 @@ test "if the carrier never confirms, the broker isn't asked" {
 test "if the broker refuses, the carrier's amendment is reversed" {
   with_servers(() => {
     original = copy Peers.shown
-    Peers.broker_script = [:refuses]
-    expect run() == CommandResult {
+    expect refused_run() == CommandResult {
       exit_code: 1,
       stdout: """
         Carton counts
@@ -194,7 +193,7 @@ test "a broker that keeps answering 408 hasn't refused, and the next run finishe
     expect Peers.made == ["carrier"] and Peers.booked() == demo_as_planned
 
     set_peer_behavior("broker", Behavior { path })
-    expect_ready_with(run(), 16, "H-3 T-1 T-2")
+    expect_ready(run(), 16, "H-3 T-1 T-2")
   })
 }
 
@@ -259,8 +258,7 @@ test "a refusal that follows an error may be of the second attempt alone, so not
 test "if the broker refuses and the carrier needed no amendment, nothing is reversed" {
   with_servers(() => {
     write_file("shipment.json", shipment_file("b e a c f"))
-    Peers.broker_script = [:refuses]
-    result = run()
+    result = refused_run()
     expect result.exit_code == 1 and Peers.made.is_empty()
     expect result.stdout.contains("so nothing was amended")
   })
@@ -328,7 +326,7 @@ test "a reversal doesn't take the carrier away from what the broker has just sea
 
 test "a later run that finds such a seal leaves the container for a person to settle" {
   with_servers(() => {
-    Peers.broker_script = List.filled(4, Mood.errs)
+    Peers.broker_script = keeps_erring()
     expect run().exit_code == 4
 
     Peers.shown.list.containers[1].sealed = true
@@ -350,9 +348,9 @@ test "if the carrier seals a container that it has changed, the broker still get
 
 test "a reversal that fails is reported" {
   with_servers(() => {
-    Peers.carrier_script = [Mood.accepts] + List.filled(4, each(Mood.refuses, Mood.errs))
-    Peers.broker_script = [:refuses]
-    result = run()
+    Peers.carrier_script =
+      [Mood.accepts] + List.filled(fake_servers.attempts, each(Mood.refuses, Mood.errs))
+    result = refused_run()
     expect result.exit_code == 4 and Peers.booked() == "S: f, Y: a b"
     expect result.stdout.contains("THE CARRIER'S AMENDMENT MAY STILL STAND")
   })
@@ -361,8 +359,7 @@ test "a reversal that fails is reported" {
 test "a reversal that the carrier says yes to, and doesn't make, isn't called reversed" {
   with_servers(() => {
     Peers.carrier_script = [:accepts, :ignores]
-    Peers.broker_script = [:refuses]
-    result = run()
+    result = refused_run()
     expect result.exit_code == 4 and Peers.booked() == "S: f, Y: a b"
     expect result.stdout.contains("THE CARRIER'S AMENDMENT MAY STILL STAND")
   })
@@ -378,7 +375,7 @@ test "if the broker says yes and does nothing, its later refusal still reverses 
 
 test "if the broker doesn't confirm, nothing is reversed, and the next run finishes" {
   with_servers(() => {
-    Peers.broker_script = List.filled(4, Mood.errs)
+    Peers.broker_script = keeps_erring()
     expect run().exit_code == 4 and Peers.made == ["carrier"]
     expect run().exit_code == 0 and Peers.listed() == "S: f, Y: a b"
   })
@@ -390,7 +387,7 @@ const journal_file = "home/.local/state/furniture-amendments/SGN1.json"
 
 test "a refusal also reverses what unfinished runs did, even if the plan has changed" {
   with_servers(() => {
-    Peers.broker_script = List.filled(8, Mood.errs) + [Mood.refuses]
+    Peers.broker_script = keeps_erring() + keeps_erring() + [Mood.refuses]
     expect run().exit_code == 4
 
     write_file("shipment.json", shipment_file(slipped: each("", "b")))
@@ -401,7 +398,7 @@ test "a refusal also reverses what unfinished runs did, even if the plan has cha
 
 test "if the plan itself takes the carrier back, a refusal doesn't say that nothing was amended" {
   with_servers(() => {
-    Peers.broker_script = List.filled(4, Mood.errs) + [Mood.refuses]
+    Peers.broker_script = keeps_erring() + [Mood.refuses]
     expect run().exit_code == 4 and Peers.booked() == "S: f, Y: a b"
 
     write_file("shipment.json", shipment_file("b e a c f"))
@@ -414,7 +411,7 @@ test "if the plan itself takes the carrier back, a refusal doesn't say that noth
 
 test "a refusal doesn't reverse a plan that the broker took late" {
   with_servers(() => {
-    Peers.broker_script = List.filled(4, Mood.errs) + [Mood.refuses]
+    Peers.broker_script = keeps_erring() + [Mood.refuses]
     expect run().exit_code == 4
 
     Peers.shown = samples.agreed(Peers.shown.booking.containers)
@@ -425,7 +422,7 @@ test "a refusal doesn't reverse a plan that the broker took late" {
 
 test "a refusal doesn't reverse what someone else did after an unfinished run" {
   with_servers(() => {
-    Peers.broker_script = List.filled(4, Mood.errs) + [Mood.refuses]
+    Peers.broker_script = keeps_erring() + [Mood.refuses]
     expect run().exit_code == 4
 
     Peers.shown.booking.containers[1].cartons = samples.cartons_of("c")
@@ -437,7 +434,7 @@ test "a refusal says so if someone else's change leaves an unfinished run's amen
   with_servers(() => {
     Peers.shown.booking.containers.push(samples.container("Z", ""))
     Peers.shown.booking.containers[2].max_m3 = 1
-    Peers.broker_script = List.filled(4, Mood.errs) + [Mood.refuses, Mood.refuses]
+    Peers.broker_script = keeps_erring() + [Mood.refuses, Mood.refuses]
     write_file("shipment.json", shipment_file("a b c e f", slipped: "e"))
     expect run().exit_code == 4 and Peers.booked() == "S: f, Y: a b, Z: c"
 
@@ -696,7 +693,7 @@ test "a sealed set that the file says isn't made ships with no warning" {
   with_demo(() => {
     write_file("shipment.json", edited(demo.file(), `"H-1",`, `"H-1", "ready": "2027-03-01",`))
     result = run()
-    expect_ready_with(result, 16, "H-3 T-1 T-2")
+    expect_ready(result, 16, "H-3 T-1 T-2")
     expect not result.stdout.contains("Warning")
   })
 }
@@ -794,10 +791,7 @@ type FirstRun = reversed | refused | made_afterwards
 test "nothing is said of an amendment that was reversed or refused, or that both servers have" {
   with_demo(() => {
     match each(FirstRun.all) {
-      :reversed => {
-        Peers.broker_script = [:refuses]
-        expect run().exit_code == 1
-      }
+      :reversed => { expect refused_run().exit_code == 1 }
       :refused => {
         Peers.carrier_script = [:refuses]
         expect run().exit_code == 1
@@ -832,8 +826,7 @@ test "someone else's change isn't put down to a run that was refused or reversed
     }
 
     Peers.shown.booking.containers[1].sealed = false
-    Peers.broker_script = [:refuses]
-    expect run().exit_code == 1 and Peers.booked() == "S: f, Y: c"
+    expect refused_run().exit_code == 1 and Peers.booked() == "S: f, Y: c"
   })
 }
 
@@ -876,7 +869,7 @@ test "a refused run goes by its first reading if it can't get a second" {
 
 test "a run that the carrier refuses because an earlier amendment has just arrived says so" {
   with_servers(() => {
-    Peers.carrier_script = List.filled(4, Mood.errs) + [Mood.makes_the_late_one]
+    Peers.carrier_script = keeps_erring() + [Mood.makes_the_late_one]
     expect run().exit_code == 4
 
     write_file("shipment.json", shipment_file(slipped: "b"))
@@ -935,7 +928,7 @@ fn Reply.script(self) -> List<Mood> {
   match self {
     :accepts => []
     :refuses => [:refuses]
-    :errs => List.filled(4, Mood.errs)
+    :errs => keeps_erring()
     :makes_the_late_one => [:makes_the_late_one]
   }
 }
@@ -972,10 +965,8 @@ fn Routing.apply(self, file: Str, edit blame: model.Blame) -> Text {
     blame.absolve_where_agreed(Peers.shown)
   }
 
-  ports = json.object().put("Hagen", "{@port.name}").finish()
-  var reroutes = json.object()
-  for open in @reroutes { reroutes = reroutes.put(open.number, "{@port.name}") }
-  edited(file, `"sets":`, "\"ports\": {ports}, \"reroute\": {reroutes.finish()}, \"sets\":")
+  reroute = demo.reroute(@reroutes.map(open => open.number).join(" "), @port.name)
+  with_parts(file, "{demo.ports_of([("Hagen", @port.name)])}, {reroute}")
 }
 
 // `routings` has one for each turn, or is empty for a booking with no ports.
@@ -1127,16 +1118,21 @@ test "so does a sealed container that has another port, or none, at one server" 
 
 const sealed_for_hamburg = "SGNU1000011 to Hamburg: H-1 H-2"
 
-fn expect_ready(result: CommandResult, cartons: Int, open: Str) {
+// The demo's shipment is ready, with these sets in the open container. Give that container's `port`
+// if the booking has ports.
+fn expect_ready(result: CommandResult, cartons: Int, sets: Str, port: Str? = none) {
   expect result.exit_code == 0 and result.stdout.ends_with("both show {cartons} cartons.\n")
-  expect Peers.booked() == "{sealed_for_hamburg}, SGNU2000022 {open}"
   expect Peers.listed() == Peers.booked()
+  expect Peers.booked() == match port {
+    none => "SGNU1000011: H-1 H-2, SGNU2000022: {sets}"
+    some(name) => "{sealed_for_hamburg}, SGNU2000022 to {name}: {sets}"
+  }
 }
 
 test "a container gets only the sets for its port" {
   with_ports(() => {
     result = run()
-    expect_ready(result, 14, "to Hamburg: H-3 H-4")
+    expect_ready(result, 14, "H-3 H-4", port: "Hamburg")
     expect result.stdout.contains(
       "\nSGNU2000022 to Hamburg: 6 cartons, 203.5 of 500 kg, 3.5 of 6 m3\n"
     )
@@ -1154,7 +1150,7 @@ test "a container gets only the sets for its port" {
 test "if every buyer is at one port, the loads are as they are without ports" {
   with_ports(() => {
     write_file("shipment.json", demo.file_and(demo.ports(visser: "Hamburg")))
-    expect_ready(run(), 16, "to Hamburg: H-3 T-1 T-2")
+    expect_ready(run(), 16, "H-3 T-1 T-2", port: "Hamburg")
   })
 }
 
@@ -1195,11 +1191,12 @@ test "two ports in the file that differ only in letter case or outer spaces are 
       ("Rotterdam ", "Rotterdam", "Brest", `"Rotterdam " and "Rotterdam"`),
       ("Gdańsk", "Rotterdam", "GDAŃSK", `"Gdańsk" and "GDAŃSK"`),
     )
-    ports = json.object()
-      .put("Hagen Gartenmöbel", hagen)
-      .put("Tuinhuis Visser", visser)
-      .put("Ogrody Nowak", nowak)
-    write_file("shipment.json", demo.file_and("\"ports\": {ports.finish()}"))
+    ports = demo.ports_of([
+      ("Hagen Gartenmöbel", hagen),
+      ("Tuinhuis Visser", visser),
+      ("Ogrody Nowak", nowak),
+    ])
+    write_file("shipment.json", demo.file_and(ports))
     expect run_command(each("shipment.json", "--dry-run shipment.json")) == CommandResult {
       exit_code: 2,
       stderr: "amend: shipment.json: {named} look like the same port\n",
@@ -1245,7 +1242,7 @@ test "a reroute puts the spelling right" {
   with_one_port(() => {
     Peers.meet(:turned(:carrier, "SGNU2000022", "HAMBURG"))
     write_file("shipment.json", rerouted().replace("Rotterdam", "Hamburg"))
-    expect_ready(run(), 16, "to Hamburg: H-3 T-1 T-2")
+    expect_ready(run(), 16, "H-3 T-1 T-2", port: "Hamburg")
   })
 }
 
@@ -1294,8 +1291,8 @@ test "however a port is spelled, sets only come off a container that goes somewh
   goes_to = if goes_to_hagens { place } else { other }
   port = goes_to.spelled(styles[2])
   with_servers(() => {
-    ports = json.object().put("Hagen", hagens).put("Nowak", nowaks).finish()
-    write_file("shipment.json", edited(shipment_file(), `"sets":`, "\"ports\": {ports}, \"sets\":"))
+    ports = demo.ports_of([("Hagen", hagens), ("Nowak", nowaks)])
+    write_file("shipment.json", with_parts(shipment_file(), ports))
     Peers.shown = samples.agreed([samples.container("Y", "a b", port: port)])
 
     result = run()
@@ -1326,7 +1323,7 @@ const as_at_first = "{sealed_for_hamburg}, SGNU2000022 to Hamburg: H-4 T-3 T-4"
 
 test "a reroute turns a container at both servers, and stays done if it's deleted or sealed" {
   with_reroute(() => {
-    expect_ready(run(), 18, for_rotterdam)
+    expect_ready(run(), 18, "T-1 T-2 T-4", port: "Rotterdam")
 
     match each("kept", "deleted", "sealed") {
       "deleted" => write_file("shipment.json", demo.file_and(demo.ports()))
@@ -1336,7 +1333,7 @@ test "a reroute turns a container at both servers, and stays done if it's delete
 
     since = checkpoint()
     result = run()
-    expect_ready(result, 18, for_rotterdam)
+    expect_ready(result, 18, "T-1 T-2 T-4", port: "Rotterdam")
     expect since.outgoing_calls("POST").is_empty() and not result.stdout.contains("(was")
   })
 }
@@ -1369,7 +1366,7 @@ test "a sealed set whose new buyer has another port sails as it was sealed, with
       ),
     )
     result = run()
-    expect_ready(result, 18, for_rotterdam)
+    expect_ready(result, 18, "T-1 T-2 T-4", port: "Rotterdam")
     other_port = "Warning: SGNU1000011 is sealed, and the file gives another port for H-2.\n"
     expect result.stdout.contains("\n\n{other_buyer}{other_port}\nCarton counts\n")
   })
@@ -1377,15 +1374,14 @@ test "a sealed set whose new buyer has another port sails as it was sealed, with
 
 test "if the broker refuses a reroute, the carrier gets back its port and its cartons" {
   with_reroute(() => {
-    Peers.broker_script = [:refuses]
-    expect run().exit_code == 1 and Peers.booked() == as_at_first
+    expect refused_run().exit_code == 1 and Peers.booked() == as_at_first
   })
 }
 
 test "whatever fails, the next run finishes a reroute" {
   with_reroute(() => {
     if simulate(run).exit_code == 0 { expect Peers.listed().ends_with(for_rotterdam) }
-    expect_ready(run(), 18, for_rotterdam)
+    expect_ready(run(), 18, "T-1 T-2 T-4", port: "Rotterdam")
   })
 }
 
@@ -1413,7 +1409,7 @@ test "a change of port alone that the broker doesn't confirm is finished by the 
   with_a_turn_to_antwerp(() => {
     expect run_with_503_from_the_broker().stdout.ends_with(only_ports_differ)
     result = run()
-    expect_ready(result, 18, "to Antwerp: T-1 T-2 T-4")
+    expect_ready(result, 18, "T-1 T-2 T-4", port: "Antwerp")
     expect result.stdout.contains("\nSGNU2000022 to Antwerp (was Rotterdam): 10 cartons")
   })
 }
@@ -1421,8 +1417,7 @@ test "a change of port alone that the broker doesn't confirm is finished by the 
 test "a refusal reverses a change of port alone, even an earlier run's" {
   with_a_turn_to_antwerp(() => {
     if each(true, false) { _ = run_with_503_from_the_broker() }
-    Peers.broker_script = [:refuses]
-    expect run().exit_code == 1 and Peers.booked().ends_with(for_rotterdam)
+    expect refused_run().exit_code == 1 and Peers.booked().ends_with(for_rotterdam)
   })
 }
 
@@ -1481,8 +1476,7 @@ test "a container that stays empty is rerouted at the carrier alone, and just on
 test "a refusal turns an empty container back" {
   with_an_empty_container(() => {
     if each(true, false) { _ = run_with_503_from_the_broker() }
-    Peers.broker_script = [:refuses]
-    expect run().exit_code == 1 and Peers.booked() == "E to Brest: , {as_at_first}"
+    expect refused_run().exit_code == 1 and Peers.booked() == "E to Brest: , {as_at_first}"
   })
 }
 
@@ -1528,7 +1522,7 @@ fn write_file_without_vissers_sets(parts: Str) {
 test "a reversal doesn't make a reroute that the carrier never took" {
   with_a_spare_container(() => {
     write_file_without_vissers_sets(demo.reroute("SGNU4000044", "Rotterdam"))
-    Peers.carrier_script = List.filled(4, Mood.errs)
+    Peers.carrier_script = keeps_erring()
     expect run().exit_code == 4
 
     write_file_without_vissers_sets(demo.cancelled("H-4"))
@@ -1542,7 +1536,7 @@ test "a reversal doesn't make a reroute that the carrier never took" {
 
 test "it does go back to a reroute that both servers took, even if the broker was late" {
   with_reroute(() => {
-    Peers.broker_script = List.filled(4, Mood.errs)
+    Peers.broker_script = keeps_erring()
     expect run().exit_code == 4
 
     write_file("shipment.json", rerouted().replace("Rotterdam", "Antwerp"))
@@ -1574,21 +1568,17 @@ test "whatever came before, a reversal only gives a container a port that the ca
       if turn.relisted is some(harbor) { Peers.meet(:turned(:broker, "Y", harbor.name)) }
 
       port = ["brest", "antwerp", "genoa"][at]
-      ports = json.object().put("Hagen", if turn.reroute is some(:y) { port } else { "hamburg" })
+      hagens = if turn.reroute is some(:y) { port } else { "hamburg" }
+      ports = demo.ports_of([("Hagen", hagens), ("Nowak", port)])
       reroute = turn.reroute.map(open => ", {demo.reroute(open.number, port)}") else ""
-      parts = "\"ports\": {ports.put("Nowak", port).finish()}{reroute}"
       file = shipment_file("a b c d e", turn.slipped?.name else "")
-      write_file("shipment.json", edited(file, `"sets":`, "{parts}, \"sets\":"))
+      write_file("shipment.json", with_parts(file, ports + reroute))
 
       is_last = at == turns.size - 1
-      Peers.carrier_script = if turn.does_carrier_err and not is_last {
-        Reply.errs.script()
-      } else {
-        []
-      }
+      Peers.carrier_script = if turn.does_carrier_err and not is_last { keeps_erring() } else { [] }
 
       Peers.broker_script = if turn.does_broker_err and not is_last {
-        Reply.errs.script()
+        keeps_erring()
       } else {
         [:refuses]
       }
@@ -1622,7 +1612,7 @@ test "an old journal's run is finished, or is owned up to" {
     result = run_command("other.json")
     expect result.exit_code == 4 and result.stdout.ends_with(may_stand("SGNU2000022"))
 
-    expect_ready(run(), 18, for_rotterdam)
+    expect_ready(run(), 18, "T-1 T-2 T-4", port: "Rotterdam")
     expect read_file(journal_file) is none
   })
 }
@@ -1630,8 +1620,7 @@ test "an old journal's run is finished, or is owned up to" {
 test "a refusal reverses an old journal's run, and any reroute since" {
   with_an_old_journal(() => {
     for _ in 0..each(0, 1, 2) { _ = run_with_503_from_the_broker() }
-    Peers.broker_script = [:refuses]
-    expect run().exit_code == 1 and Peers.booked() == as_at_first
+    expect refused_run().exit_code == 1 and Peers.booked() == as_at_first
   })
 }
 
@@ -1640,8 +1629,7 @@ test "it doesn't reverse an old plan that the broker took late, or copy the brok
     Peers.shown = samples.agreed(Peers.shown.booking.containers)
     Peers.shown.list.containers[1].port = each<Text?>("Hamburg", "Brest", none)
     for _ in 0..each(0, 1) { _ = run_with_503_from_the_broker() }
-    Peers.broker_script = [:refuses]
-    _ = run()
+    _ = refused_run()
     expect Peers.booked() == "{sealed_for_hamburg}, SGNU2000022 to Hamburg: H-3 T-1 T-2"
   })
 }
@@ -1652,8 +1640,7 @@ test "an old journal doesn't hide someone else's change of port" {
     _ = run_with_503_from_the_broker()
 
     Peers.meet(:turned(:carrier, "SGNU2000022", "Brest"))
-    Peers.broker_script = [:refuses]
-    expect run().exit_code == 4 and Peers.booked().ends_with("to Brest: H-3 T-1 T-2")
+    expect refused_run().exit_code == 4 and Peers.booked().ends_with("to Brest: H-3 T-1 T-2")
   })
 }
 
@@ -1664,8 +1651,7 @@ test "a refusal turns back a container that was booked after an unfinished run" 
     Peers.shown.booking.containers.push(samples.container("W", "", port: "Brest"))
     write_file("shipment.json", rerouted("W", "Hamburg"))
     for _ in 0..each(0, 1) { _ = run_with_503_from_the_broker() }
-    Peers.broker_script = [:refuses]
-    expect run().exit_code == 1 and Peers.booked() == "{as_at_first}, W to Brest: "
+    expect refused_run().exit_code == 1 and Peers.booked() == "{as_at_first}, W to Brest: "
   })
 }
 
@@ -1677,7 +1663,7 @@ fn cancel(ids: Str) {
 
 test "a mistake in the cancellations is refused" {
   with_demo(() => {
-    hagen_only = `"ports": {"Hagen Gartenmöbel": "Hamburg"}`
+    hagen_only = demo.ports_of([("Hagen Gartenmöbel", "Hamburg")])
     (parts, mistake) = each(
       (demo.cancelled("H-4 H-9"), "H-9 is cancelled, but isn't among the sets"),
       (demo.cancelled("t-3"), "t-3 is cancelled, but isn't among the sets"),
@@ -1710,12 +1696,6 @@ test "the cancellations come between the later deliveries and the warnings, in a
   })
 }
 
-fn expect_ready_with(result: CommandResult, cartons: Int, open: Str) {
-  expect result.exit_code == 0 and result.stdout.ends_with("both show {cartons} cartons.\n")
-  expect Peers.booked() == "SGNU1000011: H-1 H-2, SGNU2000022: {open}"
-  expect Peers.listed() == Peers.booked()
-}
-
 test "a cancelled set's room goes to another, and its line can then be deleted" {
   with_demo(() => {
     cancel("T-1")
@@ -1723,7 +1703,7 @@ test "a cancelled set's room goes to another, and its line can then be deleted" 
     expect dry_run.exit_code == 0 and Peers.made.is_empty()
 
     first = run()
-    expect_ready_with(first, 16, "H-3 T-2 T-4")
+    expect_ready(first, 16, "H-3 T-2 T-4")
     for result in [dry_run, first] {
       expect result.stdout.contains("\nSGNU2000022: 8 cartons, 238.5 of 500 kg, 4.5 of 6 m3\n")
       expect result.stdout.contains("""
@@ -1745,7 +1725,7 @@ test "a cancelled set's room goes to another, and its line can then be deleted" 
 
     write_file("shipment.json", demo_without("T-1"))
     last = run()
-    expect_ready_with(last, 16, "H-3 T-2 T-4")
+    expect_ready(last, 16, "H-3 T-2 T-4")
     expect not last.stdout.contains("Cancelled") and since.outgoing_calls("POST").is_empty()
   })
 }
@@ -1757,7 +1737,7 @@ test "a set that's no longer cancelled gets room like any other" {
 
     cancel("")
     result = run()
-    expect_ready_with(result, 16, "H-3 T-1 T-2")
+    expect_ready(result, 16, "H-3 T-1 T-2")
     expect result.stdout.lines().any(line => line.starts_with("  T-1") and line.ends_with("added"))
     expect not result.stdout.contains("Cancelled")
   })
@@ -1767,7 +1747,7 @@ test "several cancellations are listed in the order of the sets" {
   with_demo(() => {
     cancel("T-3 H-4 H-3")
     result = run()
-    expect_ready_with(result, 18, "T-1 T-2 T-4")
+    expect_ready(result, 18, "T-1 T-2 T-4")
     expect result.stdout.contains("""
       No buyer has anything to receive later.
 
@@ -1784,7 +1764,7 @@ test "a cancelled set's room doesn't go to another port's set" {
   with_ports(() => {
     write_file("shipment.json", demo.file_and("{demo.ports()}, {demo.cancelled("H-4 T-2")}"))
     result = run()
-    expect_ready(result, 10, "to Hamburg: H-3")
+    expect_ready(result, 10, "H-3", port: "Hamburg")
     expect result.stdout.contains("""
       Tuinhuis Visser will receive 3 sets later
         Set  Product        Due         Cartons  Reason
@@ -1806,7 +1786,7 @@ test "a cancelled set that's sealed in ships with a warning, and the others are 
     cancel("H-2 T-1")
     dry_run = run_command("--dry-run shipment.json")
     result = run()
-    expect_ready_with(result, 16, "H-3 T-2 T-4")
+    expect_ready(result, 16, "H-3 T-2 T-4")
     for stdout in [dry_run.stdout, result.stdout] {
       expect stdout.count("\n  H-2 ") == 1 and stdout.contains("""
         not made until 2027-01-25
@@ -1827,7 +1807,7 @@ test "a cancelled set that the broker seals in during the run goes back, and the
     expect run().exit_code == 1
 
     result = run()
-    expect_ready_with(result, 18, "H-4 T-3 T-4")
+    expect_ready(result, 18, "H-4 T-3 T-4")
     expect result.stdout.contains(
       "SGNU2000022 is sealed, and the file cancels H-4, which will ship"
     )
@@ -1839,8 +1819,7 @@ test "a reversal puts a cancelled set back, and the report doesn't say that it w
   with_demo(() => {
     cancel("H-4")
     if each(true, false) { _ = run_with_503_from_the_broker() }
-    Peers.broker_script = [:refuses]
-    result = run()
+    result = refused_run()
     expect result.exit_code == 1 and Peers.booked().ends_with("SGNU2000022: H-4 T-3 T-4")
     expect result.stdout.contains("  - set H-4 is in SGNU2000022, but is cancelled\n")
     expect not result.stdout.contains("Cancelled")
@@ -1852,7 +1831,7 @@ test "the run that finishes a cancellation says where the set was" {
     cancel("T-4")
     expect not run_with_503_from_the_broker().stdout.contains("Cancelled")
     result = run()
-    expect_ready_with(result, 16, "H-3 T-1 T-2")
+    expect_ready(result, 16, "H-3 T-1 T-2")
     expect result.stdout.contains("\nCancelled: T-4 for Tuinhuis Visser, taken off SGNU2000022.\n")
   })
 }
@@ -1861,7 +1840,7 @@ test "whatever fails, the next run finishes a cancellation" {
   with_demo(() => {
     cancel("T-1")
     if simulate(run).stdout.contains("Cancelled") { expect not Peers.booked().contains("T-1") }
-    expect_ready_with(run(), 16, "H-3 T-2 T-4")
+    expect_ready(run(), 16, "H-3 T-2 T-4")
   })
 }
 
@@ -1896,7 +1875,7 @@ test "a refusal doesn't undo an amendment that the broker has made and then corr
     Peers.meet(:corrected_at_broker("T-1"))
     for _ in 0..2 { expect_the_plan_to_stand(refused_run()) }
 
-    expect_ready_with(run(), 16, "H-3 T-1 T-2")
+    expect_ready(run(), 16, "H-3 T-1 T-2")
   })
 }
 
@@ -1933,7 +1912,7 @@ test "after a correction to another container, a refusal undoes just what the br
 // The broker has answered with errors, and may yet make that run's amendment.
 fn with_a_late_amendment(story: fn()) {
   with_demo(() => {
-    Peers.broker_script = List.filled(4, Mood.errs)
+    Peers.broker_script = keeps_erring()
     expect run().exit_code == 4
     story()
   })
@@ -1952,7 +1931,7 @@ test "if the broker refuses after an unfinished run, and then can't be read, the
     expect result.exit_code == 4 and result.stdout.contains("Run this again")
 
     Peers.is_broker_readable = true
-    expect_ready_with(run(), 16, "H-3 T-1 T-2")
+    expect_ready(run(), 16, "H-3 T-1 T-2")
   })
 }
 
@@ -2056,7 +2035,7 @@ type Aftermath = nothing | unreadable | corrected(SetId)
 fn BrokersReply.script(self) -> List<Mood> {
   match self {
     :accepts_unseen => [:accepts_then(:broker_unreadable)]
-    :errs => List.filled(4, Mood.errs)
+    :errs => keeps_erring()
     :refuses(then) => [then.event().map(event => Mood.refuses_after(event)) else :refuses]
     :makes_the_late_one(then) => [
       then.event().map(event => Mood.makes_the_late_one_then(event)) else :makes_the_late_one,
@@ -2146,7 +2125,7 @@ test "a run that has waited goes by the file as it is when its turn comes" {
       if has_third { expect run().exit_code == 0 }
     }))
 
-    expect_ready_with(second, 16, "H-3 T-2 T-4")
+    expect_ready(second, 16, "H-3 T-2 T-4")
   })
 }
 
@@ -2186,7 +2165,7 @@ data Edit { cancelled: SetId?, slipped: SetId?, starts_a_run: Bool }
 
 fn Edit.file(self) -> Text {
   file = shipment_file("a b c d e f", @slipped?.name else "")
-  edited(file, `"sets":`, "{demo.cancelled(@cancelled?.name else "")}, \"sets\":")
+  with_parts(file, demo.cancelled(@cancelled?.name else ""))
 }
 
 test "whatever is edited while runs wait, each does what a run that began at its turn would" (
@@ -2295,12 +2274,11 @@ test "whatever the shipment, a broker that refuses leaves the carrier as it was"
   (wanted, found) = (shipment.orders(), shipment.records())
   with_shipment(shipment, () => {
     if errs_at_first {
-      Peers.broker_script = List.filled(4, Mood.errs)
+      Peers.broker_script = keeps_erring()
       _ = run()
     }
 
-    Peers.broker_script = [:refuses]
-    result = run()
+    result = refused_run()
     expect Peers.shown.list.containers == found.list.containers
     if result.stdout.contains("the broker refused") {
       expect result.exit_code == 1 and model.is_unchanged(Peers.shown.booking, found.booking)
@@ -2317,7 +2295,7 @@ test "whatever happens between runs, a refusal that exits with 1 leaves no set w
 ) {
   found = shipment.records()
   with_shipment(shipment, () => {
-    Peers.broker_script = List.filled(4, Mood.errs)
+    Peers.broker_script = keeps_erring()
     _ = run()
 
     reweighed = each("C0", "C1", "C2")
@@ -2328,12 +2306,11 @@ test "whatever happens between runs, a refusal that exits with 1 leaves no set w
     }
 
     if errs_again {
-      Peers.broker_script = List.filled(4, Mood.errs)
+      Peers.broker_script = keeps_erring()
       _ = run()
     }
 
-    Peers.broker_script = [:refuses]
-    result = run()
+    result = refused_run()
     if result.exit_code == 1 and result.stdout.contains("the broker refused") {
       expect model.has_no_move_of_its_own(Peers.shown, found)
     }
