@@ -301,7 +301,7 @@ test "if the broker seals a container that the carrier has changed, the reversal
   })
 }
 
-test "if the servers already differed about that container, nothing is reversed, and it's named" {
+test "if the broker seals a container that the servers differed about, it's named and not reversed" {
   with_servers(() => {
     Peers.shown.list.containers[1].cartons = samples.cartons_of("b")
     Peers.carrier_script = [:accepts_then(:sealed_at_broker("Y"))]
@@ -324,7 +324,7 @@ test "a reversal doesn't take the carrier away from what the broker has just sea
   })
 }
 
-test "a later run that finds such a seal leaves the container for a person to settle" {
+test "a run that finds an unfinished run's container sealed at the broker leaves it for a person" {
   with_servers(() => {
     Peers.broker_script = keeps_erring()
     expect run().exit_code == 4
@@ -517,7 +517,7 @@ test "nothing is amended if the journal is damaged" {
   })
 }
 
-test "whatever fails, ready is true, and the next run finishes the job" {
+test "whatever fails, a run is only ready if both servers have the plan, and the next one finishes" {
   with_servers(() => {
     result = simulate(run)
     if result.exit_code == 0 or result.stdout.contains("\nREADY") {
@@ -698,7 +698,7 @@ test "a sealed set that the file says isn't made ships with no warning" {
   })
 }
 
-test "a slip in editing a sealed set is refused" {
+test "a mistake in editing a sealed set is refused" {
   with_demo(() => {
     h1 = `"H-1", "buyer": "Hagen Gartenmöbel", "product": "Hội An dining`
     h2 =
@@ -758,7 +758,7 @@ test "a run that stops for a person says that an earlier amendment may stand" {
   })
 }
 
-test "so does one that finds a changed container sealed at the broker, but a dry run doesn't" {
+test "a run that the broker's seal stops warns of an earlier amendment, but a dry run doesn't" {
   with_demo(() => {
     _ = run_with_503_from_the_broker()
     Peers.shown.list.containers[1].sealed = true
@@ -771,7 +771,7 @@ test "so does one that finds a changed container sealed at the broker, but a dry
   })
 }
 
-test "so does each one that the carrier refuses" {
+test "each run that the carrier refuses says that an earlier amendment may stand" {
   with_demo(() => {
     _ = run_with_503_from_the_broker()
     write_file("shipment.json", edited(demo.file(), `"T-2",`, `"T-2", "ready": "2027-02-01",`))
@@ -830,7 +830,7 @@ test "someone else's change isn't put down to a run that was refused or reversed
   })
 }
 
-test "the containers are named in the booking's order, whatever has happened to the others" {
+test "an earlier amendment's containers are named in the booking's order, whatever else is booked" {
   with_servers(() => {
     Peers.shown.booking.containers.insert(0, samples.container("Z", ""))
     Peers.shown.booking.containers[0].max_m3 = 1
@@ -1012,7 +1012,7 @@ test "whatever came before, no run exits with 1 while an amendment of ours leave
   expect_no_hidden_amendment(turns, [])
 }
 
-test "nor does one if there are ports, which the runs and other people change" (
+test "whoever changes the ports, no run exits with 1 while our amendment leaves the servers apart" (
   turns: [Turn; 4],
   routings: [Routing; 4],
 ) {
@@ -1074,14 +1074,14 @@ test "a reroute of a container that's sealed, at either server, stops a run" {
   })
 }
 
-test "so does a reroute of one that isn't booked" {
+test "a reroute of a container that isn't booked stops a run" {
   with_ports(() => {
     write_file("shipment.json", rerouted("SGNU3000033", "Hamburg"))
     expect_a_stop(["SGNU3000033 is rerouted to Hamburg, but isn't booked"])
   })
 }
 
-test "so does a container with no port at the carrier, even if it's rerouted" {
+test "a container with no port at the carrier stops a run, even if it's rerouted" {
   with_ports(() => {
     if each(true, false) { write_file("shipment.json", rerouted()) }
     Peers.shown.booking.containers[1].port = each<Text?>(none, "")
@@ -1089,7 +1089,7 @@ test "so does a container with no port at the carrier, even if it's rerouted" {
   })
 }
 
-test "so does a port at the carrier, if the file has none" {
+test "a port at the carrier stops a run if the file has none" {
   with_ports(() => {
     write_file("shipment.json", demo.file())
     expect_a_stop([
@@ -1099,7 +1099,7 @@ test "so does a port at the carrier, if the file has none" {
   })
 }
 
-test "so does a sealed container that has another port, or none, at one server" {
+test "a sealed container that has another port, or none, at one server stops a run" {
   with_ports(() => {
     Peers.shown.list.containers[0].port = "Bremerhaven"
     if each(true, false) {
@@ -1204,7 +1204,7 @@ test "two ports in the file that differ only in letter case or outer spaces are 
   })
 }
 
-test "a reroute to such a spelling is to no buyer's port" {
+test "a reroute to another spelling of a buyer's port is refused" {
   with_ports(() => {
     write_file("shipment.json", rerouted(port: "ROTTERDAM"))
     result = run()
@@ -1238,7 +1238,7 @@ test "a port whose accent is encoded in another way is another spelling" {
   })
 }
 
-test "a reroute puts the spelling right" {
+test "a reroute puts the carrier's spelling of a port right" {
   with_one_port(() => {
     Peers.meet(:turned(:carrier, "SGNU2000022", "HAMBURG"))
     write_file("shipment.json", rerouted().replace("Rotterdam", "Hamburg"))
@@ -1319,7 +1319,7 @@ fn with_reroute(story: fn()) {
 }
 
 const for_rotterdam = "to Rotterdam: T-1 T-2 T-4"
-const as_at_first = "{sealed_for_hamburg}, SGNU2000022 to Hamburg: H-4 T-3 T-4"
+const as_at_first_with_ports = "{sealed_for_hamburg}, SGNU2000022 to Hamburg: H-4 T-3 T-4"
 
 test "a reroute turns a container at both servers, and stays done if it's deleted or sealed" {
   with_reroute(() => {
@@ -1374,7 +1374,7 @@ test "a sealed set whose new buyer has another port sails as it was sealed, with
 
 test "if the broker refuses a reroute, the carrier gets back its port and its cartons" {
   with_reroute(() => {
-    expect refused_run().exit_code == 1 and Peers.booked() == as_at_first
+    expect refused_run().exit_code == 1 and Peers.booked() == as_at_first_with_ports
   })
 }
 
@@ -1389,7 +1389,7 @@ test "whatever fails, a broker that keeps refusing a reroute leaves the carrier 
   with_reroute(() => {
     Peers.broker_script = List.filled(100, Mood.refuses)
     expect simulate(run).exit_code != 0
-    expect run().exit_code == 1 and Peers.booked() == as_at_first
+    expect run().exit_code == 1 and Peers.booked() == as_at_first_with_ports
   })
 }
 
@@ -1421,7 +1421,7 @@ test "a refusal reverses a change of port alone, even an earlier run's" {
   })
 }
 
-test "if the broker has since sealed the container for its old port, the run says what stands" {
+test "if the broker seals a container for its old port, the next run says that the reroute may stand" {
   with_a_turn_to_antwerp(() => {
     _ = run_with_503_from_the_broker()
     Peers.meet(:sealed_at_broker("SGNU2000022"))
@@ -1476,7 +1476,8 @@ test "a container that stays empty is rerouted at the carrier alone, and just on
 test "a refusal turns an empty container back" {
   with_an_empty_container(() => {
     if each(true, false) { _ = run_with_503_from_the_broker() }
-    expect refused_run().exit_code == 1 and Peers.booked() == "E to Brest: , {as_at_first}"
+    expect refused_run().exit_code == 1
+      and Peers.booked() == "E to Brest: , {as_at_first_with_ports}"
   })
 }
 
@@ -1534,7 +1535,7 @@ test "a reversal doesn't make a reroute that the carrier never took" {
   })
 }
 
-test "it does go back to a reroute that both servers took, even if the broker was late" {
+test "a reversal goes back to a reroute that both servers took, even if the broker was late" {
   with_reroute(() => {
     Peers.broker_script = keeps_erring()
     expect run().exit_code == 4
@@ -1620,11 +1621,11 @@ test "an old journal's run is finished, or is owned up to" {
 test "a refusal reverses an old journal's run, and any reroute since" {
   with_an_old_journal(() => {
     for _ in 0..each(0, 1, 2) { _ = run_with_503_from_the_broker() }
-    expect refused_run().exit_code == 1 and Peers.booked() == as_at_first
+    expect refused_run().exit_code == 1 and Peers.booked() == as_at_first_with_ports
   })
 }
 
-test "it doesn't reverse an old plan that the broker took late, or copy the broker's port" {
+test "with an old journal, a refusal doesn't undo a plan that the broker took late, or copy its port" {
   with_an_old_journal(() => {
     Peers.shown = samples.agreed(Peers.shown.booking.containers)
     Peers.shown.list.containers[1].port = each<Text?>("Hamburg", "Brest", none)
@@ -1651,7 +1652,8 @@ test "a refusal turns back a container that was booked after an unfinished run" 
     Peers.shown.booking.containers.push(samples.container("W", "", port: "Brest"))
     write_file("shipment.json", rerouted("W", "Hamburg"))
     for _ in 0..each(0, 1) { _ = run_with_503_from_the_broker() }
-    expect refused_run().exit_code == 1 and Peers.booked() == "{as_at_first}, W to Brest: "
+    expect refused_run().exit_code == 1
+      and Peers.booked() == "{as_at_first_with_ports}, W to Brest: "
   })
 }
 
@@ -1879,7 +1881,7 @@ test "a refusal doesn't undo an amendment that the broker has made and then corr
   })
 }
 
-test "nor one that it never made, if it has changed a container that the amendment names" {
+test "a refusal leaves an earlier amendment if the broker has changed a container that it names" {
   with_demo(() => {
     _ = run_with_503_from_the_broker()
     Peers.meet(:corrected_at_broker(each("T-4", "T-1")))
@@ -1935,7 +1937,7 @@ test "if the broker refuses after an unfinished run, and then can't be read, the
   })
 }
 
-test "with no unfinished run, it's 1" {
+test "if the broker refuses with no unfinished run, and then can't be read, the exit code is 1" {
   with_demo(() => {
     if each(true, false) { expect refused_run().exit_code == 1 }
     Peers.broker_script = [:refuses_after(:broker_unreadable)]
@@ -1952,7 +1954,7 @@ test "a refusal doesn't undo an amendment that the broker makes during the run" 
   })
 }
 
-test "nor one that it makes and corrects during the run" {
+test "a refusal doesn't undo an amendment that the broker makes and corrects during the run" {
   with_a_late_amendment(() => {
     Peers.broker_script = [:makes_the_late_one_then(:corrected_at_broker("T-1"))]
     expect_the_plan_to_stand(run())
@@ -2129,7 +2131,7 @@ test "a run that has waited goes by the file as it is when its turn comes" {
   })
 }
 
-test "if that's wrong, missing or for another booking, it amends nothing" {
+test "a run that has waited amends nothing if the file is then wrong, missing or for another booking" {
   with_demo(() => {
     (file, mistake) = each<(Text?, Str)>(
       (demo.file_and(demo.cancelled("T-9")), "T-9 is cancelled, but isn't among the sets"),
@@ -2149,7 +2151,7 @@ test "if that's wrong, missing or for another booking, it amends nothing" {
   })
 }
 
-test "it also goes by whether the file has ports then" {
+test "a run that has waited goes by whether the file has ports when its turn comes" {
   with_demo(() => {
     for edit listed in Peers.shown.list.containers { listed.port = "Hamburg" }
     second = while_a_run_waits(() => write_file("shipment.json", demo.file_and(demo.ports())))
@@ -2228,7 +2230,7 @@ test "a drawn shipment ends up ready and within the rules, unless a person is ne
   })
 }
 
-test "with no ports in the file or at the carrier, the broker's change nothing" (
+test "with no ports in the file or at the carrier, the broker's ports make no difference" (
   shipment: Shipment,
   refuses: Bool,
 ) {
