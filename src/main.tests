@@ -12,10 +12,18 @@ import ./fake_servers { Event, Mood, environment, keeps_erring, shipment_file }
 import ./model
 import ./records { Booked, Party }
 import ./samples
+import ./runs/helpers {
+  SetId, as_at_first_with_ports, cancel, demo_as_at_first, demo_as_planned, demo_is_ready,
+  demo_without, expect_a_stop, expect_ready, for_rotterdam, journal_file, may_stand, needs_a_person,
+  only_ports_differ, other_buyer, other_cartons, refused_run, rerouted, run,
+  run_with_503_from_the_broker, run_without_confirmation, sealed_for_hamburg, with_a_late_amendment,
+  with_a_turn_to_antwerp, with_an_empty_container, with_demo, with_ports, with_reroute,
+  with_shipment,
+}
 
 with scenarios, Peers = fake_servers.after_a_drop()
 
-fn with_servers(story: fn()) {
+pub fn with_servers(story: fn()) {
   variables = environment()
   scenarios.run(
     main,
@@ -25,8 +33,6 @@ fn with_servers(story: fn()) {
     story,
   )
 }
-
-fn run() -> CommandResult { run_command("shipment.json") }
 
 test "after a container is dropped, both servers are amended and the shipment is ready" {
   with_servers(() => {
@@ -383,8 +389,6 @@ test "if the broker doesn't confirm, nothing is reversed, and the next run finis
 
 // ## Runs that are cut short
 
-const journal_file = "home/.local/state/furniture-amendments/SGN1.json"
-
 test "a refusal also reverses what unfinished runs did, even if the plan has changed" {
   with_servers(() => {
     Peers.broker_script = keeps_erring() + keeps_erring() + [Mood.refuses]
@@ -568,25 +572,9 @@ test "if runs that don't share a journal race, two readies mean agreement, and a
 
 // ## A file that disagrees with what's sealed in
 
-fn with_demo(story: fn()) {
-  with_servers(() => {
-    write_file("shipment.json", demo.file())
-    Peers.shown = demo.shown()
-    Peers.checks_loads = false
-    story()
-  })
-}
-
 fn with_table_top(kg: Str, m3: Str = "0.55") -> Text {
   edited(demo.file(), `"kg": 62, "m3": 0.55`, "\"kg\": {kg}, \"m3\": {m3}")
 }
-
-const needs_a_person = "NOT READY: nothing was amended, since a person has to settle this first.\n"
-const demo_is_ready = "\nREADY: the carrier and the broker both show 16 cartons.\n"
-const other_buyer = "Warning: SGNU1000011 is sealed, and the file gives another buyer for H-2.\n"
-
-const other_cartons =
-  "Warning: SGNU1000011 is sealed, and the file gives other cartons for H-1, H-2.\n"
 
 test "a sealed container that's over a limit by the file stops a run, and a dry run" {
   with_demo(() => {
@@ -724,23 +712,6 @@ test "a mistake in editing a sealed set is refused" {
 }
 
 // ## A run that stops after an unfinished one
-
-fn may_stand(containers: Str, server: Str = "carrier") -> Text {
-  "AN EARLIER RUN'S AMENDMENT MAY STILL STAND at the {server}, in {containers}.\n"
-}
-
-fn run_with_503_from_the_broker() -> CommandResult {
-  path = "/packing-lists/SGN1/amendments"
-  set_peer_behavior("broker", Behavior { path, response: :status(503) })
-  result = run()
-  expect result.exit_code == 4
-  set_peer_behavior("broker", Behavior { path })
-  result
-}
-
-fn demo_without(id: Str) -> Text {
-  demo.file().lines().filter(line => not line.contains("\"{id}\"")).join("\n")
-}
 
 test "a run that stops for a person says that an earlier amendment may stand" {
   with_demo(() => {
@@ -1044,26 +1015,6 @@ test "a mistake in the ports or the reroutes is refused" {
   })
 }
 
-fn with_ports(story: fn()) {
-  with_demo(() => {
-    write_file("shipment.json", demo.file_and(demo.ports()))
-    Peers.shown = demo.shown_with_ports()
-    story()
-  })
-}
-
-fn rerouted(number: Str = "SGNU2000022", port: Str = "Rotterdam") -> Text {
-  demo.file_and("{demo.ports()}, {demo.reroute(number, port)}")
-}
-
-fn expect_a_stop(faults: [Str]) {
-  since = checkpoint()
-  stdout = needs_a_person + faults.map(fault => "  - {fault}\n").join("")
-  expect run_command(each("shipment.json", "--dry-run shipment.json"))
-    == CommandResult { exit_code: 1, stdout }
-  expect since.outgoing_calls("POST").is_empty()
-}
-
 test "a reroute of a container that's sealed, at either server, stops a run" {
   with_ports(() => {
     (at_carrier, at_broker) = each((true, true), (true, false), (false, true))
@@ -1114,19 +1065,6 @@ test "a sealed container that has another port, or none, at one server stops a r
       ])
     }
   })
-}
-
-const sealed_for_hamburg = "SGNU1000011 to Hamburg: H-1 H-2"
-
-// The demo's shipment is ready, with these sets in the open container. Give that container's `port`
-// if the booking has ports.
-fn expect_ready(result: CommandResult, cartons: Int, sets: Str, port: Str? = none) {
-  expect result.exit_code == 0 and result.stdout.ends_with("both show {cartons} cartons.\n")
-  expect Peers.listed() == Peers.booked()
-  expect Peers.booked() == match port {
-    none => "SGNU1000011: H-1 H-2, SGNU2000022: {sets}"
-    some(name) => "{sealed_for_hamburg}, SGNU2000022 to {name}: {sets}"
-  }
 }
 
 test "a container gets only the sets for its port" {
@@ -1311,16 +1249,6 @@ test "however a port is spelled, sets only come off a container that goes somewh
 
 // ## Reroutes
 
-fn with_reroute(story: fn()) {
-  with_ports(() => {
-    write_file("shipment.json", rerouted())
-    story()
-  })
-}
-
-const for_rotterdam = "to Rotterdam: T-1 T-2 T-4"
-const as_at_first_with_ports = "{sealed_for_hamburg}, SGNU2000022 to Hamburg: H-4 T-3 T-4"
-
 test "a reroute turns a container at both servers, and stays done if it's deleted or sealed" {
   with_reroute(() => {
     expect_ready(run(), 18, "T-1 T-2 T-4", port: "Rotterdam")
@@ -1393,18 +1321,6 @@ test "whatever fails, a broker that keeps refusing a reroute leaves the carrier 
   })
 }
 
-// After a run that was ready, Visser's port and the reroute both change, so that no carton moves.
-fn with_a_turn_to_antwerp(story: fn()) {
-  with_reroute(() => {
-    expect run().exit_code == 0
-    write_file("shipment.json", rerouted().replace("Rotterdam", "Antwerp"))
-    story()
-  })
-}
-
-const only_ports_differ =
-  "  - SGNU2000022 goes to Antwerp at the carrier, and to Rotterdam at the broker\n"
-
 test "a change of port alone that the broker doesn't confirm is finished by the next run" {
   with_a_turn_to_antwerp(() => {
     expect run_with_503_from_the_broker().stdout.ends_with(only_ports_differ)
@@ -1452,16 +1368,6 @@ test "after a new seal at the broker, a reversal only turns a container to the p
     Peers.meet(:turned(:broker, "SGNU2000022", sealed_for))
     Peers.carrier_script = [:accepts_then(:sealed_at_broker("SGNU2000022"))]
     expect run().exit_code == exit_code and Peers.booked().contains("SGNU2000022 to {port}")
-  })
-}
-
-// E is too small for any set, so it stays empty when it's turned to Hamburg.
-fn with_an_empty_container(story: fn()) {
-  with_ports(() => {
-    Peers.shown.booking.containers.push(samples.container("E", "", port: "Brest"))
-    Peers.shown.booking.containers[2].max_kg = 1
-    write_file("shipment.json", rerouted("E", "Hamburg"))
-    story()
   })
 }
 
@@ -1659,10 +1565,6 @@ test "a refusal turns back a container that was booked after an unfinished run" 
 
 // ## Cancellations
 
-fn cancel(ids: Str) {
-  write_file("shipment.json", demo.file_and(demo.cancelled(ids)))
-}
-
 test "a mistake in the cancellations is refused" {
   with_demo(() => {
     hagen_only = demo.ports_of([("Hagen Gartenmöbel", "Hamburg")])
@@ -1848,21 +1750,6 @@ test "whatever fails, the next run finishes a cancellation" {
 
 // ## A broker that may have made an unfinished run's amendment
 
-const demo_as_planned = "SGNU1000011: H-1 H-2, SGNU2000022: H-3 T-1 T-2"
-const demo_as_at_first = "SGNU1000011: H-1 H-2, SGNU2000022: H-4 T-3 T-4"
-
-fn refused_run() -> CommandResult {
-  Peers.broker_script = [:refuses]
-  run()
-}
-
-// Both servers make the amendment, but the run can't see that the broker has.
-fn run_without_confirmation() {
-  Peers.broker_script = [:accepts_then(:broker_unreadable)]
-  expect run().exit_code == 4 and Peers.listed() == Peers.booked()
-  Peers.is_broker_readable = true
-}
-
 fn expect_the_plan_to_stand(result: CommandResult) {
   expect Peers.booked() == demo_as_planned and result.exit_code == 4
   expect result.stdout.contains(
@@ -1908,15 +1795,6 @@ test "after a correction to another container, a refusal undoes just what the br
     Peers.meet(:corrected_at_broker("b"))
     expect refused_run().exit_code == 1
     expect Peers.booked() == if is_made { "Y: a c, Z: b f" } else { "Y: c e, Z: b f" }
-  })
-}
-
-// The broker has answered with errors, and may yet make that run's amendment.
-fn with_a_late_amendment(story: fn()) {
-  with_demo(() => {
-    Peers.broker_script = keeps_erring()
-    expect run().exit_code == 4
-    story()
   })
 }
 
@@ -2027,8 +1905,6 @@ test "if the journal's original has a container twice, a reversal goes back to t
 
 // A run, and what the broker does before it and during it.
 data BrokersTurn { is_late_one_made: Bool, corrected: SetId?, slipped: SetId?, reply: BrokersReply }
-
-type SetId = a | b | c | d | e
 
 type BrokersReply = accepts_unseen | errs | refuses(Aftermath) | makes_the_late_one(Aftermath)
 
@@ -2195,15 +2071,6 @@ test "whatever is edited while runs wait, each does what a run that began at its
 }
 
 // ## Drawn shipments
-
-fn with_shipment(shipment: Shipment, story: fn()) {
-  with_servers(() => {
-    write_file("shipment.json", shipment.file())
-    Peers.shown = shipment.records()
-    Peers.checks_loads = false
-    story()
-  })
-}
 
 test "a drawn shipment ends up ready and within the rules, unless a person is needed" (
   shipment: Shipment,
