@@ -171,3 +171,10 @@ pub fn expect_a_stop(faults: [Str]) {
     == CommandResult { exit_code: 1, stdout }
   expect since.outgoing_calls("POST").is_empty()
 }
+
+pub fn expect_the_plan_to_stand(result: CommandResult) {
+  expect Peers.booked() == demo_as_planned and result.exit_code == 4
+  expect result.stdout.contains(
+    "MAY STILL STAND: someone else has changed the packing list since an earlier run amended SGNU2000022."
+  )
+}
