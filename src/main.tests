@@ -1,10 +1,9 @@
 // These tests run the real main against a fake carrier and a fake broker, on a simulated machine.
 // Those in runs/ do too, with a file for each subject.
-import json
 import tasks
 import server/scenarios {
-  Behavior, CommandResult, Peers, checkpoint, read_file, run_command, wait, set_peer,
-  set_peer_behavior, write_file,
+  Behavior, CommandResult, Peers, checkpoint, run_command, wait, set_peer, set_peer_behavior,
+  write_file,
 }
 import ./cargo { set_ids }
 import ./demo { edited, with_parts }
@@ -14,12 +13,9 @@ import ./model
 import ./records { Booked, Party }
 import ./samples
 import ./runs/helpers {
-  SetId, as_at_first_with_ports, cancel, demo_as_at_first, demo_as_planned, demo_is_ready,
-  demo_without, expect_a_stop, expect_ready, expect_the_plan_to_stand, for_rotterdam, journal_file,
-  may_stand, needs_a_person, only_ports_differ, other_buyer, other_cartons, refused_run, rerouted,
-  run, run_with_503_from_the_broker, run_without_confirmation, sealed_for_hamburg,
-  with_a_late_amendment, with_a_turn_to_antwerp, with_an_empty_container, with_demo, with_ports,
-  with_reroute, with_shipment,
+  SetId, cancel, demo_as_at_first, demo_as_planned, demo_is_ready, demo_without, expect_a_stop,
+  expect_ready, needs_a_person, other_buyer, other_cartons, rerouted, run, with_an_empty_container,
+  with_demo, with_ports, with_reroute, with_shipment,
 }
 
 with scenarios, Peers = fake_servers.after_a_drop()
@@ -237,20 +233,6 @@ test "a refusal that follows an error may be of the second attempt alone, so not
   })
 }
 
-test "a run that finds an unfinished run's container sealed at the broker leaves it for a person" {
-  with_servers(() => {
-    Peers.broker_script = keeps_erring()
-    expect run().exit_code == 4
-
-    Peers.shown.list.containers[1].sealed = true
-    result = run()
-    expect result.exit_code == 4 and Peers.made == ["carrier"]
-    expect result.stdout.ends_with(
-      "  - Y has different cartons at the carrier and at the broker\n" + may_stand("Y")
-    )
-  })
-}
-
 test "if the carrier seals a container that it has changed, the broker still gets its amendment" {
   with_servers(() => {
     Peers.carrier_script = [:accepts_then(:sealed("Y"))]
@@ -259,93 +241,7 @@ test "if the carrier seals a container that it has changed, the broker still get
   })
 }
 
-test "if the broker doesn't confirm, nothing is reversed, and the next run finishes" {
-  with_servers(() => {
-    Peers.broker_script = keeps_erring()
-    expect run().exit_code == 4 and Peers.made == ["carrier"]
-    expect run().exit_code == 0 and Peers.listed() == "S: f, Y: a b"
-  })
-}
-
 // ## Runs that are cut short
-
-test "an amendment that arrives late can't spoil a shipment that's been called ready" {
-  with_servers(() => {
-    expect run().exit_code == 0
-
-    write_file("shipment.json", shipment_file(slipped: "b"))
-    set_peer_behavior("carrier", Behavior {
-      path: "/bookings/SGN1/amendments",
-      response: :late(25s),
-    })
-
-    expect run().exit_code == 4
-
-    set_peer_behavior("carrier", Behavior { path: "/bookings/SGN1/amendments" })
-    write_file("shipment.json", shipment_file())
-    expect run().exit_code == 0
-    wait(1m)
-    expect Peers.booked() == "S: f, Y: a b" and Peers.listed() == "S: f, Y: a b"
-  })
-}
-
-test "a closed packing list is no obstacle once production has caught up" {
-  with_servers(() => {
-    expect run().exit_code == 0
-
-    Peers.broker_script = [:refuses, :refuses]
-    write_file("shipment.json", shipment_file(slipped: "b"))
-    expect run().exit_code == 1
-
-    write_file("shipment.json", shipment_file())
-    expect run().exit_code == 0 and read_file(journal_file) is none
-  })
-}
-
-test "the journal keeps its saved form, after a refused run and after an unfinished one" {
-  with_servers(() => {
-    Peers.shown = samples.agreed([samples.container("Y", "")])
-    write_file("shipment.json", shipment_file("a"))
-    is_after_a_refusal = each(false, true)
-    if is_after_a_refusal {
-      expect refused_run().exit_code == 1
-      expect read_file(journal_file)
-        == `{"original":[],"sent":[],"stranded":[],"relisted":[],"routes":[]}`
-    }
-
-    _ = run_with_503_from_the_broker()
-    empty = `[{"number":"Y","cartons":[]}]`
-    expect read_file(journal_file)
-      == json.object()
-        .raw("original", empty)
-        .raw("sent", `[[{"number":"Y","cartons":` + json.encode(samples.cartons_of("a")) + "}]]")
-        .raw("stranded", "[]")
-        .raw("relisted", `["Y"]`)
-        .raw("listed", empty)
-        .raw("routes", if is_after_a_refusal { `[{"number":"Y"}]` } else { "[]" })
-        .finish()
-  })
-}
-
-test "nothing is amended if the journal is damaged" {
-  with_servers(() => {
-    write_file(journal_file, "\{")
-    result = run()
-    expect result.exit_code == 3 and result.stderr.contains("SGN1.json") and Peers.made.is_empty()
-  })
-}
-
-test "whatever fails, a run is only ready if both servers have the plan, and the next one finishes" {
-  with_servers(() => {
-    result = simulate(run)
-    if result.exit_code == 0 or result.stdout.contains("\nREADY") {
-      expect Peers.booked() == "S: f, Y: a b" and Peers.listed() == "S: f, Y: a b"
-    }
-
-    expect run().exit_code == 0
-    expect Peers.booked() == "S: f, Y: a b" and Peers.listed() == "S: f, Y: a b"
-  })
-}
 
 test "two runs at once, with different files, leave the servers in agreement" {
   with_servers(() => {
@@ -515,154 +411,6 @@ test "a mistake in editing a sealed set is refused" {
 }
 
 // ## A run that stops after an unfinished one
-
-test "a run that stops for a person says that an earlier amendment may stand" {
-  with_demo(() => {
-    _ = run_with_503_from_the_broker()
-    write_file("shipment.json", demo_without("H-4"))
-    since = checkpoint()
-    expect run() == CommandResult {
-      exit_code: 4,
-      stdout: needs_a_person
-        + "  - set H-4 is in SGNU2000022, but not in the shipment file\n"
-        + may_stand("SGNU2000022"),
-    }
-
-    expect since.outgoing_calls("POST").is_empty()
-  })
-}
-
-test "a run that the broker's seal stops warns of an earlier amendment, but a dry run doesn't" {
-  with_demo(() => {
-    _ = run_with_503_from_the_broker()
-    Peers.shown.list.containers[1].sealed = true
-    stopped =
-      needs_a_person + "  - SGNU2000022 has 8 cartons at the carrier, and 10 at the broker\n"
-    since = checkpoint()
-    expect run() == CommandResult { exit_code: 4, stdout: stopped + may_stand("SGNU2000022") }
-    expect run_command("--dry-run shipment.json") == CommandResult { exit_code: 1, stdout: stopped }
-    expect since.outgoing_calls("POST").is_empty()
-  })
-}
-
-test "each run that the carrier refuses says that an earlier amendment may stand" {
-  with_demo(() => {
-    _ = run_with_503_from_the_broker()
-    write_file("shipment.json", edited(demo.file(), `"T-2",`, `"T-2", "ready": "2027-02-01",`))
-    for _ in 0..2 {
-      Peers.carrier_script = [:refuses]
-      since = checkpoint()
-      result = run()
-      expect result.exit_code == 4 and result.stdout.ends_with(may_stand("SGNU2000022"))
-      expect result.stdout.contains("the carrier refused (status 422, it's closed), so nothing was")
-      expect since.outgoing_calls("POST").size == 1 and Peers.made == ["carrier"]
-    }
-  })
-}
-
-type FirstRun = reversed | refused | made_afterwards
-
-test "nothing is said of an amendment that was reversed or refused, or that both servers have" {
-  with_demo(() => {
-    match each(FirstRun.all) {
-      :reversed => { expect refused_run().exit_code == 1 }
-      :refused => {
-        Peers.carrier_script = [:refuses]
-        expect run().exit_code == 1
-      }
-      :made_afterwards => {
-        _ = run_with_503_from_the_broker()
-        Peers.shown = samples.agreed(Peers.shown.booking.containers)
-      }
-    }
-
-    write_file("shipment.json", demo_without("T-1"))
-    result = run()
-    expect result.exit_code == 1 and result.stdout.starts_with(needs_a_person)
-    expect result.stdout.ends_with("but not in the shipment file\n")
-  })
-}
-
-test "someone else's change isn't put down to a run that was refused or reversed" {
-  with_servers(() => {
-    if each(true, false) {
-      Peers.carrier_script = [:refuses]
-    } else {
-      Peers.broker_script = [:refuses]
-    }
-
-    expect run().exit_code == 1
-
-    Peers.shown.booking.containers[1] = samples.container("Y", "c", sealed: true)
-    expect run() == CommandResult {
-      exit_code: 1,
-      stdout: needs_a_person + "  - Y has 2 cartons at the carrier, and 4 at the broker\n",
-    }
-
-    Peers.shown.booking.containers[1].sealed = false
-    expect refused_run().exit_code == 1 and Peers.booked() == "S: f, Y: c"
-  })
-}
-
-test "an earlier amendment's containers are named in the booking's order, whatever else is booked" {
-  with_servers(() => {
-    Peers.shown.booking.containers.insert(0, samples.container("Z", ""))
-    Peers.shown.booking.containers[0].max_m3 = 1
-    _ = run_with_503_from_the_broker()
-
-    Peers.shown.booking.containers.push(samples.container("W", "e"))
-    write_file("shipment.json", shipment_file(slipped: "b"))
-    Peers.carrier_script = [:refuses]
-    expect run().stdout.ends_with(may_stand("Z, Y"))
-
-    write_file("shipment.json", shipment_file("b"))
-    Peers.shown.booking.containers.remove(0)
-    expect run().stdout.ends_with(may_stand("Y"))
-  })
-}
-
-test "a refused run goes by its first reading if it can't get a second" {
-  with_servers(() => {
-    _ = run_with_503_from_the_broker()
-    write_file("shipment.json", shipment_file(slipped: "b"))
-    Peers.carrier_script = [:refuses]
-    set_peer_behavior("carrier", Behavior {
-      path: "/bookings/SGN1/amendments",
-      response: :slow(5s),
-    })
-
-    (result, _) = tasks.all(run, () => {
-      _ = tasks.sleep(2s)
-      set_peer("broker", :down)
-    })
-
-    expect result.exit_code == 4 and result.stdout.starts_with("No carton counts")
-    expect result.stdout.ends_with(may_stand("Y"))
-  })
-}
-
-test "a run that the carrier refuses because an earlier amendment has just arrived says so" {
-  with_servers(() => {
-    Peers.carrier_script = keeps_erring() + [Mood.makes_the_late_one]
-    expect run().exit_code == 4
-
-    write_file("shipment.json", shipment_file(slipped: "b"))
-    result = run()
-    expect result.exit_code == 4 and result.stdout.ends_with(may_stand("Y"))
-  })
-}
-
-test "a damaged journal only matters to a run that stops if the servers differ about a container" {
-  with_servers(() => {
-    write_file(journal_file, "\{")
-    write_file("shipment.json", shipment_file("a b c f"))
-    expect run().exit_code == 1
-
-    Peers.shown.booking.containers[1].cartons = samples.cartons_of("a b")
-    result = run()
-    expect result.exit_code == 3 and result.stderr.contains("SGN1.json")
-  })
-}
 
 // A run, and what happens before it.
 data Turn {
@@ -1103,36 +851,6 @@ test "a sealed set whose new buyer has another port sails as it was sealed, with
   })
 }
 
-test "whatever fails, the next run finishes a reroute" {
-  with_reroute(() => {
-    if simulate(run).exit_code == 0 { expect Peers.listed().ends_with(for_rotterdam) }
-    expect_ready(run(), 18, "T-1 T-2 T-4", port: "Rotterdam")
-  })
-}
-
-test "a change of port alone that the broker doesn't confirm is finished by the next run" {
-  with_a_turn_to_antwerp(() => {
-    expect run_with_503_from_the_broker().stdout.ends_with(only_ports_differ)
-    result = run()
-    expect_ready(result, 18, "T-1 T-2 T-4", port: "Antwerp")
-    expect result.stdout.contains("\nSGNU2000022 to Antwerp (was Rotterdam): 10 cartons")
-  })
-}
-
-test "if the broker seals a container for its old port, the next run says that the reroute may stand" {
-  with_a_turn_to_antwerp(() => {
-    _ = run_with_503_from_the_broker()
-    Peers.meet(:sealed_at_broker("SGNU2000022"))
-    since = checkpoint()
-    expect run() == CommandResult {
-      exit_code: 4,
-      stdout: needs_a_person + only_ports_differ + may_stand("SGNU2000022"),
-    }
-
-    expect since.outgoing_calls("POST").is_empty()
-  })
-}
-
 test "a container that stays empty is rerouted at the carrier alone, and just once" {
   with_an_empty_container(() => {
     expect run().exit_code == 0 and Peers.booked().starts_with("E to Hamburg: ,")
@@ -1201,60 +919,6 @@ test "whatever came before, a reversal only gives a container a port that the ca
         expect Peers.shown.booking.containers.all(each => seen.has((each.number, each.port)))
       }
     }
-  })
-}
-
-// ## A journal that doesn't have every port
-
-// Leaves what the program did before it knew of ports, if the broker didn't confirm: the carrier
-// has T-1, T-2 and H-3, and no container in the journal has a port.
-fn with_an_old_journal(story: fn()) {
-  with_demo(() => {
-    _ = run_with_503_from_the_broker()
-    expect read_file(journal_file) is some(saved) and not saved.contains("port")
-
-    for edit booked in Peers.shown.booking.containers { booked.port = "Hamburg" }
-    for edit listed in Peers.shown.list.containers { listed.port = "Hamburg" }
-    write_file("shipment.json", rerouted())
-    story()
-  })
-}
-
-test "an old journal's run is finished, or is owned up to" {
-  with_an_old_journal(() => {
-    write_file("other.json", rerouted("SGNU3000033"))
-    result = run_command("other.json")
-    expect result.exit_code == 4 and result.stdout.ends_with(may_stand("SGNU2000022"))
-
-    expect_ready(run(), 18, "T-1 T-2 T-4", port: "Rotterdam")
-    expect read_file(journal_file) is none
-  })
-}
-
-test "a refusal reverses an old journal's run, and any reroute since" {
-  with_an_old_journal(() => {
-    for _ in 0..each(0, 1, 2) { _ = run_with_503_from_the_broker() }
-    expect refused_run().exit_code == 1 and Peers.booked() == as_at_first_with_ports
-  })
-}
-
-test "with an old journal, a refusal doesn't undo a plan that the broker took late, or copy its port" {
-  with_an_old_journal(() => {
-    Peers.shown = samples.agreed(Peers.shown.booking.containers)
-    Peers.shown.list.containers[1].port = each<Text?>("Hamburg", "Brest", none)
-    for _ in 0..each(0, 1) { _ = run_with_503_from_the_broker() }
-    _ = refused_run()
-    expect Peers.booked() == "{sealed_for_hamburg}, SGNU2000022 to Hamburg: H-3 T-1 T-2"
-  })
-}
-
-test "an old journal doesn't hide someone else's change of port" {
-  with_an_old_journal(() => {
-    write_file("shipment.json", rerouted().replace("Hamburg", "Rotterdam"))
-    _ = run_with_503_from_the_broker()
-
-    Peers.meet(:turned(:carrier, "SGNU2000022", "Brest"))
-    expect refused_run().exit_code == 4 and Peers.booked().ends_with("to Brest: H-3 T-1 T-2")
   })
 }
 
@@ -1399,69 +1063,7 @@ test "a cancelled set that's sealed in ships with a warning, and the others are 
   })
 }
 
-test "the run that finishes a cancellation says where the set was" {
-  with_demo(() => {
-    cancel("T-4")
-    expect not run_with_503_from_the_broker().stdout.contains("Cancelled")
-    result = run()
-    expect_ready(result, 16, "H-3 T-1 T-2")
-    expect result.stdout.contains("\nCancelled: T-4 for Tuinhuis Visser, taken off SGNU2000022.\n")
-  })
-}
-
-test "whatever fails, the next run finishes a cancellation" {
-  with_demo(() => {
-    cancel("T-1")
-    if simulate(run).stdout.contains("Cancelled") { expect not Peers.booked().contains("T-1") }
-    expect_ready(run(), 16, "H-3 T-2 T-4")
-  })
-}
-
 // ## A broker that may have made an unfinished run's amendment
-
-test "an amendment that the broker makes after a reversal is owned up to, even if it's corrected" {
-  with_a_late_amendment(() => {
-    expect refused_run().exit_code == 1
-    Peers.make_late("broker")
-    if each(false, true) { Peers.meet(:corrected_at_broker("T-1")) }
-
-    write_file("shipment.json", each(demo.file_and(demo.cancelled("T-2")), demo_without("T-1")))
-    result = refused_run()
-    expect result.exit_code == 4 and result.stdout.ends_with(may_stand("SGNU2000022", "broker"))
-  })
-}
-
-test "with a journal that doesn't have the broker's list, a correction is still noticed" {
-  with_demo(() => {
-    is_corrected = each(true, false)
-    if is_corrected { run_without_confirmation() } else { _ = run_with_503_from_the_broker() }
-    saved = read_file(journal_file) else panic("the run is unfinished")
-    expect saved.contains(`,"listed":`)
-    write_file(journal_file, saved.cut_text(`,"listed":`).0 + "}")
-
-    if is_corrected {
-      Peers.meet(:corrected_at_broker("T-1"))
-      for _ in 0..2 { expect_the_plan_to_stand(refused_run()) }
-    } else {
-      expect refused_run().exit_code == 1 and Peers.booked() == demo_as_at_first
-    }
-  })
-}
-
-test "if the journal's original has a container twice, a reversal goes back to the first copy" {
-  with_servers(() => {
-    is_made = each(true, false)
-    if is_made { run_without_confirmation() } else { _ = run_with_503_from_the_broker() }
-
-    saved = read_file(journal_file) else panic("the run is unfinished")
-    second =
-      json.object().put("number", "Y").put("cartons", samples.cartons_of(each("b e", "c", "")))
-    write_file(journal_file, edited(saved, `],"sent":`, ",{second.finish()}],\"sent\":"))
-    write_file("shipment.json", shipment_file(slipped: "b"))
-    expect refused_run().exit_code == 1
-    expect Peers.booked() == if is_made { "S: f, Y: a b" } else { "S: f, Y: b e" }
-  })
-}
 
 // A run, and what the broker does before it and during it.
 data BrokersTurn { is_late_one_made: Bool, corrected: SetId?, slipped: SetId?, reply: BrokersReply }
