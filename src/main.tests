@@ -1,20 +1,18 @@
 // These tests run the real main against a fake carrier and a fake broker, on a simulated machine.
 // Those in runs/ do too, with a file for each subject.
-import tasks
 import server/scenarios {
-  Behavior, CommandResult, Peers, checkpoint, run_command, wait, set_peer, set_peer_behavior,
-  write_file,
+  Behavior, CommandResult, Peers, checkpoint, run_command, set_peer_behavior, write_file,
 }
 import ./demo { edited, with_parts }
 import ./drawn { Shipment }
-import ./fake_servers { Mood, environment, keeps_erring, shipment_file }
+import ./fake_servers { environment, shipment_file }
 import ./model
 import ./records { Party }
 import ./samples
 import ./runs/helpers {
-  SetId, cancel, demo_as_at_first, demo_as_planned, demo_is_ready, demo_without, expect_a_stop,
-  expect_ready, needs_a_person, other_buyer, other_cartons, rerouted, run, with_an_empty_container,
-  with_demo, with_ports, with_reroute, with_shipment,
+  cancel, demo_is_ready, demo_without, expect_a_stop, expect_ready, needs_a_person, other_buyer,
+  other_cartons, rerouted, run, with_an_empty_container, with_demo, with_ports, with_reroute,
+  with_shipment,
 }
 
 with scenarios, Peers = fake_servers.after_a_drop()
@@ -96,173 +94,11 @@ test "if every container is dropped, the list is emptied and nothing is ready" {
   })
 }
 
-// ## Servers that don't simply accept
-
-test "if the carrier refuses, the broker isn't asked" {
-  with_servers(() => {
-    Peers.carrier_script = [:refuses]
-    result = run()
-    expect result.exit_code == 1 and Peers.made.is_empty()
-    expect result.stdout.contains(
-      "NOT READY: the carrier refused (status 422, it's closed), so nothing was amended.\n"
-    )
-  })
-}
-
-test "a server that says yes and does nothing leaves the shipment not ready" {
-  with_servers(() => {
-    Peers.broker_script = [:ignores]
-    result = run()
-    expect result.exit_code == 4 and not result.stdout.contains("\nREADY")
-    expect result.stdout.contains("the broker didn't confirm its amendment (it said yes, but")
-    expect result.stdout.contains("X has 0 cartons at the carrier, and 4 at the broker")
-
-    write_file("shipment.json", shipment_file("c a b e f"))
-    Peers.carrier_script = [:ignores]
-    expect run().exit_code == 4 and Peers.made == ["carrier"]
-  })
-}
-
-test "if the carrier's booking changes while the broker is amended, the shipment isn't ready" {
-  with_servers(() => {
-    Peers.broker_script = [:accepts_then(:emptied("Y"))]
-    result = run()
-    expect result.exit_code == 4
-    expect result.stdout.contains("NOT READY: the carrier doesn't show the plan")
-  })
-}
-
-test "an amendment whose reply is lost, or that meets an error, is made just once" {
-  with_servers(() => {
-    Peers.carrier_script = [each(Mood.accepts_without_reply, Mood.errs)]
-    Peers.broker_script = [each(Mood.accepts_without_reply, Mood.errs)]
-    expect run().exit_code == 0 and Peers.made == ["carrier", "broker"]
-  })
-}
-
-test "if the carrier never confirms, the broker isn't asked" {
-  with_servers(() => {
-    Peers.carrier_script = keeps_erring()
-    result = run()
-    expect result.exit_code == 4 and Peers.made.is_empty()
-    expect result.stdout.contains("NOT READY: the carrier didn't confirm its amendment")
-  })
-}
-
 // ## Reversal
-
-test "a broker that answers 403 has refused" {
-  with_demo(() => {
-    path = "/packing-lists/SGN1/amendments"
-    set_peer_behavior("broker", Behavior { path, response: :status(403) })
-    result = run()
-    expect result.exit_code == 1 and result.stdout.contains("the carrier's amendment was reversed")
-    expect Peers.made == ["carrier", "carrier"] and Peers.booked() == demo_as_at_first
-  })
-}
-
-test "a broker that keeps answering 408 hasn't refused, and the next run finishes" {
-  with_demo(() => {
-    path = "/packing-lists/SGN1/amendments"
-    set_peer_behavior("broker", Behavior { path, response: :status(408) })
-    result = run()
-    expect result.exit_code == 4 and result.stdout.contains("the broker didn't confirm")
-    expect Peers.made == ["carrier"] and Peers.booked() == demo_as_planned
-
-    set_peer_behavior("broker", Behavior { path })
-    expect_ready(run(), 16, "H-3 T-1 T-2")
-  })
-}
-
-test "a broker that keeps answering 429 has refused" {
-  with_servers(() => {
-    set_peer_behavior("broker", Behavior {
-      path: "/packing-lists/SGN1/amendments",
-      response: :status(429),
-    })
-
-    expect run().exit_code == 1 and Peers.made == ["carrier", "carrier"]
-    expect Peers.booked() == "S: f, Y: b e"
-  })
-}
-
-test "a broker that stops taking connections before its amendment has refused" {
-  with_servers(() => {
-    set_peer_behavior("carrier", Behavior {
-      path: "/bookings/SGN1/amendments",
-      response: :slow(5s),
-    })
-
-    (result, _) = tasks.all(run, () => {
-      _ = tasks.sleep(2s)
-      set_peer("broker", :down)
-    })
-
-    expect result.exit_code == 1 and result.stdout.contains("the carrier's amendment was reversed")
-    expect Peers.made == ["carrier", "carrier"] and Peers.booked() == "S: f, Y: b e"
-  })
-}
-
-test "a broker that keeps answering 503, or another 5xx, hasn't refused, so nothing is reversed" {
-  with_servers(() => {
-    path = "/packing-lists/SGN1/amendments"
-    set_peer_behavior("broker", Behavior { path, response: :status(each(503, 500, 502, 504)) })
-
-    result = run()
-    expect result.exit_code == 4 and Peers.made == ["carrier"] and Peers.booked() == "S: f, Y: a b"
-    expect result.stdout.contains("NOT READY: the broker didn't confirm its amendment")
-
-    set_peer_behavior("broker", Behavior { path })
-    expect run().exit_code == 0 and Peers.listed() == "S: f, Y: a b"
-  })
-}
-
-test "a 5xx isn't a refusal, even if it asks for a longer wait than a run allows" {
-  with_servers(() => {
-    Peers.broker_script = [:asks_for_an_hour(each(503, 507, 500))]
-    expect run().exit_code == 4 and Peers.made == ["carrier"]
-  })
-}
-
-test "a refusal that follows an error may be of the second attempt alone, so nothing is reversed" {
-  with_servers(() => {
-    Peers.broker_script = [:errs, :refuses, :refuses]
-    expect run().exit_code == 4 and Peers.made == ["carrier"]
-    expect run().exit_code == 1 and Peers.booked() == "S: f, Y: b e"
-  })
-}
 
 test "if the carrier seals a container that it has changed, the broker still gets its amendment" {
   with_servers(() => {
     Peers.carrier_script = [:accepts_then(:sealed("Y"))]
-    expect run().exit_code == 0
-    expect Peers.booked() == "S: f, Y: a b" and Peers.listed() == "S: f, Y: a b"
-  })
-}
-
-// ## Runs that are cut short
-
-test "two runs at once, with different files, leave the servers in agreement" {
-  with_servers(() => {
-    write_file("other.json", shipment_file(slipped: "b"))
-    files = ["shipment.json", "other.json"]
-    results = simulate(only: [], () => tasks.map_index(2, at => run_command(files[at])))
-    expect results.all(result => result.exit_code == 0) and Peers.booked() == Peers.listed()
-  })
-}
-
-test "if runs that don't share a journal race, two readies mean agreement, and another run settles it" {
-  with_servers(() => {
-    write_file("other.json", shipment_file(slipped: "b"))
-    head_start = 1ms * each(0, 5, 10, 15, 20, 30, 1000)
-    (here, there) = simulate(only: [], () => tasks.all(run, () => {
-      _ = tasks.sleep(head_start)
-      run_command("XDG_STATE_HOME=elsewhere other.json")
-    }))
-
-    expect [here, there].all(result => result.stderr == "")
-    if here.exit_code == 0 and there.exit_code == 0 { expect Peers.booked() == Peers.listed() }
-
     expect run().exit_code == 0
     expect Peers.booked() == "S: f, Y: a b" and Peers.listed() == "S: f, Y: a b"
   })
@@ -525,20 +361,6 @@ test "the broker's wrong or missing port for an open container is put right" {
   })
 }
 
-test "a broker that says yes, and keeps its wrong port, hasn't confirmed" {
-  with_ports(() => {
-    expect run().exit_code == 0
-
-    Peers.shown.list.containers[1].port = none
-    Peers.broker_script = [:ignores]
-    result = run()
-    expect result.exit_code == 4
-      and result.stdout.ends_with(
-        "  - SGNU2000022 goes to Hamburg at the carrier, and to no port at the broker\n"
-      )
-  })
-}
-
 // ## Spellings of a port
 
 test "two ports in the file that differ only in letter case or outer spaces are refused" {
@@ -727,16 +549,6 @@ test "a container that stays empty is rerouted at the carrier alone, and just on
   })
 }
 
-test "a carrier that says yes, and doesn't turn an empty container, hasn't confirmed" {
-  with_an_empty_container(() => {
-    expect run().exit_code == 0
-
-    Peers.meet(:turned(:carrier, "E", "Brest"))
-    Peers.carrier_script = [:ignores]
-    expect run().exit_code == 4
-  })
-}
-
 test "an empty container that's dropped during a run only matters if it's rerouted" {
   with_an_empty_container(() => {
     is_rerouted = each(true, false)
@@ -883,104 +695,6 @@ test "a cancelled set that's sealed in ships with a warning, and the others are 
         Warning: SGNU1000011 is sealed, and the file cancels H-2, which will ship anyway.
 
         """)
-    }
-  })
-}
-
-// ## Runs that wait their turn
-
-// The first run takes 3 seconds, and a second starts to wait for it. Returns the second's result.
-fn while_a_run_waits(meanwhile: fn()) -> CommandResult {
-  path = "/packing-lists/SGN1/amendments"
-  set_peer_behavior("broker", Behavior { path, response: :slow(3s) })
-  (first, second, _) = tasks.all(
-    run,
-    () => {
-      _ = tasks.sleep(500ms)
-      run()
-    },
-    () => {
-      _ = tasks.sleep(1500ms)
-      set_peer_behavior("broker", Behavior { path })
-      meanwhile()
-    },
-  )
-
-  expect first.exit_code == 0
-  second
-}
-
-test "a run that has waited goes by the file as it is when its turn comes" {
-  with_demo(() => {
-    has_third = each(true, false)
-    second = simulate(only: [], () => while_a_run_waits(() => {
-      cancel("T-1")
-      if has_third { expect run().exit_code == 0 }
-    }))
-
-    expect_ready(second, 16, "H-3 T-2 T-4")
-  })
-}
-
-test "a run that has waited amends nothing if the file is then wrong, missing or for another booking" {
-  with_demo(() => {
-    (file, mistake) = each<(Text?, Str)>(
-      (demo.file_and(demo.cancelled("T-9")), "T-9 is cancelled, but isn't among the sets"),
-      (demo.file().first_bytes(100), "shipment.json"),
-      (none, "no such file"),
-      (demo.file_and(demo.cancelled("T-1")).replace("SGN1", "SGN2"), "is now for booking SGN2"),
-    )
-
-    since = checkpoint()
-    second = while_a_run_waits(() => match file {
-      some(text) => write_file("shipment.json", text)
-      none => scenarios.remove_file("shipment.json")
-    })
-
-    expect second.exit_code == 2 and second.stdout == "" and second.stderr.contains(mistake)
-    expect since.outgoing_calls("POST").size == 2 and Peers.booked() == demo_as_planned
-  })
-}
-
-test "a run that has waited goes by whether the file has ports when its turn comes" {
-  with_demo(() => {
-    for edit listed in Peers.shown.list.containers { listed.port = "Hamburg" }
-    second = while_a_run_waits(() => write_file("shipment.json", demo.file_and(demo.ports())))
-    expect second.exit_code == 1
-      and second.stdout.contains(
-        "SGNU1000011 goes to no port at the carrier, and to Hamburg at the"
-      )
-  })
-}
-
-// What happens while one run is working: the file is edited, and another run may start.
-data Edit { cancelled: SetId?, slipped: SetId?, starts_a_run: Bool }
-
-fn Edit.file(self) -> Text {
-  file = shipment_file("a b c d e f", @slipped?.name else "")
-  with_parts(file, demo.cancelled(@cancelled?.name else ""))
-}
-
-test "whatever is edited while runs wait, each does what a run that began at its turn would" (
-  edits: [Edit; 3],
-) {
-  with_servers(() => {
-    last = edits[edits.size - 1]
-    wanted = orders.parse(last.file())
-    path = "/packing-lists/SGN1/amendments"
-    set_peer_behavior("broker", Behavior { path, response: :slow(3s) })
-
-    var runs: List<scenarios.HostProcess> = [scenarios.start_command("shipment.json")]
-    for change in edits {
-      wait(500ms)
-      write_file("shipment.json", change.file())
-      if change.starts_a_run { runs.push(scenarios.start_command("shipment.json")) }
-    }
-
-    for started in runs { expect started.wait_for_exit(1m) == 0 }
-    for waited in runs[1..] {
-      model.expect_good_plan(wanted, fake_servers.after_a_drop().shown, Peers.shown.booking)
-      model.expect_later_deliveries(wanted, Peers.shown.booking, waited.stdout())
     }
   })
 }
