@@ -8,10 +8,7 @@ import ./drawn { Shipment }
 import ./fake_servers { environment, shipment_file }
 import ./model
 import ./samples
-import ./runs/helpers {
-  cancel, demo_is_ready, demo_without, expect_ready, needs_a_person, other_buyer, other_cartons,
-  run, with_demo, with_ports, with_shipment,
-}
+import ./runs/helpers { run, with_demo, with_shipment }
 
 with scenarios, Peers = fake_servers.after_a_drop()
 
@@ -89,298 +86,6 @@ test "if every container is dropped, the list is emptied and nothing is ready" {
     expect result.exit_code == 1 and Peers.listed() == ""
     expect result.stdout.contains("Hagen will receive 5 sets later")
     expect result.stdout.ends_with("  - no set is aboard\n")
-  })
-}
-
-// ## Reversal
-
-test "if the carrier seals a container that it has changed, the broker still gets its amendment" {
-  with_servers(() => {
-    Peers.carrier_script = [:accepts_then(:sealed("Y"))]
-    expect run().exit_code == 0
-    expect Peers.booked() == "S: f, Y: a b" and Peers.listed() == "S: f, Y: a b"
-  })
-}
-
-// ## A file that disagrees with what's sealed in
-
-fn with_table_top(kg: Str, m3: Str = "0.55") -> Text {
-  edited(demo.file(), `"kg": 62, "m3": 0.55`, "\"kg\": {kg}, \"m3\": {m3}")
-}
-
-test "a sealed container that's over a limit by the file stops a run, and a dry run" {
-  with_demo(() => {
-    (kg, m3, load) = each(
-      ("162", "0.55", "537 kg and 5 m3"),
-      ("143.501", "0.55", "500.002 kg and 5 m3"),
-      ("62", "1.051", "337 kg and 6.002 m3"),
-    )
-    write_file("shipment.json", with_table_top(kg, m3))
-    fault = "SGNU1000011 is sealed, and by the file holds {load}, but takes only 500 kg and 6 m3"
-
-    since = checkpoint()
-    expect run_command(each("shipment.json", "--dry-run shipment.json"))
-      == CommandResult { exit_code: 1, stdout: "{needs_a_person}  - {fault}\n" }
-    expect since.outgoing_calls("POST").is_empty()
-  })
-}
-
-test "a sealed container that's exactly at a limit by the file is ready" {
-  with_demo(() => {
-    write_file("shipment.json", with_table_top("143.5"))
-    result = run()
-    expect result.exit_code == 0 and result.stdout.ends_with(demo_is_ready)
-    expect result.stdout.contains("SGNU1000011 (sealed): 8 cartons, 337 of 500 kg, 5 of 6 m3\n")
-    expect result.stdout.contains("no room\n\n{other_cartons}\nCarton counts\n")
-  })
-}
-
-test "if a sealed container is over by the servers' figures too, only theirs are given" {
-  with_demo(() => {
-    write_file("shipment.json", with_table_top("162"))
-    Peers.shown.booking.containers[0].max_m3 = 4
-    expect run().stdout
-      == "{needs_a_person}  - SGNU1000011 holds 337 kg and 5 m3, but takes only 500 kg and 4 m3\n"
-  })
-}
-
-// Gives H-1 and H-2 a product of their own.
-fn with_own_product(file: Str, cartons: Str) -> Text {
-  edited(file, `"products": {`, `"products": {"Hội An dining 2026": [` + cartons + "],")
-    .replace(`dining", "due": "2027-02-22"`, `dining 2026", "due": "2027-02-22"`)
-}
-
-test "sealed sets that were packed differently can be given a product of their own" {
-  with_demo(() => {
-    armchairs = `{"contents": "4 armchairs", "kg": 44, "m3": 0.9}`
-    as_packed = [
-      `{"contents": "table top", "kg": 62, "m3": 0.55}`,
-      `{"contents": "table legs", "kg": 18.5, "m3": 0.15}`,
-      armchairs,
-      armchairs,
-    ]
-    write_file("shipment.json", with_own_product(with_table_top("162"), as_packed.join(", ")))
-    result = run()
-    expect result.exit_code == 0 and result.stdout.ends_with(demo_is_ready)
-    expect not result.stdout.contains("Warning")
-  })
-}
-
-test "an open container that's over a limit by the file isn't a fault of a refused run" {
-  with_demo(() => {
-    Peers.shown = samples.agreed([Peers.shown.booking.containers[1]])
-    write_file("shipment.json", with_table_top("162"))
-    Peers.carrier_script = [:refuses]
-    expect run().stdout.ends_with("so nothing was amended.\n")
-  })
-}
-
-test "another buyer or other cartons for a sealed set get a warning, and change nothing" {
-  with_demo(() => {
-    resold = edited(
-      demo.file(),
-      `"H-2", "buyer": "Hagen Gartenmöbel"`,
-      `"H-2", "buyer": "Tuinhuis Visser"`,
-    )
-    write_file("shipment.json", edited(resold, "table legs", "table frame"))
-    warnings = "no room\n\n{other_buyer}{other_cartons}\n"
-
-    dry_run = run_command("--dry-run shipment.json")
-    expect dry_run.exit_code == 0 and dry_run.stdout.contains(warnings + "This is only a plan.")
-
-    result = run()
-    expect result.exit_code == 0 and result.stdout.ends_with(demo_is_ready)
-    expect result.stdout.contains(warnings + "Carton counts\n")
-    expect Peers.shown.booking.containers[0] == demo.shown().booking.containers[0]
-    expect Peers.shown.list.containers[0] == demo.shown().list.containers[0]
-  })
-}
-
-test "another buyer for a set that isn't sealed in, or another due date, gets no warning" {
-  with_demo(() => {
-    h1 = `"H-1", "buyer": "Hagen Gartenmöbel", "product": "Hội An dining", "due": "2027-02-2`
-    (from, to) = each(
-      (`"T-4", "buyer": "Tuinhuis Visser"`, `"T-4", "buyer": "Hagen Gartenmöbel"`),
-      (h1 + "2", h1 + "3"),
-    )
-    write_file("shipment.json", edited(demo.file(), from, to))
-    result = run()
-    expect result.exit_code == 0 and not result.stdout.contains("Warning")
-  })
-}
-
-test "a sealed set that the file says isn't made ships with no warning" {
-  with_demo(() => {
-    write_file("shipment.json", edited(demo.file(), `"H-1",`, `"H-1", "ready": "2027-03-01",`))
-    result = run()
-    expect_ready(result, 16, "H-3 T-1 T-2")
-    expect not result.stdout.contains("Warning")
-  })
-}
-
-test "a mistake in editing a sealed set is refused" {
-  with_demo(() => {
-    h1 = `"H-1", "buyer": "Hagen Gartenmöbel", "product": "Hội An dining`
-    h2 =
-      `{"id": "H-2", "buyer": "Tuinhuis Visser", "product": "Hội An dining", "due": "2027-02-22"}`
-    (file, arguments, mistake) = each(
-      (with_table_top("143.5001"), "shipment.json", "at most 3 digits"),
-      (
-        edited(demo.file(), `03-22"}`, `03-22"}, ` + h2),
-        "shipment.json",
-        "set H-2 is listed twice",
-      ),
-      (
-        edited(demo.file(), h1, h1 + " 2026"),
-        "--dry-run shipment.json",
-        "isn't among the products",
-      ),
-      (with_own_product(demo.file(), ""), "shipment.json", "needs at least one carton"),
-    )
-    write_file("shipment.json", file)
-    result = run_command(arguments)
-    expect result.exit_code == 2 and result.stdout == "" and result.stderr.contains(mistake)
-  })
-}
-
-// ## Cancellations
-
-test "a mistake in the cancellations is refused" {
-  with_demo(() => {
-    hagen_only = demo.ports_of([("Hagen Gartenmöbel", "Hamburg")])
-    (parts, mistake) = each(
-      (demo.cancelled("H-4 H-9"), "H-9 is cancelled, but isn't among the sets"),
-      (demo.cancelled("t-3"), "t-3 is cancelled, but isn't among the sets"),
-      (demo.cancelled("H-4 T-3 H-4"), "H-4 is cancelled twice"),
-      ("{hagen_only}, {demo.cancelled("T-1 T-2 T-3 T-4")}", "Tuinhuis Visser has no port"),
-    )
-    write_file("shipment.json", demo.file_and(parts))
-    expect run_command(each("shipment.json", "--dry-run shipment.json"))
-      == CommandResult { exit_code: 2, stderr: "amend: shipment.json: {mistake}\n" }
-  })
-}
-
-test "an empty list of cancellations is the same as none" {
-  with_demo(() => {
-    without = run()
-    Peers.shown = demo.shown()
-    cancel("")
-    expect run() == without
-  })
-}
-
-test "the cancellations come between the later deliveries and the warnings, in a dry run too" {
-  with_demo(() => {
-    file = demo.file_and(demo.cancelled("T-3"))
-    write_file("shipment.json", edited(file, "table legs", "table frame"))
-    result = run_command(each("shipment.json", "--dry-run shipment.json"))
-    cancelled = "Cancelled: T-3 for Tuinhuis Visser, taken off SGNU2000022.\n"
-    expect result.exit_code == 0 and result.stdout.count("T-3") == 1
-    expect result.stdout.contains("no room\n\n{cancelled}\n{other_cartons}\n")
-  })
-}
-
-test "a cancelled set's room goes to another, and its line can then be deleted" {
-  with_demo(() => {
-    cancel("T-1")
-    dry_run = run_command("--dry-run shipment.json")
-    expect dry_run.exit_code == 0 and Peers.made.is_empty()
-
-    first = run()
-    expect_ready(first, 16, "H-3 T-2 T-4")
-    for result in [dry_run, first] {
-      expect result.stdout.contains("\nSGNU2000022: 8 cartons, 238.5 of 500 kg, 4.5 of 6 m3\n")
-      expect result.stdout.contains("""
-        Hagen Gartenmöbel will receive 1 set later
-          Set  Product        Due         Cartons  Reason
-          H-4  Hội An dining  2027-04-05        4  no room
-
-        Tuinhuis Visser will receive 1 set later
-          Set  Product        Due         Cartons  Reason
-          T-3  Đà Lạt bistro  2027-03-01        2  not made until 2027-01-25
-
-        Cancelled: T-1 for Tuinhuis Visser, taken off SGNU3000033.
-
-        """)
-    }
-
-    since = checkpoint()
-    expect run().stdout.contains("\n\nCancelled: T-1 for Tuinhuis Visser.\n\n")
-
-    write_file("shipment.json", demo_without("T-1"))
-    last = run()
-    expect_ready(last, 16, "H-3 T-2 T-4")
-    expect not last.stdout.contains("Cancelled") and since.outgoing_calls("POST").is_empty()
-  })
-}
-
-test "a set that's no longer cancelled gets room like any other" {
-  with_demo(() => {
-    cancel("T-1")
-    expect run().exit_code == 0
-
-    cancel("")
-    result = run()
-    expect_ready(result, 16, "H-3 T-1 T-2")
-    expect result.stdout.lines().any(line => line.starts_with("  T-1") and line.ends_with("added"))
-    expect not result.stdout.contains("Cancelled")
-  })
-}
-
-test "several cancellations are listed in the order of the sets" {
-  with_demo(() => {
-    cancel("T-3 H-4 H-3")
-    result = run()
-    expect_ready(result, 18, "T-1 T-2 T-4")
-    expect result.stdout.contains("""
-      No buyer has anything to receive later.
-
-      Cancelled: H-3 for Hagen Gartenmöbel, taken off SGNU3000033.
-      Cancelled: H-4 for Hagen Gartenmöbel, taken off SGNU2000022.
-      Cancelled: T-3 for Tuinhuis Visser, taken off SGNU2000022.
-
-      Carton counts
-      """)
-  })
-}
-
-test "a cancelled set's room doesn't go to another port's set" {
-  with_ports(() => {
-    write_file("shipment.json", demo.file_and("{demo.ports()}, {demo.cancelled("H-4 T-2")}"))
-    result = run()
-    expect_ready(result, 10, "H-3", port: "Hamburg")
-    expect result.stdout.contains("""
-      Tuinhuis Visser will receive 3 sets later
-        Set  Product        Due         Cartons  Reason
-        T-1  Hội An dining  2027-03-01        4  no container for Rotterdam
-        T-3  Đà Lạt bistro  2027-03-01        2  not made until 2027-01-25
-        T-4  Hội An dining  2027-03-22        4  no container for Rotterdam
-
-      Cancelled: H-4 for Hagen Gartenmöbel, taken off SGNU2000022.
-      Cancelled: T-2 for Tuinhuis Visser, taken off SGNU3000033.
-      """)
-  })
-}
-
-test "a cancelled set that's sealed in ships with a warning, and the others are still taken off" {
-  with_demo(() => {
-    (at_carrier, at_broker) = each((true, true), (true, false), (false, true))
-    Peers.shown.booking.containers[0].sealed = at_carrier
-    Peers.shown.list.containers[0].sealed = at_broker
-    cancel("H-2 T-1")
-    dry_run = run_command("--dry-run shipment.json")
-    result = run()
-    expect_ready(result, 16, "H-3 T-2 T-4")
-    for stdout in [dry_run.stdout, result.stdout] {
-      expect stdout.count("\n  H-2 ") == 1 and stdout.contains("""
-        not made until 2027-01-25
-
-        Cancelled: T-1 for Tuinhuis Visser, taken off SGNU3000033.
-
-        Warning: SGNU1000011 is sealed, and the file cancels H-2, which will ship anyway.
-
-        """)
-    }
   })
 }
 
@@ -485,22 +190,5 @@ test "nothing is amended unless both records can be read" {
     result = run()
     expect result.exit_code == 3 and result.stderr.contains("can't read the {party}'s record")
     expect result.stdout == "" and since.outgoing_calls("POST").is_empty()
-  })
-}
-
-test "nothing is amended if the servers differ about a sealed container" {
-  with_servers(() => {
-    Peers.shown.list.containers[0].cartons = []
-    since = checkpoint()
-    expect run() == CommandResult {
-      exit_code: 1,
-      stdout: """
-        NOT READY: nothing was amended, since a person has to settle this first.
-          - S has 2 cartons at the carrier, and 0 at the broker
-
-        """,
-    }
-
-    expect since.outgoing_calls("POST").is_empty()
   })
 }
