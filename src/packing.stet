@@ -17,8 +17,7 @@ pub type Hold { pub readonly limit: Limit, pub readonly lots: List<Lot> = [], us
   // No container is loaded past either limit.
   claim @lots.sum(lot => lot.load.kg) <= @limit.kg and @lots.sum(lot => lot.load.m3) <= @limit.m3
 
-// `refused` has the due date of each lot that found no room at its turn, even if way was then made.
-pub data Packing { holds: List<Hold>, left: List<Lot>, refused: List<time.Date> = [] }
+pub data Packing { holds: List<Hold>, left: List<Lot> }
 
 // Whether the lot would fit if all that's due after it were taken out of the hold.
 pub spec fn could_make_room(hold: Hold, lot: Lot) -> Bool {
@@ -106,124 +105,156 @@ pub fn pack(lots: [Lot], limits: [Limit]) -> Packing {
   // So places are kept for one more day's lots at a time, unless that costs an earlier day.
   var best = pack_both_ways(queue, limits, spared: 0)
   for at, lot in queue {
-    invariant keeps_the_rules(best, queue, limits)
+    invariant keeps_the_rules(best.packed, queue, limits)
 
     if queue.get(at + 1) is some(next) and next.due == lot.due { continue }
     rival = pack_both_ways(queue, limits, spared: at + 1)
-
-    // Making way only counts in the rival's favor if it's no worse on any day. Otherwise a move,
-    // even one for a later lot, could let in a rival that costs this day.
-    missed = best.missed()
-    costs_an_earlier_day =
-      is_less_urgent(before_day(missed, lot.due), before_day(rival.refused, lot.due))
-    if not costs_an_earlier_day or not is_less_urgent(missed, rival.missed()) { best = rival }
+    if rival.can_replace(best, lot.due) { best = rival }
   }
 
-  best
+  best.packed
 }
 
-// Returns the due date of each lot that's left behind.
-fn Packing.missed(self) -> List<time.Date> { @left.map(lot => lot.due) }
+// The due dates of some lots that got no room, in order.
+type Shortfall = List<time.Date>
 
-fn before_day(dates: [time.Date], day: time.Date) -> List<time.Date> {
-  dates.filter(due => due < day)
+// The earliest day on which they differ decides.
+fn is_no_worse(shortfall: [time.Date], other: [time.Date]) -> Bool {
+  for at, due in shortfall {
+    others_due = other.get(at) else return false
+    if due != others_due { return due > others_due }
+  }
+
+  true
+}
+
+fn before_day(shortfall: [time.Date], day: time.Date) -> Shortfall {
+  shortfall.filter(due => due < day)
+}
+
+// What comes of keeping the places of some lots. `shortfall_at_turn` counts each lot that found no
+// room at its turn, even if way was then made for it.
+type Attempt { packed: Packing, shortfall_at_turn: Shortfall }
+
+fn Attempt.final_shortfall(self) -> Shortfall { @packed.left.map(lot => lot.due) }
+
+// Whether keeping the places of `day`'s lots too costs no earlier day. Making way only counts in
+// its favor if it's no worse on any day. Otherwise a move, even one for a later lot, could let in
+// an attempt that costs this day.
+fn Attempt.can_replace(self, best: Attempt, day: time.Date) -> Bool {
+  to_match = best.final_shortfall()
+  is_no_worse(before_day(@shortfall_at_turn, day), before_day(to_match, day))
+    or is_no_worse(@final_shortfall(), to_match)
 }
 
 // Lots that have to move keep clear of the places of the first `spared` in the queue.
-fn pack_both_ways(queue: [Lot], limits: [Limit], spared: Int) -> Packing {
+fn pack_both_ways(queue: [Lot], limits: [Limit], spared: Int) -> Attempt {
   proved require is_by_due_date(queue)
-  claim keeps_the_rules(result, queue, limits)
+  claim keeps_the_rules(result.packed, queue, limits)
 
   tight = pack_in_order(queue, limits, spared, :tightest)
   even = pack_in_order(queue, limits, spared, :roomiest)
-  refused = copy if is_less_urgent(even.refused, tight.refused) {
-    even.refused
-  } else {
-    tight.refused
-  }
+  is_tight_best = is_no_worse(tight.final_shortfall(), even.final_shortfall())
+  is_tight_best_at_turn = is_no_worse(tight.shortfall_at_turn, even.shortfall_at_turn)
 
-  better = if is_less_urgent(even.missed(), tight.missed()) { take even } else { take tight }
-  Packing { ..better, refused }
+  // The two parts may come from different strategies. Either one's turns can show that these places
+  // cost no earlier day, and the packing that's kept ends up no worse than that one's.
+  Attempt {
+    packed: if is_tight_best { take tight.packed } else { take even.packed },
+    shortfall_at_turn: if is_tight_best_at_turn {
+      take tight.shortfall_at_turn
+    } else {
+      take even.shortfall_at_turn
+    },
+  }
 }
 
 // Where a lot goes when it has to move. The tightest fit saves large gaps for large sets, and the
 // roomiest mixes heavy sets with bulky ones. Neither is always better, so `pack` tries both.
 type Strategy = tightest | roomiest
 
-fn pack_in_order(queue: [Lot], limits: [Limit], spared: Int, strategy: Strategy) -> Packing {
-  proved require is_by_due_date(queue)
-  claim keeps_the_rules(result, queue, limits)
+// A packing that's being made, by one strategy.
+type Packer {
+  packed: Packing,
+  strategy: Strategy,
+  reservations: Reservations,
+  misfits: Misfits = Misfits {},
+  shortfall_at_turn: Shortfall = [],
+}
 
-  var packed = Packing { holds: limits.map(limit => Hold { limit }), left: [] }
-  var reservations = Reservations.new(queue[..spared], limits), misfits = Misfits {}
+fn pack_in_order(queue: [Lot], limits: [Limit], spared: Int, strategy: Strategy) -> Attempt {
+  proved require is_by_due_date(queue)
+  claim keeps_the_rules(result.packed, queue, limits)
+
+  var packer = Packer {
+    packed: Packing { holds: limits.map(limit => Hold { limit }), left: [] },
+    strategy,
+    reservations: Reservations.new(queue[..spared], limits),
+  }
+
   var tried = 0
   for turn, lot in queue {
     invariant every id: Text {
-      times_in(packed.holds, packed.left, id) == queue[..turn].count(each => each.id == id)
+      times_in(packer.packed.holds, packer.packed.left, id)
+        == queue[..turn].count(each => each.id == id)
     }
 
     invariant every each: Lot {
-      if packed.has(each) {
+      if packer.packed.has(each) {
         queue.has(each) and (turn == queue.size or each.due <= queue[turn].due)
       }
     }
 
-    reservations.release(turn, lot)
-    packed.place(lot, reservations.by_hold, strategy)
+    packer.reservations.release(turn, lot)
+    packer.place(lot)
     if queue.get(turn + 1) is some(next) and next.due == lot.due { continue }
 
     // Any sooner, a move could cost this day's lots their room. Any later, later lots could take
     // it.
-    packed.keep_aboard(tried, reservations.by_hold, strategy, edit misfits)
-    tried = packed.left.size
+    packer.keep_aboard(tried)
+    tried = packer.packed.left.size
   }
 
-  packed
+  Attempt { packed: take packer.packed, shortfall_at_turn: take packer.shortfall_at_turn }
 }
 
 // Puts the lot in a hold, or else leaves it behind.
-fn Packing.place(edit self, lot: Lot, reserved: [Load], strategy: Strategy) {
+fn Packer.place(edit self, lot: Lot) {
   // Nothing that's in a hold is due later, so there's nothing to take out for it.
-  proved require is_fair(self) and every hold in @holds {
+  proved require is_fair(@packed) and every hold in @packed.holds {
     every placed in hold.lots { placed.due <= lot.due }
   }
 
-  claim has_holds_of(self, old self)
+  claim has_holds_of(@packed, old @packed)
   claim every id: Text {
-    times_in(@holds, @left, id)
-      == times_in(old @holds, old @left, id) + if lot.id == id { 1 } else { 0 }
+    times_in(@packed.holds, @packed.left, id)
+      == times_in(old @packed.holds, old @packed.left, id) + if lot.id == id { 1 } else { 0 }
   }
 
   claim every each: Lot {
-    if @has(each) { (old self).has(each) or each == lot }
+    if @packed.has(each) { (old @packed).has(each) or each == lot }
   }
 
-  claim is_fair(self)
+  claim is_fair(@packed)
 
-  if choose_hold(@holds, lot, reserved, strategy) is some(chosen) {
-    @holds[chosen].add(lot)
+  if @choose_hold(lot) is some(chosen) {
+    @packed.holds[chosen].add(lot)
   } else {
-    @left.push(lot)
-    @refused.push(lot.due)
+    @packed.left.push(lot)
+    @shortfall_at_turn.push(lot.due)
   }
 }
 
 // Makes way for each lot that's left, apart from the first `tried`. One move can make another
 // possible, so after any, they all get another try.
-fn Packing.keep_aboard(
-  edit self,
-  tried: Int,
-  reserved: [Load],
-  strategy: Strategy,
-  edit misfits: Misfits,
-) {
-  proved require is_fair(self)
-  claim is_rearranged(self, old self) and is_fair(self)
+fn Packer.keep_aboard(edit self, tried: Int) {
+  proved require is_fair(@packed)
+  claim is_rearranged(@packed, old @packed) and is_fair(@packed)
 
   var at = tried, has_moved = false
-  while at < @left.size {
-    if @make_way_for(at, reserved, strategy, edit misfits) { has_moved = true } else { at += 1 }
-    if has_moved and at >= @left.size {
+  while at < @packed.left.size {
+    if @make_way_for(at) { has_moved = true } else { at += 1 }
+    if has_moved and at >= @packed.left.size {
       at = 0
       has_moved = false
     }
@@ -232,42 +263,64 @@ fn Packing.keep_aboard(
 
 // Puts a lot that's been left behind back in its hold, by sending one newcomer to another. Returns
 // false if there's no such move.
-fn Packing.make_way_for(
-  edit self,
-  waiting: Int,
-  reserved: [Load],
-  strategy: Strategy,
-  edit misfits: Misfits,
-) -> Bool {
-  proved require is_fair(self)
-  claim is_rearranged(self, old self) and is_fair(self)
+fn Packer.make_way_for(edit self, waiting: Int) -> Bool {
+  proved require is_fair(@packed)
+  claim is_rearranged(@packed, old @packed) and is_fair(@packed)
 
-  lot = @left[waiting]
+  lot = @packed.left[waiting]
   home = lot.home else return false
-  hold = @holds[home]
+  hold = @packed.holds[home]
   for at, newcomer in reverse hold.lots {
     if newcomer.home == home { continue }
     if not hold.used.minus(newcomer.load).plus(lot.load).is_within(hold.limit) { continue }
-    if misfits.rule_out(newcomer.load) { continue }
+    if @misfits.rule_out(newcomer.load) { continue }
 
-    other = choose_hold(@holds, newcomer, reserved, strategy, except: home) else {
-      if not hold.has_room_for(newcomer) { misfits.add(newcomer.load) }
+    other = @choose_hold(newcomer, except: home) else {
+      // That search left out this hold. If it has room for another such load, a newcomer from
+      // elsewhere could come here, so the load isn't a misfit.
+      if not hold.has_room_for(newcomer) { @misfits.add(newcomer.load) }
       continue
     }
 
-    (refilled, left) = hold.without(at).refilled(@left, first: waiting)
+    (refilled, left) = hold.without(at).refilled(@packed.left, first: waiting)
 
     // A lot that's due earlier may have a better right to the room.
     if left.any(each => refilled.would_make_room_for(each)) { continue }
 
-    misfits.forget_those_that_fit(refilled)
-    @holds[other].add(newcomer)
-    @holds[home] = refilled
-    @left = left
+    @misfits.forget_those_that_fit(refilled)
+    @packed.holds[other].add(newcomer)
+    @packed.holds[home] = refilled
+    @packed.left = left
     return true
   }
 
   false
+}
+
+fn Packer.choose_hold(self, lot: Lot, except: Int? = none) -> Int? {
+  claim if result is some(at) {
+    0 <= at < @packed.holds.size and @packed.holds[at].has_room_for(lot) and at != except
+  }
+
+  claim if result is none {
+    every at, hold in @packed.holds { at == except or not hold.has_room_for(lot) }
+  }
+
+  if lot.home is some(home) and home != except and @packed.holds[home].has_room_for(lot) {
+    return home
+  }
+
+  var best: Int? = none, lowest_cost = 0.0
+  for at, hold in @packed.holds {
+    if not hold.has_room_for(lot) or at == except { continue }
+    cost = @strategy.cost(hold.used.plus(@reservations.by_hold[at]).plus(lot.load), hold.limit)
+    if best is none or cost < lowest_cost {
+      best = at
+      lowest_cost = cost
+    }
+  }
+
+  best
 }
 
 // Adds `lots[first]`, and then any others that fit. Returns the hold, and the lots that don't.
@@ -342,36 +395,6 @@ fn Hold.add(edit self, take lot: Lot) {
   @lots.insert(at + 1, lot)
 }
 
-fn choose_hold(
-  holds: [Hold],
-  lot: Lot,
-  reserved: [Load],
-  strategy: Strategy,
-  except: Int? = none,
-) -> Int? {
-  claim if result is some(at) {
-    0 <= at < holds.size and holds[at].has_room_for(lot) and at != except
-  }
-
-  claim if result is none {
-    every at, hold in holds { at == except or not hold.has_room_for(lot) }
-  }
-
-  if lot.home is some(home) and home != except and holds[home].has_room_for(lot) { return home }
-
-  var best: Int? = none, lowest_cost = 0.0
-  for at, hold in holds {
-    if not hold.has_room_for(lot) or at == except { continue }
-    cost = strategy.cost(hold.used.plus(reserved[at]).plus(lot.load), hold.limit)
-    if best is none or cost < lowest_cost {
-      best = at
-      lowest_cost = cost
-    }
-  }
-
-  best
-}
-
 // A load that's over the limit would push another set out, so it costs more than any that isn't.
 fn Strategy.cost(self, load: Load, limit: Limit) -> F64 {
   fullness = max(F64(load.kg.units) / F64(limit.kg.units), F64(load.m3.units) / F64(limit.m3.units))
@@ -379,16 +402,6 @@ fn Strategy.cost(self, load: Load, limit: Limit) -> F64 {
     :tightest => if load.is_within(limit) { -fullness } else { fullness }
     :roomiest => fullness
   }
-}
-
-// Compares the due dates of two lists of lots that were left behind, each in order.
-fn is_less_urgent(left: [time.Date], other: [time.Date]) -> Bool {
-  for at, due in left {
-    rival = other.get(at) else return false
-    if due != rival { return due > rival }
-  }
-
-  left.size < other.size
 }
 
 // The room in each hold that's taken by lots which are already there, haven't had their turn, and
