@@ -152,7 +152,8 @@ pub spec fn open_loads_go_to_their_ports(booking: Booking, wanted: Orders, shown
 }
 
 // Each booked container has a port just if the file has ports. Each one that's rerouted is booked,
-// and is open or already goes to that port.
+// and is open or already goes to that port. No open one keeps another spelling of one of the file's
+// ports.
 pub spec fn can_be_routed(wanted: Orders, shown: Records) -> Bool {
   (every container in shown.booking.containers { (container.port is not none) == wanted.has_ports })
     and (every number, port in wanted.reroutes {
@@ -160,21 +161,16 @@ pub spec fn can_be_routed(wanted: Orders, shown: Records) -> Bool {
         container.number == number and (container.port == port or not shown.has_seal(number))
       }
     })
-}
-
-// No open container keeps a port that's another spelling of one of the file's.
-spec fn open_ports_are_well_spelled(wanted: Orders, shown: Records) -> Bool {
-  every container in shown.booking.containers {
-    shown.has_seal(container.number)
-      or wanted.reroutes.has(container.number)
-      or is_well_spelled(container, wanted)
-  }
+    and (every container in shown.booking.containers {
+      shown.has_seal(container.number) or is_well_spelled(container, wanted)
+    })
 }
 
 spec fn is_well_spelled(container: Booked, wanted: Orders) -> Bool {
-  if container.port is some(port) and wanted.spellings.get(port_key(port)) is some(spelling) {
-    spelling == port
-  }
+  wanted.reroutes.has(container.number)
+    or if container.port is some(port) and wanted.spellings.get(port_key(port)) is some(spelling) {
+      spelling == port
+    }
 }
 
 pub spec fn is_ready(wanted: Orders, shown: Records) -> Bool {
@@ -186,7 +182,6 @@ pub spec fn is_ready(wanted: Orders, shown: Records) -> Bool {
     and late_sets_are_sealed_in(wanted, shown)
     and cancelled_sets_are_sealed_in(shown.booking, wanted, shown)
     and can_be_routed(wanted, shown)
-    and open_ports_are_well_spelled(wanted, shown)
     and open_loads_go_to_their_ports(shown.booking, wanted, shown)
     and (any container in shown.booking.containers { container.cartons.size > 0 })
 }
@@ -218,7 +213,6 @@ pub spec fn can_be_planned(wanted: Orders, shown: Records) -> Bool {
   })
     and sealed_are_fit_to_travel(wanted, shown)
     and can_be_routed(wanted, shown)
-    and open_ports_are_well_spelled(wanted, shown)
     and (every booked in shown.booking.containers { are_known(booked.cartons, wanted) })
     and (every listed in shown.list.containers { are_known(listed.cartons, wanted) })
 }
@@ -259,10 +253,9 @@ pub fn faults(wanted: Orders, shown: Records) -> List<Fault> {
 pub fn record_faults(wanted: Orders, shown: Records) -> List<Fault> {
   var found = disagreements(shown)
     + loading_faults(wanted, shown)
-    + cancelled_sets(wanted, shown)
+    + OpenRule.not_cancelled.faults(wanted, shown)
     + routing_faults(wanted, shown)
-    + misspelled_ports(wanted, shown)
-    + misrouted_sets(wanted, shown)
+    + OpenRule.for_its_port.faults(wanted, shown)
   if shown.booking.containers.all(container => container.cartons.is_empty()) {
     found.push(:nothing_aboard)
   }
@@ -280,7 +273,7 @@ pub fn obstacles(wanted: Orders, shown: Records) -> List<Fault> {
   for fault in unknown { found.push_unique(fault) }
   prove if found.is_empty() { unknown.is_empty() }
 
-  found + routing_faults(wanted, shown) + misspelled_ports(wanted, shown)
+  found + routing_faults(wanted, shown)
 }
 
 fn routing_faults(wanted: Orders, shown: Records) -> List<Fault> {
@@ -303,25 +296,7 @@ fn routing_faults(wanted: Orders, shown: Records) -> List<Fault> {
     }
   }
 
-  found
-}
-
-// A reroute is always spelled as the file has it, and a sealed container loses no set.
-fn misspelled_ports(wanted: Orders, shown: Records) -> List<Fault> {
-  claim result.is_empty() == open_ports_are_well_spelled(wanted, shown)
-
-  shown.booking.containers.flat_map(container => {
-    is_settled = shown.is_sealed(container.number) or wanted.reroutes.has(container.number)
-    if is_settled { [] } else { misspelling(container, wanted) }
-  })
-}
-
-fn misspelling(container: Booked, wanted: Orders) -> List<Fault> {
-  claim result.is_empty() == is_well_spelled(container, wanted)
-
-  port = container.port else return []
-  spelling = wanted.spellings.get(port_key(port)) else return []
-  if spelling == port { [] } else { [:misspelled_port(container.number, port, spelling)] }
+  found + OpenRule.well_spelled.faults(wanted, shown)
 }
 
 fn sealed_disagreements(shown: Records) -> List<Fault> {
@@ -410,11 +385,7 @@ pub fn loading_faults(wanted: Orders, shown: Records) -> List<Fault> {
     }
 
     found.append(overloads + broken_sets(container, wanted))
-
-    // A set that's sealed in has been made, whatever the file says.
-    if not is_sealed {
-      found.append(unmade_sets(container, wanted, shown.booking.cutoff))
-    }
+    found.append(OpenRule.made_in_time.faults_in(container, wanted, shown))
   }
 
   found + repeated_sets(shown.booking)
@@ -464,48 +435,6 @@ fn is_whole(set: FurnitureSet, cartons: [Carton]) -> Bool {
     and set.cartons.all(part => cartons.any(carton => carton.number == part.number))
 }
 
-fn unmade_sets(container: Booked, wanted: Orders, cutoff: time.Date) -> List<Fault> {
-  claim result.is_empty() == has_no_late_set(container, wanted, cutoff)
-
-  set_ids(container.cartons)
-    .filter(id => wanted.sets.get(id) is some(set) and not set.is_made_by(cutoff))
-    .map(id => Fault.unmade_set(container.number, id))
-}
-
-// A set that's sealed in sails, even if it's cancelled.
-fn cancelled_sets(wanted: Orders, shown: Records) -> List<Fault> {
-  claim result.is_empty() == cancelled_sets_are_sealed_in(shown.booking, wanted, shown)
-
-  shown.booking.containers.flat_map(container => {
-    if shown.is_sealed(container.number) { [] } else { cancelled_sets_in(container, wanted) }
-  })
-}
-
-fn cancelled_sets_in(container: Booked, wanted: Orders) -> List<Fault> {
-  claim result.is_empty() == has_no_cancelled_set(container, wanted)
-
-  set_ids(container.cartons)
-    .filter(id => wanted.sets.get(id) is some(set) and set.is_cancelled)
-    .map(id => Fault.cancelled_set(container.number, id))
-}
-
-// A set that's sealed in sails where its container does.
-fn misrouted_sets(wanted: Orders, shown: Records) -> List<Fault> {
-  claim result.is_empty() == open_loads_go_to_their_ports(shown.booking, wanted, shown)
-
-  shown.booking.containers.flat_map(container => {
-    if shown.is_sealed(container.number) { [] } else { sets_for_other_ports(container, wanted) }
-  })
-}
-
-fn sets_for_other_ports(container: Booked, wanted: Orders) -> List<Fault> {
-  claim result.is_empty() == has_no_misrouted_set(container, wanted)
-
-  set_ids(container.cartons)
-    .filter(id => wanted.sets.get(id) is some(set) and set.port != container.port)
-    .map(id => Fault.misrouted_set(container.number, id, container.port, wanted.sets[id].port))
-}
-
 fn repeated_sets(booking: Booking) -> List<Fault> {
   claim result.is_empty() == has_no_set_twice(booking)
 
@@ -525,4 +454,72 @@ fn repeated_sets(booking: Booking) -> List<Fault> {
   }
 
   found
+}
+
+// ## Rules for open containers
+
+// A sealed container sails as it was sealed, whatever the file says, so it's let off these.
+type OpenRule = made_in_time | not_cancelled | for_its_port | well_spelled
+
+spec fn OpenRule.is_kept_by(self, container: Booked, wanted: Orders, shown: Records) -> Bool {
+  shown.has_seal(container.number) or match self {
+    :made_in_time => has_no_late_set(container, wanted, shown.booking.cutoff)
+    :not_cancelled => has_no_cancelled_set(container, wanted)
+    :for_its_port => has_no_misrouted_set(container, wanted)
+    :well_spelled => is_well_spelled(container, wanted)
+  }
+}
+
+fn OpenRule.faults(self, wanted: Orders, shown: Records) -> List<Fault> {
+  claim result.is_empty()
+    == every container in shown.booking.containers { @is_kept_by(container, wanted, shown) }
+
+  shown.booking.containers.flat_map(container => @faults_in(container, wanted, shown))
+}
+
+fn OpenRule.faults_in(self, container: Booked, wanted: Orders, shown: Records) -> List<Fault> {
+  claim result.is_empty() == @is_kept_by(container, wanted, shown)
+
+  if shown.is_sealed(container.number) { return [] }
+  match self {
+    :made_in_time => unmade_sets(container, wanted, shown.booking.cutoff)
+    :not_cancelled => cancelled_sets(container, wanted)
+    :for_its_port => misrouted_sets(container, wanted)
+    :well_spelled => misspelling(container, wanted)
+  }
+}
+
+fn unmade_sets(container: Booked, wanted: Orders, cutoff: time.Date) -> List<Fault> {
+  claim result.is_empty() == has_no_late_set(container, wanted, cutoff)
+
+  set_ids(container.cartons)
+    .filter(id => wanted.sets.get(id) is some(set) and not set.is_made_by(cutoff))
+    .map(id => Fault.unmade_set(container.number, id))
+}
+
+fn cancelled_sets(container: Booked, wanted: Orders) -> List<Fault> {
+  claim result.is_empty() == has_no_cancelled_set(container, wanted)
+
+  set_ids(container.cartons)
+    .filter(id => wanted.sets.get(id) is some(set) and set.is_cancelled)
+    .map(id => Fault.cancelled_set(container.number, id))
+}
+
+fn misrouted_sets(container: Booked, wanted: Orders) -> List<Fault> {
+  claim result.is_empty() == has_no_misrouted_set(container, wanted)
+
+  set_ids(container.cartons)
+    .filter(id => wanted.sets.get(id) is some(set) and set.port != container.port)
+    .map(id => Fault.misrouted_set(container.number, id, container.port, wanted.sets[id].port))
+}
+
+fn misspelling(container: Booked, wanted: Orders) -> List<Fault> {
+  claim result.is_empty() == is_well_spelled(container, wanted)
+
+  // A reroute is always spelled as the file has it.
+  if wanted.reroutes.has(container.number) { return [] }
+
+  port = container.port else return []
+  spelling = wanted.spellings.get(port_key(port)) else return []
+  if spelling == port { [] } else { [:misspelled_port(container.number, port, spelling)] }
 }

@@ -105,6 +105,27 @@ test "a set in a container for another port isn't ready, unless it's already sea
     .is_empty()
 }
 
+test "faults of loading come container by container, and the others rule by rule" {
+  var wanted = orders_with_ports("a b c d", for_brest: "a")
+  wanted.spellings["hamburg"] = "Hamburg"
+  wanted.sets["a"].ready = samples.march(2)
+  wanted.sets["b"].is_cancelled = true
+  wanted.reroutes["W"] = "Brest"
+  shown = agreed([
+    container("X", "", port: "HAMBURG"),
+    container("Y", "a", port: "Hamburg"),
+    container("Z", "b c d", port: "Hamburg"),
+  ])
+  expect faults(wanted, shown).map(fault => fault.message()) == [
+    "set a is in Y, but won't be made by the cutoff",
+    "Z holds 90 kg and 3 m3, but takes only 100 kg and 2 m3",
+    "set b is in Z, but is cancelled",
+    "W is rerouted to Brest, but isn't booked",
+    `X goes to "HAMBURG", but the file has "Hamburg"`,
+    "set a is for Brest, but is in Y, which goes to Hamburg",
+  ]
+}
+
 test "a drawn shipment is ready just when a plain reading of the rules says so" (
   shipment: Shipment,
 ) {
