@@ -1,7 +1,7 @@
 // What the carrier and the broker each hold about a booking.
 import json { Json, RawJson }
 import time
-import ./cargo { Carton, Limit, Measure, Name }
+import ./cargo { Carton, Limit, Measure, Name, set_ids }
 
 pub type Party = carrier | broker
 
@@ -93,12 +93,33 @@ pub fn Booking.holds(self, contents: [Contents]) -> Bool {
   fulfills(:carrier, @contents(), @filled_from(contents))
 }
 
+pub fn Booking.sets_aboard(self) -> Set<Text> {
+  claim every id: Text { result.has(id) == @carries(id) }
+
+  var ids = Set<Text>()
+  for container in @containers {
+    for carton in container.cartons { ids.add(carton.set) }
+  }
+
+  ids
+}
+
 pub fn PackingList.contents(self) -> List<Contents> {
   claim are_distinct(result)
   claim every number: Text { held_in(result, number) == @held(number) }
   claim every number: Text { port_given(result, number) == @port_of(number) }
 
   @containers.map(each => Contents { number: each.number, cartons: each.cartons, port: each.port })
+}
+
+// Maps each set to the numbers of its containers, in order. Only a faulty list has it in several.
+pub fn PackingList.places(self) -> Map<Text, List<Text>> {
+  var by_set = Map<Text, List<Text>>()
+  for container in @containers {
+    for id in set_ids(container.cartons) { by_set.get_or_insert(id, []).push(container.number) }
+  }
+
+  by_set
 }
 
 // Whether a change would give a container that's sealed here anything but what was sealed in.
@@ -202,22 +223,6 @@ pub fn with_ports(contents: [Contents], others: [Contents]) -> List<Contents> {
     cartons: cartons_in(contents, number),
     port: port_in(contents, number) else port_in(others, number),
   })
-}
-
-// Maps each set to the number of its container.
-pub fn places(containers: [Contents]) -> Map<Text, Text> {
-  claim every id: Text {
-    result.has(id) == any container in containers {
-      any carton in container.cartons { carton.set == id }
-    }
-  }
-
-  var by_set = Map<Text, Text>()
-  for container in containers {
-    for carton in container.cartons { by_set[carton.set] = container.number }
-  }
-
-  by_set
 }
 
 // A server may list a container's cartons in any order.

@@ -1,11 +1,9 @@
 // The sections of the printed report that come before the verdict. Each ends with a blank line.
 import printf
 import unicode
-import ./cargo { Carton, Load, amount_text, set_ids }
+import ./cargo { Carton, Load, amount_text }
 import ./orders { FurnitureSet, Orders }
-import ./records {
-  Booked, Booking, PackingList, Records, are_same_cartons, cartons_in, places, port_in,
-}
+import ./records { Booked, Booking, PackingList, Records, are_same_cartons, cartons_in, port_in }
 import ./readiness
 
 // Says what becomes of each set, if the booking is as `shown` has it. `old_list` is the broker's
@@ -20,7 +18,7 @@ pub fn shipment(wanted: Orders, shown: Records, old_list: PackingList) -> Text {
 // Lists the sets in each container, and marks what has moved or turned.
 fn container_lists(wanted: Orders, shown: Records, old_list: PackingList) -> Text {
   listed = old_list.contents()
-  old_places = places(listed)
+  old_places = old_list.places()
   var text = line("Booking {wanted.booking}, cutoff {shown.booking.cutoff}") + "\n"
   for container in shown.booking.containers {
     old_port = port_in(listed, container.number)
@@ -28,7 +26,7 @@ fn container_lists(wanted: Orders, shown: Records, old_list: PackingList) -> Tex
 
     var rows: List<List<Text>> = [["Set", "Buyer", "Product", "Due", "Cartons", "kg", "m3"]]
     for id, cartons in container.cartons.group_by(carton => carton.set) {
-      change = match old_places.get(id) {
+      change = match old_places.get(id)?.last() {
         none => "added"
         some(place) => if place == container.number { "" } else { "from {place}" }
       }
@@ -158,7 +156,7 @@ fn sets_not_aboard(wanted: Orders, booking: Booking, is_cancelled: Bool) -> List
 
   claim every set in result { wanted.sets.get(set.id) == set }
 
-  aboard = places(booking.contents())
+  aboard = booking.sets_aboard()
   wanted.sets.values().filter(set => set.is_cancelled == is_cancelled and not aboard.has(set.id))
 }
 
@@ -185,11 +183,7 @@ pub fn cancellations(wanted: Orders, booking: Booking, old_list: PackingList) ->
   if sets.is_empty() { return "" }
 
   // A faulty list may have a set in several containers, and the warehouse has to look in each.
-  var old_places = Map<Text, List<Text>>()
-  for listed in old_list.containers {
-    for id in set_ids(listed.cartons) { old_places.get_or_insert(id, []).push(listed.number) }
-  }
-
+  old_places = old_list.places()
   var text = ""
   for set in sets {
     taken_off = old_places.get(set.id).map(numbers => ", taken off {numbers.join(", ")}") else ""
@@ -214,51 +208,55 @@ pub proof fn each_set_has_one_place(wanted: Orders, shown: Records, set: Furnitu
   readiness.a_set_is_aboard_once(shown.booking, set.id)
 }
 
-// Warns of each sealed set that the file cancels, or gives another buyer, other cartons or another
-// port.
+// What the file can say of a sealed set that comes too late, in the order of the warnings.
+type LateChange = buyer | cartons | cancellation | port
+
+// `sealed_in` has the set's cartons in `container`.
+fn LateChange.applies(self, set: FurnitureSet, sealed_in: [Carton], container: Booked) -> Bool {
+  match self {
+    :buyer => sealed_in.any(carton => carton.buyer != set.buyer)
+    :cartons => {
+      relabeled = sealed_in.map(carton => Carton { ..carton, buyer: set.buyer })
+      not are_same_cartons(relabeled, set.cartons)
+    }
+    :cancellation => set.is_cancelled
+    :port => set.port is not none and set.port != container.port
+  }
+}
+
+fn LateChange.wording(self, ids: Str) -> Text {
+  match self {
+    :buyer => "gives another buyer for {ids}"
+    :cartons => "gives other cartons for {ids}"
+    :cancellation => "cancels {ids}, which will ship anyway"
+    :port => "gives another port for {ids}"
+  }
+}
+
 fn sealed_warnings(wanted: Orders, shown: Records) -> Text {
   var text = ""
   for container in shown.booking.containers {
-    if not shown.is_sealed(container.number) { continue }
-
-    by_set = container.cartons.group_by(carton => carton.set)
-    positions = by_set.keys().filter_map(id => wanted.sets.position(id)).sorted()
-    var resold = List<Text>(), repacked = List<Text>(), redirected = List<Text>()
-    var cancelled = List<Text>()
-    for position in positions {
-      set = wanted.sets.value_at(position)
-      cartons = by_set[set.id]
-      if cartons.any(carton => carton.buyer != set.buyer) { resold.push(set.id) }
-
-      relabeled = cartons.map(carton => Carton { ..carton, buyer: set.buyer })
-      if not are_same_cartons(relabeled, set.cartons) { repacked.push(set.id) }
-      if set.is_cancelled { cancelled.push(set.id) }
-      if set.port is not none and set.port != container.port { redirected.push(set.id) }
-    }
-
-    text.add(
-      warning(container, "another buyer", resold)
-        + warning(container, "other cartons", repacked)
-        + cancellation_warning(container, cancelled)
-        + warning(container, "another port", redirected)
-    )
+    if shown.is_sealed(container.number) { text.add(warnings_for(container, wanted)) }
   }
 
   if text.is_empty() { text } else { text + "\n" }
 }
 
-fn warning(container: Booked, difference: Str, ids: [Text]) -> Text {
-  if ids.is_empty() { return "" }
-  line(
-    "Warning: {container.number} is sealed, and the file gives {difference} for {ids.join(", ")}."
-  )
-}
+// Each warning has its sets in the file's order.
+fn warnings_for(container: Booked, wanted: Orders) -> Text {
+  by_set = container.cartons.group_by(carton => carton.set)
+  positions = by_set.keys().filter_map(id => wanted.sets.position(id)).sorted()
+  ids = positions.map(at => wanted.sets.value_at(at).id)
 
-fn cancellation_warning(container: Booked, ids: [Text]) -> Text {
-  if ids.is_empty() { return "" }
-  line(
-    "Warning: {container.number} is sealed, and the file cancels {ids.join(", ")}, which will ship anyway."
-  )
+  var text = ""
+  for change in LateChange.all {
+    changed = ids.filter(id => change.applies(wanted.sets[id], by_set[id], container))
+    if changed.is_empty() { continue }
+    wording = change.wording(changed.join(", "))
+    text.add(line("Warning: {container.number} is sealed, and the file {wording}."))
+  }
+
+  text
 }
 
 // Sets each container's count at the carrier beside its count at the broker.

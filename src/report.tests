@@ -25,6 +25,12 @@ test "the lists show each container's sets, and which have moved" {
     """
 }
 
+test "a set that the broker had in several containers is marked as from the last" {
+  old_list = agreed([container("X", "a"), container("Y", "a b"), container("Z", "b")]).list
+  lists = container_lists(orders_for("a b"), agreed([container("Y", "a b")]), old_list)
+  expect lists.count("from") == 1 and lists.ends_with("from Z\n\n")
+}
+
 test "each buyer is told what comes later, and why" {
   var wanted = orders_for("a b c d", slipped: "b")
   wanted.sets["c"].buyer = "Bảo Châu"
