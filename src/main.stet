@@ -185,6 +185,11 @@ fn amend(wanted: Orders, api: Servers, history: Journal) -> u8 {
       or (Servers.read failed and any Servers.read(_) returned first { identical(first, shown) })
   }
 
+  // If it finds one, the exit code says so.
+  claim every standing.find(_, _) returned amendment {
+    if amendment is not none { succeeds and result == exit_unfinished }
+  }
+
   found = api.read()
   planned = plan.make(wanted, found) catch blocked {
     // If the servers agree, nothing can stand, and so a damaged journal needn't hide the faults.

@@ -3,8 +3,8 @@ import printf
 import unicode
 import ./cargo { Carton, Load, amount_text }
 import ./orders { FurnitureSet, Orders }
-import ./records { Booked, Booking, PackingList, Records, are_same_cartons, cartons_in, port_in }
 import ./readiness
+import ./records { Booked, Booking, PackingList, Records, are_same_cartons, cartons_in, port_in }
 
 // Says what becomes of each set, if the booking is as `shown` has it. `old_list` is the broker's
 // list as the run found it, which still says where the sets of a dropped container were.
