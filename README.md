@@ -1,60 +1,101 @@
 # Furniture Shipment Amendments
 
-`amend` reassigns furniture sets when production slips or the carrier drops a container. It amends
-the carrier's booking and then the customs broker's packing list, and reverses the first if the
-second refuses. It prints each container's list, what each buyer will receive later, which sets are
-cancelled, and whether the shipment is ready.
+This command is for an exporter who ships garden furniture in sets, each packed in several cartons.
+When production slips or the carrier drops a container, it works out which sets should go in the
+containers that are left. It amends the carrier's booking and then the customs broker's packing
+list, and reverses the first if the second refuses. Its report says what's in each container, what
+each buyer will receive later, and whether the shipment is ready.
 
-## Running it
-Build it, and try it against the demo's stand-in servers, which need Python 3:
+## An example
+The demo has stand-ins for both servers, which need Python 3 and start afresh each time. Its booking
+had three containers. SGNU1000011 is already sealed, and the carrier has just dropped SGNU3000033.
+Set T-3 won't be made in time. From this folder, build the command and run it:
 
-    stet release -o out/amend
-    python3 demo/servers.py out/amend --dry-run demo/shipment.json
-    python3 demo/servers.py out/amend demo/shipment.json
-    python3 demo/servers.py --broker-refuses out/amend demo/shipment.json
+    stet build
+    python3 demo/servers.py tmp/main demo/shipment.json
 
-For real servers, set `CARRIER_URL`, `CARRIER_TOKEN`, `BROKER_URL` and `BROKER_TOKEN`, and run
-`out/amend FILE`. With `--dry-run` it prints the plan and amends nothing.
+It moves the dropped container's sets into SGNU2000022, in place of T-3 and two sets that are due
+later, and prints this report:
+
+    Booking SGN270114, cutoff 2027-01-14
+
+    SGNU1000011 (sealed): 8 cartons, 337 of 500 kg, 5 of 6 m3
+      Set  Buyer              Product        Due         Cartons     kg   m3
+      H-1  Hagen Gartenmöbel  Hội An dining  2027-02-22        4  168.5  2.5
+      H-2  Hagen Gartenmöbel  Hội An dining  2027-02-22        4  168.5  2.5
+
+    SGNU2000022: 8 cartons, 238.5 of 500 kg, 4.5 of 6 m3
+      Set  Buyer              Product        Due         Cartons     kg   m3
+      T-1  Tuinhuis Visser    Hội An dining  2027-03-01        4  168.5  2.5  from SGNU3000033
+      T-2  Tuinhuis Visser    Đà Lạt bistro  2027-03-01        2     35    1  from SGNU3000033
+      H-3  Hagen Gartenmöbel  Đà Lạt bistro  2027-03-15        2     35    1  from SGNU3000033
+
+    Hagen Gartenmöbel will receive 1 set later
+      Set  Product        Due         Cartons  Reason
+      H-4  Hội An dining  2027-04-05        4  no room
+
+    Tuinhuis Visser will receive 2 sets later
+      Set  Product        Due         Cartons  Reason
+      T-3  Đà Lạt bistro  2027-03-01        2  not made until 2027-01-25
+      T-4  Hội An dining  2027-03-22        4  no room
+
+    Carton counts
+      Container    Carrier  Broker
+      SGNU1000011        8       8
+      SGNU2000022        8       8
+      Total             16      16
+
+    READY: the carrier and the broker both show 16 cartons.
+
+To see the plan without amending anything, or to see a reversal, run one of these:
+
+    python3 demo/servers.py tmp/main --dry-run demo/shipment.json
+    python3 demo/servers.py --broker-refuses tmp/main demo/shipment.json
+
+## Running it against real servers
+Make a release with `stet release -o out/amend`. Set `CARRIER_URL`, `CARRIER_TOKEN`, `BROKER_URL`
+and `BROKER_TOKEN`, write a shipment file, and run `out/amend FILE`. It's always safe to run it
+again, even after a crash.
 
 | Exit code | Meaning |
 |-|-|
 | 0 | The shipment is ready, or a dry run printed its plan. |
-| 1 | Not ready: a server refused, or the records have faults. The report says which. |
+| 1 | The shipment isn't ready, because a server refused or the records have faults. The report says which. |
 | 2 | The command line, a setting or the file is wrong. Nothing was amended. |
-| 3 | A server or the journal couldn't be used. Nothing was amended. |
-| 4 | Unfinished: this run or an earlier one may have amended one server and not the other. Settle any faults that the report names, and run it again. |
-
-It's always safe to run it again, even after a crash. It keeps a journal of unfinished amendments in
-`$XDG_STATE_HOME/furniture-amendments`, or else `~/.local/state/furniture-amendments`. Runs for the
-same booking that share that folder take turns, and each goes by the file as it is when its turn
-comes. If that's now wrong, or is for another booking, the run exits with 2. A piped file is only
-read once, at the start.
-
-If the broker refuses, the reversal also undoes any unfinished runs that the broker hasn't taken.
-There's a limit to that. Once someone else has changed, at the broker, a container that an
-unfinished run's amendment names, the command can't tell whether the broker took that amendment. So
-it undoes only this run, even if the broker never did, names the containers where the amendment may
-still stand, and exits with 4. It's the same after someone else's change at the carrier. If the
-broker refuses after an unfinished run, and then can't be read, the reversal goes ahead, but the
-exit code is 4. Run it again.
+| 3 | A server, or the command's journal of unfinished runs, couldn't be used. Nothing was amended. |
+| 4 | This run or an earlier one is unfinished, and may have amended one server and not the other. Settle any faults that the report names, and run it again. |
 
 ## The shipment file
-[demo/shipment.json](demo/shipment.json) is an example. It has:
-- `booking`: the booking's reference, which both servers know it by.
-- `products`: each product's cartons, with their `contents`, `kg` and `m3`.
-- `sets`: every set that's on the booking or waiting for room, with its `id`, `buyer`, `product` and
-  `due` date. When production slips, add the date when the set will be `ready`. If that's after the
-  carrier's cutoff, the set goes later.
-- `ports`, if the carrier's containers have them: the port of each buyer who has a set.
-- `reroute`, if you want it: a new port for some open containers, which has to be a buyer's.
-- `cancelled`, if you want it: the ids of the sets that their buyers have cancelled, in any order.
+[demo/shipment.json](demo/shipment.json) is an example. Every file has these three parts:
+- `booking` is the reference that both servers know the booking by.
+- `products` gives each product's cartons, with their `contents`, `kg` and `m3`. In open containers,
+  these figures replace the servers'.
+- `sets` lists every set that's on the booking or waiting for room, with its `id`, `buyer`,
+  `product` and `due` date. The run stops if a server shows a set that isn't here.
 
-Those three look like this. Port names and ids are compared exactly, and can't be blank.
+When production slips, add the date when the set will be `ready`. If that's after the carrier's
+cutoff, the set goes later. A dropped container needs no change to the file, since the carrier's
+booking shows it.
+
+Three more parts are optional:
+- `ports` gives the port of each buyer who has a set. It's needed if the carrier's containers have
+  ports.
+- `reroute` gives some open containers a new port, which has to be a buyer's.
+- `cancelled` lists the ids of the sets that their buyers have cancelled, in any order.
+
+They look like this. Port names and ids are compared exactly, and can't be blank.
 
     "ports": {"Hagen Gartenmöbel": "Hamburg", "Tuinhuis Visser": "Rotterdam"},
     "reroute": {"SGNU2000022": "Rotterdam"},
     "cancelled": ["H-4", "T-3"]
 
+## How the sets are placed
+At each port, sets get room in order of due date, and each stays in its container if it can. A set
+that was aboard doesn't wait if it could stay by sending one newcomer to its container to another
+that has room, unless a set that's due earlier would have a right to that room. This is a quick
+method, so rearranging by hand may sometimes fit one more.
+
+### Ports
 A container goes to the port that `reroute` gives it, or else to the carrier's, so deleting a
 reroute doesn't undo it. Each port is planned by itself, and a set in an open container for another
 port comes out. The run stops, and amends nothing, if only one of the file and the carrier has
@@ -66,6 +107,7 @@ end. A file with two such in `ports` is refused. If an open container would go t
 one in `ports`, the run stops, and amends nothing. Reroute it to the file's spelling, or give the
 file the carrier's.
 
+### Cancellations
 A cancelled set keeps its line in `sets`. It comes off both servers' lists, its room goes to the
 other sets, and it isn't promised for later. The report says which container the broker's list had
 it in, if any. Take its id out of `cancelled`, and it waits for room like any other. Once neither
@@ -75,18 +117,40 @@ come off, so it ships, and the report has a warning in place of its line.
     Cancelled: H-4 for Hagen Gartenmöbel, taken off SGNU2000022.
     Warning: SGNU1000011 is sealed, and the file cancels H-2, which will ship anyway.
 
-If the file's cartons for the sets in a sealed container add up to more than either of its limits,
-the run stops, and amends nothing. If the file otherwise gives a sealed set another buyer, other
-cartons or another port, the set sails as it was sealed, and the report has a warning. Sealed sets
-that were packed differently from the rest can be given a product of their own, with the cartons
-that they really have.
+### Sealed containers
+A sealed container is never amended. The run stops for a person, and amends nothing, if the servers
+differ about one, if it holds only part of a set, or if it's over a limit by the servers' figures or
+by the file's. If the file otherwise gives a sealed set another buyer, other cartons or another
+port, the set sails as it was sealed, and the report has a warning. Sealed sets that were packed
+differently from the rest can be given a product of their own, with the cartons that they really
+have.
 
-A dropped container needs no change to the file, since the carrier's booking shows it.
+## Unfinished runs
+The command keeps a journal of unfinished amendments in `$XDG_STATE_HOME/furniture-amendments`, or
+else in `~/.local/state/furniture-amendments`. The next run uses it to finish the job. If the broker
+refuses that run, the reversal also undoes any unfinished runs that the broker hasn't taken.
 
-At each port, sets get room in order of due date, and each stays in its container if it can. A set
-that was aboard doesn't wait if it could stay by sending one newcomer to its container to another
-that has room, unless a set that's due earlier would have a right to that room. This is a quick
-method, so rearranging by hand may sometimes fit one more.
+Once someone else has changed, at the broker, a container that an unfinished run's amendment names,
+the command can't tell whether the broker took that amendment. So it undoes only this run, names the
+containers where the amendment may still stand, and exits with 4. It's the same after someone else's
+change at the carrier. If the broker refuses after an unfinished run, and then can't be read, the
+reversal goes ahead, but the exit code is 4.
+
+Runs for the same booking that share the journal's folder take turns, and each goes by the file as
+it is when its turn comes. If that's now wrong, or is for another booking, the run exits with 2. A
+piped file is only read once, at the start.
+
+## Known limits
+- "Taken off" and the "from" marks are lost if the run that amended the broker was unfinished.
+- A reversal puts a cancelled set back at the carrier.
+- A reversal can miss a new seal at the broker while the broker can't be read.
+- A damaged journal stops a run with exit code 3. Only a dry run does without the journal, or a run
+  that stops for a person while the servers agree about every booked container.
+- A journal goes by its folder and the booking's reference. So a colleague's run doesn't see yours,
+  and a trial against other servers can clear it.
+- A reversed amendment can still be blamed after someone else's change at the carrier.
+- A sealed set that the file says isn't made ships with no warning.
+- A carton's other fields, such as an HS code, vanish from each container that's amended.
 
 ## The servers
 Both take a bearer token. The carrier's path is `/bookings/REFERENCE`, and the broker's is
@@ -119,10 +183,8 @@ that's empty at both.
 
 **The file**
 - If the file is accepted, each line of `sets` becomes one set, with its buyer's port. A set is
-  cancelled just if `cancelled` has its id, and a file that cancels an unknown id is refused. That a
-  good file is accepted is only tested.
-- An accepted file has just one spelling of each port. Which names count as spellings of the same
-  port is only tested.
+  cancelled just if `cancelled` has its id, and a file that cancels an unknown id is refused.
+- An accepted file has just one spelling of each port.
 - Unless the file is piped, a run reads it again once it has its turn, and goes by that reading. It
   only goes on if that's for the booking whose turn it has.
 
@@ -137,16 +199,13 @@ that's empty at both.
 - A plan sends each container to the port that the file reroutes it to, or else to the carrier's.
 - No set that's made in time, and isn't cancelled, is left behind if it would fit in an open
   container for its port once the sets due later were taken out of that container. The packing
-  needn't be the best possible. That adding later sets never makes the earlier days do worse is only
-  tested, and it can swap one earlier set for another that's due on the same day.
+  needn't be the best possible.
 
-**The report**
+**The sets that are picked for the report**
 - The later deliveries have just the sets that are neither aboard nor cancelled. Each is there once,
   under its own buyer.
 - In a ready shipment, each set has just one place: a container, the later deliveries or the
   cancellations.
-- Those two rules are about which sets are picked. Printing them is only tested, and so are where a
-  set was taken off and that a dry run's report shows the plan.
 
 **Ready**
 - After both servers have accepted, the shipment is called ready if, and only if, the latest reading
@@ -177,8 +236,8 @@ that's empty at both.
   depends on the containers that those runs named, as the broker has them after its refusal, or at
   the start of the run if it can't be read. If they're as in an unfinished plan, it goes back to
   that plan. If they're as the journal says that they were, it goes back to before those runs.
-  Otherwise it undoes only this run. This leaves out a journal that's been edited to have a
-  container twice in one list.
+  Otherwise it undoes only this run. This covers a journal that's been edited to have a container
+  twice in its `original`, but not one with a container twice in a plan or in the broker's list.
 - A container that this run found on the booking is only reversed to the port that it had then, or
   to one that the journal has from an earlier run's reading of the carrier. So a reversal never goes
   back to a plan with any other.
@@ -189,37 +248,57 @@ that's empty at both.
 - If a server's last answer to an amendment is a 5xx, it hasn't refused.
 - A refusal only counts as having amended nothing if all that this run sent was refused or empty.
 
-**After an unfinished run**
+**After an unfinished run, going by what the journal says**
 - A run that the carrier refuses doesn't exit with 1 while an earlier amendment may stand at the
   carrier. That means that the journal has an amendment of a booked container, the carrier doesn't
   have it back as it was, and the servers differ about it.
-- The same rule is only tested for a run that stops for a person or that the broker refuses. So is
-  noticing an amendment that stands at the broker.
-- The warning of an earlier amendment names only booked containers that the servers differ about.
-  That our amendment is the cause is only tested.
-- The rules on unfinished runs rely on the journal. That it's written and read back correctly, keeps
-  the right containers and list, and lasts until a run finishes is only tested. So are noticing that
-  someone else's change has left an earlier amendment standing, and going by a run's first reading
-  of the servers only if a second fails.
+- The containers that are picked for the warning of an earlier amendment are booked, and the servers
+  differ about them.
 
-**Checked on every run:** a record lists no container twice, each weight and volume is in range, and
-each set has cartons, which all bear its id.
+Three more rules are checked on every run: a record lists no container twice, each weight and volume
+is in range, and each set has cartons, which all bear its id.
 
-**Only tested:** the HTTP calls and their JSON, which other answers count as a refusal, seeing that
-an amendment was made although its reply was lost, the report's words and layout, the warnings about
-sealed sets, the order among sets that are due on the same day, that sets stay where they are if
-they can, that none is taken off for a newcomer that has room elsewhere, that each port gets the
-plan that it would get alone, that a reroute is to some buyer's port, that no set is cancelled
-twice, that the broker's ports are ignored just if neither the file nor the carrier has any, and all
-that takes more than one run.
+## What's only tested
+- **The file.** A good file is accepted. One that cancels a set twice, or reroutes a container to no
+  buyer's port, is refused. The right names count as spellings of the same port.
+- **The plan.** Sets that are due on the same day get room in the right order. Sets stay where they
+  are if they can, and none is taken off for a newcomer that has room elsewhere. Each port gets the
+  plan that it would get alone. Adding later sets never makes the earlier days do worse, though it
+  can swap one earlier set for another that's due on the same day.
+- **The report.** Its words and layout are right, and so are the warnings about sealed sets and the
+  container that a set was taken off. A dry run's report shows the plan.
+- **The servers.** The HTTP calls and their JSON are as described above, and the right answers below
+  500 count as refusals. An amendment is seen to have been made even if its reply was lost. The
+  broker's ports are ignored just if neither the file nor the carrier has any.
+- **Unfinished runs.** Nothing that takes more than one run is proved. The tests show that the
+  journal is read back as it was written, keeps the right containers and list, and lasts until a run
+  finishes. A run that stops for a person, or that the broker refuses, doesn't exit with 1 while an
+  earlier amendment may stand. One that stands at the broker, or after someone else's change, is
+  noticed. Apart from the known limit above, our amendment is only blamed if it's the cause. A run
+  goes by its first reading of the servers only if a second fails.
 
 The tests run the command against fake servers with lost and late replies, seals in the middle of a
-run, kills, power cuts and several runs at once, with edits to the file while they wait. They also
-run it on generated shipments, with mixed sets, containers, ports and cancellations and servers that
-disagree, and check the result against a plain model of the rules. Generated histories of four runs,
-with other people's changes in between, check that no exit code 1 hides an amendment of ours, and
-that no reversal undoes what the broker took. A script runs it over real sockets on 40,000 sets in
-1,000 containers: plain, with ports and with cancellations. Each of those takes under 10 seconds and
-400 MB. A refusal after an unfinished run of that size takes 550 MB. Planning takes longer the more
-due dates there are: 30 seconds for that many sets on 365 dates, and a tenth of a second for 2,000
-sets on 180.
+run, kills, power cuts and several runs at once. They check generated shipments against a plain
+model of the rules. On generated histories of several runs, with other people's changes in between,
+they check that no exit code 1 hides an amendment of ours, and that no reversal undoes what the
+broker took.
+
+A script runs the command over real sockets on 40,000 sets in 1,000 containers, which takes under 10
+seconds and 400 MB. A refusal after an unfinished run of that size takes about 500 MB. Planning
+takes longer the more due dates there are: 30 seconds for that many sets on 365 dates, and a tenth
+of a second for 2,000 sets on 180.
+
+## Changing it
+[NOTES.md](NOTES.md) has the rules that must always hold, and the finer ones that aren't given here.
+A change has to pass `stet prove --thorough`, and then `stet test --thorough --scripts`.
+
+In src/, main.stet takes a run through these steps:
+1. orders.stet reads the file, and servers.stet reads the two records of records.stet.
+2. readiness.stet finds their faults, and plan.stet makes a plan with packing.stet.
+3. amending.stet sends it, once journal.stet has saved it. If the broker refuses, reversal.stet
+   decides how far back to go.
+4. If the run has stopped, standing.stet looks for an earlier amendment that may still stand.
+5. report.stet lays out the lists, and verdict.stet gives the last lines and the exit code.
+
+Each module's tests are beside it. The tests of whole runs are in src/main.tests and, by subject, in
+src/runs/. The plain model is src/model.tests.

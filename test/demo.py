@@ -7,6 +7,7 @@ import os
 import pathlib
 import sys
 import tempfile
+import textwrap
 import threading
 
 project = pathlib.Path(__file__).resolve().parent.parent
@@ -37,6 +38,9 @@ run = amend(servers.SHIPMENT_FILE)
 assert run.returncode == 0 and run.stderr == "", run
 expected = {"SGNU1000011": {"H-1", "H-2"}, "SGNU2000022": {"T-1", "T-2", "H-3"}}
 assert sets_at(demo.carrier) == sets_at(demo.broker) == expected
+
+# README.md shows this report.
+assert textwrap.indent(run.stdout, "    ") in (project / "README.md").read_text(encoding="utf-8"), run
 
 # A pipe can only be read once, whether or not it has a name.
 cancelling = json.dumps({**json.loads(servers.SHIPMENT_FILE.read_bytes()), "cancelled": ["T-1"]})
